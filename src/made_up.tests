@@ -1,0 +1,77 @@
+// Makes up buoy files with known layouts. It packs the bytes itself, without Python's struct.
+import random
+
+// 2019-03-01T00:00:00Z, in seconds since 1970.
+pub const launch = 1_551_398_400
+
+pub type Packing = little(Int) | big(Int) | little_f32 | big_f32 | little_f64 | big_f64
+
+// One field of every record.
+pub data Channel { packing: Packing, values: List<F64> }
+
+pub fn pack(packing: Packing, value: F64) -> List<u8> {
+  match packing {
+    :little(width) => {
+      number = value.round().to_int() else panic("a made-up integer is finite")
+      List.filled_by(width, index => u8.wrap(number >> (8 * index)))
+    }
+    :big(width) => pack(:little(width), value).reversed()
+    :little_f32 => copy F32(value).bits().le_bytes()[..]
+    :big_f32 => copy F32(value).bits().be_bytes()[..]
+    :little_f64 => copy value.bits().le_bytes()[..]
+    :big_f64 => copy value.bits().be_bytes()[..]
+  }
+}
+
+pub fn records(channels: [Channel]) -> List<u8> {
+  var file = List<u8>()
+  for row in 0..channels[0].values.size {
+    for channel in channels { file.append(pack(channel.packing, channel.values[row])) }
+  }
+
+  file
+}
+
+pub fn ticking(count: Size, first: Int = launch, step: Int = 600) -> List<F64> {
+  List.filled_by(count, row => F64(first + row * step))
+}
+
+// A slow swing either side of `middle`, with a little sensor noise.
+pub fn drifting(count: Size, middle: F64, swing: F64, seed: Int = 1) -> List<F64> {
+  var rng = random.new(seed), values = List<F64>()
+  phase = 6.0 * rng.float()
+  pace = 0.03 + 0.03 * rng.float()
+  for row in 0..count {
+    values.push(middle + swing * ((phase + pace * F64(row)).sin() + 0.01 * rng.normal()))
+  }
+
+  values
+}
+
+pub fn rounded(values: [F64]) -> List<F64> { values.map(value => value.round()) }
+
+pub fn noise(count: Size, seed: Int = 1) -> List<u8> {
+  var rng = random.new(seed)
+  rng.bytes(count)
+}
+
+pub fn random_byte(count: Size, seed: Int = 1) -> Channel {
+  Channel { packing: :little(1), values: noise(count, seed).map(byte => F64(byte)) }
+}
+
+pub fn text_header(size: Size) -> List<u8> {
+  copy "MOORING 7 logger v2.1, serial 00418, deployed by R/V Petrel. ".repeat(size).bytes[..size]
+}
+
+// Records of 10 bytes: time, temperature in hundredths, pressure in tenths and a checksum.
+pub fn mooring_channels(count: Size) -> List<Channel> {
+  [
+    Channel { packing: :little(4), values: ticking(count) },
+    Channel { packing: :little(2), values: drifting(count, 1500.0, 400.0) },
+    Channel { packing: :little(2), values: drifting(count, 10130.0, 150.0, seed: 2) },
+    random_byte(count, seed: 3),
+    random_byte(count, seed: 4),
+  ]
+}
+
+pub fn mooring(count: Size) -> List<u8> { records(mooring_channels(count)) }

@@ -1,0 +1,111 @@
+// Finds likely record lengths, and where the records lie, by autocorrelation.
+//
+// Flags, and the high bytes of clocks and measurements, seldom change from one record to the next.
+// So a byte tends to recur exactly one record later.
+
+pub const min_record_bytes = 2
+pub const max_record_bytes = 512
+pub const min_records = 16
+
+const max_surveyed_bytes = 1 << 20
+const max_peaks = 4
+
+// A peak has to stand this many standard deviations above the background.
+const min_deviations = 6.0
+
+pub type RecordLength = Int where min_record_bytes <= it <= max_record_bytes
+
+pub data Period {
+  length: RecordLength,
+  recurrence: F64,  // the share of bytes that recur `length` bytes later
+  background: F64,  // the same share at unrelated distances
+}
+
+// The bytes from `start` up to, but not including, `end`.
+pub data Span { start: Size, end: Size } where start <= end
+
+pub fn Span.size(self) -> Size { @end - @start }
+
+// Padding recurs at every distance, so a byte that's the same as its neighbor doesn't count.
+fn recurs(file: [u8], at: Int, lag: Int) -> Bool {
+  file[at] == file[at + lag] and file[at] != file[at + 1]
+}
+
+// Returns the record lengths that are worth trying, shortest first. Noise has none.
+pub fn likely_periods(file: [u8]) -> List<Period> {
+  longest = min(max_record_bytes, file.size / min_records)
+  if longest < min_record_bytes { return [] }
+
+  // Lag 1 is left in as part of the background, which a very short file would otherwise lack.
+  compared = min(file.size - longest, max_surveyed_bytes)
+  shares = List.filled_by(longest, index => recurrence(file, compared, index + 1))
+
+  // Up to half of the lags are multiples of the record length, so the median could be a peak.
+  background = shares.sorted_by(share => share)[(longest - 1) / 4]
+  deviation = (max(background, 1.0 / 256.0) / F64(compared)).sqrt()
+
+  var peaks = List<Period>()
+  for length in min_record_bytes..=longest {
+    if shares[length - 1] > background + min_deviations * deviation {
+      peaks.push(Period { length, recurrence: shares[length - 1], background })
+    }
+  }
+
+  highest = peaks.sorted_by(peak => -peak.recurrence)
+  peaks.filter(peak => highest.first_items(max_peaks).any(high => may_cause(peak, high)))
+}
+
+fn recurrence(file: [u8], compared: Int, lag: Int) -> F64 {
+  var count = 0
+  for at in 0..compared {
+    if recurs(file, at, lag) { count += 1 }
+  }
+
+  F64(count) / F64(compared)
+}
+
+// A multiple of the true length can peak higher than the length itself, as when the low byte of an
+// hourly clock comes round every 16 records. So a high peak's strong divisors are tried too.
+fn may_cause(peak: Period, high: Period) -> Bool {
+  high.length % peak.length == 0
+    and 3.0 * (peak.recurrence - peak.background) >= high.recurrence - high.background
+}
+
+// Returns the stretch of the file that repeats every `length` bytes. Its start is a first estimate
+// of the header's length, and is usually within a record or two of it.
+pub fn repeating_span(file: [u8], length: RecordLength) -> Span {
+  require file.size >= length
+
+  rates = recurrence_by_column(file, length)
+  var best = Span { start: 0, end: 0 }, best_total = 0.0, start = 0, total = 0.0
+  for at in 0..file.size - length {
+    // A steady column counts for the stretch where it recurs, and against it where it doesn't.
+    rate = rates[at % length]
+    total += rate * ((if recurs(file, at, length) { 1.0 } else { 0.0 }) - rate / 2.0)
+    if total < 0.0 {
+      start = at + 1
+      total = 0.0
+    } else if total > best_total {
+      best = Span { start, end: at + 1 + length }
+      best_total = total
+    }
+  }
+
+  best
+}
+
+// Rows of padding are left out, since most of a dump of a logger's memory may be blank.
+fn recurrence_by_column(file: [u8], length: RecordLength) -> List<F64> {
+  var counts = List.filled(length, 0), rows = 0
+  for row in 0..file.size / length - 1 {
+    start = row * length
+    if file[start..start + length].all(byte => byte == file[start]) { continue }
+
+    rows += 1
+    for column in 0..length {
+      if recurs(file, start + column, length) { counts[column] += 1 }
+    }
+  }
+
+  counts.map(count => if count == 0 { 0.0 } else { F64(count) / F64(rows) })
+}

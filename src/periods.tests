@@ -1,0 +1,26 @@
+import ./made_up { Channel }
+
+fn lengths(file: [u8]) -> List<Int> { likely_periods(file).map(period => Int(period.length)) }
+
+test "the record length is the shortest peak" {
+  expect lengths(made_up.text_header(37) + made_up.mooring(200)).first() == 10
+}
+
+test "a clock whose low byte comes round doesn't hide the record length" {
+  hourly = Channel { packing: :big(4), values: made_up.ticking(400, step: 3600) }
+  expect lengths(made_up.records([hourly, made_up.random_byte(400)])).has(5)
+}
+
+test "noise has no record length" (seed: Int, size: u8) {
+  expect lengths(made_up.noise(Int(size) * 8, seed)).is_empty()
+}
+
+test "padding has no record length" {
+  expect lengths(List.filled(each(0, 1, 32, 2000), each(u8(0), u8(255)))).is_empty()
+}
+
+test "the repeating span leaves out a header and blank memory" {
+  header = each(made_up.text_header(503), made_up.noise(503), List.filled(503, u8(0)))
+  span = repeating_span(header + made_up.mooring(60) + List.filled(9000, u8(255)), 10)
+  expect (span.start - 503).abs() <= 20 and (span.end - 1103).abs() <= 20
+}
