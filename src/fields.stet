@@ -1,0 +1,84 @@
+// Trial fields, and their decoding by Python's struct module. fields.py answers the port.
+
+pub type Kind = signed | unsigned | float
+
+// `code` is the struct module's format character.
+pub table Encoding | code: Str | width: Width | kind: Kind {
+  int8             | "b"       | 1            | :signed
+  uint8            | "B"       | 1            | :unsigned
+  int16            | "h"       | 2            | :signed
+  uint16           | "H"       | 2            | :unsigned
+  int32            | "i"       | 4            | :signed
+  uint32           | "I"       | 4            | :unsigned
+  int64            | "q"       | 8            | :signed
+  float32          | "f"       | 4            | :float
+  float64          | "d"       | 8            | :float
+}
+
+pub type Width = Int where 1 <= it <= 8
+
+pub table Order | code: Str | title: Str {
+  little        | "<"       | "little-endian"
+  big           | ">"       | "big-endian"
+}
+
+pub data Format { encoding: Encoding, order: Order }
+
+pub fn Format.width(self) -> Width { @encoding.width }
+
+pub fn Format.title(self) -> Text {
+  if @width() == 1 { @encoding.name } else { "{@encoding.name} {@order.title}" }
+}
+
+// A single byte has no byte order, so it's listed only once.
+pub fn all_formats() -> List<Format> {
+  Encoding.all
+    .flat_map(encoding => Order.all.map(order => Format { encoding, order }))
+    .filter(format => format.width() > 1 or format.order is :little)
+}
+
+pub port Struct {
+  // Calls `struct.unpack`, and returns its values as floats.
+  unpack(format: Str, packed: [u8]) readonly within 60s -> List<F64>
+}
+
+pub type DecodeError = wrong_count(Size, Size) | no_answer
+
+pub DecodeError is Shown {
+  fn text(self) -> LogLine {
+    match self {
+      :wrong_count(asked, got) => "Python's struct returned {got} values for {asked} records"
+      :no_answer => "Python's struct didn't answer"
+    }
+  }
+}
+
+// This bounds Python's memory, which is several times Stet's for each value.
+const max_values_per_call = 1 << 16
+
+// Returns the number that's stored at each of the positions in the file.
+pub fn decode(file: [u8], positions: [Size], format: Format) -> List<F64> {
+  claim if succeeds { result.size == positions.size }
+
+  var values = List<F64>()
+  while values.size < positions.size {
+    invariant values.size <= positions.size
+
+    batch = positions[values.size..].first_items(max_values_per_call)
+    values.append(decode_batch(file, batch, format))
+  }
+
+  values
+}
+
+fn decode_batch(file: [u8], positions: [Size], format: Format) -> List<F64> {
+  claim if succeeds { result.size == positions.size }
+
+  var packed = List<u8>()
+  for at in positions { packed.extend(file[at..at + format.width()]) }
+
+  pattern = "{format.order.code}{positions.size}{format.encoding.code}"
+  :ok(values) = Struct.unpack(pattern, packed) else fail DecodeError.no_answer
+  if values.size != positions.size { fail DecodeError.wrong_count(positions.size, values.size) }
+  values
+}
