@@ -1,0 +1,38 @@
+fn shown(conversion: Conversion, raw: F64, encoding: Encoding) -> Text {
+  conversion.show(conversion.apply(raw), encoding)
+}
+
+test shown {
+  :scaled(-2), 1500.0, :int16                     => "15.00"
+  :scaled(-2), -5.0, :int16                       => "-0.05"
+  :scaled(1), 12.0, :uint8                        => "120"
+  :scaled(0), F64(F32(15.1)), :float32            => "15.1"
+  :scaled(0), 15.123456789, :float64              => "15.123456789"
+  :counted(:unix_ms), 1_551_398_400_250.0, :int64 => "2019-03-01T00:00:00.250Z"
+}
+
+// These were worked out with Python's datetime.
+table march_2019(base: Timebase) -> F64 {
+  :unix         => 1_551_398_400.0
+  :unix_ms      => 1_551_398_400_000.0
+  :unix_minutes => 25_856_640.0
+  :unix_days    => 17_956.0
+  :seconds_2000 => 604_713_600.0
+  :seconds_1980 => 1_235_865_600.0
+  :seconds_1904 => 3_634_243_200.0
+  :seconds_1900 => 3_760_387_200.0
+  :days_1950    => 25_261.0
+  :matlab       => 737_485.0
+}
+
+test "every timebase gives the same day" {
+  base = each(Timebase.all)
+  expect shown(:counted(base), march_2019(base), :float64) == "2019-03-01T00:00:00Z"
+}
+
+test "the stated factor is the one that's applied" (exponent: Exponent) {
+  conversion = Conversion.scaled(exponent)
+  factor = conversion.title().trim_prefix("x ").to_float() else panic("not a number")
+  expect factor == F64.from_decimal(1, exponent)
+  expect conversion.apply(3510.0) == F64.from_decimal(3510, exponent)
+}
