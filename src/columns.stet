@@ -1,0 +1,119 @@
+// Sorts one field's stored numbers into readings, missing-value markers and implausible values.
+import ./conversions { Conversion }
+import ./quantities { Quantity }
+
+pub type Cell = reading(F64) | missing | out_of_range
+
+pub data Column {
+  raws: List<F64>,  // as they're stored
+  cells: List<Cell>,
+  markers: List<F64>,  // NaN and infinity are markers too, but aren't listed
+}
+
+pub fn Column.new(take raws: List<F64>, conversion: Conversion, quantity: Quantity) -> Column {
+  claim result.cells.size == (old raws).size and result.raws.size == result.cells.size
+  claim every at, cell in result.cells {
+    if cell is :reading(value) {
+      quantity.low <= value and value <= quantity.high and not result.markers.has(result.raws[at])
+    }
+  }
+
+  markers = find_markers(raws, conversion, quantity)
+  cells = raws.map(raw => classify(raw, conversion.apply(raw), markers, quantity))
+  Column { raws, cells, markers }
+}
+
+fn classify(raw: F64, value: F64, markers: [F64], quantity: Quantity) -> Cell {
+  if not raw.is_finite() or markers.has(raw) { return :missing }
+  if quantity.allows(value) { :reading(value) } else { :out_of_range }
+}
+
+pub fn Cell.value(self) -> F64? {
+  if self is :reading(value) { value } else { none }
+}
+
+pub fn Column.readings(self) -> List<F64> { @cells.filter_map(cell => cell.value()) }
+
+pub fn Column.missing(self) -> Size { @cells.count(cell => cell is :missing) }
+
+pub fn Column.out_of_range(self) -> Size { @cells.count(cell => cell is :out_of_range) }
+
+// Returns the differences between neighbors.
+pub fn steps(values: [F64]) -> List<F64> {
+  List.filled_by(max(values.size - 1, 0), at => values[at + 1] - values[at])
+}
+
+// Returns the distance beyond which a value is a jump from these, and not more of their drift.
+pub fn reach(values: [F64]) -> F64 {
+  changes = steps(values).filter(step => step != 0.0)
+  if changes.is_empty() { 0.0 } else { 8.0 * changes.sum(step => step.abs()) / F64(changes.size) }
+}
+
+// Values that loggers commonly write for "no data": runs of nines, and the ends of each integer.
+const customary_markers: List<F64> = with_float32_forms([
+  0.0, -1.0, 99.0, -99.0, 999.0, -999.0, 9999.0, -9999.0, 99_999.0, -99_999.0, 999_999.0,
+  -999_999.0,
+  -9.99, 99.9, -99.9, 99.99, -99.99, 999.9, -999.9, 9999.9, -9999.9,
+  127.0, -128.0, 255.0, 32_767.0, -32_767.0, -32_768.0, 65_535.0,
+  2_147_483_647.0, -2_147_483_647.0, -2_147_483_648.0, 4_294_967_295.0,
+  1e35, -1e34, 9.969209968386869e36, -9.99e-29,
+])
+
+fn with_float32_forms(values: [F64]) -> List<F64> {
+  var forms = copy values
+  for value in values { forms.push_unique(F64(F32(value))) }
+  forms
+}
+
+// A logger's own marker is recognized by being out of range and turning up again and again.
+const min_repeats = 3
+const max_unusual_markers = 3
+
+pub fn is_customary_marker(raw: F64) -> Bool { customary_markers.has(raw) }
+
+// A customary marker that's out of range is taken at its word. Any other suspect has to stand apart
+// from the readings around it, since 0 may be a real temperature and 9999 a real 999.9 hPa.
+fn find_markers(raws: [F64], conversion: Conversion, quantity: Quantity) -> List<F64> {
+  var suspects = List<F64>(), strays = Map<u64, Int>()
+  for raw in raws {
+    if is_customary_marker(raw) {
+      suspects.push_unique(raw)
+    } else if raw.is_finite() and not quantity.allows(conversion.apply(raw)) {
+      strays.increment(raw.bits())
+    }
+  }
+
+  repeated = strays.entry_list().filter(stray => stray.value >= min_repeats)
+  for stray in repeated.sorted_by(stray => -stray.value).first_items(max_unusual_markers) {
+    suspects.push(F64.from_bits(stray.key))
+  }
+
+  if suspects.is_empty() { return [] }
+
+  is_ordinary = raws.map(raw => quantity.allows(conversion.apply(raw)) and not suspects.has(raw))
+  var ordinary = List<F64>()
+  for at, raw in raws {
+    if is_ordinary[at] { ordinary.push(raw) }
+  }
+
+  jump = reach(ordinary)
+  suspects.filter(suspect => {
+    is_obvious = is_customary_marker(suspect) and not quantity.allows(conversion.apply(suspect))
+    is_obvious or stands_apart(suspect, raws, is_ordinary, jump)
+  })
+}
+
+// Returns whether the suspect is usually a jump away from the last ordinary reading before it.
+fn stands_apart(suspect: F64, raws: [F64], is_ordinary: [Bool], jump: F64) -> Bool {
+  first = is_ordinary.find(true) else return false
+  var last = raws[first], balance = 0
+  for at, raw in raws {
+    if is_ordinary[at] {
+      last = raw
+    } else if raw == suspect {
+      balance += if (raw - last).abs() > jump { 1 } else { -1 }
+    }
+  }
+
+  balance > 0
+}

@@ -1,0 +1,41 @@
+import ./made_up
+
+// Reads hundredths of a degree, from -40 to 40.
+fn air(take raws: List<F64>) -> Column {
+  Column(raws, :scaled(-2), Quantity { name: "air", role: :measurement, low: -40.0, high: 40.0 })
+}
+
+fn mild_with(value: F64, rows: [Int]) -> List<F64> {
+  var raws = made_up.rounded(made_up.drifting(100, 1500.0, 400.0))
+  for row in rows { raws[row] = value }
+  raws
+}
+
+test "a range includes its ends" {
+  expect air([-4000.0, 4000.0, 4001.0]).cells == [:reading(-40.0), :reading(40.0), :out_of_range]
+}
+
+test "a customary marker is missing, in or out of range" {
+  marker = each(-9999.0, 32_767.0, -999.0, 0.0, -1.0, F64(F32(-99.9)), F64.nan(), F64.infinity())
+  column = air(mild_with(marker, [0, 40, 41]))
+  expect column.missing() == 3 and column.cells[40] is :missing and column.readings().size == 97
+}
+
+test "a logger's own marker is recognized once it repeats" {
+  expect air(mild_with(12_345.0, [5, 40, 70])).markers == [12_345.0]
+  expect air(mild_with(12_345.0, [5])).cells[5] is :out_of_range
+}
+
+test "a temperature that passes through zero keeps its zeros" {
+  column = air(List.filled_by(41, row => F64(row - 20)))
+  expect column.markers.is_empty() and column.cells[20] == :reading(0.0)
+}
+
+test "drifting just out of range isn't a marker" {
+  column = air([3996.0, 3998.0, 4000.0, 4002.0, 4002.0, 4002.0, 4000.0])
+  expect column.markers.is_empty() and column.out_of_range() == 3
+}
+
+test "a column may have no readings" {
+  expect air([]).cells.is_empty() and air([-9999.0, F64.nan()]).missing() == 2
+}
