@@ -1,0 +1,156 @@
+// Judges whether a column behaves like a quantity: a clock advances, and a measurement drifts.
+import ./columns { Column }
+import ./conversions { Conversion }
+import ./fields { Encoding }
+import ./quantities { Quantity }
+
+pub const max_points = 100
+const min_points = 20
+
+pub type Points = Int where min_points <= it <= max_points
+
+pub type Behavior =
+  | advances(F64, F64)  // the share of changes that go forward, and the usual step
+  | drifts(F64)         // the mean step, as a share of the mean step if the values were shuffled
+  | counts              // it hardly does anything but rise, which suggests a counter
+
+pub data Fit { points: Points, behavior: Behavior }
+
+// At most this share of the records may be markers or out of range.
+const max_unusable = 0.3
+const max_out_of_range = 0.1
+const min_changes = 8
+const min_levels = 5
+const min_forward = 0.9
+const max_roughness = 0.7
+
+// Shuffled values have a roughness of 1, give or take about 0.55 / sqrt(n). A file gets thousands
+// of trials, so this asks for about six standard deviations.
+const min_significance = 3.2
+
+// A quick test that spares most trials the search for markers.
+//
+// Any number is inside a range that includes zero, if it's scaled down far enough. So this also
+// turns down values that all huddle at zero.
+pub fn is_mostly_in_range(raws: [F64], conversion: Conversion, quantity: Quantity) -> Bool {
+  tiny = max(quantity.low.abs(), quantity.high.abs()) / 1000.0
+  var outside = 0, sizable = 0
+  for raw in raws {
+    value = conversion.apply(raw)
+    if quantity.allows(value) {
+      if value.abs() >= tiny or quantity.role is not :measurement { sizable += 1 }
+    } else {
+      outside += 1
+      if share(outside, raws.size) > max_unusable { return false }
+    }
+  }
+
+  share(sizable, raws.size) >= 0.05
+}
+
+// Returns none if the column is implausible.
+pub fn judge(
+  column: Column,
+  encoding: Encoding,
+  conversion: Conversion,
+  quantity: Quantity,
+) -> Fit? {
+  readings = column.readings()
+  changes = columns.steps(readings).filter(step => step != 0.0).sorted_by(step => step)
+  if changes.size < min_changes { return none }
+
+  missing = share(column.missing(), column.cells.size)
+  out_of_range = share(column.out_of_range(), column.cells.size)
+  if missing + out_of_range > max_unusable or out_of_range > max_out_of_range { return none }
+
+  ordered = readings.sorted_by(value => value)
+  (merit, behavior) = try match quantity.role {
+    :measurement => judge_drift(readings, ordered, changes)
+    :calendar | :elapsed => judge_clock(changes)
+  }
+
+  doubts = 150.0 * out_of_range
+    + 10.0 * missing
+    + F64(column.markers.count(marker => not columns.is_customary_marker(marker)))
+    + doubt_in_encoding(encoding)
+    + doubt_in_conversion(conversion, encoding, quantity)
+    + doubt_in_spread(ordered, quantity)
+  points = try (F64(max_points) * merit - doubts).round().to_int(min_points, max_points)
+  Fit { points, behavior }
+}
+
+fn share(part: Int, whole: Int) -> F64 { F64(part) / F64(whole) }
+
+// `changes` are sorted. Most of the merit is for advancing, and the rest for a steady pace.
+fn judge_clock(changes: [F64]) -> (F64, Behavior)? {
+  forward = share(changes.count(step => step > 0.0), changes.size)
+  if forward < min_forward { return none }
+
+  usual = changes[changes.size / 2]
+  steady = share(changes.count(step => (step - usual).abs() <= usual / 10.0), changes.size)
+  (forward * forward * (0.8 + 0.2 * steady), :advances(forward, usual))
+}
+
+// `ordered` and `changes` are sorted.
+fn judge_drift(readings: [F64], ordered: [F64], changes: [F64]) -> (F64, Behavior)? {
+  // A status flag changes seldom, so it would look very smooth.
+  levels = 1 + columns.steps(ordered).count(step => step != 0.0)
+  if levels < min_levels { return none }
+
+  mean_step = changes.sum(step => step.abs()) / F64(readings.size - 1)
+  roughness = mean_step / mean_difference(ordered)
+  significance = (1.0 - roughness) * F64(changes.size).sqrt()
+  if not (roughness <= max_roughness and significance >= min_significance) { return none }
+
+  merit = 1.0 - roughness * roughness
+  if is_counting(changes) { (merit / 2.0, :counts) } else { (merit, :drifts(roughness)) }
+}
+
+// A counter only rises, or rises by a fixed step and then starts again. `changes` are sorted.
+fn is_counting(changes: [F64]) -> Bool {
+  usual = changes[changes.size / 2]
+  rising = changes.count(step => step > 0.0)
+  fixed = changes.count(step => (step - usual).abs() < usual / 100.0)
+  share(rising, changes.size) >= 0.98 or share(fixed, changes.size) >= 0.8
+}
+
+// Returns the mean distance between all pairs of these sorted values.
+fn mean_difference(ordered: [F64]) -> F64 {
+  var total = 0.0
+  for at in 1..ordered.size {
+    total += (ordered[at] - ordered[at - 1]) * F64(at) * F64(ordered.size - at)
+  }
+
+  total / (F64(ordered.size) * F64(ordered.size - 1) / 2.0)
+}
+
+// The doubts below are in points. They put the likelier guess first where the data can't decide.
+
+// A single byte is the easiest to match by chance.
+table doubt_in_encoding(encoding: Encoding) -> F64 {
+  :int8 or :uint8               => 6.0
+  :int16 or :uint16 or :float64 => 0.0
+  :int32 or :uint32 or :float32 => 1.0
+  :int64                        => 2.0
+}
+
+fn doubt_in_conversion(conversion: Conversion, encoding: Encoding, quantity: Quantity) -> F64 {
+  match conversion {
+    :counted(:unix) | :counted(:unix_ms) | :scaled(0) => 0.0
+    :counted(_) => 4.0
+    :scaled(_) if encoding.kind is :float or quantity.role is :elapsed => 15.0
+    :scaled(-3..=-1) => 3.0
+    :scaled(-4) => 6.0
+    :scaled(_) => 12.0
+  }
+}
+
+// A measurement should use a fair part of its range. Each factor of ten that it falls short costs
+// less than a tie's margin, so the next scale down is still shown as an equal.
+fn doubt_in_spread(ordered: [F64], quantity: Quantity) -> F64 {
+  if quantity.role is not :measurement { return 0.0 }
+
+  trimmed = ordered.size / 100
+  spread = ordered[ordered.size - 1 - trimmed] - ordered[trimmed]
+  min(6.0 * ((quantity.high - quantity.low) / spread).log10(), 30.0)
+}
