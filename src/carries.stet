@@ -1,0 +1,74 @@
+// Checks where a number begins and ends, by watching its bytes carry into each other.
+//
+// Part of a smooth number is smooth too, and so is a smooth number with a stray byte stuck on its
+// low end. But within one number, a byte ticks up just when the byte below it wraps round.
+import ./fields { Format }
+
+pub type Shape =
+  | whole     // or at least, nothing says otherwise
+  | fragment  // a byte outside the field is part of the same number
+  | glued     // two bytes inside the field seem to have nothing to do with each other
+
+type Link = carries | unrelated | unclear
+
+// How two neighboring bytes changed from one record to the next. `low` is in units of `high`.
+data Move { high: Int, low: F64 }
+
+// Judges the field from its bytes at each of `positions`, and `length` bytes later.
+pub fn shape(file: [u8], positions: [Size], length: Size, format: Format) -> Shape {
+  width = format.width()
+  inner = positions.filter(at => at >= 1 and at + length + width < file.size)
+
+  // A single byte could be part of a number in either order.
+  for order in if width == 1 { fields.Order.all.map(order => order) } else { [format.order] } {
+    for first in [-1, width - 1] {
+      if link(moves(file, inner, length, first, order)) is :carries { return :fragment }
+    }
+  }
+
+  for first in 0..width - 1 {
+    if link(moves(file, inner, length, first, format.order)) is :unrelated { return :glued }
+  }
+
+  :whole
+}
+
+// Follows the bytes at `first` and `first + 1` in the field, and leaves out records where neither
+// changed.
+fn moves(
+  file: [u8],
+  positions: [Size],
+  length: Size,
+  first: Int,
+  order: fields.Order,
+) -> List<Move> {
+  (high, low) = if order is :big { (first, first + 1) } else { (first + 1, first) }
+  positions
+    .map(at => Move {
+      // The high byte may wrap round too, as it does when a signed number passes zero.
+      high: Int(i8.wrap(Int(file[at + high + length]) - Int(file[at + high]))),
+      low: F64(Int(file[at + low + length]) - Int(file[at + low])) / 256.0,
+    })
+    .filter(move => move.high != 0 or move.low != 0.0)
+}
+
+// Fits a line to the low byte's moves against the high byte's. A carry makes its slope near -1,
+// and unrelated bytes make it near 0. So does a low byte that's all noise, if the steps are large.
+fn link(moves: [Move]) -> Link {
+  if moves.is_empty() { return :unclear }
+
+  usual = moves.map(move => move.high).sorted()[moves.size / 2]
+  small = moves.filter(move => (move.high - usual).abs() <= 1)
+  mean = F64(small.sum(move => move.high)) / F64(small.size)
+  weight = small.sum(move => (F64(move.high) - mean).powi(2))
+  slope = small.sum(move => (F64(move.high) - mean) * move.low) / weight
+
+  // A random byte's move has a standard deviation of 0.41.
+  if weight > 0.0 and slope < -0.3 and slope * weight.sqrt() < -4.0 * 0.41 { return :carries }
+
+  ticks = moves.filter(move => move.high != 0)
+  has_small_steps = ticks.size * 5 < moves.size * 2
+  misses_carries = has_small_steps and weight >= 8.0 and slope > -0.25
+  is_low_idle = ticks.size >= 8 and ticks.sum(move => move.low.abs()) < 0.1 * F64(ticks.size)
+  if misses_carries or is_low_idle { :unrelated } else { :unclear }
+}
