@@ -1,5 +1,6 @@
 // Makes up buoy files with known layouts. It packs the bytes itself, without Python's struct.
 import random
+import ./quantities { Quantity }
 
 // 2019-03-01T00:00:00Z, in seconds since 1970.
 pub const launch = 1_551_398_400
@@ -75,3 +76,11 @@ pub fn mooring_channels(count: Size) -> List<Channel> {
 }
 
 pub fn mooring(count: Size) -> List<u8> { records(mooring_channels(count)) }
+
+pub fn mooring_quantities() -> List<Quantity> {
+  [
+    quantities.parse_clock("time=2018-01-01..2020-12-31"),
+    quantities.parse_measurement("temperature=5..30"),
+    quantities.parse_measurement("pressure=950..1050"),
+  ]
+}

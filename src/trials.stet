@@ -1,0 +1,180 @@
+// Tries every offset and format at one record length, and keeps the plausible fields.
+import parallel
+import ./carries
+import ./columns { Column }
+import ./conversions { Conversion }
+import ./fields { Format }
+import ./periods { Period, Span }
+import ./quantities { Quantity }
+import ./scoring { Fit }
+
+// A long file is judged by runs of records that are spread evenly through it.
+const sample_runs = 16
+const records_per_run = 64
+
+const max_candidates = 64  // for each quantity
+
+// Spikes can make a true field look glued, so that only counts against it.
+const glued_doubt = 25
+
+// Where a field lies before the header's length is known. `phase` is its position in the file,
+// modulo the record length, so it may wrap round the end.
+pub data Place { phase: Size, format: Format }
+
+pub data Candidate {
+  quantity: Quantity,
+  place: Place,
+  conversion: Conversion,
+  fit: Fit,
+  reach: F64,                           // a bigger step than this is a jump
+  other_conversions: List<Conversion>,  // these are plausible too
+  twins: List<Place> = [],              // these give the very same readings
+}
+
+// What was found at one record length. `candidates` has a list for each quantity, best first.
+pub data Survey { period: Period, span: Span, candidates: List<List<Candidate>> }
+
+data Trial { place: Place, positions: List<Size>, raws: List<F64> }
+
+pub fn survey(file: [u8], period: Period, quantities: [Quantity]) -> Survey {
+  length = period.length
+  span = periods.repeating_span(file, length)
+  formats = fields.all_formats().filter(format => format.width() <= length)
+  var found = List.filled(quantities.size, List<Candidate>())
+  for phase in 0..length {
+    var trials = List<Trial>()
+    for format in formats {
+      place = Place { phase, format }
+      positions = place.sample(span, length)
+      if positions.is_empty() { continue }
+      trials.push(Trial { place, positions, raws: fields.decode(file, positions, format) })
+    }
+
+    for index, quantity in quantities {
+      plausible = parallel.map(trials, trial => try_as(quantity, trial, file, length))
+      for candidates in plausible { found[index].extend(candidates) }
+    }
+  }
+
+  Survey { period, span, candidates: found.map(all => shortlist(all, file, span, length)) }
+}
+
+// Returns the position in the file of each occurrence that's wholly inside the span.
+pub fn Place.positions(self, span: Span, length: Size) -> List<Size> {
+  (first, count) = @occurrences(span, length)
+  List.filled_by(count, row => Size(first + row * length))
+}
+
+fn Place.sample(self, span: Span, length: Size) -> List<Size> {
+  (first, count) = @occurrences(span, length)
+  if count <= sample_runs * records_per_run { return @positions(span, length) }
+
+  List.filled_by(sample_runs * records_per_run, index => {
+    run_start = index / records_per_run * (count - records_per_run) / (sample_runs - 1)
+    Size(first + (run_start + index % records_per_run) * length)
+  })
+}
+
+// Returns the position of the first occurrence in the span, and how many there are.
+fn Place.occurrences(self, span: Span, length: Size) -> (Int, Int) {
+  first = span.start + (@phase - span.start).floor_mod(length)
+  last = span.end - @format.width()
+  (first, if first > last { 0 } else { (last - first) / length + 1 })
+}
+
+pub fn Place.overlaps(self, other: Place, length: Size) -> Bool {
+  (other.phase - @phase).floor_mod(length) < @format.width()
+    or (@phase - other.phase).floor_mod(length) < other.format.width()
+}
+
+// Returns how far after this place an overlapping one starts, which is negative if it's before.
+pub fn Place.distance_to(self, other: Place, length: Size) -> Int {
+  after = (other.phase - @phase).floor_mod(length)
+  if after < @format.width() { after } else { after - length }
+}
+
+// Returns a candidate for each conversion that makes the trial a plausible reading of the quantity.
+fn try_as(quantity: Quantity, trial: Trial, file: [u8], length: Size) -> List<Candidate> {
+  place = trial.place
+  encoding = place.format.encoding
+  var found = List<Candidate>()
+  for conversion in conversions.worth_trying(quantity, encoding) {
+    if not scoring.is_mostly_in_range(trial.raws, conversion, quantity) { continue }
+
+    column = Column(trial.raws, conversion, quantity)
+    var fit = scoring.judge(column, encoding, conversion, quantity) else continue
+    match carries.shape(file, steps_between_readings(trial, column, length), length, place.format) {
+      :fragment => continue
+      // A rounded float, or a clock with a round step, may well have idle low bytes.
+      :glued if encoding.kind is not :float and quantity.role is :measurement => {
+        fit.points = scoring.Points.of(fit.points - glued_doubt) else continue
+      }
+      :glued | :whole => {}
+    }
+
+    reach = columns.reach(column.readings())
+    found.push(Candidate { quantity, place, conversion, fit, reach, other_conversions: [] })
+  }
+
+  all = found.map(candidate => candidate.conversion)
+  for edit candidate in found {
+    candidate.other_conversions = all.filter(other => other != candidate.conversion)
+  }
+
+  found
+}
+
+// Returns the positions of the readings that have another reading in the very next record.
+fn steps_between_readings(trial: Trial, column: Column, length: Size) -> List<Size> {
+  var starts = List<Size>()
+  for row in 1..trial.positions.size {
+    if trial.positions[row] == trial.positions[row - 1] + length
+        and column.cells[row - 1] is :reading(_)
+        and column.cells[row] is :reading(_) {
+      starts.push(trial.positions[row - 1])
+    }
+  }
+
+  starts
+}
+
+// Keeps the best candidates. Those that differ only in name, as int16 and uint16 do for small
+// positive numbers, become one.
+fn shortlist(all: [Candidate], file: [u8], span: Span, length: Size) -> List<Candidate> {
+  var kept = List<Candidate>()
+  for candidate in all.sorted_by(each => -each.fit.points) {
+    if kept.find_where(better => are_twins(better, candidate, file, span, length)) is some(at) {
+      kept[at].twins.push(candidate.place)
+    } else if kept.size < max_candidates {
+      kept.push(candidate)
+    }
+  }
+
+  kept
+}
+
+// `a` has to lie inside `b`. Otherwise its extra bytes might be needed by another field.
+fn are_twins(a: Candidate, b: Candidate, file: [u8], span: Span, length: Size) -> Bool {
+  is_inside = (a.place.phase - b.place.phase).floor_mod(length) + a.place.format.width()
+    <= b.place.format.width()
+  if a.conversion != b.conversion or not is_inside { return false }
+
+  // The span's ends are rough, and may take in a little of the header or the trailer.
+  margin = 2 * length
+  if span.size() <= 4 * margin { return false }
+  inner = Span { start: span.start + margin, end: span.end - margin }
+
+  // The sample rules out most pairs cheaply, but it could miss the one record where they differ.
+  read_alike(a, b, file, a.place.sample(inner, length), length)
+    and read_alike(a, b, file, a.place.positions(inner, length), length)
+}
+
+fn read_alike(a: Candidate, b: Candidate, file: [u8], positions: [Size], length: Size) -> Bool {
+  shift = a.place.distance_to(b.place, length)
+  values_a = a.read(file, positions).cells.map(cell => cell.value())
+  values_a == b.read(file, positions.map(at => Size(at + shift))).cells.map(cell => cell.value())
+}
+
+pub fn Candidate.read(self, file: [u8], positions: [Size]) -> Column {
+  Column(fields.decode(file, positions, @place.format), @conversion, @quantity)
+}

@@ -1,0 +1,51 @@
+import ./fields { Encoding }
+import ./made_up { Channel }
+
+fn little(phase: Size, encoding: Encoding) -> Place {
+  Place { phase, format: Format { encoding, order: :little } }
+}
+
+fn candidates(file: [u8], length: periods.RecordLength) -> List<List<Candidate>> {
+  period = Period { length, recurrence: 0.5, background: 0.0 }
+  survey(file, period, made_up.mooring_quantities()).candidates
+}
+
+test "the best candidate for each quantity is the true field, even if it wraps round" {
+  best = candidates(made_up.text_header(37) + made_up.mooring(200), 10).map(all => all[0])
+  expect best.map(each => each.place) == [little(7, :int32), little(1, :int16), little(3, :int16)]
+  expect best.map(each => each.conversion) == [:counted(:unix), :scaled(-2), :scaled(-1)]
+}
+
+test "the wrong record length has no candidates" {
+  expect candidates(made_up.mooring(200), each(5, 9, 11)).all(all => all.is_empty())
+}
+
+fn wide_temperatures(take values: List<F64>) -> List<Candidate> {
+  candidates(made_up.records([Channel { packing: :little(4), values }]), 4)[1]
+}
+
+test "formats that give the same readings are one candidate" {
+  best = wide_temperatures(made_up.drifting(200, 1500.0, 400.0))[0]
+  expect best.place == little(0, :int16)
+  expect best.twins == [little(0, :uint16), little(0, :int32), little(0, :uint32)]
+}
+
+test "formats that differ in one record outside the sample aren't merged" {
+  var values = made_up.drifting(3000, 1500.0, 400.0)
+  values[100] += 65_536.0
+  expect wide_temperatures(values)[0].twins == [little(0, :uint16)]
+}
+
+test "a long file is sampled from its first record to its last" {
+  positions = little(3, :int16).sample(Span { start: 0, end: 1_000_000 }, 10)
+  expect positions.size == 1024 and positions.is_sorted()
+  expect positions.first() == 3 and positions.last() == 999_993
+}
+
+type Phase = Size where it < 12
+
+test "places overlap just when they share a byte" (a: Phase, b: Phase, x: Encoding, y: Encoding) {
+  bytes_a = List.filled_by(x.width, index => (a + index) % 12)
+  bytes_b = List.filled_by(y.width, index => (b + index) % 12)
+  expect little(a, x).overlaps(little(b, y), 12) == bytes_a.any(byte => bytes_b.has(byte))
+}
