@@ -1,0 +1,46 @@
+import ./made_up { Channel }
+
+fn measurements(descriptions: [Str]) -> List<Quantity> {
+  descriptions.map(description => quantities.parse_measurement(description))
+}
+
+fn places(sketch: Sketch) -> Text {
+  sketch.fields.map(field => "{field.quantity.name}@{field.place.phase}").join(" ")
+}
+
+fn hundredths(middle: F64, seed: Int) -> Channel {
+  Channel { packing: :little(2), values: made_up.drifting(200, middle, 400.0, seed) }
+}
+
+test "the true fields rank first" {
+  ranked = rank(made_up.mooring(200), made_up.mooring_quantities())
+  expect places(ranked[0]) == "time@0 temperature@4 pressure@6"
+  expect ranked.all(sketch => sketch.period.length == 10)
+}
+
+test "a quantity that isn't in the file is left out, and gets no copy from a doubled record" {
+  wanted = made_up.mooring_quantities() + measurements(["second barometer=950..1050"])
+  ranked = rank(made_up.mooring(200), wanted)
+  expect ranked.all(sketch => sketch.period.length == 10) and ranked[0].fields.size == 3
+}
+
+test "two like sensors are ranked both ways round" {
+  file = made_up.records([hundredths(1500.0, 1), hundredths(1540.0, 1)])
+  ranked = rank(file, measurements(["air=5..30", "water=5..30"]))
+  expect ranked.first_items(2).map(places).sorted() == ["air@0 water@2", "air@2 water@0"]
+  expect ranked[0].points == ranked[1].points
+}
+
+test "noise fits nothing, even in records with a fixed first byte" (seed: Int, is_framed: Bool) {
+  var file = made_up.noise(1200, seed)
+  if is_framed {
+    for at in 0..file.size by 12 { file[at] = 0xa5 }
+  }
+
+  wanted = measurements(["anything=-40000..70000"]) + [quantities.parse_clock("count=0..5e9")]
+  expect rank(file, wanted).is_empty()
+}
+
+test "text fits nothing" {
+  expect rank(made_up.text_header(2000), made_up.mooring_quantities()).is_empty()
+}
