@@ -1,0 +1,69 @@
+import ./layouts { Division }
+import ./made_up { Channel }
+import ./quantities
+
+fn best(file: [u8], wanted: [quantities.Quantity] = made_up.mooring_quantities()) -> List<Layout> {
+  frame(file, search.rank(file, wanted)[0])
+}
+
+fn offsets(layout: Layout) -> Text {
+  layout.fields.map(field => "{field.candidate.quantity.name}@{field.offset}").join(" ")
+}
+
+table Filler | byte: u8? {
+  text       | none
+  zeros      | 0
+  blank      | 255
+}
+
+fn filler(kind: Filler, size: Size) -> List<u8> {
+  if kind.byte is some(byte) { List.filled(size, byte) } else { made_up.text_header(size) }
+}
+
+test "the header is found, whatever its length and contents" {
+  header = each(0, 3, 64, 701)
+  found = best(filler(each(Filler.all), header) + made_up.mooring(80))
+  expect found.map(layout => layout.division)
+    == [Division { header, length: 10, records: 80, trailer: 0 }]
+  expect offsets(found[0]) == "time@0 temperature@4 pressure@6"
+}
+
+test "a cut-off record or a trailer is left over" {
+  tail = each(copy made_up.mooring(81)[800..805], filler(:blank, 3005), filler(:text, 45))
+  layout = best(filler(:text, 64) + made_up.mooring(80) + tail)[0]
+  expect layout.division == Division { header: 64, length: 10, records: 80, trailer: tail.size }
+
+  // The checksum could just as well come first.
+  expect layout.shortest_header == 62 and layout.longest_header == 64
+}
+
+test "records at the ends are kept when their sensors are missing or out of range" {
+  var channels = made_up.mooring_channels(80)
+  value = each(-9999.0, 20_000.0)
+  for row in [0, 1, 79] {
+    channels[1].values[row] = value
+    channels[2].values[row] = value
+  }
+
+  expect best(filler(:text, 64) + made_up.records(channels))[0].division
+    == Division { header: 64, length: 10, records: 80, trailer: 0 }
+}
+
+test "records on the far side of a long outage are kept" {
+  var file = made_up.mooring(200)
+  for at in 50..400 { file[at] = 255 }
+  expect best(file)[0].division == Division { header: 0, length: 10, records: 200, trailer: 0 }
+}
+
+test "both groupings are given when the two ends of the file disagree" {
+  file = filler(:text, 64) + made_up.records(made_up.mooring_channels(80)[..3])
+  expect best(file[..file.size - 2]).map(offsets)
+    == ["time@0 temperature@4 pressure@6", "pressure@0 time@2 temperature@6"]
+}
+
+test "a header of zeros isn't taken for readings of zero" {
+  channel = Channel { packing: :big(2), values: made_up.drifting(200, 100.0, 250.0) }
+  file = copy "BUOY".bytes + filler(:zeros, 60) + made_up.records([channel])
+  expect best(file, [quantities.parse_measurement("t=-2..5")])[0].division
+    == Division { header: 64, length: 2, records: 200, trailer: 0 }
+}

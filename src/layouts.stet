@@ -1,0 +1,78 @@
+// A layout says what every byte of the file is, or that it's unknown.
+import ./columns { Column }
+import ./periods { Period, Span }
+import ./trials { Candidate }
+
+pub data Field { offset: Size, candidate: Candidate }
+
+pub fn Field.span(self) -> Span {
+  Span { start: @offset, end: @offset + @candidate.place.format.width() }
+}
+
+// How a file divides into a header, whole records and what's left.
+pub data Division { header: Size, length: Size, records: Size, trailer: Size }
+
+pub fn divide(file_size: Size, header: Size, length: Size, records: Size) -> Division {
+  require header + records * length <= file_size
+  claim result.header + result.records * result.length + result.trailer == file_size
+  claim result.header == header and result.length == length and result.records == records
+
+  Division { header, length, records, trailer: file_size - header - records * length }
+}
+
+pub data Layout {
+  division: Division,
+  fields: List<Field>,  // in the order of their offsets
+  points: Int,
+  period: Period,
+  repeats_from: Size,     // the autocorrelation's estimate of the header's length
+  shortest_header: Size,  // any header from this to the longest gives the same readings
+  longest_header: Size,
+} where are_apart(fields.map(field => field.span()), division.length)
+
+// Returns whether the spans lie in order inside a record, and share no byte.
+fn are_apart(spans: [Span], length: Size) -> Bool {
+  var end = 0
+  for span in spans {
+    if span.start < end { return false }
+    end = span.end
+  }
+
+  end <= length
+}
+
+pub fn Layout.record_start(self, row: Size) -> Size { @division.header + row * @division.length }
+
+// Returns a column for each field, with a cell for each record.
+pub fn Layout.read(self, file: [u8]) -> List<Column> {
+  @fields.map(field => {
+    positions = List.filled_by(@division.records, row => Size(@record_start(row) + field.offset))
+    field.candidate.read(file, positions)
+  })
+}
+
+pub fn Layout.unknown(self) -> List<Span> {
+  uncovered(@fields.map(field => field.span()), @division.length)
+}
+
+spec fn covers(spans: [Span], byte: Int) -> Bool {
+  any span in spans { span.start <= byte < span.end }
+}
+
+// Returns the runs of a record's bytes that are in none of the spans.
+fn uncovered(spans: [Span], length: Size) -> List<Span> {
+  claim every byte in 0..length { covers(result, byte) != covers(spans, byte) }
+
+  var runs = List<Span>()
+  for byte in 0..length {
+    if spans.any(span => span.start <= byte < span.end) { continue }
+
+    if runs.last() is some(run) and run.end == byte {
+      runs[runs.size - 1] = Span { start: run.start, end: byte + 1 }
+    } else {
+      runs.push(Span { start: byte, end: byte + 1 })
+    }
+  }
+
+  runs
+}
