@@ -2,7 +2,7 @@
 //
 // Part of a smooth number is smooth too, and so is a smooth number with a stray byte stuck on its
 // low end. But within one number, a byte ticks up just when the byte below it wraps round.
-import ./fields { Format }
+import ./fields { Format, Order }
 
 pub type Shape =
   | whole     // or at least, nothing says otherwise
@@ -19,29 +19,31 @@ pub fn shape(file: [u8], positions: [Size], length: Size, format: Format) -> Sha
   width = format.width()
   inner = positions.filter(at => at >= 1 and at + length + width < file.size)
 
-  // A single byte could be part of a number in either order.
-  for order in if width == 1 { fields.Order.all.map(order => order) } else { [format.order] } {
-    for first in [-1, width - 1] {
-      if link(moves(file, inner, length, first, order)) is :carries { return :fragment }
-    }
-  }
+  if carries_across_ends(file, inner, length, width, format.order) { return :fragment }
 
-  for first in 0..width - 1 {
-    if link(moves(file, inner, length, first, format.order)) is :unrelated { return :glued }
-  }
+  // Its ends may belong to numbers in the other byte order. But two sensors that agree closely can
+  // look like that too, so carries inside the field overrule it.
+  other_order: Order = if format.order is :big { :little } else { :big }
+  is_claimed = carries_across_ends(file, inner, length, width, other_order)
+  if is_claimed and width == 1 { return :fragment }
 
-  :whole
+  links = List.filled_by(width - 1, first => link(moves(file, inner, length, first, format.order)))
+  if links.has(:unrelated) or (is_claimed and not links.has(:carries)) { :glued } else { :whole }
+}
+
+fn carries_across_ends(
+  file: [u8],
+  positions: [Size],
+  length: Size,
+  width: Size,
+  order: Order,
+) -> Bool {
+  [-1, width - 1].any(first => link(moves(file, positions, length, first, order)) is :carries)
 }
 
 // Follows the bytes at `first` and `first + 1` in the field, and leaves out records where neither
 // changed.
-fn moves(
-  file: [u8],
-  positions: [Size],
-  length: Size,
-  first: Int,
-  order: fields.Order,
-) -> List<Move> {
+fn moves(file: [u8], positions: [Size], length: Size, first: Int, order: Order) -> List<Move> {
   (high, low) = if order is :big { (first, first + 1) } else { (first + 1, first) }
   positions
     .map(at => Move {

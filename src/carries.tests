@@ -1,4 +1,4 @@
-import ./fields { Encoding, Order }
+import ./fields { Encoding }
 import ./made_up { Channel }
 
 const count = 300
@@ -39,4 +39,14 @@ test "a random or a constant byte below a field is glued on" {
   constant = Channel { packing: :little(1), values: List.filled(count, 7.0) }
   slow = Channel { packing: :little(1), values: made_up.drifting(count, 100.0, 6.0) }
   expect shape_at([each(made_up.random_byte(count, 3), constant), slow], 0, :uint16) is :glued
+}
+
+test "halves of two neighboring fields are glued" {
+  first = Channel { packing: :big(2), values: made_up.drifting(count, 1400.0, 400.0, seed: 5) }
+  second = Channel { packing: :big(2), values: first.values.reversed() }
+  expect shape_at([first, second], 1, :int16, :little) is :glued
+}
+
+test "two sensors that agree are both whole" {
+  expect shape_at([swinging(:little(2)), swinging(:little(2))], each(0, 2), :int16) is :whole
 }
