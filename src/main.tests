@@ -1,23 +1,93 @@
 // These tests run the real main on a simulated machine.
 import server/scenarios { CommandResult, run_command, write_file }
-import ./made_up
+import ./made_up { Channel }
 
-fn with_tool(scene: fn()) {
+const ranges = "-c time=2018-01-01..2020-12-31 -m temperature=5..30 -m pressure=950..1050"
+
+// Its second temperature is a marker, and its third pressure is a spike.
+fn mooring() -> List<u8> {
+  var channels = made_up.mooring_channels(100)
+  channels[1].values[1] = -9999.0
+  channels[2].values[2] = 20_000.0
+  made_up.text_header(37) + made_up.records(channels) + [1, 2, 3]
+}
+
+fn with_file(file: [u8], scene: fn()) {
   scenarios.run(main, autostart: false, () => {
-    write_file("buoy.bin", made_up.text_header(37) + made_up.mooring(200))
+    write_file("buoy.bin", file)
     scene()
   })
 }
 
-test "the record length is found" with scenarios {
-  with_tool(() => {
-    expect run_command("buoy.bin").stdout.starts_with("10-byte records\n")
+fn refusal(message: Str) -> CommandResult {
+  CommandResult { exit_code: 2, stderr: "buoy: {message}\n" }
+}
+
+const mooring_report: [u8] = embed "golden/mooring.txt"
+
+test "the report gives the layout, its evidence and sample rows" with scenarios {
+  with_file(mooring(), () => {
+    expect run_command("buoy.bin {ranges} -m salinity=32..38 --top 1")
+      == CommandResult { stdout: mooring_report.utf8_lossy() }
   })
 }
 
-test "a missing file is reported" with scenarios {
-  with_tool(() => {
-    expect run_command("x")
-      == CommandResult { exit_code: 2, stderr: "buoy: \"x\": no such file or folder\n" }
+test "two layouts that fit equally are both shown, even with --top 1" with scenarios {
+  water = Channel { packing: :big(2), values: made_up.drifting(100, 1400.0, 400.0, seed: 5) }
+  with_file(
+    made_up.records(
+      made_up.mooring_channels(100)[..1]
+        + [water, Channel { ..water, values: water.values.reversed() }]
+    ),
+    () => {
+      report = run_command("buoy.bin -m water=5..30 --top 1").stdout
+      expect report.starts_with("Layouts 1 and 2 fit about equally well.")
+      expect report.contains("4-5    water") and report.contains("6-7    water")
+    },
+  )
+}
+
+test "ties that aren't shown are counted" with scenarios {
+  chain = List.filled_by(12, seed => Channel {
+    packing: :big(2),
+    values: made_up.drifting(150, 1400.0, 400.0, seed),
+  })
+
+  with_file(made_up.records(made_up.mooring_channels(150)[..1] + chain), () => {
+    report = run_command("buoy.bin -m water=5..30").stdout
+    expect report.starts_with("Layouts 1 to 10 fit") and report.contains("So do at least 2 more")
+  })
+}
+
+test "nothing fits noise, an empty file or the wrong ranges" with scenarios {
+  (file, reason) = each(
+    (made_up.noise(3000), "It may be just noise."),
+    (List<u8>(), "too short"),
+    (mooring(), "no field in them"),
+  )
+  with_file(file, () => {
+    outcome = run_command("buoy.bin -c time=2030-01-01..2030-02-01 -m depth=4000..4001")
+    expect outcome.exit_code == 1 and outcome.stdout.starts_with("Nothing fits.\n")
+    expect outcome.stdout.contains(reason)
+  })
+}
+
+test "mistakes on the command line are named" with scenarios {
+  with_file([], () => {
+    expect run_command("x {ranges}") == refusal("\"x\": no such file or folder")
+    expect run_command("buoy.bin")
+      == refusal("say what the buoy measured, as in --measure temperature=-2..35")
+    expect run_command("buoy.bin -m t=5") == refusal("--measure t=5: write it as NAME=LOW..HIGH")
+    expect run_command("buoy.bin -c t=5") == refusal("--clock t=5: write it as NAME=LOW..HIGH")
+    expect run_command("buoy.bin -c t=0..5 -m t=0..5") == refusal("t is named more than once")
+  })
+}
+
+test "a wrong count of values from Python stops the search" with scenarios {
+  with_file(mooring(), () => {
+    fields.Struct.unpack.answer_next(:ok([1.0]))
+    outcome = run_command("buoy.bin {ranges}")
+    expect outcome.exit_code == 3 and outcome.stdout.is_empty()
+    expect outcome.stderr.starts_with("buoy: Python's struct returned 1 values for")
   })
 }

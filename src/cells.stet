@@ -1,0 +1,28 @@
+// How a layout's values are written, both in the report and in an exported table.
+import ./columns { Column }
+import ./periods { Span }
+import ./trials { Candidate }
+
+// Formats a value that's within the field's range.
+pub fn value_text(field: Candidate, value: F64) -> Text {
+  field.conversion.show(value, field.place.format.encoding)
+}
+
+// Formats a number as it's stored, with no scale.
+pub fn raw_text(field: Candidate, raw: F64) -> Text {
+  if field.place.format.encoding is :float32 { "{F32(raw)}" } else { "{raw}" }
+}
+
+// Returns the cell's reading, or else says why it has none.
+pub fn describe(field: Candidate, column: Column, row: Size) -> Text {
+  match column.cells[row] {
+    :reading(value) => value_text(field, value)
+    :missing => "missing (stored {raw_text(field, column.raws[row])})"
+    :out_of_range => "out of range (stored {raw_text(field, column.raws[row])})"
+  }
+}
+
+// Returns "4-5" for the bytes at offsets 4 and 5.
+pub fn byte_range(span: Span) -> Text {
+  if span.size() == 1 { "{span.start}" } else { "{span.start}-{span.end - 1}" }
+}
