@@ -1,15 +1,16 @@
 // buoy FILE --clock NAME=FROM..TO --measure NAME=LOW..HIGH ...
 //
-// Reads the command line and the file, and prints the ranked layouts.
+// Reads the command line and the file, and prints the ranked layouts or exports one of them.
 import cli
 import io
 import system
+import ./export
 import ./fields
 import ./framing
 import ./layouts { Layout }
 import ./quantities { Quantity }
 import ./report
-import ./search
+import ./search { Sketch }
 import ./ties
 
 // Works out likely record lengths and fields in an undocumented binary buoy file.
@@ -18,15 +19,20 @@ data Options {
   clocks: List<Text>,        // a clock, as in time=2019-01-01..2020-12-31 or uptime=0..1e7
   measurements: List<Text>,  // a measurement, as in temperature=-2..35
   top: Top = 3,              // how many layouts to show, though ties are shown anyway
-}
+  pick: Pick?,               // write layout N as a CSV table, in place of the report
+  out: cli.File?,            // where to save the table, which is otherwise printed
+} where out is none or pick is not none, "--out needs --export"
 
 type Top = Int where 1 <= it <= search.max_ranked
+type Pick = Int where it >= 1
 
 Options is cli.Cli {
   file as "FILE",
   clocks as "-c --clock RANGE",
   measurements as "-m --measure RANGE",
-  top as "--top N"
+  top as "--top N",
+  pick as "--export N",
+  out as "-o --out FILE"
 }
 
 table Outcome  | exit_code: u8 {
@@ -63,19 +69,56 @@ fn read_quantities(options: Options) -> List<Quantity> {
   wanted
 }
 
+fn print_report(file: [u8], sketches: [Sketch], top: Top, wanted: [Quantity]) {
+  selection = ties.select(sketches.map(sketch => sketch.points), top)
+  var shown = List<Layout>()
+  for sketch in sketches[..selection.shown] { shown.append(framing.frame(file, sketch)) }
+  io.write_stdout(report.ranking(file, shown, selection.hidden_ties, wanted))
+}
+
+// Returns the layout that has this number in the report.
+fn numbered(file: [u8], sketches: [Sketch], pick: Pick) -> Layout {
+  var layouts = List<Layout>()
+  for sketch in sketches {
+    layouts.append(framing.frame(file, sketch))
+    if layouts.size >= pick { return layouts[pick - 1] }
+  }
+
+  fail UsageError { message: "there's no layout {pick}, since the last is {layouts.size}" }
+}
+
+fn save_table(file: [u8], layout: Layout, source: Path, out: Path?) {
+  claim before io.save_or_print(target, _) {
+    if target is some(path) { io.is_same_file(source, path) returned false }
+  }
+
+  if out is some(path) and io.is_same_file(source, path) {
+    fail UsageError { message: "--out names the buoy file, which would be overwritten" }
+  }
+
+  columns = layout.read(file)
+  io.save_or_print(out, add => export.write(file, layout, columns, add))
+}
+
 fn run(options: Options) -> Outcome {
+  claim never uses files except [files.read, save_table]
+
   wanted = read_quantities(options)
   file = io.read(options.file.path())
   sketches = search.rank(file, wanted)
   if sketches.is_empty() {
-    io.write_stdout(report.nothing_fits(file))
+    // Whatever reads a table from standard output mustn't take this for one.
+    text = report.nothing_fits(file)
+    if options.pick is none { io.write_stdout(text) } else { io.print_error(text.trim_end()) }
     return :nothing_fits
   }
 
-  selection = ties.select(sketches.map(sketch => sketch.points), options.top)
-  var shown = List<Layout>()
-  for sketch in sketches[..selection.shown] { shown.append(framing.frame(file, sketch)) }
-  io.write_stdout(report.ranking(file, shown, selection.hidden_ties, wanted))
+  if options.pick is some(pick) {
+    save_table(file, numbered(file, sketches, pick), options.file.path(), options.out?.path())
+  } else {
+    print_report(file, sketches, options.top, wanted)
+  }
+
   :fits
 }
 

@@ -1,5 +1,5 @@
 // These tests run the real main on a simulated machine.
-import server/scenarios { CommandResult, run_command, write_file }
+import server/scenarios { CommandResult, read_file, read_file_bytes, run_command, write_file }
 import ./made_up { Channel }
 
 const ranges = "-c time=2018-01-01..2020-12-31 -m temperature=5..30 -m pressure=950..1050"
@@ -89,5 +89,53 @@ test "a wrong count of values from Python stops the search" with scenarios {
     outcome = run_command("buoy.bin {ranges}")
     expect outcome.exit_code == 3 and outcome.stdout.is_empty()
     expect outcome.stderr.starts_with("buoy: Python's struct returned 1 values for")
+  })
+}
+
+test "an exported table states its assumptions, and leaves out what isn't a reading"
+    with scenarios {
+  with_file(mooring(), () => {
+    lines = run_command("buoy.bin {ranges} --export 1").stdout.lines().map(line => "{line}")
+    expect lines.size == 101
+    expect lines[..4].join("\n") == """
+      record,"time (assumed seconds since 1970-01-01, UTC)",temperature (assumed x 0.01),pressure (assumed x 0.1),unknown 8-9,notes
+      1,2019-03-01T00:00:00Z,11.50,1021.3,0xc013,
+      2,2019-03-01T00:10:00Z,,1022.4,0x8c3a,temperature missing (stored -9999)
+      3,2019-03-01T00:20:00Z,11.35,,0x667c,pressure out of range (stored 20000)
+      """
+  })
+}
+
+test "the layout that's exported is the one with that number in the report" with scenarios {
+  with_file(mooring(), () => {
+    command = "buoy.bin -c time=2018-01-01..2020-12-31 -m t=-2..35 -m p=950..1050"
+    (_, second) = run_command(command).stdout.cut_text("Layout 2:")
+    expect second is some(rest) and rest.contains("little-endian  x 0.001\n")
+
+    expect run_command("{command} --export 2 --out table.csv") == CommandResult {}
+    expect read_file("table.csv") is some(table)
+      and table.contains("t (assumed x 0.001)")
+      and table.contains(":00Z,1.150,1021.3,")
+  })
+}
+
+test "the buoy file is never overwritten" with scenarios {
+  with_file(mooring(), () => {
+    expect run_command("buoy.bin {ranges} --export 1 --out ./buoy.bin")
+      == refusal("--out names the buoy file, which would be overwritten")
+    expect read_file_bytes("buoy.bin") == mooring()
+  })
+}
+
+test "no table is written for a layout that doesn't exist" with scenarios {
+  with_file(mooring(), () => {
+    expect run_command("buoy.bin -m p=950..1050 --export 9 -o table.csv").stderr
+      .starts_with("buoy: there's no layout 9")
+    expect run_command("buoy.bin -m p=950..1050 -o table.csv").stderr
+      .contains("--out needs --export")
+
+    nothing = run_command("buoy.bin -m depth=4000..4001 --export 1 -o table.csv")
+    expect nothing.exit_code == 1 and nothing.stdout.is_empty()
+    expect nothing.stderr.starts_with("Nothing fits.") and read_file("table.csv") is none
   })
 }
