@@ -145,7 +145,7 @@ fn behavior(field: Candidate) -> Text {
       "It advances in {percent(forward)} of its changes, usually by {step.round_to(3)}{unit}.\n"
     }
     :drifts(roughness) => "It drifts, in steps {percent(roughness)} as large as if shuffled.\n"
-    :counts => "It hardly does anything but rise, so it may be a counter.\n"
+    :counts => "It nearly always rises by the same amount, so it may be a counter.\n"
   }
 }
 

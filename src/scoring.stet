@@ -12,7 +12,7 @@ pub type Points = Int where min_points <= it <= max_points
 pub type Behavior =
   | advances(F64, F64)  // the share of changes that go forward, and the usual step
   | drifts(F64)         // the mean step, as a share of the mean step if the values were shuffled
-  | counts              // it hardly does anything but rise, which suggests a counter
+  | counts              // it nearly always rises by the same amount, which suggests a counter
 
 pub data Fit { points: Points, behavior: Behavior }
 
@@ -103,15 +103,19 @@ fn judge_drift(readings: [F64], ordered: [F64], changes: [F64]) -> (F64, Behavio
   if not (roughness <= max_roughness and significance >= min_significance) { return none }
 
   merit = 1.0 - roughness * roughness
-  if is_counting(changes) { (merit / 2.0, :counts) } else { (merit, :drifts(roughness)) }
+  if is_counting(changes, readings.size) {
+    (merit / 2.0, :counts)
+  } else {
+    (merit, :drifts(roughness))
+  }
 }
 
-// A counter only rises, or rises by a fixed step and then starts again. `changes` are sorted.
-fn is_counting(changes: [F64]) -> Bool {
+// A counter rises by a fixed step, and may start again. A coarse sensor that's warming can do that
+// too, but not for long. `changes` are sorted.
+fn is_counting(changes: [F64], readings: Size) -> Bool {
   usual = changes[changes.size / 2]
-  rising = changes.count(step => step > 0.0)
   fixed = changes.count(step => (step - usual).abs() < usual / 100.0)
-  share(rising, changes.size) >= 0.98 or share(fixed, changes.size) >= 0.8
+  share(fixed, changes.size) >= 0.8 and (fixed >= 40 or share(fixed, readings) >= 0.8)
 }
 
 // Returns the mean distance between all pairs of these sorted values.

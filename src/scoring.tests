@@ -66,3 +66,11 @@ test "the mean difference is that of all pairs" (numbers: List<u8>) {
   pairs = F64(values.size * (values.size - 1))
   expect mean_difference(values.sorted_by(value => value)).is_near(total / pairs, 1e-9)
 }
+
+test "water that only warms isn't taken for a counter" {
+  warming = each(
+    List.filled_by(60, row => F64(1000 + row * row / 4)),
+    List.filled_by(90, row => F64(1000 + row / 3)),
+  )
+  expect as_temperature(warming)?.behavior is some(:drifts(_))
+}
