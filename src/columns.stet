@@ -103,15 +103,17 @@ fn find_markers(raws: [F64], conversion: Conversion, quantity: Quantity) -> List
   })
 }
 
-// Returns whether the suspect is usually a jump away from the last ordinary reading before it.
+// Returns whether the suspect is usually a jump away from the last ordinary reading before it. If
+// it does that repeatedly, smaller jumps will do, since the readings may well drift past a marker.
 fn stands_apart(suspect: F64, raws: [F64], is_ordinary: [Bool], jump: F64) -> Bool {
   first = is_ordinary.find(true) else return false
+  limit = if raws.count(raw => raw == suspect) >= min_repeats { 0.4 * jump } else { jump }
   var last = raws[first], balance = 0
   for at, raw in raws {
     if is_ordinary[at] {
       last = raw
     } else if raw == suspect {
-      balance += if (raw - last).abs() > jump { 1 } else { -1 }
+      balance += if (raw - last).abs() > limit { 1 } else { -1 }
     }
   }
 

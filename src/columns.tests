@@ -39,3 +39,9 @@ test "drifting just out of range isn't a marker" {
 test "a column may have no readings" {
   expect air([]).cells.is_empty() and air([-9999.0, F64.nan()]).missing() == 2
 }
+
+test "a marker is found though the readings drift past it" {
+  var raws = List.filled_by(60, row => F64(-1490 + 100 * (row % 20 - 10).abs()))
+  for row in [10, 21, 30, 41, 50] { raws[row] = -999.0 }
+  expect air(raws).markers == [-999.0]
+}
