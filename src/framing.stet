@@ -120,19 +120,20 @@ fn Cycle.vote(self, file: [u8], occurrence: Size, inward: Int) -> Int {
   field = @field(occurrence)
   column = @columns[occurrence % @fields.size]
   row = occurrence / @fields.size
+  raw = column.raws[row]
+
+  // A clock is so much harder to match by chance that it outvotes the rest of its record.
+  weight = if field.quantity.role is :measurement { 1 } else { @fields.size }
   vote = match column.cells[row] {
-    :out_of_range => vote_against
-    :missing => {
-      raw = column.raws[row]
-      if raw.is_nan() or columns.is_customary_marker(raw) { vote_for } else { 0 }
-    }
+    // Any other marker may just be a word that the header repeats.
+    :missing if raw.is_nan() or columns.is_customary_marker(raw) => vote_for
+    :missing | :out_of_range => vote_against * weight
     :reading(value) => if field.quantity.role is :measurement {
       is_near = nearby(column, row, inward).any(other => (other - value).abs() <= field.reach)
       if is_near { vote_for } else { vote_against }
     } else {
       match nearby(column, row, inward).first().map(other => F64(inward) * (other - value)) {
-        // A clock that's in step vouches for its record, whatever the sensors read.
-        some(step) if 0.0 < step <= field.reach => -vote_against * @fields.size
+        some(step) if 0.0 < step <= field.reach => -vote_against * weight
         some(step) if step != 0.0 => vote_against
         else => 0
       }

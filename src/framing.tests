@@ -67,3 +67,9 @@ test "a header of zeros isn't taken for readings of zero" {
   expect best(file, [quantities.parse_measurement("t=-2..5")])[0].division
     == Division { header: 64, length: 2, records: 200, trailer: 0 }
 }
+
+test "a header that repeats like records is still a header" {
+  line: List<u8> = ['S', 'N', ' ', '7', 0xdc, 0x05, 0x92, 0x27, ';', ' ']
+  file = List.filled(40, line).join([]) + made_up.mooring(80)
+  expect best(file)[0].division == Division { header: 400, length: 10, records: 80, trailer: 0 }
+}

@@ -77,12 +77,14 @@ pub fn repeating_span(file: [u8], length: RecordLength) -> Span {
   require file.size >= length
 
   rates = recurrence_by_column(file, length)
-  var best = Span { start: 0, end: 0 }, best_total = 0.0, start = 0, total = 0.0
+  var best = Span { start: 0, end: 0 }, best_total = 0.0, start = 0, total = 0.0, is_copy = false
   for at in 0..file.size - length {
+    if at % length == 0 { is_copy = is_copied_row(file, at, length) }
+
     // A steady column counts for the stretch where it recurs, and against it where it doesn't.
-    rate = rates[at % length]
+    rate = if is_copy { 0.0 } else { rates[at % length] }
     total += rate * ((if recurs(file, at, length) { 1.0 } else { 0.0 }) - rate / 2.0)
-    if total < 0.0 {
+    if total <= 0.0 {
       start = at + 1
       total = 0.0
     } else if total > best_total {
@@ -94,12 +96,21 @@ pub fn repeating_span(file: [u8], length: RecordLength) -> Span {
   best
 }
 
+fn is_padding(row: [u8]) -> Bool { row.all(byte => byte == row[0]) }
+
+// A row that's an exact copy of the next could be a quiet spell, or a pattern that fills a header.
+// So it counts neither way.
+fn is_copied_row(file: [u8], start: Int, length: RecordLength) -> Bool {
+  row = file[start..start + length]
+  not is_padding(row) and file[start + length..].starts_with(row)
+}
+
 // Rows of padding are left out, since most of a dump of a logger's memory may be blank.
 fn recurrence_by_column(file: [u8], length: RecordLength) -> List<F64> {
   var counts = List.filled(length, 0), rows = 0
   for row in 0..file.size / length - 1 {
     start = row * length
-    if file[start..start + length].all(byte => byte == file[start]) { continue }
+    if is_padding(file[start..start + length]) { continue }
 
     rows += 1
     for column in 0..length {

@@ -20,7 +20,12 @@ test "padding has no record length" {
 }
 
 test "the repeating span leaves out a header and blank memory" {
-  header = each(made_up.text_header(503), made_up.noise(503), List.filled(503, u8(0)))
+  header = each(
+    made_up.text_header(503),
+    made_up.noise(503),
+    List.filled(503, u8(0)),
+    copy "0123456789".repeat(51).bytes[..503],
+  )
   span = repeating_span(header + made_up.mooring(60) + List.filled(9000, u8(255)), 10)
   expect (span.start - 503).abs() <= 20 and (span.end - 1103).abs() <= 20
 }

@@ -12,7 +12,7 @@ Layout 1: 285 of 400 points
 
   Evidence
     Record length: 37.8% of bytes recur 10 bytes later, against 0.3% at unrelated distances.
-    Header: the repetition starts near byte 36, and the first plausible value is at byte 37.
+    Header: the repetition starts near byte 39, and the first plausible value is at byte 37.
       Any header of 35 to 37 bytes gives the same readings.
     time: 99 points. It advances in 100.0% of its changes, usually by 600 s.
       100 in range, from 2019-03-01T00:00:00Z to 2019-03-01T16:30:00Z.
