@@ -9,12 +9,9 @@ import ./periods { Span }
 import ./search { Sketch }
 import ./trials { Candidate }
 
-// Ending on a whole record counts for about as much as one value does. Where the two disagree, the
-// totals come within the margin, and both layouts are given.
+// A value that doesn't belong is a little more telling than one that does.
 const vote_for = 10
 const vote_against = -12
-const vote_for_whole_records = 11
-const margin = 1
 
 // A measurement is compared with a few of its neighbors, in case the nearest is a spike.
 const neighbors = 3
@@ -23,8 +20,9 @@ const neighbors = 3
 // are numbered in the order of their positions, so field `n % fields.size` has occurrence `n`.
 data Cycle { length: Size, fields: List<Candidate>, columns: List<Column> }
 
-// A start for the records at occurrence `first`, with the headers that would allow it.
-data Start { first: Size, shortest: Size, longest: Size, header: Size, votes: Int }
+// A start for the records at occurrence `first`. Unknown bytes between the last field and the
+// first could be at either end of a record, so it allows headers from `shortest` to `longest`.
+data Start { first: Size, shortest: Size, longest: Size, votes: Int }
 
 // Returns a layout for each of the best ways to group the sketch's fields into records.
 pub fn frame(file: [u8], sketch: Sketch) -> List<Layout> {
@@ -35,13 +33,14 @@ pub fn frame(file: [u8], sketch: Sketch) -> List<Layout> {
   cycle = Cycle { length, fields, columns }
 
   middle_row = (sketch.span.start + sketch.span.size() / 2) / length
-  starts = cycle.starts(file, middle_row).sorted_by(start => -start.votes)
-  starts.filter(start => start.votes >= starts[0].votes - margin).map(start => {
-    records = cycle.count_records(file, start, middle_row)
+  starts = cycle.starts(file, middle_row)
+  last = cycle.last_occurrence(file, middle_row)
+  cycle.choose(file, starts, last).map(((start, header)) => {
+    records = cycle.count_records(file, start, header, last)
     Layout {
-      division: layouts.divide(file.size, start.header, length, records),
+      division: layouts.divide(file.size, header, length, records),
       fields: List.filled_by(fields.size, index => Field {
-        offset: cycle.position(start.first + index) - start.header,
+        offset: cycle.position(start.first + index) - header,
         candidate: cycle.field(start.first + index),
       }),
       points: sketch.points,
@@ -72,47 +71,70 @@ fn Cycle.starts(self, file: [u8], middle_row: Size) -> List<Start> {
     if total > best[index].0 { best[index] = (total, occurrence) }
   }
 
-  best.map(((votes, first)) => @start_at(file, first, votes))
+  best.map(((votes, first)) => Start {
+    first,
+    shortest: max(@end(first + @fields.size - 1) - @length, 0),
+    longest: @position(first),
+    votes,
+  })
 }
 
-// Unknown bytes between the last field and the first could be at either end of a record.
-fn Cycle.start_at(self, file: [u8], first: Size, votes: Int) -> Start {
-  longest = @position(first)
-  shortest = max(@end(first + @fields.size - 1) - @length, 0)
-  aligned = longest - (longest - file.size).floor_mod(@length)
-  if aligned >= shortest {
-    return Start {
-      first,
-      shortest,
-      longest,
-      header: aligned,
-      votes: votes + vote_for_whole_records,
+// Walks on from the middle of the data, and returns the occurrence where the votes peak.
+fn Cycle.last_occurrence(self, file: [u8], middle_row: Size) -> Size {
+  var last = (middle_row + 1) * @fields.size - 1, total = 0, best = 0
+  var occurrence = last + 1
+  while @end(occurrence) <= file.size {
+    total += @vote(file, occurrence, -1)
+    if total > best {
+      best = total
+      last = occurrence
+    }
+
+    occurrence += 1
+  }
+
+  last
+}
+
+// Returns the likeliest starts, each with its header's length. The first values point to one, and
+// a file that ends on a whole record points to one too. If they disagree over just one value, it
+// may be a spike, or the file may have been cut short, so both are returned.
+fn Cycle.choose(self, file: [u8], starts: [Start], last: Size) -> List<(Start, Size)> {
+  best = starts.max_by(start => (start.votes, start.first)) else panic("a sketch has a field")
+  by_values = (best, @header_by_recurrence(file, best))
+
+  // Where the file ends says nothing if it has a trailer.
+  if file.size - @end(last) >= 2 * @length { return [by_values] }
+
+  for start in starts {
+    header = start.longest - (start.longest - file.size).floor_mod(@length)
+    if header < start.shortest or start.votes < best.votes + vote_against { continue }
+
+    by_end = (start, Size(header))
+    if start == best { return [by_end] }
+    return if start.votes > best.votes + vote_against {
+      [by_end, by_values]
+    } else {
+      [by_values, by_end]
     }
   }
 
-  // Otherwise, take in the bytes that recur in the next record, as a sync word does.
-  var header = longest
-  while header > shortest and file[header - 1] == file[header - 1 + @length] { header -= 1 }
-  Start { first, shortest, longest, header, votes }
+  [by_values]
 }
 
-// Walks on from the middle of the data, to the whole record where the votes peak.
-fn Cycle.count_records(self, file: [u8], start: Start, middle_row: Size) -> Size {
-  var records = middle_row - start.first / @fields.size, total = 0, best = 0
-  for row in records..(file.size - start.header) / @length {
-    for index in 0..@fields.size {
-      total += @vote(file, start.first + row * @fields.size + index, -1)
-    }
+// Gives the first record any unknown bytes before it that recur in the next, as a sync word does.
+fn Cycle.header_by_recurrence(self, file: [u8], start: Start) -> Size {
+  var header = start.longest
+  while header > start.shortest and file[header - 1] == file[header - 1 + @length] { header -= 1 }
+  header
+}
 
-    is_last = start.header + (row + 1) * @length == file.size
-    votes = if is_last { total + vote_for_whole_records } else { total }
-    if votes > best {
-      best = votes
-      records = row + 1
-    }
-  }
-
-  records
+// Counts the whole records up to the one with the last good value. If exactly one more would end
+// the file, that's a record too, however bad its values are.
+fn Cycle.count_records(self, file: [u8], start: Start, header: Size, last: Size) -> Size {
+  records = (last - start.first) / @fields.size + 1
+  is_one_short = header + (records + 1) * @length == file.size
+  if is_one_short { records + 1 } else { min(records, (file.size - header) / @length) }
 }
 
 // `inward` is the direction of the middle of the data, which is 1 or -1.

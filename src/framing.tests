@@ -29,7 +29,12 @@ test "the header is found, whatever its length and contents" {
 }
 
 test "a cut-off record or a trailer is left over" {
-  tail = each(copy made_up.mooring(81)[800..805], filler(:blank, 3005), filler(:text, 45))
+  tail = each(
+    copy made_up.mooring(81)[800..805],
+    filler(:blank, 3005),
+    filler(:blank, 3000),
+    filler(:text, 45),
+  )
   layout = best(filler(:text, 64) + made_up.mooring(80) + tail)[0]
   expect layout.division == Division { header: 64, length: 10, records: 80, trailer: tail.size }
 
@@ -72,4 +77,9 @@ test "a header that repeats like records is still a header" {
   line: List<u8> = ['S', 'N', ' ', '7', 0xdc, 0x05, 0x92, 0x27, ';', ' ']
   file = List.filled(40, line).join([]) + made_up.mooring(80)
   expect best(file)[0].division == Division { header: 400, length: 10, records: 80, trailer: 0 }
+}
+
+test "a header of zeros doesn't hide the true grouping of a file that was cut short" {
+  file = filler(:zeros, 64) + made_up.records(made_up.mooring_channels(80)[..3])
+  expect best(file[..file.size - 2]).map(offsets).has("time@0 temperature@4 pressure@6")
 }
