@@ -41,17 +41,14 @@ fn carries_across_ends(
   [-1, width - 1].any(first => link(moves(file, positions, length, first, order)) is :carries)
 }
 
-// Follows the bytes at `first` and `first + 1` in the field, and leaves out records where neither
-// changed.
+// Follows the bytes at `first` and `first + 1` in the field.
 fn moves(file: [u8], positions: [Size], length: Size, first: Int, order: Order) -> List<Move> {
   (high, low) = if order is :big { (first, first + 1) } else { (first + 1, first) }
-  positions
-    .map(at => Move {
-      // The high byte may wrap round too, as it does when a signed number passes zero.
-      high: Int(i8.wrap(Int(file[at + high + length]) - Int(file[at + high]))),
-      low: F64(Int(file[at + low + length]) - Int(file[at + low])) / 256.0,
-    })
-    .filter(move => move.high != 0 or move.low != 0.0)
+  positions.map(at => Move {
+    // The high byte may wrap round too, as it does when a signed number passes zero.
+    high: Int(i8.wrap(Int(file[at + high + length]) - Int(file[at + high]))),
+    low: F64(Int(file[at + low + length]) - Int(file[at + low])) / 256.0,
+  })
 }
 
 // Fits a line to the low byte's moves against the high byte's. A carry makes its slope near -1,
@@ -69,7 +66,7 @@ fn link(moves: [Move]) -> Link {
   if weight > 0.0 and slope < -0.3 and slope * weight.sqrt() < -4.0 * 0.41 { return :carries }
 
   ticks = moves.filter(move => move.high != 0)
-  has_small_steps = ticks.size * 5 < moves.size * 2
+  has_small_steps = ticks.size * 5 < moves.count(move => move.high != 0 or move.low != 0.0) * 2
   misses_carries = has_small_steps and weight >= 8.0 and slope > -0.25
   is_low_idle = ticks.size >= 8 and ticks.sum(move => move.low.abs()) < 0.1 * F64(ticks.size)
   if misses_carries or is_low_idle { :unrelated } else { :unclear }

@@ -50,3 +50,7 @@ test "halves of two neighboring fields are glued" {
 test "two sensors that agree are both whole" {
   expect shape_at([swinging(:little(2)), swinging(:little(2))], each(0, 2), :int16) is :whole
 }
+
+test "the middle of a signed number is a fragment, since its sign carries on above it" {
+  expect shape_at([swinging(:little(4), 25_000.0)], 1, :int16) is :fragment
+}
