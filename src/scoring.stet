@@ -99,7 +99,9 @@ fn judge_drift(readings: [F64], ordered: [F64], changes: [F64]) -> (F64, Behavio
 
   mean_step = changes.sum(step => step.abs()) / F64(readings.size - 1)
   roughness = mean_step / mean_difference(ordered)
-  significance = (1.0 - roughness) * F64(changes.size).sqrt()
+
+  // A reading that just repeats the one before is weaker evidence than one that moves a little.
+  significance = (1.0 - roughness) * F64(min(readings.size, 2 * changes.size)).sqrt()
   if not (roughness <= max_roughness and significance >= min_significance) { return none }
 
   merit = 1.0 - roughness * roughness
@@ -143,8 +145,7 @@ fn doubt_in_conversion(conversion: Conversion, encoding: Encoding, quantity: Qua
     :counted(:unix) | :counted(:unix_ms) | :scaled(0) => 0.0
     :counted(_) => 4.0
     :scaled(_) if encoding.kind is :float or quantity.role is :elapsed => 15.0
-    :scaled(-3..=-1) => 3.0
-    :scaled(-4) => 6.0
+    :scaled(-4..=-1) => 3.0
     :scaled(_) => 12.0
   }
 }

@@ -74,3 +74,7 @@ test "water that only warms isn't taken for a counter" {
   )
   expect as_temperature(warming)?.behavior is some(:drifts(_))
 }
+
+test "a coarse sensor fits, though it seldom changes" {
+  expect as_temperature(List.filled_by(60, row => F64(150 - row / 6)), -1) is not none
+}

@@ -141,10 +141,13 @@ fn steps_between_readings(trial: Trial, column: Column, length: Size) -> List<Si
 // Keeps the best candidates. Those that differ only in name, as int16 and uint16 do for small
 // positive numbers, become one.
 fn shortlist(all: [Candidate], file: [u8], span: Span, length: Size) -> List<Candidate> {
+  // The span's ends are rough, and may take in a little of the header or the trailer.
+  margin = min(2 * length, span.size() / 4)
+  sure = Span { start: span.start + margin, end: span.end - margin }
   var kept = List<Candidate>()
   for candidate in all.sorted_by(each => -each.fit.points) {
-    if kept.find_where(better => are_twins(better, candidate, file, span, length)) is some(at) {
-      kept[at].twins.push(candidate.place)
+    if kept.find_where(better => are_twins(better, candidate, file, sure, length)) is some(at) {
+      kept[at] = merge(kept[at], candidate, file, sure, length)
     } else if kept.size < max_candidates {
       kept.push(candidate)
     }
@@ -153,20 +156,31 @@ fn shortlist(all: [Candidate], file: [u8], span: Span, length: Size) -> List<Can
   kept
 }
 
+// The narrower twin stands for both, since constant bytes beside it prove nothing. But if those
+// bytes change with its markers, they're part of the field.
+fn merge(inner: Candidate, outer: Candidate, file: [u8], span: Span, length: Size) -> Candidate {
+  width = outer.place.format.width()
+  from = outer.place.distance_to(inner.place, length)
+  positions = outer.place.sample(span, length)
+  extra = List
+    .filled_by(width, byte => byte)
+    .filter(byte => byte < from or byte >= from + inner.place.format.width())
+  if extra.any(byte => positions.any(at => file[at + byte] != file[positions[0] + byte])) {
+    Candidate { ..outer, twins: inner.twins + [inner.place] }
+  } else {
+    Candidate { ..inner, twins: inner.twins + [outer.place] }
+  }
+}
+
 // `a` has to lie inside `b`. Otherwise its extra bytes might be needed by another field.
 fn are_twins(a: Candidate, b: Candidate, file: [u8], span: Span, length: Size) -> Bool {
   is_inside = (a.place.phase - b.place.phase).floor_mod(length) + a.place.format.width()
     <= b.place.format.width()
   if a.conversion != b.conversion or not is_inside { return false }
 
-  // The span's ends are rough, and may take in a little of the header or the trailer.
-  margin = 2 * length
-  if span.size() <= 4 * margin { return false }
-  inner = Span { start: span.start + margin, end: span.end - margin }
-
   // The sample rules out most pairs cheaply, but it could miss the one record where they differ.
-  read_alike(a, b, file, a.place.sample(inner, length), length)
-    and read_alike(a, b, file, a.place.positions(inner, length), length)
+  read_alike(a, b, file, a.place.sample(span, length), length)
+    and read_alike(a, b, file, a.place.positions(span, length), length)
 }
 
 fn read_alike(a: Candidate, b: Candidate, file: [u8], positions: [Size], length: Size) -> Bool {

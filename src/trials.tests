@@ -49,3 +49,14 @@ test "places overlap just when they share a byte" (a: Phase, b: Phase, x: Encodi
   bytes_b = List.filled_by(y.width, index => (b + index) % 12)
   expect little(a, x).overlaps(little(b, y), 12) == bytes_a.any(byte => bytes_b.has(byte))
 }
+
+test "a marker shows how wide its field is" {
+  var values = made_up.drifting(200, 1500.0, 400.0)
+  values[100] = -9999.0
+  expect wide_temperatures(values)[0].place == little(0, :int32)
+}
+
+test "a 32-bit field is favored over its middle bytes" {
+  best = wide_temperatures(made_up.drifting(200, 180_000.0, 40_000.0))[0]
+  expect best.place == little(0, :int32) and best.conversion == :scaled(-4)
+}
