@@ -8,7 +8,10 @@ pub const max_record_bytes = 512
 pub const min_records = 16
 
 const max_surveyed_bytes = 1 << 20
+
+// The highest few peaks are always tried, and lower ones until there are enough lengths.
 const max_peaks = 4
+const max_lengths = 6
 
 // A peak has to stand this many standard deviations above the background.
 const min_deviations = 6.0
@@ -51,8 +54,26 @@ pub fn likely_periods(file: [u8]) -> List<Period> {
     }
   }
 
-  highest = peaks.sorted_by(peak => -peak.recurrence)
-  peaks.filter(peak => highest.first_items(max_peaks).any(high => may_cause(peak, high)))
+  by_height = peaks.sorted_by(peak => -peak.recurrence)
+  var chosen = List<Period>()
+  for place, high in by_height {
+    // The highest peaks may all be echoes of one pattern, such as the lines of a long header.
+    is_new =
+      chosen.all(other => high.length % other.length != 0) and is_comparable(high, by_height[0])
+    if place >= max_peaks and not (is_new and chosen.size < max_lengths) { continue }
+
+    // A multiple of the true length can peak higher than the length itself, as when the low byte of
+    // an hourly clock comes round every 16 records. So a peak's strong divisors are tried too.
+    for peak in peaks {
+      if high.length % peak.length == 0 and is_comparable(peak, high) { chosen.push_unique(peak) }
+    }
+  }
+
+  chosen.sorted_by(peak => peak.length)
+}
+
+fn is_comparable(peak: Period, high: Period) -> Bool {
+  3.0 * (peak.recurrence - peak.background) >= high.recurrence - high.background
 }
 
 fn recurrence(file: [u8], compared: Int, lag: Int) -> F64 {
@@ -62,13 +83,6 @@ fn recurrence(file: [u8], compared: Int, lag: Int) -> F64 {
   }
 
   F64(count) / F64(compared)
-}
-
-// A multiple of the true length can peak higher than the length itself, as when the low byte of an
-// hourly clock comes round every 16 records. So a high peak's strong divisors are tried too.
-fn may_cause(peak: Period, high: Period) -> Bool {
-  high.length % peak.length == 0
-    and 3.0 * (peak.recurrence - peak.background) >= high.recurrence - high.background
 }
 
 // Returns the stretch of the file that repeats every `length` bytes. Its start is a first estimate

@@ -29,3 +29,7 @@ test "the repeating span leaves out a header and blank memory" {
   span = repeating_span(header + made_up.mooring(60) + List.filled(9000, u8(255)), 10)
   expect (span.start - 503).abs() <= 20 and (span.end - 1103).abs() <= 20
 }
+
+test "a header with a stronger pattern of its own doesn't hide the record length" {
+  expect lengths(copy "SN 418;".repeat(100).bytes + made_up.mooring(100)).has(10)
+}
