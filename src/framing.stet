@@ -97,29 +97,33 @@ fn Cycle.last_occurrence(self, file: [u8], middle_row: Size) -> Size {
 }
 
 // Returns the likeliest starts, each with its header's length. The first values point to one, and
-// a file that ends on a whole record points to one too. If they disagree over just one value, it
-// may be a spike, or the file may have been cut short, so both are returned.
+// the end of the data points to one too. If they disagree over just one value, it may be a spike,
+// or the file may have been cut short, so both are returned.
 fn Cycle.choose(self, file: [u8], starts: [Start], last: Size) -> List<(Start, Size)> {
   best = starts.max_by(start => (start.votes, start.first)) else panic("a sketch has a field")
   by_values = (best, @header_by_recurrence(file, best))
+  by_end = @start_by_end(file, starts, last) else return [by_values]
+  if by_end.0 == best { return [by_end] }
 
-  // Where the file ends says nothing if it has a trailer.
-  if file.size - @end(last) >= 2 * @length { return [by_values] }
+  shortfall = by_end.0.votes - best.votes
+  if shortfall > vote_against { return [by_end, by_values] }
+  if shortfall == vote_against { [by_values, by_end] } else { [by_values] }
+}
+
+// Returns the start that makes the data end on a whole record, with its header's length.
+fn Cycle.start_by_end(self, file: [u8], starts: [Start], last: Size) -> (Start, Size)? {
+  has_trailer = file.size - @end(last) >= 2 * @length
+  if has_trailer {
+    start = starts[(last + 1) % @fields.size]
+    return (start, @header_by_recurrence(file, start))
+  }
 
   for start in starts {
     header = start.longest - (start.longest - file.size).floor_mod(@length)
-    if header < start.shortest or start.votes < best.votes + vote_against { continue }
-
-    by_end = (start, Size(header))
-    if start == best { return [by_end] }
-    return if start.votes > best.votes + vote_against {
-      [by_end, by_values]
-    } else {
-      [by_values, by_end]
-    }
+    if header >= start.shortest { return (start, header) }
   }
 
-  [by_values]
+  none
 }
 
 // Gives the first record any unknown bytes before it that recur in the next, as a sync word does.
@@ -163,7 +167,7 @@ fn Cycle.vote(self, file: [u8], occurrence: Size, inward: Int) -> Int {
   }
 
   // Padding can pass for a marker or a steady reading, so it never counts in favor.
-  if is_padding(file[@position(occurrence)..@end(occurrence)]) { min(vote, 0) } else { vote }
+  if is_padding(file, @position(occurrence), @end(occurrence)) { min(vote, 0) } else { vote }
 }
 
 // Returns the next few readings in one direction, passing over the cells that have none.
@@ -177,6 +181,11 @@ fn nearby(column: Column, row: Size, direction: Int) -> List<F64> {
   found
 }
 
-fn is_padding(bytes: [u8]) -> Bool {
-  if bytes.size == 1 { bytes[0] is 0 | ' ' | 255 } else { bytes.all(byte => byte == bytes[0]) }
+fn is_padding(file: [u8], start: Size, end: Size) -> Bool {
+  fill = file[start]
+  if not file[start..end].all(byte => byte == fill) { return false }
+
+  // All ones is a common marker, so it's blank memory only if it runs on past the field.
+  if fill == 255 { return file.get(start - 1) == fill or file.get(end) == fill }
+  end - start > 1 or fill is 0 | ' '
 }

@@ -83,3 +83,16 @@ test "a header of zeros doesn't hide the true grouping of a file that was cut sh
   file = filler(:zeros, 64) + made_up.records(made_up.mooring_channels(80)[..3])
   expect best(file[..file.size - 2]).map(offsets).has("time@0 temperature@4 pressure@6")
 }
+
+test "the end of the data makes up for a header whose last bytes pass for a reading" {
+  data = made_up.records(made_up.mooring_channels(80)[..3])
+  file = filler(:text, 62) + data[6..8] + data + filler(:blank, 333)
+  expect best(file).map(layout => layout.division.header) == [64, 62]
+}
+
+test "a first value that's marked with all ones is in the first record" {
+  var channels = made_up.mooring_channels(80)
+  channels[1].values[0] = -1.0
+  file = filler(:text, 64) + made_up.records([channels[1], channels[2], channels[0]]) + [7]
+  expect best(file)[0].division == Division { header: 64, length: 8, records: 80, trailer: 1 }
+}
