@@ -68,7 +68,8 @@ fn Cycle.starts(self, file: [u8], middle_row: Size) -> List<Start> {
   for occurrence in reverse 0..(middle_row + 1) * @fields.size {
     total += @vote(file, occurrence, 1)
     index = occurrence % @fields.size
-    if total > best[index].0 { best[index] = (total, occurrence) }
+    (votes, first) = best[index]
+    if total > votes + @toll(first - occurrence) { best[index] = (total, occurrence) }
   }
 
   best.map(((votes, first)) => Start {
@@ -85,7 +86,7 @@ fn Cycle.last_occurrence(self, file: [u8], middle_row: Size) -> Size {
   var occurrence = last + 1
   while @end(occurrence) <= file.size {
     total += @vote(file, occurrence, -1)
-    if total > best {
+    if total > best + @toll(occurrence - last) {
       best = total
       last = occurrence
     }
@@ -94,6 +95,11 @@ fn Cycle.last_occurrence(self, file: [u8], middle_row: Size) -> Size {
   }
 
   last
+}
+
+// It takes more than a stray value or two to stretch the data across a gap of whole records.
+fn Cycle.toll(self, occurrences: Int) -> Int {
+  if occurrences > 2 * @fields.size { 2 * vote_for } else { 0 }
 }
 
 // Returns the likeliest starts, each with its header's length. The first values point to one, and

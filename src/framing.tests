@@ -96,3 +96,9 @@ test "a first value that's marked with all ones is in the first record" {
   file = filler(:text, 64) + made_up.records([channels[1], channels[2], channels[0]]) + [7]
   expect best(file)[0].division == Division { header: 64, length: 8, records: 80, trailer: 1 }
 }
+
+test "a stray value doesn't pull a header of zeros into the records" {
+  data = made_up.records(made_up.mooring_channels(80)[..3])
+  file = copy data[6..8] + filler(:zeros, 64) + data
+  expect best(file).map(layout => layout.division.header) == [66]
+}
