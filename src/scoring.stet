@@ -88,7 +88,11 @@ fn judge_clock(changes: [F64]) -> (F64, Behavior)? {
 
   usual = changes[changes.size / 2]
   steady = share(changes.count(step => (step - usual).abs() <= usual / 10.0), changes.size)
-  (forward * forward * (0.8 + 0.2 * steady), :advances(forward, usual))
+
+  // A clock that's read one byte too low still looks steady, but its steps are no longer exact.
+  exact =
+    share(changes.count(step => (step - usual).abs() <= min(usual / 1000.0, 0.01)), changes.size)
+  (forward * forward * (0.8 + 0.08 * steady + 0.12 * exact), :advances(forward, usual))
 }
 
 // `ordered` and `changes` are sorted.

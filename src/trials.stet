@@ -105,8 +105,8 @@ fn try_as(quantity: Quantity, trial: Trial, file: [u8], length: Size) -> List<Ca
     var fit = scoring.judge(column, encoding, conversion, quantity) else continue
     match carries.shape(file, steps_between_readings(trial, column, length), length, place.format) {
       :fragment => continue
-      // A rounded float, or a clock with a round step, may well have idle low bytes.
-      :glued if encoding.kind is not :float and quantity.role is :measurement => {
+      // A rounded float may well have idle low bytes.
+      :glued if encoding.kind is not :float => {
         fit.points = scoring.Points.of(fit.points - glued_doubt) else continue
       }
       :glued | :whole => {}

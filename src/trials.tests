@@ -60,3 +60,13 @@ test "a 32-bit field is favored over its middle bytes" {
   best = wide_temperatures(made_up.drifting(200, 180_000.0, 40_000.0))[0]
   expect best.place == little(0, :int32) and best.conversion == :scaled(-4)
 }
+
+test "a clock isn't read one byte too low, even if its range is wide" {
+  zeros = Channel { packing: :little(1), values: List.filled(200, 0.0) }
+  clock = Channel { packing: :little(4), values: made_up.ticking(200, step: 60) }
+  file = made_up.records([each(zeros, made_up.random_byte(200)), clock])
+  wanted = [quantities.parse_clock("time=1970-01-01..2100-01-01")]
+  found = survey(file, Period { length: 5, recurrence: 0.5, background: 0.0 }, wanted).candidates[0]
+  expect found[0].place.phase == 1
+  expect found.all(other => other.place.phase == 1 or other.fit.points < found[0].fit.points - 10)
+}
