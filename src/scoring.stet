@@ -65,7 +65,7 @@ pub fn judge(
 
   ordered = readings.sorted_by(value => value)
   (merit, behavior) = try match quantity.role {
-    :measurement => judge_drift(readings, ordered, changes)
+    :measurement => judge_drift(readings, ordered, changes, encoding)
     :calendar | :elapsed => judge_clock(changes)
   }
 
@@ -96,7 +96,12 @@ fn judge_clock(changes: [F64]) -> (F64, Behavior)? {
 }
 
 // `ordered` and `changes` are sorted.
-fn judge_drift(readings: [F64], ordered: [F64], changes: [F64]) -> (F64, Behavior)? {
+fn judge_drift(
+  readings: [F64],
+  ordered: [F64],
+  changes: [F64],
+  encoding: Encoding,
+) -> (F64, Behavior)? {
   // A status flag changes seldom, so it would look very smooth.
   levels = 1 + columns.steps(ordered).count(step => step != 0.0)
   if levels < min_levels { return none }
@@ -109,8 +114,8 @@ fn judge_drift(readings: [F64], ordered: [F64], changes: [F64]) -> (F64, Behavio
   if not (roughness <= max_roughness and significance >= min_significance) { return none }
 
   merit = 1.0 - roughness * roughness
-  if is_counting(changes, readings.size) {
-    (merit / 2.0, :counts)
+  if encoding.kind is not :float and is_counting(changes, readings.size) {
+    (0.8 * merit, :counts)
   } else {
     (merit, :drifts(roughness))
   }

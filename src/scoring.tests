@@ -48,7 +48,7 @@ test "a constant or a flag isn't a measurement, and a counter is suspect" {
   expect as_temperature(List.filled(200, 1500.0)) is none
   expect as_temperature(List.filled_by(200, row => F64(1500 + row / 10 % 2))) is none
   expect as_temperature(made_up.ticking(200, first: 1000, step: 1))
-    is some(Fit { points: 20..=50, behavior: :counts })
+    is some(Fit { points: 69, behavior: :counts })
 }
 
 test "a clock has to advance, though it may be set back once" {

@@ -44,3 +44,13 @@ test "noise fits nothing, even in records with a fixed first byte" (seed: Int, i
 test "text fits nothing" {
   expect rank(made_up.text_header(2000), made_up.mooring_quantities()).is_empty()
 }
+
+test "measurements that rise in a straight line are found" {
+  (packing, unit) = each((made_up.Packing.little_f32, 1.0), (made_up.Packing.little(4), 100.0))
+  file = made_up.records([
+    Channel { packing: :little(4), values: made_up.ticking(100) },
+    Channel { packing, values: List.filled_by(100, row => unit * (12.0 + 0.07 * F64(row))) },
+    Channel { packing, values: List.filled_by(100, row => unit * (1000.0 + 0.05 * F64(row))) },
+  ])
+  expect places(rank(file, made_up.mooring_quantities())[0]) == "time@0 temperature@4 pressure@8"
+}
