@@ -139,3 +139,10 @@ test "no table is written for a layout that doesn't exist" with scenarios {
     expect nothing.stderr.starts_with("Nothing fits.") and read_file("table.csv") is none
   })
 }
+
+test "a layout that explains little comes with a caution" with scenarios {
+  with_file(mooring(), () => {
+    report = run_command("buoy.bin -m pressure=950..1050 -m depth=4000..4001").stdout
+    expect report.contains("treat it with caution") and report.contains("Not found: depth.")
+  })
+}

@@ -14,7 +14,10 @@ pub type Behavior =
   | drifts(F64)         // the mean step, as a share of the mean step if the values were shuffled
   | counts              // it nearly always rises by the same amount, which suggests a counter
 
-pub data Fit { points: Points, behavior: Behavior }
+pub data Fit { points: Points, behavior: Behavior, is_significant: Bool }
+
+// Returns whether this field alone shows that the file isn't noise.
+pub fn Fit.is_conclusive(self) -> Bool { @is_significant and @points >= min_conclusive_points }
 
 // At most this share of the records may be markers or out of range.
 const max_unusable = 0.3
@@ -24,9 +27,16 @@ const min_levels = 5
 const min_forward = 0.9
 const max_roughness = 0.7
 
-// Shuffled values have a roughness of 1, give or take about 0.55 / sqrt(n). A file gets thousands
-// of trials, so this asks for about six standard deviations.
-const min_significance = 3.2
+// Shuffled values have a roughness of 1, give or take about 0.63 / sqrt(n). A file gets thousands
+// of trials, so it takes five standard deviations to show that it isn't noise. Once one field has
+// shown that, three and a half will do for the others.
+const conclusive_significance = 3.2
+const min_significance = 2.2
+const min_conclusive_ticks = 12
+const min_conclusive_points = 50
+
+// `merit` is from 0 to 1, before any doubts are taken off.
+data Verdict { merit: F64, behavior: Behavior, is_significant: Bool }
 
 // A quick test that spares most trials the search for markers.
 //
@@ -64,7 +74,7 @@ pub fn judge(
   if missing + out_of_range > max_unusable or out_of_range > max_out_of_range { return none }
 
   ordered = readings.sorted_by(value => value)
-  (merit, behavior) = try match quantity.role {
+  Verdict { merit, behavior, is_significant } = try match quantity.role {
     :measurement => judge_drift(readings, ordered, changes, encoding)
     :calendar | :elapsed => judge_clock(changes)
   }
@@ -76,13 +86,13 @@ pub fn judge(
     + doubt_in_conversion(conversion, encoding, quantity)
     + doubt_in_spread(ordered, quantity)
   points = try (F64(max_points) * merit - doubts).round().to_int(min_points, max_points)
-  Fit { points, behavior }
+  Fit { points, behavior, is_significant }
 }
 
 fn share(part: Int, whole: Int) -> F64 { F64(part) / F64(whole) }
 
 // `changes` are sorted. Most of the merit is for advancing, and the rest for a steady pace.
-fn judge_clock(changes: [F64]) -> (F64, Behavior)? {
+fn judge_clock(changes: [F64]) -> Verdict? {
   forward = share(changes.count(step => step > 0.0), changes.size)
   if forward < min_forward { return none }
 
@@ -92,16 +102,16 @@ fn judge_clock(changes: [F64]) -> (F64, Behavior)? {
   // A clock that's read one byte too low still looks steady, but its steps are no longer exact.
   exact =
     share(changes.count(step => (step - usual).abs() <= min(usual / 1000.0, 0.01)), changes.size)
-  (forward * forward * (0.8 + 0.08 * steady + 0.12 * exact), :advances(forward, usual))
+  merit = forward * forward * (0.8 + 0.08 * steady + 0.12 * exact)
+  Verdict {
+    merit,
+    behavior: :advances(forward, usual),
+    is_significant: changes.size >= min_conclusive_ticks,
+  }
 }
 
 // `ordered` and `changes` are sorted.
-fn judge_drift(
-  readings: [F64],
-  ordered: [F64],
-  changes: [F64],
-  encoding: Encoding,
-) -> (F64, Behavior)? {
+fn judge_drift(readings: [F64], ordered: [F64], changes: [F64], encoding: Encoding) -> Verdict? {
   // A status flag changes seldom, so it would look very smooth.
   levels = 1 + columns.steps(ordered).count(step => step != 0.0)
   if levels < min_levels { return none }
@@ -114,10 +124,11 @@ fn judge_drift(
   if not (roughness <= max_roughness and significance >= min_significance) { return none }
 
   merit = 1.0 - roughness * roughness
+  is_significant = significance >= conclusive_significance
   if encoding.kind is not :float and is_counting(changes, readings.size) {
-    (0.8 * merit, :counts)
+    Verdict { merit: 0.8 * merit, behavior: :counts, is_significant }
   } else {
-    (merit, :drifts(roughness))
+    Verdict { merit, behavior: :drifts(roughness), is_significant }
   }
 }
 

@@ -25,7 +25,8 @@ fn with_every(period: Int, value: F64) -> List<F64> {
 }
 
 test "a drifting measurement scores well, and the same values shuffled don't fit" (seed: Int) {
-  expect as_temperature(mild()) is some(Fit { points: 90..=100, behavior: :drifts(_) })
+  expect as_temperature(mild())
+    is some(Fit { points: 90..=100, behavior: :drifts(_), is_significant: true })
 
   var shuffled = mild(), rng = random.new(seed)
   rng.shuffle(edit shuffled)
@@ -48,12 +49,13 @@ test "a constant or a flag isn't a measurement, and a counter is suspect" {
   expect as_temperature(List.filled(200, 1500.0)) is none
   expect as_temperature(List.filled_by(200, row => F64(1500 + row / 10 % 2))) is none
   expect as_temperature(made_up.ticking(200, first: 1000, step: 1))
-    is some(Fit { points: 69, behavior: :counts })
+    is some(Fit { points: 69, behavior: :counts, .. })
 }
 
 test "a clock has to advance, though it may be set back once" {
   ticks = made_up.ticking(100)
-  expect as_clock(ticks) == Fit { points: 99, behavior: :advances(1.0, 600.0) }
+  expect as_clock(ticks)
+    == Fit { points: 99, behavior: :advances(1.0, 600.0), is_significant: true }
   expect points(as_clock(ticks + ticks)) >= 95
   expect as_clock(ticks.reversed()) is none
   expect as_clock(List.filled(100, ticks[0])) is none

@@ -59,9 +59,10 @@ fn combine(survey: Survey) -> List<Sketch> {
     beam = next
   }
 
-  // A sketch that merely leaves out a field is no alternative to the one that has it.
+  // Weak fields alone could be noise. And a sketch that merely leaves out a field is no alternative
+  // to the one that has it.
   beam.filter(sketch => {
-    not sketch.fields.is_empty()
+    sketch.fields.any(field => field.fit.is_conclusive())
       and not survey.candidates.any(all => all.any(each => sketch.has_room_for(each)))
   })
 }

@@ -54,3 +54,13 @@ test "measurements that rise in a straight line are found" {
   ])
   expect places(rank(file, made_up.mooring_quantities())[0]) == "time@0 temperature@4 pressure@8"
 }
+
+test "a short, rough series is found beside a clock, but isn't enough by itself" {
+  rough = List.filled_by(40, row => F64(1500 + 2 * row + row * row * row % 43))
+  file = made_up.records([
+    Channel { packing: :little(4), values: made_up.ticking(40) },
+    Channel { packing: :little(2), values: rough },
+  ])
+  expect places(rank(file, made_up.mooring_quantities())[0]) == "time@0 temperature@4"
+  expect rank(file, measurements(["temperature=14..17"])).is_empty()
+}
