@@ -18,6 +18,13 @@ pub fn Column.new(take raws: List<F64>, conversion: Conversion, quantity: Quanti
     }
   }
 
+  // Nothing else is thrown away.
+  claim every at, raw in result.raws {
+    if raw.is_finite() and not result.markers.has(raw) and quantity.allows(conversion.apply(raw)) {
+      result.cells[at] is :reading(_)
+    }
+  }
+
   markers = find_markers(raws, conversion, quantity)
   cells = raws.map(raw => classify(raw, conversion.apply(raw), markers, quantity))
   Column { raws, cells, markers }
