@@ -158,7 +158,9 @@ fn Cycle.vote(self, file: [u8], occurrence: Size, inward: Int) -> Int {
   weight = if field.quantity.role is :measurement { 1 } else { @fields.size }
   vote = match column.cells[row] {
     // Any other marker may just be a word that the header repeats.
-    :missing if raw.is_nan() or columns.is_customary_marker(raw) => vote_for
+    :missing
+      if is_plain_nan(raw, file[@position(occurrence)..@end(occurrence)])
+        or columns.is_customary_marker(raw) => vote_for
     :missing | :out_of_range => vote_against * weight
     :reading(value) => if field.quantity.role is :measurement {
       is_near = nearby(column, row, inward).any(other => (other - value).abs() <= field.reach)
@@ -174,6 +176,12 @@ fn Cycle.vote(self, file: [u8], occurrence: Size, inward: Int) -> Int {
 
   // Padding can pass for a marker or a steady reading, so it never counts in favor.
   if is_padding(file, @position(occurrence), @end(occurrence)) { min(vote, 0) } else { vote }
+}
+
+// One random float in 256 is a NaN, but a logger's own has a payload of all zeros or all ones.
+// The payload doesn't survive decoding, so this looks at the stored bytes.
+fn is_plain_nan(raw: F64, stored: [u8]) -> Bool {
+  raw.is_nan() and stored.count(byte => byte != 0 and byte != 255) <= 2
 }
 
 // Returns the next few readings in one direction, passing over the cells that have none.

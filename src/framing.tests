@@ -102,3 +102,11 @@ test "a stray value doesn't pull a header of zeros into the records" {
   file = copy data[6..8] + filler(:zeros, 64) + data
   expect best(file).map(layout => layout.division.header) == [66]
 }
+
+test "a plain NaN is a first value, and a chance one is part of the header" {
+  (bytes, header) = each(([u8(0x7f), 0xc0, 0, 0], 60), ([u8(0x7f), 0xc3, 0x51, 9], 64))
+  clock = Channel { packing: :big(4), values: made_up.ticking(80) }
+  water = Channel { packing: :big_f32, values: made_up.drifting(80, 15.0, 4.0) }
+  file = filler(:text, 60) + copy bytes[..] + made_up.records([clock, water]) + [1]
+  expect best(file)[0].longest_header == header
+}
