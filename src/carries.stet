@@ -68,6 +68,12 @@ fn link(moves: [Move]) -> Link {
   ticks = moves.filter(move => move.high != 0)
   has_small_steps = ticks.size * 5 < moves.count(move => move.high != 0 or move.low != 0.0) * 2
   misses_carries = has_small_steps and weight >= 8.0 and slope > -0.25
-  is_low_idle = ticks.size >= 8 and ticks.sum(move => move.low.abs()) < 0.1 * F64(ticks.size)
+
+  // A fixed step that's near a multiple of 256, such as 1,800 seconds, barely moves the low byte.
+  is_low_creeping =
+    ticks.all(move => move.low != 0.0 and (move.low - ticks[0].low).floor_mod(1.0) == 0.0)
+  is_low_idle = ticks.size >= 8
+    and ticks.sum(move => move.low.abs()) < 0.1 * F64(ticks.size)
+    and not is_low_creeping
   if misses_carries or is_low_idle { :unrelated } else { :unclear }
 }

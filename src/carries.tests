@@ -54,3 +54,9 @@ test "two sensors that agree are both whole" {
 test "the middle of a signed number is a fragment, since its sign carries on above it" {
   expect shape_at([swinging(:little(4), 25_000.0)], 1, :int16) is :fragment
 }
+
+test "a clock is whole, though its low byte only creeps" {
+  file = made_up.records([Channel { packing: :big(4), values: made_up.ticking(60, step: 1800) }])
+  positions = List.filled_by(59, row => Size(4 * row))
+  expect shape(file, positions, 4, Format { encoding: :uint32, order: :big }) is :whole
+}
