@@ -199,7 +199,9 @@ fn is_padding(file: [u8], start: Size, end: Size) -> Bool {
   fill = file[start]
   if not file[start..end].all(byte => byte == fill) { return false }
 
-  // All ones is a common marker, so it's blank memory only if it runs on past the field.
-  if fill == 255 { return file.get(start - 1) == fill or file.get(end) == fill }
-  end - start > 1 or fill is 0 | ' '
+  if fill is 0 | ' ' { return true }
+
+  // Any other byte could be a real value or a marker, unless it runs on past the field.
+  runs_on = file.get(start - 1) == fill or file.get(end) == fill
+  runs_on and (end - start > 1 or fill == 255)
 }

@@ -110,3 +110,10 @@ test "a plain NaN is a first value, and a chance one is part of the header" {
   file = filler(:text, 60) + copy bytes[..] + made_up.records([clock, water]) + [1]
   expect best(file)[0].longest_header == header
 }
+
+test "a first value whose bytes happen to be equal isn't padding" {
+  var channels = made_up.mooring_channels(80)
+  channels[1].values = List.filled_by(80, row => F64(0x0505 + row * row % 7 + 5 * row))
+  file = filler(:text, 64) + made_up.records([channels[1], channels[2], channels[0]]) + [7]
+  expect best(file)[0].division == Division { header: 64, length: 8, records: 80, trailer: 1 }
+}
