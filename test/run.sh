@@ -18,7 +18,41 @@ expect_text() {
   grep -qF -- "$2" "$1" || { echo "expected '$2' in $1, but got: $(cat "$1")"; exit 1; }
 }
 
-expect_exit 2 "$PROGRAM" missing
+make_mooring="$(dirname "$0")/../examples/make_mooring.py"
+ranges='--clock time=2018-01-01..2030-12-31 --measure temperature=-2..35 --measure pressure=950..1050'
+
+# Nearly four years of records, which is far more than the search samples.
+python3 "$make_mooring" 200000 > mooring.bin
+expect_exit 0 "$PROGRAM" mooring.bin $ranges --top 1
+expect_text out 'A header of 48 unknown bytes, then 200,000 records of 12 bytes.'
+expect_text out '2,062 missing, marked -9999'
+
+expect_exit 0 "$PROGRAM" mooring.bin $ranges --export 1 --out table.csv
+test "$(wc -l < table.csv)" -eq 200001
+expect_text table.csv '2,2019-03-01T00:10:00Z,15.03,1013.0,0xa55a,0xa742,'
+
+python3 "$make_mooring" > short.bin
+ln -s short.bin link.bin
+expect_exit 2 "$PROGRAM" short.bin $ranges --export 1 --out link.bin
+expect_text err 'would be overwritten'
+
+python3 -c 'import random, sys; sys.stdout.buffer.write(random.Random(1).randbytes(5_000_000))' > noise.bin
+expect_exit 1 "$PROGRAM" noise.bin $ranges
+expect_text out 'Nothing fits.'
+
+# The longest record that's searched, with one field lost among random bytes.
+python3 - > wide.bin <<'END'
+import random, struct, sys
+rng = random.Random(1)
+for row in range(300):
+    clock = struct.pack("<I", 1551398400 + 60 * row)
+    sys.stdout.buffer.write(rng.randbytes(300) + clock + rng.randbytes(208))
+END
+expect_exit 0 "$PROGRAM" wide.bin --clock time=2019-01-01..2019-12-31
+expect_text out '300 records of 512 bytes'
+expect_text out '300-303  time'
+
+expect_exit 2 "$PROGRAM" missing $ranges
 expect_text err 'no such file or folder'
 
 expect_exit 0 "$PROGRAM" --help
