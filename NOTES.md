@@ -14,3 +14,23 @@
 5. Any scale factor or epoch that was assumed is stated, in the report and in the table.
 6. No value is used unless Python returned exactly one for each record.
 7. My buoy file is never overwritten.
+
+## Other rules
+- Layouts within 10 points of the best fit about equally well. Ten such sets of fields are shown
+  unasked, and the rest of the best 100 are counted. A set that can be grouped into records in two
+  ways appears as two layouts.
+- A layout's number depends on the file and the ranges, and not on `--top`.
+- A range includes both ends, and a range of dates includes all of its last day, in UTC.
+- A quantity with no plausible field is listed as not found, and the rest are still reported. If the
+  best layout has under half of the points, the report says to treat it with caution.
+- NaN and infinity are always markers. A customary one, such as -9999 or 65535, is a marker if it's
+  out of range, or if it usually jumps away from the readings beside it. Any other value has to be
+  out of range, jump away, and occur at least three times.
+- In the table, a marker or an out-of-range value is an empty cell, and the notes column says what
+  was stored. Unknown bytes are exported in hex. The header and the trailer aren't exported.
+- A field that changes fewer than 8 times, or a measurement with fewer than 5 different values, stays
+  unknown. So a stuck sensor isn't found.
+- When several formats give the same readings, the narrowest is reported and the others are named.
+- Records at either end of the file are taken for header or trailer if their clock is implausible, or
+  if there's no clock and most of their values are. A cut-off last record is part of the trailer.
+- With `--export`, "Nothing fits" goes to standard error, and no table is written.
