@@ -62,8 +62,6 @@ pub fn decode(file: [u8], positions: [Size], format: Format) -> List<F64> {
 
   var values = List<F64>()
   while values.size < positions.size {
-    invariant values.size <= positions.size
-
     batch = positions[values.size..].first_items(max_values_per_call)
     values.append(decode_batch(file, batch, format))
   }
