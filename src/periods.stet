@@ -13,8 +13,10 @@ const max_surveyed_bytes = 1 << 20
 const max_peaks = 4
 const max_lengths = 6
 
-// A peak has to stand this many standard deviations above the background.
+// A peak has to stand this many standard deviations above the background. In a short file the
+// counts are too small for that alone to rule out chance, so it needs a few more recurrences too.
 const min_deviations = 6.0
+const min_extra_recurrences = 6.0
 
 pub type RecordLength = Int where min_record_bytes <= it <= max_record_bytes
 
@@ -46,10 +48,11 @@ pub fn likely_periods(file: [u8]) -> List<Period> {
   // Up to half of the lags are multiples of the record length, so the median could be a peak.
   background = shares.sorted_by(share => share)[(longest - 1) / 4]
   deviation = (max(background, 1.0 / 256.0) / F64(compared)).sqrt()
+  threshold = background + min_deviations * deviation + min_extra_recurrences / F64(compared)
 
   var peaks = List<Period>()
   for length in min_record_bytes..=longest {
-    if shares[length - 1] > background + min_deviations * deviation {
+    if shares[length - 1] > threshold {
       peaks.push(Period { length, recurrence: shares[length - 1], background })
     }
   }

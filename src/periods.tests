@@ -33,3 +33,7 @@ test "the repeating span leaves out a header and blank memory" {
 test "a header with a stronger pattern of its own doesn't hide the record length" {
   expect lengths(copy "SN 418;".repeat(100).bytes + made_up.mooring(100)).has(10)
 }
+
+expect lengths(made_up.noise(176, seed: 18)).is_empty()
+
+test "sixteen records are enough" { expect lengths(made_up.mooring(16)) == [10] }
