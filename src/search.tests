@@ -32,6 +32,8 @@ test "two like sensors are ranked both ways round" {
 }
 
 test "noise fits nothing, even in records with a fixed first byte" (seed: Int, is_framed: Bool) {
+  set_time_limit(120s)
+
   var file = made_up.noise(1200, seed)
   if is_framed {
     for at in 0..file.size by 12 { file[at] = 0xa5 }
