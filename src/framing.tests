@@ -117,3 +117,82 @@ test "a first value whose bytes happen to be equal isn't padding" {
   file = filler(:text, 64) + made_up.records([channels[1], channels[2], channels[0]]) + [7]
   expect best(file)[0].division == Division { header: 64, length: 8, records: 80, trailer: 1 }
 }
+
+// Records of time, temperature and pressure, with these times in place of the first few.
+fn with_first_times(count: Size, times: [F64]) -> List<u8> {
+  var channels = made_up.sine_channels(count)
+  for row, time in times { channels[0].values[row] = time }
+  made_up.records(channels)
+}
+
+test "records from before the clock was set are kept, each with its own time" {
+  found = best(with_first_times(2000, [600.0, 1200.0, 1800.0]))
+  expect found.map(layout => layout.division)
+    == [Division { header: 0, length: 8, records: 2000, trailer: 0 }]
+  expect offsets(found[0]) == "time@0 temperature@4 pressure@6"
+}
+
+test "both groupings are given when the first clock could be the end of the header" {
+  expect best(with_first_times(80, [600.0])).map(offsets)
+    == ["time@0 temperature@4 pressure@6", "temperature@0 pressure@2 time@4"]
+}
+
+test "a header that repeats one line is still a header, though its values carry on" {
+  line = each("SN 7", "\0\0\0\0", "calibration ", "cal line ")
+  header = List.filled(each(2, 10), concat([line, made_up.records(made_up.sine_channels(1)[1..])]))
+    .join([])
+  found = best(header + with_first_times(80, each(List<F64>(), [600.0, 1200.0])))
+  expect found[0].division == Division { header: header.size, length: 8, records: 80, trailer: 0 }
+}
+
+test "a steady spell under a stuck clock isn't a header that repeats one line" {
+  var channels = made_up.sine_channels(80)
+  for row in 0..6 { channels[0].values[row] = 7.0 }
+  for edit channel in channels {
+    for row in 1..3 { channel.values[row] = channel.values[0] }
+  }
+
+  expect best(made_up.records(channels))[0].division
+    == Division { header: 0, length: 8, records: 80, trailer: 0 }
+}
+
+test "a bad clock is header if its measurements are out of range or don't carry on" {
+  var channels = made_up.sine_channels(80)
+  temperature = each(9000.0, 2800.0)
+  for row in 0..3 {
+    channels[0].values[row] = F64(600 * (row + 1))
+    channels[1].values[row] = temperature + F64(row)
+  }
+
+  file = made_up.records(channels)
+  expect best(file)[0].division == Division { header: 24, length: 8, records: 77, trailer: 0 }
+
+  // Nothing then shows where a record starts, if the file was cut short as well.
+  expect best(file[..file.size - each(1, 2, 4)]).map(offsets).has("time@0 temperature@4 pressure@6")
+}
+
+test "the true grouping is given when a first record has a bad measurement and a bad clock" {
+  var channels = made_up.sine_channels(80)
+  channels.push(Channel { packing: :little_f32, values: made_up.drifting(80, 75.0, 18.0) })
+  channels[0].values[0] = 600.0
+  channels[1].values[0] = 9000.0
+  wanted = made_up.mooring_quantities() + [quantities.parse_measurement("humidity=40..100")]
+  expect best(made_up.records(channels), wanted)
+    .map(offsets)
+    .has("time@0 temperature@4 pressure@6 humidity@8")
+}
+
+test "a header's last bytes don't settle the grouping by being roughly one step before a clock" {
+  var channels = made_up.sine_channels(80)
+  channels[0].values[0] = 600.0
+  channels[0].values[79] = 48_000.0
+  data = made_up.records([channels[1], channels[2], channels[0]])
+  file = made_up.pack(:little(4), 10.0) + data + filler(:zeros, 333)
+  expect best(file).map(offsets).has("temperature@0 pressure@2 time@4")
+}
+
+test "bad clocks are header when only a clock is named" {
+  file = with_first_times(80, [600.0, 1200.0, 1800.0])
+  expect best(file, made_up.mooring_quantities()[..1]).map(layout => layout.division)
+    == [Division { header: 24, length: 8, records: 77, trailer: 0 }]
+}

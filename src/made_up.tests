@@ -77,6 +77,19 @@ pub fn mooring_channels(count: Size) -> List<Channel> {
 
 pub fn mooring(count: Size) -> List<u8> { records(mooring_channels(count)) }
 
+// Records of 8 bytes with no noise: time, temperature in hundredths and pressure in tenths.
+pub fn sine_channels(count: Size) -> List<Channel> {
+  [
+    Channel { packing: :little(4), values: ticking(count) },
+    Channel { packing: :little(2), values: sine(count, 1500.0, 200.0, 50.0) },
+    Channel { packing: :little(2), values: sine(count, 10130.0, 100.0, 80.0) },
+  ]
+}
+
+fn sine(count: Size, middle: F64, swing: F64, rows_per_radian: F64) -> List<F64> {
+  List.filled_by(count, row => middle + swing * (F64(row) / rows_per_radian).sin())
+}
+
 pub fn mooring_quantities() -> List<Quantity> {
   [
     quantities.parse_clock("time=2018-01-01..2020-12-31"),

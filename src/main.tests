@@ -1,6 +1,7 @@
 // These tests run the real main on a simulated machine.
 import server/scenarios { CommandResult, read_file, read_file_bytes, run_command, write_file }
 import ./made_up { Channel }
+import ./mooring12
 
 const ranges = "-c time=2018-01-01..2020-12-31 -m temperature=5..30 -m pressure=950..1050"
 
@@ -145,4 +146,34 @@ test "a layout that explains little comes with a caution" with scenarios {
     report = run_command("buoy.bin -m pressure=950..1050 -m depth=4000..4001").stdout
     expect report.contains("treat it with caution") and report.contains("Not found: depth.")
   })
+}
+
+fn expect_table(
+  rows: [mooring12.Record],
+  is_big: Bool = false,
+  dates: Str = "2018-01-01..2021-12-31",
+  degrees: Str = "-2..35",
+) {
+  with_file(mooring12.file(rows, is_big), () => {
+    options = "-c time={dates} -m temperature={degrees} -m pressure=950..1050"
+    expect run_command("buoy.bin {options} --export 1")
+      == CommandResult { stdout: mooring12.expected_table(rows) }
+  })
+}
+
+test "a record at either end whose clock wasn't set is exported with no time" with scenarios {
+  (first, count) = each((0, 3), (96, 4))
+  var rows = mooring12.records()
+  for index, edit row in rows[first..first + count] {
+    row.time = 10 + index
+    row.note = "time out of range (stored {row.time})"
+  }
+
+  expect_table(rows)
+}
+
+test "a record from before the range of dates is exported with no time" with scenarios {
+  var rows = mooring12.records()
+  for edit row in rows[..6] { row.note = "time out of range (stored {row.time})" }
+  expect_table(rows, is_big: true, dates: "2019-03-01T09:48:54Z..2019-03-31")
 }

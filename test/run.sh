@@ -32,6 +32,13 @@ test "$(wc -l < table.csv)" -eq 200001
 expect_text table.csv '2,2019-03-01T00:10:00Z,15.03,1013.0,0xa55a,0xa742,'
 
 python3 "$make_mooring" > short.bin
+
+# The first day's records are before this range of dates.
+expect_exit 0 "$PROGRAM" short.bin --clock time=2019-03-02..2019-03-31 \
+  --measure temperature=5..30 --measure pressure=950..1050 --top 1
+expect_text out 'Layout 1 fits best.'
+expect_text out 'A header of 48 unknown bytes, then 2,000 records of 12 bytes.'
+
 ln -s short.bin link.bin
 expect_exit 2 "$PROGRAM" short.bin $ranges --export 1 --out link.bin
 expect_text err 'would be overwritten'

@@ -1,0 +1,71 @@
+// A made-up file of 100 records, one a second, and the table that it should give.
+import time
+import ./made_up { Channel, Packing }
+
+// In thousandths of a degree.
+const temperatures: List<Int> = [
+  13400, 13605, 13933, 14382, 14690, 14854, 15127, 15377, 15729, 15924, 15961, 16220, 16188,
+  16248, 16400, 16386, 16208, 16250, 16128, 15973, 15658, 15441, 15198, 14931, 14644, 14340,
+  14150, 13695, 13363, 13158, 12828, 12377, 12065, 11896, 11618, 11361, 11130, 10798, 10753,
+  10613, 10507, 10309, 10275, 10278, 10319, 10523, 10507, 10782, 10832, 11041, 11277, 11537,
+  11820, 12120, 12562, 12886, 13089, 13422, 13882, 14207, 14394, 14696, 15108, 15371, 15482,
+  15693, 15874, 16152, 16139, 16220, 16391, 16398, 16240, 16173, 16199, 15934, 15892, 15691,
+  15463, 15208, 14932, 14636, 14198, 13876, 13674, 13341, 12881, 12553, 12363, 12057, 11640,
+  11371, 11125, 11034, 10844, 10558, 10561, 10343, 10289, 10272,
+]
+
+// In tenths of a hectopascal.
+const pressures: List<Int> = [
+  10098, 10101, 10101, 10103, 10103, 10105, 10105, 10106, 10105, 10106, 10104, 10104, 10102,
+  10102, 10099, 10099, 10096, 10094, 10091, 10089, 10086, 10084, 10080, 10077, 10073, 10071,
+  10066, 10064, 10059, 10057, 10053, 10050, 10046, 10044, 10039, 10037, 10034, 10032, 10028,
+  10027, 10024, 10023, 10020, 10020, 10017, 10017, 10016, 10016, 10015, 10016, 10015, 10017,
+  10017, 10019, 10019, 10022, 10023, 10026, 10027, 10031, 10032, 10036, 10038, 10042, 10044,
+  10048, 10051, 10055, 10058, 10062, 10065, 10069, 10071, 10076, 10078, 10082, 10084, 10088,
+  10090, 10093, 10094, 10098, 10098, 10101, 10102, 10104, 10104, 10105, 10105, 10106, 10105,
+  10106, 10104, 10104, 10102, 10101, 10099, 10098, 10095, 10094,
+]
+
+pub data Record { time: Int, temperature: Int, pressure: Int, status: u8? = none, note: Text = "" }
+
+pub fn records() -> List<Record> {
+  List.filled_by(100, row => Record {
+    time: 1_551_433_728 + row,
+    temperature: temperatures[row],
+    pressure: pressures[row],
+  })
+}
+
+pub fn file(rows: [Record], is_big: Bool) -> List<u8> {
+  var bytes = copy "MOORING 12 SN 4471".pad_end(32).bytes
+  for row in rows {
+    bytes.append(stored(row.time, 4, is_big))
+    if row.status is some(status) { bytes.push(status) }
+    bytes.append(stored(row.temperature, 2, is_big) + stored(row.pressure, 2, is_big))
+  }
+
+  bytes
+}
+
+fn stored(number: Int, width: Int, is_big: Bool) -> List<u8> {
+  made_up.pack(if is_big { :big(width) } else { :little(width) }, F64(number))
+}
+
+// The cell that a record's note is about is empty.
+pub fn expected_table(rows: [Record]) -> Text {
+  var text = `record,"time (assumed seconds since 1970-01-01, UTC)",`
+    + "temperature (assumed x 0.001),pressure (assumed x 0.1),"
+    + if rows[0].status is none { "notes\n" } else { "unknown 4,notes\n" }
+  for index, row in rows {
+    when = time.format(Moment.from_seconds(row.time)).replace(".000Z", "Z")
+    degrees = "{row.temperature / 1000}.{(row.temperature % 1000).zero_pad(3)}"
+    var cells: List<Text> = ["{index + 1}"]
+    cells.push(if row.note.starts_with("time") { "" } else { when })
+    cells.push(if row.note.starts_with("temperature") { "" } else { degrees })
+    cells.push("{row.pressure / 10}.{row.pressure % 10}")
+    if row.status is some(status) { cells.push("0x{Int(status).hex(2)}") }
+    text.add("{cells.join(",")},{row.note}\n")
+  }
+
+  text
+}
