@@ -1,3 +1,4 @@
+import random
 import ./layouts { Division }
 import ./made_up { Channel }
 import ./quantities
@@ -195,4 +196,76 @@ test "bad clocks are header when only a clock is named" {
   file = with_first_times(80, [600.0, 1200.0, 1800.0])
   expect best(file, made_up.mooring_quantities()[..1]).map(layout => layout.division)
     == [Division { header: 24, length: 8, records: 77, trailer: 0 }]
+}
+
+// How a clock may be wrong: it counts from power-on, from a date in range or from a day too early,
+// or it holds one value or any.
+type Fault = unset | wrong_date | early | zero | all_ones | stuck | garbage
+type Ends = first | last | both
+type Tail = whole | cut_short | blank | text
+type Few = Size where 1 <= it <= 6
+type Turn = Size where it < 3
+
+fn bad_time(fault: Fault, row: Size, seed: Int) -> F64 {
+  match fault {
+    :unset => F64(600 * (row + 1))
+    :wrong_date => F64(1_600_000_000 + 600 * row)
+    :early => F64(1_514_000_000 + 600 * row)
+    :zero => 0.0
+    :all_ones => 4_294_967_295.0
+    :stuck => 12_345.0
+    // The top bit keeps it from being text, which would be more of a header.
+    :garbage => F64(0x8000_0000 + random.new(seed +% row).below(0x8000_0000))
+  }
+}
+
+test "whatever is wrong with the clock at either end, each record is found with its own time" (
+  fault: Fault,
+  ends: Ends,
+  count: Few,
+  turn: Turn,
+  is_big: Bool,
+  header: Filler?,
+  tail: Tail,
+  cut: Few,
+  seed: Int,
+) {
+  set_time_limit(120s)
+
+  var channels = made_up.mooring_channels(160)[..3].map(channel => {
+    :little(width) = channel.packing else panic("the mooring is little-endian")
+    if is_big { Channel { ..channel, packing: :big(width) } } else { channel }
+  })
+
+  for row in 0..count {
+    if ends is not :last { channels[0].values[row] = bad_time(fault, row, seed) }
+    if ends is not :first {
+      channels[0].values[159 - row] = bad_time(fault, 159 - row, seed)
+    }
+  }
+
+  // The clock may be first in the record, last or in the middle.
+  channels = copy channels[turn..] + channels[..turn]
+  grouping = [
+    "time@0 temperature@4 pressure@6",
+    "temperature@0 pressure@2 time@4",
+    "pressure@0 time@2 temperature@6",
+  ][turn]
+
+  // A last byte that isn't padding marks the header's end. Without it, a clock of zeros in a file
+  // that's cut just after a clock has the very bytes of a sound file with the time last.
+  start = header.map(kind => filler(kind, 31) + ['\n']) else []
+  var file = start + made_up.records(channels)
+  match tail {
+    :whole => {}
+    :cut_short => file.truncate(file.size - cut)
+    :blank => file.append(filler(:zeros, 333))
+    :text => file.append(filler(:text, 45))
+  }
+
+  records = if tail is :cut_short { 159 } else { 160 }
+  shown =
+    best(file).map(layout => (layout.division.header, layout.division.records, offsets(layout)))
+  expect shown.has((start.size, records, grouping))
+  if tail is :whole { expect shown[0] == (start.size, records, grouping) }
 }
