@@ -4,6 +4,11 @@
 - The spec doesn't say how a clock is stored. A clock is taken to be one number that counts from an
   epoch. Dates that are split into year, month and day fields, or written as text, aren't found.
 - The spec doesn't say what kind of table to export. It's CSV.
+- Rule 8 has two gaps, which only showing every grouping of many sound files would close. Is that
+  wanted? Both need the far end of the file to be misleading too, as when it's cut short.
+  - A lone bad first clock looks like the header's own text or padding, and the file stops just after
+    a clock. Those are the very bytes of a sound file with the time last, and it's read as one.
+  - The first records have a bad measurement as well as a bad clock, which neither ticks nor sticks.
 
 ## Rules that must always hold
 1. If two layouts fit about equally well, I'm shown both.
@@ -14,11 +19,13 @@
 5. Any scale factor or epoch that was assumed is stated, in the report and in the table.
 6. No value is used unless Python returned exactly one for each record.
 7. My buoy file is never overwritten.
+8. A bad clock at either end of my file never shifts my measurements onto another record's time
+   without the true grouping being shown.
 
 ## Other rules
 - Layouts within 10 points of the best fit about equally well. Ten such sets of fields are shown
-  unasked, and the rest of the best 100 are counted. A set that can be grouped into records in two
-  ways appears as two layouts.
+  unasked, and the rest of the best 100 are counted. A set that can be grouped into records in
+  several ways appears as a layout for each.
 - A layout's number depends on the file and the ranges, and not on `--top`.
 - A range includes both ends, and a range of dates includes all of its last day, in UTC.
 - A quantity with no plausible field is listed as not found, and the rest are still reported. If the
@@ -31,6 +38,12 @@
 - A field that changes fewer than 8 times, or a measurement with fewer than 5 different values, stays
   unknown. So a stuck sensor isn't found.
 - When several formats give the same readings, the narrowest is reported and the others are named.
-- Records at either end of the file are taken for header or trailer if their clock is implausible, or
-  if there's no clock and most of their values are. A cut-off last record is part of the trailer.
+- A record at either end whose clock is implausible is still a record, with an empty time, if its
+  measurements are in range and carry on from those beside it. If about half of them don't, or only a
+  clock is named, it's header or trailer. With no clock, it is if most of its values are implausible.
+  A cut-off last record is part of the trailer.
+- A header or a trailer that repeats one line of up to 512 bytes isn't taken for records. So identical
+  records at the very end, under a stuck clock, are left out unless a different one has that clock too.
+- If the first bytes could be either a bad clock or the end of a header, both groupings are shown. So
+  a sound file with the time last and a binary header gets a second layout.
 - With `--export`, "Nothing fits" goes to standard error, and no table is written.

@@ -50,10 +50,17 @@ pub fn steps(values: [F64]) -> List<F64> {
   List.filled_by(max(values.size - 1, 0), at => values[at + 1] - values[at])
 }
 
+// A jump is more than this many of the usual changes.
+pub const steps_in_reach = 8.0
+
 // Returns the distance beyond which a value is a jump from these, and not more of their drift.
 pub fn reach(values: [F64]) -> F64 {
   changes = steps(values).filter(step => step != 0.0)
-  if changes.is_empty() { 0.0 } else { 8.0 * changes.sum(step => step.abs()) / F64(changes.size) }
+  if changes.is_empty() {
+    0.0
+  } else {
+    steps_in_reach * changes.sum(step => step.abs()) / F64(changes.size)
+  }
 }
 
 // Values that loggers commonly write for "no data": runs of nines, and the ends of each integer.

@@ -3,7 +3,9 @@
 // A sketch gives the fields as a cycle, and any of them could come first in a record. That matters,
 // since it decides which temperature goes with which time. So every occurrence of a field votes on
 // whether it belongs to the data, and the header ends where the votes turn in favor.
-import ./columns { Column }
+part fringes
+
+import ./columns { Cell, Column }
 import ./layouts { Field, Layout }
 import ./periods { Span }
 import ./search { Sketch }
@@ -33,10 +35,18 @@ pub fn frame(file: [u8], sketch: Sketch) -> List<Layout> {
   cycle = Cycle { length, fields, columns }
 
   middle_row = (sketch.span.start + sketch.span.size() / 2) / length
-  starts = cycle.starts(file, middle_row)
-  last = cycle.last_occurrence(file, middle_row)
-  cycle.choose(file, starts, last).map(((start, header)) => {
-    records = cycle.count_records(file, start, header, last)
+  var starts = cycle.starts(file, middle_row)
+  front = cycle.fringe(file, best_of(starts).first, 1, middle_row)
+  if front is some(fringe) { starts = cycle.starts(file, fringe.inner_row, fringe) }
+
+  sure_last = cycle.last_occurrence(file, middle_row)
+  last = match cycle.fringe(file, sure_last, -1, middle_row) {
+    some(fringe) => cycle.last_occurrence(file, fringe.inner_row, fringe)
+    none => sure_last
+  }
+
+  cycle.choose(file, starts, last, front).map(((start, header)) => {
+    records = cycle.count_records(file, start, header, sure_last, last)
     Layout {
       division: layouts.divide(file.size, header, length, records),
       fields: List.filled_by(fields.size, index => Field {
@@ -62,11 +72,23 @@ fn Cycle.end(self, occurrence: Size) -> Size {
   @position(occurrence) + @field(occurrence).place.format.width()
 }
 
+fn Cycle.is_clock(self, occurrence: Size) -> Bool {
+  @field(occurrence).quantity.role is not :measurement
+}
+
+fn Cycle.cell(self, occurrence: Size) -> Cell {
+  @columns[occurrence % @fields.size].cells[occurrence / @fields.size]
+}
+
+fn Cycle.raw(self, occurrence: Size) -> F64 {
+  @columns[occurrence % @fields.size].raws[occurrence / @fields.size]
+}
+
 // Walks back from the middle of the data, and returns the best start at each field.
-fn Cycle.starts(self, file: [u8], middle_row: Size) -> List<Start> {
+fn Cycle.starts(self, file: [u8], middle_row: Size, fringe: Fringe? = none) -> List<Start> {
   var best = List.filled(@fields.size, (Int.min_value(), 0)), total = 0
   for occurrence in reverse 0..(middle_row + 1) * @fields.size {
-    total += @vote(file, occurrence, 1)
+    total += @vote_near(fringe, file, occurrence, 1)
     index = occurrence % @fields.size
     (votes, first) = best[index]
     if total > votes + @toll(first - occurrence) { best[index] = (total, occurrence) }
@@ -81,11 +103,11 @@ fn Cycle.starts(self, file: [u8], middle_row: Size) -> List<Start> {
 }
 
 // Walks on from the middle of the data, and returns the occurrence where the votes peak.
-fn Cycle.last_occurrence(self, file: [u8], middle_row: Size) -> Size {
+fn Cycle.last_occurrence(self, file: [u8], middle_row: Size, fringe: Fringe? = none) -> Size {
   var last = (middle_row + 1) * @fields.size - 1, total = 0, best = 0
   var occurrence = last + 1
   while @end(occurrence) <= file.size {
-    total += @vote(file, occurrence, -1)
+    total += @vote_near(fringe, file, occurrence, -1)
     if total > best + @toll(occurrence - last) {
       best = total
       last = occurrence
@@ -102,18 +124,45 @@ fn Cycle.toll(self, occurrences: Int) -> Int {
   if occurrences > 2 * @fields.size { 2 * vote_for } else { 0 }
 }
 
+fn best_of(starts: [Start]) -> Start {
+  starts.max_by(start => (start.votes, start.first)) else panic("a sketch has a field")
+}
+
 // Returns the likeliest starts, each with its header's length. The first values point to one, and
 // the end of the data points to one too. If they disagree over just one value, it may be a spike,
-// or the file may have been cut short, so both are returned.
-fn Cycle.choose(self, file: [u8], starts: [Start], last: Size) -> List<(Start, Size)> {
-  best = starts.max_by(start => (start.votes, start.first)) else panic("a sketch has a field")
-  by_values = (best, @header_by_recurrence(file, best))
-  by_end = @start_by_end(file, starts, last) else return [by_values]
-  if by_end.0 == best { return [by_end] }
+// or the file may have been cut short, so both are returned. So is any that a bad clock could hide.
+fn Cycle.choose(
+  self,
+  file: [u8],
+  starts: [Start],
+  last: Size,
+  front: Fringe?,
+) -> List<(Start, Size)> {
+  best = best_of(starts)
+  by_end = @start_by_end(file, starts, last)
+  is_hidden = front is some(fringe) and @hides_start(fringe, file)
+  var chosen: List<(Start, Size)> = [(best, @header_by_recurrence(file, best))]
+  if by_end is some((start, header)) {
+    shortfall = start.votes - best.votes
+    if start == best {
+      chosen = [(start, header)]
+    } else if shortfall > vote_against or is_hidden {
+      chosen.insert(0, (start, header))
+    } else if shortfall == vote_against {
+      chosen.push((start, header))
+    }
+  }
 
-  shortfall = by_end.0.votes - best.votes
-  if shortfall > vote_against { return [by_end, by_values] }
-  if shortfall == vote_against { [by_values, by_end] } else { [by_values] }
+  some(fringe) = front else return chosen
+  for start in starts.sorted_by(each => -each.votes) {
+    if chosen.any(each => each.0 == start) { continue }
+
+    if is_hidden or @is_rival(fringe, file, start, best, by_end.map(each => each.0)) {
+      chosen.push((start, @header_by_recurrence(file, start)))
+    }
+  }
+
+  chosen
 }
 
 // Returns the start that makes the data end on a whole record, with its header's length.
@@ -139,10 +188,25 @@ fn Cycle.header_by_recurrence(self, file: [u8], start: Start) -> Size {
   header
 }
 
-// Counts the whole records up to the one with the last good value. If exactly one more would end
-// the file, that's a record too, however bad its values are.
-fn Cycle.count_records(self, file: [u8], start: Start, header: Size, last: Size) -> Size {
-  records = (last - start.first) / @fields.size + 1
+// Counts the whole records up to the one with the last good value, which is `sure_last`, and then
+// any whose measurements all come by `last`. If exactly one more would end the file, that's a
+// record too, however bad its values are.
+fn Cycle.count_records(
+  self,
+  file: [u8],
+  start: Start,
+  header: Size,
+  sure_last: Size,
+  last: Size,
+) -> Size {
+  var past = last + 1
+  while past <= last + @fields.size and @is_clock(past) { past += 1 }
+  records = if last > sure_last {
+    max((sure_last - start.first) / @fields.size + 1, (past - start.first) / @fields.size)
+  } else {
+    (last - start.first) / @fields.size + 1
+  }
+
   is_one_short = header + (records + 1) * @length == file.size
   if is_one_short { records + 1 } else { min(records, (file.size - header) / @length) }
 }

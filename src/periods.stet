@@ -113,6 +113,27 @@ pub fn repeating_span(file: [u8], length: RecordLength) -> Span {
   best
 }
 
+// Returns the stretch around `part` that's one line written twice or more, if there's one. Any line
+// shorter than a record is found as several of them together.
+pub fn repeated_lines(file: [u8], part: Span, length: Size) -> Span? {
+  for line in length..=max_record_bytes {
+    for copy_start in [Int(part.start), part.start - line] {
+      var start = copy_start, end = copy_start
+      while is_same_later(file, end, line) { end += 1 }
+      if end < copy_start + part.size() { continue }
+
+      while is_same_later(file, start - 1, line) { start -= 1 }
+      if end - start >= line { return Span { start, end: end + line } }
+    }
+  }
+
+  none
+}
+
+fn is_same_later(file: [u8], at: Int, lag: Int) -> Bool {
+  0 <= at < file.size - lag and file[at] == file[at + lag]
+}
+
 fn is_padding(row: [u8]) -> Bool { row.all(byte => byte == row[0]) }
 
 // A row that's an exact copy of the next could be a quiet spell, or a pattern that fills a header.

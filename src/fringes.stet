@@ -1,0 +1,230 @@
+// Finds the records at either end of the data whose clock is bad, as it is before it's been set.
+//
+// A bad clock votes against its whole record, which is what keeps a header out of the data. But
+// where the measurements carry on past the last good clock, it says nothing either way. It then
+// can't show where a record starts either, so more than one grouping may be left.
+part of framing
+
+// The occurrences from `low` to `high` are the measurements that carry on past the last good clock
+// at one end, with the clocks among and beside them.
+data Fringe {
+  low: Int,
+  high: Int,
+  inner_row: Size,  // a row that's well inside the good clocks
+  lines: Span?,     // the header or the trailer, if it repeats a line that passes for a record
+}
+
+// `edge` is where the data would end if every bad clock counted against it. There's no fringe
+// without both a clock and a measurement.
+fn Cycle.fringe(self, file: [u8], edge: Size, inward: Int, middle_row: Size) -> Fringe? {
+  if @fields.all(field => field.quantity.role is not :measurement) { return none }
+  if @fields.all(field => field.quantity.role is :measurement) { return none }
+
+  var clock = edge
+  while not @is_good_clock(file, clock, inward) {
+    if inward * (clock / @fields.size - middle_row) >= 0 { return none }
+    clock += inward
+  }
+
+  carried = @carry_on(file, clock, inward, none)
+  var outer = if inward > 0 { min(carried, edge) } else { max(carried, edge) }
+  lines = @header_lines(file, outer, inward)
+  if lines is not none { outer = @carry_on(file, clock, inward, lines) }
+  while @is_in_file(file, outer - inward) and @is_clock(outer - inward) { outer -= inward }
+
+  row = clock / @fields.size + 2 * inward
+  Fringe {
+    low: min(clock, outer),
+    high: max(clock, outer),
+    inner_row: if inward > 0 { min(row, middle_row) } else { max(row, middle_row) },
+    lines,
+  }
+}
+
+// Walks out from a good clock, and returns the last measurement that carries on. Each is compared
+// with those that already have, since the lines of a header may well agree among themselves.
+fn Cycle.carry_on(self, file: [u8], clock: Size, inward: Int, lines: Span?) -> Size {
+  var recent = List.filled(@fields.size, List<F64>()), gaps = List.filled(@fields.size, 0)
+  var outer = clock, total = 0, best = 0, occurrence = clock - inward
+  while @is_in_file(file, occurrence) and not @is_inside(lines, occurrence) {
+    index = occurrence % @fields.size
+    if not @is_clock(occurrence) {
+      if (occurrence - clock).abs() < @fields.size {
+        recent[index] = nearby(@columns[index], occurrence / @fields.size, inward)
+      }
+
+      vote = @vote(file, occurrence, inward)
+      match @cell(occurrence) {
+        :reading(value) if not is_padding(file, @position(occurrence), @end(occurrence)) => {
+          // The readings go on drifting while the sensor is out.
+          reach = @fields[index].reach * (1.0 + F64(gaps[index]) / columns.steps_in_reach)
+          if recent[index].any(other => (other - value).abs() <= reach) {
+            total += vote_for
+            recent[index].insert(0, value)
+            recent[index].truncate(neighbors)
+            gaps[index] = 0
+          } else {
+            total += vote_against
+          }
+        }
+        :missing if not is_padding(file, @position(occurrence), @end(occurrence)) => {
+          total += vote
+          gaps[index] += 1
+        }
+        else => total += vote
+      }
+    }
+
+    if total > best + @toll((occurrence - outer).abs()) {
+      best = total
+      outer = occurrence
+    }
+
+    occurrence -= inward
+  }
+
+  outer
+}
+
+// Returns the repeated lines that the outermost measurement is in, if any. But if their clock is
+// still the same in the next record that differs, they're a steady spell under a stuck clock.
+fn Cycle.header_lines(self, file: [u8], outer: Size, inward: Int) -> Span? {
+  part = Span { start: @position(outer), end: @end(outer) }
+  lines = try periods.repeated_lines(file, part, @length)
+  var next = outer
+  while @is_in_file(file, next) and (@is_inside(lines, next) or not @is_clock(next)) {
+    next += inward
+  }
+
+  if @is_stuck(file, next, -inward) { none } else { lines }
+}
+
+// Returns the occurrence's vote, with a bad clock in the fringe excused.
+fn Cycle.vote_near(self, fringe: Fringe?, file: [u8], occurrence: Size, inward: Int) -> Int {
+  vote = @vote(file, occurrence, inward)
+  some(near) = fringe else return vote
+  if not @is_excused(near, file, occurrence, inward) {
+    return if @is_inside(near.lines, occurrence) { min(vote, 0) } else { vote }
+  }
+
+  is_outermost = occurrence == if inward > 0 { near.low } else { near.high }
+  if @ticks(file, occurrence, inward) { return vote_for }
+  if @is_stuck(file, occurrence, inward) and not @is_fill(file, occurrence, inward) {
+    return vote_for
+  }
+
+  if is_outermost and @is_text(file, occurrence) { vote_against } else { max(vote, 0) }
+}
+
+fn Cycle.is_excused(self, fringe: Fringe, file: [u8], occurrence: Size, inward: Int) -> Bool {
+  fringe.low <= occurrence <= fringe.high
+    and @is_clock(occurrence)
+    and not @is_good_clock(file, occurrence, inward)
+}
+
+// Returns whether a bad clock may be all that has put `start` behind the best. `by_end` is the
+// start that the end of the data points to.
+fn Cycle.is_rival(
+  self,
+  fringe: Fringe,
+  file: [u8],
+  start: Start,
+  best: Start,
+  by_end: Start?,
+) -> Bool {
+  // The end may be right about a first record that has a bad measurement as well as a bad clock.
+  first = best.first - (best.first - start.first).floor_mod(@fields.size)
+  if by_end == start and first >= 0 {
+    for clock in first..best.first {
+      if @is_clock(clock) and not @is_like_header(fringe, file, clock) { return true }
+    }
+  }
+
+  if start.votes - best.votes < vote_against { return false }
+
+  // If the two ends agree, it takes a clock that's a toss-up. Otherwise any bad one will do.
+  if by_end == best {
+    for clock in min(start.first, best.first)..max(start.first, best.first) {
+      if @is_toss_up(fringe, file, clock) { return true }
+    }
+  } else {
+    for occurrence in min(start.first, best.first)..best.first + @fields.size {
+      if @is_excused(fringe, file, occurrence, 1) or @is_inside(fringe.lines, occurrence) {
+        return true
+      }
+    }
+  }
+
+  false
+}
+
+// A bad clock that looks like more of the header is taken for that, unless the next is bad too.
+fn Cycle.is_toss_up(self, fringe: Fringe, file: [u8], clock: Size) -> Bool {
+  @is_excused(fringe, file, clock, 1)
+    and @vote_near(fringe, file, clock, 1) <= 0
+    and (not @is_like_header(fringe, file, clock)
+      or @is_excused(fringe, file, clock + @fields.size, 1))
+}
+
+fn Cycle.is_like_header(self, fringe: Fringe, file: [u8], clock: Size) -> Bool {
+  @is_inside(fringe.lines, clock) or @is_text(file, clock) or @is_fill(file, clock, 1)
+}
+
+// Returns whether the header seems to end in records that are bad in more than their clock. Where
+// the good values begin then says nothing about where a record does.
+fn Cycle.hides_start(self, fringe: Fringe, file: [u8]) -> Bool {
+  for occurrence in max(fringe.low - 2 * @fields.size, 0)..fringe.low {
+    if not @is_clock(occurrence) or @is_inside(fringe.lines, occurrence) { continue }
+    if @ticks(file, occurrence, 1) { return true }
+
+    row = Span { start: @position(occurrence), end: @end(occurrence + @fields.size - 1) }
+    if @is_stuck(file, occurrence, 1)
+        and not @is_text(file, occurrence)
+        and not is_padding(file, @position(occurrence + 1), @end(occurrence + 1))
+        and periods.repeated_lines(file, row, @length) is none {
+      return true
+    }
+  }
+
+  false
+}
+
+fn Cycle.is_good_clock(self, file: [u8], occurrence: Size, inward: Int) -> Bool {
+  @is_clock(occurrence) and @cell(occurrence) is :reading(_) and @vote(file, occurrence, inward) > 0
+}
+
+// Returns whether a clock is just the usual step from the next one inward, in range or not. Zeros
+// that run on may be padding, even if the next clock is one step from zero.
+fn Cycle.ticks(self, file: [u8], clock: Size, inward: Int) -> Bool {
+  field = @field(clock)
+  next = clock + inward * @fields.size
+  :advances(_, usual) = field.fit.behavior else return false
+  if not @is_in_file(file, next) or @is_fill(file, clock, inward) { return false }
+
+  step = F64(inward) * (field.conversion.apply(@raw(next)) - field.conversion.apply(@raw(clock)))
+  (step - usual).abs() <= usual / 1000.0
+}
+
+// Returns whether a clock is the same as the next one in this direction.
+fn Cycle.is_stuck(self, file: [u8], clock: Int, direction: Int) -> Bool {
+  next = clock + direction * @fields.size
+  @is_in_file(file, clock) and @is_in_file(file, next) and @raw(clock) == @raw(next)
+}
+
+fn Cycle.is_text(self, file: [u8], occurrence: Size) -> Bool {
+  file[@position(occurrence)..@end(occurrence)].all(byte => byte is ' '..='~' or byte.is_space())
+}
+
+// Returns whether the occurrence is all one byte, which runs on outward.
+fn Cycle.is_fill(self, file: [u8], occurrence: Size, inward: Int) -> Bool {
+  beyond = file.get(if inward > 0 { @position(occurrence) - 1 } else { @end(occurrence) })
+  file[@position(occurrence)..@end(occurrence)].all(byte => byte == beyond)
+}
+
+fn Cycle.is_in_file(self, file: [u8], occurrence: Int) -> Bool {
+  occurrence >= 0 and @end(occurrence) <= file.size
+}
+
+fn Cycle.is_inside(self, span: Span?, occurrence: Size) -> Bool {
+  span is some(bytes) and bytes.start <= @position(occurrence) and @end(occurrence) <= bytes.end
+}
