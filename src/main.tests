@@ -177,3 +177,15 @@ test "a record from before the range of dates is exported with no time" with sce
   for edit row in rows[..6] { row.note = "time out of range (stored {row.time})" }
   expect_table(rows, is_big: true, dates: "2019-03-01T09:48:54Z..2019-03-31")
 }
+
+test "a run of the lowest int16 is exported as missing, and not as 32.768" with scenarios {
+  var rows = mooring12.records()
+  for edit row in rows { row.status = 1 }
+  for edit row in rows[40..46] {
+    row.status = 0xc2
+    row.temperature = -32_768
+    row.note = "temperature missing (stored -32768)"
+  }
+
+  expect_table(rows, is_big: true)
+}

@@ -1,3 +1,4 @@
+import ./columns
 import ./made_up { Channel }
 
 fn measurements(descriptions: [Str]) -> List<Quantity> {
@@ -65,4 +66,43 @@ test "a short, rough series is found beside a clock, but isn't enough by itself"
   ])
   expect places(rank(file, made_up.mooring_quantities())[0]) == "time@0 temperature@4"
   expect rank(file, measurements(["temperature=14..17"])).is_empty()
+}
+
+fn wide_ranges() -> List<Quantity> {
+  [quantities.parse_clock("time=2018-01-01..2021-12-31")]
+    + measurements(["temperature=-2..35", "pressure=950..1050"])
+}
+
+// 2,000 records, with this marker for the temperature in `count` of them from `first` on.
+fn with_outage(marker: F64, first: Size, count: Size) -> List<u8> {
+  var channels = made_up.sine_channels(2000)
+  for row in first..first + count { channels[1].values[row] = marker }
+  made_up.records(channels)
+}
+
+// Returns how the sketch reads the temperature, and what that gives for every record.
+fn temperatures(file: [u8], sketch: Sketch) -> (Text, List<columns.Cell>)? {
+  field = try sketch.fields.first_where(each => each.quantity.name == "temperature")
+  positions = field.place.positions(Span { start: 0, end: file.size }, sketch.period.length)
+  ("{field.place.format.title()} {field.conversion.title()}", field.read(file, positions).cells)
+}
+
+fn expect_outage_is_missing(file: [u8], best: Sketch, first: Size, count: Size) {
+  (title, cells) = temperatures(file, best) else panic("the temperature wasn't found")
+  expect title == "int16 little-endian x 0.01"
+  expect cells.map(cell => cell is :missing)
+    == List.filled_by(2000, row => first <= row < first + count)
+}
+
+fn shows_temperature(file: [u8], ranked: [Sketch], value: F64) -> Bool {
+  ranked.any(
+    sketch => temperatures(file, sketch) is some((_, cells)) and cells.has(:reading(value))
+  )
+}
+
+test "a run of -9999 is missing, and no layout reads it as unsigned" {
+  file = with_outage(-9999.0, 900, 20)
+  ranked = rank(file, wide_ranges())
+  expect_outage_is_missing(file, ranked[0], 900, 20)
+  expect not shows_temperature(file, ranked, 5.5537)
 }
