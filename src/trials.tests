@@ -70,3 +70,38 @@ test "a clock isn't read one byte too low, even if its range is wide" {
   expect found[0].place.phase == 1
   expect found.all(other => other.place.phase == 1 or other.fit.points < found[0].fit.points - 10)
 }
+
+type Row = Size where it < 100
+type RunLength = Size where 1 <= it <= 20
+
+test "a customary marker is missing whether its bytes are read as signed or unsigned" (
+  encoding: Encoding,
+  order: fields.Order,
+  first: Row,
+  count: RunLength,
+  seed: Int,
+) {
+  if encoding.kind is :float or encoding is :int64 { return }
+
+  width = encoding.width
+  half = 2.0.powi(8 * width - 1)
+  usual = [0.0, -1.0, -99.0, -999.0, -9999.0, -99_999.0, half - 1.0, -half, 2.0 * half - 1.0]
+  marker = each(usual.filter(value => value >= -half))
+  var values = made_up.drifting(120, 50.0, 10.0, seed)
+  for row in first..first + count { values[row] = marker }
+
+  packing: made_up.Packing = if order is :big { :big(width) } else { :little(width) }
+  field = Candidate {
+    quantity: Quantity { name: "anything", role: :measurement, low: -1e10, high: 1e10 },
+    place: Place { phase: 0, format: Format { encoding, order } },
+    conversion: :scaled(0),
+    fit: Fit { points: 100, behavior: :counts, is_significant: true },
+    reach: 0.0,
+    other_conversions: [],
+  }
+
+  file = made_up.records([Channel { packing, values }])
+  cells = field.read(file, List.filled_by(120, row => Size(row * width))).cells
+  expect cells.map(cell => cell is :missing)
+    == List.filled_by(120, row => first <= row < first + count)
+}
