@@ -31,8 +31,9 @@
 - A quantity with no plausible field is listed as not found, and the rest are still reported. If the
   best layout has under half of the points, the report says to treat it with caution.
 - NaN and infinity are always markers. A customary one, such as -9999 or 65535, is a marker if it's
-  out of range, or if it usually jumps away from the readings beside it. Any other value has to be
-  out of range, jump away, and occur at least three times.
+  out of range, or if it usually jumps away from the readings beside it. That holds whether a layout reads
+  its bytes as signed or unsigned, so 55537 in 16 bits is -9999. Any other value has to be out of
+  range, jump away, and occur at least three times.
 - In the table, a marker or an out-of-range value is an empty cell, and the notes column says what
   was stored. Unknown bytes are exported in hex. The header and the trailer aren't exported.
 - A field that changes fewer than 8 times, or a measurement with fewer than 5 different values, stays

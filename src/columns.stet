@@ -1,5 +1,6 @@
 // Sorts one field's stored numbers into readings, missing-value markers and implausible values.
 import ./conversions { Conversion }
+import ./fields { Encoding }
 import ./quantities { Quantity }
 
 pub type Cell = reading(F64) | missing | out_of_range
@@ -10,7 +11,12 @@ pub data Column {
   markers: List<F64>,  // NaN and infinity are markers too, but aren't listed
 }
 
-pub fn Column.new(take raws: List<F64>, conversion: Conversion, quantity: Quantity) -> Column {
+pub fn Column.new(
+  take raws: List<F64>,
+  encoding: Encoding,
+  conversion: Conversion,
+  quantity: Quantity,
+) -> Column {
   claim result.cells.size == (old raws).size and result.raws.size == result.cells.size
   claim every at, cell in result.cells {
     if cell is :reading(value) {
@@ -25,7 +31,7 @@ pub fn Column.new(take raws: List<F64>, conversion: Conversion, quantity: Quanti
     }
   }
 
-  markers = find_markers(raws, conversion, quantity)
+  markers = find_markers(raws, encoding, conversion, quantity)
   cells = raws.map(raw => classify(raw, conversion.apply(raw), markers, quantity))
   Column { raws, cells, markers }
 }
@@ -83,14 +89,23 @@ fn with_float32_forms(values: [F64]) -> List<F64> {
 const min_repeats = 3
 const max_unusual_markers = 3
 
-pub fn is_customary_marker(raw: F64) -> Bool { customary_markers.has(raw) }
+// The logger wrote bytes, so it's the same marker whether they're read as signed or unsigned.
+pub fn is_customary_marker(raw: F64, encoding: Encoding) -> Bool {
+  customary_markers.has(raw)
+    or (encoding.with_other_sign(raw) is some(other) and customary_markers.has(other))
+}
 
 // A customary marker that's out of range is taken at its word. Any other suspect has to stand apart
 // from the readings around it, since 0 may be a real temperature and 9999 a real 999.9 hPa.
-fn find_markers(raws: [F64], conversion: Conversion, quantity: Quantity) -> List<F64> {
+fn find_markers(
+  raws: [F64],
+  encoding: Encoding,
+  conversion: Conversion,
+  quantity: Quantity,
+) -> List<F64> {
   var suspects = List<F64>(), strays = Map<u64, Int>()
   for raw in raws {
-    if is_customary_marker(raw) {
+    if is_customary_marker(raw, encoding) {
       suspects.push_unique(raw)
     } else if raw.is_finite() and not quantity.allows(conversion.apply(raw)) {
       strays.increment(raw.bits())
@@ -112,7 +127,8 @@ fn find_markers(raws: [F64], conversion: Conversion, quantity: Quantity) -> List
 
   jump = reach(ordinary)
   suspects.filter(suspect => {
-    is_obvious = is_customary_marker(suspect) and not quantity.allows(conversion.apply(suspect))
+    is_obvious =
+      is_customary_marker(suspect, encoding) and not quantity.allows(conversion.apply(suspect))
     is_obvious or stands_apart(suspect, raws, is_ordinary, jump)
   })
 }

@@ -2,7 +2,12 @@ import ./made_up
 
 // Reads hundredths of a degree, from -40 to 40.
 fn air(take raws: List<F64>) -> Column {
-  Column(raws, :scaled(-2), Quantity { name: "air", role: :measurement, low: -40.0, high: 40.0 })
+  Column(raws, :float32, :scaled(-2), Quantity {
+    name: "air",
+    role: :measurement,
+    low: -40.0,
+    high: 40.0,
+  })
 }
 
 fn mild_with(value: F64, rows: [Int]) -> List<F64> {

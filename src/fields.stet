@@ -15,6 +15,16 @@ pub table Encoding | code: Str | width: Width | kind: Kind {
   float64          | "d"       | 8            | :float
 }
 
+// Returns what an integer's bytes give if they're read with the other sign, unless that's the same.
+pub fn Encoding.with_other_sign(self, raw: F64) -> F64? {
+  values = F64(i128(1) << (8 * @width))
+  match @kind {
+    :signed if raw < 0.0 => raw + values
+    :unsigned if raw >= values / 2.0 => raw - values
+    else => none
+  }
+}
+
 pub type Width = Int where 1 <= it <= 8
 
 pub table Order | code: Str | title: Str {

@@ -224,7 +224,7 @@ fn Cycle.vote(self, file: [u8], occurrence: Size, inward: Int) -> Int {
     // Any other marker may just be a word that the header repeats.
     :missing
       if is_plain_nan(raw, file[@position(occurrence)..@end(occurrence)])
-        or columns.is_customary_marker(raw) => vote_for
+        or columns.is_customary_marker(raw, field.place.format.encoding) => vote_for
     :missing | :out_of_range => vote_against * weight
     :reading(value) => if field.quantity.role is :measurement {
       is_near = nearby(column, row, inward).any(other => (other - value).abs() <= field.reach)

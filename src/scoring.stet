@@ -81,7 +81,7 @@ pub fn judge(
 
   doubts = 150.0 * out_of_range
     + 10.0 * missing
-    + F64(column.markers.count(marker => not columns.is_customary_marker(marker)))
+    + F64(column.markers.count(marker => not columns.is_customary_marker(marker, encoding)))
     + doubt_in_encoding(encoding)
     + doubt_in_conversion(conversion, encoding, quantity)
     + doubt_in_spread(ordered, quantity)

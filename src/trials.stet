@@ -101,7 +101,7 @@ fn try_as(quantity: Quantity, trial: Trial, file: [u8], length: Size) -> List<Ca
   for conversion in conversions.worth_trying(quantity, encoding) {
     if not scoring.is_mostly_in_range(trial.raws, conversion, quantity) { continue }
 
-    column = Column(copy trial.raws, conversion, quantity)
+    column = Column(copy trial.raws, encoding, conversion, quantity)
     var fit = scoring.judge(column, encoding, conversion, quantity) else continue
     match carries.shape(file, steps_between_readings(trial, column, length), length, place.format) {
       :fragment => continue
@@ -190,5 +190,10 @@ fn read_alike(a: Candidate, b: Candidate, file: [u8], positions: [Size], length:
 }
 
 pub fn Candidate.read(self, file: [u8], positions: [Size]) -> Column {
-  Column(fields.decode(file, positions, @place.format), @conversion, @quantity)
+  Column(
+    fields.decode(file, positions, @place.format),
+    @place.format.encoding,
+    @conversion,
+    @quantity,
+  )
 }
