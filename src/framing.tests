@@ -269,3 +269,10 @@ test "whatever is wrong with the clock at either end, each record is found with 
   expect shown.has((start.size, records, grouping))
   if tail is :whole { expect shown[0] == (start.size, records, grouping) }
 }
+
+test "a run of the logger's own marker at the start is in the first record" {
+  var channels = made_up.sine_channels(80)
+  for row in 0..6 { channels[1].values[row] = 30_000.0 }
+  file = filler(:text, 64) + made_up.records([channels[1], channels[2], channels[0]])
+  expect best(file)[0].division == Division { header: 64, length: 8, records: 80, trailer: 0 }
+}

@@ -189,3 +189,19 @@ test "a run of the lowest int16 is exported as missing, and not as 32.768" with 
 
   expect_table(rows, is_big: true)
 }
+
+test "a run of the logger's own marker at the end is exported as missing" with scenarios {
+  var rows = mooring12.records()
+  for edit row in rows[92..] {
+    row.temperature = 30_000
+    row.note = "temperature missing (stored 30000)"
+  }
+
+  expect_table(rows, degrees: "0..25")
+}
+
+test "a steady spell is exported as readings" with scenarios {
+  var rows = mooring12.records()
+  for edit row in rows[40..52] { row.temperature = 10_507 }
+  expect_table(rows)
+}

@@ -106,3 +106,37 @@ test "a run of -9999 is missing, and no layout reads it as unsigned" {
   expect_outage_is_missing(file, ranked[0], 900, 20)
   expect not shows_temperature(file, ranked, 5.5537)
 }
+
+test "a run of the logger's own marker is missing, and doesn't put a smaller scale first" {
+  first = each(0, 900, 1980)
+  file = with_outage(30_000.0, first, 20)
+  expect_outage_is_missing(file, rank(file, wide_ranges())[0], first, 20)
+}
+
+test "an outage that's too long for the true field isn't read as temperatures" {
+  set_time_limit(120s)
+
+  (first, count) = each((900, 700), (0, 1100), (10, 1980))
+  ranked = rank(with_outage(-9999.0, first, count), wide_ranges())
+  expect places(ranked[0]) == "time@0 pressure@6"
+  expect ranked.all(sketch => sketch.fields.all(field => field.place.phase is not 4 | 5))
+}
+
+test "an outage of the logger's own marker is a gap at any scale, so it can be too long" {
+  file = with_outage(30_000.0, 900, 800)
+  expect not shows_temperature(file, rank(file, wide_ranges()), 30.0)
+}
+
+test "half of a marker isn't read together with the next field's low byte" {
+  file = with_outage(-9999.0, 0, 400)
+  expect not shows_temperature(file, rank(file, wide_ranges()), 5.5537)
+}
+
+test "a run of markers doesn't put the middle bytes of a float first" {
+  var channels = made_up.sine_channels(200)
+  channels[1] = Channel { packing: :big_f32, values: made_up.drifting(200, 15.0, 2.0) }
+  marker = each(-999.9, F64.nan())
+  for row in 100..140 { channels[1].values[row] = marker }
+  file = made_up.records(channels)
+  expect temperatures(file, rank(file, wide_ranges())[0])?.0 == "float32 big-endian x 1"
+}
