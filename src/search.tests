@@ -1,4 +1,5 @@
 import ./columns
+import ./framing
 import ./made_up { Channel }
 
 fn measurements(descriptions: [Str]) -> List<Quantity> {
@@ -139,4 +140,55 @@ test "a run of markers doesn't put the middle bytes of a float first" {
   for row in 100..140 { channels[1].values[row] = marker }
   file = made_up.records(channels)
   expect temperatures(file, rank(file, wide_ranges())[0])?.0 == "float32 big-endian x 1"
+}
+
+// `per_degree` is what's stored for one degree, and `own` is a marker of the logger's own.
+table Storage | width: Int? | per_degree: F64 | own: F64  | customary: F64 {
+  signed      | 2           | 100.0           | 30_000.0  | -9999.0
+  unsigned    | 2           | 1000.0          | 60_000.0  | 65_535.0
+  wide        | 4           | 1000.0          | 300_000.0 | -99_999.0
+  float       | none        | 1.0             | 250.0     | -999.9
+}
+
+type Start = Size where it <= 100
+type RunLength = Size where 2 <= it <= 20
+type Turn = Size where it < 3
+
+test "wherever a run of markers is, the first layout has the true readings and no others" (
+  storage: Storage,
+  is_big: Bool,
+  own_offset: u8?,
+  start: Start,
+  count: RunLength,
+  turn: Turn,
+) {
+  set_time_limit(300s)
+
+  first = min(start, 100 - count)
+  var degrees = made_up.drifting(100, 15.0, 4.0).map(value => some(value))
+  for row in first..first + count { degrees[row] = none }
+
+  marker = own_offset.map(offset => storage.own + F64(offset)) else storage.customary
+  var channels = made_up.mooring_channels(100)[..3].map(channel => {
+    :little(width) = channel.packing else panic("the mooring is little-endian")
+    if is_big { Channel { ..channel, packing: :big(width) } } else { channel }
+  })
+
+  channels[1] = Channel {
+    packing: match storage.width {
+      some(width) => if is_big { :big(width) } else { :little(width) }
+      none => if is_big { :big_f32 } else { :little_f32 }
+    },
+    values: degrees.map(each => each.map(value => value * storage.per_degree) else marker),
+  }
+
+  file = made_up.records(copy channels[turn..] + channels[..turn])
+  layout = framing.frame(file, rank(file, wide_ranges())[0])[0]
+  index = layout.fields.find_where(field => field.candidate.quantity.name == "temperature")
+    else panic("the temperature wasn't found")
+  read = layout.read(file)[index].cells.map(cell => cell.value())
+  expect read.map(each => each is none) == degrees.map(each => each is none)
+  for row, each in read {
+    if (each, degrees[row]) is (some(value), some(truth)) { expect (value - truth).abs() < 0.01 }
+  }
 }
