@@ -13,8 +13,8 @@
 ## Rules that must always hold
 1. If two layouts fit about equally well, I'm shown both.
 2. If the file is just noise, I'm told that nothing fits.
-3. A few missing-value markers don't sink the right answer, and neither a marker nor a value outside
-   my range is passed off as a measurement.
+3. A few missing-value markers don't sink the right answer, whether they're scattered or in a run.
+   Neither a recognized marker nor a value outside my range is passed off as a measurement.
 4. Every byte is in exactly one field, or is labeled unknown.
 5. Any scale factor or epoch that was assumed is stated, in the report and in the table.
 6. No value is used unless Python returned exactly one for each record.
@@ -34,6 +34,9 @@
   out of range, or if it usually jumps away from the readings beside it. That holds whether a layout reads
   its bytes as signed or unsigned, so 55537 in 16 bits is -9999. Any other value has to be out of
   range, jump away, and occur at least three times.
+- A value that the readings jump to and hold, far from all the others, counts toward the limit on
+  gaps even if it's in range. It's still exported as a reading.
+- If over 30% of a field is -999, -9999 or the like, its bytes aren't offered in any other format.
 - In the table, a marker or an out-of-range value is an empty cell, and the notes column says what
   was stored. Unknown bytes are exported in hex. The header and the trailer aren't exported.
 - A field that changes fewer than 8 times, or a measurement with fewer than 5 different values, stays

@@ -51,6 +51,21 @@ pub fn Column.missing(self) -> Size { @cells.count(cell => cell is :missing) }
 
 pub fn Column.out_of_range(self) -> Size { @cells.count(cell => cell is :out_of_range) }
 
+// Returns the last row of the longest run of one stored value that isn't a reading, if any repeats.
+pub fn Column.longest_outage(self) -> Size? {
+  var last: Size? = none, longest = 0, repeats = 0
+  for row in 1..@cells.size {
+    is_held = @cells[row] is not :reading(_) and @raws[row].bits() == @raws[row - 1].bits()
+    repeats = if is_held { repeats + 1 } else { 0 }
+    if repeats > longest {
+      last = row
+      longest = repeats
+    }
+  }
+
+  last
+}
+
 // Returns the differences between neighbors.
 pub fn steps(values: [F64]) -> List<F64> {
   List.filled_by(max(values.size - 1, 0), at => values[at + 1] - values[at])
@@ -78,6 +93,12 @@ const customary_markers: List<F64> = with_float32_forms([
   2_147_483_647.0, -2_147_483_647.0, -2_147_483_648.0, 4_294_967_295.0,
   1e35, -1e34, 9.969209968386869e36, -9.99e-29,
 ])
+
+// These are too unlike padding, flags and the high bytes of readings to fill a field by chance.
+const unmistakable_markers: List<F64> =
+  with_float32_forms([-999.0, -9999.0, -99_999.0, -999_999.0, -999.9, -9999.9])
+
+pub fn is_unmistakable_marker(raw: F64) -> Bool { unmistakable_markers.has(raw) }
 
 fn with_float32_forms(values: [F64]) -> List<F64> {
   var forms = copy values
@@ -148,4 +169,39 @@ fn stands_apart(suspect: F64, raws: [F64], is_ordinary: [Bool], jump: F64) -> Bo
   }
 
   balance > 0
+}
+
+// Returns the values that the readings jump to and then hold, and that no other reading comes near.
+// That's how a run of a logger's own marker looks at a scale that brings it into range.
+pub fn plateaus(readings: [F64]) -> List<F64> {
+  var held = List<(F64, F64)>()  // each value that's repeated, with the jump to or from it
+  for at in 1..readings.size {
+    (before, after) = (readings[at - 1], readings[at])
+    if before == after { continue }
+    if readings.get(at - 2) == before { held.push((before, (after - before).abs())) }
+    if readings.get(at + 1) == after { held.push((after, (after - before).abs())) }
+  }
+
+  var found = List<F64>()
+  for _ in 0..max_unusual_markers {
+    (value, _) = held.max_by(each => each.1) else break
+    held.retain(each => each.0 != value)
+    others = readings.filter(other => other != value and not found.has(other))
+    jump = reach(others)
+    if others.all(other => (other - value).abs() > jump) { found.push(value) }
+  }
+
+  found
+}
+
+// Returns whether the readings lie in two bands far apart, and stay in each for a while.
+pub fn is_split(readings: [F64]) -> Bool {
+  low = readings.min_by(value => value) else return false
+  high = readings.max_by(value => value) else return false
+  middle = (low + high) / 2.0
+  if readings.any(value => (value - middle).abs() <= (high - low) / 4.0) { return false }
+
+  upper = readings.count(value => value > middle)
+  crossings = steps(readings).count(step => step.abs() > (high - low) / 2.0)
+  crossings < min(upper, readings.size - upper)
 }

@@ -10,8 +10,9 @@ part of framing
 data Fringe {
   low: Int,
   high: Int,
-  inner_row: Size,  // a row that's well inside the good clocks
-  lines: Span?,     // the header or the trailer, if it repeats a line that passes for a record
+  good_clock: Size,  // the outermost one
+  inner_row: Size,   // a row that's well inside the good clocks
+  lines: Span?,      // the header or the trailer, if it repeats a line that passes for a record
 }
 
 // `edge` is where the data would end if every bad clock counted against it. There's no fringe
@@ -36,6 +37,7 @@ fn Cycle.fringe(self, file: [u8], edge: Size, inward: Int, middle_row: Size) -> 
   Fringe {
     low: min(clock, outer),
     high: max(clock, outer),
+    good_clock: clock,
     inner_row: if inward > 0 { min(row, middle_row) } else { max(row, middle_row) },
     lines,
   }
@@ -103,6 +105,7 @@ fn Cycle.header_lines(self, file: [u8], outer: Size, inward: Int) -> Span? {
 fn Cycle.vote_near(self, fringe: Fringe?, file: [u8], occurrence: Size, inward: Int) -> Int {
   vote = @vote(file, occurrence, inward)
   some(near) = fringe else return vote
+  if @is_in_outage(near, file, occurrence, inward) { return max(vote, vote_for) }
   if not @is_excused(near, file, occurrence, inward) {
     return if @is_inside(near.lines, occurrence) { min(vote, 0) } else { vote }
   }
@@ -114,6 +117,16 @@ fn Cycle.vote_near(self, fringe: Fringe?, file: [u8], occurrence: Size, inward: 
   }
 
   if is_outermost and @is_text(file, occurrence) { vote_against } else { max(vote, 0) }
+}
+
+// Returns whether a measurement beside the outermost good clock is in a run of markers that goes on
+// into the data. Then it's no word of the header's, even if it's the logger's own marker.
+fn Cycle.is_in_outage(self, fringe: Fringe, file: [u8], occurrence: Size, inward: Int) -> Bool {
+  0 < inward * (fringe.good_clock - occurrence) < @fields.size
+    and not @is_clock(occurrence)
+    and @cell(occurrence) is not :reading(_)
+    and @is_stuck(file, occurrence, inward)
+    and not is_padding(file, @position(occurrence), @end(occurrence))
 }
 
 fn Cycle.is_excused(self, fringe: Fringe, file: [u8], occurrence: Size, inward: Int) -> Bool {
@@ -205,10 +218,10 @@ fn Cycle.ticks(self, file: [u8], clock: Size, inward: Int) -> Bool {
   (step - usual).abs() <= usual / 1000.0
 }
 
-// Returns whether a clock is the same as the next one in this direction.
-fn Cycle.is_stuck(self, file: [u8], clock: Int, direction: Int) -> Bool {
-  next = clock + direction * @fields.size
-  @is_in_file(file, clock) and @is_in_file(file, next) and @raw(clock) == @raw(next)
+// Returns whether the field has the same value in the next record in this direction.
+fn Cycle.is_stuck(self, file: [u8], occurrence: Int, direction: Int) -> Bool {
+  next = occurrence + direction * @fields.size
+  @is_in_file(file, occurrence) and @is_in_file(file, next) and @raw(occurrence) == @raw(next)
 }
 
 fn Cycle.is_text(self, file: [u8], occurrence: Size) -> Bool {

@@ -58,6 +58,12 @@ pub fn is_mostly_in_range(raws: [F64], conversion: Conversion, quantity: Quantit
   share(sizable, raws.size) >= 0.05
 }
 
+// Returns whether these are surely a field's values, though too many are markers for it to be
+// found.
+pub fn is_lost_to_markers(raws: [F64]) -> Bool {
+  share(raws.count(raw => columns.is_unmistakable_marker(raw)), raws.size) > max_unusable
+}
+
 // Returns none if the column is implausible.
 pub fn judge(
   column: Column,
@@ -65,11 +71,17 @@ pub fn judge(
   conversion: Conversion,
   quantity: Quantity,
 ) -> Fit? {
-  readings = column.readings()
+  // A run of one far value would make anything look smooth, and fill the range. It stays in the
+  // table, since it can't be told from a reading, but it's scored as a gap.
+  var readings = column.readings()
+  plateaus = if quantity.role is :measurement { columns.plateaus(readings) } else { [] }
+  held = readings.filter(value => plateaus.has(value))
+  readings.retain(value => not plateaus.has(value))
+
   changes = columns.steps(readings).filter(step => step != 0.0).sorted_by(step => step)
   if changes.size < min_changes { return none }
 
-  missing = share(column.missing(), column.cells.size)
+  missing = share(column.missing() + held.size, column.cells.size)
   out_of_range = share(column.out_of_range(), column.cells.size)
   if missing + out_of_range > max_unusable or out_of_range > max_out_of_range { return none }
 
@@ -82,6 +94,8 @@ pub fn judge(
   doubts = 150.0 * out_of_range
     + 10.0 * missing
     + F64(column.markers.count(marker => not columns.is_customary_marker(marker, encoding)))
+    + F64(plateaus.size)
+    + doubt_in_held(held, ordered)
     + doubt_in_encoding(encoding)
     + doubt_in_conversion(conversion, encoding, quantity)
     + doubt_in_spread(ordered, quantity)
@@ -168,6 +182,17 @@ fn doubt_in_conversion(conversion: Conversion, encoding: Encoding, quantity: Qua
     :scaled(-4..=-1) => 3.0
     :scaled(_) => 12.0
   }
+}
+
+// Values that are held in a run cost about what they would as scattered spikes, so that the run
+// gives a wrong scale no lead. But the scale may be right, so they never cost enough to sink it.
+fn doubt_in_held(held: [F64], ordered: [F64]) -> F64 {
+  if held.is_empty() { return 0.0 }
+
+  median = ordered[ordered.size / 2]
+  added_step = 2.0 * held.sum(value => (value - median).abs()) / F64(held.size + ordered.size)
+  roughness = added_step / (added_step + mean_difference(ordered))
+  min(F64(max_points) * roughness * roughness, 15.0)
 }
 
 // A measurement should use a fair part of its range. Each factor of ten that it falls short costs

@@ -3,7 +3,7 @@ import parallel
 import ./carries
 import ./columns { Column }
 import ./conversions { Conversion }
-import ./fields { Format }
+import ./fields { Encoding, Format }
 import ./periods { Period, Span }
 import ./quantities { Quantity }
 import ./scoring { Fit }
@@ -16,6 +16,7 @@ const max_candidates = 64  // for each quantity
 
 // Spikes can make a true field look glued, so that only counts against it.
 const glued_doubt = 25
+const part_of_marker_doubt = 10
 
 // Where a field lies before the header's length is known. `phase` is its position in the file,
 // modulo the record length, so it may wrap round the end.
@@ -28,8 +29,12 @@ pub data Candidate {
   fit: Fit,
   reach: F64,                           // a bigger step than this is a jump
   other_conversions: List<Conversion>,  // these are plausible too
+  outage: Outage? = none,               // the longest run of one value that isn't a reading
   twins: List<Place> = [],              // these give the very same readings
 }
+
+// `position` is that of the field in one of the run's records.
+pub data Outage { position: Size, is_customary: Bool }
 
 // What was found at one record length. `candidates` has a list for each quantity, best first.
 pub data Survey { period: Period, span: Span, candidates: List<List<Candidate>> }
@@ -40,7 +45,7 @@ pub fn survey(file: [u8], period: Period, quantities: [Quantity]) -> Survey {
   length = period.length
   span = periods.repeating_span(file, length)
   formats = fields.all_formats().filter(format => format.width() <= length)
-  var found = List.filled(quantities.size, List<Candidate>())
+  var found = List.filled(quantities.size, List<Candidate>()), lost = List<Place>()
   for phase in 0..length {
     var trials = List<Trial>()
     for format in formats {
@@ -50,13 +55,25 @@ pub fn survey(file: [u8], period: Period, quantities: [Quantity]) -> Survey {
       trials.push(Trial { place, positions, raws: fields.decode(file, positions, format) })
     }
 
+    for trial in trials {
+      if scoring.is_lost_to_markers(trial.raws) { lost.push(trial.place) }
+    }
+
     for index, quantity in quantities {
       plausible = parallel.map(trials, trial => try_as(quantity, trial, file, length))
       for candidates in plausible { found[index].extend(candidates) }
     }
   }
 
-  Survey { period, span, candidates: found.map(all => shortlist(all, file, span, length)) }
+  // Read in another order or in part, a lost field's markers would pass for readings.
+  for edit all in found {
+    all.retain(
+      each => lost.all(place => each.place == place or not each.place.overlaps(place, length))
+    )
+  }
+
+  candidates = found.map(all => shortlist(doubt_parts(all, file, length), file, span, length))
+  Survey { period, span, candidates }
 }
 
 // Returns the position in the file of each occurrence that's wholly inside the span.
@@ -87,6 +104,10 @@ pub fn Place.overlaps(self, other: Place, length: Size) -> Bool {
     or (@phase - other.phase).floor_mod(length) < other.format.width()
 }
 
+fn Place.is_inside(self, other: Place, length: Size) -> Bool {
+  (@phase - other.phase).floor_mod(length) + @format.width() <= other.format.width()
+}
+
 // Returns how far after this place an overlapping one starts, which is negative if it's before.
 pub fn Place.distance_to(self, other: Place, length: Size) -> Int {
   after = (other.phase - @phase).floor_mod(length)
@@ -107,13 +128,21 @@ fn try_as(quantity: Quantity, trial: Trial, file: [u8], length: Size) -> List<Ca
       :fragment => continue
       // A rounded float may well have idle low bytes.
       :glued if encoding.kind is not :float => {
+        // One byte of a marker, glued to a byte of the next field, gives a band of its own.
+        if columns.is_split(column.readings()) { continue }
+
         fit.points = scoring.Points.of(fit.points - glued_doubt) else continue
       }
       :glued | :whole => {}
     }
 
     reach = columns.reach(column.readings())
-    found.push(Candidate { quantity, place, conversion, fit, reach, other_conversions: [] })
+    outage = column.longest_outage().map(row => Outage {
+      position: trial.positions[row],
+      is_customary: is_customary(trial.raws[row], encoding),
+    })
+
+    found.push(Candidate { quantity, place, conversion, fit, reach, other_conversions: [], outage })
   }
 
   all = found.map(candidate => candidate.conversion)
@@ -136,6 +165,32 @@ fn steps_between_readings(trial: Trial, column: Column, length: Size) -> List<Si
   }
 
   starts
+}
+
+fn is_customary(raw: F64, encoding: Encoding) -> Bool {
+  not raw.is_finite() or columns.is_customary_marker(raw, encoding)
+}
+
+// Scattered markers make part of a number look rough, but a run of them is just a steady spell to
+// it. So a field loses points if a wider one around it has an outage that it can't account for.
+fn doubt_parts(all: [Candidate], file: [u8], length: Size) -> List<Candidate> {
+  all.filter_map(part => {
+    if not all.any(whole => misreads_outage(part, whole, file, length)) { return part }
+
+    points = try scoring.Points.of(part.fit.points - part_of_marker_doubt)
+    Candidate { ..part, fit: Fit { ..part.fit, points } }
+  })
+}
+
+fn misreads_outage(part: Candidate, whole: Candidate, file: [u8], length: Size) -> Bool {
+  outage = whole.outage else return false
+  is_narrower = part.place.format.width() < whole.place.format.width()
+  if not (is_narrower and part.place.is_inside(whole.place, length)) { return false }
+
+  position = outage.position + whole.place.distance_to(part.place, length)
+  raw = fields.decode(file, [position], part.place.format)[0]
+  not is_customary(raw, part.place.format.encoding)
+    and (outage.is_customary or part.quantity.allows(part.conversion.apply(raw)))
 }
 
 // Keeps the best candidates. Those that differ only in name, as int16 and uint16 do for small
@@ -174,9 +229,7 @@ fn merge(inner: Candidate, outer: Candidate, file: [u8], span: Span, length: Siz
 
 // `a` has to lie inside `b`. Otherwise its extra bytes might be needed by another field.
 fn are_twins(a: Candidate, b: Candidate, file: [u8], span: Span, length: Size) -> Bool {
-  is_inside = (a.place.phase - b.place.phase).floor_mod(length) + a.place.format.width()
-    <= b.place.format.width()
-  if a.conversion != b.conversion or not is_inside { return false }
+  if a.conversion != b.conversion or not a.place.is_inside(b.place, length) { return false }
 
   // The sample rules out most pairs cheaply, but it could miss the one record where they differ.
   read_alike(a, b, file, a.place.sample(span, length), length)
