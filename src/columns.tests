@@ -50,3 +50,18 @@ test "a marker is found though the readings drift past it" {
   for row in [10, 21, 30, 41, 50] { raws[row] = -999.0 }
   expect air(raws).markers == [-999.0]
 }
+
+test "a marker that jumps is missing, though the readings also rest on its number" {
+  var raws = List.filled_by(100, row => F64(10 * max(row - 20, 0)))
+  for row in [70, 71, 90] { raws[row] = 0.0 }
+  column = air(raws)
+  expect column.cells[..21].all(cell => cell == :reading(0.0))
+  expect column.missing() == 3 and column.cells[90] is :missing
+}
+
+test "a reading that drifts through a marker's number is kept, though there's an outage too" {
+  var raws = List.filled_by(100, row => F64(10 * (row - 20)))
+  for row in 70..80 { raws[row] = 0.0 }
+  column = air(raws)
+  expect column.cells[20] == :reading(0.0) and column.missing() == 10
+}
