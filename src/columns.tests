@@ -65,3 +65,27 @@ test "a reading that drifts through a marker's number is kept, though there's an
   column = air(raws)
   expect column.cells[20] == :reading(0.0) and column.missing() == 10
 }
+
+type Spell = Size where 3 <= it <= 30
+type Offset = Size where it < 30
+type Outage = Size where it <= 30
+
+test "a marker's number is missing just where it jumps" (
+  spell: Spell?,
+  offset: Offset,
+  count: Outage,
+  is_scattered: Bool,
+  is_rising: Bool,
+) {
+  // The readings drift up to the number, may rest on it, and drift on.
+  number = each(0.0, -1.0, 99.0, -999.0, 255.0)
+  rest = spell else 1
+  step = if is_rising { 10.0 } else { -10.0 }
+  var raws = List.filled_by(160, row => number + step * F64(min(row - 20, max(row - 19 - rest, 0))))
+  outage =
+    List.filled_by(count, index => 70 + offset + if is_scattered { 2 * index } else { index })
+  for row in outage { raws[row] = number }
+
+  expect air(raws).cells.map(cell => cell is :missing)
+    == List.filled_by(160, row => outage.has(row))
+}
