@@ -21,6 +21,7 @@
 7. My buoy file is never overwritten.
 8. A bad clock at either end of my file never shifts my measurements onto another record's time
    without the true grouping being shown.
+9. A customary marker that jumps away from the readings is never exported as a measurement.
 
 ## Other rules
 - Layouts within 10 points of the best fit about equally well. Ten such sets of fields are shown
@@ -31,7 +32,8 @@
 - A quantity with no plausible field is listed as not found, and the rest are still reported. If the
   best layout has under half of the points, the report says to treat it with caution.
 - NaN and infinity are always markers. A customary one, such as -9999 or 65535, is a marker if it's
-  out of range, or if it usually jumps away from the readings beside it. That holds whether a layout reads
+  out of range, or if it jumps away from the readings on both sides. If it usually jumps, it's a
+  marker unless the readings drift through it or rest on it. That holds whether a layout reads
   its bytes as signed or unsigned, so 55537 in 16 bits is -9999. Any other value has to be out of
   range, jump away, and occur at least three times.
 - A value that the readings jump to and hold, far from all the others, counts toward the limit on

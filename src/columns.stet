@@ -8,7 +8,8 @@ pub type Cell = reading(F64) | missing | out_of_range
 pub data Column {
   raws: List<F64>,  // as they're stored
   cells: List<Cell>,
-  markers: List<F64>,  // NaN and infinity are markers too, but aren't listed
+  markers: List<F64>,     // NaN and infinity are markers too, but aren't listed
+  is_spared: List<Bool>,  // where a marker's number is a reading, since it doesn't jump
 }
 
 pub fn Column.new(
@@ -18,26 +19,36 @@ pub fn Column.new(
   quantity: Quantity,
 ) -> Column {
   claim result.cells.size == (old raws).size and result.raws.size == result.cells.size
+  claim result.is_spared.size == result.cells.size
   claim every at, cell in result.cells {
     if cell is :reading(value) {
-      quantity.low <= value and value <= quantity.high and not result.markers.has(result.raws[at])
+      quantity.low <= value
+        and value <= quantity.high
+        and (result.is_spared[at] or not result.markers.has(result.raws[at]))
     }
   }
 
   // Nothing else is thrown away.
   claim every at, raw in result.raws {
-    if raw.is_finite() and not result.markers.has(raw) and quantity.allows(conversion.apply(raw)) {
+    if raw.is_finite()
+        and (result.is_spared[at] or not result.markers.has(raw))
+        and quantity.allows(conversion.apply(raw)) {
       result.cells[at] is :reading(_)
     }
   }
 
-  markers = find_markers(raws, encoding, conversion, quantity)
-  cells = raws.map(raw => classify(raw, conversion.apply(raw), markers, quantity))
-  Column { raws, cells, markers }
+  var is_spared = List.filled(raws.size, false)
+  markers = find_markers(raws, edit is_spared[..], encoding, conversion, quantity)
+  cells = List.filled_by(raws.size, at => {
+    is_marker = markers.has(raws[at]) and not is_spared[at]
+    classify(raws[at], conversion.apply(raws[at]), is_marker, quantity)
+  })
+
+  Column { raws, cells, markers, is_spared }
 }
 
-fn classify(raw: F64, value: F64, markers: [F64], quantity: Quantity) -> Cell {
-  if not raw.is_finite() or markers.has(raw) { return :missing }
+fn classify(raw: F64, value: F64, is_marker: Bool, quantity: Quantity) -> Cell {
+  if not raw.is_finite() or is_marker { return :missing }
   if quantity.allows(value) { :reading(value) } else { :out_of_range }
 }
 
@@ -120,6 +131,7 @@ pub fn is_customary_marker(raw: F64, encoding: Encoding) -> Bool {
 // from the readings around it, since 0 may be a real temperature and 9999 a real 999.9 hPa.
 fn find_markers(
   raws: [F64],
+  edit is_spared: [Bool],
   encoding: Encoding,
   conversion: Conversion,
   quantity: Quantity,
@@ -147,18 +159,37 @@ fn find_markers(
   }
 
   jump = reach(ordinary)
-  suspects.filter(suspect => {
-    is_obvious =
-      is_customary_marker(suspect, encoding) and not quantity.allows(conversion.apply(suspect))
-    is_obvious or stands_apart(suspect, raws, is_ordinary, jump)
-  })
+  var markers = List<F64>()
+  for suspect in suspects {
+    is_in_range = quantity.allows(conversion.apply(suspect))
+    if is_customary_marker(suspect, encoding) and not is_in_range {
+      markers.push(suspect)
+      continue
+    }
+
+    // If it jumps repeatedly, smaller jumps will do, since the readings may well drift past it.
+    limit = if raws.count(raw => raw == suspect) >= min_repeats { 0.4 * jump } else { jump }
+    is_usual = stands_apart(suspect, raws, is_ordinary, limit)
+    if not is_in_range {
+      if is_usual { markers.push(suspect) }
+      continue
+    }
+
+    // The same number may be a marker in one record and a reading in another.
+    for sighting in find_sightings(suspect, raws, is_ordinary) {
+      is_marker = if is_usual { not sighting.blends(limit) } else { sighting.jumps(jump) }
+      if is_marker { markers.push_unique(suspect) }
+      for row in sighting.rows { is_spared[row] = not is_marker }
+    }
+  }
+
+  markers
 }
 
-// Returns whether the suspect is usually a jump away from the last ordinary reading before it. If
-// it does that repeatedly, smaller jumps will do, since the readings may well drift past a marker.
-fn stands_apart(suspect: F64, raws: [F64], is_ordinary: [Bool], jump: F64) -> Bool {
+// Returns whether the suspect is usually more than `limit` from the last ordinary reading before
+// it.
+fn stands_apart(suspect: F64, raws: [F64], is_ordinary: [Bool], limit: F64) -> Bool {
   first = is_ordinary.find(true) else return false
-  limit = if raws.count(raw => raw == suspect) >= min_repeats { 0.4 * jump } else { jump }
   var last = raws[first], balance = 0
   for at, raw in raws {
     if is_ordinary[at] {
@@ -169,6 +200,39 @@ fn stands_apart(suspect: F64, raws: [F64], is_ordinary: [Bool], jump: F64) -> Bo
   }
 
   balance > 0
+}
+
+// The rows that hold a suspect between two ordinary readings, and how far above it those are.
+data Sighting { rows: List<Size>, offsets: List<F64> }
+
+fn find_sightings(suspect: F64, raws: [F64], is_ordinary: [Bool]) -> List<Sighting> {
+  var found = List<Sighting>(), rows = List<Size>(), before: Size? = none
+  for at, raw in raws {
+    if raw == suspect { rows.push(at) }
+    if not rows.is_empty() and (is_ordinary[at] or at == raws.size - 1) {
+      after: Size? = if is_ordinary[at] { at } else { none }
+      sides = [before, after].filter_map(side => side)
+
+      // The readings may have drifted far during some other gap, so one right beside it says more.
+      beside = sides.filter(side => side == rows[0] - 1 or side == rows[rows.size - 1] + 1)
+      offsets = (if beside.is_empty() { sides } else { beside }).map(side => raws[side] - suspect)
+      found.push(Sighting { rows: replace(edit rows, []), offsets })
+    }
+
+    if is_ordinary[at] { before = at }
+  }
+
+  found
+}
+
+fn Sighting.jumps(self, jump: F64) -> Bool {
+  not @offsets.is_empty() and @offsets.all(offset => offset.abs() > jump)
+}
+
+// Returns whether the readings drift through the suspect, or rest on it for a spell.
+fn Sighting.blends(self, limit: F64) -> Bool {
+  is_turn = @offsets is [before, after] and before * after > 0.0
+  @offsets.all(offset => offset.abs() <= limit) and (not is_turn or @rows.size >= min_repeats)
 }
 
 // Returns the values that the readings jump to and then hold, and that no other reading comes near.

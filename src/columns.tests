@@ -66,6 +66,12 @@ test "a reading that drifts through a marker's number is kept, though there's an
   expect column.cells[20] == :reading(0.0) and column.missing() == 10
 }
 
+test "a reading that's a marker's number is kept right after an outage" {
+  var raws = List.filled_by(100, row => F64(499 + 10 * row))
+  for row in 25..50 { raws[row] = -9999.0 }
+  expect air(raws).cells[50] == :reading(9.99)
+}
+
 type Spell = Size where 3 <= it <= 30
 type Offset = Size where it < 30
 type Outage = Size where it <= 30
