@@ -122,9 +122,11 @@ const min_repeats = 3
 const max_unusual_markers = 3
 
 // The logger wrote bytes, so it's the same marker whether they're read as signed or unsigned.
+const customary_by_encoding: List<List<F64>> =
+  Encoding.all.map(encoding => customary_markers.filter_map(marker => encoding.reads_as(marker)))
+
 pub fn is_customary_marker(raw: F64, encoding: Encoding) -> Bool {
-  customary_markers.has(raw)
-    or (encoding.with_other_sign(raw) is some(other) and customary_markers.has(other))
+  customary_by_encoding[Int(encoding)].has(raw)
 }
 
 // A customary marker that's out of range is taken at its word. Any other suspect has to stand apart

@@ -15,13 +15,18 @@ pub table Encoding | code: Str | width: Width | kind: Kind {
   float64          | "d"       | 8            | :float
 }
 
-// Returns what an integer's bytes give if they're read with the other sign, unless that's the same.
-pub fn Encoding.with_other_sign(self, raw: F64) -> F64? {
+// Returns what this encoding reads where a number was written at its width, signed or unsigned. An
+// integer has none for a number that doesn't fit either way.
+pub fn Encoding.reads_as(self, written: F64) -> F64? {
+  if @kind is :float { return written }
+
   values = F64(i128(1) << (8 * @width))
+  if written != written.round() or not (-values / 2.0 <= written < values) { return none }
+
   match @kind {
-    :signed if raw < 0.0 => raw + values
-    :unsigned if raw >= values / 2.0 => raw - values
-    else => none
+    :signed if written >= values / 2.0 => written - values
+    :unsigned if written < 0.0 => written + values
+    else => written
   }
 }
 
