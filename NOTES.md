@@ -9,6 +9,8 @@
   - A lone bad first clock looks like the header's own text or padding, and the file stops just after
     a clock. Those are the very bytes of a sound file with the time last, and it's read as one.
   - The first records have a bad measurement as well as a bad clock, which neither ticks nor sticks.
+- Rule 9 is taken to be about a layout that reads all of the marker's bytes, in their order. A
+  low-ranked layout that reads other bytes can show any number during a short outage.
 
 ## Rules that must always hold
 1. If two layouts fit about equally well, I'm shown both.
