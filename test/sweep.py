@@ -1,8 +1,10 @@
 #!/usr/bin/env python3
 """Makes up buoy files with random known layouts, and checks what $PROGRAM exports for each.
 
-Run by hand as `sweep.py FIRST LAST` to try other seeds.
+Each seed gives one layout, which is tried with each kind of trouble. Run by hand as
+`sweep.py FIRST LAST [TROUBLE...]` to try other seeds.
 """
+import concurrent.futures
 import csv
 import datetime
 import math
@@ -12,6 +14,7 @@ import re
 import struct
 import subprocess
 import sys
+import tempfile
 
 LAUNCH = 1551398400
 CLOCK = "time=2017-01-01..2021-12-31"
@@ -26,36 +29,98 @@ SENSORS = [
 CLOCKS = [("I", 1, 0), ("I", 1, 0), ("I", 1, 946684800), ("q", 1000, 0), ("d", 1, 0)]
 MARKERS = {"B": [255], "h": [-9999, -32768, 32767], "H": [65535, 0], "i": [-9999, 2**31 - 1],
            "I": [2**32 - 1], "f": [math.nan, -9999, -999.9, 1e35], "d": [math.nan, -9999]}
+# A logger's own markers, which are out of range at every true scale.
+OWN_MARKERS = {"B": 222, "h": 30000, "H": 60000, "i": 7777777, "I": 7777777, "f": 5555.5, "d": 5555.5}
+
+# Every file may have scattered markers. These come on top of that.
+TROUBLES = ["none", "outage", "uneven-clock", "bad-clock"]
 
 
-def sensor(rng, count, order, middle, swing, code, factor):
-    """Returns each record's bytes, and its true value or None."""
+def some_run(rng, count, longest):
+    """Returns a run of rows at the start, at the end or anywhere between."""
+    size = rng.randint(1, longest)
+    first = rng.choice([0, count - size, rng.randint(0, count - size)])
+    return range(first, first + size)
+
+
+def uneven_times(rng, count, step):
+    """Returns the times of a clock that's right, but jitters, skips records or is set back once."""
+    kind = rng.choice(["jitter", "skips", "set back"])
+    times = [LAUNCH + step * row for row in range(count)]
+    if kind == "jitter":
+        return [time + rng.randint(0, max(step // 5, 1)) for time in times]
+    for _ in range(rng.randint(1, count // 20) if kind == "skips" else 1):
+        row, shift = rng.randrange(1, count), step * rng.randint(1, 30) * (1 if kind == "skips" else -1)
+        times[row:] = [time + shift for time in times[row:]]
+    return times
+
+
+def spoil_clock(rng, packed, truth, form, factor, step):
+    """Makes the clock wrong in one or two runs of records, so that they have no true time."""
+    fault = rng.choice(["unset", "zero", "all ones", "stuck", "garbage"])
+    size = struct.calcsize(form)
+    for _ in range(rng.randint(1, 2)):
+        for row in some_run(rng, len(packed), len(packed) // 25):
+            truth[row] = None
+            packed[row] = {
+                "unset": struct.pack(form, step * (row + 1) * factor),
+                "zero": bytes(size),
+                "all ones": b"\xff" * size,
+                "stuck": struct.pack(form, 12345),
+                # Its top bit is set, so it's out of range from any epoch that's drawn.
+                "garbage": struct.pack(form[0] + {4: "I", 8: "Q"}[size], rng.getrandbits(8 * size) | 1 << 8 * size - 1),
+            }[fault]
+
+
+def clock(rng, count, order, trouble, trouble_rng):
+    """Returns each record's bytes, and its true time or None."""
+    code, factor, epoch = rng.choice(CLOCKS)
+    step = rng.choice([1, 10, 60, 600, 1800, 3600])
+    truth = [LAUNCH + step * row for row in range(count)]
+    if trouble == "uneven-clock":
+        truth = uneven_times(trouble_rng, count, step)
+    packed = [struct.pack(order + code, (time - epoch) * factor) for time in truth]
+    if trouble == "bad-clock":
+        spoil_clock(trouble_rng, packed, truth, order + code, factor, step)
+    return packed, truth
+
+
+def sensor(rng, count, order, middle, swing, code, factor, outage, is_own):
+    """Returns each record's bytes, and its true value or None. It's out in the rows of `outage`."""
     pace, phase = rng.uniform(0.02, 0.1), rng.uniform(0, 6)
     noise, loss = rng.choice([0.002, 0.01, 0.05]), rng.choice([0, 0, 0.02, 0.08])
     # A lone marker that the sensor could really have read can't be told from a reading.
     marker = rng.choice([each for each in MARKERS[code] if not abs(each / factor - middle) <= 1.5 * swing])
+    if is_own:
+        marker = OWN_MARKERS[code]
     packed, truth = [], []
     for row in range(count):
         value = middle + swing * (math.sin(phase + pace * row) + rng.gauss(0, noise))
         stored = value if code in "fd" else round(value * factor)
-        is_lost = rng.random() < loss
+        is_lost = rng.random() < loss or row in outage
         packed.append(struct.pack(order + code, marker if is_lost else stored))
         truth.append(None if is_lost else stored / factor)
     return packed, truth
 
 
-def make_up(rng):
+def make_up(seed, trouble):
     """Returns a file, its record length, the options that describe it and its true columns."""
+    # The trouble has its own random numbers, so that it doesn't change the seed's layout.
+    rng, trouble_rng = random.Random(seed), random.Random(f"{trouble} {seed}")
     count, order = rng.choice([60, 200, 1500]), rng.choice("<>")
     parts, options, truth = [], [], {}
     if rng.random() < 0.85:
-        code, factor, epoch = rng.choice(CLOCKS)
-        step = rng.choice([1, 10, 60, 600, 1800, 3600])
-        truth["time"] = [LAUNCH + step * row for row in range(count)]
-        parts.append([struct.pack(order + code, (time - epoch) * factor) for time in truth["time"]])
+        packed, truth["time"] = clock(rng, count, order, trouble, trouble_rng)
+        parts.append(packed)
         options += ["--clock", CLOCK]
-    for name, believable, middle, swing, storage in rng.sample(SENSORS, rng.randint(2, 4)):
-        packed, truth[name] = sensor(rng, count, order, middle, swing, *rng.choice(storage))
+
+    # An outage takes out one sensor, or several at once, for up to 15% of the records.
+    sensors = rng.sample(SENSORS, rng.randint(2, 4))
+    out = trouble_rng.randint(1, len(sensors)) if trouble == "outage" else 0
+    outage, is_own = some_run(trouble_rng, count, count * 15 // 100), trouble_rng.random() < 0.3
+    for index, (name, believable, middle, swing, storage) in enumerate(sensors):
+        lost = (outage, is_own) if index < out else ((), False)
+        packed, truth[name] = sensor(rng, count, order, middle, swing, *rng.choice(storage), *lost)
         parts.append(packed)
         options += ["--measure", f"{name}={believable}"]
     for _ in range(rng.randint(0, 3)):
@@ -72,7 +137,11 @@ def make_up(rng):
 
 
 def run(*arguments):
-    return subprocess.run([os.environ["PROGRAM"], "buoy.bin", *arguments], capture_output=True, text=True)
+    """Returns what the program prints. It may find that nothing fits, but mustn't fail."""
+    done = subprocess.run([os.environ["PROGRAM"], *arguments], capture_output=True, text=True)
+    if done.returncode not in (0, 1):
+        raise RuntimeError(f"exit code {done.returncode}: {done.stderr}")
+    return done.stdout
 
 
 def matches(table, truth):
@@ -93,21 +162,34 @@ def matches(table, truth):
     return True
 
 
-def place_of_truth(seed):
+def place_of_truth(seed, trouble):
     """Returns the true layout's number, if it's the best or is shown as its equal."""
-    file, length, options, truth = make_up(random.Random(seed))
-    with open("buoy.bin", "wb") as out:
+    file, length, options, truth = make_up(seed, trouble)
+    with tempfile.NamedTemporaryFile(dir=".", suffix=".bin") as out:
         out.write(file)
-    report = run(*options, "--top", "1").stdout
-    for number, found in enumerate(re.findall(r"records of (\d+) bytes", report), 1):
-        if int(found) == length and matches(run(*options, "--export", str(number)).stdout, truth):
-            return number
+        out.flush()
+        report = run(out.name, *options, "--top", "1")
+        for number, found in enumerate(re.findall(r"records of (\d+) bytes", report), 1):
+            if int(found) == length and matches(run(out.name, *options, "--export", str(number)), truth):
+                return number
     return None
 
 
+def sweep(seeds, trouble):
+    """Prints how the true layout fared, and returns the seeds where it was missed."""
+    if trouble.endswith("clock"):
+        seeds = [seed for seed in seeds if "time" in make_up(seed, "none")[3]]
+    with concurrent.futures.ThreadPoolExecutor(os.cpu_count()) as pool:
+        places = list(pool.map(lambda seed: place_of_truth(seed, trouble), seeds))
+    missed = [seed for seed, place in zip(seeds, places) if place is None]
+    print(f"{trouble}: first in {places.count(1)} of {len(places)} files; missed with seeds {missed}", flush=True)
+    return missed
+
+
 if __name__ == "__main__":
-    first, last = map(int, sys.argv[1:] or (1, 30))
-    places = {seed: place_of_truth(seed) for seed in range(first, last + 1)}
-    missed = [seed for seed, place in places.items() if place is None]
-    print(f"first in {list(places.values()).count(1)} of {len(places)} files; missed with seeds {missed}")
-    sys.exit(1 if missed else 0)
+    if sys.argv[1:]:
+        seeds = range(int(sys.argv[1]), int(sys.argv[2]) + 1)
+        missed = [sweep(seeds, trouble) for trouble in sys.argv[3:] or TROUBLES]
+    else:
+        missed = [sweep(range(1, 31 if trouble == "none" else 16), trouble) for trouble in TROUBLES]
+    sys.exit(1 if any(missed) else 0)
