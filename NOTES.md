@@ -46,10 +46,15 @@
 - A field that changes fewer than 8 times, or a measurement with fewer than 5 different values, stays
   unknown. So a stuck sensor isn't found.
 - When several formats give the same readings, the narrowest is reported and the others are named.
+  But a wider one that scores better is a layout of its own.
 - A record at either end whose clock is implausible is still a record, with an empty time, if its
   measurements are in range and carry on from those beside it. If about half of them don't, or only a
-  clock is named, it's header or trailer. With no clock, it is if most of its values are implausible.
-  A cut-off last record is part of the trailer.
+  clock is named, it's header or trailer. A cut-off last record is part of the trailer.
+- With no clock, a record at either end is header or trailer if half or more of its values are
+  implausible. A run of one such value, like the logger's own marker, counts neither way, so the
+  readings beside and beyond it are kept. But if every sensor is out, up to three records beyond
+  the run may be taken for stray values. Then they and the run are header or trailer, as is such a
+  run at the very end.
 - A header or a trailer that repeats one line of up to 512 bytes isn't taken for records. So identical
   records at the very end, under a stuck clock, are left out unless a different one has that clock too.
 - If the first bytes could be either a bad clock or the end of a header, both groupings are shown. So

@@ -153,6 +153,16 @@ fn Cycle.choose(
     }
   }
 
+  // A sensor that's out from the start could come first in a record as well as last.
+  for start in starts {
+    if start.votes == best.votes
+        and @is_clockless_outage(file, start.first)
+        and @is_stuck(file, start.first, 1)
+        and not chosen.any(each => each.0 == start) {
+      chosen.push((start, @header_by_recurrence(file, start)))
+    }
+  }
+
   some(fringe) = front else return chosen
   for start in starts.sorted_by(each => -each.votes) {
     if chosen.any(each => each.0 == start) { continue }
@@ -225,6 +235,7 @@ fn Cycle.vote(self, file: [u8], occurrence: Size, inward: Int) -> Int {
     :missing
       if is_plain_nan(raw, file[@position(occurrence)..@end(occurrence)])
         or columns.is_customary_marker(raw, field.place.format.encoding) => vote_for
+    :missing | :out_of_range if @is_clockless_outage(file, occurrence) => 0
     :missing | :out_of_range => vote_against * weight
     :reading(value) => if field.quantity.role is :measurement {
       is_near = nearby(column, row, inward).any(other => (other - value).abs() <= field.reach)
@@ -240,6 +251,21 @@ fn Cycle.vote(self, file: [u8], occurrence: Size, inward: Int) -> Int {
 
   // Padding can pass for a marker or a steady reading, so it never counts in favor.
   if is_padding(file, @position(occurrence), @end(occurrence)) { min(vote, 0) } else { vote }
+}
+
+// Returns whether an implausible value is held in a run, with no clock to vouch for its record. It
+// mustn't then outvote the readings around it. But if those are held too, it's a header's line.
+fn Cycle.is_clockless_outage(self, file: [u8], occurrence: Size) -> Bool {
+  if @fields.any(field => field.quantity.role is not :measurement) { return false }
+  if @cell(occurrence) is :reading(_) { return false }
+  if is_padding(file, @position(occurrence), @end(occurrence)) { return false }
+
+  others = List.filled_by(@fields.size - 1, index => occurrence + 1 + index)
+  readings = others.filter(other => @is_in_file(file, other) and @cell(other) is :reading(_))
+  [-1, 1].any(direction => {
+    @is_stuck(file, occurrence, direction)
+      and (readings.is_empty() or not readings.all(other => @is_stuck(file, other, direction)))
+  })
 }
 
 // One random float in 256 is a NaN, but a logger's own has a payload of all zeros or all ones.

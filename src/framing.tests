@@ -276,3 +276,61 @@ test "a run of the logger's own marker at the start is in the first record" {
   file = filler(:text, 64) + made_up.records([channels[1], channels[2], channels[0]])
   expect best(file)[0].division == Division { header: 64, length: 8, records: 80, trailer: 0 }
 }
+
+// Records of temperature and pressure, with the logger's own marker in a run of the first
+// `sensors`.
+fn clockless(count: Size, sensors: Size, first: Size, outage: Size) -> List<u8> {
+  var channels = copy made_up.mooring_channels(count)[1..3]
+  for edit channel in channels[..sensors] {
+    for row in first..first + outage { channel.values[row] = 30_000.0 }
+  }
+
+  made_up.records(channels)
+}
+
+fn best_clockless(file: [u8]) -> List<(Division, Text)> {
+  best(file, made_up.mooring_quantities()[1..]).map(layout => (layout.division, offsets(layout)))
+}
+
+test "with no clock, the readings beyond a run of the logger's own marker are kept" {
+  file = filler(:text, 64) + clockless(200, 2, each(20, 150), 30)
+  expect best_clockless(file)[0]
+    == (Division { header: 64, length: 4, records: 200, trailer: 0 }, "temperature@0 pressure@2")
+}
+
+test "with no clock, one sensor's outage at an end doesn't lose the other's readings" {
+  file = filler(:text, 64) + clockless(200, 1, each(0, 170), 30)
+  expect best_clockless(file)[0]
+    == (Division { header: 64, length: 4, records: 200, trailer: 0 }, "temperature@0 pressure@2")
+}
+
+test "with no clock, both groupings are given if a sensor starts out and the file is cut short" {
+  file = filler(:text, 64) + clockless(200, 1, 0, 30)
+  expect best_clockless(file[..file.size - 2]).map(each => each.1)
+    == ["pressure@0 temperature@2", "temperature@0 pressure@2"]
+}
+
+test "with no clock, a header that repeats a reading and a word is still a header" {
+  line = clockless(3, 1, 0, 1)[..4]
+  file = List.filled(16, copy line).join([]) + made_up.records(made_up.mooring_channels(200)[1..3])
+  expect best_clockless(file)[0].0.records == 200
+}
+
+type Row = Size where it <= 120
+type OutageLength = Size where 2 <= it <= 24
+
+test "with no clock, no reading is lost to an outage, wherever it is" (
+  start: Row,
+  outage: OutageLength,
+  is_total: Bool,
+  header: Filler?,
+) {
+  set_time_limit(120s)
+
+  // Beyond a total outage, under four records can't be told from stray values in a header.
+  first = if is_total { start.clamp(4, 116 - outage) } else { min(start, 120 - outage) }
+  lead = header.map(kind => filler(kind, 33)) else []
+  file = lead + clockless(120, if is_total { 2 } else { 1 }, first, outage)
+  expect best_clockless(file)[0].0
+    == Division { header: lead.size, length: 4, records: 120, trailer: 0 }
+}
