@@ -48,11 +48,68 @@ pub fn Conversion.apply(self, raw: F64) -> F64 {
   }
 }
 
+// There's one for each exponent, from the lowest up.
+const factors: List<Text> = [
+  "0.0000001", "0.000001", "0.00001", "0.0001", "0.001", "0.01", "0.1", "1", "10", "100",
+]
+
 // Says what's assumed, as in "x 0.01" or "seconds since 1970-01-01".
 pub fn Conversion.title(self) -> Text {
   match self {
-    :scaled(_) => "x {@apply(1.0).without_exponent()}"
+    :scaled(exponent) => "x {factors[exponent + 7]}"
     :counted(base) => "{base.title}, UTC"
+  }
+}
+
+// What a reader would make of a stored number, going by the title. Times are seconds since 1970.
+pub spec fn as_stated(title: Str, raw: F64) -> F64? {
+  match title {
+    "x 100" => raw * 100.0
+    "x 10" => raw * 10.0
+    "x 1" => raw
+    "x 0.1" => raw / 10.0
+    "x 0.01" => raw / 100.0
+    "x 0.001" => raw / 1000.0
+    "x 0.0001" => raw / 10_000.0
+    "x 0.00001" => raw / 100_000.0
+    "x 0.000001" => raw / 1_000_000.0
+    "x 0.0000001" => raw / 10_000_000.0
+    "seconds since 1970-01-01, UTC" => raw
+    "milliseconds since 1970-01-01, UTC" => raw * 0.001
+    "minutes since 1970-01-01, UTC" => raw * 60.0
+    "days since 1970-01-01, UTC" => raw * 86_400.0
+    "seconds since 2000-01-01, UTC" => raw + 946_684_800.0
+    "seconds since 1980-01-01, UTC" => raw + 315_532_800.0
+    "seconds since 1904-01-01, UTC" => raw + -2_082_844_800.0
+    "seconds since 1900-01-01, UTC" => raw + -2_208_988_800.0
+    "days since 1950-01-01, UTC" => raw * 86_400.0 + -631_152_000.0
+    "MATLAB serial days, UTC" => raw * 86_400.0 + -62_167_305_600.0
+    else => none
+  }
+}
+
+// The scale or the epoch that's stated is the one that's applied.
+pub proof fn title_is_applied(conversion: Conversion, raw: F64) {
+  require raw.is_finite()
+  claim as_stated(conversion.title(), raw) == conversion.apply(raw)
+
+  is_applied = as_stated(conversion.title(), raw) == conversion.apply(raw)
+  match conversion {
+    :scaled(exponent) => {
+      prove is_applied by { cases exponent }
+    }
+    :counted(base) => {
+      prove if base is :unix { is_applied }
+      prove if base is :unix_ms { is_applied }
+      prove if base is :unix_minutes { is_applied }
+      prove if base is :unix_days { is_applied }
+      prove if base is :seconds_2000 { is_applied }
+      prove if base is :seconds_1980 { is_applied }
+      prove if base is :seconds_1904 { is_applied }
+      prove if base is :seconds_1900 { is_applied }
+      prove if base is :days_1950 { is_applied }
+      prove if base is :matlab { is_applied }
+    }
   }
 }
 
