@@ -8,8 +8,7 @@ pub type Cell = reading(F64) | missing | out_of_range
 pub data Column {
   raws: List<F64>,  // as they're stored
   cells: List<Cell>,
-  markers: List<F64>,     // NaN and infinity are markers too, but aren't listed
-  is_spared: List<Bool>,  // where a marker's number is a reading, since it doesn't jump
+  markers: List<F64>,  // NaN and infinity are markers too, but aren't listed
 }
 
 pub fn Column.new(
@@ -18,23 +17,30 @@ pub fn Column.new(
   conversion: Conversion,
   quantity: Quantity,
 ) -> Column {
-  claim result.cells.size == (old raws).size and result.raws.size == result.cells.size
-  claim result.is_spared.size == result.cells.size
-  claim every at, cell in result.cells {
-    if cell is :reading(value) {
-      quantity.low <= value
-        and value <= quantity.high
-        and (result.is_spared[at] or not result.markers.has(result.raws[at]))
+  claim identical(result.raws, old raws) and result.is_read_as(conversion, quantity)
+
+  // No ordinary value is thrown away.
+  claim every at, raw in result.raws {
+    if raw.is_finite() and is_unsuspected(raw, encoding, conversion, quantity) {
+      result.cells[at] is :reading(_)
     }
   }
 
-  // Nothing else is thrown away.
+  // These are markers wherever they are.
   claim every at, raw in result.raws {
-    if raw.is_finite()
-        and (result.is_spared[at] or not result.markers.has(raw))
-        and quantity.allows(conversion.apply(raw)) {
-      result.cells[at] is :reading(_)
+    if not raw.is_finite()
+        or (is_customary_marker(raw, encoding) and not quantity.allows(conversion.apply(raw))) {
+      result.cells[at] is :missing
     }
+  }
+
+  // The list of markers has every number that's missing, and none that's ordinary.
+  claim every at, raw in result.raws {
+    if raw.is_finite() and result.cells[at] is :missing { result.markers.has(raw) }
+  }
+
+  claim every marker in result.markers {
+    not is_unsuspected(marker, encoding, conversion, quantity)
   }
 
   var is_spared = List.filled(raws.size, false)
@@ -44,7 +50,30 @@ pub fn Column.new(
     classify(raws[at], conversion.apply(raws[at]), is_marker, quantity)
   })
 
-  Column { raws, cells, markers, is_spared }
+  Column { raws, cells, markers }
+}
+
+// Each reading is its own record's stored number, converted this way, and is inside the range.
+pub spec fn Column.is_read_as(self, conversion: Conversion, quantity: Quantity) -> Bool {
+  @cells.size == @raws.size and every at, cell in @cells {
+    match cell {
+      :reading(value) => @raws[at].is_finite()
+        and identical(value, conversion.apply(@raws[at]))
+        and quantity.low <= value <= quantity.high
+      :out_of_range => not (quantity.low <= conversion.apply(@raws[at]) <= quantity.high)
+      :missing => true
+    }
+  }
+}
+
+// A value that's in range, and isn't a customary marker's number, is under no suspicion.
+spec fn is_unsuspected(
+  raw: F64,
+  encoding: Encoding,
+  conversion: Conversion,
+  quantity: Quantity,
+) -> Bool {
+  quantity.low <= conversion.apply(raw) <= quantity.high and not is_customary_marker(raw, encoding)
 }
 
 fn classify(raw: F64, value: F64, is_marker: Bool, quantity: Quantity) -> Cell {
@@ -129,6 +158,44 @@ pub fn is_customary_marker(raw: F64, encoding: Encoding) -> Bool {
   customary_by_encoding[Int(encoding)].has(raw)
 }
 
+// Returns the customary markers that occur, and the out-of-range values that repeat most.
+fn find_suspects(
+  raws: [F64],
+  encoding: Encoding,
+  conversion: Conversion,
+  quantity: Quantity,
+) -> List<F64> {
+  claim every raw in raws {
+    if is_customary_marker(raw, encoding) { result.has(raw) }
+  }
+
+  claim every suspect in result { not is_unsuspected(suspect, encoding, conversion, quantity) }
+
+  var suspects = List<F64>(), strays = Map<u64, Int>()
+  for raw in raws {
+    invariant every suspect in suspects { is_customary_marker(suspect, encoding) }
+    invariant every bits, _ in strays { not quantity.allows(conversion.apply(F64.from_bits(bits))) }
+
+    if is_customary_marker(raw, encoding) {
+      suspects.push_unique(raw)
+    } else if raw.is_finite() and not quantity.allows(conversion.apply(raw)) {
+      strays.increment(raw.bits())
+    }
+  }
+
+  repeated = strays.entry_list().filter(stray => stray.value >= min_repeats)
+  prove every stray in repeated {
+    not quantity.allows(conversion.apply(F64.from_bits(stray.key)))
+  }
+
+  commonest = repeated.sorted_by(stray => -stray.value)
+  prove every stray in commonest {
+    not quantity.allows(conversion.apply(F64.from_bits(stray.key)))
+  }
+
+  suspects + commonest.first_items(max_unusual_markers).map(stray => F64.from_bits(stray.key))
+}
+
 // A customary marker that's out of range is taken at its word. Any other suspect has to stand apart
 // from the readings around it, since 0 may be a real temperature and 9999 a real 999.9 hPa.
 fn find_markers(
@@ -138,20 +205,16 @@ fn find_markers(
   conversion: Conversion,
   quantity: Quantity,
 ) -> List<F64> {
-  var suspects = List<F64>(), strays = Map<u64, Int>()
-  for raw in raws {
-    if is_customary_marker(raw, encoding) {
-      suspects.push_unique(raw)
-    } else if raw.is_finite() and not quantity.allows(conversion.apply(raw)) {
-      strays.increment(raw.bits())
+  proved require is_spared.size == raws.size and every each in is_spared { not each }
+  claim is_spared.size == raws.size
+  claim every marker in result { not is_unsuspected(marker, encoding, conversion, quantity) }
+  claim every at, raw in raws {
+    if is_customary_marker(raw, encoding) and not quantity.allows(conversion.apply(raw)) {
+      result.has(raw) and not is_spared[at]
     }
   }
 
-  repeated = strays.entry_list().filter(stray => stray.value >= min_repeats)
-  for stray in repeated.sorted_by(stray => -stray.value).first_items(max_unusual_markers) {
-    suspects.push(F64.from_bits(stray.key))
-  }
-
+  suspects = find_suspects(raws, encoding, conversion, quantity)
   if suspects.is_empty() { return [] }
 
   is_ordinary = raws.map(raw => quantity.allows(conversion.apply(raw)) and not suspects.has(raw))
@@ -162,7 +225,14 @@ fn find_markers(
 
   jump = reach(ordinary)
   var markers = List<F64>()
-  for suspect in suspects {
+  for done, suspect in suspects {
+    invariant every marker in markers { not is_unsuspected(marker, encoding, conversion, quantity) }
+    invariant every at, raw in raws {
+      if is_customary_marker(raw, encoding) and not quantity.allows(conversion.apply(raw)) {
+        not is_spared[at] and (markers.has(raw) or not suspects[..done].has(raw))
+      }
+    }
+
     is_in_range = quantity.allows(conversion.apply(suspect))
     if is_customary_marker(suspect, encoding) and not is_in_range {
       markers.push(suspect)
@@ -177,15 +247,38 @@ fn find_markers(
       continue
     }
 
-    // The same number may be a marker in one record and a reading in another.
-    for sighting in find_sightings(suspect, raws, is_ordinary) {
-      is_marker = if is_usual { not sighting.blends(limit) } else { sighting.jumps(jump) }
-      if is_marker { markers.push_unique(suspect) }
-      for row in sighting.rows { is_spared[row] = not is_marker }
+    if spare_readings(suspect, raws, is_ordinary, edit is_spared, jump, is_usual, limit) {
+      markers.push(suspect)
     }
   }
 
   markers
+}
+
+// The same number may be a marker in one record and a reading in another. Marks the records where
+// it's a reading, and returns whether it's a marker in any.
+fn spare_readings(
+  suspect: F64,
+  raws: [F64],
+  is_ordinary: [Bool],
+  edit is_spared: [Bool],
+  jump: F64,
+  is_usual: Bool,
+  limit: F64,
+) -> Bool {
+  proved require is_spared.size == raws.size
+  claim every at, raw in raws {
+    if raw != suspect { is_spared[at] == (old is_spared)[at] }
+  }
+
+  var is_ever_marker = false
+  for sighting in find_sightings(suspect, raws, is_ordinary) {
+    is_marker = if is_usual { not sighting.blends(limit) } else { sighting.jumps(jump) }
+    if is_marker { is_ever_marker = true }
+    for row in sighting.rows { is_spared[row] = not is_marker }
+  }
+
+  is_ever_marker
 }
 
 // Returns whether the suspect is usually more than `limit` from the last ordinary reading before
@@ -208,6 +301,10 @@ fn stands_apart(suspect: F64, raws: [F64], is_ordinary: [Bool], limit: F64) -> B
 data Sighting { rows: List<Size>, offsets: List<F64> }
 
 fn find_sightings(suspect: F64, raws: [F64], is_ordinary: [Bool]) -> List<Sighting> {
+  claim every sighting in result {
+    every row in sighting.rows { row < raws.size and raws[row] == suspect }
+  }
+
   var found = List<Sighting>(), rows = List<Size>(), before: Size? = none
   for at, raw in raws {
     if raw == suspect { rows.push(at) }
