@@ -34,6 +34,24 @@ pub fn Column.new(
     }
   }
 
+  // A customary marker that jumps away from the readings is never a reading, even if it's in range.
+  // But a lone one that they drift through is.
+  spec is_ordinary = result.raws.map(raw => is_unsuspected(raw, encoding, conversion, quantity))
+  spec jump = reach(result.raws.filter(raw => is_unsuspected(raw, encoding, conversion, quantity)))
+  claim every at, raw in result.raws {
+    if is_customary_marker(raw, encoding) and jumps_away(result.raws, is_ordinary, at, jump) {
+      result.cells[at] is :missing
+    }
+  }
+
+  claim every at, raw in result.raws {
+    if raw.is_finite()
+        and quantity.allows(conversion.apply(raw))
+        and drifts_through(result.raws, is_ordinary, at, jump) {
+      result.cells[at] is :reading(_)
+    }
+  }
+
   // The list of markers has every number that's missing, and none that's ordinary.
   claim every at, raw in result.raws {
     if raw.is_finite() and result.cells[at] is :missing { result.markers.has(raw) }
@@ -76,6 +94,34 @@ spec fn is_unsuspected(
   quantity.low <= conversion.apply(raw) <= quantity.high and not is_customary_marker(raw, encoding)
 }
 
+// Whether `side` is the last ordinary reading before `row`, or the first one after it.
+spec fn is_nearest(is_ordinary: [Bool], side: Int, row: Int) -> Bool {
+  0 <= side < is_ordinary.size and is_ordinary[side] and every other, each in is_ordinary {
+    if side < other < row or row < other < side { not each }
+  }
+}
+
+// Whether there are ordinary readings, and the nearest on each side is over `jump` from this row.
+spec fn jumps_away(raws: [F64], is_ordinary: [Bool], row: Int, jump: F64) -> Bool {
+  0 <= row < raws.size and is_ordinary.has(true) and every side, raw in raws {
+    if is_nearest(is_ordinary, side, row) { (raw - raws[row]).abs() > jump }
+  }
+}
+
+// Whether the row lies between ordinary readings just before and after it, by small steps.
+spec fn drifts_through(raws: [F64], is_ordinary: [Bool], row: Int, jump: F64) -> Bool {
+  if not (is_between_ordinary(is_ordinary, row) and row + 1 < raws.size) { return false }
+
+  (before, after) = (raws[row - 1] - raws[row], raws[row + 1] - raws[row])
+  not (before * after > 0.0) and is_small(before, jump) and is_small(after, jump)
+}
+
+spec fn is_between_ordinary(is_ordinary: [Bool], row: Int) -> Bool {
+  0 < row < is_ordinary.size - 1 and is_ordinary[row - 1] and is_ordinary[row + 1]
+}
+
+spec fn is_small(step: F64, jump: F64) -> Bool { step.abs() <= 0.4 * jump and step.abs() <= jump }
+
 fn classify(raw: F64, value: F64, is_marker: Bool, quantity: Quantity) -> Cell {
   if not raw.is_finite() or is_marker { return :missing }
   if quantity.allows(value) { :reading(value) } else { :out_of_range }
@@ -108,6 +154,9 @@ pub fn Column.longest_outage(self) -> Size? {
 
 // Returns the differences between neighbors.
 pub fn steps(values: [F64]) -> List<F64> {
+  claim result.size == max(values.size - 1, 0)
+  claim every at, step in result { identical(step, values[at + 1] - values[at]) }
+
   List.filled_by(max(values.size - 1, 0), at => values[at + 1] - values[at])
 }
 
@@ -116,6 +165,12 @@ pub const steps_in_reach = 8.0
 
 // Returns the distance beyond which a value is a jump from these, and not more of their drift.
 pub fn reach(values: [F64]) -> F64 {
+  spec moves = steps(values).filter(step => step != 0.0)
+  claim identical(
+    result,
+    if moves.is_empty() { 0.0 } else { 8.0 * moves.sum(step => step.abs()) / F64(moves.size) },
+  )
+
   changes = steps(values).filter(step => step != 0.0)
   if changes.is_empty() {
     0.0
@@ -155,6 +210,18 @@ const customary_by_encoding: List<List<F64>> =
   Encoding.all.map(encoding => customary_markers.filter_map(marker => encoding.reads_as(marker)))
 
 pub fn is_customary_marker(raw: F64, encoding: Encoding) -> Bool {
+  // The best known ones, as each encoding reads them.
+  claim match encoding {
+    :int8 => if raw == -1.0 or raw == -99.0 or raw == -128.0 or raw == 127.0 { result }
+    :uint8 => if raw == 255.0 or raw == 157.0 or raw == 128.0 or raw == 127.0 { result }
+    :int16 => if raw == -1.0 or raw == -9999.0 or raw == -32_768.0 or raw == 32_767.0 { result }
+    :uint16 => if raw == 65_535.0 or raw == 55_537.0 or raw == 32_768.0 or raw == 32_767.0 {
+      result
+    }
+    :uint32 => if raw == 4_294_967_295.0 or raw == 4_294_957_297.0 { result }
+    :int32 | :int64 | :float32 | :float64 => if raw == -999.0 or raw == -9999.0 { result }
+  }
+
   customary_by_encoding[Int(encoding)].has(raw)
 }
 
@@ -214,16 +281,42 @@ fn find_markers(
     }
   }
 
+  spec is_plain = raws.map(raw => is_unsuspected(raw, encoding, conversion, quantity))
+  spec its_jump = reach(raws.filter(raw => is_unsuspected(raw, encoding, conversion, quantity)))
+  claim every at, raw in raws {
+    if is_customary_marker(raw, encoding) and jumps_away(raws, is_plain, at, its_jump) {
+      result.has(raw) and not is_spared[at]
+    }
+  }
+
+  claim every at, raw in raws {
+    if quantity.allows(conversion.apply(raw)) and drifts_through(raws, is_plain, at, its_jump) {
+      is_spared[at] or not result.has(raw)
+    }
+  }
+
   suspects = find_suspects(raws, encoding, conversion, quantity)
   if suspects.is_empty() { return [] }
 
   is_ordinary = raws.map(raw => quantity.allows(conversion.apply(raw)) and not suspects.has(raw))
+  prove every raw in raws {
+    is_unsuspected(raw, encoding, conversion, quantity)
+      == (quantity.allows(conversion.apply(raw)) and not suspects.has(raw))
+  }
+
+  prove is_ordinary == is_plain
   var ordinary = List<F64>()
   for at, raw in raws {
+    invariant identical(
+      ordinary,
+      raws[..at].filter(each => is_unsuspected(each, encoding, conversion, quantity)),
+    )
+
     if is_ordinary[at] { ordinary.push(raw) }
   }
 
   jump = reach(ordinary)
+  prove identical(jump, its_jump)
   var markers = List<F64>()
   for done, suspect in suspects {
     invariant every marker in markers { not is_unsuspected(marker, encoding, conversion, quantity) }
@@ -233,7 +326,31 @@ fn find_markers(
       }
     }
 
+    invariant every at, raw in raws {
+      if is_customary_marker(raw, encoding) and jumps_away(raws, is_ordinary, at, jump) {
+        not is_spared[at] and (markers.has(raw) or not suspects[..done].has(raw))
+      }
+    }
+
+    invariant every at, raw in raws {
+      if quantity.allows(conversion.apply(raw)) and drifts_through(raws, is_ordinary, at, jump) {
+        is_spared[at] or not markers.has(raw)
+      }
+    }
+
     is_in_range = quantity.allows(conversion.apply(suspect))
+    prove every raw in raws {
+      if raw == suspect { quantity.allows(conversion.apply(raw)) == is_in_range }
+    } by {
+      zeros_agree(raw, suspect, conversion, quantity)
+    }
+
+    prove every raw in raws {
+      if raw == suspect {
+        is_customary_marker(raw, encoding) == is_customary_marker(suspect, encoding)
+      }
+    }
+
     if is_customary_marker(suspect, encoding) and not is_in_range {
       markers.push(suspect)
       continue
@@ -255,6 +372,15 @@ fn find_markers(
   markers
 }
 
+// Equal floats can differ in the sign of a zero, but that doesn't matter to a range.
+proof fn zeros_agree(a: F64, b: F64, conversion: Conversion, quantity: Quantity) {
+  claim if a == b {
+    quantity.allows(conversion.apply(a)) == quantity.allows(conversion.apply(b))
+  }
+
+  prove if a == b and a != 0.0 { identical(a, b) }
+}
+
 // The same number may be a marker in one record and a reading in another. Marks the records where
 // it's a reading, and returns whether it's a marker in any.
 fn spare_readings(
@@ -266,16 +392,56 @@ fn spare_readings(
   is_usual: Bool,
   limit: F64,
 ) -> Bool {
-  proved require is_spared.size == raws.size
+  proved require is_spared.size == raws.size and is_ordinary.size == raws.size
+  proved require every at, raw in raws {
+    if raw == suspect { not is_ordinary[at] }
+  }
+
+  proved require identical(limit, jump) or identical(limit, 0.4 * jump)
   claim every at, raw in raws {
     if raw != suspect { is_spared[at] == (old is_spared)[at] }
   }
 
+  claim every at, raw in raws {
+    if raw == suspect and jumps_away(raws, is_ordinary, at, jump) { result and not is_spared[at] }
+  }
+
+  claim every at, raw in raws {
+    if raw == suspect and drifts_through(raws, is_ordinary, at, jump) { is_spared[at] }
+  }
+
+  sightings = find_sightings(suspect, raws, is_ordinary)
   var is_ever_marker = false
-  for sighting in find_sightings(suspect, raws, is_ordinary) {
-    is_marker = if is_usual { not sighting.blends(limit) } else { sighting.jumps(jump) }
+  for done, sighting in sightings {
+    invariant every at, raw in raws {
+      if raw != suspect { is_spared[at] == (old is_spared)[at] }
+    }
+
+    invariant every earlier in sightings[..done] {
+      every row in earlier.rows {
+        (if jumps_away(raws, is_ordinary, row, jump) { is_ever_marker and not is_spared[row] })
+          and (if drifts_through(raws, is_ordinary, row, jump) { is_spared[row] })
+      }
+    }
+
+    is_marker = sighting.jumps(jump) or (is_usual and not sighting.blends(limit))
+    prove every row in sighting.rows {
+      if jumps_away(raws, is_ordinary, row, jump) { is_marker }
+    }
+
+    prove every row in sighting.rows {
+      if drifts_through(raws, is_ordinary, row, jump) { not is_marker }
+    }
+
     if is_marker { is_ever_marker = true }
-    for row in sighting.rows { is_spared[row] = not is_marker }
+    spec before = is_spared
+    for index, row in sighting.rows {
+      invariant every at in 0..raws.size {
+        is_spared[at] == if sighting.rows[..index].has(at) { not is_marker } else { before[at] }
+      }
+
+      is_spared[row] = not is_marker
+    }
   }
 
   is_ever_marker
@@ -300,28 +466,98 @@ fn stands_apart(suspect: F64, raws: [F64], is_ordinary: [Bool], limit: F64) -> B
 // The rows that hold a suspect between two ordinary readings, and how far above it those are.
 data Sighting { rows: List<Size>, offsets: List<F64> }
 
+// Whether the row holds the suspect, and the offsets are those of its nearest ordinary readings.
+spec fn Sighting.describes(self, row: Int, suspect: F64, raws: [F64], is_ordinary: [Bool]) -> Bool {
+  0 <= row < raws.size
+    and raws[row] == suspect
+    and (if is_ordinary.has(true) { not @offsets.is_empty() })
+    and (every offset in @offsets {
+      any side, raw in raws {
+        is_nearest(is_ordinary, side, row) and identical(offset, raw - suspect)
+      }
+    })
+    and if is_between_ordinary(is_ordinary, row) and row + 1 < raws.size {
+      @offsets.size == 2
+        and identical(@offsets[0], raws[row - 1] - suspect)
+        and identical(@offsets[1], raws[row + 1] - suspect)
+    }
+}
+
 fn find_sightings(suspect: F64, raws: [F64], is_ordinary: [Bool]) -> List<Sighting> {
+  proved require is_ordinary.size == raws.size
+  proved require every at, raw in raws {
+    if raw == suspect { not is_ordinary[at] }
+  }
+
   claim every sighting in result {
-    every row in sighting.rows { row < raws.size and raws[row] == suspect }
+    every row in sighting.rows { sighting.describes(row, suspect, raws, is_ordinary) }
+  }
+
+  claim every at, raw in raws {
+    if raw == suspect {
+      any sighting in result { sighting.rows.has(at) }
+    }
   }
 
   var found = List<Sighting>(), rows = List<Size>(), before: Size? = none
   for at, raw in raws {
+    invariant if before is some(last) { last < at and is_ordinary[last] }
+    invariant every row in (before else -1) + 1..at { not is_ordinary[row] }
+    invariant every row in rows { (before else -1) < row < at and raws[row] == suspect }
+    invariant at < raws.size or rows.is_empty()
+    invariant every sighting in found {
+      every row in sighting.rows { sighting.describes(row, suspect, raws, is_ordinary) }
+    }
+
+    invariant every row in 0..at {
+      if raws[row] == suspect {
+        rows.has(row) or any sighting in found { sighting.rows.has(row) }
+      }
+    }
+
     if raw == suspect { rows.push(at) }
     if not rows.is_empty() and (is_ordinary[at] or at == raws.size - 1) {
       after: Size? = if is_ordinary[at] { at } else { none }
-      sides = [before, after].filter_map(side => side)
-
-      // The readings may have drifted far during some other gap, so one right beside it says more.
-      beside = sides.filter(side => side == rows[0] - 1 or side == rows[rows.size - 1] + 1)
-      offsets = (if beside.is_empty() { sides } else { beside }).map(side => raws[side] - suspect)
-      found.push(Sighting { rows: replace(edit rows, []), offsets })
+      found.push(Sighting(replace(edit rows, []), before, after, suspect, raws, is_ordinary))
     }
 
     if is_ordinary[at] { before = at }
   }
 
   found
+}
+
+// `before` and `after` are the ordinary readings on either side of the rows.
+fn Sighting.new(
+  take rows: List<Size>,
+  before: Size?,
+  after: Size?,
+  suspect: F64,
+  raws: [F64],
+  is_ordinary: [Bool],
+) -> Sighting {
+  proved require is_ordinary.size == raws.size and not rows.is_empty()
+  proved require if before is some(side) { side < raws.size and is_ordinary[side] }
+  proved require if after is some(side) { side < raws.size and is_ordinary[side] }
+  proved require every row in (before else -1) + 1..(after else raws.size) { not is_ordinary[row] }
+  proved require every row in rows {
+    (before else -1) < row < (after else raws.size) and raws[row] == suspect
+  }
+
+  claim result.rows == old rows
+  claim every row in result.rows { result.describes(row, suspect, raws, is_ordinary) }
+
+  var sides = List<Size>()
+  if before is some(side) { sides.push(side) }
+  if after is some(side) { sides.push(side) }
+  prove every row in rows {
+    every side in sides { is_nearest(is_ordinary, side, row) }
+  }
+
+  // The readings may have drifted far during some other gap, so one right beside it says more.
+  beside = sides.filter(side => side == rows[0] - 1 or side == rows[rows.size - 1] + 1)
+  offsets = (if beside.is_empty() { sides } else { beside }).map(side => raws[side] - suspect)
+  Sighting { rows, offsets }
 }
 
 fn Sighting.jumps(self, jump: F64) -> Bool {
