@@ -57,6 +57,39 @@ pub port Struct {
   unpack(format: Str, packed: [u8]) readonly within 60s -> List<F64>
 }
 
+// The number that a field's bytes hold.
+pub spec fn stored_number(bytes: [u8], format: Format) -> F64 {
+  opaque
+  bits = if format.order is :big { big_endian(bytes) } else { little_endian(bytes) }
+  values = 1 << (8 * format.width())
+  match format.encoding {
+    :float32 => F64(F32.from_bits(u32.wrap(bits)))
+    :float64 => F64.from_bits(u64.wrap(bits))
+    _ if format.encoding.kind is :signed =>
+      F64(Int.wrap(if 2 * bits >= values { bits - values } else { bits }))
+    else => F64(u32.wrap(bits))
+  }
+}
+
+// The number that's stored from `at` on, unless that runs past the end.
+pub spec fn holds_number(file: [u8], at: Int, format: Format, number: F64) -> Bool {
+  0 <= at <= file.size - format.width()
+    and identical(number, stored_number(file[at..at + format.width()], format))
+}
+
+// What the proofs assume of Python: where it gave the right count of values, they were right too.
+pub spec fn struct_is_right() -> Bool {
+  every Struct.unpack(pattern, packed) returned answer {
+    every format: Format {
+      if answer is :ok(values)
+          and pattern == "{format.order.code}{values.size}{format.encoding.code}"
+          and packed.size == values.size * format.width() {
+        every index, value in values { holds_number(packed, index * format.width(), format, value) }
+      }
+    }
+  }
+}
+
 pub type DecodeError = wrong_count(Size, Size) | no_answer
 
 pub DecodeError is Shown {
@@ -74,9 +107,17 @@ const max_values_per_call = 1 << 16
 // Returns the number that's stored at each of the positions in the file.
 pub fn decode(file: [u8], positions: [Size], format: Format) -> List<F64> {
   claim if succeeds { result.size == positions.size }
+  claim if succeeds and struct_is_right() {
+    every index, at in positions { holds_number(file, at, format, result[index]) }
+  }
 
   var values = List<F64>()
   while values.size < positions.size {
+    invariant values.size <= positions.size
+    invariant if struct_is_right() {
+      every index, value in values { holds_number(file, positions[index], format, value) }
+    }
+
     batch = positions[values.size..].first_items(max_values_per_call)
     values.append(decode_batch(file, batch, format))
   }
@@ -86,12 +127,34 @@ pub fn decode(file: [u8], positions: [Size], format: Format) -> List<F64> {
 
 fn decode_batch(file: [u8], positions: [Size], format: Format) -> List<F64> {
   claim if succeeds { result.size == positions.size }
+  claim if succeeds and struct_is_right() {
+    every index, at in positions { holds_number(file, at, format, result[index]) }
+  }
 
-  var packed = List<u8>()
-  for at in positions { packed.extend(file[at..at + format.width()]) }
-
+  packed = gather(file, positions, format.width())
   pattern = "{format.order.code}{positions.size}{format.encoding.code}"
   :ok(values) = Struct.unpack(pattern, packed) else fail DecodeError.no_answer
   if values.size != positions.size { fail DecodeError.wrong_count(positions.size, values.size) }
   values
+}
+
+// Returns the `width` bytes at each position, end to end.
+fn gather(file: [u8], positions: [Size], width: Width) -> List<u8> {
+  claim result.size == positions.size * width
+  claim every index, at in positions {
+    at + width <= file.size and result[index * width..index * width + width] == file[at..at + width]
+  }
+
+  var packed = List<u8>()
+  for done, at in positions {
+    invariant packed.size == done * width
+    invariant every index, earlier in positions[..done] {
+      earlier + width <= file.size
+        and packed[index * width..index * width + width] == file[earlier..earlier + width]
+    }
+
+    packed.extend(file[at..at + width])
+  }
+
+  packed
 }

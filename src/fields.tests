@@ -38,3 +38,13 @@ test "a call that gets no answer fails" {
   Struct.unpack.answer_next(each(:timed_out, :malformed))
   expect first([1], :int8, :little) fails DecodeError.no_answer
 }
+
+test "Python reads any bytes as the proofs assume" (words: List<u64>, format: Format) {
+  file = (words + [0x7fc0_0000_ff80_0000, 0x8000_0000_0000_0001]).flat_map(
+    word => copy word.be_bytes()[..]
+  )
+  positions = List.filled_by(file.size - format.width() + 1, at => Size(at))
+  values = decode(file, positions, format)
+  expect values.size == positions.size
+  claim every at, value in values { holds_number(file, at, format, value) }
+}

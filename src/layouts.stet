@@ -1,5 +1,6 @@
 // A layout says what every byte of the file is, or that it's unknown.
 import ./columns { Column }
+import ./fields
 import ./periods { Period, Span }
 import ./trials { Candidate }
 
@@ -45,10 +46,43 @@ pub fn Layout.record_start(self, row: Size) -> Size { @division.header + row * @
 
 // Returns a column for each field, with a cell for each record.
 pub fn Layout.read(self, file: [u8]) -> List<Column> {
-  @fields.map(field => {
+  claim if succeeds { @is_read_into(result) }
+
+  // The numbers in each row were all stored in that row's record, each at its field's offset.
+  claim if succeeds and fields.struct_is_right() {
+    every index, field in @fields { @stores(file, field, result[index]) }
+  }
+
+  var columns = List<Column>()
+  for field in @fields {
+    invariant every index, column in columns { @is_column_of(@fields[index], column) }
+    invariant if fields.struct_is_right() {
+      every index, column in columns { @stores(file, @fields[index], column) }
+    }
+
     positions = List.filled_by(@division.records, row => Size(@record_start(row) + field.offset))
-    field.candidate.read(file, positions)
-  })
+    columns.push(field.candidate.read(file, positions))
+  }
+
+  columns
+}
+
+// Whether there's a column for each field, which is read at that field's scale and in its range.
+pub spec fn Layout.is_read_into(self, columns: [Column]) -> Bool {
+  columns.size == @fields.size
+    and every index, field in @fields { @is_column_of(field, columns[index]) }
+}
+
+spec fn Layout.is_column_of(self, field: Field, column: Column) -> Bool {
+  column.raws.size == @division.records
+    and column.is_read_as(field.candidate.conversion, field.candidate.quantity)
+}
+
+spec fn Layout.stores(self, file: [u8], field: Field, column: Column) -> Bool {
+  every row, raw in column.raws {
+    at = @division.header + row * @division.length + field.offset
+    fields.holds_number(file, at, field.candidate.place.format, raw)
+  }
 }
 
 pub fn Layout.unknown(self) -> List<Span> {

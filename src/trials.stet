@@ -243,6 +243,16 @@ fn read_alike(a: Candidate, b: Candidate, file: [u8], positions: [Size], length:
 }
 
 pub fn Candidate.read(self, file: [u8], positions: [Size]) -> Column {
+  claim if succeeds {
+    result.raws.size == positions.size and result.is_read_as(@conversion, @quantity)
+  }
+
+  claim if succeeds and fields.struct_is_right() {
+    every row, at in positions {
+      fields.holds_number(file, at, @place.format, result.raws[row])
+    }
+  }
+
   Column(
     fields.decode(file, positions, @place.format),
     @place.format.encoding,
