@@ -3,17 +3,68 @@ import codec
 import csv
 import ./cells
 import ./columns { Column }
-import ./layouts { Layout }
+import ./layouts { Field, Layout }
 import ./periods { Span }
 
 // Each heading states its assumed scale or epoch, since the table will outlive the report.
-fn headings(layout: Layout) -> List<Text> {
+spec fn are_headings(line: [Text], layout: Layout, unknown: [Span]) -> Bool {
+  line.size == layout.fields.size + unknown.size + 2
+    and (every index, field in layout.fields {
+      line[1 + index]
+        == "{field.candidate.quantity.name} (assumed {field.candidate.conversion.title()})"
+    })
+    and every index, span in unknown {
+      line[1 + layout.fields.size + index] == "unknown {cells.byte_range(span)}"
+    }
+}
+
+// Every cell of a line is from the one record that it's numbered for, and is under its own heading.
+spec fn is_record(
+  line: [Text],
+  row: Int,
+  file: [u8],
+  layout: Layout,
+  columns: [Column],
+  unknown: [Span],
+) -> Bool {
+  start = layout.division.header + row * layout.division.length
+  line.size == layout.fields.size + unknown.size + 2
+    and line[0] == "{row + 1}"
+    and (every index, field in layout.fields {
+      is_cell(line[1 + index], field, columns[index], row)
+    })
+    and every index, span in unknown {
+      is_hex(line[1 + layout.fields.size + index], file, start + span.start, start + span.end)
+    }
+}
+
+// A cell is empty, unless it's a reading. Then it's the stored number at the heading's scale.
+spec fn is_cell(text: Str, field: Field, column: Column, row: Int) -> Bool {
+  conversion = field.candidate.conversion
+  0 <= row < column.cells.size == column.raws.size
+    and if column.cells[row] is :reading(_) {
+      text == conversion.show(
+        conversion.apply(column.raws[row]),
+        field.candidate.place.format.encoding,
+      )
+    } else {
+      text == ""
+    }
+}
+
+spec fn is_hex(text: Str, file: [u8], start: Int, end: Int) -> Bool {
+  0 <= start <= end <= file.size and text == "0x{codec.hex(file[start..end])}"
+}
+
+fn headings(layout: Layout, unknown: [Span]) -> List<Text> {
+  claim are_headings(result, layout, unknown)
+
   var row: List<Text> = ["record"]
   for field in layout.fields {
     row.push("{field.candidate.quantity.name} (assumed {field.candidate.conversion.title()})")
   }
 
-  for span in layout.unknown() { row.push("unknown {cells.byte_range(span)}") }
+  for span in unknown { row.push("unknown {cells.byte_range(span)}") }
   row + ["notes"]
 }
 
@@ -26,8 +77,16 @@ fn record_row(
   unknown: [Span],
   row: Size,
 ) -> List<Text> {
+  proved require layout.is_read_into(columns)
+  claim is_record(result, row, file, layout, columns, unknown)
+
   var line: List<Text> = ["{row + 1}"], notes = List<Text>()
   for index, field in layout.fields {
+    invariant line.size == 1 + index and line[0] == "{row + 1}"
+    invariant every done in 0..index {
+      is_cell(line[1 + done], layout.fields[done], columns[done], row)
+    }
+
     text = cells.describe(field.candidate, columns[index], row)
     if columns[index].cells[row] is :reading(_) {
       line.push(text)
@@ -46,11 +105,27 @@ fn record_row(
 
 // Passes the table to `add`, a row at a time. `columns` are those that the layout reads.
 pub fn write<E>(file: [u8], layout: Layout, columns: [Column], add: fn([u8]) fails E) {
+  proved require layout.is_read_into(columns)
+
+  // The headings come first, and then every record once, in order.
+  claim before csv.Writer.write_row(_, line) {
+    match csv.Writer.write_row.calls.size {
+      0 => are_headings(line, layout, layout.unknown())
+      written => is_record(line, written - 1, file, layout, columns, layout.unknown())
+    }
+  }
+
+  claim if succeeds {
+    csv.Writer.write_row.calls.size == 1 + layout.division.records
+  }
+
   unknown = layout.unknown()
   var writer = csv.Writer.for_programs(',', :lf)
-  writer.write_row(headings(layout))
+  writer.write_row(headings(layout, unknown))
   add(writer.take_text())
   for row in 0..layout.division.records {
+    invariant csv.Writer.write_row.calls.size == 1 + row
+
     writer.write_row(record_row(file, layout, columns, unknown, row))
     add(writer.take_text())
   }

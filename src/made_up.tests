@@ -1,6 +1,10 @@
 // Makes up buoy files with known layouts. It packs the bytes itself, without Python's struct.
 import random
+import ./conversions { Conversion }
+import ./fields { Format }
 import ./quantities { Quantity }
+import ./scoring { Fit }
+import ./trials { Candidate, Place }
 
 // 2019-03-01T00:00:00Z, in seconds since 1970.
 pub const launch = 1_551_398_400
@@ -96,4 +100,16 @@ pub fn mooring_quantities() -> List<Quantity> {
     quantities.parse_measurement("temperature=5..30"),
     quantities.parse_measurement("pressure=950..1050"),
   ]
+}
+
+// A field as the search might have found it.
+pub fn candidate(quantity: Quantity, format: Format, conversion: Conversion) -> Candidate {
+  Candidate {
+    quantity,
+    place: Place { phase: 0, format },
+    conversion,
+    fit: Fit { points: 100, behavior: :counts, is_significant: true },
+    reach: 0.0,
+    other_conversions: [],
+  }
 }

@@ -91,15 +91,8 @@ test "a customary marker is missing whether its bytes are read as signed or unsi
   for row in first..first + count { values[row] = marker }
 
   packing: made_up.Packing = if order is :big { :big(width) } else { :little(width) }
-  field = Candidate {
-    quantity: Quantity { name: "anything", role: :measurement, low: -1e10, high: 1e10 },
-    place: Place { phase: 0, format: Format { encoding, order } },
-    conversion: :scaled(0),
-    fit: Fit { points: 100, behavior: :counts, is_significant: true },
-    reach: 0.0,
-    other_conversions: [],
-  }
-
+  anything = Quantity { name: "anything", role: :measurement, low: -1e10, high: 1e10 }
+  field = made_up.candidate(anything, Format { encoding, order }, :scaled(0))
   file = made_up.records([Channel { packing, values }])
   cells = field.read(file, List.filled_by(120, row => Size(row * width))).cells
   expect cells.map(cell => cell is :missing)

@@ -1,0 +1,70 @@
+import ./conversions { Exponent }
+import ./fields { Format }
+import ./made_up
+import ./periods { Period }
+import ./quantities { Quantity }
+
+// A field of 32 bits, after `gap` unknown bytes.
+data Sensor { gap: Few, is_big: Bool, exponent: Exponent, first: i16 }
+
+type Few = Size where it <= 3
+type Sensors = List<Sensor> where 1 <= it.size <= 4
+
+// The comma and the quotes mustn't shift any cell.
+fn name(index: Int) -> Text { "\"t\", {index}" }
+
+// It rises steadily, and is odd, in the millions and far from any customary marker.
+fn stored(sensor: Sensor, row: Int) -> Int { 5_000_001 + 100 * Int(sensor.first) + 2 * row }
+
+fn layout_of(sensors: [Sensor], header: Size, records: Size) -> Layout {
+  var placed = List<Field>(), length = 0
+  for index, sensor in sensors {
+    quantity = Quantity { name: name(index), role: :measurement, low: -1e12, high: 1e12 }
+    format = Format { encoding: :int32, order: if sensor.is_big { :big } else { :little } }
+    candidate = made_up.candidate(quantity, format, :scaled(sensor.exponent))
+    placed.push(Field { offset: length + sensor.gap, candidate })
+    length += sensor.gap + 4
+  }
+
+  Layout {
+    division: layouts.divide(header + records * length, header, length, records),
+    fields: placed,
+    points: 100,
+    period: Period { length, recurrence: 0.5, background: 0.0 },
+    repeats_from: header,
+    shortest_header: header,
+    longest_header: header,
+  }
+}
+
+test "a table reads back as its records' own bytes, at the scales that its headings state" (
+  sensors: Sensors,
+  header: Few,
+  records: Few,
+) {
+  var file = made_up.text_header(header)
+  for row in 0..records {
+    for sensor in sensors {
+      file.append(List.filled(sensor.gap, u8(0xa0 + row)))
+      packing: made_up.Packing = if sensor.is_big { :big(4) } else { :little(4) }
+      file.append(made_up.pack(packing, F64(stored(sensor, row))))
+    }
+  }
+
+  layout = layout_of(sensors, header, records)
+  var table = List<u8>()
+  write(file, layout, layout.read(file), piece => table.extend(piece))
+  lines = csv.rows(table.utf8_lossy(), ',')
+  expect lines.size == 1 + records
+
+  gaps = sensors.map(sensor => sensor.gap).filter(gap => gap > 0)
+  for row, line in lines[1..] {
+    expect line.size == lines[0].size and line[0] == "{row + 1}"
+    expect line[1 + sensors.size..] == gaps.map(gap => "0x" + "a{row}".repeat(gap)) + [""]
+    for index, sensor in sensors {
+      factor = lines[0][1 + index].trim_prefix("{name(index)} (assumed x ").trim_suffix(")")
+      expect factor.to_float() == F64.from_decimal(1, sensor.exponent)
+      expect line[1 + index].to_float() == F64.from_decimal(stored(sensor, row), sensor.exponent)
+    }
+  }
+}
