@@ -19,12 +19,49 @@ pub data Sketch {
 
 // Returns the best sketches first, and none at all if nothing fits.
 pub fn rank(file: [u8], quantities: [Quantity]) -> List<Sketch> {
+  claim if succeeds { is_best_first(result) }
+
+  // Every likely record length is tried.
   claim if succeeds {
-    every at in 1..result.size { result[at - 1].points >= result[at].points }
+    every period in periods.likely_periods(file) {
+      any combine(survey) returned _ { identical(survey.period, period) }
+    }
+  }
+
+  // What's found there is ranked, or a hundred others are as good, unless it echoes a shorter
+  // record.
+  claim if succeeds {
+    after combine(_) returned sketches {
+      is_dismissed(sketches) or every sketch in sketches { is_kept_or_beaten(sketch, result, 100) }
+    }
+  }
+
+  // Nothing fits only if nothing was found, and what fits has a field that noise wouldn't give.
+  claim if succeeds and result.is_empty() {
+    every combine(_) returned sketches { sketches.is_empty() }
+  }
+
+  claim if succeeds {
+    every sketch in result { sketch.is_conclusive() }
   }
 
   var accepted = List<(Survey, Sketch)>(), ranked = List<Sketch>()
-  for period in periods.likely_periods(file) {
+  likely = periods.likely_periods(file)
+  for done, period in likely {
+    invariant every tried in likely[..done] {
+      any combine(survey) returned _ { identical(survey.period, tried) }
+    }
+
+    invariant after combine(_) returned sketches {
+      is_dismissed(sketches) or every sketch in sketches { is_among(sketch, ranked) }
+    }
+
+    invariant if ranked.is_empty() {
+      accepted.is_empty() and every combine(_) returned sketches { sketches.is_empty() }
+    }
+
+    invariant every sketch in ranked { sketch.is_conclusive() }
+
     survey = trials.survey(file, period, quantities)
     sketches = combine(survey)
     best = sketches.first() else continue
@@ -34,13 +71,44 @@ pub fn rank(file: [u8], quantities: [Quantity]) -> List<Sketch> {
     ranked.extend(sketches)
   }
 
-  ranked.sort_by(sketch => -sketch.points)
-  ranked.truncate(max_ranked)
+  keep_best(edit ranked, max_ranked)
   ranked
+}
+
+pub spec fn is_best_first(sketches: [Sketch]) -> Bool {
+  every at in 1..sketches.size { sketches[at - 1].points >= sketches[at].points }
+}
+
+spec fn is_among(sketch: Sketch, sketches: [Sketch]) -> Bool {
+  any each in sketches { identical(each, sketch) }
+}
+
+spec fn is_kept_or_beaten(sketch: Sketch, kept: [Sketch], limit: Int) -> Bool {
+  is_among(sketch, kept)
+    or (kept.size == limit and every each in kept { each.points >= sketch.points })
+}
+
+spec fn is_dismissed(sketches: [Sketch]) -> Bool {
+  any is_echo(longer, _, _) returned true { is_among(longer, sketches) }
+}
+
+spec fn Sketch.is_conclusive(self) -> Bool {
+  any field in @fields { field.fit.is_significant and field.fit.points >= 50 }
+}
+
+fn keep_best(edit sketches: List<Sketch>, limit: Size) {
+  claim sketches.size == min((old sketches).size, limit) and is_best_first(sketches)
+  claim every sketch in old sketches { is_kept_or_beaten(sketch, sketches, limit) }
+  claim every sketch in sketches { is_among(sketch, old sketches) }
+
+  sketches.sort_by(sketch => -sketch.points)
+  sketches.truncate(limit)
 }
 
 // A beam search, which gives each quantity in turn one of its candidates, or none.
 fn combine(survey: Survey) -> List<Sketch> {
+  claim every sketch in result { sketch.is_conclusive() }
+
   var beam: List<Sketch> = [
     Sketch { period: survey.period, span: survey.span, fields: [], points: 0 },
   ]
@@ -54,8 +122,7 @@ fn combine(survey: Survey) -> List<Sketch> {
       next.push(sketch)
     }
 
-    next.sort_by(sketch => -sketch.points)
-    next.truncate(beam_width)
+    keep_best(edit next, beam_width)
     beam = next
   }
 
@@ -90,6 +157,8 @@ fn Sketch.plus(self, candidate: Candidate) -> Sketch {
 // Two records in a row look like one of twice the length, which has a spare copy of every field to
 // offer to a quantity that isn't in the file. Returns whether `longer` is only that.
 fn is_echo(longer: Sketch, shorter: Survey, shorter_best: Sketch) -> Bool {
+  claim if result { longer.period.length % shorter.period.length == 0 }
+
   length = shorter.period.length
   if longer.period.length % length != 0 { return false }
 

@@ -33,6 +33,16 @@ test "two like sensors are ranked both ways round" {
   expect ranked[0].points == ranked[1].points
 }
 
+test "of more than a hundred guesses, the best hundred are ranked" {
+  sensors = List.filled_by(12, seed => hundredths(1500.0, seed))
+  file = made_up.records(made_up.mooring_channels(200)[..1] + sensors)
+  wanted = measurements(["air=5..30", "water=5..30"])
+  ranked = rank(file, wanted)
+  found = combine(trials.survey(file, ranked[0].period, wanted)).map(sketch => sketch.points)
+  expect found.size > 100
+  expect ranked.map(sketch => sketch.points) == found.sorted().reversed()[..100]
+}
+
 test "noise fits nothing, even in records with a fixed first byte" (seed: Int, is_framed: Bool) {
   set_time_limit(120s)
 

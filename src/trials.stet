@@ -42,6 +42,8 @@ pub data Survey { period: Period, span: Span, candidates: List<List<Candidate>> 
 data Trial { place: Place, positions: List<Size>, raws: List<F64> }
 
 pub fn survey(file: [u8], period: Period, quantities: [Quantity]) -> Survey {
+  claim if succeeds { identical(result.period, period) }
+
   length = period.length
   span = periods.repeating_span(file, length)
   formats = fields.all_formats().filter(format => format.width() <= length)
