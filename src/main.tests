@@ -57,6 +57,13 @@ test "ties that aren't shown are counted" with scenarios {
   with_file(made_up.records(made_up.mooring_channels(150)[..1] + chain), () => {
     report = run_command("buoy.bin -m water=5..30").stdout
     expect report.starts_with("Layouts 1 to 10 fit") and report.contains("So do at least 2 more")
+
+    weak = run_command("buoy.bin -m water=5..30 -m depth=4000..4001").stdout
+    expect weak.lines()[..3].join("\n") == """
+      Layouts 1 to 10 fit about equally well. Narrower ranges may tell them apart.
+      So do at least 2 more, which --top will show.
+      Even the best has under half of the points, so treat it with caution.
+      """
   })
 }
 

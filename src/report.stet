@@ -39,12 +39,12 @@ pub fn ranking(file: [u8], shown: [Layout], hidden_ties: Size, quantities: [Quan
       + " Narrower ranges may tell them apart.\n"
   }
 
-  if 2 * shown[0].points < scoring.max_points * quantities.size {
-    text.add("Even the best has under half of the points, so treat it with caution.\n")
-  }
-
   if hidden_ties > 0 {
     text.add("So do at least {hidden_ties} more, which --top will show.\n")
+  }
+
+  if 2 * shown[0].points < scoring.max_points * quantities.size {
+    text.add("Even the best has under half of the points, so treat it with caution.\n")
   }
 
   for index, layout in shown {
