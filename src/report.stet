@@ -31,37 +31,78 @@ pub fn nothing_fits(file: [u8]) -> Text {
 pub fn ranking(file: [u8], shown: [Layout], hidden_ties: Size, quantities: [Quantity]) -> Text {
   require not shown.is_empty()
 
-  tied = shown.count(layout => ties.is_tie(shown[0].points, layout.points))
-  var text = if tied == 1 {
-    "Layout 1 fits best.\n"
-  } else {
-    "Layouts 1 {if tied == 2 { "and" } else { "to" }} {tied} fit about equally well."
-      + " Narrower ranges may tell them apart.\n"
+  // Every layout is there under its number, and the ties that aren't are counted.
+  claim if succeeds {
+    every index, layout in shown { result.contains(overview(index + 1, layout, quantities)) }
   }
 
-  if hidden_ties > 0 {
-    text.add("So do at least {hidden_ties} more, which --top will show.\n")
-  }
+  claim if succeeds and hidden_ties > 0 { result.contains(more_ties(hidden_ties)) }
+  claim if succeeds { result.starts_with(verdict(shown)) }
 
+  var text = verdict(shown)
+  if hidden_ties > 0 { text.add(more_ties(hidden_ties)) }
   if 2 * shown[0].points < scoring.max_points * quantities.size {
     text.add("Even the best has under half of the points, so treat it with caution.\n")
   }
 
   for index, layout in shown {
-    text.add(
-      "\nLayout {index + 1}: {layout.points} of {scoring.max_points * quantities.size} points\n"
-    )
+    invariant text.starts_with(verdict(shown))
+    invariant if hidden_ties > 0 { text.contains(more_ties(hidden_ties)) }
+    invariant every done in 0..index { text.contains(overview(done + 1, shown[done], quantities)) }
+
     columns = layout.read(file)
-    sections = [
-      outline(layout, quantities),
-      byte_map(layout),
-      "Evidence\n" + indented(evidence(layout, columns)),
-      "Sample rows\n" + indented(sample_rows(file, layout, columns)),
-    ]
-    text.add(indented(sections.join("\n")))
+    add_part(edit text, overview(index + 1, layout, quantities))
+    add_part(edit text, details(file, layout, columns))
   }
 
   text
+}
+
+fn add_part(edit text: Text, part: Str) {
+  claim text == old text + part and text.contains(part)
+  claim every earlier: Text {
+    if (old text).contains(earlier) { text.contains(earlier) }
+  }
+
+  spec start = text.size
+  text.add(part)
+  prove appears_at(text, part, start)
+}
+
+pub fn verdict(shown: [Layout]) -> Text {
+  require not shown.is_empty()
+
+  // No layout is called the best if another is within ten points of it.
+  claim (result == "Layout 1 fits best.\n")
+    == (shown.count(layout => shown[0].points - layout.points <= 10) == 1)
+
+  tied = shown.count(layout => ties.is_tie(shown[0].points, layout.points))
+  if tied == 1 { return "Layout 1 fits best.\n" }
+
+  "Layouts 1 {if tied == 2 { "and" } else { "to" }} {tied} fit about equally well."
+    + " Narrower ranges may tell them apart.\n"
+}
+
+pub fn more_ties(count: Size) -> Text {
+  claim result.starts_with("So do at least {count} more")
+
+  "So do at least {count} more, which --top will show.\n"
+}
+
+// Gives a layout's number, how it divides the file, and what each byte of a record is.
+pub fn overview(number: Int, layout: Layout, quantities: [Quantity]) -> Text {
+  claim result.starts_with("\nLayout {number}: ") and result.ends_with(byte_map(layout))
+
+  "\nLayout {number}: {layout.points} of {scoring.max_points * quantities.size} points\n"
+    + "{indented(outline(layout, quantities))}\n"
+    + byte_map(layout)
+}
+
+fn details(file: [u8], layout: Layout, columns: [Column]) -> Text {
+  indented(
+    "\nEvidence\n{indented(evidence(layout, columns))}"
+      + "\nSample rows\n{indented(sample_rows(file, layout, columns))}"
+  )
 }
 
 fn indented(text: Str) -> Text {
@@ -94,6 +135,23 @@ fn outline(layout: Layout, quantities: [Quantity]) -> Text {
 fn unknown_bytes(count: Size) -> Text { count.with_noun("unknown byte", "unknown bytes") }
 
 fn byte_map(layout: Layout) -> Text {
+  claim result == indented(unicode.format_table(byte_map_lines(layout), []))
+
+  indented(unicode.format_table(byte_map_lines(layout), []))
+}
+
+fn byte_map_lines(layout: Layout) -> List<List<Text>> {
+  // Every field's scale or epoch is stated, and every other run of bytes is labeled unknown.
+  claim every field in layout.fields {
+    any line in result { is_field_line(line, field) }
+  }
+
+  claim every span in layout.unknown() {
+    any line in result { is_unknown_line(line, span) }
+  }
+
+  claim result.size == 1 + layout.fields.size + layout.unknown().size
+
   var rows = List<(Size, List<Text>)>()
   for field in layout.fields {
     found = field.candidate
@@ -114,7 +172,20 @@ fn byte_map(layout: Layout) -> Text {
 
   var lines: List<List<Text>> = [["Bytes", "Field", "Stored as", "Assumed"]]
   lines.append(rows.sorted_by(row => row.0).map(row => row.1))
-  unicode.format_table(lines, [])
+  lines
+}
+
+spec fn is_field_line(line: [Text], field: Field) -> Bool {
+  found = field.candidate
+  line.size == 4
+    and line[0] == cells.byte_range(field.span())
+    and line[1] == found.quantity.name
+    and line[2] == found.place.format.title()
+    and line[3] == found.conversion.title()
+}
+
+spec fn is_unknown_line(line: [Text], span: periods.Span) -> Bool {
+  line.size == 2 and line[0] == cells.byte_range(span) and line[1] == "unknown"
 }
 
 fn evidence(layout: Layout, columns: [Column]) -> Text {
