@@ -15,6 +15,12 @@ pub fn raw_text(field: Candidate, raw: F64) -> Text {
 
 // Returns the cell's reading, or else says why it has none.
 pub fn describe(field: Candidate, column: Column, row: Size) -> Text {
+  claim row < column.cells.size and match column.cells[row] {
+    :reading(value) => result == field.conversion.show(value, field.place.format.encoding)
+    :missing => result.starts_with("missing")
+    :out_of_range => result.starts_with("out of range")
+  }
+
   match column.cells[row] {
     :reading(value) => value_text(field, value)
     :missing => "missing (stored {raw_text(field, column.raws[row])})"

@@ -28,6 +28,24 @@ data Start { first: Size, shortest: Size, longest: Size, votes: Int }
 
 // Returns a layout for each of the best ways to group the sketch's fields into records.
 pub fn frame(file: [u8], sketch: Sketch) -> List<Layout> {
+  // There's a layout for each grouping that's chosen, and at least one is.
+  claim if succeeds {
+    not result.is_empty()
+      and any Cycle.choose(_, _, _, _, _) returned chosen {
+        result.map(layout => layout.division.header) == chosen.map(each => each.1)
+      }
+  }
+
+  // Each keeps the sketch's points, and accounts for every byte of the file.
+  claim if succeeds {
+    every layout in result {
+      division = layout.division
+      layout.points == sketch.points
+        and layout.fields.size == sketch.fields.size
+        and division.header + division.records * division.length + division.trailer == file.size
+    }
+  }
+
   length = sketch.period.length
   fields = sketch.fields.sorted_by(field => field.place.phase)
   whole_file = Span { start: 0, end: file.size }
@@ -138,6 +156,8 @@ fn Cycle.choose(
   last: Size,
   front: Fringe?,
 ) -> List<(Start, Size)> {
+  claim any each in result { each.0 == best_of(starts) }
+
   best = best_of(starts)
   by_end = @start_by_end(file, starts, last)
   is_hidden = front is some(fringe) and @hides_start(fringe, file)

@@ -73,6 +73,12 @@ pub spec fn Layout.is_read_into(self, columns: [Column]) -> Bool {
     and every index, field in @fields { @is_column_of(field, columns[index]) }
 }
 
+pub spec fn Layout.was_read_into(self, file: [u8], columns: [Column]) -> Bool {
+  any Layout.read(layout, bytes) returned read {
+    identical(layout, self) and bytes == file and identical(read, columns)
+  }
+}
+
 spec fn Layout.is_column_of(self, field: Field, column: Column) -> Bool {
   column.raws.size == @division.records
     and column.is_read_as(field.candidate.conversion, field.candidate.quantity)

@@ -39,6 +39,11 @@ pub fn ranking(file: [u8], shown: [Layout], hidden_ties: Size, quantities: [Quan
   claim if succeeds and hidden_ties > 0 { result.contains(more_ties(hidden_ties)) }
   claim if succeeds { result.starts_with(verdict(shown)) }
 
+  // A layout's sample rows come from its own reading of this file.
+  claim before sample_row(bytes, layout, columns, _, _) {
+    bytes == file and layout.was_read_into(file, columns)
+  }
+
   var text = verdict(shown)
   if hidden_ties > 0 { text.add(more_ties(hidden_ties)) }
   if 2 * shown[0].points < scoring.max_points * quantities.size {
@@ -277,19 +282,36 @@ fn sample_rows(file: [u8], layout: Layout, columns: [Column]) -> Text {
   for row in 0..records {
     if row >= 3 and row != records / 2 and row != records - 1 { continue }
 
-    var line: List<Text> = ["{row + 1}"]
-    for index, field in layout.fields {
-      line.push(cells.describe(field.candidate, columns[index], row))
-    }
-
-    record = file[layout.record_start(row)..]
-    for span in unknown {
-      hex = codec.hex(record[span.start..span.end].first_items(max_unknown_bytes_shown))
-      line.push(if span.size() > max_unknown_bytes_shown { "{hex}..." } else { hex })
-    }
-
-    lines.push(line)
+    lines.push(sample_row(file, layout, columns, unknown, row))
   }
 
   unicode.format_table(lines, List.filled(1 + layout.fields.size, unicode.Align.right))
+}
+
+fn sample_row(
+  file: [u8],
+  layout: Layout,
+  columns: [Column],
+  unknown: [periods.Span],
+  row: Size,
+) -> List<Text> {
+  // Its values are all from the record that it's numbered for.
+  claim result.size == 1 + layout.fields.size + unknown.size and result[0] == "{row + 1}"
+  claim every index, field in layout.fields {
+    index < columns.size
+      and result[1 + index] == cells.describe(field.candidate, columns[index], row)
+  }
+
+  var line: List<Text> = ["{row + 1}"]
+  for index, field in layout.fields {
+    line.push(cells.describe(field.candidate, columns[index], row))
+  }
+
+  record = file[layout.record_start(row)..]
+  for span in unknown {
+    hex = codec.hex(record[span.start..span.end].first_items(max_unknown_bytes_shown))
+    line.push(if span.size() > max_unknown_bytes_shown { "{hex}..." } else { hex })
+  }
+
+  line
 }
