@@ -69,11 +69,50 @@ fn read_quantities(options: Options) -> List<Quantity> {
   wanted
 }
 
+// Whether each guess that was asked for, or that ties among the first ten, was printed in every one
+// of its groupings, and any other ties were counted.
+spec fn is_reported(file: [u8], sketches: [Sketch], top: Int, wanted: [Quantity]) -> Bool {
+  io.printed() is some(out) and any shown in 0..sketches.size + 1 {
+    points = sketches.map(sketch => sketch.points)
+    hidden = points[shown..].count(each => points[0] - each <= 10)
+    shown >= min(top, sketches.size)
+      and (every at in shown..min(sketches.size, 10) { points[0] - points[at] > 10 })
+      and (every sketch in sketches[..shown] { has_groupings(out, file, sketch, wanted) })
+      and if hidden > 0 { out.contains(report.more_ties(hidden)) }
+  }
+}
+
+spec fn has_groupings(out: [u8], file: [u8], sketch: Sketch, wanted: [Quantity]) -> Bool {
+  any framing.frame(bytes, framed) returned layouts {
+    bytes == file and identical(framed, sketch) and every layout in layouts {
+      any number: Size { out.contains(report.overview(number, layout, wanted)) }
+    }
+  }
+}
+
 fn print_report(file: [u8], sketches: [Sketch], top: Top, wanted: [Quantity]) {
+  proved require not sketches.is_empty() and search.is_best_first(sketches)
+  claim if succeeds { is_reported(file, sketches, top, wanted) }
+
   selection = ties.select(sketches.map(sketch => sketch.points), top)
-  var shown = List<Layout>()
-  for sketch in sketches[..selection.shown] { shown.append(framing.frame(file, sketch)) }
+  shown = frame_all(file, sketches[..selection.shown])
   io.write_stdout(report.ranking(file, shown, selection.hidden_ties, wanted))
+}
+
+fn frame_all(file: [u8], sketches: [Sketch]) -> List<Layout> {
+  claim if succeeds {
+    every sketch in sketches {
+      any framing.frame(bytes, framed) returned layouts {
+        bytes == file and identical(framed, sketch) and every layout in layouts {
+          any each in result { identical(each, layout) }
+        }
+      }
+    }
+  }
+
+  var all = List<Layout>()
+  for sketch in sketches { all.append(framing.frame(file, sketch)) }
+  all
 }
 
 // Returns the layout that has this number in the report.
@@ -102,6 +141,17 @@ fn save_table(file: [u8], layout: Layout, source: Path, out: Path?) {
 
 fn run(options: Options) -> Outcome {
   claim never uses files except [files.read, save_table]
+
+  // Unless a table was asked for, the ranking is what's reported.
+  claim if succeeds and options.pick is none {
+    any search.rank(file, wanted) returned sketches {
+      if sketches.is_empty() {
+        result is :nothing_fits and io.printed() is some(out) and out.starts_with("Nothing fits.")
+      } else {
+        result is :fits and is_reported(file, sketches, options.top, wanted)
+      }
+    }
+  }
 
   wanted = read_quantities(options)
   file = io.read(options.file.path())
