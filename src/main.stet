@@ -13,6 +13,24 @@ import ./report
 import ./search { Sketch }
 import ./ties
 
+// The buoy file is never overwritten. Only the table is saved, and not over any file that was read.
+claim never uses files except [files.read, io.is_same_file, io.save_or_print]
+
+claim before io.save_or_print(target, _) {
+  every io.read(source) returned _ {
+    if target is some(path) { io.is_same_file(source, path) returned false }
+  }
+}
+
+// What's searched and what's exported are the bytes of that file.
+claim before search.rank(file, _) {
+  any io.read(_) returned bytes { bytes == file }
+}
+
+claim before export.write(file, layout, columns, _) {
+  (any io.read(_) returned bytes { bytes == file }) and layout.was_read_into(file, columns)
+}
+
 // Works out likely record lengths and fields in an undocumented binary buoy file.
 data Options {
   file: cli.File,
@@ -140,8 +158,6 @@ fn save_table(file: [u8], layout: Layout, source: Path, out: Path?) {
 }
 
 fn run(options: Options) -> Outcome {
-  claim never uses files except [files.read, save_table]
-
   // Unless a table was asked for, the ranking is what's reported.
   claim if succeeds and options.pick is none {
     any search.rank(file, wanted) returned sketches {

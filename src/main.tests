@@ -127,6 +127,34 @@ test "the layout that's exported is the one with that number in the report" with
   })
 }
 
+fn second_sample(layout: Str) -> List<Text> {
+  (_, some(samples)) = layout.cut_text("Sample rows\n") else panic("there are no sample rows")
+  samples.lines()[2].words().map(word => "{word}")
+}
+
+fn second_record(table: Str) -> List<Text> {
+  table.lines()[2].split(',').map(cell => "{cell}").filter(cell => not cell.is_empty())
+}
+
+test "tied guesses with two groupings each are numbered alike in the report and for export"
+    with scenarios {
+  set_time_limit(120s)
+
+  // It's cut short just after a temperature, so the pressure could come first in a record.
+  file = made_up.text_header(64) + made_up.records(made_up.mooring_channels(80)[..3])
+  with_file(file[..file.size - 2], () => {
+    command = "buoy.bin -c time=2018-01-01..2020-12-31 -m t=-2..35 -m p=950..1050"
+    report = run_command("{command} --top 1").stdout
+    expect report.starts_with("Layouts 1 to 4 fit about equally well.")
+
+    samples = report.split_text("\nLayout ").list()[1..].map(second_sample)
+    expect samples.size == 4 and Set.of(samples).size == 4
+    for index, sample in samples {
+      expect second_record(run_command("{command} --export {index + 1}").stdout) == sample
+    }
+  })
+}
+
 test "the buoy file is never overwritten" with scenarios {
   with_file(mooring(), () => {
     expect run_command("buoy.bin {ranges} --export 1 --out ./buoy.bin")
