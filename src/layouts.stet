@@ -92,6 +92,14 @@ spec fn Layout.stores(self, file: [u8], field: Field, column: Column) -> Bool {
 }
 
 pub fn Layout.unknown(self) -> List<Span> {
+  claim every byte in 0..@division.length {
+    covers(result, byte) != any field in @fields {
+      0 <= byte - field.offset < field.candidate.place.format.width()
+    }
+  }
+
+  claim every span in result { span.end <= @division.length }
+
   uncovered(@fields.map(field => field.span()), @division.length)
 }
 
@@ -102,6 +110,7 @@ spec fn covers(spans: [Span], byte: Int) -> Bool {
 // Returns the runs of a record's bytes that are in none of the spans.
 fn uncovered(spans: [Span], length: Size) -> List<Span> {
   claim every byte in 0..length { covers(result, byte) != covers(spans, byte) }
+  claim every run in result { run.end <= length }
 
   var runs = List<Span>()
   for byte in 0..length {
