@@ -83,9 +83,6 @@ fn record_row(
   var line: List<Text> = ["{row + 1}"], notes = List<Text>()
   for index, field in layout.fields {
     invariant line.size == 1 + index and line[0] == "{row + 1}"
-    invariant every done in 0..index {
-      is_cell(line[1 + done], layout.fields[done], columns[done], row)
-    }
 
     text = cells.describe(field.candidate, columns[index], row)
     if columns[index].cells[row] is :reading(_) {

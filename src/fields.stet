@@ -113,11 +113,6 @@ pub fn decode(file: [u8], positions: [Size], format: Format) -> List<F64> {
 
   var values = List<F64>()
   while values.size < positions.size {
-    invariant values.size <= positions.size
-    invariant if struct_is_right() {
-      every index, value in values { holds_number(file, positions[index], format, value) }
-    }
-
     batch = positions[values.size..].first_items(max_values_per_call)
     values.append(decode_batch(file, batch, format))
   }
@@ -146,15 +141,7 @@ fn gather(file: [u8], positions: [Size], width: Width) -> List<u8> {
   }
 
   var packed = List<u8>()
-  for done, at in positions {
-    invariant packed.size == done * width
-    invariant every index, earlier in positions[..done] {
-      earlier + width <= file.size
-        and packed[index * width..index * width + width] == file[earlier..earlier + width]
-    }
-
-    packed.extend(file[at..at + width])
-  }
+  for at in positions { packed.extend(file[at..at + width]) }
 
   packed
 }

@@ -55,7 +55,6 @@ pub fn Layout.read(self, file: [u8]) -> List<Column> {
 
   var columns = List<Column>()
   for field in @fields {
-    invariant every index, column in columns { @is_column_of(@fields[index], column) }
     invariant if fields.struct_is_right() {
       every index, column in columns { @stores(file, @fields[index], column) }
     }

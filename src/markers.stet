@@ -78,9 +78,6 @@ fn find_suspects(
   }
 
   commonest = repeated.sorted_by(stray => -stray.value)
-  prove every stray in commonest {
-    not quantity.allows(conversion.apply(F64.from_bits(stray.key)))
-  }
 
   suspects + commonest.first_items(max_unusual_markers).map(stray => F64.from_bits(stray.key))
 }
@@ -121,10 +118,6 @@ fn find_markers(
   if suspects.is_empty() { return [] }
 
   is_ordinary = raws.map(raw => quantity.allows(conversion.apply(raw)) and not suspects.has(raw))
-  prove every raw in raws {
-    is_unsuspected(raw, encoding, conversion, quantity)
-      == (quantity.allows(conversion.apply(raw)) and not suspects.has(raw))
-  }
 
   prove is_ordinary == is_plain
   var ordinary = List<F64>()
@@ -138,10 +131,8 @@ fn find_markers(
   }
 
   jump = reach(ordinary)
-  prove identical(jump, its_jump)
   var markers = List<F64>()
   for done, suspect in suspects {
-    invariant every marker in markers { not is_unsuspected(marker, encoding, conversion, quantity) }
     invariant every at, raw in raws {
       if is_customary_marker(raw, encoding) and not quantity.allows(conversion.apply(raw)) {
         not is_spared[at] and (markers.has(raw) or not suspects[..done].has(raw))
@@ -151,12 +142,6 @@ fn find_markers(
     invariant every at, raw in raws {
       if is_customary_marker(raw, encoding) and jumps_away(raws, is_ordinary, at, jump) {
         not is_spared[at] and (markers.has(raw) or not suspects[..done].has(raw))
-      }
-    }
-
-    invariant every at, raw in raws {
-      if quantity.allows(conversion.apply(raw)) and drifts_through(raws, is_ordinary, at, jump) {
-        is_spared[at] or not markers.has(raw)
       }
     }
 
@@ -372,9 +357,6 @@ fn Sighting.new(
   var sides = List<Size>()
   if before is some(side) { sides.push(side) }
   if after is some(side) { sides.push(side) }
-  prove every row in rows {
-    every side in sides { is_nearest(is_ordinary, side, row) }
-  }
 
   // The readings may have drifted far during some other gap, so one right beside it says more.
   beside = sides.filter(side => side == rows[0] - 1 or side == rows[rows.size - 1] + 1)

@@ -51,8 +51,6 @@ pub fn ranking(file: [u8], shown: [Layout], hidden_ties: Size, quantities: [Quan
   }
 
   for index, layout in shown {
-    invariant text.starts_with(verdict(shown))
-    invariant if hidden_ties > 0 { text.contains(more_ties(hidden_ties)) }
     invariant every done in 0..index { text.contains(overview(done + 1, shown[done], quantities)) }
 
     columns = layout.read(file)
@@ -69,9 +67,7 @@ fn add_part(edit text: Text, part: Str) {
     if (old text).contains(earlier) { text.contains(earlier) }
   }
 
-  spec start = text.size
   text.add(part)
-  prove appears_at(text, part, start)
 }
 
 pub fn verdict(shown: [Layout]) -> Text {

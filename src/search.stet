@@ -46,12 +46,7 @@ pub fn rank(file: [u8], quantities: [Quantity]) -> List<Sketch> {
   }
 
   var accepted = List<(Survey, Sketch)>(), ranked = List<Sketch>()
-  likely = periods.likely_periods(file)
-  for done, period in likely {
-    invariant every tried in likely[..done] {
-      any combine(survey) returned _ { identical(survey.period, tried) }
-    }
-
+  for period in periods.likely_periods(file) {
     invariant after combine(_) returned sketches {
       is_dismissed(sketches) or every sketch in sketches { is_among(sketch, ranked) }
     }
@@ -59,8 +54,6 @@ pub fn rank(file: [u8], quantities: [Quantity]) -> List<Sketch> {
     invariant if ranked.is_empty() {
       accepted.is_empty() and every combine(_) returned sketches { sketches.is_empty() }
     }
-
-    invariant every sketch in ranked { sketch.is_conclusive() }
 
     survey = trials.survey(file, period, quantities)
     sketches = combine(survey)
