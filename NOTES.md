@@ -9,6 +9,9 @@
   - A lone bad first clock looks like the header's own text or padding, and the file stops just after
     a clock. Those are the very bytes of a sound file with the time last, and it's read as one.
   - The first records have a bad measurement as well as a bad clock, which neither ticks nor sticks.
+- Rule 3 has a like gap. If a sensor is out in the very first record, its readings may be grouped with
+  the next or the last record's, and the true grouping may not be shown. With an outage,
+  test/sweep.py's seeds 5129, 5213, 5241, 5551 and 5729 do that. Should every grouping be shown then?
 - Rule 9 is taken to be about a layout that reads all of the marker's bytes, in their order. A
   low-ranked layout that reads other bytes can show any number during a short outage.
 
