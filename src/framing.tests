@@ -334,3 +334,18 @@ test "with no clock, no reading is lost to an outage, wherever it is" (
   expect best_clockless(file)[0].0
     == Division { header: lead.size, length: 4, records: 120, trailer: 0 }
 }
+
+const time_last = "temperature@0 pressure@2 time@4"
+
+test "two bad readings in the first record don't hide the grouping that ends the file exactly" {
+  var channels = made_up.sine_channels(80)
+  for edit channel in channels[1..] { channel.values[0] = 30_000.0 }
+  expect best(made_up.records([channels[1], channels[2], channels[0]])).map(offsets).has(time_last)
+}
+
+test "a sensor that starts out as zeros doesn't hide the grouping of a file that's cut short" {
+  var channels = made_up.sine_channels(80)
+  for row in 0..6 { channels[1].values[row] = 0.0 }
+  file = made_up.records([channels[1], channels[2], channels[0]])
+  expect best(file[..file.size - 6]).map(offsets).has(time_last)
+}
