@@ -349,3 +349,45 @@ test "a sensor that starts out as zeros doesn't hide the grouping of a file that
   file = made_up.records([channels[1], channels[2], channels[0]])
   expect best(file[..file.size - 6]).map(offsets).has(time_last)
 }
+
+// What a sensor may store before it's ready: a marker, or readings on deck that are out of range.
+type Unready = customary | zero | own | on_deck
+type Sensors = Size where 1 <= it <= 3
+type Slot = Size where it <= 3
+type Cut = Size where it < 10
+
+test "however the sensors start out, the true grouping is given" (
+  unready: Unready,
+  sensors: Sensors,
+  count: Few,
+  clock_slot: Slot,
+  header: Filler?,
+  cut: Cut,
+) {
+  set_time_limit(120s)
+
+  mooring = made_up.mooring_channels(100)
+  var channels = copy mooring[1..3]
+  channels.push(Channel { packing: :little(2), values: made_up.drifting(100, 7500.0, 900.0, 5) })
+  for edit channel in channels[..sensors] {
+    for row in 0..count {
+      channel.values[row] = match unready {
+        :customary => -9999.0
+        :zero => 0.0
+        :own => 32_000.0
+        :on_deck => F64(32_000 + 7 * row)
+      }
+    }
+  }
+
+  channels.insert(clock_slot, mooring[0])
+  lead = header.map(kind => filler(kind, 33)) else []
+  file = lead + made_up.records(channels)
+
+  // With one bad record, a file that's cut short can have the very bytes of a sound one.
+  lost = if count == 1 { 0 } else { cut }
+  wanted = made_up.mooring_quantities() + [quantities.parse_measurement("humidity=40..100")]
+  expect best(file[..file.size - lost], wanted)
+    .map(layout => (layout.division.header, layout.division.records))
+    .has((lead.size, if lost == 0 { 100 } else { 99 }))
+}
