@@ -9,9 +9,9 @@
   - A lone bad first clock looks like the header's own text or padding, and the file stops just after
     a clock. Those are the very bytes of a sound file with the time last, and it's read as one.
   - The first records have a bad measurement as well as a bad clock, which neither ticks nor sticks.
-- Rule 3 has a like gap. If a sensor is out in the very first record, its readings may be grouped with
-  the next or the last record's, and the true grouping may not be shown. With an outage,
-  test/sweep.py's seeds 5129, 5213, 5241, 5551 and 5729 do that. Should every grouping be shown then?
+- Rule 3 has a like gap. If a sensor is out in the first record alone, with a value that isn't a
+  recognized marker, and the file is cut short, that value is taken for the end of the header. The
+  sensor's readings are then grouped with the record before (test/sweep.py's outage seed 5551).
 - Rule 9 is taken to be about a layout that reads all of the marker's bytes, in their order. A
   low-ranked layout that reads other bytes can show any number during a short outage.
 
@@ -62,4 +62,6 @@
   records at the very end, under a stuck clock, are left out unless a different one has that clock too.
 - If the first bytes could be either a bad clock or the end of a header, both groupings are shown. So
   a sound file with the time last and a binary header gets a second layout.
+- The grouping that the end of the file points to is always shown, so a file that's cut short between
+  two fields gets a second layout. So is one that begins with sensors that may be out from the start.
 - With `--export`, "Nothing fits" goes to standard error, and no table is written.

@@ -147,8 +147,9 @@ fn best_of(starts: [Start]) -> Start {
 }
 
 // Returns the likeliest starts, each with its header's length. The first values point to one, and
-// the end of the data points to one too. If they disagree over just one value, it may be a spike,
-// or the file may have been cut short, so both are returned. So is any that a bad clock could hide.
+// the end of the data points to one too. If they disagree, the first values may be bad, or the file
+// may have been cut short, so both are returned. So is any that an outage or a bad clock could
+// hide.
 fn Cycle.choose(
   self,
   file: [u8],
@@ -168,17 +169,14 @@ fn Cycle.choose(
       chosen = [(start, header)]
     } else if shortfall > vote_against or is_hidden {
       chosen.insert(0, (start, header))
-    } else if shortfall == vote_against {
+    } else {
       chosen.push((start, header))
     }
   }
 
   // A sensor that's out from the start could come first in a record as well as last.
   for start in starts {
-    if start.votes == best.votes
-        and @is_clockless_outage(file, start.first)
-        and @is_stuck(file, start.first, 1)
-        and not chosen.any(each => each.0 == start) {
+    if @starts_in_outage(file, start, best) and not chosen.any(each => each.0 == start) {
       chosen.push((start, @header_by_recurrence(file, start)))
     }
   }
@@ -193,6 +191,26 @@ fn Cycle.choose(
   }
 
   chosen
+}
+
+// Returns whether all that `start` adds before the best start could be sensors that are out.
+fn Cycle.starts_in_outage(self, file: [u8], start: Start, best: Start) -> Bool {
+  for occurrence in start.first..best.first {
+    if not @may_be_out(file, occurrence) { return false }
+  }
+
+  start.first < best.first
+}
+
+// A header's last bytes are seldom a reading either. So it takes a marker that isn't padding, or no
+// reading in the next record.
+fn Cycle.may_be_out(self, file: [u8], occurrence: Size) -> Bool {
+  if @is_clock(occurrence) or @cell(occurrence) is :reading(_) { return false }
+
+  next = occurrence + @fields.size
+  (@is_in_file(file, next) and @cell(next) == @cell(occurrence))
+    or (@cell(occurrence) is :missing
+      and not is_padding(file, @position(occurrence), @end(occurrence)))
 }
 
 // Returns the start that makes the data end on a whole record, with its header's length.

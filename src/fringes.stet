@@ -145,14 +145,6 @@ fn Cycle.is_rival(
   best: Start,
   by_end: Start?,
 ) -> Bool {
-  // The end may be right about a first record that has a bad measurement as well as a bad clock.
-  first = best.first - (best.first - start.first).floor_mod(@fields.size)
-  if by_end == start and first >= 0 {
-    for clock in first..best.first {
-      if @is_clock(clock) and not @is_like_header(fringe, file, clock) { return true }
-    }
-  }
-
   if start.votes - best.votes < vote_against { return false }
 
   // If the two ends agree, it takes a clock that's a toss-up. Otherwise any bad one will do.
