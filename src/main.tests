@@ -240,3 +240,17 @@ test "a steady spell is exported as readings" with scenarios {
   for edit row in rows[40..52] { row.temperature = 10_507 }
   expect_table(rows)
 }
+
+// Its temperature is an int32 of thousandths, which two bytes would hold but for this one value.
+fn with_wide_value(row: Size, stored: F64) -> List<u8> {
+  var channels = made_up.sine_channels(100)
+  channels[1] = Channel { packing: :little(4), values: made_up.drifting(100, 15_000.0, 4000.0) }
+  channels[1].values[row] = stored
+  made_up.records(channels)
+}
+
+test "a 32-bit field is offered though only its last record needs the high bytes" with scenarios {
+  with_file(with_wide_value(99, 80_000.0), () => {
+    expect run_command("buoy.bin {ranges} --top 1").stdout.contains("4-7    temperature")
+  })
+}
