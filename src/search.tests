@@ -202,3 +202,36 @@ test "wherever a run of markers is, the first layout has the true readings and n
     if (each, degrees[row]) is (some(value), some(truth)) { expect (value - truth).abs() < 0.01 }
   }
 }
+
+type Record = Size where it < 160
+
+test "whichever record tells two formats apart, its true value is among the ties" (
+  place: Record,
+  is_big: Bool,
+  has_gap: Bool,
+  has_header: Bool,
+) {
+  set_time_limit(120s)
+
+  // The gap leaves 120 records before it, and 40 after it.
+  gap = if has_gap { 100 } else { 0 }
+  row = if place < 120 { place } else { place + gap }
+  var channels = made_up.sine_channels(160 + gap)
+  channels[1] = Channel {
+    packing: if is_big { :big(4) } else { :little(4) },
+    values: made_up.rounded(made_up.drifting(160 + gap, 20_000.0, 6000.0)),
+  }
+
+  channels[1].values[row] += 65_536.0
+  for edit channel in channels {
+    for blank in 120..120 + gap { channel.values[blank] = 0.0 }
+  }
+
+  file = made_up.text_header(if has_header { 37 } else { 0 }) + made_up.records(channels)
+  ranked = rank(file, made_up.mooring_quantities()[..1] + measurements(["depth=12..100"]))
+  tied = ranked.filter(sketch => ranked[0].points - sketch.points <= 10)
+  expect tied.flat_map(sketch => framing.frame(file, sketch)).any(layout => {
+    layout.read(file)
+      .any(column => column.cells.get(row) == :reading(channels[1].values[row] / 1000.0))
+  })
+}
