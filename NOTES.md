@@ -49,7 +49,8 @@
 - A field that changes fewer than 8 times, or a measurement with fewer than 5 different values, stays
   unknown. So a stuck sensor isn't found.
 - When several formats give the same readings, the narrowest is reported and the others are named.
-  But a wider one that scores better is a layout of its own.
+  They're compared in every record of a first guess at that record length, so a layout that takes in
+  more records may differ there. A wider one that scores better is a layout of its own.
 - A record at either end whose clock is implausible is still a record, with an empty time, if its
   measurements are in range and carry on from those beside it. If about half of them don't, or only a
   clock is named, it's header or trailer. A cut-off last record is part of the trailer.

@@ -1,10 +1,12 @@
 // Combines plausible fields into whole records, and ranks them across the likely record lengths.
+import ./framing
 import ./periods { Period, Span }
 import ./quantities { Quantity }
 import ./trials { Candidate, Survey }
 
 pub const max_ranked = 100
 const beam_width = 500
+const first_guess_beam_width = 8
 
 // One logger seldom writes in both byte orders.
 const mixed_order_doubt = 12
@@ -55,7 +57,7 @@ pub fn rank(file: [u8], quantities: [Quantity]) -> List<Sketch> {
       accepted.is_empty() and every combine(_) returned sketches { sketches.is_empty() }
     }
 
-    survey = trials.survey(file, period, quantities)
+    survey = find_fields(file, period, quantities)
     sketches = combine(survey)
     best = sketches.first() else continue
     if accepted.any(((shorter, its_best)) => is_echo(best, shorter, its_best)) { continue }
@@ -98,10 +100,35 @@ fn keep_best(edit sketches: List<Sketch>, limit: Size) {
   sketches.truncate(limit)
 }
 
-// A beam search, which gives each quantity in turn one of its candidates, or none.
+// The survey's span is rough, and may leave out the only records where two formats differ. So
+// they're compared over the records of a first guess.
+fn find_fields(file: [u8], period: Period, quantities: [Quantity]) -> Survey {
+  claim if succeeds { identical(result.period, period) }
+
+  survey = trials.survey(file, period, quantities)
+  guess = beam_search(survey, first_guess_beam_width)[0]
+  if guess.fields.is_empty() { return survey }
+
+  groupings = framing.frame(file, guess)
+  start = groupings.map(layout => layout.division.header).min() else panic("there's a grouping")
+  end = groupings.map(layout => file.size - layout.division.trailer).max()
+    else panic("there's a grouping")
+  survey.shortlisted(file, Span { start, end })
+}
+
 fn combine(survey: Survey) -> List<Sketch> {
   claim every sketch in result { sketch.is_conclusive() }
 
+  // Weak fields alone could be noise. And a sketch that merely leaves out a field is no alternative
+  // to the one that has it.
+  beam_search(survey, beam_width).filter(sketch => {
+    sketch.fields.any(field => field.fit.is_conclusive())
+      and not survey.candidates.any(all => all.any(each => sketch.has_room_for(each)))
+  })
+}
+
+// Gives each quantity in turn one of its candidates, or none. Returns the best sketches first.
+fn beam_search(survey: Survey, width: Size) -> List<Sketch> {
   var beam: List<Sketch> = [
     Sketch { period: survey.period, span: survey.span, fields: [], points: 0 },
   ]
@@ -115,16 +142,11 @@ fn combine(survey: Survey) -> List<Sketch> {
       next.push(sketch)
     }
 
-    keep_best(edit next, beam_width)
+    keep_best(edit next, width)
     beam = next
   }
 
-  // Weak fields alone could be noise. And a sketch that merely leaves out a field is no alternative
-  // to the one that has it.
-  beam.filter(sketch => {
-    sketch.fields.any(field => field.fit.is_conclusive())
-      and not survey.candidates.any(all => all.any(each => sketch.has_room_for(each)))
-  })
+  beam
 }
 
 fn Sketch.has_room_for(self, candidate: Candidate) -> Bool {

@@ -38,7 +38,7 @@ test "of more than a hundred guesses, the best hundred are ranked" {
   file = made_up.records(made_up.mooring_channels(200)[..1] + sensors)
   wanted = measurements(["air=5..30", "water=5..30"])
   ranked = rank(file, wanted)
-  found = combine(trials.survey(file, ranked[0].period, wanted)).map(sketch => sketch.points)
+  found = combine(find_fields(file, ranked[0].period, wanted)).map(sketch => sketch.points)
   expect found.size > 100
   expect ranked.map(sketch => sketch.points) == found.sorted().reversed()[..100]
 }
@@ -222,6 +222,7 @@ test "whichever record tells two formats apart, its true value is among the ties
     values: made_up.rounded(made_up.drifting(160 + gap, 20_000.0, 6000.0)),
   }
 
+  channels[0].packing = channels[1].packing
   channels[1].values[row] += 65_536.0
   for edit channel in channels {
     for blank in 120..120 + gap { channel.values[blank] = 0.0 }

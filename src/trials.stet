@@ -74,8 +74,17 @@ pub fn survey(file: [u8], period: Period, quantities: [Quantity]) -> Survey {
     )
   }
 
-  candidates = found.map(all => shortlist(doubt_parts(all, file, length), file, span, length))
+  candidates = found.map(all => doubt_parts(all, file, length).sorted_by(each => -each.fit.points))
   Survey { period, span, candidates }
+}
+
+// Keeps each quantity's best candidates. Those that read alike in all of `records`, as int16 and
+// uint16 do for small positive numbers, become one.
+pub fn Survey.shortlisted(self, file: [u8], records: Span) -> Survey {
+  claim if succeeds { identical(result.period, @period) }
+
+  candidates = @candidates.map(all => shortlist(all, file, @span, records, @period.length))
+  Survey { period: @period, span: @span, candidates }
 }
 
 // Returns the position in the file of each occurrence that's wholly inside the span.
@@ -195,15 +204,20 @@ fn misreads_outage(part: Candidate, whole: Candidate, file: [u8], length: Size) 
     and (outage.is_customary or part.quantity.allows(part.conversion.apply(raw)))
 }
 
-// Keeps the best candidates. Those that differ only in name, as int16 and uint16 do for small
-// positive numbers, become one.
-fn shortlist(all: [Candidate], file: [u8], span: Span, length: Size) -> List<Candidate> {
+// `all` has the best first.
+fn shortlist(
+  all: [Candidate],
+  file: [u8],
+  span: Span,
+  records: Span,
+  length: Size,
+) -> List<Candidate> {
   // The span's ends are rough, and may take in a little of the header or the trailer.
   margin = min(2 * length, span.size() / 4)
   sure = Span { start: span.start + margin, end: span.end - margin }
   var kept = List<Candidate>()
-  for candidate in all.sorted_by(each => -each.fit.points) {
-    if kept.find_where(better => are_twins(better, candidate, file, sure, length)) is some(at) {
+  for candidate in all {
+    if kept.find_where(better => are_twins(better, candidate, file, records, length)) is some(at) {
       kept[at] = merge(kept[at], candidate, file, sure, length)
     } else if kept.size < max_candidates {
       kept.push(candidate)
@@ -230,18 +244,19 @@ fn merge(inner: Candidate, outer: Candidate, file: [u8], span: Span, length: Siz
 }
 
 // `a` has to lie inside `b`. Otherwise its extra bytes might be needed by another field.
-fn are_twins(a: Candidate, b: Candidate, file: [u8], span: Span, length: Size) -> Bool {
+fn are_twins(a: Candidate, b: Candidate, file: [u8], records: Span, length: Size) -> Bool {
   if a.conversion != b.conversion or not a.place.is_inside(b.place, length) { return false }
 
   // The sample rules out most pairs cheaply, but it could miss the one record where they differ.
-  read_alike(a, b, file, a.place.sample(span, length), length)
-    and read_alike(a, b, file, a.place.positions(span, length), length)
+  read_alike(a, b, file, b.place.sample(records, length), length)
+    and read_alike(a, b, file, b.place.positions(records, length), length)
 }
 
+// `positions` are those of `b`.
 fn read_alike(a: Candidate, b: Candidate, file: [u8], positions: [Size], length: Size) -> Bool {
-  shift = a.place.distance_to(b.place, length)
-  values_a = a.read(file, positions).cells.map(cell => cell.value())
-  values_a == b.read(file, positions.map(at => Size(at + shift))).cells.map(cell => cell.value())
+  shift = b.place.distance_to(a.place, length)
+  values_b = b.read(file, positions).cells.map(cell => cell.value())
+  values_b == a.read(file, positions.map(at => Size(at + shift))).cells.map(cell => cell.value())
 }
 
 pub fn Candidate.read(self, file: [u8], positions: [Size]) -> Column {

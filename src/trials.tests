@@ -7,7 +7,8 @@ fn little(phase: Size, encoding: Encoding) -> Place {
 
 fn candidates(file: [u8], length: periods.RecordLength) -> List<List<Candidate>> {
   period = Period { length, recurrence: 0.5, background: 0.0 }
-  survey(file, period, made_up.mooring_quantities()).candidates
+  survey(file, period, made_up.mooring_quantities())
+    .shortlisted(file, Span { start: 0, end: file.size }).candidates
 }
 
 test "the best candidate for each quantity is the true field, even if it wraps round" {
