@@ -95,3 +95,7 @@ test "a marker's number is missing just where it jumps" (
   expect air(raws).cells.map(cell => cell is :missing)
     == List.filled_by(160, row => outage.has(row))
 }
+
+test "a rain gauge that empties keeps its zeros" {
+  expect air(List.filled_by(200, row => F64(7 * (row % 60)))).missing() == 0
+}
