@@ -99,3 +99,16 @@ test "a marker's number is missing just where it jumps" (
 test "a rain gauge that empties keeps its zeros" {
   expect air(List.filled_by(200, row => F64(7 * (row % 60)))).missing() == 0
 }
+
+type Tooth = Size where 30 <= it <= 80
+
+test "a marker's number is a reading if it only ever jumps on one side" (
+  tooth: Tooth,
+  is_rising: Bool,
+  is_reversed: Bool,
+) {
+  number = each(0.0, -1.0, 99.0, -999.0, 255.0)
+  step = if is_rising { 10.25 } else { -10.25 }
+  raws = List.filled_by(200, row => number + step * F64((row + 1) % tooth))
+  expect air(if is_reversed { raws.reversed() } else { raws }).missing() == 0
+}
