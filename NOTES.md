@@ -40,7 +40,8 @@
   out of range, or if it jumps away from the readings on both sides. If it usually jumps, it's a
   marker unless the readings drift through it or rest on it. That holds whether a layout reads
   its bytes as signed or unsigned, so 55537 in 16 bits is -9999. Any other value has to be out of
-  range, jump away, and occur at least three times.
+  range, jump away, and occur at least three times. A run counts as jumping if it begins with a jump,
+  so a gauge that empties and then rests at 0 has those zeros marked missing.
 - A value that the readings jump to and hold, far from all the others, counts toward the limit on
   gaps even if it's in range. It's still exported as a reading.
 - If over 30% of a field is -999, -9999 or the like, its bytes aren't offered in any other format.

@@ -109,6 +109,12 @@ test "a marker's number is a reading if it only ever jumps on one side" (
 ) {
   number = each(0.0, -1.0, 99.0, -999.0, 255.0)
   step = if is_rising { 10.25 } else { -10.25 }
-  raws = List.filled_by(200, row => number + step * F64((row + 1) % tooth))
+  raws = List.filled_by(4 * tooth, row => number + step * F64((row + 5) % tooth))
   expect air(if is_reversed { raws.reversed() } else { raws }).missing() == 0
+}
+
+test "an outage is missing, though the readings come back near its number" {
+  var raws = List.filled_by(100, row => F64(505 - 10 * row))
+  for row in 30..50 { raws[row] = 0.0 }
+  expect air(raws).missing() == 20
 }

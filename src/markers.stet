@@ -254,17 +254,19 @@ fn spare_readings(
   is_ever_marker
 }
 
-// Returns whether the suspect is usually more than `limit` from the last ordinary reading before
-// it.
+// Returns whether the suspect is usually more than `limit` from the readings on both sides. A run
+// only has to begin with a jump, since the readings may drift near it while the sensor is out.
 fn stands_apart(suspect: F64, raws: [F64], is_ordinary: [Bool], limit: F64) -> Bool {
-  first = is_ordinary.find(true) else return false
-  var last = raws[first], balance = 0
-  for at, raw in raws {
-    if is_ordinary[at] {
-      last = raw
-    } else if raw == suspect {
-      balance += if (raw - last).abs() > limit { 1 } else { -1 }
-    }
+  proved require is_ordinary.size == raws.size
+  proved require every at, raw in raws {
+    if raw == suspect { not is_ordinary[at] }
+  }
+
+  var balance = 0
+  for sighting in find_sightings(suspect, raws, is_ordinary) {
+    count = sighting.rows.size
+    is_outage = count > 1 and sighting.offsets.first() is some(offset) and offset.abs() > limit
+    if is_outage or sighting.jumps(limit) { balance += count } else { balance -= count }
   }
 
   balance > 0
