@@ -236,3 +236,22 @@ test "whichever record tells two formats apart, its true value is among the ties
       .any(column => column.cells.get(row) == :reading(channels[1].values[row] / 1000.0))
   })
 }
+
+test "a lone customary marker is missing in the first layout, whatever its low bytes read as" (
+  row: Record,
+  is_big: Bool,
+  turn: Turn,
+) {
+  set_time_limit(120s)
+
+  packing: made_up.Packing = if is_big { :big(4) } else { :little(4) }
+  var values = made_up.drifting(160, 24_000.0, 8000.0)
+  values[row] = [99_999.0, -99_999.0, 999_999.0][turn]
+  file = made_up.records([
+    Channel { packing, values: made_up.ticking(160) },
+    Channel { packing, values },
+  ])
+  (_, cells) =
+    temperatures(file, rank(file, wide_ranges()[..2])[0]) else panic("the temperature wasn't found")
+  expect cells.map(cell => cell is :missing) == List.filled_by(160, each => each == row)
+}
