@@ -256,9 +256,10 @@ test "a 32-bit field is offered though only its last record needs the high bytes
 }
 
 test "a lone 999999 isn't exported as 16.959 degrees" with scenarios {
-  with_file(with_wide_value(50, 999_999.0), () => {
+  row = each(50, 99)
+  with_file(with_wide_value(row, 999_999.0), () => {
     expect run_command("buoy.bin {ranges} --export 1").stdout
-      .lines()[51]
+      .lines()[row + 1]
       .ends_with("temperature missing (stored 999999)")
   })
 }

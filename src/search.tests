@@ -240,13 +240,12 @@ test "whichever record tells two formats apart, its true value is among the ties
 test "a lone customary marker is missing in the first layout, whatever its low bytes read as" (
   row: Record,
   is_big: Bool,
-  turn: Turn,
 ) {
   set_time_limit(120s)
 
   packing: made_up.Packing = if is_big { :big(4) } else { :little(4) }
   var values = made_up.drifting(160, 24_000.0, 8000.0)
-  values[row] = [99_999.0, -99_999.0, 999_999.0][turn]
+  values[row] = each(99_999.0, -99_999.0, 999_999.0)
   file = made_up.records([
     Channel { packing, values: made_up.ticking(160) },
     Channel { packing, values },

@@ -29,14 +29,14 @@ pub data Candidate {
   fit: Fit,
   reach: F64,                           // a bigger step than this is a jump
   other_conversions: List<Conversion>,  // these are plausible too
-  outage: Outage? = none,               // the longest run of one value that isn't a reading
+  outage: Outage? = none,               // the longest run that isn't readings, or a lone marker
   twins: List<Place> = [],              // these give the very same readings
 }
 
-// `position` is that of the field in one of the run's records.
+// `position` is that of the field in one of the outage's records.
 pub data Outage { position: Size, is_customary: Bool }
 
-// What was found at one record length. `candidates` has a list for each quantity, best first.
+// What was found at one record length. `candidates` has a list for each quantity.
 pub data Survey { period: Period, span: Span, candidates: List<List<Candidate>> }
 
 data Trial { place: Place, positions: List<Size>, raws: List<F64> }
@@ -74,16 +74,20 @@ pub fn survey(file: [u8], period: Period, quantities: [Quantity]) -> Survey {
     )
   }
 
-  candidates = found.map(all => doubt_parts(all, file, length).sorted_by(each => -each.fit.points))
-  Survey { period, span, candidates }
+  Survey { period, span, candidates: found }
 }
 
-// Keeps each quantity's best candidates. Those that read alike in all of `records`, as int16 and
-// uint16 do for small positive numbers, become one.
+// Keeps each quantity's best candidates, in order. Those that read alike in all of `records`, as
+// int16 and uint16 do for small positive numbers, become one.
 pub fn Survey.shortlisted(self, file: [u8], records: Span) -> Survey {
   claim if succeeds { identical(result.period, @period) }
 
-  candidates = @candidates.map(all => shortlist(all, file, @span, records, @period.length))
+  length = @period.length
+  candidates = @candidates.map(all => {
+    checked = all.map(each => with_unsampled_outage(each, all, file, records, length))
+    shortlist(doubt_parts(checked, file, length), file, @span, records, length)
+  })
+
   Survey { period: @period, span: @span, candidates }
 }
 
@@ -119,6 +123,10 @@ fn Place.is_inside(self, other: Place, length: Size) -> Bool {
   (@phase - other.phase).floor_mod(length) + @format.width() <= other.format.width()
 }
 
+fn Place.is_part_of(self, other: Place, length: Size) -> Bool {
+  @format.width() < other.format.width() and @is_inside(other, length)
+}
+
 // Returns how far after this place an overlapping one starts, which is negative if it's before.
 pub fn Place.distance_to(self, other: Place, length: Size) -> Int {
   after = (other.phase - @phase).floor_mod(length)
@@ -148,11 +156,7 @@ fn try_as(quantity: Quantity, trial: Trial, file: [u8], length: Size) -> List<Ca
     }
 
     reach = columns.reach(column.readings())
-    outage = column.longest_outage().map(row => Outage {
-      position: trial.positions[row],
-      is_customary: is_customary(trial.raws[row], encoding),
-    })
-
+    outage = find_outage(column, trial.positions, encoding)
     found.push(Candidate { quantity, place, conversion, fit, reach, other_conversions: [], outage })
   }
 
@@ -178,12 +182,36 @@ fn steps_between_readings(trial: Trial, column: Column, length: Size) -> List<Si
   starts
 }
 
+fn find_outage(column: Column, positions: [Size], encoding: Encoding) -> Outage? {
+  row = try (column.longest_outage() else column.cells.find(:missing))
+  Outage { position: positions[row], is_customary: is_customary(column.raws[row], encoding) }
+}
+
+// One marker may be all that tells a field from its own low bytes, and the sample can miss it.
+fn with_unsampled_outage(
+  whole: Candidate,
+  all: [Candidate],
+  file: [u8],
+  records: Span,
+  length: Size,
+) -> Candidate {
+  has_rival = all.any(part => {
+    part.conversion == whole.conversion and part.place.is_part_of(whole.place, length)
+  })
+
+  if whole.outage is not none or not has_rival { return whole }
+
+  positions = whole.place.positions(records, length)
+  outage = find_outage(whole.read(file, positions), positions, whole.place.format.encoding)
+  Candidate { ..whole, outage }
+}
+
 fn is_customary(raw: F64, encoding: Encoding) -> Bool {
   not raw.is_finite() or columns.is_customary_marker(raw, encoding)
 }
 
-// Scattered markers make part of a number look rough, but a run of them is just a steady spell to
-// it. So a field loses points if a wider one around it has an outage that it can't account for.
+// To part of a number, a marker may be just another reading, and a run of them a steady spell.
+// So a field loses points if a wider one around it has an outage that it can't account for.
 fn doubt_parts(all: [Candidate], file: [u8], length: Size) -> List<Candidate> {
   all.filter_map(part => {
     if not all.any(whole => misreads_outage(part, whole, file, length)) { return part }
@@ -195,8 +223,7 @@ fn doubt_parts(all: [Candidate], file: [u8], length: Size) -> List<Candidate> {
 
 fn misreads_outage(part: Candidate, whole: Candidate, file: [u8], length: Size) -> Bool {
   outage = whole.outage else return false
-  is_narrower = part.place.format.width() < whole.place.format.width()
-  if not (is_narrower and part.place.is_inside(whole.place, length)) { return false }
+  if not part.place.is_part_of(whole.place, length) { return false }
 
   position = outage.position + whole.place.distance_to(part.place, length)
   raw = fields.decode(file, [position], part.place.format)[0]
@@ -204,7 +231,6 @@ fn misreads_outage(part: Candidate, whole: Candidate, file: [u8], length: Size) 
     and (outage.is_customary or part.quantity.allows(part.conversion.apply(raw)))
 }
 
-// `all` has the best first.
 fn shortlist(
   all: [Candidate],
   file: [u8],
@@ -216,7 +242,7 @@ fn shortlist(
   margin = min(2 * length, span.size() / 4)
   sure = Span { start: span.start + margin, end: span.end - margin }
   var kept = List<Candidate>()
-  for candidate in all {
+  for candidate in all.sorted_by(each => -each.fit.points) {
     if kept.find_where(better => are_twins(better, candidate, file, records, length)) is some(at) {
       kept[at] = merge(kept[at], candidate, file, sure, length)
     } else if kept.size < max_candidates {

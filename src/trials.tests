@@ -37,6 +37,12 @@ test "formats that differ in one record outside the sample aren't merged" {
   expect wide_temperatures(values)[0].twins == [little(0, :uint16)]
 }
 
+test "one marker outside the sample puts the whole field before its low bytes" {
+  var values = made_up.drifting(3000, 15_000.0, 4000.0)
+  values[100] = 999_999.0
+  expect wide_temperatures(values)[0].place == little(0, :int32)
+}
+
 test "a long file is sampled from its first record to its last" {
   positions = little(3, :int16).sample(Span { start: 0, end: 1_000_000 }, 10)
   expect positions.size == 1024 and positions.is_sorted()
@@ -67,7 +73,8 @@ test "a clock isn't read one byte too low, even if its range is wide" {
   clock = Channel { packing: :little(4), values: made_up.ticking(200, step: 60) }
   file = made_up.records([each(zeros, made_up.random_byte(200)), clock])
   wanted = [quantities.parse_clock("time=1970-01-01..2100-01-01")]
-  found = survey(file, Period { length: 5, recurrence: 0.5, background: 0.0 }, wanted).candidates[0]
+  found = survey(file, Period { length: 5, recurrence: 0.5, background: 0.0 }, wanted)
+    .shortlisted(file, Span { start: 0, end: file.size }).candidates[0]
   expect found[0].place.phase == 1
   expect found.all(other => other.place.phase == 1 or other.fit.points < found[0].fit.points - 10)
 }
