@@ -263,3 +263,11 @@ test "a lone 999999 isn't exported as 16.959 degrees" with scenarios {
       .ends_with("temperature missing (stored 999999)")
   })
 }
+
+test "a float32 that's at an end of its range is a reading" with scenarios {
+  acidity = List.filled_by(200, row => (8.0 + 0.3 * (F64(row) / 20.0).sin()).round_to(2))
+  channels = made_up.sine_channels(200)[..1] + [Channel { packing: :little_f32, values: acidity }]
+  with_file(made_up.records(channels), () => {
+    expect run_command("buoy.bin -m ph=7.7..8.3").stdout.contains("200 in range, from 7.7 to 8.3.")
+  })
+}
