@@ -106,3 +106,31 @@ test "a customary marker is missing whether its bytes are read as signed or unsi
   expect cells.map(cell => cell is :missing)
     == List.filled_by(120, row => first <= row < first + count)
 }
+
+type Hundredths = Int where 300 <= it <= 9000
+
+test "a range includes its ends, however they're stored" (low: Hundredths, is_negative: Bool) {
+  (packing, encoding) = each(
+    (made_up.Packing.little_f32, Encoding.float32),
+    (made_up.Packing.little_f64, Encoding.float64),
+  )
+
+  // A sensor may store hundredths of its unit, or tenths, or the unit itself.
+  exponent = each(-2..=0)
+  first = if is_negative { -low - 99 } else { low }
+  raws = List.filled_by(100, row => F64.from_decimal(first + row, -2 - exponent))
+  file = made_up.records([Channel { packing, values: raws }])
+  quantity = Quantity {
+    name: "x",
+    role: :measurement,
+    low: F64.from_decimal(first, -2),
+    high: F64.from_decimal(first + 99, -2),
+  }
+
+  place = little(0, encoding)
+  positions = place.positions(Span { start: 0, end: file.size }, encoding.width)
+  trial = Trial { place, positions, raws: fields.decode(file, positions, place.format) }
+  expect try_as(quantity, trial, file, encoding.width).any(found => {
+    found.conversion == :scaled(exponent) and found.read(file, positions).readings().size == 100
+  })
+}
