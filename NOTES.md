@@ -33,7 +33,8 @@
   unasked, and the rest of the best 100 are counted. A set that can be grouped into records in
   several ways appears as a layout for each.
 - A layout's number depends on the file and the ranges, and not on `--top`.
-- A range includes both ends, and a range of dates includes all of its last day, in UTC.
+- A range includes both ends, or the nearest floats to them if a measurement is stored as a float. A
+  range of dates includes all of its last day, in UTC.
 - A quantity with no plausible field is listed as not found, and the rest are still reported. If the
   best layout has under half of the points, the report says to treat it with caution.
 - NaN and infinity are always markers. A customary one, such as -9999 or 65535, is a marker if it's

@@ -48,6 +48,28 @@ pub fn Conversion.apply(self, raw: F64) -> F64 {
   }
 }
 
+// A range includes its ends, but the nearest float32 to 8.3 is a little above it. So this moves
+// each end out to where a float would store it.
+pub fn Conversion.with_stored_ends(self, quantity: Quantity, encoding: Encoding) -> Quantity {
+  Quantity {
+    ..quantity,
+    low: min(quantity.low, @read_back(quantity.low, encoding)),
+    high: max(quantity.high, @read_back(quantity.high, encoding)),
+  }
+}
+
+fn Conversion.read_back(self, value: F64, encoding: Encoding) -> F64 {
+  (:scaled(exponent), :float) = (self, encoding.kind) else return value
+
+  // This moves the decimal point in the text, since multiplying would round a second time.
+  text = "{value}"
+  (digits, power) = text.cut('e')
+  places = (power else "0").to_int() else panic("a float's power of ten is a number")
+  exact = "{digits}e{places - exponent}".to_float() else return value
+  stored = if encoding is :float32 { F64(F32(exact)) } else { exact }
+  if stored.is_finite() { @apply(stored) } else { value }
+}
+
 // There's one for each exponent, from the lowest up.
 const factors: List<Text> = [
   "0.0000001", "0.000001", "0.00001", "0.0001", "0.001", "0.01", "0.1", "1", "10", "100",

@@ -36,3 +36,18 @@ test "the stated factor is the one that's applied" (exponent: Exponent) {
   expect factor == F64.from_decimal(1, exponent)
   expect conversion.apply(3510.0) == F64.from_decimal(3510, exponent)
 }
+
+test "a range takes in no float32 beyond those that are nearest to its ends" {
+  (low, high) = each((7.7, 8.3), (8.0, 16.0), (-0.1, 1e-7), (0.0, 1e25))
+  range = Quantity { name: "x", role: :measurement, low, high }
+  stored = Conversion.scaled(0).with_stored_ends(range, :float32)
+  expect stored.allows(F64(F32(low))) and stored.allows(F64(F32(high)))
+  expect F32(stored.low) == F32(low) and F32(stored.high) == F32(high)
+  expect Conversion.scaled(0).with_stored_ends(range, :int32) == range
+}
+
+test "an end that's too large to store stays where it is" {
+  range = Quantity { name: "x", role: :measurement, low: -1e308, high: 1e308 }
+  expect Conversion.scaled(-3).with_stored_ends(range, each(Encoding.float32, Encoding.float64))
+    == range
+}

@@ -134,11 +134,12 @@ pub fn Place.distance_to(self, other: Place, length: Size) -> Int {
 }
 
 // Returns a candidate for each conversion that makes the trial a plausible reading of the quantity.
-fn try_as(quantity: Quantity, trial: Trial, file: [u8], length: Size) -> List<Candidate> {
+fn try_as(wanted: Quantity, trial: Trial, file: [u8], length: Size) -> List<Candidate> {
   place = trial.place
   encoding = place.format.encoding
   var found = List<Candidate>()
-  for conversion in conversions.worth_trying(quantity, encoding) {
+  for conversion in conversions.worth_trying(wanted, encoding) {
+    quantity = conversion.with_stored_ends(wanted, encoding)
     if not scoring.is_mostly_in_range(trial.raws, conversion, quantity) { continue }
 
     column = Column(copy trial.raws, encoding, conversion, quantity)
