@@ -1,3 +1,4 @@
+import ./fields
 import ./framing
 import ./made_up
 import ./search
@@ -39,4 +40,15 @@ test "a damaged file is reported without a crash, and every byte is accounted fo
   } else {
     expect ranking(kept, shown, 0, wanted).count("Sample rows") == shown.size
   }
+}
+
+fn stated_step(step: F64) -> Text {
+  format = fields.Format { encoding: :float64, order: :little }
+  var clock = made_up.candidate(quantities.parse_clock("day=0..366"), format, :scaled(0))
+  clock.fit.behavior = :advances(1.0, step)
+  behavior(clock).cut_last(' ').1?.trim_suffix(".\n") else panic("it's a sentence")
+}
+
+test "a clock that counts days in steps of ten seconds doesn't advance by 0" {
+  expect stated_step(10.0 / 86_400.0) == "0.000116"
 }
