@@ -52,3 +52,11 @@ fn stated_step(step: F64) -> Text {
 test "a clock that counts days in steps of ten seconds doesn't advance by 0" {
   expect stated_step(10.0 / 86_400.0) == "0.000116"
 }
+
+type Digits = Int where 100 <= it <= 999
+type Power = Int where -12 <= it <= 3
+
+test "a clock's step is stated to three digits, whatever its size" (digits: Digits, power: Power) {
+  step = F64.from_decimal(digits, power)
+  expect stated_step(step).to_float() == step
+}
