@@ -214,11 +214,20 @@ fn evidence(layout: Layout, columns: [Column]) -> Text {
 
 fn percent(share: F64) -> Text { "{(100.0 * share).to_fixed(1)}%" }
 
+// Keeps three decimal places, or three digits of a step that's under 1.
+fn rounded(step: F64) -> F64 {
+  if step >= 1.0 { return step.round_to(3) }
+
+  power = step.log10().floor().to_int() else panic("a clock's usual step is forward")
+  places = 2 - power
+  if places <= 15 { step.round_to(places) } else { step }  // `round_to` goes no further.
+}
+
 fn behavior(field: Candidate) -> Text {
   match field.fit.behavior {
     :advances(forward, step) => {
       unit = if field.quantity.role is :calendar { " s" } else { "" }
-      "It advances in {percent(forward)} of its changes, usually by {step.round_to(3)}{unit}.\n"
+      "It advances in {percent(forward)} of its changes, usually by {rounded(step)}{unit}.\n"
     }
     :drifts(roughness) => "It drifts, in steps {percent(roughness)} as large as if shuffled.\n"
     :counts => "It nearly always rises by the same amount, so it may be a counter.\n"

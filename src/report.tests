@@ -54,7 +54,7 @@ test "a clock that counts days in steps of ten seconds doesn't advance by 0" {
 }
 
 type Digits = Int where 100 <= it <= 999
-type Power = Int where -12 <= it <= 3
+type Power = Int where -40 <= it <= 3
 
 test "a clock's step is stated to three digits, whatever its size" (digits: Digits, power: Power) {
   step = F64.from_decimal(digits, power)
