@@ -159,6 +159,9 @@ fn Cycle.choose(
 ) -> List<(Start, Size)> {
   claim any each in result { each.0 == best_of(starts) }
 
+  // No first values are bad enough to hide the grouping that the end of the data points to.
+  claim if @start_by_end(file, starts, last) is some(by_end) { result.has(by_end) }
+
   best = best_of(starts)
   by_end = @start_by_end(file, starts, last)
   is_hidden = front is some(fringe) and @hides_start(fringe, file)
