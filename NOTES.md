@@ -14,6 +14,15 @@
   sensor's readings are then grouped with the record before (test/sweep.py's outage seed 5551).
 - Rule 9 is taken to be about a layout that reads all of the marker's bytes, in their order. A
   low-ranked layout that reads other bytes can show any number during a short outage.
+- A file is taken to be one unbroken run of records. If a lost byte or a second header shifts them
+  partway through, as when two files are joined, nothing may fit, or only a weak, wrong layout. Should
+  each stretch be searched by itself?
+- A direction that wraps from 359 to 0 looks rough, so its low byte alone may rank first. Should a
+  quantity be able to say that it wraps?
+- A text file with lines of one length is searched like any other, and its digits may pass for a
+  measurement. Should text be refused?
+- With no clock, a long header of repeated text may be read as records if its letters are in range
+  (outage seed 5438). Should text always be header, though one-byte readings can look like it?
 
 ## Rules that must always hold
 1. If two layouts fit about equally well, I'm shown both.
@@ -50,6 +59,8 @@
   was stored. Unknown bytes are exported in hex. The header and the trailer aren't exported.
 - A field that changes fewer than 8 times, or a measurement with fewer than 5 different values, stays
   unknown. So a stuck sensor isn't found.
+- A measurement isn't found if over 95% of its values are nearer to 0 than a thousandth of the range's
+  larger end, as a depth of 4 is in 0..6000. Another scale, or some of its bytes, may be offered.
 - When several formats give the same readings, the narrowest is reported and the others are named.
   They're compared in every record of a first guess at that record length, so a layout that takes in
   more records may differ there. A wider one that scores better is a layout of its own.
@@ -61,8 +72,9 @@
   readings beside and beyond it are kept. But if every sensor is out, up to three records beyond
   the run may be taken for stray values. Then they and the run are header or trailer, as is such a
   run at the very end.
-- A header or a trailer that repeats one line of up to 512 bytes isn't taken for records. So identical
-  records at the very end, under a stuck clock, are left out unless a different one has that clock too.
+- With a clock, a header or a trailer that repeats one line of up to 512 bytes isn't taken for records.
+  So identical records at the very end, under a stuck clock, are left out unless a different one has
+  that clock too.
 - If the first bytes could be either a bad clock or the end of a header, both groupings are shown. So
   a sound file with the time last and a binary header gets a second layout.
 - The grouping that the end of the file points to is always shown, so a file that's cut short between
