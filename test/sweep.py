@@ -192,4 +192,5 @@ if __name__ == "__main__":
         missed = [sweep(seeds, trouble) for trouble in sys.argv[3:] or TROUBLES]
     else:
         missed = [sweep(range(1, 31 if trouble == "none" else 16), trouble) for trouble in TROUBLES]
+        missed.append(sweep([7488], "outage"))  # The second half of its record is all zeros.
     sys.exit(1 if any(missed) else 0)
