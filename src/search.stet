@@ -174,12 +174,21 @@ fn Sketch.plus(self, candidate: Candidate) -> Sketch {
 fn is_echo(longer: Sketch, shorter: Survey, shorter_best: Sketch) -> Bool {
   claim if result { longer.period.length % shorter.period.length == 0 }
 
+  // A guess isn't dropped unless the shorter record offers one of its quantities at the same scale.
+  claim if result and not longer.fields.is_empty() {
+    any field in longer.fields { is_offered(field, shorter.candidates.flat_map(all => all)) }
+  }
+
   length = shorter.period.length
   if longer.period.length % length != 0 { return false }
 
   originals = shorter.candidates.flat_map(all => all)
   var echoes = 0, is_as_smooth = false
   for field in longer.fields {
+    invariant if echoes > 0 {
+      any each in longer.fields { is_offered(each, originals) }
+    }
+
     original = originals.first_where(each => {
       each.quantity.name == field.quantity.name and each.place.overlaps(field.place, length)
     }) else continue
@@ -191,6 +200,12 @@ fn is_echo(longer: Sketch, shorter: Survey, shorter_best: Sketch) -> Bool {
   // Two like sensors side by side can pass for one in a shorter record, but then it zigzags.
   2 * echoes >= longer.fields.size
     and (is_as_smooth or longer.fields.size <= shorter_best.fields.size)
+}
+
+spec fn is_offered(field: Candidate, among: [Candidate]) -> Bool {
+  any each in among {
+    each.quantity.name == field.quantity.name and each.conversion == field.conversion
+  }
 }
 
 fn roughness(candidate: Candidate) -> F64 {
