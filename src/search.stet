@@ -190,7 +190,9 @@ fn is_echo(longer: Sketch, shorter: Survey, shorter_best: Sketch) -> Bool {
     }
 
     original = originals.first_where(each => {
-      each.quantity.name == field.quantity.name and each.place.overlaps(field.place, length)
+      each.quantity.name == field.quantity.name
+        and each.conversion == field.conversion
+        and each.place.overlaps(field.place, length)
     }) else continue
 
     echoes += 1
