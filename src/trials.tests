@@ -134,3 +134,18 @@ test "a range includes its ends, however they're stored" (low: Hundredths, is_ne
     found.conversion == :scaled(exponent) and found.read(file, positions).readings().size == 100
   })
 }
+
+type Lead = Int where 21 <= it <= 70
+
+test "a guess that's too poor to tie with a field costs it nothing" (
+  lead: Lead,
+  byte: u8,
+  is_customary: Bool,
+) {
+  anything = Quantity { name: "anything", role: :measurement, low: -1e10, high: 1e10 }
+  narrow = made_up.candidate(anything, little(0, :uint8).format, :scaled(0))
+  var wide = made_up.candidate(anything, little(0, :int32).format, :scaled(0))
+  wide.fit.points = 100 - lead
+  wide.outage = Outage { position: 0, is_customary }
+  expect doubt_parts([narrow, wide], [byte, 1, 2, 3], 4)[0].fit.points == 100
+}
