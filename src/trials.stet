@@ -7,6 +7,7 @@ import ./fields { Encoding, Format }
 import ./periods { Period, Span }
 import ./quantities { Quantity }
 import ./scoring { Fit }
+import ./ties
 
 // A long file is judged by runs of records that are spread evenly through it.
 const sample_runs = 16
@@ -215,9 +216,15 @@ fn is_customary(raw: F64, encoding: Encoding) -> Bool {
 // So a field loses points if a wider one around it has an outage that it can't account for.
 fn doubt_parts(all: [Candidate], file: [u8], length: Size) -> List<Candidate> {
   all.filter_map(part => {
-    if not all.any(whole => misreads_outage(part, whole, file, length)) { return part }
+    // A guess that's far behind even then is likelier to have caught some of a neighbor's marker.
+    doubted = part.fit.points - part_of_marker_doubt
+    is_misread = all.any(whole => {
+      ties.is_tie(doubted, whole.fit.points) and misreads_outage(part, whole, file, length)
+    })
 
-    points = try scoring.Points.of(part.fit.points - part_of_marker_doubt)
+    if not is_misread { return part }
+
+    points = try scoring.Points.of(doubted)
     Candidate { ..part, fit: Fit { ..part.fit, points } }
   })
 }
