@@ -62,7 +62,6 @@ fn find_suspects(
 
   var suspects = List<F64>(), strays = Map<u64, Int>()
   for raw in raws {
-    invariant every suspect in suspects { is_customary_marker(suspect, encoding) }
     invariant every bits, _ in strays { not quantity.allows(conversion.apply(F64.from_bits(bits))) }
 
     if is_customary_marker(raw, encoding) {

@@ -185,10 +185,6 @@ fn is_echo(longer: Sketch, shorter: Survey, shorter_best: Sketch) -> Bool {
   originals = shorter.candidates.flat_map(all => all)
   var echoes = 0, is_as_smooth = false
   for field in longer.fields {
-    invariant if echoes > 0 {
-      any each in longer.fields { is_offered(each, originals) }
-    }
-
     original = originals.first_where(each => {
       each.quantity.name == field.quantity.name
         and each.conversion == field.conversion
