@@ -174,8 +174,9 @@ fn Sketch.plus(self, candidate: Candidate) -> Sketch {
 fn is_echo(longer: Sketch, shorter: Survey, shorter_best: Sketch) -> Bool {
   claim if result { longer.period.length % shorter.period.length == 0 }
 
-  // A guess isn't dropped unless the shorter record offers one of its quantities at the same scale.
-  claim if result and not longer.fields.is_empty() {
+  // A guess that explains more is dropped only if the shorter record offers one of its quantities
+  // at the same scale.
+  claim if result and longer.fields.size > shorter_best.fields.size {
     any field in longer.fields { is_offered(field, shorter.candidates.flat_map(all => all)) }
   }
 
@@ -185,13 +186,12 @@ fn is_echo(longer: Sketch, shorter: Survey, shorter_best: Sketch) -> Bool {
   originals = shorter.candidates.flat_map(all => all)
   var echoes = 0, is_as_smooth = false
   for field in longer.fields {
-    original = originals.first_where(each => {
-      each.quantity.name == field.quantity.name
-        and each.conversion == field.conversion
-        and each.place.overlaps(field.place, length)
-    }) else continue
+    nearby = originals.filter(each => {
+      each.quantity.name == field.quantity.name and each.place.overlaps(field.place, length)
+    })
 
-    echoes += 1
+    if not nearby.is_empty() { echoes += 1 }
+    original = nearby.first_where(each => each.conversion == field.conversion) else continue
     if roughness(original) <= 1.25 * roughness(field) { is_as_smooth = true }
   }
 

@@ -192,6 +192,6 @@ if __name__ == "__main__":
         missed = [sweep(seeds, trouble) for trouble in sys.argv[3:] or TROUBLES]
     else:
         missed = [sweep(range(1, 31 if trouble == "none" else 16), trouble) for trouble in TROUBLES]
-        missed.append(sweep([7488], "outage"))  # The second half of its record is all zeros.
+        assert place_of_truth(7488, "outage") == 1  # The second half of its record is all zeros.
         missed.append(sweep([7438], "outage"))  # A one-byte sensor is near another's outage.
     sys.exit(1 if any(missed) else 0)
