@@ -186,6 +186,10 @@ fn is_echo(longer: Sketch, shorter: Survey, shorter_best: Sketch) -> Bool {
   originals = shorter.candidates.flat_map(all => all)
   var echoes = 0, is_as_smooth = false
   for field in longer.fields {
+    invariant if is_as_smooth {
+      any each in longer.fields { is_offered(each, originals) }
+    }
+
     nearby = originals.filter(each => {
       each.quantity.name == field.quantity.name and each.place.overlaps(field.place, length)
     })
