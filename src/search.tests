@@ -237,15 +237,18 @@ test "whichever record tells two formats apart, its true value is among the ties
   })
 }
 
+type WideMarker = Size where it < 3
+
 test "a lone customary marker is missing in the first layout, whatever its low bytes read as" (
   row: Record,
   is_big: Bool,
+  marker: WideMarker,
 ) {
   set_time_limit(120s)
 
   packing: made_up.Packing = if is_big { :big(4) } else { :little(4) }
   var values = made_up.drifting(160, 24_000.0, 8000.0)
-  values[row] = each(99_999.0, -99_999.0, 999_999.0)
+  values[row] = [99_999.0, -99_999.0, 999_999.0][marker]
   file = made_up.records([
     Channel { packing, values: made_up.ticking(160) },
     Channel { packing, values },
