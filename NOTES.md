@@ -1,28 +1,7 @@
 # Notes
 
 ## Open questions
-- The spec doesn't say how a clock is stored. A clock is taken to be one number that counts from an
-  epoch. Dates that are split into year, month and day fields, or written as text, aren't found.
-- The spec doesn't say what kind of table to export. It's CSV.
-- Rule 8 has two gaps, which only showing every grouping of many sound files would close. Is that
-  wanted? Both need the far end of the file to be misleading too, as when it's cut short.
-  - A lone bad first clock looks like the header's own text or padding, and the file stops just after
-    a clock. Those are the very bytes of a sound file with the time last, and it's read as one.
-  - The first records have a bad measurement as well as a bad clock, which neither ticks nor sticks.
-- Rule 3 has a like gap. If a sensor is out in the first record alone, with a value that isn't a
-  recognized marker, and the file is cut short, that value is taken for the end of the header. The
-  sensor's readings are then grouped with the record before (test/sweep.py's outage seed 5551).
-- Rule 9 is taken to be about a layout that reads all of the marker's bytes, in their order. A
-  low-ranked layout that reads other bytes can show any number during a short outage.
-- A file is taken to be one unbroken run of records. If a lost byte or a second header shifts them
-  partway through, as when two files are joined, nothing may fit, or only a weak, wrong layout. Should
-  each stretch be searched by itself?
-- A direction that wraps from 359 to 0 looks rough, so its low byte alone may rank first. Should a
-  quantity be able to say that it wraps?
-- A text file with lines of one length is searched like any other, and its digits may pass for a
-  measurement. Should text be refused?
-- With no clock, a long header of repeated text may be read as records if its letters are in range
-  (outage seed 5438). Should text always be header, though one-byte readings can look like it?
+None.
 
 ## Rules that must always hold
 1. If two layouts fit about equally well, I'm shown both.
@@ -34,8 +13,12 @@
 6. No value is used unless Python returned exactly one for each record.
 7. My buoy file is never overwritten.
 8. A bad clock at either end of my file never shifts my measurements onto another record's time
-   without the true grouping being shown.
-9. A customary marker that jumps away from the readings is never exported as a measurement.
+   without the true grouping being shown, save in a cut-short file as README.md's limits say.
+9. A customary marker that jumps away from the readings is never exported as a measurement, by a
+   layout that reads all of the marker's bytes in their order.
+10. A few bad records don't lose me a field, wherever in the file they lie.
+11. A direction's reading is never marked missing just for passing north.
+12. Nothing outside the range that I typed is exported as a reading, save the float nearest to an end.
 
 ## Other rules
 - Layouts within 10 points of the best fit about equally well. Ten such sets of fields are shown
@@ -59,8 +42,6 @@
   was stored. Unknown bytes are exported in hex. The header and the trailer aren't exported.
 - A field that changes fewer than 8 times, or a measurement with fewer than 5 different values, stays
   unknown. So a stuck sensor isn't found.
-- A measurement isn't found if over 95% of its values are nearer to 0 than a thousandth of the range's
-  larger end, as a depth of 4 is in 0..6000. Another scale, or some of its bytes, may be offered.
 - When several formats give the same readings, the narrowest is reported and the others are named.
   They're compared in every record of a first guess at that record length, so a layout that takes in
   more records may differ there. A wider one that scores better is a layout of its own.
