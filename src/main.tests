@@ -271,3 +271,21 @@ test "a float32 that's at an end of its range is a reading" with scenarios {
     expect run_command("buoy.bin -m ph=7.7..8.3").stdout.contains("200 in range, from 7.7 to 8.3.")
   })
 }
+
+const text_refusal = "Nothing fits.\nThe file is text, not binary records.\n"
+
+test "a text file's digits don't pass for temperatures" with scenarios {
+  var text = ""
+  for row, record in mooring12.records() {
+    text.add("2019 03 01 {(row / 6).zero_pad(2)} {row % 6}0")
+    text.add(" {(F64(record.temperature) / 1000.0).to_fixed(3)}")
+    text.add(" {(F64(record.pressure) / 10.0).to_fixed(1)}\r\n")
+  }
+
+  with_file(text, () => {
+    expect run_command("buoy.bin --measure temperature=-2..35")
+      == CommandResult { exit_code: 1, stdout: text_refusal }
+    expect run_command("buoy.bin --measure temperature=-2..35 --export 1")
+      == CommandResult { exit_code: 1, stderr: text_refusal }
+  })
+}
