@@ -31,6 +31,13 @@ pub data Span { start: Size, end: Size } where start <= end
 
 pub fn Span.size(self) -> Size { @end - @start }
 
+// What the user is told is text: 16 or more line feeds, and only printable ASCII, tabs and line
+// ends.
+pub spec fn is_plain_text(file: [u8]) -> Bool {
+  file.count(byte => byte == 10) >= 16
+    and every byte in file { 32 <= byte <= 126 or byte == 9 or byte == 10 or byte == 13 }
+}
+
 // Padding recurs at every distance, so a byte that's the same as its neighbor doesn't count.
 fn recurs(file: [u8], at: Int, lag: Int) -> Bool {
   file[at] == file[at + lag] and file[at] != file[at + 1]

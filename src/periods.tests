@@ -37,3 +37,21 @@ test "a header with a stronger pattern of its own doesn't hide the record length
 expect lengths(made_up.noise(176, seed: 18)).is_empty()
 
 test "sixteen records are enough" { expect lengths(made_up.mooring(16)) == [10] }
+
+type Lines = Size where 14 <= it <= 18
+
+test "a table in text has no record length, unless it has few lines or a byte that isn't text" (
+  lines: Lines,
+  has_returns: Bool,
+) {
+  var file = List<u8>()
+  for row in 0..40 {
+    file.extend("2019-03-01\t{1000 + 7 * row} ~{if has_returns { "\r" } else { "" }}")
+    file.push(if row < lines { '\n' } else { ';' })
+  }
+
+  for byte in 0..256 {
+    is_text = (32 <= byte < 127 or byte is 9 | 10 | 13) and lines + Int(byte == 10) >= 16
+    expect lengths(file + [u8(byte)]).is_empty() == is_text
+  }
+}

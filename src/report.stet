@@ -13,6 +13,10 @@ import ./trials { Candidate }
 const max_unknown_bytes_shown = 8
 
 pub fn nothing_fits(file: [u8]) -> Text {
+  claim if periods.is_plain_text(file) {
+    result == "Nothing fits.\nThe file is text, not binary records.\n"
+  }
+
   lengths = periods.likely_periods(file).map(period => "{period.length}")
   reason = if file.size < periods.min_records * periods.min_record_bytes {
     "The file is too short to hold {periods.min_records} records."

@@ -23,6 +23,9 @@ pub data Sketch {
 pub fn rank(file: [u8], quantities: [Quantity]) -> List<Sketch> {
   claim if succeeds { is_best_first(result) }
 
+  // Nothing fits text.
+  claim if succeeds and periods.is_plain_text(file) { result.is_empty() }
+
   // Every likely record length is tried.
   claim if succeeds {
     every period in periods.likely_periods(file) {
