@@ -60,4 +60,5 @@ None.
   a sound file with the time last and a binary header gets a second layout.
 - The grouping that the end of the file points to is always shown, so a file that's cut short between
   two fields gets a second layout. So is one that begins with sensors that may be out from the start.
+- A text file is called text even if it's also too short to hold 16 records.
 - With `--export`, "Nothing fits" goes to standard error, and no table is written.

@@ -7,6 +7,7 @@ pub const min_record_bytes = 2
 pub const max_record_bytes = 512
 pub const min_records = 16
 
+const min_text_lines = 16
 const max_surveyed_bytes = 1 << 20
 
 // The highest few peaks are always tried, and lower ones until there are enough lengths.
@@ -38,15 +39,25 @@ pub spec fn is_plain_text(file: [u8]) -> Bool {
     and every byte in file { 32 <= byte <= 126 or byte == 9 or byte == 10 or byte == 13 }
 }
 
+// Lines of one length repeat as records do, and their digits drift as readings do.
+pub fn is_text(file: [u8]) -> Bool {
+  claim result == is_plain_text(file)
+
+  file.all(byte => byte is ' '..='~' | '\t' | '\r' | '\n')
+    and file.count(byte => byte == '\n') >= min_text_lines
+}
+
 // Padding recurs at every distance, so a byte that's the same as its neighbor doesn't count.
 fn recurs(file: [u8], at: Int, lag: Int) -> Bool {
   file[at] == file[at + lag] and file[at] != file[at + 1]
 }
 
-// Returns the record lengths that are worth trying, shortest first. Noise has none.
+// Returns the record lengths that are worth trying, shortest first. Noise and text have none.
 pub fn likely_periods(file: [u8]) -> List<Period> {
+  claim if is_plain_text(file) { result.is_empty() }
+
   longest = min(max_record_bytes, file.size / min_records)
-  if longest < min_record_bytes { return [] }
+  if longest < min_record_bytes or is_text(file) { return [] }
 
   // Lag 1 is left in as part of the background, which a very short file would otherwise lack.
   compared = min(file.size - longest, max_surveyed_bytes)

@@ -18,7 +18,9 @@ pub fn nothing_fits(file: [u8]) -> Text {
   }
 
   lengths = periods.likely_periods(file).map(period => "{period.length}")
-  reason = if file.size < periods.min_records * periods.min_record_bytes {
+  reason = if periods.is_text(file) {
+    "The file is text, not binary records."
+  } else if file.size < periods.min_records * periods.min_record_bytes {
     "The file is too short to hold {periods.min_records} records."
   } else if lengths.is_empty() {
     "The file has no sign of {periods.min_records} or more records of"
