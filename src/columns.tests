@@ -118,3 +118,50 @@ test "an outage is missing, though the readings come back near its number" {
   for row in 30..50 { raws[row] = 0.0 }
   expect air(raws).missing() == 20
 }
+
+const readme: [u8] = embed "../README.md"
+
+// Returns the numbers in README.md's table of markers.
+fn listed_markers() -> List<F64> {
+  text = readme.utf8_lossy()
+  (_, some(rest)) = text.cut_text("| Kind | Numbers |\n|-|-|\n") else panic("there's no table")
+  var numbers = List<F64>()
+  for line in rest.cut_text("\n\n").0.lines() {
+    for word in line.split('|').list()[2].split(',') {
+      numbers.push(word.trim().to_float() else panic("a marker isn't a number"))
+    }
+  }
+
+  numbers
+}
+
+test "the customary markers are just those that README.md lists" {
+  listed = listed_markers()
+  expect listed.size == 36
+  expect customary_markers.all(
+    marker => listed.any(each => marker == each or marker == F64(F32(each)))
+  )
+  for marker in listed {
+    expect is_customary_marker(marker, :float64) and is_customary_marker(F64(F32(marker)), :float32)
+  }
+}
+
+test "an integer is a customary marker just if its bytes are those of a listed one" {
+  encoding = each(
+    Encoding.int8, Encoding.uint8, Encoding.int16, Encoding.uint16, Encoding.int32, Encoding.uint32,
+  )
+  values = 1 << (8 * encoding.width)
+  lowest = if encoding.kind is :signed { -values / 2 } else { 0 }
+  listed = listed_markers()
+    .filter(marker => marker == marker.round())
+    .filter_map(marker => marker.to_int(-values / 2, values - 1))
+  patterns = Set.of(listed.map(marker => marker.floor_mod(values)))
+
+  // This tries every number of 8 or 16 bits, and those of 32 that are small or near a listed one.
+  var tried = List.filled_by(131_072, index => index - 65_536)
+  for marker in listed { tried.append([marker - 1, marker, marker + 1]) }
+  for number in tried {
+    raw = lowest + (number - lowest).floor_mod(values)
+    expect is_customary_marker(F64(raw), encoding) == patterns.has(number.floor_mod(values))
+  }
+}

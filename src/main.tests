@@ -289,3 +289,26 @@ test "a text file's digits don't pass for temperatures" with scenarios {
       == CommandResult { exit_code: 1, stderr: text_refusal }
   })
 }
+
+fn expect_export(channels: [Channel], options: Str, table: Str) {
+  with_file(mooring12.file_of(channels), () => {
+    expect run_command("buoy.bin --clock time=2018-01-01..2021-12-31 {options} --export 1")
+      == CommandResult { stdout: table }
+  })
+}
+
+test "a real 10.00 degrees is a reading, though it jumps" with scenarios {
+  var degrees = List.filled_by(
+    100,
+    row => 1600 + (50.0 * (F64(row) / 9.0).sin()).round().to_int_clamped(-50, 50),
+  )
+  degrees[40] = 1000
+  checksums = made_up.noise(200).chunks(2).map(pair => 256 * Int(pair[0]) + pair[1])
+  expect_export(
+    [mooring12.channel(degrees, :big(2)), mooring12.channel(checksums, :big(2))],
+    "--measure temperature=5..30",
+    mooring12.table_of("temperature (assumed x 0.01),unknown 6-7", 100, row => {
+      "{mooring12.decimal(degrees[row], 2)},0x{checksums[row].hex(4)},"
+    }),
+  )
+}

@@ -3,7 +3,7 @@ import time
 import ./made_up { Channel, Packing }
 
 // In thousandths of a degree.
-const temperatures: List<Int> = [
+pub const temperatures: List<Int> = [
   13400, 13605, 13933, 14382, 14690, 14854, 15127, 15377, 15729, 15924, 15961, 16220, 16188,
   16248, 16400, 16386, 16208, 16250, 16128, 15973, 15658, 15441, 15198, 14931, 14644, 14340,
   14150, 13695, 13363, 13158, 12828, 12377, 12065, 11896, 11618, 11361, 11130, 10798, 10753,
@@ -68,4 +68,30 @@ pub fn expected_table(rows: [Record]) -> Text {
   }
 
   text
+}
+
+// A file with the same header and clock, and these channels after the clock.
+pub fn file_of(channels: [Channel]) -> List<u8> {
+  packing: Packing = if channels[0].packing is :big(_) { :big(4) } else { :little(4) }
+  clock = Channel { packing, values: made_up.ticking(channels[0].values.size, 1_551_433_728, 1) }
+  file([], false) + made_up.records([clock] + channels)
+}
+
+pub fn channel(values: [Int], packing: Packing = :little(2)) -> Channel {
+  Channel { packing, values: values.map(value => F64(value)) }
+}
+
+// The table of such a file. `cells` gives what follows the time in each row.
+pub fn table_of(headings: Str, count: Size, cells: fn(Size) -> Text) -> Text {
+  var text = `record,"time (assumed seconds since 1970-01-01, UTC)",` + "{headings},notes\n"
+  for row in 0..count {
+    when = time.format(Moment.from_seconds(1_551_433_728 + row)).replace(".000Z", "Z")
+    text.add("{row + 1},{when},{cells(row)}\n")
+  }
+
+  text
+}
+
+pub fn decimal(stored: Int, places: Int) -> Text {
+  "{stored / 10.pow(places)}.{(stored % 10.pow(places)).zero_pad(places)}"
 }
