@@ -51,6 +51,12 @@ pub fn Conversion.apply(self, raw: F64) -> F64 {
 // A range includes its ends, but the nearest float32 to 8.3 is a little above it. So this moves
 // each end out to where a float would store it.
 pub fn Conversion.with_stored_ends(self, quantity: Quantity, encoding: Encoding) -> Quantity {
+  // Only a float's ends move.
+  claim identical(result, Quantity { ..quantity, low: result.low, high: result.high })
+  claim if quantity.low < quantity.high and (encoding.kind is not :float or self is :counted(_)) {
+    result.low == quantity.low and result.high == quantity.high
+  }
+
   Quantity {
     ..quantity,
     low: min(quantity.low, @read_back(quantity.low, encoding)),

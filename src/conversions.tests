@@ -51,3 +51,12 @@ test "an end that's too large to store stays where it is" {
   expect Conversion.scaled(-3).with_stored_ends(range, each(Encoding.float32, Encoding.float64))
     == range
 }
+
+test "an end moves out by no more than its float's rounding" (digits: i32, exponent: Exponent) {
+  (encoding, rounding) = each((Encoding.float32, 2.0.powi(-24)), (Encoding.float64, 2.0.powi(-51)))
+  (low, high) = (F64.from_decimal(digits, -4), F64.from_decimal(Int(digits) + 1, -4))
+  range = Quantity { name: "x", role: :measurement, low, high }
+  stored = Conversion.scaled(exponent).with_stored_ends(range, encoding)
+  expect 0.0 <= low - stored.low <= rounding * low.abs()
+  expect 0.0 <= stored.high - high <= rounding * high.abs()
+}

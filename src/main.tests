@@ -312,3 +312,46 @@ test "a real 10.00 degrees is a reading, though it jumps" with scenarios {
     }),
   )
 }
+
+test "10.309 isn't a reading in 10.49..30" with scenarios {
+  expect_export(
+    [mooring12.channel(mooring12.temperatures)],
+    "--measure temperature=10.49..30",
+    mooring12.table_of("temperature (assumed x 0.001)", 100, row => {
+      stored = mooring12.temperatures[row]
+      if stored >= 10_490 {
+        "{mooring12.decimal(stored, 3)},"
+      } else {
+        ",temperature out of range (stored {stored})"
+      }
+    }),
+  )
+}
+
+type Hundredths = Int where 1000 <= it <= 2000
+type Storage = int16 | int32 | float32 | float64
+
+test "what's exported is just what's in the range that was typed, to its last digit" (
+  first: Hundredths,
+  storage: Storage,
+  is_negative: Bool,
+) with scenarios {
+  set_time_limit(120s)
+
+  // It rises by 0.01 in each record, and the range leaves out the first three and the last three.
+  stored = List.filled_by(100, row => if is_negative { row - first - 99 } else { first + row })
+  values = stored.map(number => F64.from_decimal(number, -2))
+  channel = match storage {
+    :int16 => mooring12.channel(stored)
+    :int32 => mooring12.channel(stored, :little(4))
+    :float32 => Channel { packing: :little_f32, values }
+    :float64 => Channel { packing: :little_f64, values }
+  }
+
+  with_file(mooring12.file_of([channel]), () => {
+    options = "-c time=2018-01-01..2021-12-31 -m x={values[3]}..{values[96]}"
+    table = run_command("buoy.bin {options} --export 1").stdout
+    expect table.lines()[1..].map(line => line.split(',').list()[2].to_float())
+      == List.filled_by(100, row => if 3 <= row <= 96 { some(values[row]) } else { none })
+  })
+}
