@@ -355,3 +355,19 @@ test "what's exported is just what's in the range that was typed, to its last di
       == List.filled_by(100, row => if 3 <= row <= 96 { some(values[row]) } else { none })
   })
 }
+
+test "a current of 155 isn't exported as -101" with scenarios {
+  degrees = mooring12.temperatures.map(stored => stored + 6656)
+  (noise, currents) = (mooring12.bytes_before_currents, mooring12.currents)
+  expect_export(
+    [mooring12.channel(degrees), mooring12.channel(noise, :little(1)), mooring12.channel(currents)],
+    "--measure temperature=16..30 --measure current=-300..300",
+    mooring12.table_of(
+      "temperature (assumed x 0.001),current (assumed x 1),unknown 6",
+      100,
+      row => {
+        "{mooring12.decimal(degrees[row], 3)},{currents[row]},0x{noise[row].hex(2)},"
+      },
+    ),
+  )
+}

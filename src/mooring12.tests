@@ -26,6 +26,24 @@ const pressures: List<Int> = [
   10106, 10104, 10104, 10102, 10101, 10099, 10098, 10095, 10094,
 ]
 
+// In centimeters a second, each stored after a byte of noise.
+pub const currents: List<Int> = [
+  155, 149, 151, 150, 151, 147, 149, 148, 147, 147, 148, 148, 146, 149, 147, 141, 149, 146, 145,
+  146, 146, 145, 143, 144, 140, 146, 140, 141, 141, 141, 139, 140, 131, 138, 137, 136, 139, 133,
+  134, 130, 133, 129, 128, 135, 131, 129, 129, 125, 125, 127, 121, 125, 121, 124, 120, 126, 123,
+  120, 116, 118, 118, 116, 118, 119, 116, 115, 116, 114, 115, 112, 116, 111, 109, 111, 109, 108,
+  109, 111, 104, 108, 108, 108, 109, 105, 108, 106, 107, 106, 106, 105, 107, 110, 108, 108, 107,
+  105, 107, 110, 103, 108,
+]
+
+pub const bytes_before_currents: List<Int> = [
+  195, 195, 205, 205, 199, 201, 215, 194, 196, 197, 196, 194, 195, 217, 223, 194, 205, 202, 198,
+  220, 223, 199, 217, 199, 210, 216, 194, 206, 212, 195, 219, 201, 198, 195, 194, 205, 213, 214,
+  217, 217, 197, 203, 204, 209, 194, 203, 208, 11, 67, 102, 39, 121, 57, 23, 80, 26, 6, 114, 32,
+  100, 124, 83, 36, 87, 66, 67, 107, 4, 35, 14, 64, 8, 33, 41, 43, 24, 116, 59, 8, 63, 59, 113,
+  18, 64, 20, 58, 92, 65, 108, 71, 1, 38, 9, 98, 104, 41, 28, 22, 61, 26,
+]
+
 pub data Record { time: Int, temperature: Int, pressure: Int, status: u8? = none, note: Text = "" }
 
 pub fn records() -> List<Record> {

@@ -194,4 +194,5 @@ if __name__ == "__main__":
         missed = [sweep(range(1, 31 if trouble == "none" else 16), trouble) for trouble in TROUBLES]
         assert place_of_truth(7488, "outage") == 1  # The second half of its record is all zeros.
         missed.append(sweep([7438], "outage"))  # A one-byte sensor is near another's outage.
+        assert place_of_truth(8005, "none") == 1  # Its current drifts past 127.
     sys.exit(1 if any(missed) else 0)
