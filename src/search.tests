@@ -1,3 +1,4 @@
+import random
 import ./columns
 import ./framing
 import ./made_up { Channel }
@@ -256,4 +257,52 @@ test "a lone customary marker is missing in the first layout, whatever its low b
   (_, cells) =
     temperatures(file, rank(file, wide_ranges()[..2])[0]) else panic("the temperature wasn't found")
   expect cells.map(cell => cell is :missing) == List.filled_by(160, each => each == row)
+}
+
+// Where the low byte of a number flips between its two ends, read as signed or as unsigned.
+table Edge      | number: F64 {
+  zero          | -0.5
+  signed_top    | 127.5
+  signed_bottom | -128.5
+  unsigned_top  | 255.5
+}
+
+type Swing = Int where 15 <= it <= 40
+type Lean = Int where -10 <= it <= 10
+type Jitter = Int where 0 <= it <= 4
+
+test "a field that drifts on past the end of a byte is first, and no guess that flips is its equal" (
+  edge: Edge,
+  swing: Swing,
+  lean: Lean,
+  jitter: Jitter,
+  is_big: Bool,
+  seed: Int,
+) {
+  set_time_limit(120s)
+
+  // It crosses just once, which is too seldom for its carries to show.
+  var rng = random.new(seed)
+  values = made_up.rounded(List.filled_by(100, row => {
+    edge.number
+      + F64(lean)
+      + F64(swing) * (F64(row) / 32.0).cos()
+      + F64(jitter) * (rng.float() - 0.5)
+  }))
+
+  file = made_up.records([
+    Channel { packing: if is_big { :big(4) } else { :little(4) }, values: made_up.ticking(100) },
+    made_up.random_byte(100, seed),
+    Channel { packing: if is_big { :big(2) } else { :little(2) }, values },
+    made_up.random_byte(100, seed +% 1),
+  ])
+
+  ranked = rank(file, wide_ranges()[..1] + measurements(["current=-350..350"]))
+  for place, sketch in ranked.filter(each => ranked[0].points - each.points <= 10) {
+    field = sketch.fields[1]
+    raws = field.read(file, field.place.positions(Span { start: 0, end: file.size }, 8)).raws
+    half = 2.0.powi(8 * field.place.format.width() - 1)
+    expect columns.steps(raws).all(step => step.abs() < half)
+    if place == 0 { expect raws == values and field.conversion == :scaled(0) }
+  }
 }
