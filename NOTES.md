@@ -42,6 +42,9 @@ None.
   was stored. Unknown bytes are exported in hex. The header and the trailer aren't exported.
 - A field that changes fewer than 8 times, or a measurement with fewer than 5 different values, stays
   unknown. So a stuck sensor isn't found.
+- An integer measurement that steps by over half of its format, as from 127 to -128, scores no more
+  than if it had drifted on. If that would have been an ordinary step, it loses 15 points as well. So
+  a gauge that truly rolls over is still offered, with fewer points.
 - When several formats give the same readings, the narrowest is reported and the others are named.
   They're compared in every record of a first guess at that record length, so a layout that takes in
   more records may differ there. A wider one that scores better is a layout of its own.

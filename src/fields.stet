@@ -15,12 +15,14 @@ pub table Encoding | code: Str | width: Width | kind: Kind {
   float64          | "d"       | 8            | :float
 }
 
+pub fn Encoding.count_values(self) -> F64 { F64(i128(1) << (8 * @width)) }
+
 // Returns what this encoding reads where a number was written at its width, signed or unsigned. An
 // integer has none for a number that doesn't fit either way.
 pub fn Encoding.reads_as(self, written: F64) -> F64? {
   if @kind is :float { return written }
 
-  values = F64(i128(1) << (8 * @width))
+  values = @count_values()
   if written != written.round() or not (-values / 2.0 <= written < values) { return none }
 
   match @kind {

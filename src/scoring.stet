@@ -35,7 +35,7 @@ const min_significance = 2.2
 const min_conclusive_ticks = 12
 const min_conclusive_points = 50
 
-// `merit` is from 0 to 1, before any doubts are taken off.
+// `merit` is in points, for the readings alone.
 data Verdict { merit: F64, behavior: Behavior, is_significant: Bool }
 
 // A quick test that spares most trials the search for markers.
@@ -78,35 +78,37 @@ pub fn judge(
   held = readings.filter(value => plateaus.has(value))
   readings.retain(value => not plateaus.has(value))
 
-  changes = columns.steps(readings).filter(step => step != 0.0).sorted_by(step => step)
-  if changes.size < min_changes { return none }
-
   missing = share(column.missing() + held.size, column.cells.size)
   out_of_range = share(column.out_of_range(), column.cells.size)
   if missing + out_of_range > max_unusable or out_of_range > max_out_of_range { return none }
 
-  ordered = readings.sorted_by(value => value)
   Verdict { merit, behavior, is_significant } = try match quantity.role {
-    :measurement => judge_drift(readings, ordered, changes, encoding)
-    :calendar | :elapsed => judge_clock(changes)
+    :measurement => judge_measurement(readings, encoding, conversion, quantity)
+    :calendar | :elapsed => judge_clock(readings)
   }
 
   doubts = 150.0 * out_of_range
     + 10.0 * missing
     + F64(column.markers.count(marker => not columns.is_customary_marker(marker, encoding)))
     + F64(plateaus.size)
-    + doubt_in_held(held, ordered)
+    + doubt_in_held(held, readings)
     + doubt_in_encoding(encoding)
     + doubt_in_conversion(conversion, encoding, quantity)
-    + doubt_in_spread(ordered, quantity)
-  points = try (F64(max_points) * merit - doubts).round().to_int(min_points, max_points)
+  points = try (merit - doubts).round().to_int(min_points, max_points)
   Fit { points, behavior, is_significant }
 }
 
 fn share(part: Int, whole: Int) -> F64 { F64(part) / F64(whole) }
 
-// `changes` are sorted. Most of the merit is for advancing, and the rest for a steady pace.
-fn judge_clock(changes: [F64]) -> Verdict? {
+// Returns the steps that aren't zero, from the lowest up, unless there are too few to judge.
+fn sorted_changes(readings: [F64]) -> List<F64>? {
+  changes = columns.steps(readings).filter(step => step != 0.0)
+  if changes.size < min_changes { none } else { changes.sorted_by(step => step) }
+}
+
+// Most of the merit is for advancing, and the rest for a steady pace.
+fn judge_clock(readings: [F64]) -> Verdict? {
+  changes = try sorted_changes(readings)
   forward = share(changes.count(step => step > 0.0), changes.size)
   if forward < min_forward { return none }
 
@@ -116,7 +118,7 @@ fn judge_clock(changes: [F64]) -> Verdict? {
   // A clock that's read one byte too low still looks steady, but its steps are no longer exact.
   exact =
     share(changes.count(step => (step - usual).abs() <= min(usual / 1000.0, 0.01)), changes.size)
-  merit = forward * forward * (0.8 + 0.08 * steady + 0.12 * exact)
+  merit = F64(max_points) * (forward * forward * (0.8 + 0.08 * steady + 0.12 * exact))
   Verdict {
     merit,
     behavior: :advances(forward, usual),
@@ -124,8 +126,48 @@ fn judge_clock(changes: [F64]) -> Verdict? {
   }
 }
 
-// `ordered` and `changes` are sorted.
-fn judge_drift(readings: [F64], ordered: [F64], changes: [F64], encoding: Encoding) -> Verdict? {
+// A number that drifts past the end of too narrow a format flips to the other end. That leaves two
+// far bands, which look smooth and fill the range. So a guess earns no more than if it drifted on.
+fn judge_measurement(
+  readings: [F64],
+  encoding: Encoding,
+  conversion: Conversion,
+  quantity: Quantity,
+) -> Verdict? {
+  as_read = try judge_drift(readings, encoding, quantity)
+  if encoding.kind is :float { return as_read }
+
+  format_size = conversion.apply(encoding.count_values())
+  steps = columns.steps(readings)
+  flips = steps.filter(step => is_flip(step, format_size))
+  if flips.is_empty() { return as_read }
+
+  var drifted = copy readings, shift = 0.0
+  for at, step in steps {
+    if is_flip(step, format_size) {
+      shift += if step > 0.0 { -format_size } else { format_size }
+    }
+
+    drifted[at + 1] += shift
+  }
+
+  drifting_on = try judge_drift(drifted, encoding, quantity)
+  var verdict = if drifting_on.merit < as_read.merit { drifting_on } else { as_read }
+  verdict.is_significant = as_read.is_significant and drifting_on.is_significant
+
+  // A spike can cross half of a format too, but it seldom lands just a step round the end.
+  reach = columns.reach(drifted)
+  if flips.any(step => format_size - step.abs() <= reach) { verdict.merit -= flip_doubt }
+  verdict
+}
+
+// Returns whether the step would be shorter round the ends of the format.
+fn is_flip(step: F64, format_size: F64) -> Bool { format_size - step.abs() < step.abs() }
+
+fn judge_drift(readings: [F64], encoding: Encoding, quantity: Quantity) -> Verdict? {
+  changes = try sorted_changes(readings)
+  ordered = readings.sorted_by(value => value)
+
   // A status flag changes seldom, so it would look very smooth.
   levels = 1 + columns.steps(ordered).count(step => step != 0.0)
   if levels < min_levels { return none }
@@ -137,12 +179,13 @@ fn judge_drift(readings: [F64], ordered: [F64], changes: [F64], encoding: Encodi
   significance = (1.0 - roughness) * F64(min(readings.size, 2 * changes.size)).sqrt()
   if not (roughness <= max_roughness and significance >= min_significance) { return none }
 
-  merit = 1.0 - roughness * roughness
+  merit = F64(max_points) * (1.0 - roughness * roughness)
+  doubt = doubt_in_spread(ordered, quantity)
   is_significant = significance >= conclusive_significance
   if encoding.kind is not :float and is_counting(changes, readings.size) {
-    Verdict { merit: 0.8 * merit, behavior: :counts, is_significant }
+    Verdict { merit: 0.8 * merit - doubt, behavior: :counts, is_significant }
   } else {
-    Verdict { merit, behavior: :drifts(roughness), is_significant }
+    Verdict { merit: merit - doubt, behavior: :drifts(roughness), is_significant }
   }
 }
 
@@ -166,6 +209,9 @@ fn mean_difference(ordered: [F64]) -> F64 {
 
 // The doubts below are in points. They put the likelier guess first where the data can't decide.
 
+// This is more than a tie's margin, and than a flipping guess can gain by its scale.
+const flip_doubt = 15.0
+
 // A single byte is the easiest to match by chance.
 table doubt_in_encoding(encoding: Encoding) -> F64 {
   :int8 or :uint8               => 6.0
@@ -186,9 +232,10 @@ fn doubt_in_conversion(conversion: Conversion, encoding: Encoding, quantity: Qua
 
 // Values that are held in a run cost about what they would as scattered spikes, so that the run
 // gives a wrong scale no lead. But the scale may be right, so they never cost enough to sink it.
-fn doubt_in_held(held: [F64], ordered: [F64]) -> F64 {
+fn doubt_in_held(held: [F64], readings: [F64]) -> F64 {
   if held.is_empty() { return 0.0 }
 
+  ordered = readings.sorted_by(value => value)
   median = ordered[ordered.size / 2]
   added_step = 2.0 * held.sum(value => (value - median).abs()) / F64(held.size + ordered.size)
   roughness = added_step / (added_step + mean_difference(ordered))
@@ -198,8 +245,6 @@ fn doubt_in_held(held: [F64], ordered: [F64]) -> F64 {
 // A measurement should use a fair part of its range. Each factor of ten that it falls short costs
 // less than a tie's margin, so the next scale down is still shown as an equal.
 fn doubt_in_spread(ordered: [F64], quantity: Quantity) -> F64 {
-  if quantity.role is not :measurement { return 0.0 }
-
   trimmed = ordered.size / 100
   spread = ordered[ordered.size - 1 - trimmed] - ordered[trimmed]
   min(6.0 * ((quantity.high - quantity.low) / spread).log10(), 30.0)

@@ -298,11 +298,18 @@ test "a field that drifts on past the end of a byte is first, and no guess that 
   ])
 
   ranked = rank(file, wide_ranges()[..1] + measurements(["current=-350..350"]))
-  for place, sketch in ranked.filter(each => ranked[0].points - each.points <= 10) {
+  for sketch in ranked.filter(each => ranked[0].points - each.points <= 10) {
     field = sketch.fields[1]
     raws = field.read(file, field.place.positions(Span { start: 0, end: file.size }, 8)).raws
     half = 2.0.powi(8 * field.place.format.width() - 1)
     expect columns.steps(raws).all(step => step.abs() < half)
-    if place == 0 { expect raws == values and field.conversion == :scaled(0) }
   }
+
+  // The low byte with the noise below it needn't flip, and may score the same in hundredths.
+  best = ranked.filter(each => each.points == ranked[0].points).map(each => each.fields[1])
+  first = best.first_where(field => field.place.phase != (if is_big { 6 } else { 4 }))
+    else panic("a guess with noise in it has the most points")
+  expect first.conversion == :scaled(0)
+  expect first.read(file, first.place.positions(Span { start: 0, end: file.size }, 8)).raws
+    == values
 }
