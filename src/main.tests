@@ -371,3 +371,27 @@ test "a current of 155 isn't exported as -101" with scenarios {
     ),
   )
 }
+
+// 2,000 records of time, temperature and pressure, whose first 60 and last 60 clocks are unset.
+const unset_ends: [u8] = embed "golden/unset_ends.bin"
+
+test "unset clocks at both ends don't double the record length" with scenarios {
+  set_time_limit(120s)
+
+  with_file(unset_ends, () => {
+    options = "-c time=2018-01-01..2021-12-31 -m temperature=5..30 -m pressure=950..1050"
+    rows = List.filled_by(2000, row => {
+      record = unset_ends[32 + 8 * row..]
+      time = Int(record.load_le32(0))
+      mooring12.Record {
+        time,
+        temperature: record.load_le16(4),
+        pressure: record.load_le16(6),
+        note: if 60 <= row < 1940 { "" } else { "time out of range (stored {time})" },
+      }
+    })
+
+    expect run_command("buoy.bin {options} --export 1")
+      == CommandResult { stdout: mooring12.expected_table(rows) }
+  })
+}

@@ -313,3 +313,19 @@ test "a field that drifts on past the end of a byte is first, and no guess that 
   expect first.read(file, first.place.positions(Span { start: 0, end: file.size }, 8)).raws
     == values
 }
+
+test "a few bad records at both ends of a long file don't lose a field" {
+  set_time_limit(120s)
+
+  (index, count) = each((0, 60), (2, 144))
+  var channels = made_up.sine_channels(20_000)
+  for row in 0..count {
+    channels[index].values[row] = F64(10 + row)
+    channels[index].values[19_999 - row] = F64(300 - row)
+  }
+
+  file = made_up.records(channels)
+  best = rank(file, made_up.mooring_quantities())[0]
+  expect places(best) == "time@0 temperature@4 pressure@6"
+  expect framing.frame(file, best)[0].division.records == 20_000
+}

@@ -195,4 +195,5 @@ if __name__ == "__main__":
         assert place_of_truth(7488, "outage") == 1  # The second half of its record is all zeros.
         missed.append(sweep([7438], "outage"))  # A one-byte sensor is near another's outage.
         assert place_of_truth(8005, "none") == 1  # Its current drifts past 127.
+        missed.append(sweep([7445], "bad-clock"))  # Its clock is bad at both ends.
     sys.exit(1 if any(missed) else 0)
