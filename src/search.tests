@@ -329,3 +329,85 @@ test "a few bad records at both ends of a long file don't lose a field" {
   expect places(best) == "time@0 temperature@4 pressure@6"
   expect framing.frame(file, best)[0].division.records == 20_000
 }
+
+// Which field is bad, and what it holds then. `limit` is the percentage of records that's allowed.
+table Trouble | field: Size | stored: F64 | varies: Bool | limit: Int {
+  unset_clock | 0           | 600.0       | true         | 10
+  zero_clock  | 0           | 0.0         | false        | 30
+  on_deck     | 2           | 20.0        | true         | 10
+  marker      | 1           | -9999.0     | false        | 30
+  own_marker  | 2           | 30_000.0    | false        | 30
+}
+
+// Where the bad records are. The search samples 16 runs of a long file, from end to end.
+type Spread = both_ends | one_run | sampled_runs | between_runs | evenly | at_random
+type Percent = Size where it <= 100
+
+fn bad_rows(spread: Spread, count: Size, bad: Size, seed: Int) -> List<Size> {
+  var rng = random.new(seed), rows = List.filled_by(count, row => Size(row))
+  start = rng.below(count - bad + 1)
+  sampled = List.filled_by(16, run => run * (count - 64) / 15 + 32)
+  rng.shuffle(edit rows)
+  rows.sort_by(row => {
+    from_sample = sampled.map(middle => (row - middle).abs()).min() else panic("there are runs")
+    match spread {
+      :both_ends => min(row, count - 1 - row)
+      :one_run => (row - start).floor_mod(count)
+      :sampled_runs => from_sample
+      :between_runs => -from_sample
+      :evenly => row % 10
+      :at_random => 0
+    }
+  })
+
+  copy rows[..bad]
+}
+
+// Returns the fields of the best guess, at the true record length.
+fn found_despite(trouble: Trouble, count: Size, rows: [Size], header: [u8]) -> Text {
+  var channels = copy made_up.mooring_channels(count)[..3]
+  channels[1].packing = :little(4)
+  for row in rows {
+    channels[trouble.field].values[row] = trouble.stored
+      + if trouble.varies { F64(row) } else { 0.0 }
+  }
+
+  period = Period { length: 10, recurrence: 0.5, background: 0.0 }
+  file = concat([header, made_up.records(channels)])
+  places(combine(find_fields(file, period, made_up.mooring_quantities()))[0])
+}
+
+type Length = short | long
+
+test "a field is found if its bad records are within the limits, wherever they lie" (
+  trouble: Trouble,
+  spread: Spread,
+  length: Length,
+  share_of_limit: Percent?,
+  has_header: Bool,
+  seed: Int,
+) {
+  set_time_limit(120s)
+
+  count = if length is :long { 3500 } else { 100 }
+  bad = count * trouble.limit * (share_of_limit else 100) / 10_000
+  header = made_up.noise(if has_header { 40 } else { 0 }, seed)
+  expect found_despite(trouble, count, bad_rows(spread, count, bad, seed), header)
+    == "time@0 temperature@4 pressure@8"
+}
+
+test "one bad record more than the limit is too many, even if the sample has none" {
+  set_time_limit(120s)
+
+  (trouble, rest) =
+    each((Trouble.unset_clock, "temperature@4 pressure@8"), (Trouble.marker, "time@0 pressure@8"))
+  rows = bad_rows(:between_runs, 3500, 35 * trouble.limit + 1, 1)
+  expect found_despite(trouble, 3500, rows, []) == rest
+}
+
+test "the two limits add up to 30% exactly" {
+  var channels = copy made_up.mooring_channels(100)[..3]
+  for row in 20..40 { channels[2].values[row] = 65_535.0 }
+  for row in 60..70 { channels[2].values[row] = F64(row) }
+  expect rank(made_up.records(channels), made_up.mooring_quantities())[0].fields.size == 3
+}
