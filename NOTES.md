@@ -37,6 +37,9 @@ None.
   so a gauge that empties and then rests at 0 has those zeros marked missing.
 - A value that the readings jump to and hold, far from all the others, counts toward the limit on
   gaps even if it's in range. It's still exported as a reading.
+- A field is dropped for its gaps only if it's over a limit both in the stretch of the file that
+  repeats and in the records of a first guess. So bad records outside that stretch, as in a long blank,
+  never count against it.
 - If over 30% of a field is -999, -9999 or the like, its bytes aren't offered in any other format.
 - In the table, a marker or an out-of-range value is an empty cell, and the notes column says what
   was stored. Unknown bytes are exported in hex. The header and the trailer aren't exported.

@@ -2,4 +2,4 @@ import struct
 
 
 def unpack(format, packed):
-    return [float(value) for value in struct.unpack(format, packed)]
+    return list(map(float, struct.unpack(format, packed)))

@@ -48,7 +48,7 @@ pub fn is_customary_marker(raw: F64, encoding: Encoding) -> Bool {
 }
 
 // Returns the customary markers that occur, and the out-of-range values that repeat most.
-fn find_suspects(
+pub fn find_suspects(
   raws: [F64],
   encoding: Encoding,
   conversion: Conversion,

@@ -32,6 +32,11 @@ pub data Span { start: Size, end: Size } where start <= end
 
 pub fn Span.size(self) -> Size { @end - @start }
 
+// Returns the shortest span that takes in both.
+pub fn Span.joined(self, other: Span) -> Span {
+  Span { start: min(@start, other.start), end: max(@end, other.end) }
+}
+
 // What the user is told is text: 16 or more line feeds, and only printable ASCII, tabs and line
 // ends.
 pub spec fn is_plain_text(file: [u8]) -> Bool {

@@ -14,14 +14,23 @@ pub type Behavior =
   | drifts(F64)         // the mean step, as a share of the mean step if the values were shuffled
   | counts              // it nearly always rises by the same amount, which suggests a counter
 
-pub data Fit { points: Points, behavior: Behavior, is_significant: Bool }
+// How a field's bad records compare with the limits. `many` is over half way to one of them.
+pub type Gaps = few | many | too_many
+
+pub data Fit { points: Points, behavior: Behavior, is_significant: Bool, gaps: Gaps = :few }
 
 // Returns whether this field alone shows that the file isn't noise.
 pub fn Fit.is_conclusive(self) -> Bool { @is_significant and @points >= min_conclusive_points }
 
-// At most this share of the records may be markers or out of range.
-const max_unusable = 0.3
-const max_out_of_range = 0.1
+// At most this percentage of all of a field's records may be markers or out of range.
+const max_unusable = 30
+const max_out_of_range = 10
+
+// A sample, or a rough span of the file, only rules a field out if it's well beyond that.
+const screened_unusable = 40
+const screened_out_of_range = 15
+const hopeless_unusable = 50
+
 const min_changes = 8
 const min_levels = 5
 const min_forward = 0.9
@@ -51,51 +60,87 @@ pub fn is_mostly_in_range(raws: [F64], conversion: Conversion, quantity: Quantit
       if value.abs() >= tiny or quantity.role is not :measurement { sizable += 1 }
     } else {
       outside += 1
-      if share(outside, raws.size) > max_unusable { return false }
+      if is_over(screened_unusable, outside, raws.size) { return false }
     }
   }
 
   share(sizable, raws.size) >= 0.05
 }
 
-// Returns whether these are surely a field's values, though too many are markers for it to be
-// found.
-pub fn is_lost_to_markers(raws: [F64]) -> Bool {
-  share(raws.count(raw => columns.is_unmistakable_marker(raw)), raws.size) > max_unusable
+// Another quick test, of values that are scattered through a long file. Returns whether far too
+// many are out of range, even if each that could be a marker is one.
+pub fn strays_too_often(
+  raws: [F64],
+  encoding: Encoding,
+  conversion: Conversion,
+  quantity: Quantity,
+) -> Bool {
+  outside = raws.filter(raw => raw.is_finite() and not quantity.allows(conversion.apply(raw)))
+  suspects = columns.find_suspects(outside, encoding, conversion, quantity)
+  is_over(screened_out_of_range, outside.count(raw => not suspects.has(raw)), raws.size)
 }
 
-// Returns none if the column is implausible.
+// Rates the markers that show these to be a field's values, even if it has too many to be found.
+pub fn rate_unmistakable_markers(raws: [F64]) -> Gaps {
+  rate(raws.count(raw => columns.is_unmistakable_marker(raw)), 0, raws.size)
+}
+
+pub fn rate_gaps(column: Column, quantity: Quantity) -> Gaps {
+  readings = column.readings()
+  plateaus = find_plateaus(readings, quantity)
+  held = readings.count(value => plateaus.has(value))
+  rate(column.missing() + held, column.out_of_range(), column.cells.size)
+}
+
+fn rate(missing: Int, out_of_range: Int, records: Size) -> Gaps {
+  if breaks_limit(missing, out_of_range, records) { return :too_many }
+  if breaks_limit(2 * missing, 2 * out_of_range, records) { :many } else { :few }
+}
+
+fn breaks_limit(missing: Int, out_of_range: Int, records: Size) -> Bool {
+  is_over(max_unusable, missing + out_of_range, records)
+    or is_over(max_out_of_range, out_of_range, records)
+}
+
+fn is_over(percent: Int, part: Int, whole: Size) -> Bool { 100 * part > percent * whole }
+
+// A run of one far value would make anything look smooth, and fill the range. It stays in the
+// table, since it can't be told from a reading, but it's scored as a gap.
+fn find_plateaus(readings: [F64], quantity: Quantity) -> List<F64> {
+  if quantity.role is :measurement { columns.plateaus(readings) } else { [] }
+}
+
+// Returns none if the column is implausible. It may be only some of the field's records, so the
+// caller has to apply the limits on gaps.
 pub fn judge(
   column: Column,
   encoding: Encoding,
   conversion: Conversion,
   quantity: Quantity,
 ) -> Fit? {
-  // A run of one far value would make anything look smooth, and fill the range. It stays in the
-  // table, since it can't be told from a reading, but it's scored as a gap.
   var readings = column.readings()
-  plateaus = if quantity.role is :measurement { columns.plateaus(readings) } else { [] }
+  plateaus = find_plateaus(readings, quantity)
   held = readings.filter(value => plateaus.has(value))
   readings.retain(value => not plateaus.has(value))
 
-  missing = share(column.missing() + held.size, column.cells.size)
-  out_of_range = share(column.out_of_range(), column.cells.size)
-  if missing + out_of_range > max_unusable or out_of_range > max_out_of_range { return none }
+  (missing, out_of_range) = (column.missing() + held.size, column.out_of_range())
+  records = column.cells.size
+  if is_over(hopeless_unusable, missing + out_of_range, records) { return none }
 
   Verdict { merit, behavior, is_significant } = try match quantity.role {
     :measurement => judge_measurement(readings, encoding, conversion, quantity)
     :calendar | :elapsed => judge_clock(readings)
   }
 
-  doubts = 150.0 * out_of_range
-    + 10.0 * missing
+  doubts = 150.0 * share(out_of_range, records)
+    + 10.0 * share(missing, records)
     + F64(column.markers.count(marker => not columns.is_customary_marker(marker, encoding)))
     + F64(plateaus.size)
     + doubt_in_held(held, readings)
     + doubt_in_encoding(encoding)
     + doubt_in_conversion(conversion, encoding, quantity)
   points = try (merit - doubts).round().to_int(min_points, max_points)
-  Fit { points, behavior, is_significant }
+  Fit { points, behavior, is_significant, gaps: rate(missing, out_of_range, records) }
 }
 
 fn share(part: Int, whole: Int) -> F64 { F64(part) / F64(whole) }

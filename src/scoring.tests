@@ -6,7 +6,8 @@ fn as_temperature(raws: [F64], exponent: conversions.Exponent = -2) -> Fit? {
   quantity = Quantity { name: "t", role: :measurement, low: -2.0, high: 35.0 }
   conversion = Conversion.scaled(exponent)
   if not is_mostly_in_range(raws, conversion, quantity) { return none }
-  judge(Column(raws, :int16, conversion, quantity), :int16, conversion, quantity)
+  fit = try judge(Column(raws, :int16, conversion, quantity), :int16, conversion, quantity)
+  if fit.gaps is :too_many { none } else { fit }
 }
 
 fn as_clock(raws: [F64]) -> Fit? {
@@ -26,7 +27,7 @@ fn with_every(period: Int, value: F64) -> List<F64> {
 
 test "a drifting measurement scores well, and the same values shuffled don't fit" (seed: Int) {
   expect as_temperature(mild())
-    is some(Fit { points: 90..=100, behavior: :drifts(_), is_significant: true })
+    is some(Fit { points: 90..=100, behavior: :drifts(_), is_significant: true, gaps: :few })
 
   var shuffled = mild(), rng = random.new(seed)
   rng.shuffle(edit shuffled)

@@ -104,7 +104,7 @@ fn keep_best(edit sketches: List<Sketch>, limit: Size) {
 }
 
 // The survey's span is rough, and may leave out the only records where two formats differ. So
-// they're compared over the records of a first guess.
+// they're compared, and their gaps are settled, over the records of a first guess.
 fn find_fields(file: [u8], period: Period, quantities: [Quantity]) -> Survey {
   claim if succeeds { identical(result.period, period) }
 
@@ -112,11 +112,11 @@ fn find_fields(file: [u8], period: Period, quantities: [Quantity]) -> Survey {
   guess = beam_search(survey, first_guess_beam_width)[0]
   if guess.fields.is_empty() { return survey }
 
-  groupings = framing.frame(file, guess)
-  start = groupings.map(layout => layout.division.header).min() else panic("there's a grouping")
-  end = groupings.map(layout => file.size - layout.division.trailer).max()
-    else panic("there's a grouping")
-  survey.shortlisted(file, Span { start, end })
+  groupings = framing.frame(file, guess).map(layout => {
+    Span { start: layout.division.header, end: file.size - layout.division.trailer }
+  })
+
+  survey.shortlisted(file, groupings)
 }
 
 fn combine(survey: Survey) -> List<Sketch> {

@@ -1,5 +1,6 @@
 // Tries every offset and format at one record length, and keeps the plausible fields.
 import parallel
+import random
 import ./carries
 import ./columns { Column }
 import ./conversions { Conversion }
@@ -12,6 +13,7 @@ import ./ties
 // A long file is judged by runs of records that are spread evenly through it.
 const sample_runs = 16
 const records_per_run = 64
+const sample_size = sample_runs * records_per_run
 
 const max_candidates = 64  // for each quantity
 
@@ -37,10 +39,20 @@ pub data Candidate {
 // `position` is that of the field in one of the outage's records.
 pub data Outage { position: Size, is_customary: Bool }
 
-// What was found at one record length. `candidates` has a list for each quantity.
-pub data Survey { period: Period, span: Span, candidates: List<List<Candidate>> }
+// What was found at one record length. Until it's shortlisted, some may have too many gaps.
+pub data Survey {
+  period: Period,
+  span: Span,
+  candidates: List<List<Candidate>>,  // a list for each quantity
+  marked: List<Place> = [],           // these hold many unmistakable markers
+}
 
-data Trial { place: Place, positions: List<Size>, raws: List<F64> }
+data Trial {
+  place: Place,
+  positions: List<Size>,
+  raws: List<F64>,
+  scattered: List<F64>? = none,  // a second sample, if `raws` aren't all of the span's
+}
 
 pub fn survey(file: [u8], period: Period, quantities: [Quantity]) -> Survey {
   claim if succeeds { identical(result.period, period) }
@@ -48,48 +60,190 @@ pub fn survey(file: [u8], period: Period, quantities: [Quantity]) -> Survey {
   length = period.length
   span = periods.repeating_span(file, length)
   formats = fields.all_formats().filter(format => format.width() <= length)
-  var found = List.filled(quantities.size, List<Candidate>()), lost = List<Place>()
+  var found = List.filled(quantities.size, List<Candidate>()), marked = List<Place>()
   for phase in 0..length {
     var trials = List<Trial>()
     for format in formats {
       place = Place { phase, format }
-      positions = place.sample(span, length)
+      positions = place.scatter(span, length)
       if positions.is_empty() { continue }
-      trials.push(Trial { place, positions, raws: fields.decode(file, positions, format) })
-    }
 
-    for trial in trials {
-      if scoring.is_lost_to_markers(trial.raws) { lost.push(trial.place) }
+      raws = fields.decode(file, positions, format)
+      if scoring.rate_unmistakable_markers(raws) is not :few { marked.push(place) }
+
+      runs = place.sample(span, length)
+      if runs == positions {
+        trials.push(Trial { place, positions, raws })
+      } else if quantities.any(quantity => may_hold(quantity, raws, format.encoding)) {
+        in_runs = fields.decode(file, runs, format)
+        trials.push(Trial { place, positions: runs, raws: in_runs, scattered: raws })
+      }
     }
 
     for index, quantity in quantities {
-      plausible = parallel.map(trials, trial => try_as(quantity, trial, file, length))
-      for candidates in plausible { found[index].extend(candidates) }
+      found[index].append(try_all(quantity, trials, file, span, length))
     }
   }
 
-  // Read in another order or in part, a lost field's markers would pass for readings.
-  for edit all in found {
-    all.retain(
-      each => lost.all(place => each.place == place or not each.place.overlaps(place, length))
+  Survey { period, span, candidates: found, marked }
+}
+
+// Returns whether the values are mostly in range at some scale. Most trials end here.
+fn may_hold(wanted: Quantity, raws: [F64], encoding: Encoding) -> Bool {
+  conversions.worth_trying(wanted, encoding).any(conversion => {
+    scoring.is_mostly_in_range(raws, conversion, conversion.with_stored_ends(wanted, encoding))
+  })
+}
+
+// What a sample shows of one conversion.
+type Sampled = settled(Candidate?) | unsettled(Conversion)
+
+// Returns a candidate for each conversion that makes a trial a plausible reading of the quantity.
+fn try_all(
+  wanted: Quantity,
+  trials: [Trial],
+  file: [u8],
+  span: Span,
+  length: Size,
+) -> List<Candidate> {
+  by_sample = parallel.map(trials, trial => {
+    conversions.worth_trying(wanted, trial.place.format.encoding)
+      .map(conversion => try_sample(wanted, conversion, trial, file, length))
+  })
+
+  var found = List<Candidate>()
+  for index, outcomes in by_sample {
+    found.append(
+      with_alternatives(settle(outcomes, wanted, trials[index].place, file, span, length))
     )
   }
 
-  Survey { period, span, candidates: found }
+  found
 }
 
-// Keeps each quantity's best candidates, in order. Those that read alike in all of `records`, as
-// int16 and uint16 do for small positive numbers, become one.
-pub fn Survey.shortlisted(self, file: [u8], records: Span) -> Survey {
+// A sample settles nothing if it has more or less than its share of bad records, or so many that
+// only a full count can say whether they're within the limits.
+fn try_sample(
+  wanted: Quantity,
+  conversion: Conversion,
+  trial: Trial,
+  file: [u8],
+  length: Size,
+) -> Sampled {
+  encoding = trial.place.format.encoding
+  quantity = conversion.with_stored_ends(wanted, encoding)
+  some(scattered) = trial.scattered else {
+    if not scoring.is_mostly_in_range(trial.raws, conversion, quantity) { return :settled(none) }
+    return :settled(try_as(quantity, conversion, trial, file, length))
+  }
+
+  if not scoring.is_mostly_in_range(scattered, conversion, quantity)
+      or scoring.strays_too_often(scattered, encoding, conversion, quantity) {
+    return :settled(none)
+  }
+
+  // Two counts of one thing seldom differ by four standard deviations.
+  in_runs = count_suspects(trial.raws, encoding, conversion, quantity)
+  elsewhere = count_suspects(scattered, encoding, conversion, quantity)
+  if (in_runs - elsewhere).pow(2) > 16 * (in_runs + elsewhere) { return :unsettled(conversion) }
+
+  found = try_as(quantity, conversion, trial, file, length)
+  if found?.fit.gaps is some(:many | :too_many) { :unsettled(conversion) } else { :settled(found) }
+}
+
+// Returns the candidates at one place, having judged any that's unsettled by every record.
+fn settle(
+  outcomes: [Sampled],
+  wanted: Quantity,
+  place: Place,
+  file: [u8],
+  span: Span,
+  length: Size,
+) -> List<Candidate> {
+  positions = if outcomes.any(each => each is :unsettled(_)) {
+    place.positions(span, length)
+  } else {
+    []
+  }
+
+  whole = Trial { place, positions, raws: fields.decode(file, positions, place.format) }
+  judged = parallel.map(outcomes, outcome => match outcome {
+    :settled(found) => found
+    :unsettled(conversion) => {
+      quantity = conversion.with_stored_ends(wanted, place.format.encoding)
+      try_as(quantity, conversion, whole, file, length)
+    }
+  })
+
+  judged.filter_map(found => found)
+}
+
+fn with_alternatives(take found: List<Candidate>) -> List<Candidate> {
+  all = found.filter(each => each.fit.gaps is not :too_many).map(each => each.conversion)
+  for edit candidate in found {
+    candidate.other_conversions = all.filter(other => other != candidate.conversion)
+  }
+
+  found
+}
+
+fn count_suspects(
+  raws: [F64],
+  encoding: Encoding,
+  conversion: Conversion,
+  quantity: Quantity,
+) -> Int {
+  raws.count(raw => not quantity.allows(conversion.apply(raw)) or is_customary(raw, encoding))
+}
+
+// Keeps each quantity's best candidates, in order. `groupings` are the records of a first guess, in
+// each way that it may be grouped. Candidates that read alike in all of those, as int16 and uint16
+// do for small positive numbers, become one.
+pub fn Survey.shortlisted(self, file: [u8], groupings: [Span]) -> Survey {
+  require not groupings.is_empty()
   claim if succeeds { identical(result.period, @period) }
 
   length = @period.length
-  candidates = @candidates.map(all => {
+  var records = groupings[0]
+  for grouping in groupings { records = records.joined(grouping) }
+
+  candidates = @within_limits(file, groupings).map(all => {
     checked = all.map(each => with_unsampled_outage(each, all, file, records, length))
     shortlist(doubt_parts(checked, file, length), file, @span, records, length)
   })
 
   Survey { period: @period, span: @span, candidates }
+}
+
+// The span may take in some of the header, or leave out good records. So a field that has too many
+// gaps there gets a second count, in the records of each grouping.
+fn Survey.within_limits(self, file: [u8], groupings: [Span]) -> List<List<Candidate>> {
+  length = @period.length
+
+  // A grouping may have passed off the field's bad records as a header or a trailer.
+  recounted = groupings.map(records => records.joined(without_margins(@span, length)))
+  counted = [@span] + recounted
+  lost = @marked.filter(place => {
+    counted.all(span => {
+      raws = fields.decode(file, place.positions(span, length), place.format)
+      scoring.rate_unmistakable_markers(raws) is :too_many
+    })
+  })
+
+  @candidates.map(all => all.filter(each => {
+    // Read in another order or in part, a lost field's markers would pass for readings.
+    lost.all(place => each.place == place or not each.place.overlaps(place, length))
+      and (each.fit.gaps is not :too_many or recounted.any(span => {
+        column = each.read(file, each.place.positions(span, length))
+        scoring.rate_gaps(column, each.quantity) is not :too_many
+      }))
+  }))
+}
+
+// The span's ends are rough, and may take in a little of the header or the trailer.
+fn without_margins(span: Span, length: Size) -> Span {
+  margin = min(2 * length, span.size() / 4)
+  Span { start: span.start + margin, end: span.end - margin }
 }
 
 // Returns the position in the file of each occurrence that's wholly inside the span.
@@ -100,12 +254,27 @@ pub fn Place.positions(self, span: Span, length: Size) -> List<Size> {
 
 fn Place.sample(self, span: Span, length: Size) -> List<Size> {
   (first, count) = @occurrences(span, length)
-  if count <= sample_runs * records_per_run { return @positions(span, length) }
+  if count <= sample_size { return @positions(span, length) }
 
-  List.filled_by(sample_runs * records_per_run, index => {
+  List.filled_by(sample_size, index => {
     run_start = index / records_per_run * (count - records_per_run) / (sample_runs - 1)
     Size(first + (run_start + index % records_per_run) * length)
   })
+}
+
+// Bad records come in runs too, or at a fixed interval. So this takes one record at random from
+// each equal part of a long span, and the same ones each time.
+fn Place.scatter(self, span: Span, length: Size) -> List<Size> {
+  (first, count) = @occurrences(span, length)
+  if count <= sample_size { return @positions(span, length) }
+
+  var rng = random.new(1), positions = List<Size>()
+  for part in 0..sample_size {
+    row = (part * count + rng.below(count)) / sample_size
+    positions.push(Size(first + row * length))
+  }
+
+  positions
 }
 
 // Returns the position of the first occurrence in the span, and how many there are.
@@ -134,40 +303,33 @@ pub fn Place.distance_to(self, other: Place, length: Size) -> Int {
   if after < @format.width() { after } else { after - length }
 }
 
-// Returns a candidate for each conversion that makes the trial a plausible reading of the quantity.
-fn try_as(wanted: Quantity, trial: Trial, file: [u8], length: Size) -> List<Candidate> {
+// Returns a candidate if the conversion makes the trial a plausible reading of the quantity.
+fn try_as(
+  quantity: Quantity,
+  conversion: Conversion,
+  trial: Trial,
+  file: [u8],
+  length: Size,
+) -> Candidate? {
   place = trial.place
   encoding = place.format.encoding
-  var found = List<Candidate>()
-  for conversion in conversions.worth_trying(wanted, encoding) {
-    quantity = conversion.with_stored_ends(wanted, encoding)
-    if not scoring.is_mostly_in_range(trial.raws, conversion, quantity) { continue }
+  column = Column(copy trial.raws, encoding, conversion, quantity)
+  var fit = try scoring.judge(column, encoding, conversion, quantity)
+  match carries.shape(file, steps_between_readings(trial, column, length), length, place.format) {
+    :fragment => return none
+    // A rounded float may well have idle low bytes.
+    :glued if encoding.kind is not :float => {
+      // One byte of a marker, glued to a byte of the next field, gives a band of its own.
+      if columns.is_split(column.readings()) { return none }
 
-    column = Column(copy trial.raws, encoding, conversion, quantity)
-    var fit = scoring.judge(column, encoding, conversion, quantity) else continue
-    match carries.shape(file, steps_between_readings(trial, column, length), length, place.format) {
-      :fragment => continue
-      // A rounded float may well have idle low bytes.
-      :glued if encoding.kind is not :float => {
-        // One byte of a marker, glued to a byte of the next field, gives a band of its own.
-        if columns.is_split(column.readings()) { continue }
-
-        fit.points = scoring.Points.of(fit.points - glued_doubt) else continue
-      }
-      :glued | :whole => {}
+      fit.points = try scoring.Points.of(fit.points - glued_doubt)
     }
-
-    reach = columns.reach(column.readings())
-    outage = find_outage(column, trial.positions, encoding)
-    found.push(Candidate { quantity, place, conversion, fit, reach, other_conversions: [], outage })
+    :glued | :whole => {}
   }
 
-  all = found.map(candidate => candidate.conversion)
-  for edit candidate in found {
-    candidate.other_conversions = all.filter(other => other != candidate.conversion)
-  }
-
-  found
+  reach = columns.reach(column.readings())
+  outage = find_outage(column, trial.positions, encoding)
+  Candidate { quantity, place, conversion, fit, reach, other_conversions: [], outage }
 }
 
 // Returns the positions of the readings that have another reading in the very next record.
@@ -246,9 +408,7 @@ fn shortlist(
   records: Span,
   length: Size,
 ) -> List<Candidate> {
-  // The span's ends are rough, and may take in a little of the header or the trailer.
-  margin = min(2 * length, span.size() / 4)
-  sure = Span { start: span.start + margin, end: span.end - margin }
+  sure = without_margins(span, length)
   var kept = List<Candidate>()
   for candidate in all.sorted_by(each => -each.fit.points) {
     if kept.find_where(better => are_twins(better, candidate, file, records, length)) is some(at) {

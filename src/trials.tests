@@ -8,7 +8,7 @@ fn little(phase: Size, encoding: Encoding) -> Place {
 fn candidates(file: [u8], length: periods.RecordLength) -> List<List<Candidate>> {
   period = Period { length, recurrence: 0.5, background: 0.0 }
   survey(file, period, made_up.mooring_quantities())
-    .shortlisted(file, Span { start: 0, end: file.size }).candidates
+    .shortlisted(file, [Span { start: 0, end: file.size }]).candidates
 }
 
 test "the best candidate for each quantity is the true field, even if it wraps round" {
@@ -74,7 +74,7 @@ test "a clock isn't read one byte too low, even if its range is wide" {
   file = made_up.records([each(zeros, made_up.random_byte(200)), clock])
   wanted = [quantities.parse_clock("time=1970-01-01..2100-01-01")]
   found = survey(file, Period { length: 5, recurrence: 0.5, background: 0.0 }, wanted)
-    .shortlisted(file, Span { start: 0, end: file.size }).candidates[0]
+    .shortlisted(file, [Span { start: 0, end: file.size }]).candidates[0]
   expect found[0].place.phase == 1
   expect found.all(other => other.place.phase == 1 or other.fit.points < found[0].fit.points - 10)
 }
@@ -128,9 +128,10 @@ test "a range includes its ends, however they're stored" (low: Hundredths, is_ne
   }
 
   place = little(0, encoding)
-  positions = place.positions(Span { start: 0, end: file.size }, encoding.width)
+  span = Span { start: 0, end: file.size }
+  positions = place.positions(span, encoding.width)
   trial = Trial { place, positions, raws: fields.decode(file, positions, place.format) }
-  expect try_as(quantity, trial, file, encoding.width).any(found => {
+  expect try_all(quantity, [trial], file, span, encoding.width).any(found => {
     found.conversion == :scaled(exponent) and found.read(file, positions).readings().size == 100
   })
 }
