@@ -36,6 +36,7 @@ data Options {
   file: cli.File,
   clocks: List<Text>,        // a clock, as in time=2019-01-01..2020-12-31 or uptime=0..1e7
   measurements: List<Text>,  // a measurement, as in temperature=-2..35
+  directions: List<Text>,    // a measurement whose range is one full turn, as in wind=0..360
   top: Top = 3,              // how many layouts to show, though ties are shown anyway
   pick: Pick?,               // write layout N as a CSV table, in place of the report
   out: cli.File?,            // where to save the table, which is otherwise printed
@@ -48,6 +49,7 @@ Options is cli.Cli {
   file as "FILE",
   clocks as "-c --clock RANGE",
   measurements as "-m --measure RANGE",
+  directions as "--direction RANGE",
   top as "--top N",
   pick as "--export N",
   out as "-o --out FILE"
@@ -71,6 +73,12 @@ fn read_quantities(options: Options) -> List<Quantity> {
   for text in options.measurements {
     wanted.push(quantities.parse_measurement(text) catch mistake {
       fail UsageError { message: "--measure {text}: {mistake.message}" }
+    })
+  }
+
+  for text in options.directions {
+    wanted.push(quantities.parse_direction(text) catch mistake {
+      fail UsageError { message: "--direction {text}: {mistake.message}" }
     })
   }
 

@@ -395,3 +395,14 @@ test "unset clocks at both ends don't double the record length" with scenarios {
       == CommandResult { stdout: mooring12.expected_table(rows) }
   })
 }
+
+test "a direction's mistakes are named as a measurement's are" with scenarios {
+  with_file(mooring12.file([], false), () => {
+    expect run_command("buoy.bin --direction wind=360..0")
+      == refusal("--direction wind=360..0: the range has to run from a lower value to a higher one")
+    expect run_command("buoy.bin --direction wind=2019-01-01..2019-12-31").stderr
+      .contains("two numbers, as in")
+    expect run_command("buoy.bin {each("-m", "--direction")} w=0..5 --direction w=0..360")
+      == refusal("w is named more than once")
+  })
+}

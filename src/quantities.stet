@@ -5,7 +5,13 @@ import time
 // whatever unit the user chose.
 pub type Role = measurement | calendar | elapsed
 
-pub data Quantity { name: Text, role: Role, low: F64, high: F64 }
+pub data Quantity {
+  name: Text,
+  role: Role,
+  low: F64,
+  high: F64,
+  wraps: Bool = false,  // a direction is a measurement whose range is one full turn
+}
 
 pub fn Quantity.allows(self, value: F64) -> Bool { @low <= value and value <= @high }
 
@@ -22,6 +28,11 @@ pub fn parse_measurement(text: Str) -> Quantity {
   (name, low, high) = split(text)
   (some(from), some(to)) = (parse_number(low), parse_number(high)) else fail Mistake.bad_numbers
   checked(name, :measurement, from, to)
+}
+
+// Reads a direction such as "wind=0..360".
+pub fn parse_direction(text: Str) -> Quantity {
+  Quantity { ..parse_measurement(text), wraps: true }
 }
 
 // Reads a clock such as "time=2019-01-01..2020-12-31" or "uptime=0..1e7".

@@ -24,3 +24,9 @@ test "each mistake is named" {
   expect parse_measurement(each("t=5..5", "t=6..5")) fails Mistake.backward
   expect parse_clock(each("t=2019-02-30..2020-01-01", "t=0..2020-01-01")) fails Mistake.bad_dates
 }
+
+test "a direction wraps, and a measurement never does" {
+  expect parse_direction("wind=-180..180")
+    == Quantity { name: "wind", role: :measurement, low: -180.0, high: 180.0, wraps: true }
+  expect not parse_measurement("wind=0..360").wraps
+}
