@@ -406,3 +406,23 @@ test "a direction's mistakes are named as a measurement's are" with scenarios {
       == refusal("w is named more than once")
   })
 }
+
+fn expect_winds(winds: [Int], marker_row: Size?) {
+  degrees = mooring12.temperatures + mooring12.more_temperatures
+  expect_export(
+    [mooring12.channel(degrees), mooring12.channel(winds)],
+    "--measure temperature=5..30 --direction wind=0..360",
+    mooring12.table_of("temperature (assumed x 0.001),wind (assumed x 1)", 120, row => {
+      wind = if row == marker_row { ",wind missing (stored 0)" } else { "{winds[row]}," }
+      "{mooring12.decimal(degrees[row], 3)},{wind}"
+    }),
+  )
+}
+
+test "a wind of 351 isn't exported as 95" with scenarios {
+  expect_winds(mooring12.gusty_winds, none)
+}
+
+test "a wind of 0 is a reading between two 358s, and missing between 276 and 274" with scenarios {
+  expect_winds(mooring12.veering_winds, 33)
+}

@@ -44,6 +44,33 @@ pub const bytes_before_currents: List<Int> = [
   18, 64, 20, 58, 92, 65, 108, 71, 1, 38, 9, 98, 104, 41, 28, 22, 61, 26,
 ]
 
+// For a file of 120 records.
+pub const more_temperatures: List<Int> = [
+  10292, 10349, 10570, 10569, 10858, 11051, 11272, 11520, 11790, 12081, 12388, 12579, 12907,
+  13368, 13572, 13902, 14351, 14661, 14955, 15230,
+]
+
+// In degrees.
+pub const gusty_winds: List<Int> = [
+  351, 1, 351, 6, 2, 5, 20, 12, 12, 18, 22, 15, 18, 8, 11, 8, 1, 357, 354, 359, 356, 352, 350,
+  338, 342, 341, 341, 329, 329, 317, 324, 313, 317, 332, 312, 331, 329, 327, 334, 337, 343, 338,
+  339, 343, 344, 353, 352, 7, 352, 0, 3, 359, 24, 0, 13, 12, 25, 2, 19, 7, 8, 2, 7, 353, 356, 356,
+  1, 332, 352, 345, 333, 335, 328, 339, 328, 325, 324, 324, 324, 321, 340, 318, 310, 333, 336,
+  342, 342, 346, 352, 359, 354, 358, 15, 10, 3, 25, 17, 10, 8, 17, 10, 8, 5, 8, 15, 4, 355, 4,
+  357, 358, 357, 345, 342, 339, 330, 338, 339, 330, 326, 324,
+]
+
+// Its first 0 is a true north, and its second is a marker.
+pub const veering_winds: List<Int> = [
+  318, 326, 327, 337, 339, 344, 352, 352, 354, 358, 0, 358, 359, 354, 354, 351, 346, 341, 336,
+  334, 329, 323, 318, 310, 307, 302, 298, 290, 287, 280, 281, 275, 276, 0, 274, 281, 282, 284,
+  289, 293, 299, 301, 306, 311, 316, 324, 328, 337, 336, 342, 346, 348, 358, 352, 357, 357, 1,
+  352, 356, 350, 348, 343, 341, 332, 329, 324, 322, 307, 310, 303, 295, 292, 287, 288, 282, 279,
+  278, 278, 278, 278, 286, 281, 281, 292, 296, 302, 307, 312, 319, 326, 329, 334, 344, 345, 346,
+  356, 356, 355, 355, 359, 356, 354, 352, 351, 350, 343, 337, 336, 329, 325, 320, 312, 306, 301,
+  294, 293, 290, 285, 281, 279,
+]
+
 pub data Record { time: Int, temperature: Int, pressure: Int, status: u8? = none, note: Text = "" }
 
 pub fn records() -> List<Record> {
