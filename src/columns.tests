@@ -165,3 +165,38 @@ test "an integer is a customary marker just if its bytes are those of a listed o
     expect is_customary_marker(F64(raw), encoding) == patterns.has(number.floor_mod(values))
   }
 }
+
+type Veer = Int where -3 <= it <= 3
+
+test "a direction's 0 is missing just where it jumps, going the short way round" (
+  before: Veer,
+  after: Veer,
+  markers: Outage,
+  is_backing: Bool,
+) {
+  (conversion, per_degree) = each((Conversion.scaled(0), 1.0), (Conversion.scaled(-2), 100.0))
+
+  // It comes up to north in row 20, and then goes through or turns back.
+  pace = if is_backing { -3 } else { 3 }
+  degrees = List.filled_by(100, row => F64(match row {
+    19 => before
+    20 => 0
+    21 => after
+    _ if row < 20 => pace * (row - 20)
+    else => pace * (row - 20) * if after * pace < 0 { -1 } else { 1 }
+  }))
+
+  low = each(0.0, -180.0)
+  var raws = made_up.wrapped(degrees, low).map(value => per_degree * value)
+  lost = List.filled_by(markers, index => 40 + 2 * index)
+  for row in lost { raws[row] = 0.0 }
+
+  expect Column(raws, :int32, conversion, made_up.wind(low)).cells.map(cell => cell is :missing)
+    == List.filled_by(100, row => lost.has(row))
+}
+
+test "a direction's own marker is off the compass, so it jumps however near it is a turn later" {
+  var raws = made_up.wrapped(made_up.rounded(made_up.drifting(100, 40.0, 10.0)))
+  for row in [20, 50, 80] { raws[row] = 400.0 }
+  expect Column(raws, :int16, :scaled(0), made_up.wind()).markers == [400.0]
+}

@@ -391,3 +391,20 @@ test "however the sensors start out, the true grouping is given" (
     .map(layout => (layout.division.header, layout.division.records))
     .has((lead.size, if lost == 0 { 100 } else { 99 }))
 }
+
+test "a direction carries on across north, into records at either end with no good clock" (
+  count: Few,
+  has_clock: Bool,
+) {
+  // It passes north just inside the first few records, and the last few.
+  degrees = List.filled_by(100, row => F64(2 * (min(row, 99 - row) - count) + 1))
+  var clock = Channel { packing: :little(4), values: made_up.ticking(100) }
+  for row in 0..count {
+    clock.values[row] = bad_time(:unset, row, 1)
+    clock.values[99 - row] = bad_time(:unset, 99 - row, 1)
+  }
+
+  wind = Channel { packing: :little_f32, values: made_up.wrapped(degrees) }
+  wanted = made_up.mooring_quantities()[..Int(has_clock)] + [made_up.wind()]
+  expect best(filler(:text, 64) + made_up.records([clock, wind]), wanted)[0].division.records == 100
+}

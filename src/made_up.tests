@@ -113,3 +113,12 @@ pub fn candidate(quantity: Quantity, format: Format, conversion: Conversion) -> 
     other_conversions: [],
   }
 }
+
+// Brings each bearing into the turn that begins at `low`.
+pub fn wrapped(degrees: [F64], low: F64 = 0.0) -> List<F64> {
+  degrees.map(value => low + (value - low).floor_mod(360.0))
+}
+
+pub fn wind(low: F64 = 0.0) -> Quantity {
+  Quantity { name: "wind", role: :measurement, low, high: low + 360.0, wraps: true }
+}

@@ -150,3 +150,31 @@ test "a guess that's too poor to tie with a field costs it nothing" (
   wide.outage = Outage { position: 0, is_customary }
   expect doubt_parts([narrow, wide], [byte, 1, 2, 3], 4)[0].fit.points == 100
 }
+
+type Bearing = Int where -60 <= it <= 60
+type Swing = Int where 10 <= it <= 400
+
+test "a direction scores the same wherever north is" (
+  bearing: Bearing,
+  swing: Swing,
+  is_held: Bool,
+  seed: Int,
+) {
+  var degrees = made_up.rounded(made_up.drifting(300, 0.0, F64(swing), seed))
+  if is_held {
+    for row in 100..120 { degrees[row] = F64(swing + 50) }
+  }
+
+  // Half a degree off, it's never a marker's number.
+  found = [F64(bearing) + 0.5, 180.5].map(middle => {
+    values = made_up.wrapped(degrees.map(value => value + middle)).map(value => 10.0 * value)
+    file = made_up.records([Channel { packing: :little(2), values }])
+    place = little(0, :int16)
+    positions = place.positions(Span { start: 0, end: file.size }, 2)
+    trial = Trial { place, positions, raws: fields.decode(file, positions, place.format) }
+    try_as(made_up.wind(), :scaled(-1), trial, file, 2) else panic("the wind wasn't found")
+  })
+
+  expect (found[0].fit.points - found[1].fit.points).abs() <= 1
+  expect found[0].reach.is_near(found[1].reach, 1e-6)
+}
