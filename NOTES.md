@@ -35,6 +35,9 @@ None.
   its bytes as signed or unsigned, so 55537 in 16 bits is -9999. Any other value has to be out of
   range, jump away, and occur at least three times. A run counts as jumping if it begins with a jump,
   so a gauge that empties and then rests at 0 has those zeros marked missing.
+- A direction's 0 is a reading if those on both sides are a small step away, even if they only touch
+  north and go back, and 0 is a marker elsewhere. A value outside a direction's range isn't on the
+  compass, so a marker of 400 jumps away from 40.
 - A value that the readings jump to and hold, far from all the others, counts toward the limit on
   gaps even if it's in range. It's still exported as a reading.
 - A field is dropped for its gaps only if it's over a limit both in the stretch of the file that

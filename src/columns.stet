@@ -4,6 +4,7 @@ part markers
 import ./conversions { Conversion }
 import ./fields { Encoding }
 import ./quantities { Quantity }
+import ./turns
 
 pub type Cell = reading(F64) | missing | out_of_range
 
@@ -37,11 +38,13 @@ pub fn Column.new(
   }
 
   // A customary marker that jumps away from the readings is never a reading, even if it's in range.
-  // But a lone one that they drift through is.
+  // But a lone one that they drift through is, and so is a direction's 0 that they come up to.
   spec is_ordinary = result.raws.map(raw => is_unsuspected(raw, encoding, conversion, quantity))
-  spec jump = reach(result.raws.filter(raw => is_unsuspected(raw, encoding, conversion, quantity)))
+  spec turn = stored_turn(conversion, quantity)
+  spec jump =
+    reach(result.raws.filter(raw => is_unsuspected(raw, encoding, conversion, quantity)), turn)
   claim every at, raw in result.raws {
-    if is_customary_marker(raw, encoding) and jumps_away(result.raws, is_ordinary, at, jump) {
+    if is_customary_marker(raw, encoding) and jumps_away(result.raws, is_ordinary, at, jump, turn) {
       result.cells[at] is :missing
     }
   }
@@ -49,7 +52,7 @@ pub fn Column.new(
   claim every at, raw in result.raws {
     if raw.is_finite()
         and quantity.allows(conversion.apply(raw))
-        and drifts_through(result.raws, is_ordinary, at, jump) {
+        and drifts_through(result.raws, is_ordinary, at, jump, turn) {
       result.cells[at] is :reading(_)
     }
   }
@@ -104,18 +107,21 @@ spec fn is_nearest(is_ordinary: [Bool], side: Int, row: Int) -> Bool {
 }
 
 // Whether there are ordinary readings, and the nearest on each side is over `jump` from this row.
-spec fn jumps_away(raws: [F64], is_ordinary: [Bool], row: Int, jump: F64) -> Bool {
+spec fn jumps_away(raws: [F64], is_ordinary: [Bool], row: Int, jump: F64, turn: F64) -> Bool {
   0 <= row < raws.size and is_ordinary.has(true) and every side, raw in raws {
-    if is_nearest(is_ordinary, side, row) { (raw - raws[row]).abs() > jump }
+    if is_nearest(is_ordinary, side, row) { turns.step(raws[row], raw, turn).abs() > jump }
   }
 }
 
-// Whether the row lies between ordinary readings just before and after it, by small steps.
-spec fn drifts_through(raws: [F64], is_ordinary: [Bool], row: Int, jump: F64) -> Bool {
+// Whether the row lies between ordinary readings just before and after it, by small steps. A
+// direction that only touches north and turns back counts too.
+spec fn drifts_through(raws: [F64], is_ordinary: [Bool], row: Int, jump: F64, turn: F64) -> Bool {
   if not (is_between_ordinary(is_ordinary, row) and row + 1 < raws.size) { return false }
 
-  (before, after) = (raws[row - 1] - raws[row], raws[row + 1] - raws[row])
-  not (before * after > 0.0) and is_small(before, jump) and is_small(after, jump)
+  before = turns.step(raws[row], raws[row - 1], turn)
+  after = turns.step(raws[row], raws[row + 1], turn)
+  is_north = raws[row] == 0.0 and turn != turns.never_wraps
+  (is_north or not (before * after > 0.0)) and is_small(before, jump) and is_small(after, jump)
 }
 
 spec fn is_between_ordinary(is_ordinary: [Bool], row: Int) -> Bool {
@@ -123,6 +129,11 @@ spec fn is_between_ordinary(is_ordinary: [Bool], row: Int) -> Bool {
 }
 
 spec fn is_small(step: F64, jump: F64) -> Bool { step.abs() <= 0.4 * jump and step.abs() <= jump }
+
+// Returns a full turn of the quantity, in stored numbers.
+fn stored_turn(conversion: Conversion, quantity: Quantity) -> F64 {
+  if quantity.wraps { quantity.turn() / conversion.apply(1.0) } else { turns.never_wraps }
+}
 
 fn classify(raw: F64, value: F64, is_marker: Bool, quantity: Quantity) -> Cell {
   if not raw.is_finite() or is_marker { return :missing }
@@ -154,26 +165,28 @@ pub fn Column.longest_outage(self) -> Size? {
   last
 }
 
-// Returns the differences between neighbors.
-pub fn steps(values: [F64]) -> List<F64> {
+// Returns the differences between neighbors, the short way round if they wrap.
+pub fn steps(values: [F64], turn: F64) -> List<F64> {
   claim result.size == max(values.size - 1, 0)
-  claim every at, step in result { identical(step, values[at + 1] - values[at]) }
+  claim every at, step in result {
+    identical(step, turns.step(values[at], values[at + 1], turn))
+  }
 
-  List.filled_by(max(values.size - 1, 0), at => values[at + 1] - values[at])
+  List.filled_by(max(values.size - 1, 0), at => turns.step(values[at], values[at + 1], turn))
 }
 
 // A jump is more than this many of the usual changes.
 pub const steps_in_reach = 8.0
 
 // Returns the distance beyond which a value is a jump from these, and not more of their drift.
-pub fn reach(values: [F64]) -> F64 {
-  spec moves = steps(values).filter(step => step != 0.0)
+pub fn reach(values: [F64], turn: F64) -> F64 {
+  spec moves = steps(values, turn).filter(step => step != 0.0)
   claim identical(
     result,
     if moves.is_empty() { 0.0 } else { 8.0 * moves.sum(step => step.abs()) / F64(moves.size) },
   )
 
-  changes = steps(values).filter(step => step != 0.0)
+  changes = steps(values, turn).filter(step => step != 0.0)
   if changes.is_empty() {
     0.0
   } else {
@@ -183,13 +196,15 @@ pub fn reach(values: [F64]) -> F64 {
 
 // Returns the values that the readings jump to and then hold, and that no other reading comes near.
 // That's how a run of a logger's own marker looks at a scale that brings it into range.
-pub fn plateaus(readings: [F64]) -> List<F64> {
+pub fn plateaus(readings: [F64], turn: F64) -> List<F64> {
   var held = List<(F64, F64)>()  // each value that's repeated, with the jump to or from it
   for at in 1..readings.size {
     (before, after) = (readings[at - 1], readings[at])
     if before == after { continue }
-    if readings.get(at - 2) == before { held.push((before, (after - before).abs())) }
-    if readings.get(at + 1) == after { held.push((after, (after - before).abs())) }
+
+    change = turns.step(before, after, turn).abs()
+    if readings.get(at - 2) == before { held.push((before, change)) }
+    if readings.get(at + 1) == after { held.push((after, change)) }
   }
 
   var found = List<F64>()
@@ -197,21 +212,22 @@ pub fn plateaus(readings: [F64]) -> List<F64> {
     (value, _) = held.max_by(each => each.1) else break
     held.retain(each => each.0 != value)
     others = readings.filter(other => other != value and not found.has(other))
-    jump = reach(others)
-    if others.all(other => (other - value).abs() > jump) { found.push(value) }
+    jump = reach(others, turn)
+    if others.all(other => turns.step(value, other, turn).abs() > jump) { found.push(value) }
   }
 
   found
 }
 
 // Returns whether the readings lie in two bands far apart, and stay in each for a while.
-pub fn is_split(readings: [F64]) -> Bool {
+pub fn is_split(wrapped: [F64], turn: F64) -> Bool {
+  readings = turns.unrolled(wrapped, turn)
   low = readings.min_by(value => value) else return false
   high = readings.max_by(value => value) else return false
   middle = (low + high) / 2.0
   if readings.any(value => (value - middle).abs() <= (high - low) / 4.0) { return false }
 
   upper = readings.count(value => value > middle)
-  crossings = steps(readings).count(step => step.abs() > (high - low) / 2.0)
+  crossings = steps(readings, turns.never_wraps).count(step => step.abs() > (high - low) / 2.0)
   crossings < min(upper, readings.size - upper)
 }

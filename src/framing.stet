@@ -279,7 +279,8 @@ fn Cycle.vote(self, file: [u8], occurrence: Size, inward: Int) -> Int {
     :missing | :out_of_range if @is_clockless_outage(file, occurrence) => 0
     :missing | :out_of_range => vote_against * weight
     :reading(value) => if field.quantity.role is :measurement {
-      is_near = nearby(column, row, inward).any(other => (other - value).abs() <= field.reach)
+      is_near = nearby(column, row, inward)
+        .any(other => field.quantity.step(value, other).abs() <= field.reach)
       if is_near { vote_for } else { vote_against }
     } else {
       match nearby(column, row, inward).first().map(other => F64(inward) * (other - value)) {

@@ -426,3 +426,14 @@ test "a wind of 351 isn't exported as 95" with scenarios {
 test "a wind of 0 is a reading between two 358s, and missing between 276 and 274" with scenarios {
   expect_winds(mooring12.veering_winds, 33)
 }
+
+test "the evidence says that a direction wraps, and not that a measurement does" with scenarios {
+  with_file(mooring12.file_of([mooring12.channel(mooring12.veering_winds)]), () => {
+    report = run_command("buoy.bin -c time=2018-01-01..2021-12-31 --direction wind=0..360").stdout
+    expect report.contains("It wraps, so its steps are taken the short way round.")
+    expect report.contains("119 in range, from 0 to 359; 1 missing, marked 0.")
+
+    straight = run_command("buoy.bin -c time=2018-01-01..2021-12-31 -m wind=0..360").stdout
+    expect not straight.contains("wraps") and straight.contains("; 2 missing, marked 0.")
+  })
+}

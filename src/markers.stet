@@ -100,15 +100,18 @@ fn find_markers(
   }
 
   spec is_plain = raws.map(raw => is_unsuspected(raw, encoding, conversion, quantity))
-  spec its_jump = reach(raws.filter(raw => is_unsuspected(raw, encoding, conversion, quantity)))
+  spec its_turn = stored_turn(conversion, quantity)
+  spec its_jump =
+    reach(raws.filter(raw => is_unsuspected(raw, encoding, conversion, quantity)), its_turn)
   claim every at, raw in raws {
-    if is_customary_marker(raw, encoding) and jumps_away(raws, is_plain, at, its_jump) {
+    if is_customary_marker(raw, encoding) and jumps_away(raws, is_plain, at, its_jump, its_turn) {
       result.has(raw) and not is_spared[at]
     }
   }
 
   claim every at, raw in raws {
-    if quantity.allows(conversion.apply(raw)) and drifts_through(raws, is_plain, at, its_jump) {
+    if quantity.allows(conversion.apply(raw))
+        and drifts_through(raws, is_plain, at, its_jump, its_turn) {
       is_spared[at] or not result.has(raw)
     }
   }
@@ -129,7 +132,8 @@ fn find_markers(
     if is_ordinary[at] { ordinary.push(raw) }
   }
 
-  jump = reach(ordinary)
+  turn = stored_turn(conversion, quantity)
+  jump = reach(ordinary, turn)
   var markers = List<F64>()
   for done, suspect in suspects {
     invariant every at, raw in raws {
@@ -139,7 +143,7 @@ fn find_markers(
     }
 
     invariant every at, raw in raws {
-      if is_customary_marker(raw, encoding) and jumps_away(raws, is_ordinary, at, jump) {
+      if is_customary_marker(raw, encoding) and jumps_away(raws, is_ordinary, at, jump, turn) {
         not is_spared[at] and (markers.has(raw) or not suspects[..done].has(raw))
       }
     }
@@ -164,13 +168,17 @@ fn find_markers(
 
     // If it jumps repeatedly, smaller jumps will do, since the readings may well drift past it.
     limit = if raws.count(raw => raw == suspect) >= min_repeats { 0.4 * jump } else { jump }
-    is_usual = stands_apart(suspect, raws, is_ordinary, limit)
     if not is_in_range {
-      if is_usual { markers.push(suspect) }
+      // It's off a direction's compass, so there's no short way round to it.
+      if stands_apart(suspect, raws, is_ordinary, limit, turns.never_wraps) {
+        markers.push(suspect)
+      }
+
       continue
     }
 
-    if spare_readings(suspect, raws, is_ordinary, edit is_spared, jump, is_usual, limit) {
+    is_usual = stands_apart(suspect, raws, is_ordinary, limit, turn)
+    if spare_readings(suspect, raws, is_ordinary, edit is_spared, jump, is_usual, limit, turn) {
       markers.push(suspect)
     }
   }
@@ -197,6 +205,7 @@ fn spare_readings(
   jump: F64,
   is_usual: Bool,
   limit: F64,
+  turn: F64,
 ) -> Bool {
   proved require is_spared.size == raws.size and is_ordinary.size == raws.size
   proved require every at, raw in raws {
@@ -209,14 +218,17 @@ fn spare_readings(
   }
 
   claim every at, raw in raws {
-    if raw == suspect and jumps_away(raws, is_ordinary, at, jump) { result and not is_spared[at] }
+    if raw == suspect and jumps_away(raws, is_ordinary, at, jump, turn) {
+      result and not is_spared[at]
+    }
   }
 
   claim every at, raw in raws {
-    if raw == suspect and drifts_through(raws, is_ordinary, at, jump) { is_spared[at] }
+    if raw == suspect and drifts_through(raws, is_ordinary, at, jump, turn) { is_spared[at] }
   }
 
-  sightings = find_sightings(suspect, raws, is_ordinary)
+  sightings = find_sightings(suspect, raws, is_ordinary, turn)
+  is_north = suspect == 0.0 and turn != turns.never_wraps
   var is_ever_marker = false
   for done, sighting in sightings {
     invariant every at, raw in raws {
@@ -225,18 +237,19 @@ fn spare_readings(
 
     invariant every earlier in sightings[..done] {
       every row in earlier.rows {
-        (if jumps_away(raws, is_ordinary, row, jump) { is_ever_marker and not is_spared[row] })
-          and (if drifts_through(raws, is_ordinary, row, jump) { is_spared[row] })
+        (if jumps_away(raws, is_ordinary, row, jump, turn) {
+          is_ever_marker and not is_spared[row]
+        }) and (if drifts_through(raws, is_ordinary, row, jump, turn) { is_spared[row] })
       }
     }
 
-    is_marker = sighting.jumps(jump) or (is_usual and not sighting.blends(limit))
+    is_marker = sighting.jumps(jump) or (is_usual and not sighting.blends(limit, is_north))
     prove every row in sighting.rows {
-      if jumps_away(raws, is_ordinary, row, jump) { is_marker }
+      if jumps_away(raws, is_ordinary, row, jump, turn) { is_marker }
     }
 
     prove every row in sighting.rows {
-      if drifts_through(raws, is_ordinary, row, jump) { not is_marker }
+      if drifts_through(raws, is_ordinary, row, jump, turn) { not is_marker }
     }
 
     if is_marker { is_ever_marker = true }
@@ -255,14 +268,14 @@ fn spare_readings(
 
 // Returns whether the suspect is usually more than `limit` from the readings on both sides. A run
 // only has to begin with a jump, since the readings may drift near it while the sensor is out.
-fn stands_apart(suspect: F64, raws: [F64], is_ordinary: [Bool], limit: F64) -> Bool {
+fn stands_apart(suspect: F64, raws: [F64], is_ordinary: [Bool], limit: F64, turn: F64) -> Bool {
   proved require is_ordinary.size == raws.size
   proved require every at, raw in raws {
     if raw == suspect { not is_ordinary[at] }
   }
 
   var balance = 0
-  for sighting in find_sightings(suspect, raws, is_ordinary) {
+  for sighting in find_sightings(suspect, raws, is_ordinary, turn) {
     count = sighting.rows.size
     is_outage = count > 1 and sighting.offsets.first() is some(offset) and offset.abs() > limit
     if is_outage or sighting.jumps(limit) { balance += count } else { balance -= count }
@@ -275,30 +288,37 @@ fn stands_apart(suspect: F64, raws: [F64], is_ordinary: [Bool], limit: F64) -> B
 data Sighting { rows: List<Size>, offsets: List<F64> }
 
 // Whether the row holds the suspect, and the offsets are those of its nearest ordinary readings.
-spec fn Sighting.describes(self, row: Int, suspect: F64, raws: [F64], is_ordinary: [Bool]) -> Bool {
+spec fn Sighting.describes(
+  self,
+  row: Int,
+  suspect: F64,
+  raws: [F64],
+  is_ordinary: [Bool],
+  turn: F64,
+) -> Bool {
   0 <= row < raws.size
     and raws[row] == suspect
     and (if is_ordinary.has(true) { not @offsets.is_empty() })
     and (every offset in @offsets {
       any side, raw in raws {
-        is_nearest(is_ordinary, side, row) and identical(offset, raw - suspect)
+        is_nearest(is_ordinary, side, row) and identical(offset, turns.step(suspect, raw, turn))
       }
     })
     and if is_between_ordinary(is_ordinary, row) and row + 1 < raws.size {
       @offsets.size == 2
-        and identical(@offsets[0], raws[row - 1] - suspect)
-        and identical(@offsets[1], raws[row + 1] - suspect)
+        and identical(@offsets[0], turns.step(suspect, raws[row - 1], turn))
+        and identical(@offsets[1], turns.step(suspect, raws[row + 1], turn))
     }
 }
 
-fn find_sightings(suspect: F64, raws: [F64], is_ordinary: [Bool]) -> List<Sighting> {
+fn find_sightings(suspect: F64, raws: [F64], is_ordinary: [Bool], turn: F64) -> List<Sighting> {
   proved require is_ordinary.size == raws.size
   proved require every at, raw in raws {
     if raw == suspect { not is_ordinary[at] }
   }
 
   claim every sighting in result {
-    every row in sighting.rows { sighting.describes(row, suspect, raws, is_ordinary) }
+    every row in sighting.rows { sighting.describes(row, suspect, raws, is_ordinary, turn) }
   }
 
   claim every at, raw in raws {
@@ -314,7 +334,7 @@ fn find_sightings(suspect: F64, raws: [F64], is_ordinary: [Bool]) -> List<Sighti
     invariant every row in rows { (before else -1) < row < at and raws[row] == suspect }
     invariant at < raws.size or rows.is_empty()
     invariant every sighting in found {
-      every row in sighting.rows { sighting.describes(row, suspect, raws, is_ordinary) }
+      every row in sighting.rows { sighting.describes(row, suspect, raws, is_ordinary, turn) }
     }
 
     invariant every row in 0..at {
@@ -326,7 +346,7 @@ fn find_sightings(suspect: F64, raws: [F64], is_ordinary: [Bool]) -> List<Sighti
     if raw == suspect { rows.push(at) }
     if not rows.is_empty() and (is_ordinary[at] or at == raws.size - 1) {
       after: Size? = if is_ordinary[at] { at } else { none }
-      found.push(Sighting(replace(edit rows, []), before, after, suspect, raws, is_ordinary))
+      found.push(Sighting(replace(edit rows, []), before, after, suspect, raws, is_ordinary, turn))
     }
 
     if is_ordinary[at] { before = at }
@@ -343,6 +363,7 @@ fn Sighting.new(
   suspect: F64,
   raws: [F64],
   is_ordinary: [Bool],
+  turn: F64,
 ) -> Sighting {
   proved require is_ordinary.size == raws.size and not rows.is_empty()
   proved require if before is some(side) { side < raws.size and is_ordinary[side] }
@@ -353,7 +374,7 @@ fn Sighting.new(
   }
 
   claim result.rows == old rows
-  claim every row in result.rows { result.describes(row, suspect, raws, is_ordinary) }
+  claim every row in result.rows { result.describes(row, suspect, raws, is_ordinary, turn) }
 
   var sides = List<Size>()
   if before is some(side) { sides.push(side) }
@@ -361,7 +382,9 @@ fn Sighting.new(
 
   // The readings may have drifted far during some other gap, so one right beside it says more.
   beside = sides.filter(side => side == rows[0] - 1 or side == rows[rows.size - 1] + 1)
-  offsets = (if beside.is_empty() { sides } else { beside }).map(side => raws[side] - suspect)
+  offsets = (if beside.is_empty() { sides } else { beside }).map(
+    side => turns.step(suspect, raws[side], turn)
+  )
   Sighting { rows, offsets }
 }
 
@@ -369,8 +392,10 @@ fn Sighting.jumps(self, jump: F64) -> Bool {
   not @offsets.is_empty() and @offsets.all(offset => offset.abs() > jump)
 }
 
-// Returns whether the readings drift through the suspect, or rest on it for a spell.
-fn Sighting.blends(self, limit: F64) -> Bool {
-  is_turn = @offsets is [before, after] and before * after > 0.0
-  @offsets.all(offset => offset.abs() <= limit) and (not is_turn or @rows.size >= min_repeats)
+// Returns whether the readings drift through the suspect, or rest on it for a spell. A direction
+// may also just touch north, and go back the way that it came.
+fn Sighting.blends(self, limit: F64, is_north: Bool) -> Bool {
+  goes_back = @offsets is [before, after] and before * after > 0.0
+  @offsets.all(offset => offset.abs() <= limit)
+    and (is_north or not goes_back or @rows.size >= min_repeats)
 }

@@ -1,5 +1,6 @@
 // What the buoy probably measured, with a believable range for each, as the user describes it.
 import time
+import ./turns
 
 // A `calendar` clock's values and range are in seconds since 1970. An `elapsed` clock's are in
 // whatever unit the user chose.
@@ -14,6 +15,13 @@ pub data Quantity {
 }
 
 pub fn Quantity.allows(self, value: F64) -> Bool { @low <= value and value <= @high }
+
+pub fn Quantity.turn(self) -> F64 {
+  if @wraps { @high - @low } else { turns.never_wraps }
+}
+
+// Returns the change between two readings, which for a direction is the short way round.
+pub fn Quantity.step(self, from: F64, to: F64) -> F64 { turns.step(from, to, @turn()) }
 
 pub table Mistake | message: Str {
   no_range        | "write it as NAME=LOW..HIGH"

@@ -212,6 +212,10 @@ fn evidence(layout: Layout, columns: [Column]) -> Text {
   for index, field in layout.fields {
     text.add("{field.candidate.quantity.name}: {field.candidate.fit.points} points. ")
     text.add(behavior(field.candidate))
+    if field.candidate.quantity.wraps {
+      text.add("  It wraps, so its steps are taken the short way round.\n")
+    }
+
     text.add(indented(tally(field.candidate, columns[index]) + alternatives(field, layout)))
   }
 

@@ -3,6 +3,7 @@ import ./columns { Column }
 import ./conversions { Conversion }
 import ./fields { Encoding }
 import ./quantities { Quantity }
+import ./turns
 
 pub const max_points = 100
 const min_points = 20
@@ -107,7 +108,7 @@ fn is_over(percent: Int, part: Int, whole: Size) -> Bool { 100 * part > percent 
 // A run of one far value would make anything look smooth, and fill the range. It stays in the
 // table, since it can't be told from a reading, but it's scored as a gap.
 fn find_plateaus(readings: [F64], quantity: Quantity) -> List<F64> {
-  if quantity.role is :measurement { columns.plateaus(readings) } else { [] }
+  if quantity.role is :measurement { columns.plateaus(readings, quantity.turn()) } else { [] }
 }
 
 // Returns none if the column is implausible. It may be only some of the field's records, so the
@@ -136,7 +137,7 @@ pub fn judge(
     + 10.0 * share(missing, records)
     + F64(column.markers.count(marker => not columns.is_customary_marker(marker, encoding)))
     + F64(plateaus.size)
-    + doubt_in_held(held, readings)
+    + doubt_in_held(held, readings, quantity)
     + doubt_in_encoding(encoding)
     + doubt_in_conversion(conversion, encoding, quantity)
   points = try (merit - doubts).round().to_int(min_points, max_points)
@@ -146,14 +147,14 @@ pub fn judge(
 fn share(part: Int, whole: Int) -> F64 { F64(part) / F64(whole) }
 
 // Returns the steps that aren't zero, from the lowest up, unless there are too few to judge.
-fn sorted_changes(readings: [F64]) -> List<F64>? {
-  changes = columns.steps(readings).filter(step => step != 0.0)
+fn sorted_changes(readings: [F64], turn: F64) -> List<F64>? {
+  changes = columns.steps(readings, turn).filter(step => step != 0.0)
   if changes.size < min_changes { none } else { changes.sorted_by(step => step) }
 }
 
 // Most of the merit is for advancing, and the rest for a steady pace.
 fn judge_clock(readings: [F64]) -> Verdict? {
-  changes = try sorted_changes(readings)
+  changes = try sorted_changes(readings, turns.never_wraps)
   forward = share(changes.count(step => step > 0.0), changes.size)
   if forward < min_forward { return none }
 
@@ -183,17 +184,22 @@ fn judge_measurement(
   if encoding.kind is :float { return as_read }
 
   format_size = conversion.apply(encoding.count_values())
-  steps = columns.steps(readings)
-  flips = steps.filter(step => is_flip(step, format_size))
+  turn = quantity.turn()
+  steps = columns.steps(readings, turns.never_wraps)
+  flips = steps.filter(step => is_flip(step, format_size, turn))
   if flips.is_empty() { return as_read }
 
   var drifted = copy readings, shift = 0.0
   for at, step in steps {
-    if is_flip(step, format_size) {
+    if is_flip(step, format_size, turn) {
       shift += if step > 0.0 { -format_size } else { format_size }
     }
 
     drifted[at + 1] += shift
+  }
+
+  if quantity.wraps {
+    for edit value in drifted { value = value.floor_mod(turn) }
   }
 
   drifting_on = try judge_drift(drifted, encoding, quantity)
@@ -201,24 +207,27 @@ fn judge_measurement(
   verdict.is_significant = as_read.is_significant and drifting_on.is_significant
 
   // A spike can cross half of a format too, but it seldom lands just a step round the end.
-  reach = columns.reach(drifted)
+  reach = columns.reach(drifted, turn)
   if flips.any(step => format_size - step.abs() <= reach) { verdict.merit -= flip_doubt }
   verdict
 }
 
 // Returns whether the step would be shorter round the ends of the format.
-fn is_flip(step: F64, format_size: F64) -> Bool { format_size - step.abs() < step.abs() }
+fn is_flip(step: F64, format_size: F64, turn: F64) -> Bool {
+  format_size - step.abs() < turns.step(0.0, step, turn).abs()
+}
 
 fn judge_drift(readings: [F64], encoding: Encoding, quantity: Quantity) -> Verdict? {
-  changes = try sorted_changes(readings)
-  ordered = readings.sorted_by(value => value)
+  turn = quantity.turn()
+  changes = try sorted_changes(readings, turn)
+  ordered = turns.unrolled(readings, turn).sorted_by(value => value)
 
   // A status flag changes seldom, so it would look very smooth.
-  levels = 1 + columns.steps(ordered).count(step => step != 0.0)
+  levels = 1 + columns.steps(ordered, turns.never_wraps).count(step => step != 0.0)
   if levels < min_levels { return none }
 
   mean_step = changes.sum(step => step.abs()) / F64(readings.size - 1)
-  roughness = mean_step / mean_difference(ordered)
+  roughness = mean_step / mean_difference(ordered, turn)
 
   // A reading that just repeats the one before is weaker evidence than one that moves a little.
   significance = (1.0 - roughness) * F64(min(readings.size, 2 * changes.size)).sqrt()
@@ -242,11 +251,22 @@ fn is_counting(changes: [F64], readings: Size) -> Bool {
   share(fixed, changes.size) >= 0.8 and (fixed >= 40 or share(fixed, readings) >= 0.8)
 }
 
-// Returns the mean distance between all pairs of these sorted values.
-fn mean_difference(ordered: [F64]) -> F64 {
+// Returns the mean distance between all pairs of these sorted values, the short way round.
+fn mean_difference(ordered: [F64], turn: F64) -> F64 {
   var total = 0.0
   for at in 1..ordered.size {
     total += (ordered[at] - ordered[at - 1]) * F64(at) * F64(ordered.size - at)
+  }
+
+  // The first `far` values are over half a turn below this one, and so are nearer the other way.
+  var far = 0, far_sum = 0.0
+  for value in ordered {
+    while turns.wraps_between(ordered[far], value, turn) {
+      far_sum += ordered[far]
+      far += 1
+    }
+
+    if far > 0 { total -= F64(far) * (2.0 * value - turn) - 2.0 * far_sum }
   }
 
   total / (F64(ordered.size) * F64(ordered.size - 1) / 2.0)
@@ -277,13 +297,16 @@ fn doubt_in_conversion(conversion: Conversion, encoding: Encoding, quantity: Qua
 
 // Values that are held in a run cost about what they would as scattered spikes, so that the run
 // gives a wrong scale no lead. But the scale may be right, so they never cost enough to sink it.
-fn doubt_in_held(held: [F64], readings: [F64]) -> F64 {
+fn doubt_in_held(held: [F64], readings: [F64], quantity: Quantity) -> F64 {
   if held.is_empty() { return 0.0 }
 
-  ordered = readings.sorted_by(value => value)
-  median = ordered[ordered.size / 2]
-  added_step = 2.0 * held.sum(value => (value - median).abs()) / F64(held.size + ordered.size)
-  roughness = added_step / (added_step + mean_difference(ordered))
+  turn = quantity.turn()
+  ordered = turns.unrolled(readings, turn).sorted_by(value => value)
+  middle = ordered[ordered.size / 2]
+  median = if middle > quantity.high { middle - turn } else { middle }
+  distance = held.sum(value => quantity.step(median, value).abs())
+  added_step = 2.0 * distance / F64(held.size + ordered.size)
+  roughness = added_step / (added_step + mean_difference(ordered, turn))
   min(F64(max_points) * roughness * roughness, 15.0)
 }
 

@@ -65,9 +65,10 @@ test "a clock has to advance, though it may be set back once" {
 
 test "the mean difference is that of all pairs" (numbers: List<u8>) {
   values = (numbers + [0, 1]).map(number => F64(number))
-  total = values.sum(a => values.sum(b => (a - b).abs()))
+  turn = each(turns.never_wraps, 255.0, 360.0)
+  total = values.sum(a => values.sum(b => min((a - b).abs(), turn - (a - b).abs())))
   pairs = F64(values.size * (values.size - 1))
-  expect mean_difference(values.sorted_by(value => value)).is_near(total / pairs, 1e-9)
+  expect mean_difference(values.sorted_by(value => value), turn).is_near(total / pairs, 1e-9)
 }
 
 test "water that only warms isn't taken for a counter" {

@@ -2,6 +2,7 @@ import random
 import ./columns
 import ./framing
 import ./made_up { Channel }
+import ./turns
 
 fn measurements(descriptions: [Str]) -> List<Quantity> {
   descriptions.map(description => quantities.parse_measurement(description))
@@ -302,7 +303,7 @@ test "a field that drifts on past the end of a byte is first, and no guess that 
     field = sketch.fields[1]
     raws = field.read(file, field.place.positions(Span { start: 0, end: file.size }, 8)).raws
     half = 2.0.powi(8 * field.place.format.width() - 1)
-    expect columns.steps(raws).all(step => step.abs() < half)
+    expect columns.steps(raws, turns.never_wraps).all(step => step.abs() < half)
   }
 
   // The low byte with the noise below it needn't flip, and may score the same in hundredths.

@@ -9,6 +9,7 @@ import ./periods { Period, Span }
 import ./quantities { Quantity }
 import ./scoring { Fit }
 import ./ties
+import ./turns
 
 // A long file is judged by runs of records that are spread evenly through it.
 const sample_runs = 16
@@ -315,30 +316,34 @@ fn try_as(
   encoding = place.format.encoding
   column = Column(copy trial.raws, encoding, conversion, quantity)
   var fit = try scoring.judge(column, encoding, conversion, quantity)
-  match carries.shape(file, steps_between_readings(trial, column, length), length, place.format) {
+  turn = quantity.turn()
+  starts = steps_between_readings(trial, column, length, turn)
+  match carries.shape(file, starts, length, place.format) {
     :fragment => return none
     // A rounded float may well have idle low bytes.
     :glued if encoding.kind is not :float => {
       // One byte of a marker, glued to a byte of the next field, gives a band of its own.
-      if columns.is_split(column.readings()) { return none }
+      if columns.is_split(column.readings(), turn) { return none }
 
       fit.points = try scoring.Points.of(fit.points - glued_doubt)
     }
     :glued | :whole => {}
   }
 
-  reach = columns.reach(column.readings())
+  reach = columns.reach(column.readings(), turn)
   outage = find_outage(column, trial.positions, encoding)
   Candidate { quantity, place, conversion, fit, reach, other_conversions: [], outage }
 }
 
-// Returns the positions of the readings that have another reading in the very next record.
-fn steps_between_readings(trial: Trial, column: Column, length: Size) -> List<Size> {
+// Returns the positions of the readings that have another reading in the very next record. A
+// step across north is left out, since its bytes change with no carry.
+fn steps_between_readings(trial: Trial, column: Column, length: Size, turn: F64) -> List<Size> {
   var starts = List<Size>()
   for row in 1..trial.positions.size {
     if trial.positions[row] == trial.positions[row - 1] + length
-        and column.cells[row - 1] is :reading(_)
-        and column.cells[row] is :reading(_) {
+        and column.cells[row - 1] is :reading(from)
+        and column.cells[row] is :reading(to)
+        and not turns.wraps_between(from, to, turn) {
       starts.push(trial.positions[row - 1])
     }
   }
