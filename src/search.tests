@@ -412,3 +412,56 @@ test "the two limits add up to 30% exactly" {
   for row in 60..70 { channels[2].values[row] = F64(row) }
   expect rank(made_up.records(channels), made_up.mooring_quantities())[0].fields.size == 3
 }
+
+// How a wind may be stored, and what's stored for one degree.
+table Vane   | width: Int? | per_degree: F64 {
+  degrees    | 2           | 1.0
+  tenths     | 2           | 10.0
+  hundredths | 2           | 100.0
+  wide       | 4           | 100.0
+  float      | none        | 1.0
+}
+
+type Veer = Int where 12 <= it <= 250
+
+test "a wind that passes north comes first, and not its bytes in part or at another scale" (
+  vane: Vane,
+  veer: Veer,
+  lean: Lean,
+  is_signed: Bool,
+  is_big: Bool,
+  seed: Int,
+) {
+  set_time_limit(120s)
+
+  low = if is_signed { -180.0 } else { 0.0 }
+  middle = low + F64(lean * veer) / 20.0
+  stored =
+    made_up.drifting(220, middle, F64(veer), seed).map(value => (value * vane.per_degree).round())
+  degrees = made_up.wrapped(stored.map(value => value / vane.per_degree), low)
+  wind = Channel {
+    packing: match vane.width {
+      some(width) => if is_big { :big(width) } else { :little(width) }
+      none => if is_big { :big_f32 } else { :little_f32 }
+    },
+    values: made_up.rounded(degrees.map(value => value * vane.per_degree)),
+  }
+
+  // The temperature's bytes would do for a wind, and the wind's for a temperature.
+  water = made_up.drifting(220, 13_400.0, 3000.0, seed: 2)
+  file = made_up.records([
+    Channel { packing: if is_big { :big(4) } else { :little(4) }, values: made_up.ticking(220) },
+    Channel { packing: if is_big { :big(2) } else { :little(2) }, values: water },
+    made_up.random_byte(220, seed),
+    wind,
+    made_up.random_byte(220, seed +% 1),
+  ])
+
+  best = rank(file, wide_ranges()[..2] + [made_up.wind(low)])[0]
+  field = best.fields[2]
+  cells = field.read(
+    file,
+    field.place.positions(Span { start: 0, end: file.size }, best.period.length),
+  ).cells
+  expect cells == wind.values.map(value => columns.Cell.reading(value / vane.per_degree))
+}

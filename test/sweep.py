@@ -33,7 +33,7 @@ MARKERS = {"B": [255], "h": [-9999, -32768, 32767], "H": [65535, 0], "i": [-9999
 OWN_MARKERS = {"B": 222, "h": 30000, "H": 60000, "i": 7777777, "I": 7777777, "f": 5555.5, "d": 5555.5}
 
 # Every file may have scattered markers. These come on top of that.
-TROUBLES = ["none", "outage", "uneven-clock", "bad-clock"]
+TROUBLES = ["none", "outage", "uneven-clock", "bad-clock", "direction"]
 
 
 def some_run(rng, count, longest):
@@ -103,6 +103,24 @@ def sensor(rng, count, order, middle, swing, code, factor, outage, is_own):
     return packed, truth
 
 
+def direction(rng, count, order):
+    """Returns each record's bytes, its true value or None, and the range of a wind that wraps."""
+    low = rng.choice([0, 0, -180])
+    code, factor = rng.choice([("h", 1), ("h", 10), ("h" if low else "H", 100), ("i", 100), ("f", 1)])
+    swing, pace, phase = rng.choice([12, 30, 80, 250]), rng.uniform(0.02, 0.1), rng.uniform(0, 6)
+    middle, noise = low + rng.uniform(-0.7, 0.7) * swing, rng.choice([0.01, 0.05, 0.12])
+    marker, loss = {"h": -32768, "H": 65535, "i": -99999, "f": math.nan}[code], rng.choice([0, 0, 0.05])
+    packed, truth = [], []
+    for row in range(count):
+        value = middle + swing * math.sin(phase + pace * row) + min(swing, 80) * rng.gauss(0, noise)
+        stored = value if code == "f" else round(value * factor)
+        stored = (stored - low * factor) % (360 * factor) + low * factor
+        is_lost = rng.random() < loss
+        packed.append(struct.pack(order + code, marker if is_lost else stored))
+        truth.append(None if is_lost else stored / factor)
+    return packed, truth, f"{low}..{low + 360}"
+
+
 def make_up(seed, trouble):
     """Returns a file, its record length, the options that describe it and its true columns."""
     # The trouble has its own random numbers, so that it doesn't change the seed's layout.
@@ -128,6 +146,10 @@ def make_up(seed, trouble):
         fixed = rng.choice([None, bytes(size), rng.randbytes(size)])
         parts.append([fixed or rng.randbytes(size) for _ in range(count)])
     rng.shuffle(parts)
+    if trouble == "direction":
+        packed, truth["wind"], turn = direction(trouble_rng, count, order)
+        parts.insert(trouble_rng.randint(0, len(parts)), packed)
+        options += ["--direction", f"wind={turn}"]
 
     records = [b"".join(row) for row in zip(*parts)]
     size = rng.choice([0, 7, 32, 100, 512])
