@@ -51,6 +51,8 @@ None.
 - An integer measurement that steps by over half of its format, as from 127 to -128, scores no more
   than if it had drifted on. If that would have been an ordinary step, it loses 15 points as well. So
   a gauge that truly rolls over is still offered, with fewer points.
+- Where a direction passes the ends of its range, with three or more readings on each side, any
+  measurement that reads its bytes and leaps there scores at least 15 points below it.
 - When several formats give the same readings, the narrowest is reported and the others are named.
   They're compared in every record of a first guess at that record length, so a layout that takes in
   more records may differ there. A wider one that scores better is a layout of its own.

@@ -208,7 +208,7 @@ fn judge_measurement(
 
   // A spike can cross half of a format too, but it seldom lands just a step round the end.
   reach = columns.reach(drifted, turn)
-  if flips.any(step => format_size - step.abs() <= reach) { verdict.merit -= flip_doubt }
+  if flips.any(step => format_size - step.abs() <= reach) { verdict.merit -= F64(flip_doubt) }
   verdict
 }
 
@@ -275,7 +275,7 @@ fn mean_difference(ordered: [F64], turn: F64) -> F64 {
 // The doubts below are in points. They put the likelier guess first where the data can't decide.
 
 // This is more than a tie's margin, and than a flipping guess can gain by its scale.
-const flip_doubt = 15.0
+pub const flip_doubt = 15
 
 // A single byte is the easiest to match by chance.
 table doubt_in_encoding(encoding: Encoding) -> F64 {

@@ -1,4 +1,6 @@
 // Tries every offset and format at one record length, and keeps the plausible fields.
+part north
+
 import parallel
 import random
 import ./carries
@@ -33,7 +35,9 @@ pub data Candidate {
   fit: Fit,
   reach: F64,                           // a bigger step than this is a jump
   other_conversions: List<Conversion>,  // these are plausible too
+  extent: F64 = 0.0,                    // from its lowest reading to its highest
   outage: Outage? = none,               // the longest run that isn't readings, or a lone marker
+  north_crossings: List<Size> = [],     // where a direction is, just before it passes north
   twins: List<Place> = [],              // these give the very same readings
 }
 
@@ -208,7 +212,7 @@ pub fn Survey.shortlisted(self, file: [u8], groupings: [Span]) -> Survey {
   var records = groupings[0]
   for grouping in groupings { records = records.joined(grouping) }
 
-  candidates = @within_limits(file, groupings).map(all => {
+  candidates = doubt_missed_north(@within_limits(file, groupings), file, length).map(all => {
     checked = all.map(each => with_unsampled_outage(each, all, file, records, length))
     shortlist(doubt_parts(checked, file, length), file, @span, records, length)
   })
@@ -330,9 +334,23 @@ fn try_as(
     :glued | :whole => {}
   }
 
-  reach = columns.reach(column.readings(), turn)
+  readings = column.readings()
+  reach = columns.reach(readings, turn)
+  (some(low), some(high)) = (readings.min_by(value => value), readings.max_by(value => value))
+    else panic("a fit has readings")
   outage = find_outage(column, trial.positions, encoding)
-  Candidate { quantity, place, conversion, fit, reach, other_conversions: [], outage }
+  north_crossings = find_north_crossings(trial, column, quantity, length)
+  Candidate {
+    quantity,
+    place,
+    conversion,
+    fit,
+    reach,
+    other_conversions: [],
+    extent: high - low,
+    outage,
+    north_crossings,
+  }
 }
 
 // Returns the positions of the readings that have another reading in the very next record. A

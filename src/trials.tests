@@ -178,3 +178,21 @@ test "a direction scores the same wherever north is" (
   expect (found[0].fit.points - found[1].fit.points).abs() <= 1
   expect found[0].reach.is_near(found[1].reach, 1e-6)
 }
+
+test "a guess at a direction that takes in a neighbor's byte costs the neighbor nothing" {
+  degrees = made_up.wrapped(made_up.drifting(200, 0.0, 40.0))
+  file = made_up.records([
+    Channel { packing: :big(2), values: made_up.drifting(200, 13_400.0, 3000.0, seed: 2) },
+    Channel { packing: :big(2), values: degrees.map(value => 100.0 * value) },
+  ])
+
+  water = made_up.mooring_quantities()[1]
+  period = Period { length: 4, recurrence: 0.5, background: 0.0 }
+  found = survey(file, period, [water, made_up.wind()]).candidates
+  greedy =
+    found[1].filter(each => each.place == little(1, :uint16) and each.conversion == :scaled(-2))
+  expect not greedy[0].north_crossings.is_empty() and greedy[0].fit.is_conclusive()
+
+  neighbor = found[0].filter(each => each.place.phase == 0)
+  expect not neighbor.is_empty() and doubt_missed_north([neighbor, greedy], file, 4)[0] == neighbor
+}
