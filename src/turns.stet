@@ -7,6 +7,18 @@ pub const never_wraps = F64.infinity()
 
 // Returns the change from one value to another, the short way round.
 pub fn step(from: F64, to: F64, turn: F64) -> F64 {
+  claim if turn == never_wraps and (to - from).is_finite() { result == to - from }
+
+  // Between two values in one turn, it is half a turn at most, but for rounding, and ends on the
+  // same bearing.
+  claim if 1e-9 < turn < 1e15
+      and -1e15 < from < 1e15
+      and -1e15 < to < 1e15
+      and -turn <= to - from <= turn {
+    -0.500001 * turn <= result <= 0.500001 * turn
+      and (result == to - from or result == to - from - turn or result == to - from + turn)
+  }
+
   straight = to - from
   if straight > turn / 2.0 { return straight - turn }
   if straight < -turn / 2.0 { straight + turn } else { straight }
