@@ -47,6 +47,23 @@ python3 -c 'import random, sys; sys.stdout.buffer.write(random.Random(1).randbyt
 expect_exit 1 "$PROGRAM" noise.bin $ranges
 expect_text out 'Nothing fits.'
 
+# Each end has 60 unset clocks and then 144 pressures on deck, and the wind passes north.
+python3 - > ends.bin <<'END'
+import math, struct, sys
+for row in range(20000):
+    from_end = min(row, 19999 - row)
+    clock = 600 * row + (1551398400 if from_end >= 60 else 600)
+    pressure = 10130 + round(100 * math.sin(row / 80)) if not 60 <= from_end < 204 else 20 + row % 7
+    wind = round(250 * math.sin(row / 31)) % 3600
+    sys.stdout.buffer.write(struct.pack("<IhHH", clock, 1500 + round(200 * math.sin(row / 50)), pressure, wind))
+END
+expect_exit 0 "$PROGRAM" ends.bin --clock time=2018-01-01..2021-12-31 --measure temperature=5..30 \
+  --measure pressure=950..1050 --direction wind=0..360 --export 1
+expect_text out 'wind (assumed x 0.1)'
+expect_text out '251,2019-03-02T17:40:00Z,13.08,1013.2,24.4,'
+test "$(grep -c 'time out of range' out)" -eq 120
+test "$(wc -l < out)" -eq 20001
+
 # The longest record that's searched, with one field lost among random bytes.
 python3 - > wide.bin <<'END'
 import random, struct, sys
