@@ -165,8 +165,8 @@ test "a direction scores the same wherever north is" (
     for row in 100..120 { degrees[row] = F64(swing + 50) }
   }
 
-  // Half a degree off, it's never a marker's number.
-  found = [F64(bearing) + 0.5, 180.5].map(middle => {
+  // No marker's number ends in 2.
+  found = [F64(bearing) + 0.2, 180.2].map(middle => {
     values = made_up.wrapped(degrees.map(value => value + middle)).map(value => 10.0 * value)
     file = made_up.records([Channel { packing: :little(2), values }])
     place = little(0, :int16)
