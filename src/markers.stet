@@ -249,7 +249,11 @@ fn spare_readings(
     }
 
     prove every row in sighting.rows {
-      if drifts_through(raws, is_ordinary, row, jump, turn) { not is_marker }
+      if drifts_through(raws, is_ordinary, row, jump, turn) { not sighting.jumps(jump) }
+    }
+
+    prove every row in sighting.rows {
+      if drifts_through(raws, is_ordinary, row, jump, turn) { sighting.blends(limit, is_north) }
     }
 
     if is_marker { is_ever_marker = true }
