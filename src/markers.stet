@@ -333,6 +333,8 @@ fn find_sightings(suspect: F64, raws: [F64], is_ordinary: [Bool], turn: F64) -> 
 
   var found = List<Sighting>(), rows = List<Size>(), before: Size? = none
   for at, raw in raws {
+    // `before` is the last ordinary reading, and `rows` are the suspect's since then. The prover
+    // can work out most of this, but it's why each sighting has the nearest readings.
     invariant if before is some(last) { last < at and is_ordinary[last] }
     invariant every row in (before else -1) + 1..at { not is_ordinary[row] }
     invariant every row in rows { (before else -1) < row < at and raws[row] == suspect }
