@@ -1,7 +1,9 @@
 # Notes
 
 ## Open questions
-None.
+- Should a recipe give a trailer that the search found? The ticket says that it gives only a
+  `--trailer` that I gave, so that's what it does. But then a trailer that isn't blank is read as extra
+  rows, after those of the layout. Standard error says so, and names the `--trailer` to add.
 
 ## Rules that must always hold
 1. If two layouts fit about equally well, I'm shown both.
@@ -19,12 +21,15 @@ None.
 10. A few bad records don't lose me a field, wherever in the file they lie.
 11. A direction's reading is never marked missing just for passing north.
 12. Nothing outside the range that I typed is exported as a reading, save the float nearest to an end.
+13. What I pin is used exactly as I gave it, or I'm told why not. It's never moved, rescaled or dropped.
+14. No pin makes noise fit.
+15. On the same file, a recipe reads the same numbers into the same rows as its layout.
 
 ## Other rules
 - Layouts within 10 points of the best fit about equally well. Ten such sets of fields are shown
   unasked, and the rest of the best 100 are counted. A set that can be grouped into records in
   several ways appears as a layout for each.
-- A layout's number depends on the file and the ranges, and not on `--top`.
+- A layout's number depends on the file, the ranges and what's pinned, and not on `--top`.
 - A range includes both ends, or the nearest floats to them if a measurement is stored as a float. A
   range of dates includes all of its last day, in UTC.
 - A quantity with no plausible field is listed as not found, and the rest are still reported. If the
@@ -47,7 +52,7 @@ None.
 - In the table, a marker or an out-of-range value is an empty cell, and the notes column says what
   was stored. Unknown bytes are exported in hex. The header and the trailer aren't exported.
 - A field that changes fewer than 8 times, or a measurement with fewer than 5 different values, stays
-  unknown. So a stuck sensor isn't found.
+  unknown. So a stuck sensor isn't found, unless it's pinned.
 - An integer measurement that steps by over half of its format, as from 127 to -128, scores no more
   than if it had drifted on. If that would have been an ordinary step, it loses 15 points as well. So
   a gauge that truly rolls over is still offered, with fewer points.
@@ -72,4 +77,13 @@ None.
 - The grouping that the end of the file points to is always shown, so a file that's cut short between
   two fields gets a second layout. So is one that begins with sensors that may be out from the start.
 - A text file is called text even if it's also too short to hold 16 records.
-- With `--export`, "Nothing fits" goes to standard error, and no table is written.
+- With `--export` or `--recipe`, "Nothing fits" goes to standard error, and nothing is written.
+- A `--header` or a `--trailer` that leaves fewer than 16 records isn't a mistake. Nothing fits.
+- A pinned field is judged by its readings alone, however few of its records have one. If it doesn't
+  clearly advance or drift, it gets the lowest score, 20 points.
+- Where the bytes don't repeat at the length that I gave, a measurement only shows that the file isn't
+  noise if it also drifts when its values are replaced by their ranks, and repeats are left out.
+- A pin's "out of range" count leaves out markers. It's printed even if nothing then fits.
+- A pinned float with an offset shows the fewest places that tell its stored number from the next.
+- A 64-bit clock beyond 2^53 is rounded to the nearest float64 before it's scaled, pinned or not.
+- If a recipe would read more or fewer records than its layout, or fit nothing, standard error says so.
