@@ -8,6 +8,8 @@ import ./export
 import ./fields
 import ./framing
 import ./layouts { Layout }
+import ./periods { RecordLength }
+import ./pins { Known }
 import ./quantities { Quantity }
 import ./report
 import ./search { Sketch }
@@ -23,7 +25,7 @@ claim before io.save_or_print(target, _) {
 }
 
 // What's searched and what's exported are the bytes of that file.
-claim before search.rank(file, _) {
+claim before search.rank(file, _, _) {
   any io.read(_) returned bytes { bytes == file }
 }
 
@@ -37,6 +39,7 @@ data Options {
   clocks: List<Text>,        // a clock, as in time=2019-01-01..2020-12-31 or uptime=0..1e7
   measurements: List<Text>,  // a measurement, as in temperature=-2..35
   directions: List<Text>,    // a measurement whose range is one full turn, as in wind=0..360
+  length: RecordLength?,     // the only record length to try
   top: Top = 3,              // how many layouts to show, though ties are shown anyway
   pick: Pick?,               // write layout N as a CSV table, in place of the report
   out: cli.File?,            // where to save the table, which is otherwise printed
@@ -50,6 +53,7 @@ Options is cli.Cli {
   clocks as "-c --clock RANGE",
   measurements as "-m --measure RANGE",
   directions as "--direction RANGE",
+  length as "--length N",
   top as "--top N",
   pick as "--export N",
   out as "-o --out FILE"
@@ -168,7 +172,7 @@ fn save_table(file: [u8], layout: Layout, source: Path, out: Path?) {
 fn run(options: Options) -> Outcome {
   // Unless a table was asked for, the ranking is what's reported.
   claim if succeeds and options.pick is none {
-    any search.rank(file, wanted) returned sketches {
+    any search.rank(file, wanted, _) returned sketches {
       if sketches.is_empty() {
         result is :nothing_fits and io.printed() is some(out) and out.starts_with("Nothing fits.")
       } else {
@@ -178,11 +182,12 @@ fn run(options: Options) -> Outcome {
   }
 
   wanted = read_quantities(options)
+  known = Known { length: options.length }
   file = io.read(options.file.path())
-  sketches = search.rank(file, wanted)
+  sketches = search.rank(file, wanted, known)
   if sketches.is_empty() {
     // Whatever reads a table from standard output mustn't take this for one.
-    text = report.nothing_fits(file)
+    text = report.nothing_fits(file, known)
     if options.pick is none { io.write_stdout(text) } else { io.print_error(text.trim_end()) }
     return :nothing_fits
   }

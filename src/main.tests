@@ -437,3 +437,18 @@ test "the evidence says that a direction wraps, and not that a measurement does"
     expect not straight.contains("wraps") and straight.contains("; 2 missing, marked 0.")
   })
 }
+
+test "a given length is used, and the report says so" with scenarios {
+  with_file(mooring(), () => {
+    expect run_command("buoy.bin {ranges} --length 10").stdout
+      .contains("Record length: given. 37.8%")
+    expect run_command("buoy.bin {ranges} --length 9") == CommandResult {
+      exit_code: 1,
+      stdout: "Nothing fits.\nThe file doesn't hold 16 or more records of 9 bytes with a field that"
+        + " clearly advances or drifts in one of your ranges.\n",
+    }
+
+    refused = run_command("buoy.bin {ranges} --length {each("1", "513", "ten")}")
+    expect refused.exit_code == 2 and refused.stderr.contains("--length")
+  })
+}

@@ -23,8 +23,10 @@ pub type RecordLength = Int where min_record_bytes <= it <= max_record_bytes
 
 pub data Period {
   length: RecordLength,
-  recurrence: F64,  // the share of bytes that recur `length` bytes later
-  background: F64,  // the same share at unrelated distances
+  recurrence: F64,       // the share of bytes that recur `length` bytes later
+  background: F64,       // the same share at unrelated distances
+  is_peak: Bool = true,  // it recurs more than noise would, which a given length needn't
+  is_given: Bool = false,
 }
 
 // The bytes from `start` up to, but not including, `end`.
@@ -61,25 +63,9 @@ fn recurs(file: [u8], at: Int, lag: Int) -> Bool {
 pub fn likely_periods(file: [u8]) -> List<Period> {
   claim if is_plain_text(file) { result.is_empty() }
 
-  longest = min(max_record_bytes, file.size / min_records)
-  if longest < min_record_bytes or is_text(file) { return [] }
+  if is_text(file) { return [] }
 
-  // Lag 1 is left in as part of the background, which a very short file would otherwise lack.
-  compared = min(file.size - longest, max_surveyed_bytes)
-  shares = List.filled_by(longest, index => recurrence(file, compared, index + 1))
-
-  // Up to half of the lags are multiples of the record length, so the median could be a peak.
-  background = shares.sorted_by(share => share)[(longest - 1) / 4]
-  deviation = (max(background, 1.0 / 256.0) / F64(compared)).sqrt()
-  threshold = background + min_deviations * deviation + min_extra_recurrences / F64(compared)
-
-  var peaks = List<Period>()
-  for length in min_record_bytes..=longest {
-    if shares[length - 1] > threshold {
-      peaks.push(Period { length, recurrence: shares[length - 1], background })
-    }
-  }
-
+  peaks = all_periods(file).filter(period => period.is_peak)
   by_height = peaks.sorted_by(peak => -peak.recurrence)
   var chosen = List<Period>()
   for place, high in by_height {
@@ -96,6 +82,37 @@ pub fn likely_periods(file: [u8]) -> List<Period> {
   }
 
   chosen.sorted_by(peak => peak.length)
+}
+
+// Returns the period of a length that the user gave, unless the file is too short for it.
+pub fn given_period(file: [u8], length: RecordLength) -> Period? {
+  claim if result is some(period) { period.length == length }
+
+  period = try all_periods(file).first_where(each => each.length == length)
+  Period { ..period, is_given: true }
+}
+
+// Returns a period for each length that the file could hold enough records of.
+fn all_periods(file: [u8]) -> List<Period> {
+  longest = min(max_record_bytes, file.size / min_records)
+  if longest < min_record_bytes { return [] }
+
+  // Lag 1 is left in as part of the background, which a very short file would otherwise lack.
+  compared = min(file.size - longest, max_surveyed_bytes)
+  shares = List.filled_by(longest, index => recurrence(file, compared, index + 1))
+
+  // Up to half of the lags are multiples of the record length, so the median could be a peak.
+  background = shares.sorted_by(share => share)[(longest - 1) / 4]
+  deviation = (max(background, 1.0 / 256.0) / F64(compared)).sqrt()
+  threshold = background + min_deviations * deviation + min_extra_recurrences / F64(compared)
+
+  var periods = List<Period>()
+  for length in min_record_bytes..=longest {
+    share = shares[length - 1]
+    periods.push(Period { length, recurrence: share, background, is_peak: share > threshold })
+  }
+
+  periods
 }
 
 fn is_comparable(peak: Period, high: Period) -> Bool {
@@ -134,6 +151,13 @@ pub fn repeating_span(file: [u8], length: RecordLength) -> Span {
   }
 
   best
+}
+
+// Returns the file but for the run of one byte at each end, which may be blank memory.
+pub fn without_padding(file: [u8]) -> Span {
+  start = file.find_where(byte => byte != file[0]) else return Span { start: 0, end: 0 }
+  last = file.find_last_where(byte => byte != file[file.size - 1]) else panic("two bytes differ")
+  Span { start: start - 1, end: last + 2 }
 }
 
 // Returns the stretch around `part` that's one line written twice or more, if there's one. Any line

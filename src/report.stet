@@ -5,6 +5,7 @@ import ./cells
 import ./columns { Column }
 import ./layouts { Field, Layout }
 import ./periods
+import ./pins { Known }
 import ./quantities { Quantity }
 import ./scoring
 import ./ties
@@ -12,7 +13,7 @@ import ./trials { Candidate }
 
 const max_unknown_bytes_shown = 8
 
-pub fn nothing_fits(file: [u8]) -> Text {
+pub fn nothing_fits(file: [u8], known: Known = Known {}) -> Text {
   claim if periods.is_plain_text(file) {
     result == "Nothing fits.\nThe file is text, not binary records.\n"
   }
@@ -20,6 +21,9 @@ pub fn nothing_fits(file: [u8]) -> Text {
   lengths = periods.likely_periods(file).map(period => "{period.length}")
   reason = if periods.is_text(file) {
     "The file is text, not binary records."
+  } else if known.length is some(length) {
+    "The file doesn't hold {periods.min_records} or more records of {length} bytes with a field"
+      + " that clearly advances or drifts in one of your ranges."
   } else if file.size < periods.min_records * periods.min_record_bytes {
     "The file is too short to hold {periods.min_records} records."
   } else if lengths.is_empty() {
@@ -197,8 +201,9 @@ spec fn is_unknown_line(line: [Text], span: periods.Span) -> Bool {
 
 fn evidence(layout: Layout, columns: [Column]) -> Text {
   period = layout.period
+  given = if period.is_given { "given. " } else { "" }
   var text =
-    "Record length: {percent(period.recurrence)} of bytes recur {period.length} bytes later,"
+    "Record length: {given}{percent(period.recurrence)} of bytes recur {period.length} bytes later,"
       + " against {percent(period.background)} at unrelated distances.\n"
       + "Header: the repetition starts near byte {layout.repeats_from},"
       + " and the first plausible value is at byte {layout.longest_header}.\n"

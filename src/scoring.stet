@@ -243,6 +243,26 @@ fn judge_drift(readings: [F64], encoding: Encoding, quantity: Quantity) -> Verdi
   }
 }
 
+// Noise can look smooth if one huge value is at its end, as random floats have, or if it has a
+// blank run. Its ranks can't, once repeats are left out. Returns whether a field's do.
+pub fn drifts_by_rank(readings: [F64], quantity: Quantity) -> Bool {
+  var moved = copy readings
+  moved.dedup()
+  if moved.size <= min_changes { return false }
+
+  ordered = moved.sorted_by(value => value)
+  ranks = moved.map(value => {
+    F64(
+      ordered.partition_point(each => each < value) + ordered.partition_point(each => each <= value)
+    )
+  })
+
+  turn = if quantity.wraps { F64(2 * ranks.size) } else { turns.never_wraps }
+  mean_step = columns.steps(ranks, turn).sum(step => step.abs()) / F64(ranks.size - 1)
+  roughness = mean_step / mean_difference(ranks.sorted_by(rank => rank), turn)
+  (1.0 - roughness) * F64(ranks.size).sqrt() >= conclusive_significance
+}
+
 // A counter rises by a fixed step, and may start again. A coarse sensor that's warming can do that
 // too, but not for long. `changes` are sorted.
 fn is_counting(changes: [F64], readings: Size) -> Bool {

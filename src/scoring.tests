@@ -82,3 +82,10 @@ test "water that only warms isn't taken for a counter" {
 test "a coarse sensor fits, though it seldom changes" {
   expect as_temperature(List.filled_by(60, row => F64(150 - row / 6)), -1) is not none
 }
+
+test "one huge value at the end makes noise look smooth, but not its ranks" {
+  quantity = Quantity { name: "t", role: :measurement, low: 0.0, high: 1e9 }
+  readings = made_up.noise(100).map(byte => F64(byte)) + [1e9]
+  expect judge_drift(readings, :float32, quantity)?.is_significant == true
+  expect not drifts_by_rank(readings, quantity) and drifts_by_rank(mild(), quantity)
+}

@@ -1,6 +1,7 @@
 // Combines plausible fields into whole records, and ranks them across the likely record lengths.
 import ./framing
 import ./periods { Period, Span }
+import ./pins { Known }
 import ./quantities { Quantity }
 import ./trials { Candidate, Survey }
 
@@ -20,15 +21,15 @@ pub data Sketch {
 }
 
 // Returns the best sketches first, and none at all if nothing fits.
-pub fn rank(file: [u8], quantities: [Quantity]) -> List<Sketch> {
+pub fn rank(file: [u8], quantities: [Quantity], known: Known = Known {}) -> List<Sketch> {
   claim if succeeds { is_best_first(result) }
 
   // Nothing fits text.
   claim if succeeds and periods.is_plain_text(file) { result.is_empty() }
 
-  // Every likely record length is tried.
+  // Every record length that's worth trying is tried.
   claim if succeeds {
-    every period in periods.likely_periods(file) {
+    every period in periods_to_try(file, known) {
       any combine(survey) returned _ { identical(survey.period, period) }
     }
   }
@@ -51,7 +52,7 @@ pub fn rank(file: [u8], quantities: [Quantity]) -> List<Sketch> {
   }
 
   var accepted = List<(Survey, Sketch)>(), ranked = List<Sketch>()
-  for period in periods.likely_periods(file) {
+  for period in periods_to_try(file, known) {
     invariant after combine(_) returned sketches {
       is_dismissed(sketches) or every sketch in sketches { is_among(sketch, ranked) }
     }
@@ -71,6 +72,20 @@ pub fn rank(file: [u8], quantities: [Quantity]) -> List<Sketch> {
 
   keep_best(edit ranked, max_ranked)
   ranked
+}
+
+fn periods_to_try(file: [u8], known: Known) -> List<Period> {
+  claim if periods.is_plain_text(file) { result.is_empty() }
+  claim match known.length {
+    some(length) => every period in result { period.length == length }
+    none => identical(result, periods.likely_periods(file))
+  }
+
+  length = known.length else return periods.likely_periods(file)
+  if periods.is_text(file) { return [] }
+
+  period = periods.given_period(file, length) else return []
+  [period]
 }
 
 pub spec fn is_best_first(sketches: [Sketch]) -> Bool {
@@ -103,19 +118,40 @@ fn keep_best(edit sketches: List<Sketch>, limit: Size) {
   sketches.truncate(limit)
 }
 
-// The survey's span is rough, and may leave out the only records where two formats differ. So
-// they're compared, and their gaps are settled, over the records of a first guess.
 fn find_fields(file: [u8], period: Period, quantities: [Quantity]) -> Survey {
   claim if succeeds { identical(result.period, period) }
 
-  survey = trials.survey(file, period, quantities)
+  repeating = periods.repeating_span(file, period.length)
+  if period.is_peak { return find_fields_in(file, period, repeating, quantities) }
+
+  // The bytes hardly repeat at this length, so the stretch where they do may be there by chance.
+  in_all = find_fields_in(file, period, periods.without_padding(file), quantities)
+  if repeating.size() < periods.min_records * period.length { return in_all }
+
+  in_part = find_fields_in(file, period, repeating, quantities)
+  if best_points(in_part) > best_points(in_all) { in_part } else { in_all }
+}
+
+fn best_points(survey: Survey) -> Int {
+  best = beam_search(survey, first_guess_beam_width)[0]
+  if best.fields.any(field => field.fit.is_conclusive()) { best.points } else { 0 }
+}
+
+// The survey's span is rough, and may leave out the only records where two formats differ. So
+// they're compared, and their gaps are settled, over the records of a first guess.
+fn find_fields_in(file: [u8], period: Period, span: Span, quantities: [Quantity]) -> Survey {
+  claim if succeeds { identical(result.period, period) }
+
+  survey = trials.survey(file, period, span, quantities)
   guess = beam_search(survey, first_guess_beam_width)[0]
   if guess.fields.is_empty() { return survey }
 
-  groupings = framing.frame(file, guess).map(layout => {
-    Span { start: layout.division.header, end: file.size - layout.division.trailer }
-  })
+  divisions = framing.frame(file, guess).map(layout => layout.division)
+  if period.is_given and divisions.all(division => division.records < periods.min_records) {
+    return Survey { ..survey, candidates: [] }
+  }
 
+  groupings = divisions.map(each => Span { start: each.header, end: file.size - each.trailer })
   survey.shortlisted(file, groupings)
 }
 

@@ -465,3 +465,52 @@ test "a wind that passes north comes first, and not its bytes in part or at anot
   ).cells
   expect cells == wind.values.map(value => columns.Cell.reading(value / vane.per_degree))
 }
+
+// Each record is noise but for a temperature, whose two bytes both change nearly every time.
+fn unlikely_records(count: Size) -> List<u8> {
+  degrees = List.filled_by(count, row => 15_000.0 + 9000.0 * (F64(row) / 7.0).sin())
+  made_up.records(
+    [Channel { packing: :little(2), values: degrees }]
+      + List.filled_by(10, seed => made_up.random_byte(count, seed))
+  )
+}
+
+test "a given length is tried, though the bytes don't repeat at it" {
+  blank = List.filled(each(0, 5000), u8(255))
+  file = made_up.text_header(24) + unlikely_records(60) + blank
+  wanted = measurements(["temperature=5..30"])
+  expect rank(file, wanted).is_empty()
+
+  best = rank(file, wanted, Known { length: 12 })[0]
+  expect places(best) == "temperature@0" and best.fields[0].conversion == :scaled(-3)
+}
+
+test "a given length is the only one that's tried" {
+  (file, wanted) = (made_up.mooring(200), made_up.mooring_quantities())
+  expect rank(file, wanted, Known { length: 9 }).is_empty()
+
+  doubled = rank(file, wanted, Known { length: 20 })
+  expect not doubled.is_empty() and doubled.all(sketch => sketch.period.length == 20)
+  expect rank(file, wanted, Known { length: 10 }).map(places) == rank(file, wanted).map(places)
+}
+
+test "a given length needs 16 records, and a header's bytes aren't some of them" {
+  count = each(15, 16)
+  file = made_up.text_header(each(0, 40)) + made_up.mooring(count)
+  expect rank(file, made_up.mooring_quantities(), Known { length: 10 }).is_empty() == (count < 16)
+}
+
+type ShortLength = Int where 2 <= it <= 16
+
+test "no given length makes noise fit, even with a blank run in it" (
+  seed: Int,
+  length: ShortLength,
+  blank: u8,
+) {
+  set_time_limit(120s)
+
+  noise = made_up.noise(60 * length, seed)
+  file = noise[..20 * length] + List.filled(Int(blank) * length / 8, u8(0)) + noise[20 * length..]
+  wanted = measurements(["integer=0..70000", "float=-3e38..3e38"])
+  expect rank(file, wanted + [quantities.parse_clock("count=0..5e9")], Known { length }).is_empty()
+}

@@ -59,11 +59,11 @@ data Trial {
   scattered: List<F64>? = none,  // a second sample, if `raws` aren't all of the span's
 }
 
-pub fn survey(file: [u8], period: Period, quantities: [Quantity]) -> Survey {
+// `span` is the stretch of the file that the fields are judged in.
+pub fn survey(file: [u8], period: Period, span: Span, quantities: [Quantity]) -> Survey {
   claim if succeeds { identical(result.period, period) }
 
   length = period.length
-  span = periods.repeating_span(file, length)
   formats = fields.all_formats().filter(format => format.width() <= length)
   var found = List.filled(quantities.size, List<Candidate>()), marked = List<Place>()
   for phase in 0..length {
@@ -90,7 +90,23 @@ pub fn survey(file: [u8], period: Period, quantities: [Quantity]) -> Survey {
     }
   }
 
+  if not period.is_peak {
+    found = found.map(all => all.map(each => checked_by_rank(each, file, span, length)))
+  }
+
   Survey { period, span, candidates: found, marked }
+}
+
+// If the bytes don't repeat, nothing but the field itself shows that the file isn't noise. A clock
+// is judged by the order of its values already.
+fn checked_by_rank(candidate: Candidate, file: [u8], span: Span, length: Size) -> Candidate {
+  if candidate.quantity.role is not :measurement or not candidate.fit.is_conclusive() {
+    return candidate
+  }
+
+  readings = candidate.read(file, candidate.place.sample(span, length)).readings()
+  is_significant = scoring.drifts_by_rank(readings, candidate.quantity)
+  Candidate { ..candidate, fit: Fit { ..candidate.fit, is_significant } }
 }
 
 // Returns whether the values are mostly in range at some scale. Most trials end here.

@@ -5,9 +5,13 @@ fn little(phase: Size, encoding: Encoding) -> Place {
   Place { phase, format: Format { encoding, order: :little } }
 }
 
-fn candidates(file: [u8], length: periods.RecordLength) -> List<List<Candidate>> {
+fn survey_at(file: [u8], length: periods.RecordLength, wanted: [Quantity]) -> Survey {
   period = Period { length, recurrence: 0.5, background: 0.0 }
-  survey(file, period, made_up.mooring_quantities())
+  survey(file, period, periods.repeating_span(file, length), wanted)
+}
+
+fn candidates(file: [u8], length: periods.RecordLength) -> List<List<Candidate>> {
+  survey_at(file, length, made_up.mooring_quantities())
     .shortlisted(file, [Span { start: 0, end: file.size }]).candidates
 }
 
@@ -73,8 +77,8 @@ test "a clock isn't read one byte too low, even if its range is wide" {
   clock = Channel { packing: :little(4), values: made_up.ticking(200, step: 60) }
   file = made_up.records([each(zeros, made_up.random_byte(200)), clock])
   wanted = [quantities.parse_clock("time=1970-01-01..2100-01-01")]
-  found = survey(file, Period { length: 5, recurrence: 0.5, background: 0.0 }, wanted)
-    .shortlisted(file, [Span { start: 0, end: file.size }]).candidates[0]
+  found =
+    survey_at(file, 5, wanted).shortlisted(file, [Span { start: 0, end: file.size }]).candidates[0]
   expect found[0].place.phase == 1
   expect found.all(other => other.place.phase == 1 or other.fit.points < found[0].fit.points - 10)
 }
@@ -187,8 +191,7 @@ test "a guess at a direction that takes in a neighbor's byte costs the neighbor 
   ])
 
   water = made_up.mooring_quantities()[1]
-  period = Period { length: 4, recurrence: 0.5, background: 0.0 }
-  found = survey(file, period, [water, made_up.wind()]).candidates
+  found = survey_at(file, 4, [water, made_up.wind()]).candidates
   greedy =
     found[1].filter(each => each.place == little(1, :uint16) and each.conversion == :scaled(-2))
   expect not greedy[0].north_crossings.is_empty() and greedy[0].fit.is_conclusive()
