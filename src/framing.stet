@@ -6,7 +6,7 @@
 part fringes
 
 import ./columns { Cell, Column }
-import ./layouts { Field, Layout }
+import ./layouts { Division, Field, Layout }
 import ./periods { Span }
 import ./search { Sketch }
 import ./trials { Candidate }
@@ -29,11 +29,16 @@ data Start { first: Size, shortest: Size, longest: Size, votes: Int }
 // Returns a layout for each of the best ways to group the sketch's fields into records.
 pub fn frame(file: [u8], sketch: Sketch) -> List<Layout> {
   // There's a layout for each grouping that's chosen, and at least one is.
-  claim if succeeds {
+  claim if succeeds and sketch.division is none {
     not result.is_empty()
       and any Cycle.choose(_, _, _, _, _) returned chosen {
         result.map(layout => layout.division.header) == chosen.map(each => each.1)
       }
+  }
+
+  // Records that the user gave have no other grouping.
+  claim if succeeds and sketch.division is some(given) {
+    result.size == 1 and result[0].division == given
   }
 
   // Each keeps the sketch's points, and accounts for every byte of the file.
@@ -45,6 +50,8 @@ pub fn frame(file: [u8], sketch: Sketch) -> List<Layout> {
         and division.header + division.records * division.length + division.trailer == file.size
     }
   }
+
+  if sketch.division is some(given) { return [as_given(file, sketch, given)] }
 
   length = sketch.period.length
   fields = sketch.fields.sorted_by(field => field.place.phase)
@@ -78,6 +85,23 @@ pub fn frame(file: [u8], sketch: Sketch) -> List<Layout> {
       longest_header: start.longest,
     }
   })
+}
+
+fn as_given(file: [u8], sketch: Sketch, given: Division) -> Layout {
+  require given.header + given.records * given.length + given.trailer == file.size
+
+  fields =
+    sketch.fields.map(candidate => Field { offset: given.offset_of(candidate.place), candidate })
+  Layout {
+    division: given,
+    fields: fields.sorted_by(field => field.offset),
+    points: sketch.points,
+    period: sketch.period,
+    repeats_from: sketch.span.start,
+    shortest_header: given.header,
+    longest_header: given.header,
+    is_header_given: true,
+  }
 }
 
 fn Cycle.field(self, occurrence: Size) -> read Candidate { @fields[occurrence % @fields.size] }

@@ -1,6 +1,7 @@
 import random
 import ./layouts { Division }
 import ./made_up { Channel }
+import ./pins
 import ./quantities
 
 fn best(file: [u8], wanted: [quantities.Quantity] = made_up.mooring_quantities()) -> List<Layout> {
@@ -407,4 +408,16 @@ test "a direction carries on across north, into records at either end with no go
   wind = Channel { packing: :little_f32, values: made_up.wrapped(degrees) }
   wanted = made_up.mooring_quantities()[..Int(has_clock)] + [made_up.wind()]
   expect best(filler(:text, 64) + made_up.records([clock, wind]), wanted)[0].division.records == 100
+}
+
+test "a given header is the only grouping, and no field crosses the end of its records" {
+  file = made_up.text_header(20) + made_up.mooring(80)
+  (header, expected) = each(
+    (20, "time@0 temperature@4 pressure@6"),
+    (24, "temperature@0 pressure@2 time@6"),
+    (22, "temperature@2 pressure@4"),
+  )
+  known = pins.Known { length: 10, header }
+  found = frame(file, search.rank(file, made_up.mooring_quantities(), known)[0])
+  expect found.size == 1 and found[0].division.header == header and offsets(found[0]) == expected
 }

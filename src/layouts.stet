@@ -2,7 +2,7 @@
 import ./columns { Column }
 import ./fields
 import ./periods { Period, Span }
-import ./trials { Candidate }
+import ./trials { Candidate, Place }
 
 pub data Field { offset: Size, candidate: Candidate }
 
@@ -12,6 +12,12 @@ pub fn Field.span(self) -> Span {
 
 // How a file divides into a header, whole records and what's left.
 pub data Division { header: Size, length: Size, records: Size, trailer: Size }
+
+// Returns the bytes of all the records.
+pub fn Division.span(self) -> Span { Span { start: @header, end: @header + @records * @length } }
+
+// Returns where a field lies in a record.
+pub fn Division.offset_of(self, place: Place) -> Size { (place.phase - @header).floor_mod(@length) }
 
 pub fn divide(file_size: Size, header: Size, length: Size, records: Size) -> Division {
   require header + records * length <= file_size
@@ -29,6 +35,7 @@ pub data Layout {
   repeats_from: Size,     // the autocorrelation's estimate of the header's length
   shortest_header: Size,  // any header from this to the longest gives the same readings
   longest_header: Size,
+  is_header_given: Bool = false,
 } where are_apart(fields.map(field => field.span()), division.length)
 
 // Returns whether the spans lie in order inside a record, and share no byte.

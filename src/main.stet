@@ -40,6 +40,8 @@ data Options {
   measurements: List<Text>,  // a measurement, as in temperature=-2..35
   directions: List<Text>,    // a measurement whose range is one full turn, as in wind=0..360
   length: RecordLength?,     // the only record length to try
+  header: Size?,             // the byte where the records begin
+  trailer: Size?,            // how many bytes at the end to set aside
   top: Top = 3,              // how many layouts to show, though ties are shown anyway
   pick: Pick?,               // write layout N as a CSV table, in place of the report
   out: cli.File?,            // where to save the table, which is otherwise printed
@@ -54,6 +56,8 @@ Options is cli.Cli {
   measurements as "-m --measure RANGE",
   directions as "--direction RANGE",
   length as "--length N",
+  header as "--header N",
+  trailer as "--trailer N",
   top as "--top N",
   pick as "--export N",
   out as "-o --out FILE"
@@ -97,6 +101,18 @@ fn read_quantities(options: Options) -> List<Quantity> {
   }
 
   wanted
+}
+
+fn read_known(options: Options) -> Known {
+  if options.header is not none and options.length is none {
+    fail UsageError { message: "--header needs --length" }
+  }
+
+  if options.trailer is not none and options.header is none {
+    fail UsageError { message: "--trailer needs --header" }
+  }
+
+  Known { length: options.length, header: options.header, trailer: options.trailer }
 }
 
 // Whether each guess that was asked for, or that ties among the first ten, was printed in every one
@@ -182,7 +198,7 @@ fn run(options: Options) -> Outcome {
   }
 
   wanted = read_quantities(options)
-  known = Known { length: options.length }
+  known = read_known(options)
   file = io.read(options.file.path())
   sketches = search.rank(file, wanted, known)
   if sketches.is_empty() {

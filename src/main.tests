@@ -452,3 +452,30 @@ test "a given length is used, and the report says so" with scenarios {
     expect refused.exit_code == 2 and refused.stderr.contains("--length")
   })
 }
+
+test "every whole record after a given header is a row, unless it's set aside" with scenarios {
+  with_file(mooring() + "END OF DATA".bytes, () => {
+    command = "buoy.bin {ranges} --length 10"
+    report = run_command("{command} --header 17").stdout
+    expect report.contains("A header of 17 unknown bytes, then 103 records of 10 bytes, then 4")
+    expect report.contains("Header: given.")
+    expect run_command("{command} --header 37 --trailer 14 --export 1")
+      == run_command("buoy.bin {ranges} --export 1")
+    expect run_command("{command} --header {each(892, 5000)}") == CommandResult {
+      exit_code: 1,
+      stdout: "Nothing fits.\nThe header and the trailer leave fewer than 16 records.\n",
+    }
+  })
+}
+
+test "a header needs a length, and a trailer needs a header" with scenarios {
+  with_file(mooring(), () => {
+    command = "buoy.bin {ranges}"
+    expect run_command("{command} --header 0") == refusal("--header needs --length")
+    expect run_command("{command} --length 10 --trailer 0") == refusal("--trailer needs --header")
+
+    option = each("--header", "--trailer")
+    refused = run_command("{command} --length 10 --header 0 {option} {each("-1", "1.5", "x")}")
+    expect refused.exit_code == 2 and refused.stderr.contains(option)
+  })
+}

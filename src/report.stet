@@ -21,6 +21,8 @@ pub fn nothing_fits(file: [u8], known: Known = Known {}) -> Text {
   lengths = periods.likely_periods(file).map(period => "{period.length}")
   reason = if periods.is_text(file) {
     "The file is text, not binary records."
+  } else if known.header is not none and known.divide(file) is none {
+    "The header and the trailer leave fewer than {periods.min_records} records."
   } else if known.length is some(length) {
     "The file doesn't hold {periods.min_records} or more records of {length} bytes with a field"
       + " that clearly advances or drifts in one of your ranges."
@@ -205,8 +207,13 @@ fn evidence(layout: Layout, columns: [Column]) -> Text {
   var text =
     "Record length: {given}{percent(period.recurrence)} of bytes recur {period.length} bytes later,"
       + " against {percent(period.background)} at unrelated distances.\n"
-      + "Header: the repetition starts near byte {layout.repeats_from},"
-      + " and the first plausible value is at byte {layout.longest_header}.\n"
+  if layout.is_header_given {
+    text.add("Header: given.\n")
+  } else {
+    text.add("Header: the repetition starts near byte {layout.repeats_from},")
+    text.add(" and the first plausible value is at byte {layout.longest_header}.\n")
+  }
+
   if layout.division.trailer == 0 { text.add("  The file then ends exactly on a record.\n") }
   if layout.shortest_header < layout.longest_header {
     text.add(

@@ -1,9 +1,10 @@
 // Combines plausible fields into whole records, and ranks them across the likely record lengths.
 import ./framing
+import ./layouts { Division }
 import ./periods { Period, Span }
 import ./pins { Known }
 import ./quantities { Quantity }
-import ./trials { Candidate, Survey }
+import ./trials { Candidate, Given, Survey }
 
 pub const max_ranked = 100
 const beam_width = 500
@@ -18,6 +19,7 @@ pub data Sketch {
   span: Span,
   fields: List<Candidate>,  // in the order of the quantities, some of which may have none
   points: Int,
+  division: Division? = none,  // if the user gave the header
 }
 
 // Returns the best sketches first, and none at all if nothing fits.
@@ -61,7 +63,7 @@ pub fn rank(file: [u8], quantities: [Quantity], known: Known = Known {}) -> List
       accepted.is_empty() and every combine(_) returned sketches { sketches.is_empty() }
     }
 
-    survey = find_fields(file, period, quantities)
+    survey = find_fields(file, period, quantities, known)
     sketches = combine(survey)
     best = sketches.first() else continue
     if accepted.any(((shorter, its_best)) => is_echo(best, shorter, its_best)) { continue }
@@ -84,7 +86,10 @@ fn periods_to_try(file: [u8], known: Known) -> List<Period> {
   length = known.length else return periods.likely_periods(file)
   if periods.is_text(file) { return [] }
 
-  period = periods.given_period(file, length) else return []
+  var records = Span { start: 0, end: file.size }
+  if known.header is not none { records = known.divide(file)?.span() else return [] }
+
+  period = periods.given_period(file[records.start..records.end], length) else return []
   [period]
 }
 
@@ -118,8 +123,19 @@ fn keep_best(edit sketches: List<Sketch>, limit: Size) {
   sketches.truncate(limit)
 }
 
-fn find_fields(file: [u8], period: Period, quantities: [Quantity]) -> Survey {
+fn find_fields(
+  file: [u8],
+  period: Period,
+  quantities: [Quantity],
+  known: Known = Known {},
+) -> Survey {
   claim if succeeds { identical(result.period, period) }
+
+  if known.divide(file) is some(division) {
+    span = span_to_judge(file, period, division)
+    survey = trials.survey(file, period, span, quantities, Given { division })
+    return survey.shortlisted(file, [division.span()])
+  }
 
   repeating = periods.repeating_span(file, period.length)
   if period.is_peak { return find_fields_in(file, period, repeating, quantities) }
@@ -130,6 +146,18 @@ fn find_fields(file: [u8], period: Period, quantities: [Quantity]) -> Survey {
 
   in_part = find_fields_in(file, period, repeating, quantities)
   if best_points(in_part) > best_points(in_all) { in_part } else { in_all }
+}
+
+// Returns the whole records that take in the stretch that repeats, or else all of them.
+fn span_to_judge(file: [u8], period: Period, division: Division) -> Span {
+  records = division.span()
+  if not period.is_peak { return records }
+
+  repeating = periods.repeating_span(file[records.start..records.end], period.length)
+  Span {
+    start: records.start + repeating.start / period.length * period.length,
+    end: records.start + repeating.end.round_up(period.length),
+  }
 }
 
 fn best_points(survey: Survey) -> Int {
@@ -151,7 +179,7 @@ fn find_fields_in(file: [u8], period: Period, span: Span, quantities: [Quantity]
     return Survey { ..survey, candidates: [] }
   }
 
-  groupings = divisions.map(each => Span { start: each.header, end: file.size - each.trailer })
+  groupings = divisions.map(each => each.span())
   survey.shortlisted(file, groupings)
 }
 
@@ -169,7 +197,13 @@ fn combine(survey: Survey) -> List<Sketch> {
 // Gives each quantity in turn one of its candidates, or none. Returns the best sketches first.
 fn beam_search(survey: Survey, width: Size) -> List<Sketch> {
   var beam: List<Sketch> = [
-    Sketch { period: survey.period, span: survey.span, fields: [], points: 0 },
+    Sketch {
+      period: survey.period,
+      span: survey.span,
+      fields: [],
+      points: 0,
+      division: survey.given?.division,
+    },
   ]
   for candidates in survey.candidates {
     var next = List<Sketch>()
@@ -205,6 +239,7 @@ fn Sketch.plus(self, candidate: Candidate) -> Sketch {
     span: @span,
     fields,
     points: fields.sum(field => field.fit.points) - doubt,
+    division: @division,
   }
 }
 

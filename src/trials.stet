@@ -7,6 +7,7 @@ import ./carries
 import ./columns { Column }
 import ./conversions { Conversion }
 import ./fields { Encoding, Format }
+import ./layouts { Division }
 import ./periods { Period, Span }
 import ./quantities { Quantity }
 import ./scoring { Fit }
@@ -44,12 +45,21 @@ pub data Candidate {
 // `position` is that of the field in one of the outage's records.
 pub data Outage { position: Size, is_customary: Bool }
 
+// What the user has settled, by giving a header.
+pub data Given { division: Division }
+
+// Returns whether a field that's searched for may lie here.
+fn Given.has_room_at(self, place: Place) -> Bool {
+  @division.offset_of(place) + place.format.width() <= @division.length
+}
+
 // What was found at one record length. Until it's shortlisted, some may have too many gaps.
 pub data Survey {
   period: Period,
   span: Span,
   candidates: List<List<Candidate>>,  // a list for each quantity
   marked: List<Place> = [],           // these hold many unmistakable markers
+  given: Given? = none,
 }
 
 data Trial {
@@ -60,7 +70,13 @@ data Trial {
 }
 
 // `span` is the stretch of the file that the fields are judged in.
-pub fn survey(file: [u8], period: Period, span: Span, quantities: [Quantity]) -> Survey {
+pub fn survey(
+  file: [u8],
+  period: Period,
+  span: Span,
+  quantities: [Quantity],
+  given: Given? = none,
+) -> Survey {
   claim if succeeds { identical(result.period, period) }
 
   length = period.length
@@ -70,6 +86,8 @@ pub fn survey(file: [u8], period: Period, span: Span, quantities: [Quantity]) ->
     var trials = List<Trial>()
     for format in formats {
       place = Place { phase, format }
+      if given is some(settled) and not settled.has_room_at(place) { continue }
+
       positions = place.scatter(span, length)
       if positions.is_empty() { continue }
 
@@ -94,7 +112,7 @@ pub fn survey(file: [u8], period: Period, span: Span, quantities: [Quantity]) ->
     found = found.map(all => all.map(each => checked_by_rank(each, file, span, length)))
   }
 
-  Survey { period, span, candidates: found, marked }
+  Survey { period, span, candidates: found, marked, given }
 }
 
 // If the bytes don't repeat, nothing but the field itself shows that the file isn't noise. A clock
@@ -233,7 +251,7 @@ pub fn Survey.shortlisted(self, file: [u8], groupings: [Span]) -> Survey {
     shortlist(doubt_parts(checked, file, length), file, @span, records, length)
   })
 
-  Survey { period: @period, span: @span, candidates }
+  Survey { period: @period, span: @span, candidates, given: @given }
 }
 
 // The span may take in some of the header, or leave out good records. So a field that has too many
