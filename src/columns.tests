@@ -148,17 +148,20 @@ test "the customary markers are just those that README.md lists" {
 
 test "an integer is a customary marker just if its bytes are those of a listed one" {
   encoding = each(
-    Encoding.int8, Encoding.uint8, Encoding.int16, Encoding.uint16, Encoding.int32, Encoding.uint32,
+    Encoding.int8, Encoding.uint8, Encoding.int16, Encoding.uint16, Encoding.int24, Encoding.uint24,
+    Encoding.int32, Encoding.uint32,
   )
   values = 1 << (8 * encoding.width)
   lowest = if encoding.kind is :signed { -values / 2 } else { 0 }
-  listed = listed_markers()
+  ends: List<F64> = [8_388_607.0, -8_388_608.0]
+  listed = (listed_markers() + ends.filter(_ => encoding.width == 3))
     .filter(marker => marker == marker.round())
     .filter_map(marker => marker.to_int(-values / 2, values - 1))
   patterns = Set.of(listed.map(marker => marker.floor_mod(values)))
 
-  // This tries every number of 8 or 16 bits, and those of 32 that are small or near a listed one.
+  // This tries every number of 8 or 16 bits, and longer ones that are small or near a listed one.
   var tried = List.filled_by(131_072, index => index - 65_536)
+  tried.append([8_388_607, 8_388_608, -8_388_608])
   for marker in listed { tried.append([marker - 1, marker, marker + 1]) }
   for number in tried {
     raw = lowest + (number - lowest).floor_mod(values)

@@ -2,12 +2,14 @@
 
 pub type Kind = signed | unsigned | float
 
-// `code` is the struct module's format character.
+// `code` is the struct module's format character, or for 24 bits, that of fields.py.
 pub table Encoding | code: Str | width: Width | kind: Kind {
   int8             | "b"       | 1            | :signed
   uint8            | "B"       | 1            | :unsigned
   int16            | "h"       | 2            | :signed
   uint16           | "H"       | 2            | :unsigned
+  int24            | "t"       | 3            | :signed
+  uint24           | "T"       | 3            | :unsigned
   int32            | "i"       | 4            | :signed
   uint32           | "I"       | 4            | :unsigned
   int64            | "q"       | 8            | :signed
@@ -53,6 +55,9 @@ pub fn all_formats() -> List<Format> {
     .flat_map(encoding => Order.all.map(order => Format { encoding, order }))
     .filter(format => format.width() > 1 or format.order is :little)
 }
+
+// A field of 24 bits is read only when it's pinned.
+pub fn searched_formats() -> List<Format> { all_formats().filter(format => format.width() != 3) }
 
 pub port Struct {
   // Calls `struct.unpack`, and returns its values as floats.

@@ -9,6 +9,9 @@ test "each encoding is read in each byte order" {
   expect first(file, :int16, :little) == 28_865.0
   expect first(file, :int16, :big) == -16_016.0
   expect first(file, :uint16, :big) == 49_520.0
+  expect first(file, :int24, :big) == -4_100_096.0
+  expect first(file, :int24, :little) == 28_865.0
+  expect first(file, :uint24, :big) == 12_677_120.0
   expect first(file, :int32, :big) == -1_049_624_576.0
   expect first(file, :uint32, :big) == 3_245_342_720.0
   expect first(file, :int64, :little) == 28_865.0

@@ -11,6 +11,9 @@ const customary_markers: List<F64> = with_float32_forms([
   1e35, -1e34, 9.969209968386869e36, -9.99e-29,
 ])
 
+// These count only in a field of 24 bits.
+const ends_of_24_bits: List<F64> = [8_388_607.0, -8_388_608.0]
+
 // These are too unlike padding, flags and the high bytes of readings to fill a field by chance.
 const unmistakable_markers: List<F64> =
   with_float32_forms([-999.0, -9999.0, -99_999.0, -999_999.0, -999.9, -9999.9])
@@ -28,8 +31,13 @@ const min_repeats = 3
 const max_unusual_markers = 3
 
 // The logger wrote bytes, so it's the same marker whether they're read as signed or unsigned.
-const customary_by_encoding: List<List<F64>> =
-  Encoding.all.map(encoding => customary_markers.filter_map(marker => encoding.reads_as(marker)))
+const customary_by_encoding: List<List<F64>> = Encoding.all.map(customary_in)
+
+fn customary_in(encoding: Encoding) -> List<F64> {
+  var written = copy customary_markers
+  if encoding.width == 3 { written.extend(ends_of_24_bits) }
+  written.filter_map(marker => encoding.reads_as(marker))
+}
 
 pub fn is_customary_marker(raw: F64, encoding: Encoding) -> Bool {
   // The best known ones, as each encoding reads them.
@@ -40,6 +48,8 @@ pub fn is_customary_marker(raw: F64, encoding: Encoding) -> Bool {
     :uint16 => if raw == 65_535.0 or raw == 55_537.0 or raw == 32_768.0 or raw == 32_767.0 {
       result
     }
+    :int24 => if raw == -9999.0 or raw == -8_388_608.0 or raw == 8_388_607.0 { result }
+    :uint24 => if raw == 16_777_215.0 or raw == 8_388_608.0 or raw == 8_388_607.0 { result }
     :uint32 => if raw == 4_294_967_295.0 or raw == 4_294_957_297.0 { result }
     :int32 | :int64 | :float32 | :float64 => if raw == -999.0 or raw == -9999.0 { result }
   }

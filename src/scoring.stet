@@ -301,6 +301,7 @@ pub const flip_doubt = 15
 table doubt_in_encoding(encoding: Encoding) -> F64 {
   :int8 or :uint8               => 6.0
   :int16 or :uint16 or :float64 => 0.0
+  :int24 or :uint24             => 1.0
   :int32 or :uint32 or :float32 => 1.0
   :int64                        => 2.0
 }

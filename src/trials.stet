@@ -80,7 +80,7 @@ pub fn survey(
   claim if succeeds { identical(result.period, period) }
 
   length = period.length
-  formats = fields.all_formats().filter(format => format.width() <= length)
+  formats = fields.searched_formats().filter(format => format.width() <= length)
   var found = List.filled(quantities.size, List<Candidate>()), marked = List<Place>()
   for phase in 0..length {
     var trials = List<Trial>()

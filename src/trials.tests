@@ -199,3 +199,11 @@ test "a guess at a direction that takes in a neighbor's byte costs the neighbor 
   neighbor = found[0].filter(each => each.place.phase == 0)
   expect not neighbor.is_empty() and doubt_missed_north([neighbor, greedy], file, 4)[0] == neighbor
 }
+
+test "a field of 24 bits isn't searched for" {
+  degrees = Channel { packing: :big(3), values: made_up.drifting(200, 150_000.0, 40_000.0) }
+  file = made_up.records([made_up.random_byte(200), degrees])
+  expect candidates(file, 4)[1].all(each => {
+    ([each.place] + each.twins).all(place => place.format.width() != 3)
+  })
+}
