@@ -84,6 +84,6 @@
 - Where the bytes don't repeat at the length that I gave, a measurement only shows that the file isn't
   noise if it also drifts when its values are replaced by their ranks, and repeats are left out.
 - A pin's "out of range" count leaves out markers. It's printed even if nothing then fits.
-- A pinned float with an offset shows the fewest places that tell its stored number from the next.
+- A pinned float32 with an offset shows the fewest places that tell its stored number from the next.
 - A 64-bit clock beyond 2^53 is rounded to the nearest float64 before it's scaled, pinned or not.
 - If a recipe would read more or fewer records than its layout, or fit nothing, standard error says so.

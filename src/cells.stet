@@ -3,9 +3,15 @@ import ./columns { Column }
 import ./periods { Span }
 import ./trials { Candidate }
 
-// Formats a value that's within the field's range.
-pub fn value_text(field: Candidate, value: F64) -> Text {
-  field.conversion.show(value, field.place.format.encoding)
+// Names a field with its scale or epoch, as in "pressure (assumed x 0.1)".
+pub fn heading(field: Candidate) -> Text {
+  assumed = if field.conversion.is_given() { "" } else { "assumed " }
+  "{field.quantity.name} ({assumed}{field.conversion.title()})"
+}
+
+// Formats the value of a stored number that's a reading.
+pub fn value_text(field: Candidate, raw: F64) -> Text {
+  field.conversion.show(raw, field.place.format.encoding)
 }
 
 // Formats a number as it's stored, with no scale.
@@ -15,14 +21,14 @@ pub fn raw_text(field: Candidate, raw: F64) -> Text {
 
 // Returns the cell's reading, or else says why it has none.
 pub fn describe(field: Candidate, column: Column, row: Size) -> Text {
-  claim row < column.cells.size and match column.cells[row] {
-    :reading(value) => result == field.conversion.show(value, field.place.format.encoding)
+  claim row < column.cells.size and row < column.raws.size and match column.cells[row] {
+    :reading(_) => result == field.conversion.show(column.raws[row], field.place.format.encoding)
     :missing => result.starts_with("missing")
     :out_of_range => result.starts_with("out of range")
   }
 
   match column.cells[row] {
-    :reading(value) => value_text(field, value)
+    :reading(_) => value_text(field, column.raws[row])
     :missing => "missing (stored {raw_text(field, column.raws[row])})"
     :out_of_range => "out of range (stored {raw_text(field, column.raws[row])})"
   }

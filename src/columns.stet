@@ -132,7 +132,7 @@ spec fn is_small(step: F64, jump: F64) -> Bool { step.abs() <= 0.4 * jump and st
 
 // Returns a full turn of the quantity, in stored numbers.
 fn stored_turn(conversion: Conversion, quantity: Quantity) -> F64 {
-  if quantity.wraps { quantity.turn() / conversion.apply(1.0) } else { turns.never_wraps }
+  if quantity.wraps { quantity.turn() / conversion.distance(1.0) } else { turns.never_wraps }
 }
 
 fn classify(raw: F64, value: F64, is_marker: Bool, quantity: Quantity) -> Cell {
@@ -145,6 +145,16 @@ pub fn Cell.value(self) -> F64? {
 }
 
 pub fn Column.readings(self) -> List<F64> { @cells.filter_map(cell => cell.value()) }
+
+// Returns the stored numbers of the readings.
+pub fn Column.stored_readings(self) -> List<F64> {
+  var stored = List<F64>()
+  for row, cell in @cells {
+    if cell is :reading(_) { stored.push(@raws[row]) }
+  }
+
+  stored
+}
 
 pub fn Column.missing(self) -> Size { @cells.count(cell => cell is :missing) }
 

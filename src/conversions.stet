@@ -1,10 +1,17 @@
 // The scale factors and epochs that may turn a stored number into a value.
 import time
+import ./epochs { Epoch }
 import ./fields { Encoding }
 import ./quantities { Quantity }
+import ./scales { Scale }
 
-// `scaled(-2)` multiplies by 0.01.
-pub type Conversion = scaled(Exponent) | counted(Timebase)
+pub type Conversion =
+  | scaled(Exponent)  // `scaled(-2)` multiplies by 0.01
+  | counted(Timebase)
+  | given_scale(Scale)  // these two are a pin's, and the others are assumed
+  | given_epoch(Epoch)
+
+pub fn Conversion.is_given(self) -> Bool { self is :given_scale(_) | :given_epoch(_) }
 
 pub type Exponent = Int where -7 <= it <= 2
 
@@ -45,6 +52,18 @@ pub fn Conversion.apply(self, raw: F64) -> F64 {
     :scaled(exponent) if exponent < 0 => raw / powers_of_ten[-exponent]
     :scaled(exponent) => raw * powers_of_ten[exponent]
     :counted(base) => raw * base.unit + base.epoch
+    :given_scale(scale) => scale.apply(raw)
+    :given_epoch(epoch) => epoch.apply(raw)
+  }
+}
+
+// Returns how far apart the values are, of stored numbers that are this far apart.
+pub fn Conversion.distance(self, stored: F64) -> F64 {
+  match self {
+    :scaled(_) => @apply(stored)
+    :counted(base) => stored * base.unit
+    :given_scale(scale) => stored * scale.unit()
+    :given_epoch(epoch) => stored * epoch.unit_in_seconds()
   }
 }
 
@@ -53,7 +72,8 @@ pub fn Conversion.apply(self, raw: F64) -> F64 {
 pub fn Conversion.with_stored_ends(self, quantity: Quantity, encoding: Encoding) -> Quantity {
   // Only a float's ends move.
   claim identical(result, Quantity { ..quantity, low: result.low, high: result.high })
-  claim if quantity.low < quantity.high and (encoding.kind is not :float or self is :counted(_)) {
+  claim if quantity.low < quantity.high
+      and (encoding.kind is not :float or self is :counted(_) | :given_epoch(_)) {
     result.low == quantity.low and result.high == quantity.high
   }
 
@@ -65,15 +85,24 @@ pub fn Conversion.with_stored_ends(self, quantity: Quantity, encoding: Encoding)
 }
 
 fn Conversion.read_back(self, value: F64, encoding: Encoding) -> F64 {
-  (:scaled(exponent), :float) = (self, encoding.kind) else return value
+  if encoding.kind is not :float { return value }
 
-  // This moves the decimal point in the text, since multiplying would round a second time.
+  exact = match self {
+    :scaled(exponent) => unscaled(value, exponent) else return value
+    :given_scale(scale) => scale.undo(value) else return value
+    :counted(_) | :given_epoch(_) => return value
+  }
+
+  stored = if encoding is :float32 { F64(F32(exact)) } else { exact }
+  if stored.is_finite() { @apply(stored) } else { value }
+}
+
+// This moves the decimal point in the text, since multiplying would round a second time.
+fn unscaled(value: F64, exponent: Exponent) -> F64? {
   text = "{value}"
   (digits, power) = text.cut('e')
   places = (power else "0").to_int() else panic("a float's power of ten is a number")
-  exact = "{digits}e{places - exponent}".to_float() else return value
-  stored = if encoding is :float32 { F64(F32(exact)) } else { exact }
-  if stored.is_finite() { @apply(stored) } else { value }
+  "{digits}e{places - exponent}".to_float()
 }
 
 // There's one for each exponent, from the lowest up.
@@ -81,11 +110,13 @@ const factors: List<Text> = [
   "0.0000001", "0.000001", "0.00001", "0.0001", "0.001", "0.01", "0.1", "1", "10", "100",
 ]
 
-// Says what's assumed, as in "x 0.01" or "seconds since 1970-01-01".
+// Says what's assumed or given, as in "x 0.01" or "given hours since 2019-01-01, UTC".
 pub fn Conversion.title(self) -> Text {
   match self {
     :scaled(exponent) => "x {factors[exponent + 7]}"
     :counted(base) => "{base.title}, UTC"
+    :given_scale(scale) => "given {scale.title()}"
+    :given_epoch(epoch) => "given {epoch.title}, UTC"
   }
 }
 
@@ -116,9 +147,9 @@ pub spec fn as_stated(title: Str, raw: F64) -> F64? {
   }
 }
 
-// The scale or the epoch that's stated is the one that's applied.
+// The scale or the epoch that's said to be assumed is the one that's applied.
 pub proof fn title_is_applied(conversion: Conversion, raw: F64) {
-  require raw.is_finite()
+  require raw.is_finite() and not conversion.is_given()
   claim as_stated(conversion.title(), raw) == conversion.apply(raw)
 
   is_applied = as_stated(conversion.title(), raw) == conversion.apply(raw)
@@ -138,18 +169,23 @@ pub proof fn title_is_applied(conversion: Conversion, raw: F64) {
       prove if base is :days_1950 { is_applied }
       prove if base is :matlab { is_applied }
     }
+    :given_scale(_) | :given_epoch(_) => {}
   }
 }
 
-// Formats a value that's within its quantity's range, with the digits that its encoding holds.
-pub fn Conversion.show(self, value: F64, encoding: Encoding) -> Text {
+// Formats a stored number's value, which is within its quantity's range, with the digits that its
+// encoding holds.
+pub fn Conversion.show(self, raw: F64, encoding: Encoding) -> Text {
+  value = @apply(raw)
   match self {
-    :counted(_) => {
+    :counted(_) | :given_epoch(_) => {
       ms = (value * 1000.0).round().to_int() else panic("a time in range is finite")
       time.format(Moment.from_ms(ms)).replace(".000Z", "Z")
     }
-    :scaled(_) if encoding is :float32 and F32(value).is_finite() => "{F32(value)}"
-    :scaled(_) if encoding.kind is :float => "{value}"
+    :given_scale(scale) if encoding is :float32 and scale.has_offset() => scale.show_float32(raw)
+    _ if encoding is :float32 and F32(value).is_finite() => "{F32(value)}"
+    _ if encoding.kind is :float => "{value}"
     :scaled(exponent) => value.to_fixed(max(-exponent, 0))
+    :given_scale(scale) => scale.show_integer(raw)
   }
 }

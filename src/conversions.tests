@@ -1,5 +1,5 @@
 fn shown(conversion: Conversion, raw: F64, encoding: Encoding) -> Text {
-  conversion.show(conversion.apply(raw), encoding)
+  conversion.show(raw, encoding)
 }
 
 test shown {
@@ -59,4 +59,33 @@ test "an end moves out by no more than its float's rounding" (digits: i32, expon
   stored = Conversion.scaled(exponent).with_stored_ends(range, encoding)
   expect 0.0 <= low - stored.low <= rounding * low.abs()
   expect 0.0 <= stored.high - high <= rounding * high.abs()
+}
+
+fn shown_since(words: Str, raw: F64) -> Text? {
+  shown(:given_epoch(try Epoch.parse(words)), raw, :float64)
+}
+
+test shown_since {
+  "milliseconds,2019-03-01", 1250.0     => "2019-03-01T00:00:01.250Z"
+  "seconds,1904-01-01", 3_634_243_200.0 => "2019-03-01T00:00:00Z"
+  "minutes,2019-03-01", -1.0            => "2019-02-28T23:59:00Z"
+  "hours,2019-01-01", 1280.0            => "2019-02-23T08:00:00Z"
+  "days,2020-02-29", 1.5                => "2020-03-01T12:00:00Z"
+  "matlab", 737_485.0                   => "2019-03-01T00:00:00Z"
+  "weeks,2019-01-01", 0.0               => none
+  "days,2019-02-29", 0.0                => none
+  "days,2019-01-01,0", 0.0              => none
+  "days", 0.0                           => none
+}
+
+test "a range takes in the float that's nearest to each end, at a given scale and offset" {
+  (factor, low, high) = each(("1", 288.25, 288.45), ("-1", -288.25, -288.45))
+  given = Conversion.given_scale(Scale.parse(factor, "-273.15") else panic("it's a scale"))
+  range = Quantity { name: "x", role: :measurement, low: 15.1, high: 15.3 }
+  stored = given.with_stored_ends(range, :float32)
+  for end in [F32(low), F32(high)] {
+    expect stored.allows(given.apply(F64(end)))
+    outward = if end == F32(low) { 0.0 } else { 2.0 * end }
+    expect not stored.allows(given.apply(F64(end.nextafter(outward))))
+  }
 }

@@ -6,12 +6,16 @@ import ./columns { Column }
 import ./layouts { Field, Layout }
 import ./periods { Span }
 
-// Each heading states its assumed scale or epoch, since the table will outlive the report.
+// Each heading states its assumed or given scale or epoch, since the table will outlive the report.
 spec fn are_headings(line: [Text], layout: Layout, unknown: [Span]) -> Bool {
   line.size == layout.fields.size + unknown.size + 2
     and (every index, field in layout.fields {
-      line[1 + index]
-        == "{field.candidate.quantity.name} (assumed {field.candidate.conversion.title()})"
+      (name, conversion) = (field.candidate.quantity.name, field.candidate.conversion)
+      if conversion.is_given() {
+        line[1 + index] == "{name} ({conversion.title()})"
+      } else {
+        line[1 + index] == "{name} (assumed {conversion.title()})"
+      }
     })
     and every index, span in unknown {
       line[1 + layout.fields.size + index] == "unknown {cells.byte_range(span)}"
@@ -43,10 +47,7 @@ spec fn is_cell(text: Str, field: Field, column: Column, row: Int) -> Bool {
   conversion = field.candidate.conversion
   0 <= row < column.cells.size == column.raws.size
     and if column.cells[row] is :reading(_) {
-      text == conversion.show(
-        conversion.apply(column.raws[row]),
-        field.candidate.place.format.encoding,
-      )
+      text == conversion.show(column.raws[row], field.candidate.place.format.encoding)
     } else {
       text == ""
     }
@@ -60,10 +61,7 @@ fn headings(layout: Layout, unknown: [Span]) -> List<Text> {
   claim are_headings(result, layout, unknown)
 
   var row: List<Text> = ["record"]
-  for field in layout.fields {
-    row.push("{field.candidate.quantity.name} (assumed {field.candidate.conversion.title()})")
-  }
-
+  for field in layout.fields { row.push(cells.heading(field.candidate)) }
   for span in unknown { row.push("unknown {cells.byte_range(span)}") }
   row + ["notes"]
 }

@@ -258,9 +258,11 @@ fn behavior(field: Candidate) -> Text {
 
 // Counts the cells of every record, and not just those that the search sampled.
 fn tally(field: Candidate, column: Column) -> Text {
-  readings = column.readings()
+  readings = column.stored_readings()
   var text = "{readings.size.with_commas()} in range"
-  if (readings.min_by(value => value), readings.max_by(value => value)) is (some(low), some(high)) {
+  lowest = readings.min_by(raw => field.conversion.apply(raw))
+  highest = readings.max_by(raw => field.conversion.apply(raw))
+  if (lowest, highest) is (some(low), some(high)) {
     text.add(", from {cells.value_text(field, low)} to {cells.value_text(field, high)}")
   }
 

@@ -183,7 +183,7 @@ fn judge_measurement(
   as_read = try judge_drift(readings, encoding, quantity)
   if encoding.kind is :float { return as_read }
 
-  format_size = conversion.apply(encoding.count_values())
+  format_size = conversion.distance(encoding.count_values())
   turn = quantity.turn()
   steps = columns.steps(readings, turns.never_wraps)
   flips = steps.filter(step => is_flip(step, format_size, turn))
@@ -308,6 +308,7 @@ table doubt_in_encoding(encoding: Encoding) -> F64 {
 
 fn doubt_in_conversion(conversion: Conversion, encoding: Encoding, quantity: Quantity) -> F64 {
   match conversion {
+    :given_scale(_) | :given_epoch(_) => 0.0
     :counted(:unix) | :counted(:unix_ms) | :scaled(0) => 0.0
     :counted(_) => 4.0
     :scaled(_) if encoding.kind is :float or quantity.role is :elapsed => 15.0
