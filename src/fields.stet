@@ -36,9 +36,9 @@ pub fn Encoding.reads_as(self, written: F64) -> F64? {
 
 pub type Width = Int where 1 <= it <= 8
 
-pub table Order | code: Str | title: Str {
-  little        | "<"       | "little-endian"
-  big           | ">"       | "big-endian"
+pub table Order | code: Str | title: Str      | suffix: Str {
+  little        | "<"       | "little-endian" | "le"
+  big           | ">"       | "big-endian"    | "be"
 }
 
 pub data Format { encoding: Encoding, order: Order }
@@ -47,6 +47,11 @@ pub fn Format.width(self) -> Width { @encoding.width }
 
 pub fn Format.title(self) -> Text {
   if @width() == 1 { @encoding.name } else { "{@encoding.name} {@order.title}" }
+}
+
+// Names it as a pin does, as in "uint16le".
+pub fn Format.word(self) -> Text {
+  if @width() == 1 { @encoding.name } else { "{@encoding.name}{@order.suffix}" }
 }
 
 // A single byte has no byte order, so it's listed only once.

@@ -1,8 +1,76 @@
 // What the user already knows of the layout. The search is only for the rest.
+import ./conversions { Conversion }
+import ./epochs { Epoch }
+import ./fields { Format }
 import ./layouts { Division }
 import ./periods { RecordLength }
+import ./quantities { Quantity }
+import ./scales { Scale }
 
-pub data Known { length: RecordLength? = none, header: Size? = none, trailer: Size? = none }
+// A field that's to be read just as it's given. `byte` counts from the start of a record.
+pub data Pin { quantity: Quantity, byte: Size, format: Format, conversion: Conversion }
+
+pub data Known {
+  length: RecordLength? = none,
+  header: Size? = none,
+  trailer: Size? = none,
+  pins: List<Pin> = [],
+}
+
+pub table Mistake  | message: Str {
+  no_header        | "it needs --header"
+  no_parts         | "write it as NAME=BYTE,FORMAT,SCALE[,OFFSET]"
+  unknown_name     | "no --clock, --measure or --direction gives that name a range"
+  bad_byte         | "the byte has to be a whole number, counted from 0"
+  bad_format       | "the format has to be int8, uint8, or one such as int16le, uint24be or float32le"
+  wide_measurement | "int64 is only for clocks"
+  bad_scale        | "the scale and any offset have to be plain decimals of up to 12 places, and the scale can't be 0"
+  bad_epoch        | "a clock with a range of dates takes UNIT,DATE, as in hours,2019-01-01, or else matlab"
+  pinned_twice     | "that name is pinned already"
+  past_the_end     | "it passes the end of the record"
+  shared_byte      | "it shares a byte with another pin"
+}
+
+// Adds a pin such as "pressure=6,uint16le,0.1,900", for one of the wanted quantities.
+pub fn Known.pin(edit self, text: Str, wanted: [Quantity]) {
+  (some(_), some(length)) = (@header, @length) else fail Mistake.no_header
+  pin = parse_pin(text, wanted)
+  if @is_pinned(pin.quantity) { fail Mistake.pinned_twice }
+  if pin.end() > length { fail Mistake.past_the_end }
+  if @pins.any(other => other.byte < pin.end() and pin.byte < other.end()) {
+    fail Mistake.shared_byte
+  }
+
+  @pins.push(pin)
+}
+
+pub fn Known.is_pinned(self, quantity: Quantity) -> Bool {
+  @pins.any(pin => pin.quantity.name == quantity.name)
+}
+
+pub fn Pin.end(self) -> Int { @byte + @format.width() }
+
+fn parse_pin(text: Str, wanted: [Quantity]) -> Pin {
+  (name, some(after_name)) = text.cut('=') else fail Mistake.no_parts
+  (digits, some(after_byte)) = after_name.cut(',') else fail Mistake.no_parts
+  (word, some(rest)) = after_byte.cut(',') else fail Mistake.no_parts
+
+  quantity = wanted.first_where(each => each.name == name.trim()) else fail Mistake.unknown_name
+  number = digits.parse_digits(10) else fail Mistake.bad_byte
+  byte = Size.of(number) else fail Mistake.past_the_end
+  format =
+    fields.all_formats().first_where(each => each.word() == word) else fail Mistake.bad_format
+  if format.encoding is :int64 and quantity.role is :measurement { fail Mistake.wide_measurement }
+
+  conversion: Conversion = if quantity.role is :calendar {
+    :given_epoch(Epoch.parse(rest) else fail Mistake.bad_epoch)
+  } else {
+    (factor, offset) = rest.cut(',')
+    :given_scale(Scale.parse(factor, offset) else fail Mistake.bad_scale)
+  }
+
+  Pin { quantity, byte, format, conversion }
+}
 
 // Returns the records after a given header, unless there's no such header or they're too few.
 pub fn Known.divide(self, file: [u8]) -> Division? {
