@@ -57,6 +57,12 @@ pub fn Column.new(
     }
   }
 
+  // A pinned field that holds nothing but customary markers has no readings.
+  claim if conversion.is_given()
+      and (every raw in result.raws { not raw.is_finite() or is_customary_marker(raw, encoding) }) {
+    every cell in result.cells { cell is :missing }
+  }
+
   // The list of markers has every number that's missing, and none that's ordinary.
   claim every at, raw in result.raws {
     if raw.is_finite() and result.cells[at] is :missing { result.markers.has(raw) }
@@ -67,7 +73,12 @@ pub fn Column.new(
   }
 
   var is_spared = List.filled(raws.size, false)
-  markers = find_markers(raws, edit is_spared[..], encoding, conversion, quantity)
+  markers = if conversion.is_given() and raws.all(raw => is_customary(raw, encoding)) {
+    find_suspects(raws, encoding, conversion, quantity)
+  } else {
+    find_markers(raws, edit is_spared[..], encoding, conversion, quantity)
+  }
+
   cells = List.filled_by(raws.size, at => {
     is_marker = markers.has(raws[at]) and not is_spared[at]
     classify(raws[at], conversion.apply(raws[at]), is_marker, quantity)

@@ -42,6 +42,7 @@ data Options {
   length: RecordLength?,     // the only record length to try
   header: Size?,             // the byte where the records begin
   trailer: Size?,            // how many bytes at the end to set aside
+  pins: List<Text>,          // a known field, as in pressure=6,uint16le,0.1,900
   top: Top = 3,              // how many layouts to show, though ties are shown anyway
   pick: Pick?,               // write layout N as a CSV table, in place of the report
   out: cli.File?,            // where to save the table, which is otherwise printed
@@ -58,6 +59,7 @@ Options is cli.Cli {
   length as "--length N",
   header as "--header N",
   trailer as "--trailer N",
+  pins as "--pin PIN",
   top as "--top N",
   pick as "--export N",
   out as "-o --out FILE"
@@ -103,7 +105,7 @@ fn read_quantities(options: Options) -> List<Quantity> {
   wanted
 }
 
-fn read_known(options: Options) -> Known {
+fn read_known(options: Options, wanted: [Quantity]) -> Known {
   if options.header is not none and options.length is none {
     fail UsageError { message: "--header needs --length" }
   }
@@ -112,7 +114,14 @@ fn read_known(options: Options) -> Known {
     fail UsageError { message: "--trailer needs --header" }
   }
 
-  Known { length: options.length, header: options.header, trailer: options.trailer }
+  var known = Known { length: options.length, header: options.header, trailer: options.trailer }
+  for text in options.pins {
+    known.pin(text, wanted) catch mistake {
+      fail UsageError { message: "--pin {text}: {mistake.message}" }
+    }
+  }
+
+  known
 }
 
 // Whether each guess that was asked for, or that ties among the first ten, was printed in every one
@@ -198,7 +207,7 @@ fn run(options: Options) -> Outcome {
   }
 
   wanted = read_quantities(options)
-  known = read_known(options)
+  known = read_known(options, wanted)
   file = io.read(options.file.path())
   sketches = search.rank(file, wanted, known)
   if sketches.is_empty() {

@@ -479,3 +479,136 @@ test "a header needs a length, and a trailer needs a header" with scenarios {
     expect refused.exit_code == 2 and refused.stderr.contains(option)
   })
 }
+
+const clock_range = "--clock time=2018-01-01..2021-12-31"
+const pinned_clock = "--pin time=0,uint32le,seconds,1970-01-01"
+
+// The same table, for a clock that's pinned.
+fn given_table(headings: Str, cells: fn(Size) -> Text) -> Text {
+  mooring12.table_of(headings, 100, cells).replace("assumed seconds", "given seconds")
+}
+
+test "pins with offsets are exported, and the clock is searched for" with scenarios {
+  var rows = mooring12.records()
+  for edit row in rows { row.pressure = 1122 + (row.pressure - 10_098) }
+  expect_export(
+    [mooring12.channel(mooring12.temperatures), mooring12.channel(rows.map(row => row.pressure))],
+    "--measure temperature=-2..11.248 --measure pressure=950..1050 --header 32 --length 8"
+      + " --pin pressure=6,uint16le,0.1,900 --pin temperature=4,uint16le,0.001,-5",
+    mooring12.table_of("temperature (given x 0.001 - 5),pressure (given x 0.1 + 900)", 100, row => {
+      (stored, pressure) = (rows[row].temperature, mooring12.decimal(rows[row].pressure + 9000, 1))
+      if stored <= 16_248 {
+        "{mooring12.decimal(stored - 5000, 3)},{pressure},"
+      } else {
+        ",{pressure},temperature out of range (stored {stored})"
+      }
+    }),
+  )
+}
+
+test "a clock of 16 bits and a temperature of 24 are read when they're pinned" with scenarios {
+  var degrees = mooring12.temperatures.map(stored => 10 * stored + 13_456)
+  degrees[40] = -8_388_608
+  channels = [
+    Channel { packing: :big(2), values: made_up.ticking(100, 1280, 1) },
+    mooring12.channel(List.filled(100, 1), :big(1)),
+    mooring12.channel(degrees, :big(3)),
+  ]
+
+  var table = `record,"time (given hours since 2019-01-01, UTC)",`
+    + "temperature (given x 0.0001),unknown 2,notes\n"
+  for row, stored in degrees {
+    hours = row + 8
+    table.add("{row + 1},2019-02-{23 + hours / 24}T{(hours % 24).zero_pad(2)}:00:00Z,")
+    table.add(
+      if row == 40 {
+        ",0x01,temperature missing (stored -8388608)\n"
+      } else {
+        "{mooring12.decimal(stored, 4)},0x01,\n"
+      }
+    )
+  }
+
+  with_file(mooring12.file([], false) + made_up.records(channels) + List.filled(21, u8(0)), () => {
+    options = "--pin time=0,uint16be,hours,2019-01-01 --pin temperature=3,int24be,0.0001"
+    expect run_command(
+      "buoy.bin {clock_range} -m temperature=-2..35 --header 32 --length 6 {options} --export 1"
+    ) == CommandResult { stdout: table }
+  })
+}
+
+test "a pinned field is kept if it dies, is all markers or is stuck" with scenarios {
+  degrees =
+    List.filled_by(100, row => if row < 40 { mooring12.temperatures[row] / 10 } else { 9999 })
+  channels = [
+    mooring12.channel(degrees),
+    mooring12.channel(List.filled(100, 0)),
+    mooring12.channel(List.filled(100, 126), :little(1)),
+  ]
+
+  with_file(mooring12.file_of(channels), () => {
+    command = "buoy.bin {clock_range} -m temperature=-2..35 -m salinity=0..40 -m battery=10..15"
+      + " --header 32 --length 9 {pinned_clock} --pin temperature=4,int16le,0.01"
+      + " --pin salinity=6,uint16le,0.001 --pin battery=8,uint8,0.1"
+    headings = "temperature (given x 0.01),salinity (given x 0.001),battery (given x 0.1)"
+    expect run_command("{command} --export 1") == CommandResult {
+      stdout: given_table(headings, row => if row < 40 {
+        "{mooring12.decimal(degrees[row], 2)},,12.6,salinity missing (stored 0)"
+      } else {
+        ",,12.6,temperature missing (stored 9999); salinity missing (stored 0)"
+      }),
+    }
+
+    report = run_command(command).stdout
+    expect report.starts_with("Layout 1 fits best.") and not report.contains("Layout 2")
+    expect report.contains("8      battery      uint8                 given x 0.1\n")
+    expect report.contains("battery (given x 0.1): 20 points. It doesn't clearly advance or drift.")
+    expect report.contains("0 in range; 100 missing, marked 0.")
+  })
+}
+
+test "a pinned heading passes north, and a depth has a negative scale" with scenarios {
+  // It goes through the stored numbers 127 and 0, which are those of markers.
+  headings = List.filled_by(100, row => (91 + 3 * row + row / 60) % 128)
+  depths = mooring12.temperatures.map(stored => stored / 50)
+  channels = [
+    mooring12.channel(List.filled(100, 0x19), :big(6)),
+    mooring12.channel(headings, :little(1)),
+    mooring12.channel(depths),
+  ]
+
+  var table = "record,heading (given x 2.8125),depth (given x -0.05 + 20),unknown 0-5,notes\n"
+  for row, stored in headings {
+    table.add("{row + 1},{mooring12.decimal(28_125 * stored, 4)},")
+    table.add("{mooring12.decimal(2000 - 5 * depths[row], 2)},0x000000000019,\n")
+  }
+
+  file = mooring12.file([], false) + made_up.records(channels) + "END OF DATA, 100 RECORDS".bytes
+  with_file(file, () => {
+    expect headings.has(127) and headings.has(0)
+    expect run_command(
+      "buoy.bin --measure depth=0..10 --direction heading=0..360 --header 32 --length 9"
+        + " --pin heading=6,uint8,2.8125 --pin depth=7,int16le,-0.05,20 --trailer 24 --export 1"
+    ) == CommandResult { stdout: table }
+  })
+}
+
+test "no pin makes noise or text fit" with scenarios {
+  text = "2019 03 01 13.400\n".repeat(20)
+  with_file(each(made_up.noise(1632).map(byte => byte / 2), copy text.bytes), () => {
+    outcome = run_command(
+      "buoy.bin -m temperature=-2..35 --header 32 --length 8 --pin temperature=4,int16le,0.001 --export 1"
+    )
+    expect outcome.exit_code == 1 and outcome.stdout.is_empty()
+    expect outcome.stderr.starts_with("Nothing fits.")
+  })
+}
+
+test "a pin's mistakes name the option" with scenarios {
+  with_file(mooring12.file(mooring12.records(), false), () => {
+    command = "buoy.bin {clock_range} -m temperature=5..30 --length 8 {pinned_clock}"
+    expect run_command("{command} --header 32 --pin temperature=3,int16le,0.001")
+      == refusal("--pin temperature=3,int16le,0.001: it shares a byte with another pin")
+    expect run_command(command) == refusal("{pinned_clock}: it needs --header")
+  })
+}

@@ -57,6 +57,11 @@ pub fn is_customary_marker(raw: F64, encoding: Encoding) -> Bool {
   customary_by_encoding[Int(encoding)].has(raw)
 }
 
+// NaN and infinity are customary too.
+pub fn is_customary(raw: F64, encoding: Encoding) -> Bool {
+  not raw.is_finite() or is_customary_marker(raw, encoding)
+}
+
 // Returns the customary markers that occur, and the out-of-range values that repeat most.
 pub fn find_suspects(
   raws: [F64],

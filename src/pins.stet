@@ -1,4 +1,5 @@
 // What the user already knows of the layout. The search is only for the rest.
+import ./columns { Column }
 import ./conversions { Conversion }
 import ./epochs { Epoch }
 import ./fields { Format }
@@ -6,6 +7,7 @@ import ./layouts { Division }
 import ./periods { RecordLength }
 import ./quantities { Quantity }
 import ./scales { Scale }
+import ./trials { Place }
 
 // A field that's to be read just as it's given. `byte` counts from the start of a record.
 pub data Pin { quantity: Quantity, byte: Size, format: Format, conversion: Conversion }
@@ -49,6 +51,20 @@ pub fn Known.is_pinned(self, quantity: Quantity) -> Bool {
 }
 
 pub fn Pin.end(self) -> Int { @byte + @format.width() }
+
+pub fn Pin.place(self, division: Division) -> Place {
+  Place { phase: (division.header + @byte) % division.length, format: @format }
+}
+
+pub fn Pin.stored_range(self) -> Quantity {
+  @conversion.with_stored_ends(@quantity, @format.encoding)
+}
+
+// Returns a cell for each record.
+pub fn Pin.read(self, file: [u8], division: Division) -> Column {
+  positions = @place(division).positions(division.span(), division.length)
+  Column(fields.decode(file, positions, @format), @format.encoding, @conversion, @stored_range())
+}
 
 fn parse_pin(text: Str, wanted: [Quantity]) -> Pin {
   (name, some(after_name)) = text.cut('=') else fail Mistake.no_parts

@@ -222,7 +222,9 @@ fn evidence(layout: Layout, columns: [Column]) -> Text {
   }
 
   for index, field in layout.fields {
-    text.add("{field.candidate.quantity.name}: {field.candidate.fit.points} points. ")
+    found = field.candidate
+    text.add(if found.conversion.is_given() { cells.heading(found) } else { found.quantity.name })
+    text.add(": {found.fit.points} points. ")
     text.add(behavior(field.candidate))
     if field.candidate.quantity.wraps {
       text.add("  It wraps, so its steps are taken the short way round.\n")
@@ -253,6 +255,7 @@ fn behavior(field: Candidate) -> Text {
     }
     :drifts(roughness) => "It drifts, in steps {percent(roughness)} as large as if shuffled.\n"
     :counts => "It nearly always rises by the same amount, so it may be a counter.\n"
+    :unclear => "It doesn't clearly advance or drift.\n"
   }
 }
 

@@ -14,6 +14,7 @@ pub type Behavior =
   | advances(F64, F64)  // the share of changes that go forward, and the usual step
   | drifts(F64)         // the mean step, as a share of the mean step if the values were shuffled
   | counts              // it nearly always rises by the same amount, which suggests a counter
+  | unclear             // it's pinned, but doesn't clearly advance or drift
 
 // How a field's bad records compare with the limits. `many` is over half way to one of them.
 pub type Gaps = few | many | too_many
@@ -128,10 +129,8 @@ pub fn judge(
   records = column.cells.size
   if is_over(hopeless_unusable, missing + out_of_range, records) { return none }
 
-  Verdict { merit, behavior, is_significant } = try match quantity.role {
-    :measurement => judge_measurement(readings, encoding, conversion, quantity)
-    :calendar | :elapsed => judge_clock(readings)
-  }
+  Verdict { merit, behavior, is_significant } =
+    try judge_readings(readings, encoding, conversion, quantity)
 
   doubts = 150.0 * share(out_of_range, records)
     + 10.0 * share(missing, records)
@@ -142,6 +141,40 @@ pub fn judge(
     + doubt_in_conversion(conversion, encoding, quantity)
   points = try (merit - doubts).round().to_int(min_points, max_points)
   Fit { points, behavior, is_significant, gaps: rate(missing, out_of_range, records) }
+}
+
+// The user vouches for a pinned field's format and scale, so it's judged by its readings alone. But
+// then no limit on gaps screens out noise, so a measurement has to drift by rank as well.
+pub fn judge_pinned(
+  column: Column,
+  encoding: Encoding,
+  conversion: Conversion,
+  quantity: Quantity,
+) -> Fit {
+  var readings = column.readings()
+  plateaus = find_plateaus(readings, quantity)
+  readings.retain(value => not plateaus.has(value))
+
+  if judge_readings(readings, encoding, conversion, quantity) is some(verdict)
+      and verdict.is_significant
+      and (quantity.role is not :measurement or drifts_by_rank(readings, quantity)) {
+    points = verdict.merit.round().to_int_clamped(min_conclusive_points, max_points)
+    return Fit { points, behavior: verdict.behavior, is_significant: true }
+  }
+
+  Fit { points: min_points, behavior: :unclear, is_significant: false }
+}
+
+fn judge_readings(
+  readings: [F64],
+  encoding: Encoding,
+  conversion: Conversion,
+  quantity: Quantity,
+) -> Verdict? {
+  match quantity.role {
+    :measurement => judge_measurement(readings, encoding, conversion, quantity)
+    :calendar | :elapsed => judge_clock(readings)
+  }
 }
 
 fn share(part: Int, whole: Int) -> F64 { F64(part) / F64(whole) }

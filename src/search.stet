@@ -17,7 +17,7 @@ const mixed_order_doubt = 12
 pub data Sketch {
   period: Period,
   span: Span,
-  fields: List<Candidate>,  // in the order of the quantities, some of which may have none
+  fields: List<Candidate>,  // the pinned ones, and then at most one for each other quantity
   points: Int,
   division: Division? = none,  // if the user gave the header
 }
@@ -133,7 +133,9 @@ fn find_fields(
 
   if known.divide(file) is some(division) {
     span = span_to_judge(file, period, division)
-    survey = trials.survey(file, period, span, quantities, Given { division })
+    pinned = known.pins.map(pin => trials.pinned(pin, file, period, span, division))
+    sought = quantities.filter(quantity => not known.is_pinned(quantity))
+    survey = trials.survey(file, period, span, sought, Given { division, pinned })
     return survey.shortlisted(file, [division.span()])
   }
 
@@ -196,15 +198,7 @@ fn combine(survey: Survey) -> List<Sketch> {
 
 // Gives each quantity in turn one of its candidates, or none. Returns the best sketches first.
 fn beam_search(survey: Survey, width: Size) -> List<Sketch> {
-  var beam: List<Sketch> = [
-    Sketch {
-      period: survey.period,
-      span: survey.span,
-      fields: [],
-      points: 0,
-      division: survey.given?.division,
-    },
-  ]
+  var beam: List<Sketch> = [pinned_sketch(survey)]
   for candidates in survey.candidates {
     var next = List<Sketch>()
     for sketch in beam {
@@ -222,6 +216,18 @@ fn beam_search(survey: Survey, width: Size) -> List<Sketch> {
   beam
 }
 
+// Returns the sketch that every other grows from.
+fn pinned_sketch(survey: Survey) -> Sketch {
+  empty = Sketch { period: survey.period, span: survey.span, fields: [], points: 0 }
+  given = survey.given else return empty
+  Sketch {
+    ..empty,
+    fields: given.pinned,
+    points: total_points(given.pinned),
+    division: given.division,
+  }
+}
+
 fn Sketch.has_room_for(self, candidate: Candidate) -> Bool {
   @fields.all(field => {
     field.quantity.name != candidate.quantity.name
@@ -231,16 +237,14 @@ fn Sketch.has_room_for(self, candidate: Candidate) -> Bool {
 
 fn Sketch.plus(self, candidate: Candidate) -> Sketch {
   fields = @fields + [candidate]
+  Sketch { period: @period, span: @span, points: total_points(fields), fields, division: @division }
+}
+
+fn total_points(fields: [Candidate]) -> Int {
   orders =
     fields.filter(field => field.place.format.width() > 1).map(field => field.place.format.order)
   doubt = if orders.has(:little) and orders.has(:big) { mixed_order_doubt } else { 0 }
-  Sketch {
-    period: @period,
-    span: @span,
-    fields,
-    points: fields.sum(field => field.fit.points) - doubt,
-    division: @division,
-  }
+  fields.sum(field => field.fit.points) - doubt
 }
 
 // Two records in a row look like one of twice the length, which has a spare copy of every field to
@@ -287,6 +291,6 @@ spec fn is_offered(field: Candidate, among: [Candidate]) -> Bool {
 fn roughness(candidate: Candidate) -> F64 {
   match candidate.fit.behavior {
     :drifts(ratio) => ratio
-    :advances(_, _) | :counts => 0.0
+    :advances(_, _) | :counts | :unclear => 0.0
   }
 }

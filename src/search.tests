@@ -1,5 +1,6 @@
 import random
 import ./columns
+import ./fields
 import ./framing
 import ./made_up { Channel }
 import ./turns
@@ -513,4 +514,61 @@ test "no given length makes noise fit, even with a blank run in it" (
   file = noise[..20 * length] + List.filled(Int(blank) * length / 8, u8(0)) + noise[20 * length..]
   wanted = measurements(["integer=0..70000", "float=-3e38..3e38"])
   expect rank(file, wanted + [quantities.parse_clock("count=0..5e9")], Known { length }).is_empty()
+}
+
+fn with_pins(length: periods.RecordLength, texts: [Str], wanted: [Quantity]) -> Known {
+  var known = Known { length, header: 0 }
+  for text in texts { known.pin(text, wanted) }
+  known
+}
+
+test "other quantities are searched for in the bytes that aren't pinned, with their ties" {
+  file = made_up.records(List.filled_by(3, seed => hundredths(1500.0, seed)))
+  wanted = measurements(["air=5..30", "water=5..30"])
+  ranked = rank(file, wanted, with_pins(6, ["water=2,int16le,0.01"], wanted))
+  expect ranked.first_items(2).map(places).sorted() == ["water@2 air@0", "water@2 air@4"]
+  expect ranked.all(sketch => places(sketch).starts_with("water@2 air@"))
+}
+
+test "one pinned field is enough if its readings drift, however few they are" {
+  var degrees = hundredths(1500.0, 1)
+  dead = each(9999.0, 0.0, 3456.0, 20_000.0)
+  for edit value in degrees.values[40..] { value = dead }
+  wanted = measurements(["water=-2..35"])
+  expect rank(made_up.records([degrees]), wanted, with_pins(2, ["water=0,int16le,0.01"], wanted))
+      .map(places)
+    == ["water@0"]
+}
+
+test "a pinned field that's stuck isn't enough, unless another is found" {
+  stuck = Channel { packing: :little(2), values: List.filled(200, 1260.0) }
+  wanted = measurements(["battery=10..15", "water=5..30"])
+  known = with_pins(4, ["battery=0,int16le,0.01"], wanted)
+  expect rank(made_up.records([stuck, stuck]), wanted, known).is_empty()
+  expect places(rank(made_up.records([stuck, hundredths(1500.0, 1)]), wanted, known)[0])
+    == "battery@0 water@2"
+}
+
+type Power = Int where 0 <= it <= 300
+type FewRecords = Size where 16 <= it <= 150
+
+test "no pin makes noise fit, whatever its format and range" (
+  seed: Int,
+  records: FewRecords,
+  power: Power,
+  blank: u8,
+) {
+  format = each(fields.all_formats().filter(each => each.encoding is not :int64))
+  range = "x=-1e{power}..1e{power}"
+  wanted = [
+    each(
+      quantities.parse_measurement(range),
+      quantities.parse_direction(range),
+      quantities.parse_clock(range),
+    ),
+  ]
+  noise = made_up.noise(8 * records, seed)
+  file = noise[..64] + List.filled(8 * Int(blank), u8(0)) + noise[64..]
+  known = with_pins(8, ["x=0,{format.word()},1"], wanted)
+  expect rank(file, wanted, known).is_empty()
 }

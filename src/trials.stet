@@ -4,11 +4,12 @@ part north
 import parallel
 import random
 import ./carries
-import ./columns { Column }
+import ./columns { Column, is_customary }
 import ./conversions { Conversion }
 import ./fields { Encoding, Format }
 import ./layouts { Division }
 import ./periods { Period, Span }
+import ./pins { Pin }
 import ./quantities { Quantity }
 import ./scoring { Fit }
 import ./ties
@@ -45,12 +46,39 @@ pub data Candidate {
 // `position` is that of the field in one of the outage's records.
 pub data Outage { position: Size, is_customary: Bool }
 
-// What the user has settled, by giving a header.
-pub data Given { division: Division }
+// What the user has settled, by giving a header and any pins.
+pub data Given { division: Division, pinned: List<Candidate> }
 
 // Returns whether a field that's searched for may lie here.
 fn Given.has_room_at(self, place: Place) -> Bool {
   @division.offset_of(place) + place.format.width() <= @division.length
+    and not @pinned.any(field => field.place.overlaps(place, @division.length))
+}
+
+// Returns the pin as a field, however badly it fits. `span` is the stretch that's searched.
+pub fn pinned(pin: Pin, file: [u8], period: Period, span: Span, division: Division) -> Candidate {
+  (encoding, conversion) = (pin.format.encoding, pin.conversion)
+  quantity = pin.stored_range()
+  place = pin.place(division)
+  var fit = scoring.judge_pinned(pin.read(file, division), encoding, conversion, quantity)
+
+  // Whatever would be conclusive if it were found is so when it's pinned, or a recipe mightn't fit.
+  if period.is_peak and not fit.is_conclusive() {
+    raws = fields.decode(file, place.sample(span, division.length), pin.format)
+    if scoring.is_mostly_in_range(raws, conversion, quantity)
+        and scoring.judge(
+          Column(raws, encoding, conversion, quantity),
+          encoding,
+          conversion,
+          quantity,
+        ) is some(found)
+        and found.is_conclusive() {
+      fit = found
+    }
+  }
+
+  // Only the search for a header needs a field's reach.
+  Candidate { quantity, place, conversion, fit, reach: 0.0, other_conversions: [] }
 }
 
 // What was found at one record length. Until it's shortlisted, some may have too many gaps.
@@ -78,6 +106,8 @@ pub fn survey(
   given: Given? = none,
 ) -> Survey {
   claim if succeeds { identical(result.period, period) }
+
+  if quantities.is_empty() { return Survey { period, span, candidates: [], given } }
 
   length = period.length
   formats = fields.searched_formats().filter(format => format.width() <= length)
@@ -425,10 +455,6 @@ fn with_unsampled_outage(
   positions = whole.place.positions(records, length)
   outage = find_outage(whole.read(file, positions), positions, whole.place.format.encoding)
   Candidate { ..whole, outage }
-}
-
-fn is_customary(raw: F64, encoding: Encoding) -> Bool {
-  not raw.is_finite() or columns.is_customary_marker(raw, encoding)
 }
 
 // To part of a number, a marker may be just another reading, and a run of them a steady spell.
