@@ -209,6 +209,8 @@ fn run(options: Options) -> Outcome {
   wanted = read_quantities(options)
   known = read_known(options, wanted)
   file = io.read(options.file.path())
+  for warning in report.pin_warnings(file, known) { io.print_error(warning) }
+
   sketches = search.rank(file, wanted, known)
   if sketches.is_empty() {
     // Whatever reads a table from standard output mustn't take this for one.

@@ -612,3 +612,41 @@ test "a pin's mistakes name the option" with scenarios {
     expect run_command(command) == refusal("{pinned_clock}: it needs --header")
   })
 }
+
+test "a pin that's often out of range is warned of, and exported anyway" with scenarios {
+  rows = mooring12.records()
+  with_file(mooring12.file(rows, false), () => {
+    table = given_table("temperature (given x 0.001),unknown 6-7", row => {
+      stored = rows[row].temperature
+      unknown = "0x{(rows[row].pressure % 256).hex(2)}27"
+      if stored >= 12_000 {
+        "{mooring12.decimal(stored, 3)},{unknown},"
+      } else {
+        ",{unknown},temperature out of range (stored {stored})"
+      }
+    })
+
+    expect run_command(
+      "buoy.bin {clock_range} -m temperature=12..30 --header 32 --length 8 {pinned_clock}"
+        + " --pin temperature=4,int16le,0.001 --export 1"
+    )
+      == CommandResult {
+        stdout: table,
+        stderr: "temperature is out of range in 30 of 100 records\n",
+      }
+  })
+}
+
+test "the warning is for over a tenth of the records, and comes even if nothing fits"
+    with scenarios {
+  with_file(mooring12.file(mooring12.records(), false), () => {
+    command = "buoy.bin --header 32 --length 8 --pin time=0,int32le,seconds,1970-01-01 -c time="
+    expect run_command("{command}2019-03-01T09:48:58Z..2019-03-31").stderr == ""
+    expect run_command("{command}2019-03-01T09:48:59Z..2019-03-31").stderr
+      == "time is out of range in 11 of 100 records\n"
+
+    outcome = run_command("{command}2020-01-01..2020-12-31")
+    expect outcome.exit_code == 1
+      and outcome.stderr == "time is out of range in 100 of 100 records\n"
+  })
+}

@@ -39,6 +39,18 @@ pub fn nothing_fits(file: [u8], known: Known = Known {}) -> Text {
   "Nothing fits.\n{reason}\n"
 }
 
+// Returns a line for each pin that's out of range in over a tenth of the records.
+pub fn pin_warnings(file: [u8], known: Known) -> List<Text> {
+  division = known.divide(file) else return []
+  if periods.is_text(file) { return [] }
+
+  known.pins.filter_map(pin => {
+    count = pin.read(file, division).out_of_range()
+    if 10 * count <= division.records { return none }
+    "{pin.quantity.name} is out of range in {count} of {division.records} records"
+  })
+}
+
 // `shown` has the best layout first.
 pub fn ranking(file: [u8], shown: [Layout], hidden_ties: Size, quantities: [Quantity]) -> Text {
   require not shown.is_empty()
