@@ -15,18 +15,18 @@ pub fn Conversion.is_given(self) -> Bool { self is :given_scale(_) | :given_epoc
 
 pub type Exponent = Int where -7 <= it <= 2
 
-// `unit` is in seconds, and `epoch` in seconds since 1970.
-pub table Timebase | title: Str                      | unit: F64 | epoch: F64 {
-  unix             | "seconds since 1970-01-01"      | 1.0       | 0.0
-  unix_ms          | "milliseconds since 1970-01-01" | 0.001     | 0.0
-  unix_minutes     | "minutes since 1970-01-01"      | 60.0      | 0.0
-  unix_days        | "days since 1970-01-01"         | 86_400.0  | 0.0
-  seconds_2000     | "seconds since 2000-01-01"      | 1.0       | 946_684_800.0
-  seconds_1980     | "seconds since 1980-01-01"      | 1.0       | 315_532_800.0
-  seconds_1904     | "seconds since 1904-01-01"      | 1.0       | -2_082_844_800.0
-  seconds_1900     | "seconds since 1900-01-01"      | 1.0       | -2_208_988_800.0
-  days_1950        | "days since 1950-01-01"         | 86_400.0  | -631_152_000.0
-  matlab           | "MATLAB serial days"            | 86_400.0  | -62_167_305_600.0
+// `words` are those of a pin. `unit` is in seconds, and `epoch` in seconds since 1970.
+pub table Timebase | title: Str                      | words: Str                | unit: F64 | epoch: F64 {
+  unix             | "seconds since 1970-01-01"      | "seconds,1970-01-01"      | 1.0       | 0.0
+  unix_ms          | "milliseconds since 1970-01-01" | "milliseconds,1970-01-01" | 0.001     | 0.0
+  unix_minutes     | "minutes since 1970-01-01"      | "minutes,1970-01-01"      | 60.0      | 0.0
+  unix_days        | "days since 1970-01-01"         | "days,1970-01-01"         | 86_400.0  | 0.0
+  seconds_2000     | "seconds since 2000-01-01"      | "seconds,2000-01-01"      | 1.0       | 946_684_800.0
+  seconds_1980     | "seconds since 1980-01-01"      | "seconds,1980-01-01"      | 1.0       | 315_532_800.0
+  seconds_1904     | "seconds since 1904-01-01"      | "seconds,1904-01-01"      | 1.0       | -2_082_844_800.0
+  seconds_1900     | "seconds since 1900-01-01"      | "seconds,1900-01-01"      | 1.0       | -2_208_988_800.0
+  days_1950        | "days since 1950-01-01"         | "days,1950-01-01"         | 86_400.0  | -631_152_000.0
+  matlab           | "MATLAB serial days"            | "matlab"                  | 86_400.0  | -62_167_305_600.0
 }
 
 // Returns the conversions to try, if the quantity were stored in this encoding.
@@ -117,6 +117,16 @@ pub fn Conversion.title(self) -> Text {
     :counted(base) => "{base.title}, UTC"
     :given_scale(scale) => "given {scale.title()}"
     :given_epoch(epoch) => "given {epoch.title}, UTC"
+  }
+}
+
+// Returns what follows the format in a pin, as in "0.01" or "seconds,1970-01-01".
+pub fn Conversion.words(self) -> Text {
+  match self {
+    :scaled(exponent) => factors[exponent + 7]
+    :counted(base) => base.words
+    :given_scale(scale) => scale.words()
+    :given_epoch(epoch) => epoch.words
   }
 }
 

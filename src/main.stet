@@ -1,6 +1,6 @@
 // buoy FILE --clock NAME=FROM..TO --measure NAME=LOW..HIGH ...
 //
-// Reads the command line and the file, and prints the ranked layouts or exports one of them.
+// Reads the command line and the file, and prints the ranked layouts, or one's table or recipe.
 import cli
 import io
 import system
@@ -11,6 +11,7 @@ import ./layouts { Layout }
 import ./periods { RecordLength }
 import ./pins { Known }
 import ./quantities { Quantity }
+import ./recipes
 import ./report
 import ./search { Sketch }
 import ./ties
@@ -45,8 +46,11 @@ data Options {
   pins: List<Text>,          // a known field, as in pressure=6,uint16le,0.1,900
   top: Top = 3,              // how many layouts to show, though ties are shown anyway
   pick: Pick?,               // write layout N as a CSV table, in place of the report
+  recipe: Pick?,             // print the options that pin layout N, in place of the report
   out: cli.File?,            // where to save the table, which is otherwise printed
-} where out is none or pick is not none, "--out needs --export"
+}
+  where out is none or pick is not none, "--out needs --export",
+    recipe is none or pick is none, "--recipe can't be used with --export"
 
 type Top = Int where 1 <= it <= search.max_ranked
 type Pick = Int where it >= 1
@@ -62,6 +66,7 @@ Options is cli.Cli {
   pins as "--pin PIN",
   top as "--top N",
   pick as "--export N",
+  recipe as "--recipe N",
   out as "-o --out FILE"
 }
 
@@ -194,9 +199,18 @@ fn save_table(file: [u8], layout: Layout, source: Path, out: Path?) {
   io.save_or_print(out, add => export.write(file, layout, columns, add))
 }
 
+fn print_recipe(file: [u8], sketches: [Sketch], pick: Pick, trailer: Size?) {
+  layout = numbered(file, sketches, pick) catch UsageError(e) {
+    fail UsageError { message: "--recipe {pick}: {e.message}" }
+  }
+
+  if recipes.warning(file, layout, trailer) is some(text) { io.print_error(text) }
+  io.write_stdout("{recipes.options(layout, trailer)}\n")
+}
+
 fn run(options: Options) -> Outcome {
-  // Unless a table was asked for, the ranking is what's reported.
-  claim if succeeds and options.pick is none {
+  // Unless a table or a recipe was asked for, the ranking is what's reported.
+  claim if succeeds and options.pick is none and options.recipe is none {
     any search.rank(file, wanted, _) returned sketches {
       if sketches.is_empty() {
         result is :nothing_fits and io.printed() is some(out) and out.starts_with("Nothing fits.")
@@ -213,14 +227,21 @@ fn run(options: Options) -> Outcome {
 
   sketches = search.rank(file, wanted, known)
   if sketches.is_empty() {
-    // Whatever reads a table from standard output mustn't take this for one.
+    // Whatever reads a table or a recipe from standard output mustn't take this for one.
     text = report.nothing_fits(file, known)
-    if options.pick is none { io.write_stdout(text) } else { io.print_error(text.trim_end()) }
+    if options.pick is none and options.recipe is none {
+      io.write_stdout(text)
+    } else {
+      io.print_error(text.trim_end())
+    }
+
     return :nothing_fits
   }
 
   if options.pick is some(pick) {
     save_table(file, numbered(file, sketches, pick), options.file.path(), options.out?.path())
+  } else if options.recipe is some(pick) {
+    print_recipe(file, sketches, pick, options.trailer)
   } else {
     print_report(file, sketches, options.top, wanted)
   }

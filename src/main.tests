@@ -650,3 +650,43 @@ test "the warning is for over a tenth of the records, and comes even if nothing 
       and outcome.stderr == "time is out of range in 100 of 100 records\n"
   })
 }
+
+test "a recipe pins each field in byte order, and reads the layout's numbers" with scenarios {
+  with_file(mooring12.file(mooring12.records(), false), () => {
+    command = "buoy.bin {clock_range} -m 'air pressure=950..1050' -m temperature=5..30"
+    recipe = "--header 32 --length 8 --pin time=0,int32le,seconds,1970-01-01"
+      + " --pin temperature=4,int16le,0.001 --pin 'air pressure=6,int16le,0.1'"
+    expect run_command("{command} --recipe 1") == CommandResult { stdout: "{recipe}\n" }
+    expect run_command("{command} {recipe} --export 1").stdout
+      == run_command("{command} --export 1").stdout.replace("assumed", "given")
+  })
+}
+
+test "a recipe keeps my trailer and my pins as I typed them, and quotes for the shell"
+    with scenarios {
+  with_file(mooring12.file(mooring12.records(), false) + "END".bytes, () => {
+    (name, pin) = each(
+      ("t_2", "t_2=4,uint16le,0.0010,-5"),
+      ("t-2", "'t-2=4,uint16le,0.0010,-5'"),
+      ("°C", "'°C=4,uint16le,0.0010,-5'"),
+      (`"Jo's t"`, `'Jo'\''s t=4,uint16le,0.0010,-5'`),
+    )
+    given = "--header 32 --length 8 --trailer 3"
+    expect run_command("buoy.bin -m {name}=0..30 {clock_range} {given} --pin {pin} --recipe 1")
+      == CommandResult { stdout: "{given} --pin time=0,int32le,seconds,1970-01-01 --pin {pin}\n" }
+  })
+}
+
+test "no recipe is printed with a table, or for a layout that doesn't exist" with scenarios {
+  with_file(mooring(), () => {
+    both = run_command("buoy.bin {ranges} --recipe 1 --export 1")
+    expect both.exit_code == 2 and both.stderr.contains("--recipe can't be used with --export")
+
+    missing = run_command("buoy.bin -m p=950..1050 --recipe {each(0, 9)}")
+    expect missing.exit_code == 2
+      and missing.stdout.is_empty()
+      and missing.stderr.contains("--recipe")
+    expect run_command("buoy.bin -m depth=4000..4001 --recipe 1")
+      == run_command("buoy.bin -m depth=4000..4001 --export 1")
+  })
+}

@@ -10,8 +10,8 @@ const max_exact = 1e15
 const max_stored = 1 << 53
 
 pub type Scale {
-  pub readonly factor_text: Text,
-  pub readonly offset_text: Text?,
+  factor_text: Text,
+  offset_text: Text?,
   places: Size,
   factor: Integer,  // this and the offset are in units of the last place
   offset: Integer,
@@ -63,6 +63,11 @@ pub fn Scale.title(self) -> Text {
     some(size) => "x {@factor_text} - {size}"
     none => "x {@factor_text} + {offset}"
   }
+}
+
+// Returns the numbers as a pin has them.
+pub fn Scale.words(self) -> Text {
+  if @offset_text is some(offset) { "{@factor_text},{offset}" } else { @factor_text }
 }
 
 // Returns how much the value changes when the stored number does by 1.
