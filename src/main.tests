@@ -690,3 +690,12 @@ test "no recipe is printed with a table, or for a layout that doesn't exist" wit
       == run_command("buoy.bin -m depth=4000..4001 --export 1")
   })
 }
+
+test "a recipe can be used though a name starts with a dash" with scenarios {
+  with_file(mooring(), () => {
+    command = "buoy.bin --measure=-p=950..1050"
+    recipe = run_command("{command} --recipe 1").stdout
+    expect run_command("{command} {recipe.trim_end()} --recipe 1")
+      == CommandResult { stdout: recipe }
+  })
+}

@@ -7,14 +7,18 @@ import ./search
 pub fn options(layout: Layout, trailer: Size?) -> Text {
   var line = "--header {layout.division.header} --length {layout.division.length}"
   if trailer is some(size) { line.add(" --trailer {size}") }
-  for field in layout.fields {
-    is_plain = field.candidate.quantity.name.bytes.all(
-      byte => byte is 'a'..='z' | 'A'..='Z' | '0'..='9' | '_'
-    )
-    line.add(" --pin {if is_plain { pin_text(field) } else { single_quoted(pin_text(field)) }}")
+  for field in layout.fields { line.add(" {pin_option(field)}") }
+  line
+}
+
+fn pin_option(field: Field) -> Text {
+  name = field.candidate.quantity.name
+  if name.bytes.all(byte => byte is 'a'..='z' | 'A'..='Z' | '0'..='9' | '_') {
+    return "--pin {pin_text(field)}"
   }
 
-  line
+  // A value that starts with a dash would be taken for another option, unless it's joined on.
+  "--pin{if name.starts_with("-") { "=" } else { " " }}{single_quoted(pin_text(field))}"
 }
 
 fn pin_text(field: Field) -> Text {
