@@ -59,7 +59,13 @@ pub fn Column.new(
 
   // A pinned field that holds nothing but customary markers has no readings.
   claim if conversion.is_given()
-      and (every raw in result.raws { not raw.is_finite() or is_customary_marker(raw, encoding) }) {
+      and (every raw in result.raws {
+        if raw.is_finite() {
+          is_customary_marker(raw, encoding)
+        } else {
+          not quantity.allows(conversion.apply(raw))
+        }
+      }) {
     every cell in result.cells { cell is :missing }
   }
 
@@ -73,7 +79,7 @@ pub fn Column.new(
   }
 
   var is_spared = List.filled(raws.size, false)
-  markers = if conversion.is_given() and raws.all(raw => is_customary(raw, encoding)) {
+  markers = if conversion.is_given() and holds_only_markers(raws, encoding, conversion, quantity) {
     find_suspects(raws, encoding, conversion, quantity)
   } else {
     find_markers(raws, edit is_spared[..], encoding, conversion, quantity)
@@ -85,6 +91,22 @@ pub fn Column.new(
   })
 
   Column { raws, cells, markers }
+}
+
+// NaN and infinity count, since they're out of any range that can be typed.
+fn holds_only_markers(
+  raws: [F64],
+  encoding: Encoding,
+  conversion: Conversion,
+  quantity: Quantity,
+) -> Bool {
+  raws.all(raw => {
+    if raw.is_finite() {
+      is_customary_marker(raw, encoding)
+    } else {
+      not quantity.allows(conversion.apply(raw))
+    }
+  })
 }
 
 // Each reading is its own record's stored number, converted this way, and is inside the range.

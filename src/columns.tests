@@ -1,4 +1,5 @@
 import ./made_up
+import ./scales
 
 // Reads hundredths of a degree, from -40 to 40.
 fn air(take raws: List<F64>) -> Column {
@@ -202,4 +203,12 @@ test "a direction's own marker is off the compass, so it jumps however near it i
   var raws = made_up.wrapped(made_up.rounded(made_up.drifting(100, 40.0, 10.0)))
   for row in [20, 50, 80] { raws[row] = 400.0 }
   expect Column(raws, :int16, :scaled(0), made_up.wind()).markers == [400.0]
+}
+
+test "a field of nothing but customary markers is all missing, but only if it's pinned" {
+  raws: List<F64> = [0.0, 0.0, -1.0, 999.0, F64.nan(), F64.infinity()]
+  given = Conversion.given_scale(scales.Scale.parse("0.01", none) else panic("it's a scale"))
+  range = Quantity { name: "air", role: :measurement, low: -40.0, high: 40.0 }
+  expect Column(copy raws, :float32, given, range).missing() == 6
+  expect air(raws).missing() == 2
 }

@@ -8,6 +8,7 @@ part fringes
 import ./columns { Cell, Column }
 import ./layouts { Division, Field, Layout }
 import ./periods { Span }
+import ./pins { Known }
 import ./search { Sketch }
 import ./trials { Candidate }
 
@@ -38,7 +39,15 @@ pub fn frame(file: [u8], sketch: Sketch) -> List<Layout> {
 
   // Records that the user gave have no other grouping.
   claim if succeeds and sketch.division is some(given) {
-    result.size == 1 and result[0].division == given
+    result.size == 1 and result[0].division == given and places_fields(result[0], sketch)
+  }
+
+  claim if succeeds {
+    every known: Known {
+      if sketch.keeps(file, known) {
+        every layout in result { known.is_kept_in(file, layout) }
+      }
+    }
   }
 
   // Each keeps the sketch's points, and accounts for every byte of the file.
@@ -46,12 +55,22 @@ pub fn frame(file: [u8], sketch: Sketch) -> List<Layout> {
     every layout in result {
       division = layout.division
       layout.points == sketch.points
+        and (if sketch.division is none { division.length == sketch.period.length })
         and layout.fields.size == sketch.fields.size
         and division.header + division.records * division.length + division.trailer == file.size
     }
   }
 
-  if sketch.division is some(given) { return [as_given(file, sketch, given)] }
+  if sketch.division is some(given) {
+    layout = as_given(file, sketch, given)
+    prove every known: Known {
+      if sketch.keeps(file, known) { known.is_kept_in(file, layout) }
+    } by {
+      pins_stay_put(file, known, sketch, layout)
+    }
+
+    return [layout]
+  }
 
   length = sketch.period.length
   fields = sketch.fields.sorted_by(field => field.place.phase)
@@ -87,8 +106,32 @@ pub fn frame(file: [u8], sketch: Sketch) -> List<Layout> {
   })
 }
 
+// Whether each of the sketch's fields is in the layout, where its place in the file puts it.
+pub spec fn places_fields(layout: Layout, sketch: Sketch) -> Bool {
+  every candidate in sketch.fields {
+    any field in layout.fields {
+      identical(field.candidate, candidate)
+        and field.offset == layout.division.offset_of(candidate.place)
+    }
+  }
+}
+
+proof fn pins_stay_put(file: [u8], known: Known, sketch: Sketch, layout: Layout) {
+  require sketch.division == layout.division and places_fields(layout, sketch)
+  claim if sketch.keeps(file, known) { known.is_kept_in(file, layout) }
+
+  prove every pin in known.pins {
+    if pin.byte < layout.division.length {
+      layout.division.offset_of(pin.place(layout.division)) == pin.byte
+    }
+  }
+}
+
 fn as_given(file: [u8], sketch: Sketch, given: Division) -> Layout {
   require given.header + given.records * given.length + given.trailer == file.size
+
+  claim result.division == given and result.points == sketch.points
+  claim result.fields.size == sketch.fields.size and places_fields(result, sketch)
 
   fields =
     sketch.fields.map(candidate => Field { offset: given.offset_of(candidate.place), candidate })

@@ -1,7 +1,6 @@
 import random
 import ./layouts { Division }
 import ./made_up { Channel }
-import ./pins
 import ./quantities
 
 fn best(file: [u8], wanted: [quantities.Quantity] = made_up.mooring_quantities()) -> List<Layout> {
@@ -417,7 +416,7 @@ test "a given header is the only grouping, and no field crosses the end of its r
     (24, "temperature@0 pressure@2 time@6"),
     (22, "temperature@2 pressure@4"),
   )
-  known = pins.Known { length: 10, header }
+  known = Known { length: 10, header }
   found = frame(file, search.rank(file, made_up.mooring_quantities(), known)[0])
   expect found.size == 1 and found[0].division.header == header and offsets(found[0]) == expected
 }

@@ -170,13 +170,26 @@ fn frame_all(file: [u8], sketches: [Sketch]) -> List<Layout> {
     }
   }
 
+  claim if succeeds { keep_the_same(file, sketches, result) }
+
   var all = List<Layout>()
   for sketch in sketches { all.append(framing.frame(file, sketch)) }
   all
 }
 
+// Whether the layouts keep whatever the user gave, if the sketches do.
+spec fn keep_the_same(file: [u8], sketches: [Sketch], layouts: [Layout]) -> Bool {
+  every known: Known {
+    if sketches.all(sketch => sketch.keeps(file, known)) {
+      every layout in layouts { known.is_kept_in(file, layout) }
+    }
+  }
+}
+
 // Returns the layout that has this number in the report.
 fn numbered(file: [u8], sketches: [Sketch], pick: Pick) -> Layout {
+  claim if succeeds { keep_the_same(file, sketches, [result]) }
+
   var layouts = List<Layout>()
   for sketch in sketches {
     layouts.append(framing.frame(file, sketch))
@@ -195,8 +208,7 @@ fn save_table(file: [u8], layout: Layout, source: Path, out: Path?) {
     fail UsageError { message: "--out names the buoy file, which would be overwritten" }
   }
 
-  columns = layout.read(file)
-  io.save_or_print(out, add => export.write(file, layout, columns, add))
+  io.save_or_print(out, add => export.write(file, layout, layout.read(file), add))
 }
 
 fn print_recipe(file: [u8], sketches: [Sketch], pick: Pick, trailer: Size?) {
@@ -206,6 +218,14 @@ fn print_recipe(file: [u8], sketches: [Sketch], pick: Pick, trailer: Size?) {
 
   if recipes.warning(file, layout, trailer) is some(text) { io.print_error(text) }
   io.write_stdout("{recipes.options(layout, trailer)}\n")
+}
+
+fn print_pin_warnings(file: [u8], known: Known) {
+  for warning in report.pin_warnings(file, known) { io.print_error(warning) }
+}
+
+spec fn is_as_given(file: [u8], layout: Layout) -> Bool {
+  any read_known(_, _) returned known { known.is_kept_in(file, layout) }
 }
 
 fn run(options: Options) -> Outcome {
@@ -220,11 +240,18 @@ fn run(options: Options) -> Outcome {
     }
   }
 
+  // Each layout that's reported, exported or made a recipe has just what the user pinned.
+  claim before report.ranking(file, shown, _, _) {
+    every layout in shown { is_as_given(file, layout) }
+  }
+
+  claim before save_table(file, layout, _, _) { is_as_given(file, layout) }
+  claim before recipes.warning(file, layout, _) { is_as_given(file, layout) }
+
   wanted = read_quantities(options)
   known = read_known(options, wanted)
   file = io.read(options.file.path())
-  for warning in report.pin_warnings(file, known) { io.print_error(warning) }
-
+  print_pin_warnings(file, known)
   sketches = search.rank(file, wanted, known)
   if sketches.is_empty() {
     // Whatever reads a table or a recipe from standard output mustn't take this for one.

@@ -57,11 +57,6 @@ pub fn is_customary_marker(raw: F64, encoding: Encoding) -> Bool {
   customary_by_encoding[Int(encoding)].has(raw)
 }
 
-// NaN and infinity are customary too.
-pub fn is_customary(raw: F64, encoding: Encoding) -> Bool {
-  not raw.is_finite() or is_customary_marker(raw, encoding)
-}
-
 // Returns the customary markers that occur, and the out-of-range values that repeat most.
 pub fn find_suspects(
   raws: [F64],
@@ -208,6 +203,8 @@ proof fn zeros_agree(a: F64, b: F64, conversion: Conversion, quantity: Quantity)
   }
 
   prove if a == b and a != 0.0 { identical(a, b) }
+
+  if conversion is :given_scale(scale) { scale.zeros_agree(a, b) }
 }
 
 // The same number may be a marker in one record and a reading in another. Marks the records where

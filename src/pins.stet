@@ -3,11 +3,11 @@ import ./columns { Column }
 import ./conversions { Conversion }
 import ./epochs { Epoch }
 import ./fields { Format }
-import ./layouts { Division }
+import ./layouts { Division, Layout }
 import ./periods { RecordLength }
 import ./quantities { Quantity }
 import ./scales { Scale }
-import ./trials { Place }
+import ./trials { Candidate, Place }
 
 // A field that's to be read just as it's given. `byte` counts from the start of a record.
 pub data Pin { quantity: Quantity, byte: Size, format: Format, conversion: Conversion }
@@ -17,7 +17,7 @@ pub data Known {
   header: Size? = none,
   trailer: Size? = none,
   pins: List<Pin> = [],
-}
+} where pins.all(pin => pin.byte < (length else 0))
 
 pub table Mistake  | message: Str {
   no_header        | "it needs --header"
@@ -128,6 +128,24 @@ pub spec fn Known.divides_into(self, file: [u8], division: Division) -> Bool {
     and header + division.records * length + division.trailer == file.size
     and has_data(file, header + (division.records - 1) * length, length)
     and every row in division.records..whole { not has_data(file, header + row * length, length) }
+}
+
+// Whether the layout has the length, the records and every pin that the user gave, as they're
+// given.
+pub spec fn Known.is_kept_in(self, file: [u8], layout: Layout) -> Bool {
+  length = @length else return true
+  layout.division.length == length
+    and if @header is not none {
+      @divides_into(file, layout.division) and every pin in @pins {
+        any field in layout.fields { field.offset == pin.byte and pin.is_read_by(field.candidate) }
+      }
+    }
+}
+
+pub spec fn Pin.is_read_by(self, field: Candidate) -> Bool {
+  field.quantity.name == @quantity.name
+    and field.place.format == @format
+    and identical(field.conversion, @conversion)
 }
 
 spec fn has_data(file: [u8], start: Int, length: Int) -> Bool {

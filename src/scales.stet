@@ -78,12 +78,19 @@ pub fn Scale.has_offset(self) -> Bool { not @offset.is_zero() }
 // For an integer this is the float that's nearest to its exact value, just as the end of a range
 // is.
 pub fn Scale.apply(self, raw: F64) -> F64 {
-  product = raw * @near_factor
-  if product.abs() + @near_offset.abs() >= max_exact and @exact_units(raw) is some(units) {
+  stored = raw + 0.0  // This drops the sign of a zero.
+  product = stored * @near_factor
+  if product.abs() + @near_offset.abs() >= max_exact and @exact_units(stored) is some(units) {
     return @comparable(units)
   }
 
   (product + @near_offset) / @near_divisor
+}
+
+pub proof fn Scale.zeros_agree(self, a: F64, b: F64) {
+  claim if a == b { identical(@apply(a), @apply(b)) }
+
+  prove if a == b { identical(a + 0.0, b + 0.0) }
 }
 
 fn Scale.exact_units(self, raw: F64) -> Integer? {

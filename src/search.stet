@@ -53,6 +53,11 @@ pub fn rank(file: [u8], quantities: [Quantity], known: Known = Known {}) -> List
     every sketch in result { sketch.is_conclusive() }
   }
 
+  // Whatever the user gave is in every sketch, just as it was given.
+  claim if succeeds {
+    every sketch in result { sketch.keeps(file, known) }
+  }
+
   var accepted = List<(Survey, Sketch)>(), ranked = List<Sketch>()
   for period in periods_to_try(file, known) {
     invariant after combine(_) returned sketches {
@@ -62,6 +67,8 @@ pub fn rank(file: [u8], quantities: [Quantity], known: Known = Known {}) -> List
     invariant if ranked.is_empty() {
       accepted.is_empty() and every combine(_) returned sketches { sketches.is_empty() }
     }
+
+    invariant every sketch in ranked { sketch.keeps(file, known) }
 
     survey = find_fields(file, period, quantities, known)
     sketches = combine(survey)
@@ -91,6 +98,31 @@ fn periods_to_try(file: [u8], known: Known) -> List<Period> {
 
   period = periods.given_period(file[records.start..records.end], length) else return []
   [period]
+}
+
+pub spec fn Sketch.keeps(self, file: [u8], known: Known) -> Bool {
+  length = known.length else return true
+  if known.header is none { return @period.length == length and @division is none }
+
+  @division is some(division)
+    and known.divides_into(file, division)
+    and has_pins(@fields, known, division)
+}
+
+spec fn has_pins(fields: [Candidate], known: Known, division: Division) -> Bool {
+  every pin in known.pins {
+    any field in fields { pin.is_read_by(field) and field.place == pin.place(division) }
+  }
+}
+
+// Whether the sketch has the survey's records, and begins with its pinned fields.
+spec fn Sketch.grows_from(self, survey: Survey) -> Bool {
+  identical(@period, survey.period) and match survey.given {
+    some(given) => @division == given.division
+      and given.pinned.size <= @fields.size
+      and every at, field in given.pinned { identical(@fields[at], field) }
+    none => @division is none
+  }
 }
 
 pub spec fn is_best_first(sketches: [Sketch]) -> Bool {
@@ -130,8 +162,16 @@ fn find_fields(
   known: Known = Known {},
 ) -> Survey {
   claim if succeeds { identical(result.period, period) }
+  claim if succeeds {
+    match result.given {
+      some(given) =>
+        known.divides_into(file, given.division) and has_pins(given.pinned, known, given.division)
+      none => known.header is none
+    }
+  }
 
-  if known.divide(file) is some(division) {
+  if known.header is not none {
+    division = known.divide(file) else panic("a length is tried only if there are enough records")
     span = span_to_judge(file, period, division)
     pinned = known.pins.map(pin => trials.pinned(pin, file, period, span, division))
     sought = quantities.filter(quantity => not known.is_pinned(quantity))
@@ -170,7 +210,7 @@ fn best_points(survey: Survey) -> Int {
 // The survey's span is rough, and may leave out the only records where two formats differ. So
 // they're compared, and their gaps are settled, over the records of a first guess.
 fn find_fields_in(file: [u8], period: Period, span: Span, quantities: [Quantity]) -> Survey {
-  claim if succeeds { identical(result.period, period) }
+  claim if succeeds { identical(result.period, period) and result.given is none }
 
   survey = trials.survey(file, period, span, quantities)
   guess = beam_search(survey, first_guess_beam_width)[0]
@@ -186,7 +226,7 @@ fn find_fields_in(file: [u8], period: Period, span: Span, quantities: [Quantity]
 }
 
 fn combine(survey: Survey) -> List<Sketch> {
-  claim every sketch in result { sketch.is_conclusive() }
+  claim every sketch in result { sketch.is_conclusive() and sketch.grows_from(survey) }
 
   // Weak fields alone could be noise. And a sketch that merely leaves out a field is no alternative
   // to the one that has it.
@@ -198,11 +238,19 @@ fn combine(survey: Survey) -> List<Sketch> {
 
 // Gives each quantity in turn one of its candidates, or none. Returns the best sketches first.
 fn beam_search(survey: Survey, width: Size) -> List<Sketch> {
+  claim every sketch in result { sketch.grows_from(survey) }
+
   var beam: List<Sketch> = [pinned_sketch(survey)]
   for candidates in survey.candidates {
+    invariant every each in beam { each.grows_from(survey) }
+
     var next = List<Sketch>()
     for sketch in beam {
+      invariant every each in next { each.grows_from(survey) }
+
       for candidate in candidates {
+        invariant every each in next { each.grows_from(survey) }
+
         if sketch.has_room_for(candidate) { next.push(sketch.plus(candidate)) }
       }
 

@@ -4,7 +4,7 @@ part north
 import parallel
 import random
 import ./carries
-import ./columns { Column, is_customary }
+import ./columns { Column }
 import ./conversions { Conversion }
 import ./fields { Encoding, Format }
 import ./layouts { Division }
@@ -57,6 +57,10 @@ fn Given.has_room_at(self, place: Place) -> Bool {
 
 // Returns the pin as a field, however badly it fits. `span` is the stretch that's searched.
 pub fn pinned(pin: Pin, file: [u8], period: Period, span: Span, division: Division) -> Candidate {
+  claim if succeeds {
+    pin.is_read_by(result) and result.place == pin.place(division)
+  }
+
   (encoding, conversion) = (pin.format.encoding, pin.conversion)
   quantity = pin.stored_range()
   place = pin.place(division)
@@ -105,7 +109,9 @@ pub fn survey(
   quantities: [Quantity],
   given: Given? = none,
 ) -> Survey {
-  claim if succeeds { identical(result.period, period) }
+  claim if succeeds {
+    identical(result.period, period) and identical(result.given, given)
+  }
 
   if quantities.is_empty() { return Survey { period, span, candidates: [], given } }
 
@@ -270,7 +276,9 @@ fn count_suspects(
 // do for small positive numbers, become one.
 pub fn Survey.shortlisted(self, file: [u8], groupings: [Span]) -> Survey {
   require not groupings.is_empty()
-  claim if succeeds { identical(result.period, @period) }
+  claim if succeeds {
+    identical(result.period, @period) and identical(result.given, @given)
+  }
 
   length = @period.length
   var records = groupings[0]
@@ -455,6 +463,10 @@ fn with_unsampled_outage(
   positions = whole.place.positions(records, length)
   outage = find_outage(whole.read(file, positions), positions, whole.place.format.encoding)
   Candidate { ..whole, outage }
+}
+
+fn is_customary(raw: F64, encoding: Encoding) -> Bool {
+  not raw.is_finite() or columns.is_customary_marker(raw, encoding)
 }
 
 // To part of a number, a marker may be just another reading, and a run of them a steady spell.
