@@ -4,6 +4,9 @@
 - Should a recipe give a trailer that the search found? The ticket says that it gives only a
   `--trailer` that I gave, so that's what it does. But then a trailer that isn't blank is read as extra
   rows, after those of the layout. Standard error says so, and names the `--trailer` to add.
+- Two rarer layouts have no recipe that reads all of their rows, given the rules for `--header`: one
+  whose last record is blank, and one with under 16 records. Their recipes are printed with a warning.
+  Should they be refused instead?
 
 ## Rules that must always hold
 1. If two layouts fit about equally well, I'm shown both.
@@ -81,9 +84,10 @@
 - A `--header` or a `--trailer` that leaves fewer than 16 records isn't a mistake. Nothing fits.
 - A pinned field is judged by its readings alone, however few of its records have one. If it doesn't
   clearly advance or drift, it gets the lowest score, 20 points.
-- Where the bytes don't repeat at the length that I gave, a measurement only shows that the file isn't
-  noise if it also drifts when its values are replaced by their ranks, and repeats are left out.
+- A measurement that's pinned, or found at a given length where the bytes don't repeat, only drifts
+  clearly if its ranks do too, with repeats left out. But where the bytes do repeat, what's clear to
+  the search is clear when it's pinned.
 - A pin's "out of range" count leaves out markers. It's printed even if nothing then fits.
 - A pinned float32 with an offset shows the fewest places that tell its stored number from the next.
 - A 64-bit clock beyond 2^53 is rounded to the nearest float64 before it's scaled, pinned or not.
-- If a recipe would read more or fewer records than its layout, or fit nothing, standard error says so.
+- A recipe writes `--pin=` before a name that starts with a dash, which would pass for an option.
