@@ -183,19 +183,27 @@ pub proof fn title_is_applied(conversion: Conversion, raw: F64) {
   }
 }
 
-// Formats a stored number's value, which is within its quantity's range, with the digits that its
-// encoding holds.
+// Formats a stored number's value, which is within its quantity's range.
 pub fn Conversion.show(self, raw: F64, encoding: Encoding) -> Text {
-  value = @apply(raw)
+  claim if self is not :given_scale(_) { result == @show_value(@apply(raw), encoding) }
+
+  // A given scale may call for more digits than a float has, so it works from the stored number.
+  match self {
+    :given_scale(scale) if encoding.kind is not :float => scale.show_integer(raw)
+    :given_scale(scale) if encoding is :float32 and scale.has_offset() => scale.show_float32(raw)
+    else => @show_value(@apply(raw), encoding)
+  }
+}
+
+// Formats a value with the digits that its encoding holds.
+fn Conversion.show_value(self, value: F64, encoding: Encoding) -> Text {
   match self {
     :counted(_) | :given_epoch(_) => {
       ms = (value * 1000.0).round().to_int() else panic("a time in range is finite")
       time.format(Moment.from_ms(ms)).replace(".000Z", "Z")
     }
-    :given_scale(scale) if encoding is :float32 and scale.has_offset() => scale.show_float32(raw)
+    :scaled(exponent) if encoding.kind is not :float => value.to_fixed(max(-exponent, 0))
     _ if encoding is :float32 and F32(value).is_finite() => "{F32(value)}"
-    _ if encoding.kind is :float => "{value}"
-    :scaled(exponent) => value.to_fixed(max(-exponent, 0))
-    :given_scale(scale) => scale.show_integer(raw)
+    else => "{value}"
   }
 }
