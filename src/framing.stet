@@ -120,6 +120,7 @@ proof fn pins_stay_put(file: [u8], known: Known, sketch: Sketch, layout: Layout)
   require sketch.division == layout.division and places_fields(layout, sketch)
   claim if sketch.keeps(file, known) { known.is_kept_in(file, layout) }
 
+  // A pin's byte becomes a place in the file, and then an offset again.
   prove every pin in known.pins {
     if pin.byte < layout.division.length {
       layout.division.offset_of(pin.place(layout.division)) == pin.byte

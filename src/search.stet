@@ -249,8 +249,6 @@ fn beam_search(survey: Survey, width: Size) -> List<Sketch> {
       invariant every each in next { each.grows_from(survey) }
 
       for candidate in candidates {
-        invariant every each in next { each.grows_from(survey) }
-
         if sketch.has_room_for(candidate) { next.push(sketch.plus(candidate)) }
       }
 
