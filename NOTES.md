@@ -1,12 +1,13 @@
 # Notes
 
 ## Open questions
-- Should a recipe give a trailer that the search found? The ticket says that it gives only a
-  `--trailer` that I gave, so that's what it does. But then a trailer that isn't blank is read as extra
-  rows, after those of the layout. Standard error says so, and names the `--trailer` to add.
-- Two rarer layouts have no recipe that reads all of their rows, given the rules for `--header`: one
-  whose last record is blank, and one with under 16 records. Their recipes are printed with a warning.
-  Should they be refused instead?
+- Where should a plain table state a scale or an epoch that was assumed? `--plain` takes it out of the
+  heading, but rule 5 and SPEC.md say that it's stated. So the first record's notes state it, after any
+  notes of their own. A table whose fields are all pinned, as by a recipe, has no such note.
+- May one old answer change, to close a gap in rule 15? If the search finds a clock in milliseconds, a
+  time on the very last millisecond of its range can be rounded out of range, as in a range that ends at
+  2019-03-01T00:00:00.008Z. The layout leaves that cell empty, its recipe rightly reads it, and there's
+  no warning. It's left so, since every answer without `--plain` has to be as before.
 
 ## Rules that must always hold
 1. If two layouts fit about equally well, I'm shown both.
@@ -26,7 +27,10 @@
 12. Nothing outside the range that I typed is exported as a reading, save the float nearest to an end.
 13. What I pin is used exactly as I gave it, or I'm told why not. It's never moved, rescaled or dropped.
 14. No pin makes noise fit.
-15. On the same file, a recipe reads the same numbers into the same rows as its layout.
+15. On the same file, a recipe reads the same numbers into the same rows as its layout, or else I'm
+    warned.
+16. `--plain` changes no reading, and moves none to another row or column.
+17. No two columns of a plain table have the same name.
 
 ## Other rules
 - Layouts within 10 points of the best fit about equally well. Ten such sets of fields are shown
@@ -91,3 +95,8 @@
 - A pinned float32 with an offset shows the fewest places that tell its stored number from the next.
 - A 64-bit clock beyond 2^53 is rounded to the nearest float64 before it's scaled, pinned or not.
 - A recipe writes `--pin=` before a name that starts with a dash, which would pass for an option.
+- A recipe gives only a trailer that I gave, since my other files may end differently. One that
+  wouldn't read exactly its layout's rows is still printed, with the warning. That's so if the search
+  found a trailer that isn't blank, if the last record is blank, or if there are under 16 records.
+- `--plain` only refuses names that are in the table, and exactly alike. So `Notes` is allowed, and so
+  is a `notes` that wasn't found.
