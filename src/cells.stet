@@ -35,6 +35,6 @@ pub fn describe(field: Candidate, column: Column, row: Size) -> Text {
 }
 
 // Returns "4-5" for the bytes at offsets 4 and 5.
-pub fn byte_range(span: Span) -> Text {
-  if span.size() == 1 { "{span.start}" } else { "{span.start}-{span.end - 1}" }
+pub fn byte_range(span: Span, between: Str = "-") -> Text {
+  if span.size() == 1 { "{span.start}" } else { "{span.start}{between}{span.end - 1}" }
 }

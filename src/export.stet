@@ -6,8 +6,18 @@ import ./columns { Column }
 import ./layouts { Field, Layout }
 import ./periods { Span }
 
+// A `plain` table's headings are just names, for scripts to pick columns by.
+pub type Style = full | plain
+
+spec fn are_headings(line: [Text], layout: Layout, unknown: [Span], style: Style) -> Bool {
+  match style {
+    :full => are_full_headings(line, layout, unknown)
+    :plain => are_plain_headings(line, layout, unknown)
+  }
+}
+
 // Each heading states its assumed or given scale or epoch, since the table will outlive the report.
-spec fn are_headings(line: [Text], layout: Layout, unknown: [Span]) -> Bool {
+spec fn are_full_headings(line: [Text], layout: Layout, unknown: [Span]) -> Bool {
   line.size == layout.fields.size + unknown.size + 2
     and (every index, field in layout.fields {
       (name, conversion) = (field.candidate.quantity.name, field.candidate.conversion)
@@ -20,6 +30,20 @@ spec fn are_headings(line: [Text], layout: Layout, unknown: [Span]) -> Bool {
     and every index, span in unknown {
       line[1 + layout.fields.size + index] == "unknown {cells.byte_range(span)}"
     }
+}
+
+spec fn are_plain_headings(line: [Text], layout: Layout, unknown: [Span]) -> Bool {
+  line.size == layout.fields.size + unknown.size + 2
+    and line[0] == "record"
+    and (every index, field in layout.fields { line[1 + index] == field.candidate.quantity.name })
+    and (every index, span in unknown {
+      if span.size() == 1 {
+        line[1 + layout.fields.size + index] == "unknown_{span.start}"
+      } else {
+        line[1 + layout.fields.size + index] == "unknown_{span.start}_{span.end - 1}"
+      }
+    })
+    and line[line.size - 1] == "notes"
 }
 
 // Every cell of a line is from the one record that it's numbered for, and is under its own heading.
@@ -42,7 +66,7 @@ spec fn is_record(
     }
 }
 
-// A cell is empty, unless it's a reading. Then it's the stored number at the heading's scale.
+// A cell is empty, unless it's a reading. Then it's the stored number at the field's scale.
 spec fn is_cell(text: Str, field: Field, column: Column, row: Int) -> Bool {
   conversion = field.candidate.conversion
   0 <= row < column.cells.size == column.raws.size
@@ -57,13 +81,34 @@ spec fn is_hex(text: Str, file: [u8], start: Int, end: Int) -> Bool {
   0 <= start <= end <= file.size and text == "0x{codec.hex(file[start..end])}"
 }
 
-fn headings(layout: Layout, unknown: [Span]) -> List<Text> {
-  claim are_headings(result, layout, unknown)
+fn full_headings(layout: Layout, unknown: [Span]) -> List<Text> {
+  claim are_full_headings(result, layout, unknown)
 
   var row: List<Text> = ["record"]
   for field in layout.fields { row.push(cells.heading(field.candidate)) }
   for span in unknown { row.push("unknown {cells.byte_range(span)}") }
   row + ["notes"]
+}
+
+fn plain_headings(layout: Layout, unknown: [Span]) -> List<Text> {
+  claim are_plain_headings(result, layout, unknown)
+
+  var row: List<Text> = ["record"]
+  for field in layout.fields { row.push(field.candidate.quantity.name) }
+  for span in unknown { row.push("unknown_{cells.byte_range(span, between: "_")}") }
+  row + ["notes"]
+}
+
+// Returns the notes with each scale or epoch that was assumed, which a plain heading can't state.
+fn with_assumptions(take notes: Text, layout: Layout) -> Text {
+  for field in layout.fields {
+    if field.candidate.conversion.is_given() { continue }
+
+    if not notes.is_empty() { notes.add("; ") }
+    notes.add(cells.heading(field.candidate))
+  }
+
+  notes
 }
 
 // A cell with no reading is left empty, so that it can't get into a mean. The notes say what it
@@ -99,13 +144,19 @@ fn record_row(
 }
 
 // Passes the table to `add`, a row at a time. `columns` are those that the layout reads.
-pub fn write<E>(file: [u8], layout: Layout, columns: [Column], add: fn([u8]) fails E) {
+pub fn write<E>(
+  file: [u8],
+  layout: Layout,
+  columns: [Column],
+  style: Style,
+  add: fn([u8]) fails E,
+) {
   proved require layout.is_read_into(columns)
 
   // The headings come first, and then every record once, in order.
   claim before csv.Writer.write_row(_, line) {
     match csv.Writer.write_row.calls.size {
-      0 => are_headings(line, layout, layout.unknown())
+      0 => are_headings(line, layout, layout.unknown(), style)
       written => is_record(line, written - 1, file, layout, columns, layout.unknown())
     }
   }
@@ -116,12 +167,21 @@ pub fn write<E>(file: [u8], layout: Layout, columns: [Column], add: fn([u8]) fai
 
   unknown = layout.unknown()
   var writer = csv.Writer.for_programs(',', :lf)
-  writer.write_row(headings(layout, unknown))
+  writer.write_row(match style {
+    :full => full_headings(layout, unknown)
+    :plain => plain_headings(layout, unknown)
+  })
+
   add(writer.take_text())
   for row in 0..layout.division.records {
     invariant csv.Writer.write_row.calls.size == 1 + row
 
-    writer.write_row(record_row(file, layout, columns, unknown, row))
+    var line = record_row(file, layout, columns, unknown, row)
+    if style is :plain and row == 0 {
+      line[line.size - 1] = with_assumptions(line[line.size - 1], layout)
+    }
+
+    writer.write_row(line)
     add(writer.take_text())
   }
 }

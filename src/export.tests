@@ -37,11 +37,7 @@ fn layout_of(sensors: [Sensor], header: Size, records: Size) -> Layout {
   }
 }
 
-test "a table reads back as its records' own bytes, at the scales that its headings state" (
-  sensors: Sensors,
-  header: Few,
-  records: Few,
-) {
+fn file_of(sensors: [Sensor], header: Size, records: Size) -> List<u8> {
   var file = made_up.text_header(header)
   for row in 0..records {
     for sensor in sensors {
@@ -51,10 +47,21 @@ test "a table reads back as its records' own bytes, at the scales that its headi
     }
   }
 
-  layout = layout_of(sensors, header, records)
+  file
+}
+
+fn table_of(file: [u8], layout: Layout, style: Style) -> List<List<Text>> {
   var table = List<u8>()
-  write(file, layout, layout.read(file), piece => table.extend(piece))
-  lines = csv.rows(table.utf8_lossy(), ',')
+  write(file, layout, layout.read(file), style, piece => table.extend(piece))
+  csv.rows(table.utf8_lossy(), ',')
+}
+
+test "a table reads back as its records' own bytes, at the scales that its headings state" (
+  sensors: Sensors,
+  header: Few,
+  records: Few,
+) {
+  lines = table_of(file_of(sensors, header, records), layout_of(sensors, header, records), :full)
   expect lines.size == 1 + records
 
   gaps = sensors.map(sensor => sensor.gap).filter(gap => gap > 0)
@@ -67,4 +74,24 @@ test "a table reads back as its records' own bytes, at the scales that its headi
       expect line[1 + index].to_float() == F64.from_decimal(stored(sensor, row), sensor.exponent)
     }
   }
+}
+
+test "a plain table is the full one, with its assumed scales moved to the first notes" (
+  sensors: Sensors,
+  header: Few,
+  records: Few,
+) {
+  (file, layout) = (file_of(sensors, header, records), layout_of(sensors, header, records))
+  var expected = table_of(file, layout, :full)
+  last = expected[0].size - 1
+  if records > 0 {
+    expected[1][last] = expected[0][1..1 + sensors.size].join("; ")
+  }
+
+  for index in 0..sensors.size { expected[0][1 + index] = name(index) }
+  for edit heading in expected[0][1 + sensors.size..last] {
+    heading = heading.replace(" ", "_").replace("-", "_")
+  }
+
+  expect table_of(file, layout, :plain) == expected
 }

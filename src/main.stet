@@ -30,7 +30,7 @@ claim before search.rank(file, _, _) {
   any io.read(_) returned bytes { bytes == file }
 }
 
-claim before export.write(file, layout, columns, _) {
+claim before export.write(file, layout, columns, _, _) {
   (any io.read(_) returned bytes { bytes == file }) and layout.was_read_into(file, columns)
 }
 
@@ -46,10 +46,12 @@ data Options {
   pins: List<Text>,          // a known field, as in pressure=6,uint16le,0.1,900
   top: Top = 3,              // how many layouts to show, though ties are shown anyway
   pick: Pick?,               // write layout N as a CSV table, in place of the report
+  plain: Bool,               // head the table's columns with their names alone, for scripts
   recipe: Pick?,             // print the options that pin layout N, in place of the report
   out: cli.File?,            // where to save the table, which is otherwise printed
 }
-  where out is none or pick is not none, "--out needs --export",
+  where not plain or pick is not none, "--plain needs --export",
+    out is none or pick is not none, "--out needs --export",
     recipe is none or pick is none, "--recipe can't be used with --export"
 
 type Top = Int where 1 <= it <= search.max_ranked
@@ -66,6 +68,7 @@ Options is cli.Cli {
   pins as "--pin PIN",
   top as "--top N",
   pick as "--export N",
+  plain as "--plain",
   recipe as "--recipe N",
   out as "-o --out FILE"
 }
@@ -199,7 +202,7 @@ fn numbered(file: [u8], sketches: [Sketch], pick: Pick) -> Layout {
   fail UsageError { message: "there's no layout {pick}, since the last is {layouts.size}" }
 }
 
-fn save_table(file: [u8], layout: Layout, source: Path, out: Path?) {
+fn save_table(file: [u8], layout: Layout, style: export.Style, source: Path, out: Path?) {
   claim before io.save_or_print(target, _) {
     if target is some(path) { io.is_same_file(source, path) returned false }
   }
@@ -208,7 +211,7 @@ fn save_table(file: [u8], layout: Layout, source: Path, out: Path?) {
     fail UsageError { message: "--out names the buoy file, which would be overwritten" }
   }
 
-  io.save_or_print(out, add => export.write(file, layout, layout.read(file), add))
+  io.save_or_print(out, add => export.write(file, layout, layout.read(file), style, add))
 }
 
 fn print_recipe(file: [u8], sketches: [Sketch], pick: Pick, trailer: Size?) {
@@ -245,7 +248,7 @@ fn run(options: Options) -> Outcome {
     every layout in shown { is_as_given(file, layout) }
   }
 
-  claim before save_table(file, layout, _, _) { is_as_given(file, layout) }
+  claim before save_table(file, layout, _, _, _) { is_as_given(file, layout) }
   claim before recipes.warning(file, layout, _) { is_as_given(file, layout) }
 
   wanted = read_quantities(options)
@@ -266,7 +269,14 @@ fn run(options: Options) -> Outcome {
   }
 
   if options.pick is some(pick) {
-    save_table(file, numbered(file, sketches, pick), options.file.path(), options.out?.path())
+    style: export.Style = if options.plain { :plain } else { :full }
+    save_table(
+      file,
+      numbered(file, sketches, pick),
+      style,
+      options.file.path(),
+      options.out?.path(),
+    )
   } else if options.recipe is some(pick) {
     print_recipe(file, sketches, pick, options.trailer)
   } else {

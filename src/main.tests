@@ -488,6 +488,9 @@ fn given_table(headings: Str, cells: fn(Size) -> Text) -> Text {
   mooring12.table_of(headings, 100, cells).replace("assumed seconds", "given seconds")
 }
 
+// The same table, with another first line.
+fn headed(headings: Str, table: Str) -> Text { "{headings}\n{table.lines()[1..].join("\n")}\n" }
+
 test "pins with offsets are exported, and the clock is searched for" with scenarios {
   var rows = mooring12.records()
   for edit row in rows { row.pressure = 1122 + (row.pressure - 10_098) }
@@ -531,9 +534,10 @@ test "a clock of 16 bits and a temperature of 24 are read when they're pinned" w
 
   with_file(mooring12.file([], false) + made_up.records(channels) + List.filled(21, u8(0)), () => {
     options = "--pin time=0,uint16be,hours,2019-01-01 --pin temperature=3,int24be,0.0001"
-    expect run_command(
-      "buoy.bin {clock_range} -m temperature=-2..35 --header 32 --length 6 {options} --export 1"
-    ) == CommandResult { stdout: table }
+    command = "buoy.bin {clock_range} -m temperature=-2..35 --header 32 --length 6 {options}"
+    expect run_command("{command} --export 1") == CommandResult { stdout: table }
+    expect run_command("{command} --export 1 --plain")
+      == CommandResult { stdout: headed("record,time,temperature,unknown_2,notes", table) }
   })
 }
 
@@ -597,7 +601,8 @@ test "no pin makes noise or text fit" with scenarios {
   text = "2019 03 01 13.400\n".repeat(20)
   with_file(each(made_up.noise(1632).map(byte => byte / 2), copy text.bytes), () => {
     outcome = run_command(
-      "buoy.bin -m temperature=-2..35 --header 32 --length 8 --pin temperature=4,int16le,0.001 --export 1"
+      "buoy.bin -m temperature=-2..35 --header 32 --length 8 --pin temperature=4,int16le,0.001"
+        + " --export 1 {each("", "--plain")}"
     )
     expect outcome.exit_code == 1 and outcome.stdout.is_empty()
     expect outcome.stderr.starts_with("Nothing fits.")
@@ -626,14 +631,14 @@ test "a pin that's often out of range is warned of, and exported anyway" with sc
       }
     })
 
-    expect run_command(
-      "buoy.bin {clock_range} -m temperature=12..30 --header 32 --length 8 {pinned_clock}"
-        + " --pin temperature=4,int16le,0.001 --export 1"
-    )
-      == CommandResult {
-        stdout: table,
-        stderr: "temperature is out of range in 30 of 100 records\n",
-      }
+    command = "buoy.bin {clock_range} -m temperature=12..30 --header 32 --length 8 {pinned_clock}"
+      + " --pin temperature=4,int16le,0.001 --export 1"
+    stderr = "temperature is out of range in 30 of 100 records\n"
+    expect run_command(command) == CommandResult { stdout: table, stderr }
+    expect run_command("{command} --plain") == CommandResult {
+      stdout: headed("record,time,temperature,unknown_6_7,notes", table),
+      stderr,
+    }
   })
 }
 
@@ -697,5 +702,64 @@ test "a recipe can be used though a name starts with a dash" with scenarios {
     recipe = run_command("{command} --recipe 1").stdout
     expect run_command("{command} {recipe.trim_end()} --recipe 1")
       == CommandResult { stdout: recipe }
+  })
+}
+
+// Exports mooring12's records with every field pinned, and the pressure under this name.
+fn export_pressure_as(name: Str) -> Text {
+  "buoy.bin {clock_range} --measure temperature=5..30 --measure='{name}=50..150' --header 32"
+    + " --length 8 --pin='{name}=6,uint16le,0.1,-900' {pinned_clock}"
+    + " --pin temperature=4,int16le,0.001 --export 1"
+}
+
+fn pressure_table(headings: Str) -> Text {
+  rows = mooring12.records()
+  headed(headings, mooring12.table_of("", 100, row => {
+    "{mooring12.decimal(rows[row].temperature, 3)},{mooring12.decimal(rows[row].pressure - 9000, 1)},"
+  }))
+}
+
+test "a plain heading is the name alone, quoted only if it must be, printed or saved"
+    with scenarios {
+  (name, heading) = each(
+    ("Air pressure, less 900", `"Air pressure, less 900"`),
+    ("Air Pressure (hPa)", "Air Pressure (hPa)"),
+    (`the "p"`, `"the ""p"""`),
+    ("-p; °", "-p; °"),
+  )
+  with_file(mooring12.file(mooring12.records(), false), () => {
+    command = "{export_pressure_as(name)} --plain"
+    table = pressure_table("record,time,temperature,{heading},notes")
+    expect run_command(command) == CommandResult { stdout: table }
+    expect run_command("{command} --out table.csv") == CommandResult {}
+    expect read_file("table.csv") == table
+  })
+}
+
+test "a plain table's first notes state what was assumed, after their own, and not what was given"
+    with scenarios {
+  var rows = mooring12.records()
+  rows[0].temperature = -9999
+  with_file(mooring12.file(rows, false), () => {
+    command = "buoy.bin {clock_range} -m temperature=5..30 -m pressure=950..1050 --header 32"
+      + " --length 8 --pin temperature=4,int16le,0.001 --export 1"
+    (full, plain) = (run_command(command), run_command("{command} --plain"))
+    expect plain.exit_code == 0 and plain.stderr.is_empty()
+    expect plain.stdout.lines()[2..] == full.stdout.lines()[2..]
+    expect plain.stdout.lines()[..2].join("\n") == """
+      record,time,temperature,pressure,notes
+      1,2019-03-01T09:48:48Z,,1009.8,"temperature missing (stored -9999); time (assumed seconds since 1970-01-01, UTC); pressure (assumed x 0.1)"
+      """
+  })
+}
+
+test "--plain is in the help, and needs --export" with scenarios {
+  with_file(mooring12.file(mooring12.records(), false), () => {
+    expect run_command("--help").stdout.contains("--plain")
+
+    command = "buoy.bin {clock_range} -m temperature=5..30 --header 32 --length 8 {pinned_clock}"
+      + " --pin temperature=4,int16le,0.001"
+    expect run_command("{command} {each("", "--recipe 1", "--out table.csv")} --plain")
+      == refusal("--plain needs --export (see --help)")
   })
 }
