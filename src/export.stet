@@ -99,6 +99,12 @@ fn plain_headings(layout: Layout, unknown: [Span]) -> List<Text> {
   row + ["notes"]
 }
 
+// Returns a name that would head two columns of a plain table.
+pub fn repeated_name(layout: Layout) -> Text? {
+  names = plain_headings(layout, layout.unknown())
+  names.first_where(name => names.count(other => other == name) > 1)
+}
+
 // Returns the notes with each scale or epoch that was assumed, which a plain heading can't state.
 fn with_assumptions(take notes: Text, layout: Layout) -> Text {
   for field in layout.fields {

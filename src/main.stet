@@ -211,6 +211,10 @@ fn save_table(file: [u8], layout: Layout, style: export.Style, source: Path, out
     fail UsageError { message: "--out names the buoy file, which would be overwritten" }
   }
 
+  if style is :plain and export.repeated_name(layout) is some(name) {
+    fail UsageError { message: "--plain would give two columns the heading {name}" }
+  }
+
   io.save_or_print(out, add => export.write(file, layout, layout.read(file), style, add))
 }
 

@@ -763,3 +763,32 @@ test "--plain is in the help, and needs --export" with scenarios {
       == refusal("--plain needs --export (see --help)")
   })
 }
+
+test "a name that would head two plain columns is refused, and nothing is written" with scenarios {
+  name = each("notes", "record")
+  with_file(mooring12.file(mooring12.records(), false), () => {
+    command = export_pressure_as(name)
+    write_file("old.csv", "last month's")
+    expect run_command("{command} --plain {each("", "--out old.csv", "--out new.csv")}")
+      == refusal("--plain would give two columns the heading {name}")
+    expect read_file("old.csv") == "last month's" and read_file("new.csv") is none
+
+    headings = `record,"time (given seconds since 1970-01-01, UTC)",temperature (given x 0.001),`
+      + "{name} (given x 0.1 - 900),notes"
+    expect run_command(command) == CommandResult { stdout: pressure_table(headings) }
+  })
+}
+
+test "a name only clashes with a heading that's in the table, and exactly the same" with scenarios {
+  with_file(mooring12.file(mooring12.records(), false), () => {
+    command = "buoy.bin {clock_range} --header 32 --length 8 {pinned_clock} --export 1 --plain"
+    expect run_command("{command} -m unknown_6_7=5..30 --pin unknown_6_7=4,int16le,0.001")
+      == refusal("--plain would give two columns the heading unknown_6_7")
+    expect run_command("{command} -m notes=4000..4001").stdout
+      .starts_with("record,time,unknown_4_7,notes\n")
+
+    name = each("Notes", "unknown_6_7")
+    expect run_command("{export_pressure_as(name)} --plain")
+      == CommandResult { stdout: pressure_table("record,time,temperature,{name},notes") }
+  })
+}
