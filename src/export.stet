@@ -46,6 +46,19 @@ spec fn are_plain_headings(line: [Text], layout: Layout, unknown: [Span]) -> Boo
     and line[line.size - 1] == "notes"
 }
 
+spec fn are_distinct(line: [Text]) -> Bool {
+  every later in 0..line.size {
+    every earlier in 0..later { line[earlier] != line[later] }
+  }
+}
+
+spec fn states_assumptions(notes: Str, layout: Layout) -> Bool {
+  every field in layout.fields {
+    (name, conversion) = (field.candidate.quantity.name, field.candidate.conversion)
+    conversion.is_given() or notes.contains("{name} (assumed {conversion.title()})")
+  }
+}
+
 // Every cell of a line is from the one record that it's numbered for, and is under its own heading.
 spec fn is_record(
   line: [Text],
@@ -101,12 +114,16 @@ fn plain_headings(layout: Layout, unknown: [Span]) -> List<Text> {
 
 // Returns a name that would head two columns of a plain table.
 pub fn repeated_name(layout: Layout) -> Text? {
+  claim (result is none) == are_distinct(plain_headings(layout, layout.unknown()))
+
   names = plain_headings(layout, layout.unknown())
   names.first_where(name => names.count(other => other == name) > 1)
 }
 
 // Returns the notes with each scale or epoch that was assumed, which a plain heading can't state.
 fn with_assumptions(take notes: Text, layout: Layout) -> Text {
+  claim states_assumptions(result, layout)
+
   for field in layout.fields {
     if field.candidate.conversion.is_given() { continue }
 
@@ -158,12 +175,24 @@ pub fn write<E>(
   add: fn([u8]) fails E,
 ) {
   proved require layout.is_read_into(columns)
+  proved require if style is :plain { repeated_name(layout) is none }
 
   // The headings come first, and then every record once, in order.
   claim before csv.Writer.write_row(_, line) {
     match csv.Writer.write_row.calls.size {
       0 => are_headings(line, layout, layout.unknown(), style)
       written => is_record(line, written - 1, file, layout, columns, layout.unknown())
+    }
+  }
+
+  // A plain table's columns all have different names, and its first notes say what was assumed.
+  claim before csv.Writer.write_row(_, line) {
+    if style is :plain {
+      match csv.Writer.write_row.calls.size {
+        0 => are_distinct(line)
+        1 => line.last() is some(notes) and states_assumptions(notes, layout)
+        else => true
+      }
     }
   }
 

@@ -207,6 +207,11 @@ fn save_table(file: [u8], layout: Layout, style: export.Style, source: Path, out
     if target is some(path) { io.is_same_file(source, path) returned false }
   }
 
+  // A name that's repeated is refused before anything is written.
+  claim before io.save_or_print(_, _) {
+    if style is :plain { export.repeated_name(layout) is none }
+  }
+
   if out is some(path) and io.is_same_file(source, path) {
     fail UsageError { message: "--out names the buoy file, which would be overwritten" }
   }
