@@ -55,7 +55,11 @@ def check_season():
 
     # The last is the largest file that the search is tested with.
     for file, truth in months + [month(0, 300_000, dies_at=100_000)]:
-        assert [row[2:4] for row in export(file, *ranges, *recipe)[1:]] == truth
+        rows = export(file, *ranges, *recipe)[1:]
+        assert [row[2:4] for row in rows] == truth
+
+        names = ["record", "time", "sea temperature", "pressure", "notes"]
+        assert export(file, *ranges, *recipe, "--plain") == [names] + rows
 
 
 def plain_decimal(rng):
