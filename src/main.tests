@@ -792,3 +792,18 @@ test "a name only clashes with a heading that's in the table, and exactly the sa
       == CommandResult { stdout: pressure_table("record,time,temperature,{name},notes") }
   })
 }
+
+test "one stray value doesn't revive a dead sensor" with scenarios {
+  var degrees = List.filled(100, 0)
+  degrees[70] = 12_345
+  expect_export(
+    [mooring12.channel(degrees)],
+    "--measure temperature=-2..35 --header 32 --length 6 {pinned_clock}"
+      + " --pin temperature=4,int16le,0.01",
+    given_table("temperature (given x 0.01)", row => if row == 70 {
+      ",temperature out of range (stored 12345)"
+    } else {
+      ",temperature missing (stored 0)"
+    }),
+  )
+}
