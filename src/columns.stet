@@ -57,16 +57,16 @@ pub fn Column.new(
     }
   }
 
-  // A pinned field that holds nothing but customary markers has no readings.
-  claim if conversion.is_given()
-      and (every raw in result.raws {
-        if raw.is_finite() {
-          is_customary_marker(raw, encoding)
-        } else {
-          not quantity.allows(conversion.apply(raw))
-        }
-      }) {
-    every cell in result.cells { cell is :missing }
+  // A pinned field with nothing in range but customary markers has no readings. The markers are
+  // missing, and any other number is out of range.
+  claim if conversion.is_given() and not is_ordinary.has(true) {
+    every at, raw in result.raws {
+      if raw.is_finite() and not is_customary_marker(raw, encoding) {
+        result.cells[at] is :out_of_range
+      } else {
+        result.cells[at] is :missing
+      }
+    }
   }
 
   // The list of markers has every number that's missing, and none that's ordinary.

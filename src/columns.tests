@@ -212,3 +212,27 @@ test "a field of nothing but customary markers is all missing, but only if it's 
   expect Column(copy raws, :float32, given, range).missing() == 6
   expect air(raws).missing() == 2
 }
+
+test "a pinned field with nothing in range but customary markers has no readings" (
+  picks: List<u8>,
+  strays: List<(u8, u8)>,
+) {
+  // Each number that's stored, with its cell. The strays are out of range, and may repeat.
+  markers = [0.0, -1.0, 99.0, -999.0, 9999.0, -32_768.0]
+  var stored = picks.map(pick => (markers[Int(pick) % markers.size], Cell.missing))
+  for (place, pick) in strays {
+    stored.insert(Int(place) % (stored.size + 1), (F64(12_345 + Int(pick) % 3), :out_of_range))
+  }
+
+  given = Conversion.given_scale(scales.Scale.parse("0.01", none) else panic("it's a scale"))
+  range = Quantity {
+    name: "air",
+    role: :measurement,
+    low: -40.0,
+    high: 100.0,
+    wraps: each(false, true),
+  }
+
+  expect Column(stored.map(each => each.0), :int16, given, range).cells
+    == stored.map(each => each.1)
+}
