@@ -31,6 +31,7 @@
     warned.
 16. `--plain` changes no reading, and moves none to another row or column.
 17. No two columns of a plain table have the same name.
+18. A pinned field with nothing in range but customary markers has no readings.
 
 ## Other rules
 - Layouts within 10 points of the best fit about equally well. Ten such sets of fields are shown

@@ -79,8 +79,10 @@ pub fn Column.new(
   }
 
   var is_spared = List.filled(raws.size, false)
-  markers = if conversion.is_given() and holds_only_markers(raws, encoding, conversion, quantity) {
+  is_dead = conversion.is_given() and not has_ordinary_reading(raws, encoding, conversion, quantity)
+  markers = if is_dead {
     find_suspects(raws, encoding, conversion, quantity)
+      .filter(suspect => is_customary_marker(suspect, encoding))
   } else {
     find_markers(raws, edit is_spared[..], encoding, conversion, quantity)
   }
@@ -93,20 +95,13 @@ pub fn Column.new(
   Column { raws, cells, markers }
 }
 
-// NaN and infinity count, since they're out of any range that can be typed.
-fn holds_only_markers(
+fn has_ordinary_reading(
   raws: [F64],
   encoding: Encoding,
   conversion: Conversion,
   quantity: Quantity,
 ) -> Bool {
-  raws.all(raw => {
-    if raw.is_finite() {
-      is_customary_marker(raw, encoding)
-    } else {
-      not quantity.allows(conversion.apply(raw))
-    }
-  })
+  raws.any(raw => quantity.allows(conversion.apply(raw)) and not is_customary_marker(raw, encoding))
 }
 
 // Each reading is its own record's stored number, converted this way, and is inside the range.
