@@ -807,3 +807,25 @@ test "one stray value doesn't revive a dead sensor" with scenarios {
     }),
   )
 }
+
+// A month of temperatures in ten-thousandths of a degree, from about 1.3 to 3.1 above `warmth`.
+fn month(packing: made_up.Packing, warmth: Int = 0) -> List<Channel> {
+  pressures = mooring12.records().map(row => row.pressure)
+  [
+    mooring12.channel(mooring12.temperatures.map(stored => 3 * stored - 18_000 + warmth), packing),
+    mooring12.channel(pressures, if packing is :big(_) { :big(2) } else { :little(2) }),
+  ]
+}
+
+test "a cold month's recipe warns that its temperature may be wider" with scenarios {
+  with_file(mooring12.file_of(month(:little(4))), () => {
+    outcome = run_command(
+      "buoy.bin {clock_range} --measure temperature=1..8 --measure pressure=950..1050 --recipe 1"
+    )
+    expect outcome.exit_code == 0
+    expect outcome.stdout
+      == "--header 32 --length 10 --pin time=0,int32le,seconds,1970-01-01"
+        + " --pin temperature=4,int16le,0.0001 --pin pressure=8,int16le,0.1\n"
+    expect outcome.stderr.contains("temperature") and outcome.stderr.contains("int32le")
+  })
+}
