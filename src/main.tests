@@ -829,3 +829,39 @@ test "a cold month's recipe warns that its temperature may be wider" with scenar
     expect outcome.stderr.contains("temperature") and outcome.stderr.contains("int32le")
   })
 }
+
+type StoredWidth = Int where 3 <= it <= 4
+type Warmth = Int where 0 <= it <= 34_000  // The month stays under 6.5536 degrees.
+type Turn = Size where it < 3
+
+test "a recipe reads a warmer month rightly, or else it warned of the true format" (
+  width: StoredWidth,
+  is_big: Bool,
+  warmth: Warmth,
+  turn: Turn,
+  is_header_given: Bool,
+) with scenarios {
+  set_time_limit(120s)
+
+  // The temperature may be first in the record, last or in the middle.
+  packing: made_up.Packing = if is_big { :big(width) } else { :little(width) }
+  clock = Channel {
+    packing: if is_big { :big(4) } else { :little(4) },
+    values: made_up.ticking(100),
+  }
+
+  months = [Int(warmth), 48_000].map(each => [clock] + month(packing, each))
+  files = months.map(channels => made_up.records(channels[turn..] + channels[..turn]))
+  with_file(files[0], () => {
+    options = "{clock_range} -m temperature=1..8 -m pressure=950..1050"
+    given = if is_header_given { "--header 0 --length {6 + width}" } else { "" }
+    recipe = run_command("buoy.bin {options} {given} --recipe 1")
+    expect recipe.exit_code == 0
+
+    write_file("august.bin", files[1])
+    table = run_command("august.bin {options} {recipe.stdout.trim_end()} --export 1").stdout
+    is_right = months[1][1].values.all(stored => table.contains(",{(stored / 1e4).to_fixed(4)},"))
+    format = "int{8 * width}{if is_big { "be" } else { "le" }} at byte {[4, 0, 6][turn]}"
+    expect is_right or (recipe.stderr.starts_with("temperature") and recipe.stderr.contains(format))
+  })
+}
