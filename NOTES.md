@@ -32,6 +32,8 @@
 16. `--plain` changes no reading, and moves none to another row or column.
 17. No two columns of a plain table have the same name.
 18. A pinned field with nothing in range but customary markers has no readings.
+19. If the search chose a format too narrow for my range over a wider one that reads the same, the
+    recipe warns me.
 
 ## Other rules
 - Layouts within 10 points of the best fit about equally well. Ten such sets of fields are shown
@@ -99,5 +101,7 @@
 - A recipe gives only a trailer that I gave, since my other files may end differently. One that
   wouldn't read exactly its layout's rows is still printed, with the warning. That's so if the search
   found a trailer that isn't blank, if the last record is blank, or if there are under 16 records.
+- The wider formats that a recipe warns of include those of 24 bits, and take in no pinned byte. Unless
+  I gave the header, one may pass either end of the record, as with "int32be at byte -2".
 - `--plain` only refuses names that are in the table, and exactly alike. So `Notes` is allowed, and so
   is a `notes` that wasn't found.

@@ -229,6 +229,7 @@ fn print_recipe(file: [u8], sketches: [Sketch], pick: Pick, trailer: Size?) {
   }
 
   if recipes.warning(file, layout, trailer) is some(text) { io.print_error(text) }
+  for text in recipes.width_warnings(file, layout) { io.print_error(text) }
   io.write_stdout("{recipes.options(layout, trailer)}\n")
 }
 

@@ -1,7 +1,9 @@
 // Writes a layout as the options that pin it, for other files from the same logger.
+import ./fields { Format }
 import ./layouts { Field, Layout }
 import ./pins { Known }
 import ./search
+import ./trials { Candidate, Place }
 
 // `trailer` is the one that the user gave. One that was found may not be in the other files.
 pub fn options(layout: Layout, trailer: Size?) -> Text {
@@ -49,4 +51,71 @@ pub fn warning(file: [u8], layout: Layout, trailer: Size?) -> Text? {
   }
 
   "The recipe reads {records} records from this file, and the layout {division.records}. {advice}"
+}
+
+// One file can't show that a number's high bytes are part of it, if they never change. So this
+// returns a line for each measurement that was found, and that another file may need more bytes
+// for.
+pub fn width_warnings(file: [u8], layout: Layout) -> List<Text> {
+  layout.fields.filter_map(field => {
+    found = field.candidate
+    if found.conversion.is_given() or found.quantity.role is not :measurement { return none }
+    if holds_range(found) { return none }
+
+    alike = widenings(field, layout).filter(wide => reads_alike(file, layout, field, wide))
+    if alike.is_empty() { return none }
+
+    names = alike.map(wide => "{wide.format.word()} at byte {wide.byte}")
+    "{found.quantity.name} may be wider than {found.place.format.word()}, which can't hold all of its"
+      + " range. This file gives the same readings as {names.join(" or ")}."
+  })
+}
+
+fn holds_range(found: Candidate) -> Bool {
+  encoding = found.place.format.encoding
+  if encoding.kind is :float { return true }
+
+  lowest = if encoding.kind is :signed { -encoding.count_values() / 2.0 } else { 0.0 }
+  highest = lowest + encoding.count_values() - 1.0
+  found.conversion.apply(lowest) <= found.quantity.low
+    and found.quantity.high <= found.conversion.apply(highest)
+}
+
+// An integer that has a field as its low bytes. Unless the header was given, it may pass either end
+// of the record.
+data Widening { byte: Int, format: Format }
+
+fn widenings(field: Field, layout: Layout) -> List<Widening> {
+  (narrow, length) = (field.candidate.place.format, layout.division.length)
+  pinned = layout.fields.filter(each => each.candidate.conversion.is_given())
+  fields.all_formats().filter_map(format => {
+    extra = format.width() - narrow.width()
+    if extra <= 0 or format.encoding is :int64 | :float32 | :float64 { return none }
+    if narrow.width() > 1 and format.order != narrow.order { return none }
+
+    byte = if format.order is :big { field.offset - extra } else { Int(field.offset) }
+    if layout.is_header_given and not (0 <= byte <= length - format.width()) { return none }
+
+    place = Place { phase: (layout.division.header + byte).floor_mod(length), format }
+    if pinned.any(each => each.candidate.place.overlaps(place, length)) { return none }
+    Widening { byte, format }
+  })
+}
+
+// Returns whether the two store the same number in each record where either has a reading.
+fn reads_alike(file: [u8], layout: Layout, field: Field, wide: Widening) -> Bool {
+  starts = List
+    .filled_by(layout.division.records, row => layout.record_start(row))
+    .filter(start => 0 <= start + wide.byte <= file.size - wide.format.width())
+  found = field.candidate
+  widened = Candidate { ..found, place: Place { ..found.place, format: wide.format } }
+  a = found.read(file, starts.map(start => Size(start + field.offset)))
+  b = widened.read(file, starts.map(start => Size(start + wide.byte)))
+  for row, raw in a.raws {
+    if raw != b.raws[row] and (a.cells[row] is :reading(_) or b.cells[row] is :reading(_)) {
+      return false
+    }
+  }
+
+  true
 }

@@ -64,3 +64,37 @@ test "a recipe that doesn't read its layout's records says so" {
   expect warning_for(made_up.text_header(30) + made_up.mooring(15))
     == "With this recipe, nothing fits this file."
 }
+
+// Each record has a clock, a temperature from 2 to 3 in 16 bits, and then these bytes.
+fn width_warnings_for(range: Str, high_bytes: [u8], texts: [Str] = []) -> List<Text> {
+  degrees = made_up.Channel { packing: :little(2), values: made_up.drifting(100, 25_000.0, 5000.0) }
+  rest = high_bytes.map(byte => made_up.Channel {
+    packing: :little(1),
+    values: List.filled(100, F64(byte)),
+  })
+
+  file = made_up.records(made_up.mooring_channels(100)[..1] + [degrees] + rest)
+  wanted = [
+    quantities.parse_measurement("t={range}"),
+    quantities.parse_measurement("flag=5000..6000"),
+  ]
+  var known = Known { length: file.size / 100, header: 0 }
+  for text in texts { known.pin(text, wanted) }
+  width_warnings(file, framing.frame(file, search.rank(file, wanted, known)[0])[0])
+}
+
+test "a recipe names each wider format that reads the same, if its own can't hold the range" {
+  start = "t may be wider than int16le, which can't hold all of its range. This file gives the same"
+    + " readings as int24le at byte 4 or uint24le at byte 4"
+  expect width_warnings_for(each("1..3.2768", "-3.2769..3.2"), [0, 0])
+    == ["{start} or int32le at byte 4 or uint32le at byte 4."]
+  expect width_warnings_for("1..8", [0, 7]) == ["{start}."]
+
+  expect width_warnings_for("-3.2768..3.2767", [0, 0]).is_empty()
+  expect width_warnings_for("1..8", each(List<u8>(), [7, 0])).is_empty()
+}
+
+test "a recipe doesn't widen a pin, or a field into a pin's bytes" {
+  expect width_warnings_for("1..8", [0, 0], [each("t=4,int16le,0.0001", "flag=6,uint8,1")])
+    .is_empty()
+}

@@ -90,7 +90,8 @@ def check_recipes(seed):
     for number in re.findall(r"^Layout (\d+):", run(file, *ranges).stdout, re.MULTILINE)[:2]:
         done = run(file, *ranges, "--recipe", number)
         advice = re.findall(r"Add (--trailer \d+)", done.stderr)
-        assert done.returncode == 0 and (advice or done.stderr == ""), (seed, number, done.stderr)
+        others = [line for line in done.stderr.splitlines() if " may be wider than " not in line]
+        assert done.returncode == 0 and len(others) == len(advice), (seed, number, done.stderr)
 
         pinned = run(file, *ranges, *shlex.split(" ".join([done.stdout, *advice])), "--export", "1").stdout
         found = run(file, *ranges, "--export", number).stdout
