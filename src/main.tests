@@ -865,3 +865,54 @@ test "a recipe reads a warmer month rightly, or else it warned of the true forma
     expect is_right or (recipe.stderr.starts_with("temperature") and recipe.stderr.contains(format))
   })
 }
+
+// mooring12's records, 257 seconds apart. The first comes 20 seconds after `start_time`.
+fn slow_records() -> List<mooring12.Record> {
+  var rows = mooring12.records()
+  for index, edit row in rows { row.time = start_time + 20 + 257 * index }
+  rows
+}
+
+const start_time = 1_551_433_728
+const wide_ranges = "{clock_range} --measure temperature=-2..35 --measure pressure=950..1050"
+
+fn header_with(words: [Int]) -> List<u8> {
+  mooring12.file([], false) + made_up.records([mooring12.channel(words, :little(4))])
+}
+
+test "a header's start time doesn't give each reading the time of the record before"
+    with scenarios {
+  rows = slow_records()
+  records = made_up.records([
+    mooring12.channel(rows.map(row => row.temperature)),
+    mooring12.channel(rows.map(row => row.pressure)),
+    mooring12.channel(rows.map(row => row.time), :little(4)),
+  ])
+
+  var table = "record,temperature (assumed x 0.001),pressure (assumed x 0.1),"
+    + `"time (assumed seconds since 1970-01-01, UTC)",notes`
+    + "\n"
+  for line in mooring12.expected_table(rows).lines()[1..] {
+    cells = line.split(',').list()
+    table.add("{cells[0]},{cells[2]},{cells[3]},{cells[1]},\n")
+  }
+
+  with_file(header_with([start_time]) + records + [0x12, 0x7a, 0x33, 0x61], () => {
+    expect run_command("buoy.bin {wide_ranges} --export 1") == CommandResult { stdout: table }
+  })
+}
+
+test "a header's start time and interval aren't a first row" with scenarios {
+  rows = slow_records()
+  with_file(header_with([start_time, 257]) + mooring12.file(rows, false)[32..], () => {
+    expect run_command("buoy.bin {wide_ranges} --export 1")
+      == CommandResult { stdout: mooring12.expected_table(rows) }
+  })
+}
+
+test "a real first record is kept, though its time is out of step" with scenarios {
+  var rows = slow_records()
+  for edit row in rows { row.time -= 257 }
+  rows[0].time = start_time
+  expect_table(rows)
+}
