@@ -420,3 +420,101 @@ test "a given header is the only grouping, and no field crosses the end of its r
   found = frame(file, search.rank(file, made_up.mooring_quantities(), known)[0])
   expect found.size == 1 and found[0].division.header == header and offsets(found[0]) == expected
 }
+
+// How many seconds a start time is before the first record's, when they're 600 apart.
+table Lead | seconds: Int {
+  moments  | 45
+  at_once  | 0
+  nearly   | 590
+  an_hour  | 3600
+  days     | 300_000
+}
+
+// What a header may have after its start time.
+type Rest = words | zeros | blank | text
+type Ending = whole | checksum | short_checksum | blank | text
+
+fn rest_of_header(rest: Rest, size: Size) -> List<u8> {
+  match rest {
+    :words =>
+      List.filled_by(6, at => made_up.pack(:little(4), F64(600 + 700 * at))).join([])[..size]
+    :zeros => filler(:zeros, size)
+    :blank => filler(:blank, size)
+    :text => filler(:text, size)
+  }
+}
+
+fn trailer(ending: Ending) -> List<u8> {
+  match ending {
+    :whole => []
+    :checksum => [0x12, 0x9a, 0x33, 0xe1]
+    :short_checksum => [0x12, 0x9a]
+    :blank => filler(:blank, 333)
+    :text => filler(:text, 45)
+  }
+}
+
+// The clock may be first in the record, last or in the middle, and may be a few seconds late.
+fn timed_channels(turn: Turn, jitters: Bool, first: Int? = none) -> List<Channel> {
+  var channels = copy made_up.mooring_channels(100)[..3]
+  if jitters {
+    for row, edit time in channels[0].values { time += F64(row * row % 3) }
+  }
+
+  if first is some(time) { channels[0].values[0] = F64(time) }
+  channels[turn..] + channels[..turn]
+}
+
+test "a start time in the header never hides the true records, or puts others before them" (
+  lead: Lead,
+  rest: Rest,
+  rows_between: Turn,
+  turn: Turn,
+  jitters: Bool,
+  header: Filler?,
+  ending: Ending,
+  is_out_of_range: Bool,
+) {
+  set_time_limit(120s)
+
+  // It lies just where a record's time would, or it would be like any other word of a header.
+  before = header.map(kind => filler(kind, 33)) else []
+  after = rest_of_header(rest, [4, 0, 2][turn] + 8 * rows_between)
+  data = made_up.records(timed_channels(turn, jitters)) + trailer(ending)
+  truth = Division {
+    header: before.size + 4 + after.size,
+    length: 8,
+    records: 100,
+    trailer: trailer(ending).size,
+  }
+
+  // The range may begin with the first record. But a time that's days out of range is a bad clock.
+  var wanted = made_up.mooring_quantities()
+  if is_out_of_range and lead is not :days { wanted[0].low = F64(made_up.launch) }
+  start_time = made_up.pack(:little(4), F64(made_up.launch - lead.seconds))
+  shown = best(before + start_time + after + data, wanted).map(layout => layout.division)
+  expect shown.has(truth)
+
+  // A checksum can put another grouping first, whatever is in the header.
+  expect shown[0] == truth
+    or best(concat([before, "SN 7", after, data]), wanted)[0].division != truth
+}
+
+test "a real first record that's out of step is kept, and is also shown as header" (
+  lead: Lead,
+  turn: Turn,
+  jitters: Bool,
+  header: Filler?,
+  ending: Ending,
+) {
+  set_time_limit(120s)
+
+  start = header.map(kind => filler(kind, 33)) else []
+  channels = timed_channels(turn, jitters, made_up.launch + 600 - lead.seconds)
+  shown = best(start + made_up.records(channels) + trailer(ending))
+    .map(layout => (layout.division.header, layout.division.records))
+  expect shown.has((start.size, 100)) and shown.has((start.size + 8, 99))
+
+  // A checksum makes the file end on a record of another grouping.
+  if ending is not :checksum | :short_checksum { expect shown[0] == (start.size, 100) }
+}
