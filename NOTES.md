@@ -86,6 +86,12 @@
   a sound file with the time last and a binary header gets a second layout.
 - The grouping that the end of the file points to is always shown, so a file that's cut short between
   two fields gets a second layout. So is one that begins with sensors that may be out from the start.
+- A first time is out of step if it misses the pace of the next 32 by over three times their jitter,
+  and a thousandth of a step. A clock with under 8 more steps, or a jitter of over a quarter of a step,
+  keeps no pace. A time that's out of range is a bad clock instead, unless it's up to 8 steps early.
+- A layout that leaves such a time in the header comes first if it drops no reading that carries on
+  into the rest, and no record of markers. If it pairs the times with other readings, the data has to
+  end on one of its records too. With only a clock named, the first record is kept.
 - A text file is called text even if it's also too short to hold 16 records.
 - With `--export` or `--recipe`, "Nothing fits" goes to standard error, and nothing is written.
 - A `--header` or a `--trailer` that leaves fewer than 16 records isn't a mistake. Nothing fits.

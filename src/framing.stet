@@ -3,7 +3,7 @@
 // A sketch gives the fields as a cycle, and any of them could come first in a record. That matters,
 // since it decides which temperature goes with which time. So every occurrence of a field votes on
 // whether it belongs to the data, and the header ends where the votes turn in favor.
-part fringes
+part fringes, start_times
 
 import ./columns { Cell, Column }
 import ./layouts { Division, Field, Layout }
@@ -11,6 +11,7 @@ import ./periods { Span }
 import ./pins { Known }
 import ./search { Sketch }
 import ./trials { Candidate }
+import ./turns
 
 // A value that doesn't belong is a little more telling than one that does.
 const vote_for = 10
@@ -32,9 +33,18 @@ pub fn frame(file: [u8], sketch: Sketch) -> List<Layout> {
   // There's a layout for each grouping that's chosen, and at least one is.
   claim if succeeds and sketch.division is none {
     not result.is_empty()
-      and any Cycle.choose(_, _, _, _, _) returned chosen {
-        result.map(layout => layout.division.header) == chosen.map(each => each.1)
+      and any Cycle.choose(_, _, _, _, _) returned groupings {
+        every grouping in groupings {
+          any layout in result { layout.division.header == grouping.1 }
+        }
       }
+  }
+
+  // The only others are those that leave a start time in the header.
+  claim if succeeds and sketch.division is none {
+    any Cycle.with_start_time(_, _, _, _, _) returned groupings {
+      result.map(layout => layout.division.header) == groupings.map(each => each.1)
+    }
   }
 
   // Records that the user gave have no other grouping.
@@ -89,7 +99,8 @@ pub fn frame(file: [u8], sketch: Sketch) -> List<Layout> {
     none => sure_last
   }
 
-  cycle.choose(file, starts, last, front).map(((start, header)) => {
+  chosen = cycle.choose(file, starts, last, front)
+  cycle.with_start_time(file, chosen, last, front).map(((start, header)) => {
     records = cycle.count_records(file, start, header, sure_last, last)
     Layout {
       division: layouts.divide(file.size, header, length, records),
@@ -170,10 +181,17 @@ fn Cycle.raw(self, occurrence: Size) -> F64 {
   @columns[occurrence % @fields.size].raws[occurrence / @fields.size]
 }
 
-// Walks back from the middle of the data, and returns the best start at each field.
-fn Cycle.starts(self, file: [u8], middle_row: Size, fringe: Fringe? = none) -> List<Start> {
+// Walks back from the middle of the data as far as `from`, and returns the best start at each
+// field.
+fn Cycle.starts(
+  self,
+  file: [u8],
+  middle_row: Size,
+  fringe: Fringe? = none,
+  from: Size = 0,
+) -> List<Start> {
   var best = List.filled(@fields.size, (Int.min_value(), 0)), total = 0
-  for occurrence in reverse 0..(middle_row + 1) * @fields.size {
+  for occurrence in reverse from..(middle_row + 1) * @fields.size {
     total += @vote_near(fringe, file, occurrence, 1)
     index = occurrence % @fields.size
     (votes, first) = best[index]
