@@ -916,3 +916,32 @@ test "a real first record is kept, though its time is out of step" with scenario
   rows[0].time = start_time
   expect_table(rows)
 }
+
+test "two spikes don't lose a steady integer, and are exported as readings" with scenarios {
+  (name, range, stored, is_big) = each(
+    ("temperature", "-2..35", mooring12.deep_temperatures, false),
+    ("salinity", "10..40", mooring12.salinities, true),
+  )
+
+  var rows = mooring12.records()
+  for index, edit row in rows { row.temperature = stored[index] }
+  with_file(mooring12.file(rows, is_big), () => {
+    options = "{clock_range} --measure {name}={range} --measure pressure=950..1050"
+    expect run_command("buoy.bin {options} --export 1")
+      == CommandResult { stdout: mooring12.expected_table(rows).replace("temperature", name) }
+  })
+}
+
+test "ten spikes don't turn a float32 of 4.001 into 32.776" with scenarios {
+  var channels = made_up.sine_channels(2000)
+  degrees = List.filled_by(2000, row => {
+    if row % 200 == 100 { 25.0 + F64(row) / 1000.0 } else { 4.0 + 0.05 * (F64(row) / 50.0).sin() }
+  })
+
+  channels[1] = Channel { packing: :little_f32, values: degrees }
+  with_file(made_up.records(channels), () => {
+    table = run_command("buoy.bin {wide_ranges} --export 1").stdout
+    expect table.lines()[1..].map(line => "{line.split(',').list()[2]}")
+      == degrees.map(value => "{F32(value)}")
+  })
+}

@@ -50,6 +50,28 @@ pub const more_temperatures: List<Int> = [
   13368, 13572, 13902, 14351, 14661, 14955, 15230,
 ]
 
+// Two steady sensors, in thousandths. Each has two spikes.
+pub const deep_temperatures: List<Int> = [
+  4200, 4222, 4116, 4137, 4158, 4177, 4196, 4212, 4355, 4368, 4379, 4388, 4394, 4398, 4400, 4399,
+  4396, 4390, 4382, 4372, 4359, 4217, 4200, 4183, 4163, 4143, 4122, 4100, 4206, 4184, 25100, 4140,
+  4120, 4100, 3953, 3936, 3921, 3907, 3896, 3886, 3879, 3874, 3872, 3872, 3875, 3880, 3888, 3897,
+  3909, 3923, 3939, 3956, 4103, 4123, 4144, 4166, 4188, 4210, 4104, 4126, 4147, 4167, 4186, 4203,
+  4219, 4361, 4373, 4383, 4391, 4397, 27400, 4400, 4398, 4393, 4387, 4377, 4366, 4353, 4210, 4193,
+  4174, 4154, 4134, 4112, 4218, 4196, 4174, 4152, 4131, 4110, 3963, 3945, 3929, 3914, 3902, 3891,
+  3883, 3877, 3873, 3872,
+]
+
+pub const salinities: List<Int> = [
+  31500, 31522, 31544, 31565, 31586, 31605, 31496, 31512, 31527, 31540, 31551, 31560, 13100,
+  31570, 31572, 31571, 31568, 31562, 31554, 31544, 31531, 31517, 31500, 31611, 31591, 31571,
+  31550, 31528, 31506, 31356, 31334, 31312, 31292, 31272, 31253, 31236, 31349, 31335, 31324,
+  31314, 31307, 31302, 31300, 31300, 31303, 31308, 31316, 31325, 31337, 31351, 31239, 31256,
+  31275, 31295, 31316, 31338, 31488, 31510, 31532, 31554, 31575, 31595, 31614, 31503, 31519,
+  31533, 31545, 31555, 31563, 31569, 31571, 31572, 31570, 31565, 31559, 31549, 31538, 31525,
+  31510, 31493, 31602, 14400, 31562, 31540, 31518, 31496, 31346, 31324, 31303, 31282, 31263,
+  31245, 31357, 31342, 31330, 31319, 31311, 31305, 31301, 31300,
+]
+
 // In degrees.
 pub const gusty_winds: List<Int> = [
   351, 1, 351, 6, 2, 5, 20, 12, 12, 18, 22, 15, 18, 8, 11, 8, 1, 357, 354, 359, 356, 352, 350,
