@@ -572,3 +572,82 @@ test "no pin makes noise fit, whatever its format and range" (
   known = with_pins(8, ["x=0,{format.word()},1"], wanted)
   expect rank(file, wanted, known).is_empty()
 }
+
+// How a sensor that's near 4 degrees may be stored, and what's stored for one degree.
+table Thermistor | width: Int? | per_degree: F64 {
+  thousandths    | 2           | 1000.0
+  hundredths     | 2           | 100.0
+  wide           | 4           | 10_000.0
+  float          | none        | 1.0
+}
+
+type Spike = in_range | all_alike | out_of_range | either
+type SpikeCount = Size where 1 <= it <= 4
+type Burst = Size where 1 <= it <= 4
+type Steadiness = Int where 5 <= it <= 100
+
+// Returns whether one of the best guesses reads each temperature that's in range, and no other.
+fn is_found(thermistor: Thermistor, is_big: Bool, degrees: [F64]) -> Bool {
+  stored = degrees.map(value => if thermistor.width is none {
+    F64(F32(value))
+  } else {
+    (value * thermistor.per_degree).round()
+  })
+
+  packing: made_up.Packing = match thermistor.width {
+    some(width) => if is_big { :big(width) } else { :little(width) }
+    none => if is_big { :big_f32 } else { :little_f32 }
+  }
+
+  clock = made_up.ticking(degrees.size)
+  file = made_up.records([
+    Channel { packing: if is_big { :big(4) } else { :little(4) }, values: clock },
+    Channel { packing, values: stored },
+  ])
+
+  truth = stored
+    .map(raw => raw / thermistor.per_degree)
+    .map(value => if value <= 35.0 and value >= -2.0 { some(value) } else { none })
+  ranked = rank(file, wide_ranges()[..2])
+  ranked.first_items(10).any(sketch => {
+    ranked[0].points - sketch.points <= 10
+      and temperatures(file, sketch) is some((_, cells))
+      and cells.map(cell => cell.value()) == truth
+  })
+}
+
+test "a steady sensor is found with spikes in up to 2% of its records, if it is without them" (
+  thermistor: Thermistor,
+  spike: Spike,
+  count: SpikeCount,
+  burst: Burst,
+  hundredths: Steadiness,
+  is_big: Bool,
+  seed: Int,
+) {
+  set_time_limit(120s)
+
+  // No reading is a marker's number, since the spikes are all between 12 and 32 or out of range.
+  steady = made_up.drifting(200, 4.0, F64(hundredths) / 100.0, seed)
+  var rng = random.new(seed), spiked = copy steady, row = 0
+  for index in 0..count {
+    row = if index % burst == 0 { rng.below(200) } else { (row + 1) % 200 }
+    spiked[row] = match spike {
+      :all_alike => 26.0
+      :out_of_range => -3.0 - 6.0 * rng.float()
+      :either if index % 2 == 1 => -3.0 - 6.0 * rng.float()
+      :in_range | :either => 12.0 + 20.0 * rng.float()
+    }
+  }
+
+  expect is_found(thermistor, is_big, spiked) or not is_found(thermistor, is_big, steady)
+}
+
+test "a pinned sensor that's steady but for a few spikes is enough to fit" {
+  var degrees = made_up.drifting(200, 400.0, 10.0)
+  for row in [30, 90, 150] { degrees[row] = F64(2500 + row) }
+  wanted = measurements(["water=-2..35"])
+  file = made_up.records([Channel { packing: :little(2), values: degrees }])
+  expect rank(file, wanted, with_pins(2, ["water=0,int16le,0.01"], wanted)).map(places)
+    == ["water@0"]
+}
