@@ -34,6 +34,7 @@
 18. A pinned field with nothing in range but customary markers has no readings.
 19. If the search chose a format too narrow for my range over a wider one that reads the same, the
     recipe warns me.
+20. A few spikes, in my range or out of it, don't lose me a field.
 
 ## Other rules
 - Layouts within 10 points of the best fit about equally well. Ten such sets of fields are shown
@@ -55,6 +56,11 @@
   compass, so a marker of 400 jumps away from 40.
 - A value that the readings jump to and hold, far from all the others, counts toward the limit on
   gaps even if it's in range. It's still exported as a reading.
+- A spike is a reading that's beyond the middle 90% by over half of their spread, in a burst of up to
+  five with a jump on each side. A measurement is scored without its spikes, unless it then has no drift
+  at all. They're still exported. Values that are out of range cost 1.5 points for each 1% of the records.
+- A guess loses 10 points if it spikes just where the next byte of a wider guess does, and that one
+  scores within 20 points of it.
 - A field is dropped for its gaps only if it's over a limit both in the stretch of the file that
   repeats and in the records of a first guess. So bad records outside that stretch, as in a long blank,
   never count against it.

@@ -12,7 +12,7 @@ const max_north_crossings = 16
 // Returns a few of the positions from which a direction steps just past north. There are none if
 // only a spike or two are on the far side.
 fn find_north_crossings(
-  trial: Trial,
+  positions: [Size],
   column: Column,
   quantity: Quantity,
   length: Size,
@@ -26,12 +26,12 @@ fn find_north_crossings(
   if min(lowest, highest) < min_beyond_north { return [] }
 
   var crossings = List<Size>()
-  for row in 1..trial.positions.size {
-    if trial.positions[row] == trial.positions[row - 1] + length
+  for row in 1..positions.size {
+    if positions[row] == positions[row - 1] + length
         and column.cells[row - 1] is :reading(from)
         and column.cells[row] is :reading(to)
         and is_step_past_north(from, to, turn) {
-      crossings.push(trial.positions[row - 1])
+      crossings.push(positions[row - 1])
     }
   }
 

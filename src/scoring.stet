@@ -3,6 +3,7 @@ import ./columns { Column }
 import ./conversions { Conversion }
 import ./fields { Encoding }
 import ./quantities { Quantity }
+import ./spikes
 import ./turns
 
 pub const max_points = 100
@@ -120,6 +121,22 @@ pub fn judge(
   conversion: Conversion,
   quantity: Quantity,
 ) -> Fit? {
+  // A gauge that's mostly at rest may show nothing but its peaks, so then they count after all.
+  is_spike = spikes.find(column, encoding, conversion, quantity)
+  if is_spike.has(true)
+      and judge_all(spikes.removed(column, is_spike), encoding, conversion, quantity) is some(fit) {
+    return fit
+  }
+
+  judge_all(column, encoding, conversion, quantity)
+}
+
+fn judge_all(
+  column: Column,
+  encoding: Encoding,
+  conversion: Conversion,
+  quantity: Quantity,
+) -> Fit? {
   var readings = column.readings()
   plateaus = find_plateaus(readings, quantity)
   held = readings.filter(value => plateaus.has(value))
@@ -151,15 +168,18 @@ pub fn judge_pinned(
   conversion: Conversion,
   quantity: Quantity,
 ) -> Fit {
-  var readings = column.readings()
-  plateaus = find_plateaus(readings, quantity)
-  readings.retain(value => not plateaus.has(value))
+  is_spike = spikes.find(column, encoding, conversion, quantity)
+  for tried in [spikes.removed(column, is_spike), column] {
+    var readings = tried.readings()
+    plateaus = find_plateaus(readings, quantity)
+    readings.retain(value => not plateaus.has(value))
 
-  if judge_readings(readings, encoding, conversion, quantity) is some(verdict)
-      and verdict.is_significant
-      and (quantity.role is not :measurement or drifts_by_rank(readings, quantity)) {
-    points = verdict.merit.round().to_int_clamped(min_conclusive_points, max_points)
-    return Fit { points, behavior: verdict.behavior, is_significant: true }
+    if judge_readings(readings, encoding, conversion, quantity) is some(verdict)
+        and verdict.is_significant
+        and (quantity.role is not :measurement or drifts_by_rank(readings, quantity)) {
+      points = verdict.merit.round().to_int_clamped(min_conclusive_points, max_points)
+      return Fit { points, behavior: verdict.behavior, is_significant: true }
+    }
   }
 
   Fit { points: min_points, behavior: :unclear, is_significant: false }
@@ -350,8 +370,9 @@ fn doubt_in_conversion(conversion: Conversion, encoding: Encoding, quantity: Qua
   }
 }
 
-// Values that are held in a run cost about what they would as scattered spikes, so that the run
-// gives a wrong scale no lead. But the scale may be right, so they never cost enough to sink it.
+// Values that are held in a run cost about the roughness that they'd add if scattered, so that the
+// run gives a wrong scale no lead. But the scale may be right, so they never cost enough to sink
+// it.
 fn doubt_in_held(held: [F64], readings: [F64], quantity: Quantity) -> F64 {
   if held.is_empty() { return 0.0 }
 

@@ -12,6 +12,7 @@ import ./periods { Period, Span }
 import ./pins { Pin }
 import ./quantities { Quantity }
 import ./scoring { Fit }
+import ./spikes
 import ./ties
 import ./turns
 
@@ -22,7 +23,7 @@ const sample_size = sample_runs * records_per_run
 
 const max_candidates = 64  // for each quantity
 
-// Spikes can make a true field look glued, so that only counts against it.
+// Many spikes can make a true field look glued, so that only counts against it.
 const glued_doubt = 25
 const part_of_marker_doubt = 10
 
@@ -286,7 +287,7 @@ pub fn Survey.shortlisted(self, file: [u8], groupings: [Span]) -> Survey {
 
   candidates = doubt_missed_north(@within_limits(file, groupings), file, length).map(all => {
     checked = all.map(each => with_unsampled_outage(each, all, file, records, length))
-    shortlist(doubt_parts(checked, file, length), file, @span, records, length)
+    shortlist(doubt_parts(checked, file, records, length), file, @span, records, length)
   })
 
   Survey { period: @period, span: @span, candidates, given: @given }
@@ -390,10 +391,15 @@ fn try_as(
 ) -> Candidate? {
   place = trial.place
   encoding = place.format.encoding
-  column = Column(copy trial.raws, encoding, conversion, quantity)
-  var fit = try scoring.judge(column, encoding, conversion, quantity)
+  stored = Column(copy trial.raws, encoding, conversion, quantity)
+  var fit = try scoring.judge(stored, encoding, conversion, quantity)
+
+  // Spikes say nothing of how its bytes carry, or of how far it usually steps.
+  is_spike = spikes.find(stored, encoding, conversion, quantity)
+  column = spikes.removed(stored, is_spike)
+  positions = spikes.without(trial.positions, is_spike)
   turn = quantity.turn()
-  starts = steps_between_readings(trial, column, length, turn)
+  starts = steps_between_readings(positions, column, length, turn)
   match carries.shape(file, starts, length, place.format) {
     :fragment => return none
     // A rounded float may well have idle low bytes.
@@ -410,8 +416,8 @@ fn try_as(
   reach = columns.reach(readings, turn)
   (some(low), some(high)) = (readings.min_by(value => value), readings.max_by(value => value))
     else panic("a fit has readings")
-  outage = find_outage(column, trial.positions, encoding)
-  north_crossings = find_north_crossings(trial, column, quantity, length)
+  outage = find_outage(column, positions, encoding)
+  north_crossings = find_north_crossings(positions, column, quantity, length)
   Candidate {
     quantity,
     place,
@@ -427,14 +433,19 @@ fn try_as(
 
 // Returns the positions of the readings that have another reading in the very next record. A
 // step across north is left out, since its bytes change with no carry.
-fn steps_between_readings(trial: Trial, column: Column, length: Size, turn: F64) -> List<Size> {
+fn steps_between_readings(
+  positions: [Size],
+  column: Column,
+  length: Size,
+  turn: F64,
+) -> List<Size> {
   var starts = List<Size>()
-  for row in 1..trial.positions.size {
-    if trial.positions[row] == trial.positions[row - 1] + length
+  for row in 1..positions.size {
+    if positions[row] == positions[row - 1] + length
         and column.cells[row - 1] is :reading(from)
         and column.cells[row] is :reading(to)
         and not turns.wraps_between(from, to, turn) {
-      starts.push(trial.positions[row - 1])
+      starts.push(positions[row - 1])
     }
   }
 
@@ -470,13 +481,16 @@ fn is_customary(raw: F64, encoding: Encoding) -> Bool {
 }
 
 // To part of a number, a marker may be just another reading, and a run of them a steady spell.
-// So a field loses points if a wider one around it has an outage that it can't account for.
-fn doubt_parts(all: [Candidate], file: [u8], length: Size) -> List<Candidate> {
+// So a field loses points if a wider one around it has an outage that it can't account for, or
+// spikes that are too big for it.
+fn doubt_parts(all: [Candidate], file: [u8], records: Span, length: Size) -> List<Candidate> {
   all.filter_map(part => {
     // A guess that's far behind even then is likelier to have caught some of a neighbor's marker.
     doubted = part.fit.points - part_of_marker_doubt
     is_misread = all.any(whole => {
-      ties.is_tie(doubted, whole.fit.points) and misreads_outage(part, whole, file, length)
+      ties.is_tie(doubted, whole.fit.points)
+        and (misreads_outage(part, whole, file, length)
+          or misreads_spikes(part, whole, file, records, length))
     })
 
     if not is_misread { return part }
@@ -494,6 +508,45 @@ fn misreads_outage(part: Candidate, whole: Candidate, file: [u8], length: Size) 
   raw = fields.decode(file, [position], part.place.format)[0]
   not is_customary(raw, part.place.format.encoding)
     and (outage.is_customary or part.quantity.allows(part.conversion.apply(raw)))
+}
+
+// Returns whether the part usually spikes just where the whole's next byte above it does.
+fn misreads_spikes(
+  part: Candidate,
+  whole: Candidate,
+  file: [u8],
+  records: Span,
+  length: Size,
+) -> Bool {
+  if part.quantity.role is not :measurement or not part.place.is_part_of(whole.place, length) {
+    return false
+  }
+
+  format = whole.place.format
+  shift = whole.place.distance_to(part.place, length)
+  above = if format.order is :big { shift - 1 } else { shift + part.place.format.width() }
+  if not (0 <= above < format.width()) { return false }
+
+  spiked = whole.place.positions(records, length).filter(at => {
+    at >= length and spikes.leaves_briefly(file, at + above, length)
+  })
+
+  wide = fields.decode(file, spiked, format)
+  pairs = spiked.flat_map(at => [Size(at + shift - length), Size(at + shift)])
+  narrow = fields.decode(file, pairs, part.place.format)
+  var balance = 0
+  for index, raw in wide {
+    (before, here) = (narrow[2 * index], narrow[2 * index + 1])
+    (from, to) = (part.conversion.apply(before), part.conversion.apply(here))
+
+    // A marker, or a value that neither of them would export, is no evidence.
+    is_reading = part.quantity.allows(to) or whole.quantity.allows(whole.conversion.apply(raw))
+    if not is_reading or is_customary(raw, format.encoding) { continue }
+
+    balance += if part.quantity.step(from, to).abs() > part.reach { 1 } else { -1 }
+  }
+
+  balance > 0
 }
 
 fn shortlist(

@@ -152,7 +152,8 @@ test "a guess that's too poor to tie with a field costs it nothing" (
   var wide = made_up.candidate(anything, little(0, :int32).format, :scaled(0))
   wide.fit.points = 100 - lead
   wide.outage = Outage { position: 0, is_customary }
-  expect doubt_parts([narrow, wide], [byte, 1, 2, 3], 4)[0].fit.points == 100
+  expect doubt_parts([narrow, wide], [byte, 1, 2, 3], Span { start: 0, end: 4 }, 4)[0].fit.points
+    == 100
 }
 
 type Bearing = Int where -60 <= it <= 60

@@ -1,0 +1,102 @@
+// Finds the spikes among a measurement's readings.
+//
+// Beside a sensor that's steady, a few far values make up nearly all of its steps and its spread,
+// so it looks like noise. A field is judged without them, though they're still its readings.
+import ./columns { Column }
+import ./conversions { Conversion }
+import ./fields { Encoding }
+import ./quantities { Quantity }
+import ./turns
+
+// The usual readings are all but this percentage at each end. It's well over the 2% that's
+// promised, since a sample may have more than its share of spikes.
+const max_percent = 5
+
+// Far readings that stay together for longer than this are a spell of their own, as on deck.
+const max_burst = 5
+
+// Returns whether each cell is a spike.
+pub fn find(
+  column: Column,
+  encoding: Encoding,
+  conversion: Conversion,
+  quantity: Quantity,
+) -> List<Bool> {
+  if quantity.role is not :measurement { return List.filled(column.cells.size, false) }
+
+  turn = quantity.turn()
+  format_size = if encoding.kind is :float {
+    turns.never_wraps
+  } else {
+    conversion.distance(encoding.count_values())
+  }
+
+  is_spike = among(turns.unrolled(column.readings(), turn), turn, format_size)
+  var found = List<Bool>(), reading = 0
+  for cell in column.cells {
+    found.push(cell is :reading(_) and is_spike[reading])
+    if cell is :reading(_) { reading += 1 }
+  }
+
+  found
+}
+
+// A spike is beyond the usual readings by over half of their spread, and is cut off from them by a
+// jump on each side. A value that's only just round the end of its format is a flip, and no spike.
+fn among(readings: [F64], turn: F64, format_size: F64) -> List<Bool> {
+  var is_spike = List.filled(readings.size, false)
+  trimmed = readings.size * max_percent / 100
+  if trimmed == 0 { return is_spike }
+
+  ordered = readings.sorted_by(value => value)
+  (low, high) = (ordered[trimmed], ordered[ordered.size - 1 - trimmed])
+  if low == high { return is_spike }
+
+  (middle, margin) = ((low + high) / 2.0, (high - low) / 2.0)
+  beyond = readings.map(value => turns.step(middle, value, min(turn, format_size)).abs() - margin)
+  var start = 0
+  for end in 1..=readings.size {
+    if end < readings.size {
+      step = turns.step(readings[end - 1], readings[end], turn).abs()
+      if step <= max(beyond[end - 1], beyond[end]) / 2.0 { continue }
+    }
+
+    if end - start <= max_burst {
+      for at in start..end { is_spike[at] = beyond[at] > margin }
+    }
+
+    start = end
+  }
+
+  is_spike
+}
+
+// Returns the items that aren't in a spike's record.
+pub fn without<T: Copy>(items: [T], is_spike: [Bool]) -> List<T> {
+  var kept = List<T>()
+  for row, item in items {
+    if not is_spike[row] { kept.push(item) }
+  }
+
+  kept
+}
+
+pub fn removed(column: Column, is_spike: [Bool]) -> Column {
+  Column {
+    raws: without(column.raws, is_spike),
+    cells: without(column.cells, is_spike),
+    markers: column.markers,
+  }
+}
+
+// Returns whether this byte differs from that of the record before, and soon goes back to it.
+pub fn leaves_briefly(file: [u8], at: Size, length: Size) -> Bool {
+  usual = file[at - length]
+  if file[at] == usual { return false }
+
+  for later in 1..=max_burst {
+    if file.get(at + later * length) == usual { return true }
+  }
+
+  false
+}
