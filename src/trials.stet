@@ -541,7 +541,9 @@ fn misreads_spikes(
 
     // A marker, or a value that neither of them would export, is no evidence.
     is_reading = part.quantity.allows(to) or whole.quantity.allows(whole.conversion.apply(raw))
-    if not is_reading or is_customary(raw, format.encoding) { continue }
+    is_marker =
+      is_customary(raw, format.encoding) or is_customary(before, part.place.format.encoding)
+    if is_marker or not is_reading { continue }
 
     balance += if part.quantity.step(from, to).abs() > part.reach { 1 } else { -1 }
   }

@@ -67,6 +67,12 @@ test "a marker shows how wide its field is" {
   expect wide_temperatures(values)[0].place == little(0, :int32)
 }
 
+test "the step back from a marker isn't a spike, so formats that read alike are still one" {
+  var values = made_up.drifting(200, 1500.0, 400.0)
+  for row in [100, 103] { values[row] = -999.0 }
+  expect wide_temperatures(values)[0].twins.has(little(0, :int16))
+}
+
 test "a 32-bit field is favored over its middle bytes" {
   best = wide_temperatures(made_up.drifting(200, 180_000.0, 40_000.0))[0]
   expect best.place == little(0, :int32) and best.conversion == :scaled(-4)
