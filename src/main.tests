@@ -945,3 +945,47 @@ test "ten spikes don't turn a float32 of 4.001 into 32.776" with scenarios {
       == degrees.map(value => "{F32(value)}")
   })
 }
+
+test "a mooring's true position is shown, though half of each number scores more" with scenarios {
+  set_time_limit(120s)
+
+  position = [(42.0, 0), (-168.0, 99)].map(((degrees, lag)) => Channel {
+    packing: :little(4),
+    values: List.filled_by(2000, row => (degrees + 0.01 * (F64(row + lag) / 50.0).sin()) * 1e5),
+  })
+
+  with_file(made_up.records(made_up.sine_channels(2000)[..1] + position), () => {
+    command = "buoy.bin {clock_range} -m lat=-90..90 -m lon=-180..180"
+    report = run_command(command).stdout
+    expect report.starts_with("Layouts 1 to 10 fit about equally well.")
+
+    shown = report.split_text("\nLayout ").list()[1..]
+    at = shown.find_where(layout => {
+      layout.contains("4-7    lat    int32 little-endian  x 0.00001\n")
+        and layout.contains("8-11   lon    int32 little-endian  x 0.00001\n")
+    }) else panic("the true layout isn't shown")
+
+    expect shown[at].contains("for drifting as smoothly as a piece of it")
+    expect run_command("{command} --export {at + 1}").stdout.lines()[1]
+      == "1,2019-03-01T00:00:00Z,42.00000,-167.99083,"
+  })
+}
+
+test "a whole number doesn't displace the piece that fits best" with scenarios {
+  rows = mooring12.records()
+  expect_export(
+    [
+      mooring12.channel(mooring12.temperatures),
+      mooring12.channel(List.filled(100, 0x1177)),
+      mooring12.channel(rows.map(row => row.pressure)),
+    ],
+    "--measure temperature=-2..35 --measure pressure=950..1050",
+    mooring12.table_of(
+      "temperature (assumed x 0.001),pressure (assumed x 0.1),unknown 6-7",
+      100,
+      row => {
+        "{mooring12.decimal(rows[row].temperature, 3)},{mooring12.decimal(rows[row].pressure, 1)},0x7711,"
+      },
+    ),
+  )
+}
