@@ -651,3 +651,62 @@ test "a pinned sensor that's steady but for a few spikes is enough to fit" {
   expect rank(file, wanted, with_pins(2, ["water=0,int16le,0.01"], wanted)).map(places)
     == ["water@0"]
 }
+
+// How a position may be stored, and what's stored for one degree.
+table Fix | width: Int? | per_degree: F64 {
+  coarse  | 4           | 1e4
+  usual   | 4           | 1e5
+  fine    | 4           | 1e6
+  finest  | 4           | 1e7
+  float   | none        | 1.0
+}
+
+// Nearer to 0, ten times a latitude would do for a longitude.
+type Latitude = Int where 19_000 <= it <= 89_000
+type Longitude = Int where 19_000 <= it <= 179_000
+type Drift = Int where 5 <= it <= 100
+
+test "wherever a mooring is, the whole numbers of its position are among the ties that are shown" (
+  fix: Fix,
+  north: Latitude,
+  east: Longitude,
+  is_south: Bool,
+  is_west: Bool,
+  drift: Drift,
+  is_big: Bool,
+) {
+  set_time_limit(120s)
+
+  // These are in thousandths of a degree.
+  middles = [if is_south { -north } else { Int(north) }, if is_west { -east } else { Int(east) }]
+  packing: made_up.Packing = match fix.width {
+    some(width) => if is_big { :big(width) } else { :little(width) }
+    none => if is_big { :big_f32 } else { :little_f32 }
+  }
+
+  position = List.filled_by(2, index => {
+    degrees = made_up.drifting(150, F64(middles[index]) / 1000.0, F64(drift) / 1000.0, index)
+    values = degrees.map(value => if fix.width is none {
+      F64(F32(value))
+    } else {
+      (value * fix.per_degree).round()
+    })
+
+    Channel { packing, values }
+  })
+
+  clock = Channel {
+    packing: if is_big { :big(4) } else { :little(4) },
+    values: made_up.ticking(150),
+  }
+
+  file = made_up.records([clock] + position)
+  ranked = rank(file, wide_ranges()[..1] + measurements(["lat=-90..90", "lon=-180..180"]))
+  truth = position.map(channel => channel.values.map(raw => raw / fix.per_degree))
+  expect ranked.first_items(10).any(sketch => {
+    ranked[0].points - sketch.points <= 10
+      and truth == sketch.fields[1..].map(field => {
+        field.read(file, field.place.positions(Span { start: 0, end: file.size }, 12)).readings()
+      })
+  })
+}
