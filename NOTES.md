@@ -40,6 +40,10 @@
 - Layouts within 10 points of the best fit about equally well. Ten such sets of fields are shown
   unasked, and the rest of the best 100 are counted. A set that can be grouped into records in
   several ways appears as a layout for each.
+- Up to five layouts with whole numbers in place of layout 1's pieces come after its other ties, but
+  among the first ten. Each has the points of the tie before it, whatever its fields add up to. A whole
+  number drifts as smoothly if its steps, as a share of shuffled ones, are at most a quarter more than
+  the piece's, plus 2%. It's let off what it loses for its format, its scale and using little of its range.
 - A layout's number depends on the file, the ranges and what's pinned, and not on `--top`.
 - A range includes both ends, or the nearest floats to them if a measurement is stored as a float. A
   range of dates includes all of its last day, in UTC.

@@ -238,6 +238,12 @@ fn evidence(layout: Layout, columns: [Column]) -> Text {
     text.add(if found.conversion.is_given() { cells.heading(found) } else { found.quantity.name })
     text.add(": {found.fit.points} points. ")
     text.add(behavior(field.candidate))
+    if found.credit > 0 {
+      text.add(
+        "  It's given {found.credit} of those, for drifting as smoothly as a piece of it that scores more.\n"
+      )
+    }
+
     if field.candidate.quantity.wraps {
       text.add("  It wraps, so its steps are taken the short way round.\n")
     }

@@ -25,6 +25,13 @@ pub data Fit { points: Points, behavior: Behavior, is_significant: Bool, gaps: G
 // Returns whether this field alone shows that the file isn't noise.
 pub fn Fit.is_conclusive(self) -> Bool { @is_significant and @points >= min_conclusive_points }
 
+pub fn Fit.roughness(self) -> F64 {
+  match @behavior {
+    :drifts(ratio) => ratio
+    :advances(_, _) | :counts | :unclear => 0.0
+  }
+}
+
 // At most this percentage of all of a field's records may be markers or out of range.
 const max_unusable = 30
 const max_out_of_range = 10
@@ -390,6 +397,21 @@ fn doubt_in_held(held: [F64], readings: [F64], quantity: Quantity) -> F64 {
 // less than a tie's margin, so the next scale down is still shown as an equal.
 fn doubt_in_spread(ordered: [F64], quantity: Quantity) -> F64 {
   trimmed = ordered.size / 100
-  spread = ordered[ordered.size - 1 - trimmed] - ordered[trimmed]
+  doubt_in_extent(ordered[ordered.size - 1 - trimmed] - ordered[trimmed], quantity)
+}
+
+fn doubt_in_extent(spread: F64, quantity: Quantity) -> F64 {
   min(6.0 * ((quantity.high - quantity.low) / spread).log10(), 30.0)
+}
+
+// Returns about what a measurement loses for its format and its scale, however well it behaves.
+pub fn doubt_in_storage(
+  encoding: Encoding,
+  conversion: Conversion,
+  quantity: Quantity,
+  extent: F64,
+) -> F64 {
+  doubt_in_encoding(encoding)
+    + doubt_in_conversion(conversion, encoding, quantity)
+    + doubt_in_extent(extent, quantity)
 }

@@ -1,9 +1,13 @@
 // Combines plausible fields into whole records, and ranks them across the likely record lengths.
+part wholes
+
 import ./framing
 import ./layouts { Division }
 import ./periods { Period, Span }
 import ./pins { Known }
 import ./quantities { Quantity }
+import ./scoring { Fit }
+import ./ties
 import ./trials { Candidate, Given, Survey }
 
 pub const max_ranked = 100
@@ -230,10 +234,12 @@ fn combine(survey: Survey) -> List<Sketch> {
 
   // Weak fields alone could be noise. And a sketch that merely leaves out a field is no alternative
   // to the one that has it.
-  beam_search(survey, beam_width).filter(sketch => {
+  sketches = beam_search(survey, beam_width).filter(sketch => {
     sketch.fields.any(field => field.fit.is_conclusive())
       and not survey.candidates.any(all => all.any(each => sketch.has_room_for(each)))
   })
+
+  with_wholes(sketches, survey)
 }
 
 // Gives each quantity in turn one of its candidates, or none. Returns the best sketches first.
@@ -320,7 +326,7 @@ fn is_echo(longer: Sketch, shorter: Survey, shorter_best: Sketch) -> Bool {
 
     if not nearby.is_empty() { echoes += 1 }
     original = nearby.first_where(each => each.conversion == field.conversion) else continue
-    if roughness(original) <= 1.25 * roughness(field) { is_as_smooth = true }
+    if original.fit.roughness() <= 1.25 * field.fit.roughness() { is_as_smooth = true }
   }
 
   // Two like sensors side by side can pass for one in a shorter record, but then it zigzags.
@@ -331,12 +337,5 @@ fn is_echo(longer: Sketch, shorter: Survey, shorter_best: Sketch) -> Bool {
 spec fn is_offered(field: Candidate, among: [Candidate]) -> Bool {
   any each in among {
     each.quantity.name == field.quantity.name and each.conversion == field.conversion
-  }
-}
-
-fn roughness(candidate: Candidate) -> F64 {
-  match candidate.fit.behavior {
-    :drifts(ratio) => ratio
-    :advances(_, _) | :counts | :unclear => 0.0
   }
 }

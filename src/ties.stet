@@ -4,7 +4,7 @@
 const margin = 10
 
 // Ties are shown up to this many, even if the user asked for fewer. Any more are counted.
-const max_ties_shown = 10
+pub const max_ties_shown = 10
 
 pub fn is_tie(best: Int, points: Int) -> Bool { best - points <= margin }
 

@@ -21,7 +21,7 @@ const sample_runs = 16
 const records_per_run = 64
 const sample_size = sample_runs * records_per_run
 
-const max_candidates = 64  // for each quantity
+const max_candidates = 64  // for each quantity, and then only the wholes of those
 
 // Many spikes can make a true field look glued, so that only counts against it.
 const glued_doubt = 25
@@ -42,6 +42,24 @@ pub data Candidate {
   outage: Outage? = none,               // the longest run that isn't readings, or a lone marker
   north_crossings: List<Size> = [],     // where a direction is, just before it passes north
   twins: List<Place> = [],              // these give the very same readings
+  has_spikes: Bool = false,
+  credit: Int = 0,  // points that it's given as the whole of a chosen piece
+}
+
+// Returns whether this is a wider number in the piece's bytes, which drifts as smoothly. A piece
+// may have a neighbor's bytes stuck on, and may then pass for a float that's as wide as the whole.
+pub fn Candidate.is_whole_of(self, piece: Candidate, length: Size) -> Bool {
+  if @quantity.role is not :measurement or piece.quantity.role is not :measurement { return false }
+
+  extra = @place.format.width() - piece.place.format.width()
+  is_float = piece.place.format.encoding.kind is :float
+  if not (extra > 0 or (extra == 0 and is_float and @place != piece.place)) { return false }
+
+  // Markers that it takes for spikes show that the piece is a number of its own.
+  misses_markers = @has_spikes and @outage is none and piece.outage?.is_customary == true
+  @place.overlaps(piece.place, length)
+    and @fit.roughness() <= 1.25 * piece.fit.roughness() + 0.02
+    and not misses_markers
 }
 
 // `position` is that of the field in one of the outage's records.
@@ -375,6 +393,14 @@ fn Place.is_part_of(self, other: Place, length: Size) -> Bool {
   @format.width() < other.format.width() and @is_inside(other, length)
 }
 
+// Returns how many of this place's bytes are higher than those of a part of it.
+pub fn Place.bytes_above(self, part: Place, length: Size) -> Int {
+  if not part.is_part_of(self, length) { return 0 }
+
+  before = @distance_to(part, length)
+  if @format.order is :big { before } else { @format.width() - before - part.format.width() }
+}
+
 // Returns how far after this place an overlapping one starts, which is negative if it's before.
 pub fn Place.distance_to(self, other: Place, length: Size) -> Int {
   after = (other.phase - @phase).floor_mod(length)
@@ -428,6 +454,7 @@ fn try_as(
     extent: high - low,
     outage,
     north_crossings,
+    has_spikes: is_spike.has(true),
   }
 }
 
@@ -518,15 +545,13 @@ fn misreads_spikes(
   records: Span,
   length: Size,
 ) -> Bool {
-  if part.quantity.role is not :measurement or not part.place.is_part_of(whole.place, length) {
+  if part.quantity.role is not :measurement or whole.place.bytes_above(part.place, length) == 0 {
     return false
   }
 
   format = whole.place.format
   shift = whole.place.distance_to(part.place, length)
   above = if format.order is :big { shift - 1 } else { shift + part.place.format.width() }
-  if not (0 <= above < format.width()) { return false }
-
   spiked = whole.place.positions(records, length).filter(at => {
     at >= length and spikes.leaves_briefly(file, at + above, length)
   })
@@ -563,7 +588,8 @@ fn shortlist(
   for candidate in all.sorted_by(each => -each.fit.points) {
     if kept.find_where(better => are_twins(better, candidate, file, records, length)) is some(at) {
       kept[at] = merge(kept[at], candidate, file, sure, length)
-    } else if kept.size < max_candidates {
+    } else if kept.size < max_candidates
+        or kept.any(piece => candidate.is_whole_of(piece, length)) {
       kept.push(candidate)
     }
   }
