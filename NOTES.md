@@ -1,13 +1,7 @@
 # Notes
 
 ## Open questions
-- Where should a plain table state a scale or an epoch that was assumed? `--plain` takes it out of the
-  heading, but rule 5 and SPEC.md say that it's stated. So the first record's notes state it, after any
-  notes of their own. A table whose fields are all pinned, as by a recipe, has no such note.
-- May one old answer change, to close a gap in rule 15? If the search finds a clock in milliseconds, a
-  time on the very last millisecond of its range can be rounded out of range, as in a range that ends at
-  2019-03-01T00:00:00.008Z. The layout leaves that cell empty, its recipe rightly reads it, and there's
-  no warning. It's left so, since every answer without `--plain` has to be as before.
+None.
 
 ## Rules that must always hold
 1. If two layouts fit about equally well, I'm shown both.
@@ -28,7 +22,7 @@
 13. What I pin is used exactly as I gave it, or I'm told why not. It's never moved, rescaled or dropped.
 14. No pin makes noise fit.
 15. On the same file, a recipe reads the same numbers into the same rows as its layout, or else I'm
-    warned.
+    warned, save for a clock's last millisecond as README.md's limits say.
 16. `--plain` changes no reading, and moves none to another row or column.
 17. No two columns of a plain table have the same name.
 18. A pinned field with nothing in range but customary markers has no readings.
@@ -119,5 +113,6 @@
   found a trailer that isn't blank, if the last record is blank, or if there are under 16 records.
 - The wider formats that a recipe warns of include those of 24 bits, and take in no pinned byte. Unless
   I gave the header, one may pass either end of the record, as with "int32be at byte -2".
+- A plain table states what was assumed in its first record's notes, after any notes of their own.
 - `--plain` only refuses names that are in the table, and exactly alike. So `Notes` is allowed, and so
   is a `notes` that wasn't found.

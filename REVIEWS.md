@@ -210,3 +210,7 @@ README.md or NOTES.md already allows each of these. Should any be mended, or get
   with 268 of 300 points and no caution, and it exports temperatures that were never measured.
 - **Many like sensors.** Five thermistors with one range can be named in 120 orders, and only 100
   guesses are kept. Layout 1 named them t2, t3, t0, t4, t1, and not in the order that they were given.
+
+## 2027-01-07, since those reviews
+Bugs 1 and 2 of each review are fixed. The owner chose to leave the other bugs and the gaps as they are,
+and README.md's limits give each.
