@@ -5,6 +5,7 @@
 import ./columns { Column }
 import ./conversions { Conversion }
 import ./fields { Encoding }
+import ./periods { Span }
 import ./quantities { Quantity }
 import ./turns
 
@@ -14,6 +15,8 @@ const max_percent = 5
 
 // Far readings that stay together for longer than this are a spell of their own, as on deck.
 const max_burst = 5
+
+const max_blips = 64
 
 // Returns whether each cell is a spike.
 pub fn find(
@@ -31,7 +34,9 @@ pub fn find(
     conversion.distance(encoding.count_values())
   }
 
-  is_spike = among(turns.unrolled(column.readings(), turn), turn, format_size)
+  var readings = column.readings()
+  if quantity.wraps { readings = turns.unrolled(readings, turn) }
+  is_spike = among(readings, turn, format_size)
   var found = List<Bool>(), reading = 0
   for cell in column.cells {
     found.push(cell is :reading(_) and is_spike[reading])
@@ -46,7 +51,7 @@ pub fn find(
 fn among(readings: [F64], turn: F64, format_size: F64) -> List<Bool> {
   var is_spike = List.filled(readings.size, false)
   trimmed = readings.size * max_percent / 100
-  if trimmed == 0 { return is_spike }
+  if trimmed == 0 or fills_both_ends(readings, trimmed) { return is_spike }
 
   ordered = readings.sorted_by(value => value)
   (low, high) = (ordered[trimmed], ordered[ordered.size - 1 - trimmed])
@@ -71,6 +76,16 @@ fn among(readings: [F64], turn: F64, format_size: F64) -> List<Bool> {
   is_spike
 }
 
+// A quick test that spares most fields a sort. If the usual readings reach into the lowest and the
+// highest quarter of them all, none can be far enough beyond.
+fn fills_both_ends(readings: [F64], trimmed: Size) -> Bool {
+  (some(low), some(high)) =
+    (readings.min_by(value => value), readings.max_by(value => value)) else return true
+  quarter = (high - low) / 4.0
+  readings.count(value => value <= low + quarter) > trimmed
+    and readings.count(value => value >= high - quarter) > trimmed
+}
+
 // Returns the items that aren't in a spike's record.
 pub fn without<T: Copy>(items: [T], is_spike: [Bool]) -> List<T> {
   var kept = List<T>()
@@ -89,14 +104,23 @@ pub fn removed(column: Column, is_spike: [Bool]) -> Column {
   }
 }
 
-// Returns whether this byte differs from that of the record before, and soon goes back to it.
-pub fn leaves_briefly(file: [u8], at: Size, length: Size) -> Bool {
-  usual = file[at - length]
-  if file[at] == usual { return false }
+// Returns the first few positions in the records where the byte at this phase changes, and soon
+// goes back to what it was. A steady number's high bytes do that at its spikes.
+pub fn blips(file: [u8], records: Span, phase: Size, length: Size) -> List<Size> {
+  var found = List<Size>(), at = records.start + length + (phase - records.start).floor_mod(length)
+  while at < records.end and found.size < max_blips {
+    usual = file[at - length]
+    if file[at] != usual {
+      for later in 1..=max_burst {
+        if file.get(at + later * length) == usual {
+          found.push(at)
+          break
+        }
+      }
+    }
 
-  for later in 1..=max_burst {
-    if file.get(at + later * length) == usual { return true }
+    at += length
   }
 
-  false
+  found
 }

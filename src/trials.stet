@@ -21,7 +21,9 @@ const sample_runs = 16
 const records_per_run = 64
 const sample_size = sample_runs * records_per_run
 
-const max_candidates = 64  // for each quantity, and then only the wholes of those
+// Each quantity keeps this many candidates, and any wholes that its best few may be pieces of.
+const max_candidates = 64
+const likeliest_pieces = 4
 
 // Many spikes can make a true field look glued, so that only counts against it.
 const glued_doubt = 25
@@ -511,13 +513,14 @@ fn is_customary(raw: F64, encoding: Encoding) -> Bool {
 // So a field loses points if a wider one around it has an outage that it can't account for, or
 // spikes that are too big for it.
 fn doubt_parts(all: [Candidate], file: [u8], records: Span, length: Size) -> List<Candidate> {
+  blips = List.filled_by(length, phase => spikes.blips(file, records, phase, length))
   all.filter_map(part => {
     // A guess that's far behind even then is likelier to have caught some of a neighbor's marker.
     doubted = part.fit.points - part_of_marker_doubt
     is_misread = all.any(whole => {
       ties.is_tie(doubted, whole.fit.points)
         and (misreads_outage(part, whole, file, length)
-          or misreads_spikes(part, whole, file, records, length))
+          or misreads_spikes(part, whole, file, blips, length))
     })
 
     if not is_misread { return part }
@@ -537,12 +540,13 @@ fn misreads_outage(part: Candidate, whole: Candidate, file: [u8], length: Size) 
     and (outage.is_customary or part.quantity.allows(part.conversion.apply(raw)))
 }
 
-// Returns whether the part usually spikes just where the whole's next byte above it does.
+// Returns whether the part usually spikes just where the whole's next byte above it does. `blips`
+// has a list for each phase.
 fn misreads_spikes(
   part: Candidate,
   whole: Candidate,
   file: [u8],
-  records: Span,
+  blips: [List<Size>],
   length: Size,
 ) -> Bool {
   if part.quantity.role is not :measurement or whole.place.bytes_above(part.place, length) == 0 {
@@ -552,9 +556,9 @@ fn misreads_spikes(
   format = whole.place.format
   shift = whole.place.distance_to(part.place, length)
   above = if format.order is :big { shift - 1 } else { shift + part.place.format.width() }
-  spiked = whole.place.positions(records, length).filter(at => {
-    at >= length and spikes.leaves_briefly(file, at + above, length)
-  })
+  spiked = blips[(whole.place.phase + above) % length]
+    .filter_map(at => Size.of(at - above))
+    .filter(at => at >= length and at + format.width() <= file.size)
 
   wide = fields.decode(file, spiked, format)
   pairs = spiked.flat_map(at => [Size(at + shift - length), Size(at + shift)])
@@ -589,7 +593,7 @@ fn shortlist(
     if kept.find_where(better => are_twins(better, candidate, file, records, length)) is some(at) {
       kept[at] = merge(kept[at], candidate, file, sure, length)
     } else if kept.size < max_candidates
-        or kept.any(piece => candidate.is_whole_of(piece, length)) {
+        or kept[..likeliest_pieces].any(piece => candidate.is_whole_of(piece, length)) {
       kept.push(candidate)
     }
   }
