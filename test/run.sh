@@ -64,6 +64,22 @@ expect_text out '251,2019-03-02T17:40:00Z,13.08,1013.2,24.4,'
 test "$(grep -c 'time out of range' out)" -eq 120
 test "$(wc -l < out)" -eq 20001
 
+# A start time, then a steady sensor with spikes in 2% of the records, a cold one, and a checksum.
+python3 - > deep.bin <<'END'
+import math, struct, sys
+sys.stdout.buffer.write(struct.pack("<4sI", b"BUOY", 1551398400 - 45))
+for row in range(20000):
+    salinity = 13 + row % 7 if row % 50 == 20 else 34.9 + 0.05 * math.sin(row / 50)
+    temperature = 40000 + round(9000 * math.sin(row / 80))
+    sys.stdout.buffer.write(struct.pack("<fiI", salinity, temperature, 1551398400 + 600 * row))
+sys.stdout.buffer.write(bytes.fromhex("129a33e1"))
+END
+expect_exit 0 "$PROGRAM" deep.bin --clock time=2018-01-01..2021-12-31 --measure salinity=10..40 \
+  --measure temperature=1..8 --recipe 1
+expect_text out '--header 8 --length 12 --pin salinity=0,float32le,1 --pin temperature=4,uint16le,0.0001'
+expect_text err 'temperature may be wider than uint16le'
+expect_text err 'int32le at byte 4'
+
 # The longest record that's searched, with one field lost among random bytes.
 python3 - > wide.bin <<'END'
 import random, struct, sys
