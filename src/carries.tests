@@ -60,3 +60,15 @@ test "a clock is whole, though its low byte only creeps" {
   positions = List.filled_by(59, row => Size(4 * row))
   expect shape(file, positions, 4, Format { encoding: :uint32, order: :big }) is :whole
 }
+
+test "noise that's faintly like a carry by chance doesn't make a slow field a fragment" {
+  values = List.filled_by(100, row => -134.5 + 15.0 * (F64(row) / 32.0).cos())
+  file = made_up.records([
+    made_up.random_byte(100, 10),
+    Channel { packing: :big(2), values },
+    made_up.random_byte(100, 11),
+  ])
+
+  positions = List.filled_by(99, row => Size(4 * row + 1))
+  expect shape(file, positions, 4, Format { encoding: :int16, order: :big }) is :whole
+}
