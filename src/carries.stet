@@ -62,11 +62,16 @@ fn link(moves: [Move]) -> Link {
   weight = small.sum(move => (F64(move.high) - mean).powi(2))
   slope = small.sum(move => (F64(move.high) - mean) * move.low) / weight
 
-  // A random byte's move has a standard deviation of 0.41.
-  if weight > 0.0 and slope < -0.3 and slope * weight.sqrt() < -4.0 * 0.41 { return :carries }
-
   ticks = moves.filter(move => move.high != 0)
   has_small_steps = ticks.size * 5 < moves.count(move => move.high != 0 or move.low != 0.0) * 2
+
+  // A random byte's move has a standard deviation of 0.41. With small steps a carry's slope is
+  // steep, so a shallow one is likelier to be chance, and takes more evidence.
+  deviations = if has_small_steps and slope > -0.45 { 5.0 } else { 4.0 }
+  if weight > 0.0 and slope < -0.3 and slope * weight.sqrt() < -deviations * 0.41 {
+    return :carries
+  }
+
   misses_carries = has_small_steps and weight >= 8.0 and slope > -0.25
 
   // A fixed step that's near a multiple of 256, such as 1,800 seconds, barely moves the low byte.
