@@ -1,80 +1,81 @@
 # Notes
-
-## Open questions
-None.
+"I" is the oceanographer who runs the program.
 
 ## Rules that must always hold
 1. If two layouts fit about equally well, I'm shown both.
-2. If the file is just noise, I'm told that nothing fits.
-3. A few missing-value markers don't sink the right answer, whether they're scattered or in a run.
-   Neither a recognized marker nor a value outside my range is passed off as a measurement.
-4. Every byte is in exactly one field, or is labeled unknown.
-5. Any scale factor or epoch that was assumed is stated, in the report and in the table.
-6. No value is used unless Python returned exactly one for each record.
-7. My buoy file is never overwritten.
-8. A bad clock at either end of my file never shifts my measurements onto another record's time
-   without the true grouping being shown, save in a cut-short file as README.md's limits say.
-9. A customary marker that jumps away from the readings is never exported as a measurement, by a
-   layout that reads all of the marker's bytes in their order.
-10. A few bad records don't lose me a field, wherever in the file they lie.
-11. A direction's reading is never marked missing just for passing north.
-12. Nothing outside the range that I typed is exported as a reading, save the float nearest to an end.
-13. What I pin is used exactly as I gave it, or I'm told why not. It's never moved, rescaled or dropped.
-14. No pin makes noise fit.
-15. On the same file, a recipe reads the same numbers into the same rows as its layout, or else I'm
-    warned, save for a clock's last millisecond as README.md's limits say.
-16. `--plain` changes no reading, and moves none to another row or column.
-17. No two columns of a plain table have the same name.
-18. A pinned field with nothing in range but customary markers has no readings.
-19. If the search chose a format too narrow for my range over a wider one that reads the same, the
-    recipe warns me.
-20. A few spikes, in my range or out of it, don't lose me a field.
+2. If the file is just noise, I'm told that nothing fits, whatever I pin.
+3. A few bad records don't lose me a field or sink the right answer. That holds for missing-value
+   markers, and for spikes in my range or out of it, whether they're scattered or in a run, and wherever
+   in the file they lie.
+4. None of these is ever passed off as a reading:
+   - a value outside the range that I typed, save the float nearest to an end
+   - a recognized marker
+   - a customary marker that jumps away from the readings, in a layout that reads all of the marker's
+     bytes in their order
+   - any value of a pinned field that has nothing in range but customary markers
+5. A direction's reading is never marked missing just for passing north.
+6. Every byte is in exactly one field, or is labeled unknown.
+7. Any scale factor or epoch that was assumed is stated, in the report and in the table.
+8. No value is used unless Python returned exactly one for each record.
+9. My buoy file is never overwritten.
+10. A bad clock at either end of my file never shifts my measurements onto another record's time
+    without the true grouping being shown, save in a cut-short file as README.md's limits say.
+11. What I pin is used exactly as I gave it, or I'm told why not. It's never moved, rescaled or dropped.
+12. A recipe warns me unless it reads the same numbers into the same rows as its layout does on the same
+    file, save for a clock's last millisecond as README.md's limits say. It also warns me if the search
+    chose a format too narrow for my range over a wider one that reads the same.
+13. A plain table has the full one's readings in the same rows and columns, and no two of its columns
+    have the same name.
 
 ## Other rules
-- Layouts within 10 points of the best fit about equally well. Ten such sets of fields are shown
-  unasked, and the rest of the best 100 are counted. A set that can be grouped into records in
-  several ways appears as a layout for each.
-- Up to five layouts with whole numbers in place of layout 1's pieces come after its other ties, but
-  among the first ten. Each has the points of the tie before it, whatever its fields add up to. A whole
-  number drifts as smoothly if its steps, as a share of shuffled ones, are at most a quarter more than
-  the piece's, plus 2%. It's let off what it loses for its format, its scale and using little of its range.
+
+### Ranking
+- Ten sets of fields that tie are shown unasked, and the rest of the best 100 are counted. A set that
+  can be grouped into records in several ways appears as a layout for each.
+- Layouts with whole numbers in place of layout 1's pieces come after its other ties, but among the
+  first ten. Each has the points of the tie before it, whatever its fields add up to. A whole number
+  drifts as smoothly if its steps, as a share of shuffled ones, are at most a quarter more than the
+  piece's, plus 2%. It's let off what it loses for its format, its scale and using little of its range.
 - A layout's number depends on the file, the ranges and what's pinned, and not on `--top`.
-- A range includes both ends, or the nearest floats to them if a measurement is stored as a float. A
-  range of dates includes all of its last day, in UTC.
 - A quantity with no plausible field is listed as not found, and the rest are still reported. If the
   best layout has under half of the points, the report says to treat it with caution.
-- NaN and infinity are always markers. A customary one, such as -9999 or 65535, is a marker if it's
-  out of range, or if it jumps away from the readings on both sides. If it usually jumps, it's a
-  marker unless the readings drift through it or rest on it. That holds whether a layout reads
-  its bytes as signed or unsigned, so 55537 in 16 bits is -9999. Any other value has to be out of
-  range, jump away, and occur at least three times. A run counts as jumping if it begins with a jump,
-  so a gauge that empties and then rests at 0 has those zeros marked missing.
-- A direction's 0 is a reading if those on both sides are a small step away, even if they only touch
-  north and go back, and 0 is a marker elsewhere. A value outside a direction's range isn't on the
-  compass, so a marker of 400 jumps away from 40.
+- When several formats give the same readings, the narrowest is reported and the others are named.
+  They're compared in every record of a first guess at that record length, so a layout that takes in
+  more records may differ there. A wider one that scores better is a layout of its own.
+- A text file is called text even if it's also too short to hold 16 records.
+
+### Ranges and markers
+- A range includes both ends, or the nearest floats to them if a measurement is stored as a float. A
+  range of dates includes all of its last day, in UTC.
+- A customary marker that usually jumps away from the readings is a marker wherever they don't drift
+  through it or rest on it. A logger's own marker has to be out of range, jump away, and occur at least
+  three times. A run counts as jumping if it begins with a jump.
+- A value outside a direction's range isn't on the compass, so a marker of 400 jumps away from 40.
 - A value that the readings jump to and hold, far from all the others, counts toward the limit on
   gaps even if it's in range. It's still exported as a reading.
-- A spike is a reading that's beyond the middle 90% by over half of their spread, in a burst of up to
-  five with a jump on each side. A measurement is scored without its spikes, unless it then has no drift
-  at all. They're still exported. Values that are out of range cost 1.5 points for each 1% of the records.
-- A guess loses 10 points if it spikes just where the next byte of a wider guess does, and that one
-  scores within 20 points of it.
+- If over 30% of a field is -999, -9999 or the like, its bytes aren't offered in any other format.
 - A field is dropped for its gaps only if it's over a limit both in the stretch of the file that
   repeats and in the records of a first guess. So bad records outside that stretch, as in a long blank,
   never count against it.
-- If over 30% of a field is -999, -9999 or the like, its bytes aren't offered in any other format.
-- In the table, a marker or an out-of-range value is an empty cell, and the notes column says what
-  was stored. Unknown bytes are exported in hex. The header and the trailer aren't exported.
+
+### Scoring
+- The sample is in runs that are spread through the stretch of the file that repeats best. Another 1,024
+  records, scattered through it, rule out a field that's far beyond the limits on gaps. If the two disagree
+  about its bad records, or it's over half way to a limit, it's judged by every record of the stretch.
 - A field that changes fewer than 8 times, or a measurement with fewer than 5 different values, stays
   unknown. So a stuck sensor isn't found, unless it's pinned.
+- A spike is a reading that's beyond the middle 90% by over half of their spread, in a burst of up to
+  five with a jump on each side. A measurement is scored without its spikes, unless it then has no drift
+  at all. Values that are out of range cost 1.5 points for each 1% of the records.
+- A guess loses 10 points if it spikes just where the next byte of a wider guess does, and that one
+  scores within 20 points of it.
 - An integer measurement that steps by over half of its format, as from 127 to -128, scores no more
   than if it had drifted on. If that would have been an ordinary step, it loses 15 points as well. So
   a gauge that truly rolls over is still offered, with fewer points.
 - Where a direction passes the ends of its range, with three or more readings on each side, any
   measurement that reads its bytes and leaps there scores at least 15 points below it.
-- When several formats give the same readings, the narrowest is reported and the others are named.
-  They're compared in every record of a first guess at that record length, so a layout that takes in
-  more records may differ there. A wider one that scores better is a layout of its own.
+
+### Where the records begin and end
 - A record at either end whose clock is implausible is still a record, with an empty time, if its
   measurements are in range and carry on from those beside it. If about half of them don't, or only a
   clock is named, it's header or trailer. A cut-off last record is part of the trailer.
@@ -93,11 +94,11 @@ None.
 - A first time is out of step if it misses the pace of the next 32 by over three times their jitter,
   and a thousandth of a step. A clock with under 8 more steps, or a jitter of over a quarter of a step,
   keeps no pace. A time that's out of range is a bad clock instead, unless it's up to 8 steps early.
-- A layout that leaves such a time in the header comes first if it drops no reading that carries on
-  into the rest, and no record of markers. If it pairs the times with other readings, the data has to
-  end on one of its records too. With only a clock named, the first record is kept.
-- A text file is called text even if it's also too short to hold 16 records.
-- With `--export` or `--recipe`, "Nothing fits" goes to standard error, and nothing is written.
+- The layouts that leave such a time in the header are shown too. One comes first if it drops no reading
+  that carries on into the rest, and no record of markers. If it pairs the times with other readings, the
+  data has to end on one of its records too. With only a clock named, the first record is kept.
+
+### Pins
 - A `--header` or a `--trailer` that leaves fewer than 16 records isn't a mistake. Nothing fits.
 - A pinned field is judged by its readings alone, however few of its records have one. If it doesn't
   clearly advance or drift, it gets the lowest score, 20 points.
@@ -107,12 +108,14 @@ None.
 - A pin's "out of range" count leaves out markers. It's printed even if nothing then fits.
 - A pinned float32 with an offset shows the fewest places that tell its stored number from the next.
 - A 64-bit clock beyond 2^53 is rounded to the nearest float64 before it's scaled, pinned or not.
-- A recipe writes `--pin=` before a name that starts with a dash, which would pass for an option.
-- A recipe gives only a trailer that I gave, since my other files may end differently. One that
-  wouldn't read exactly its layout's rows is still printed, with the warning. That's so if the search
-  found a trailer that isn't blank, if the last record is blank, or if there are under 16 records.
-- The wider formats that a recipe warns of include those of 24 bits, and take in no pinned byte. Unless
-  I gave the header, one may pass either end of the record, as with "int32be at byte -2".
-- A plain table states what was assumed in its first record's notes, after any notes of their own.
+
+### Tables and recipes
+- With `--export` or `--recipe`, "Nothing fits" goes to standard error, and nothing is written.
+- A plain table states what was assumed after any notes that its first record has of its own.
 - `--plain` only refuses names that are in the table, and exactly alike. So `Notes` is allowed, and so
   is a `notes` that wasn't found.
+- A recipe writes `--pin=` before a name that starts with a dash, which would pass for an option.
+- A recipe doesn't read exactly its layout's rows, and so comes with the warning, if the search found a
+  trailer that isn't blank, if the last record is blank, or if there are under 16 records.
+- The wider formats that a recipe warns of include those of 24 bits, and take in no pinned byte. Unless
+  I gave the header, one may pass either end of the record, as with "int32be at byte -2".
