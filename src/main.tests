@@ -989,3 +989,115 @@ test "a whole number doesn't displace the piece that fits best" with scenarios {
     ),
   )
 }
+
+const narrow_ranges = "{clock_range} --measure temperature=5..30 --measure pressure=950..1050"
+const gaps_report: [u8] = embed "golden/gaps.txt"
+const latitude_report: [u8] = embed "golden/latitude.txt"
+const pins_report: [u8] = embed "golden/pins.txt"
+
+test "the report counts each kind of gap, and gives a trailer and what wasn't found"
+    with scenarios {
+  var rows = mooring12.records()
+  for row in [1, 50, 51, 52] { rows[row].temperature = 32_639 }
+  rows[2].pressure = 20_000
+  rows[99].pressure = 0
+  file = mooring12.file_of([
+    mooring12.channel(rows.map(row => row.temperature)),
+    mooring12.channel(rows.map(row => row.pressure)),
+    mooring12.channel(List.filled(100, 0x41), :little(1)),
+  ])
+
+  with_file(file + "END".bytes, () => {
+    expect run_command("buoy.bin {narrow_ranges} --measure salinity=33..38 --top 1")
+      == CommandResult { stdout: gaps_report.utf8_lossy() }
+  })
+}
+
+test "whole numbers follow the other ties, with the points of the last" with scenarios {
+  values = List.filled_by(100, row => 4_200_000.0 + 55.0 * (F64(row) / 9.0).sin())
+  with_file(mooring12.file_of([Channel { packing: :little(4), values }]), () => {
+    expect run_command("buoy.bin {clock_range} --measure lat=-90..90 --top 1")
+      == CommandResult { stdout: latitude_report.utf8_lossy() }
+  })
+}
+
+test "the report scores pins that spike, are stuck or count" with scenarios {
+  records = made_up.records([
+    mooring12.channel(mooring12.deep_temperatures),
+    mooring12.channel(List.filled(100, 126), :little(1)),
+    mooring12.channel(List.filled_by(100, row => (91 + 3 * row + row / 60) % 128), :little(1)),
+  ])
+
+  with_file(mooring12.file([], false) + records, () => {
+    expect run_command(
+      "buoy.bin --measure temperature=-2..35 --measure battery=10..15 --direction heading=0..360"
+        + " --header 32 --length 4 --pin temperature=0,int16le,0.001 --pin battery=2,uint8,0.1"
+        + " --pin heading=3,uint8,2.8125"
+    ) == CommandResult { stdout: pins_report.utf8_lossy() }
+  })
+}
+
+test "layout 2 leaves a first record that's out of step in the header" with scenarios {
+  var rows = slow_records()
+  for edit row in rows { row.time -= 257 }
+  rows[0].time = start_time
+  with_file(mooring12.file(rows, false), () => {
+    expect run_command("buoy.bin {narrow_ranges} --export 2")
+      == CommandResult { stdout: mooring12.expected_table(rows[1..]) }
+  })
+}
+
+test "layout 2 of a file that's cut short has the grouping that its end points to" with scenarios {
+  rows = mooring12.records()
+  var table = `record,pressure (assumed x 0.1),"time (assumed seconds since 1970-01-01, UTC)",`
+    + "temperature (assumed x 0.001),notes\n"
+  for row, line in mooring12.expected_table(rows).lines()[1..] {
+    cells = line.split(',').list()
+    (pressure, note) = if row == 0 {
+      ("", "pressure out of range (stored 8224)")
+    } else {
+      (mooring12.decimal(rows[row - 1].pressure, 1), "")
+    }
+
+    table.add("{cells[0]},{pressure},{cells[1]},{cells[2]},{note}\n")
+  }
+
+  with_file(mooring12.file(rows, false)[..830], () => {
+    expect run_command("buoy.bin {narrow_ranges} --export 2") == CommandResult { stdout: table }
+  })
+}
+
+// Big-endian records of a clock and a float32 that's NaN once, and then 50 bytes of blank memory.
+const uptime_file: [u8] = embed "golden/uptime.bin"
+const uptime_table: [u8] = embed "golden/uptime.csv"
+
+test "a clock that counts from power-on is exported as a number" with scenarios {
+  with_file(uptime_file, () => {
+    expect run_command(
+      "buoy.bin --clock uptime=60000..100000 --measure temperature=5..30 --export 1"
+    ) == CommandResult { stdout: uptime_table.utf8_lossy() }
+  })
+}
+
+test "a recipe is printed though it would read a trailer, and names the option to add"
+    with scenarios {
+  file = mooring12.file(mooring12.records(), false) + "END OF DATA, 100 RECORDS, STATUS OK".bytes
+  with_file(file, () => {
+    expect run_command("buoy.bin {narrow_ranges} --recipe 1") == CommandResult {
+      stdout: "--header 32 --length 8 --pin time=0,int32le,seconds,1970-01-01"
+        + " --pin temperature=4,int16le,0.001 --pin pressure=6,int16le,0.1\n",
+      stderr: "The recipe reads 104 records from this file, and the layout 100."
+        + " Add --trailer 35 to leave out the rest.\n",
+    }
+  })
+}
+
+test "nothing fits if a trailer leaves one byte too few for 16 records" with scenarios {
+  with_file(mooring12.file(mooring12.records(), false), () => {
+    expect run_command("buoy.bin {wide_ranges} --header 32 --length 8 --trailer 673")
+      == CommandResult {
+        exit_code: 1,
+        stdout: "Nothing fits.\nThe header and the trailer leave fewer than 16 records.\n",
+      }
+  })
+}
