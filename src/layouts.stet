@@ -2,7 +2,8 @@
 import ./columns { Column }
 import ./fields
 import ./periods { Period, Span }
-import ./trials { Candidate, Place }
+import ./places { Place }
+import ./trials { Candidate }
 
 pub data Field { offset: Size, candidate: Candidate }
 

@@ -1,10 +1,11 @@
 // Makes up buoy files with known layouts. It packs the bytes itself, without Python's struct.
 import random
 import ./conversions { Conversion }
-import ./fields { Format }
+import ./fields { Encoding, Format }
+import ./places { Place }
 import ./quantities { Quantity }
 import ./scoring { Fit }
-import ./trials { Candidate, Place }
+import ./trials { Candidate }
 
 // 2019-03-01T00:00:00Z, in seconds since 1970.
 pub const launch = 1_551_398_400
@@ -121,4 +122,8 @@ pub fn wrapped(degrees: [F64], low: F64 = 0.0) -> List<F64> {
 
 pub fn wind(low: F64 = 0.0) -> Quantity {
   Quantity { name: "wind", role: :measurement, low, high: low + 360.0, wraps: true }
+}
+
+pub fn little(phase: Size, encoding: Encoding) -> Place {
+  Place { phase, format: Format { encoding, order: :little } }
 }

@@ -5,9 +5,10 @@ import ./epochs { Epoch }
 import ./fields { Format }
 import ./layouts { Division, Layout }
 import ./periods { RecordLength }
+import ./places { Place }
 import ./quantities { Quantity }
 import ./scales { Scale }
-import ./trials { Candidate, Place }
+import ./trials { Candidate }
 
 // A field that's to be read just as it's given. `byte` counts from the start of a record.
 pub data Pin { quantity: Quantity, byte: Size, format: Format, conversion: Conversion }

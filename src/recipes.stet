@@ -2,8 +2,9 @@
 import ./fields { Format }
 import ./layouts { Field, Layout }
 import ./pins { Known }
+import ./places { Place }
 import ./search
-import ./trials { Candidate, Place }
+import ./trials { Candidate }
 
 // `trailer` is the one that the user gave. One that was found may not be in the other files.
 pub fn options(layout: Layout, trailer: Size?) -> Text {

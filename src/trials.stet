@@ -2,24 +2,20 @@
 part north
 
 import parallel
-import random
 import ./carries
 import ./columns { Column }
 import ./conversions { Conversion }
-import ./fields { Encoding, Format }
+import ./fields { Encoding }
 import ./layouts { Division }
 import ./periods { Period, Span }
 import ./pins { Pin }
+import ./places { Place }
 import ./quantities { Quantity }
+import ./samples
 import ./scoring { Fit }
 import ./spikes
 import ./ties
 import ./turns
-
-// A long file is judged by runs of records that are spread evenly through it.
-const sample_runs = 16
-const records_per_run = 64
-const sample_size = sample_runs * records_per_run
 
 // Each quantity keeps this many candidates, and any wholes that its best few may be pieces of.
 const max_candidates = 64
@@ -28,10 +24,6 @@ const likeliest_pieces = 4
 // Many spikes can make a true field look glued, so that only counts against it.
 const glued_doubt = 25
 const part_of_marker_doubt = 10
-
-// Where a field lies before the header's length is known. `phase` is its position in the file,
-// modulo the record length, so it may wrap round the end.
-pub data Place { phase: Size, format: Format }
 
 pub data Candidate {
   quantity: Quantity,
@@ -89,7 +81,7 @@ pub fn pinned(pin: Pin, file: [u8], period: Period, span: Span, division: Divisi
 
   // Whatever would be conclusive if it were found is so when it's pinned, or a recipe mightn't fit.
   if period.is_peak and not fit.is_conclusive() {
-    raws = fields.decode(file, place.sample(span, division.length), pin.format)
+    raws = fields.decode(file, samples.in_runs(place, span, division.length), pin.format)
     if scoring.is_mostly_in_range(raws, conversion, quantity)
         and scoring.judge(
           Column(raws, encoding, conversion, quantity),
@@ -145,13 +137,13 @@ pub fn survey(
       place = Place { phase, format }
       if given is some(settled) and not settled.has_room_at(place) { continue }
 
-      positions = place.scatter(span, length)
+      positions = samples.scattered(place, span, length)
       if positions.is_empty() { continue }
 
       raws = fields.decode(file, positions, format)
       if scoring.rate_unmistakable_markers(raws) is not :few { marked.push(place) }
 
-      runs = place.sample(span, length)
+      runs = samples.in_runs(place, span, length)
       if runs == positions {
         trials.push(Trial { place, positions, raws })
       } else if quantities.any(quantity => may_hold(quantity, raws, format.encoding)) {
@@ -179,7 +171,7 @@ fn checked_by_rank(candidate: Candidate, file: [u8], span: Span, length: Size) -
     return candidate
   }
 
-  readings = candidate.read(file, candidate.place.sample(span, length)).readings()
+  readings = candidate.read(file, samples.in_runs(candidate.place, span, length)).readings()
   is_significant = scoring.drifts_by_rank(readings, candidate.quantity)
   Candidate { ..candidate, fit: Fit { ..candidate.fit, is_significant } }
 }
@@ -342,71 +334,6 @@ fn Survey.within_limits(self, file: [u8], groupings: [Span]) -> List<List<Candid
 fn without_margins(span: Span, length: Size) -> Span {
   margin = min(2 * length, span.size() / 4)
   Span { start: span.start + margin, end: span.end - margin }
-}
-
-// Returns the position in the file of each occurrence that's wholly inside the span.
-pub fn Place.positions(self, span: Span, length: Size) -> List<Size> {
-  (first, count) = @occurrences(span, length)
-  List.filled_by(count, row => Size(first + row * length))
-}
-
-fn Place.sample(self, span: Span, length: Size) -> List<Size> {
-  (first, count) = @occurrences(span, length)
-  if count <= sample_size { return @positions(span, length) }
-
-  List.filled_by(sample_size, index => {
-    run_start = index / records_per_run * (count - records_per_run) / (sample_runs - 1)
-    Size(first + (run_start + index % records_per_run) * length)
-  })
-}
-
-// Bad records come in runs too, or at a fixed interval. So this takes one record at random from
-// each equal part of a long span, and the same ones each time.
-fn Place.scatter(self, span: Span, length: Size) -> List<Size> {
-  (first, count) = @occurrences(span, length)
-  if count <= sample_size { return @positions(span, length) }
-
-  var rng = random.new(1), positions = List<Size>()
-  for part in 0..sample_size {
-    row = (part * count + rng.below(count)) / sample_size
-    positions.push(Size(first + row * length))
-  }
-
-  positions
-}
-
-// Returns the position of the first occurrence in the span, and how many there are.
-fn Place.occurrences(self, span: Span, length: Size) -> (Int, Int) {
-  first = span.start + (@phase - span.start).floor_mod(length)
-  last = span.end - @format.width()
-  (first, if first > last { 0 } else { (last - first) / length + 1 })
-}
-
-pub fn Place.overlaps(self, other: Place, length: Size) -> Bool {
-  (other.phase - @phase).floor_mod(length) < @format.width()
-    or (@phase - other.phase).floor_mod(length) < other.format.width()
-}
-
-fn Place.is_inside(self, other: Place, length: Size) -> Bool {
-  (@phase - other.phase).floor_mod(length) + @format.width() <= other.format.width()
-}
-
-fn Place.is_part_of(self, other: Place, length: Size) -> Bool {
-  @format.width() < other.format.width() and @is_inside(other, length)
-}
-
-// Returns how many of this place's bytes are higher than those of a part of it.
-pub fn Place.bytes_above(self, part: Place, length: Size) -> Int {
-  if not part.is_part_of(self, length) { return 0 }
-
-  before = @distance_to(part, length)
-  if @format.order is :big { before } else { @format.width() - before - part.format.width() }
-}
-
-// Returns how far after this place an overlapping one starts, which is negative if it's before.
-pub fn Place.distance_to(self, other: Place, length: Size) -> Int {
-  after = (other.phase - @phase).floor_mod(length)
-  if after < @format.width() { after } else { after - length }
 }
 
 // Returns a candidate if the conversion makes the trial a plausible reading of the quantity.
@@ -606,7 +533,7 @@ fn shortlist(
 fn merge(inner: Candidate, outer: Candidate, file: [u8], span: Span, length: Size) -> Candidate {
   width = outer.place.format.width()
   from = outer.place.distance_to(inner.place, length)
-  positions = outer.place.sample(span, length)
+  positions = samples.in_runs(outer.place, span, length)
   extra = List
     .filled_by(width, byte => byte)
     .filter(byte => byte < from or byte >= from + inner.place.format.width())
@@ -622,7 +549,7 @@ fn are_twins(a: Candidate, b: Candidate, file: [u8], records: Span, length: Size
   if a.conversion != b.conversion or not a.place.is_inside(b.place, length) { return false }
 
   // The sample rules out most pairs cheaply, but it could miss the one record where they differ.
-  read_alike(a, b, file, b.place.sample(records, length), length)
+  read_alike(a, b, file, samples.in_runs(b.place, records, length), length)
     and read_alike(a, b, file, b.place.positions(records, length), length)
 }
 

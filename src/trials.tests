@@ -1,9 +1,5 @@
-import ./fields { Encoding }
-import ./made_up { Channel }
-
-fn little(phase: Size, encoding: Encoding) -> Place {
-  Place { phase, format: Format { encoding, order: :little } }
-}
+import ./fields { Encoding, Format }
+import ./made_up { Channel, little }
 
 fn survey_at(file: [u8], length: periods.RecordLength, wanted: [Quantity]) -> Survey {
   period = Period { length, recurrence: 0.5, background: 0.0 }
@@ -45,20 +41,6 @@ test "one marker outside the sample puts the whole field before its low bytes" {
   var values = made_up.drifting(3000, 15_000.0, 4000.0)
   values[100] = 999_999.0
   expect wide_temperatures(values)[0].place == little(0, :int32)
-}
-
-test "a long file is sampled from its first record to its last" {
-  positions = little(3, :int16).sample(Span { start: 0, end: 1_000_000 }, 10)
-  expect positions.size == 1024 and positions.is_sorted()
-  expect positions.first() == 3 and positions.last() == 999_993
-}
-
-type Phase = Size where it < 12
-
-test "places overlap just when they share a byte" (a: Phase, b: Phase, x: Encoding, y: Encoding) {
-  bytes_a = List.filled_by(x.width, index => (a + index) % 12)
-  bytes_b = List.filled_by(y.width, index => (b + index) % 12)
-  expect little(a, x).overlaps(little(b, y), 12) == bytes_a.any(byte => bytes_b.has(byte))
 }
 
 test "a marker shows how wide its field is" {
