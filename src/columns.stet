@@ -3,55 +3,51 @@ part markers
 
 import ./conversions { Conversion }
 import ./fields { Encoding }
+import ./meanings { Meaning }
 import ./quantities { Quantity }
 import ./turns
 
 pub type Cell = reading(F64) | missing | out_of_range
 
 pub data Column {
+  meaning: Meaning,
   raws: List<F64>,  // as they're stored
   cells: List<Cell>,
   markers: List<F64>,  // NaN and infinity are markers too, but aren't listed
 }
 
-pub fn Column.new(
-  take raws: List<F64>,
-  encoding: Encoding,
-  conversion: Conversion,
-  quantity: Quantity,
-) -> Column {
-  claim identical(result.raws, old raws) and result.is_read_as(conversion, quantity)
+pub fn Column.new(take raws: List<F64>, meaning: Meaning) -> Column {
+  claim identical(result.raws, old raws) and identical(result.meaning, meaning)
+  claim result.is_read_as(meaning.conversion, meaning.quantity)
 
   // No ordinary value is thrown away.
   claim every at, raw in result.raws {
-    if raw.is_finite() and is_unsuspected(raw, encoding, conversion, quantity) {
-      result.cells[at] is :reading(_)
-    }
+    if raw.is_finite() and is_unsuspected(raw, meaning) { result.cells[at] is :reading(_) }
   }
 
   // These are markers wherever they are.
   claim every at, raw in result.raws {
     if not raw.is_finite()
-        or (is_customary_marker(raw, encoding) and not quantity.allows(conversion.apply(raw))) {
+        or (is_customary_marker(raw, meaning.encoding) and not meaning.is_in_range(raw)) {
       result.cells[at] is :missing
     }
   }
 
   // A customary marker that jumps away from the readings is never a reading, even if it's in range.
   // But a lone one that they drift through is, and so is a direction's 0 that they come up to.
-  spec is_ordinary = result.raws.map(raw => is_unsuspected(raw, encoding, conversion, quantity))
-  spec turn = stored_turn(conversion, quantity)
-  spec jump =
-    reach(result.raws.filter(raw => is_unsuspected(raw, encoding, conversion, quantity)), turn)
+  spec is_ordinary = result.raws.map(raw => is_unsuspected(raw, meaning))
+  spec turn = stored_turn(meaning)
+  spec jump = reach(result.raws.filter(raw => is_unsuspected(raw, meaning)), turn)
   claim every at, raw in result.raws {
-    if is_customary_marker(raw, encoding) and jumps_away(result.raws, is_ordinary, at, jump, turn) {
+    if is_customary_marker(raw, meaning.encoding)
+        and jumps_away(result.raws, is_ordinary, at, jump, turn) {
       result.cells[at] is :missing
     }
   }
 
   claim every at, raw in result.raws {
     if raw.is_finite()
-        and quantity.allows(conversion.apply(raw))
+        and meaning.is_in_range(raw)
         and drifts_through(result.raws, is_ordinary, at, jump, turn) {
       result.cells[at] is :reading(_)
     }
@@ -59,9 +55,9 @@ pub fn Column.new(
 
   // A pinned field with nothing in range but customary markers has no readings. The markers are
   // missing, and any other number is out of range.
-  claim if conversion.is_given() and not is_ordinary.has(true) {
+  claim if meaning.conversion.is_given() and not is_ordinary.has(true) {
     every at, raw in result.raws {
-      if raw.is_finite() and not is_customary_marker(raw, encoding) {
+      if raw.is_finite() and not is_customary_marker(raw, meaning.encoding) {
         result.cells[at] is :out_of_range
       } else {
         result.cells[at] is :missing
@@ -74,34 +70,26 @@ pub fn Column.new(
     if raw.is_finite() and result.cells[at] is :missing { result.markers.has(raw) }
   }
 
-  claim every marker in result.markers {
-    not is_unsuspected(marker, encoding, conversion, quantity)
-  }
+  claim every marker in result.markers { not is_unsuspected(marker, meaning) }
 
   var is_spared = List.filled(raws.size, false)
-  is_dead = conversion.is_given() and not has_ordinary_reading(raws, encoding, conversion, quantity)
+  is_dead = meaning.conversion.is_given() and not has_ordinary_reading(raws, meaning)
   markers = if is_dead {
-    find_suspects(raws, encoding, conversion, quantity)
-      .filter(suspect => is_customary_marker(suspect, encoding))
+    find_suspects(raws, meaning).filter(suspect => is_customary_marker(suspect, meaning.encoding))
   } else {
-    find_markers(raws, edit is_spared[..], encoding, conversion, quantity)
+    find_markers(raws, edit is_spared[..], meaning)
   }
 
   cells = List.filled_by(raws.size, at => {
     is_marker = markers.has(raws[at]) and not is_spared[at]
-    classify(raws[at], conversion.apply(raws[at]), is_marker, quantity)
+    classify(raws[at], meaning.conversion.apply(raws[at]), is_marker, meaning.quantity)
   })
 
-  Column { raws, cells, markers }
+  Column { meaning, raws, cells, markers }
 }
 
-fn has_ordinary_reading(
-  raws: [F64],
-  encoding: Encoding,
-  conversion: Conversion,
-  quantity: Quantity,
-) -> Bool {
-  raws.any(raw => quantity.allows(conversion.apply(raw)) and not is_customary_marker(raw, encoding))
+fn has_ordinary_reading(raws: [F64], meaning: Meaning) -> Bool {
+  raws.any(raw => meaning.is_in_range(raw) and not is_customary_marker(raw, meaning.encoding))
 }
 
 // Each reading is its own record's stored number, converted this way, and is inside the range.
@@ -118,13 +106,9 @@ pub spec fn Column.is_read_as(self, conversion: Conversion, quantity: Quantity) 
 }
 
 // A value that's in range, and isn't a customary marker's number, is under no suspicion.
-spec fn is_unsuspected(
-  raw: F64,
-  encoding: Encoding,
-  conversion: Conversion,
-  quantity: Quantity,
-) -> Bool {
-  quantity.low <= conversion.apply(raw) <= quantity.high and not is_customary_marker(raw, encoding)
+spec fn is_unsuspected(raw: F64, meaning: Meaning) -> Bool {
+  meaning.quantity.low <= meaning.conversion.apply(raw) <= meaning.quantity.high
+    and not is_customary_marker(raw, meaning.encoding)
 }
 
 // Whether `side` is the last ordinary reading before `row`, or the first one after it.
@@ -159,8 +143,9 @@ spec fn is_between_ordinary(is_ordinary: [Bool], row: Int) -> Bool {
 spec fn is_small(step: F64, jump: F64) -> Bool { step.abs() <= 0.4 * jump and step.abs() <= jump }
 
 // Returns a full turn of the quantity, in stored numbers.
-fn stored_turn(conversion: Conversion, quantity: Quantity) -> F64 {
-  if quantity.wraps { quantity.turn() / conversion.distance(1.0) } else { turns.never_wraps }
+fn stored_turn(meaning: Meaning) -> F64 {
+  if not meaning.quantity.wraps { return turns.never_wraps }
+  meaning.quantity.turn() / meaning.conversion.distance(1.0)
 }
 
 fn classify(raw: F64, value: F64, is_marker: Bool, quantity: Quantity) -> Cell {

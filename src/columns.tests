@@ -3,12 +3,8 @@ import ./scales
 
 // Reads hundredths of a degree, from -40 to 40.
 fn air(take raws: List<F64>) -> Column {
-  Column(raws, :float32, :scaled(-2), Quantity {
-    name: "air",
-    role: :measurement,
-    low: -40.0,
-    high: 40.0,
-  })
+  quantity = Quantity { name: "air", role: :measurement, low: -40.0, high: 40.0 }
+  Column(raws, Meaning { encoding: :float32, conversion: :scaled(-2), quantity })
 }
 
 fn mild_with(value: F64, rows: [Int]) -> List<F64> {
@@ -195,21 +191,22 @@ test "a direction's 0 is missing just where it jumps, going the short way round"
   lost = List.filled_by(markers, index => 40 + 2 * index)
   for row in lost { raws[row] = 0.0 }
 
-  expect Column(raws, :int32, conversion, made_up.wind(low)).cells.map(cell => cell is :missing)
+  expect Column(raws, meanings.of(made_up.wind(low), :int32, conversion)).cells
+      .map(cell => cell is :missing)
     == List.filled_by(100, row => lost.has(row))
 }
 
 test "a direction's own marker is off the compass, so it jumps however near it is a turn later" {
   var raws = made_up.wrapped(made_up.rounded(made_up.drifting(100, 40.0, 10.0)))
   for row in [20, 50, 80] { raws[row] = 400.0 }
-  expect Column(raws, :int16, :scaled(0), made_up.wind()).markers == [400.0]
+  expect Column(raws, meanings.of(made_up.wind(), :int16, :scaled(0))).markers == [400.0]
 }
 
 test "a field of nothing but customary markers is all missing, but only if it's pinned" {
   raws: List<F64> = [0.0, 0.0, -1.0, 999.0, F64.nan(), F64.infinity()]
   given = Conversion.given_scale(scales.Scale.parse("0.01", none) else panic("it's a scale"))
   range = Quantity { name: "air", role: :measurement, low: -40.0, high: 40.0 }
-  expect Column(copy raws, :float32, given, range).missing() == 6
+  expect Column(copy raws, meanings.of(range, :float32, given)).missing() == 6
   expect air(raws).missing() == 2
 }
 
@@ -233,6 +230,6 @@ test "a pinned field with nothing in range but customary markers has no readings
     wraps: each(false, true),
   }
 
-  expect Column(stored.map(each => each.0), :int16, given, range).cells
+  expect Column(stored.map(each => each.0), meanings.of(range, :int16, given)).cells
     == stored.map(each => each.1)
 }

@@ -58,33 +58,26 @@ pub fn is_customary_marker(raw: F64, encoding: Encoding) -> Bool {
 }
 
 // Returns the customary markers that occur, and the out-of-range values that repeat most.
-pub fn find_suspects(
-  raws: [F64],
-  encoding: Encoding,
-  conversion: Conversion,
-  quantity: Quantity,
-) -> List<F64> {
+pub fn find_suspects(raws: [F64], meaning: Meaning) -> List<F64> {
   claim every raw in raws {
-    if is_customary_marker(raw, encoding) { result.has(raw) }
+    if is_customary_marker(raw, meaning.encoding) { result.has(raw) }
   }
 
-  claim every suspect in result { not is_unsuspected(suspect, encoding, conversion, quantity) }
+  claim every suspect in result { not is_unsuspected(suspect, meaning) }
 
   var suspects = List<F64>(), strays = Map<u64, Int>()
   for raw in raws {
-    invariant every bits, _ in strays { not quantity.allows(conversion.apply(F64.from_bits(bits))) }
+    invariant every bits, _ in strays { not meaning.is_in_range(F64.from_bits(bits)) }
 
-    if is_customary_marker(raw, encoding) {
+    if is_customary_marker(raw, meaning.encoding) {
       suspects.push_unique(raw)
-    } else if raw.is_finite() and not quantity.allows(conversion.apply(raw)) {
+    } else if raw.is_finite() and not meaning.is_in_range(raw) {
       strays.increment(raw.bits())
     }
   }
 
   repeated = strays.entry_list().filter(stray => stray.value >= min_repeats)
-  prove every stray in repeated {
-    not quantity.allows(conversion.apply(F64.from_bits(stray.key)))
-  }
+  prove every stray in repeated { not meaning.is_in_range(F64.from_bits(stray.key)) }
 
   commonest = repeated.sorted_by(stray => -stray.value)
 
@@ -93,85 +86,76 @@ pub fn find_suspects(
 
 // A customary marker that's out of range is taken at its word. Any other suspect has to stand apart
 // from the readings around it, since 0 may be a real temperature and 9999 a real 999.9 hPa.
-fn find_markers(
-  raws: [F64],
-  edit is_spared: [Bool],
-  encoding: Encoding,
-  conversion: Conversion,
-  quantity: Quantity,
-) -> List<F64> {
+fn find_markers(raws: [F64], edit is_spared: [Bool], meaning: Meaning) -> List<F64> {
   proved require is_spared.size == raws.size and every each in is_spared { not each }
   claim is_spared.size == raws.size
-  claim every marker in result { not is_unsuspected(marker, encoding, conversion, quantity) }
+  claim every marker in result { not is_unsuspected(marker, meaning) }
   claim every at, raw in raws {
-    if is_customary_marker(raw, encoding) and not quantity.allows(conversion.apply(raw)) {
+    if is_customary_marker(raw, meaning.encoding) and not meaning.is_in_range(raw) {
       result.has(raw) and not is_spared[at]
     }
   }
 
-  spec is_plain = raws.map(raw => is_unsuspected(raw, encoding, conversion, quantity))
-  spec its_turn = stored_turn(conversion, quantity)
-  spec its_jump =
-    reach(raws.filter(raw => is_unsuspected(raw, encoding, conversion, quantity)), its_turn)
+  spec is_plain = raws.map(raw => is_unsuspected(raw, meaning))
+  spec its_turn = stored_turn(meaning)
+  spec its_jump = reach(raws.filter(raw => is_unsuspected(raw, meaning)), its_turn)
   claim every at, raw in raws {
-    if is_customary_marker(raw, encoding) and jumps_away(raws, is_plain, at, its_jump, its_turn) {
+    if is_customary_marker(raw, meaning.encoding)
+        and jumps_away(raws, is_plain, at, its_jump, its_turn) {
       result.has(raw) and not is_spared[at]
     }
   }
 
   claim every at, raw in raws {
-    if quantity.allows(conversion.apply(raw))
-        and drifts_through(raws, is_plain, at, its_jump, its_turn) {
+    if meaning.is_in_range(raw) and drifts_through(raws, is_plain, at, its_jump, its_turn) {
       is_spared[at] or not result.has(raw)
     }
   }
 
-  suspects = find_suspects(raws, encoding, conversion, quantity)
+  suspects = find_suspects(raws, meaning)
   if suspects.is_empty() { return [] }
 
-  is_ordinary = raws.map(raw => quantity.allows(conversion.apply(raw)) and not suspects.has(raw))
+  is_ordinary = raws.map(raw => meaning.is_in_range(raw) and not suspects.has(raw))
 
   prove is_ordinary == is_plain
   var ordinary = List<F64>()
   for at, raw in raws {
-    invariant identical(
-      ordinary,
-      raws[..at].filter(each => is_unsuspected(each, encoding, conversion, quantity)),
-    )
+    invariant identical(ordinary, raws[..at].filter(each => is_unsuspected(each, meaning)))
 
     if is_ordinary[at] { ordinary.push(raw) }
   }
 
-  turn = stored_turn(conversion, quantity)
+  turn = stored_turn(meaning)
   jump = reach(ordinary, turn)
   var markers = List<F64>()
   for done, suspect in suspects {
     invariant every at, raw in raws {
-      if is_customary_marker(raw, encoding) and not quantity.allows(conversion.apply(raw)) {
+      if is_customary_marker(raw, meaning.encoding) and not meaning.is_in_range(raw) {
         not is_spared[at] and (markers.has(raw) or not suspects[..done].has(raw))
       }
     }
 
     invariant every at, raw in raws {
-      if is_customary_marker(raw, encoding) and jumps_away(raws, is_ordinary, at, jump, turn) {
+      if is_customary_marker(raw, meaning.encoding)
+          and jumps_away(raws, is_ordinary, at, jump, turn) {
         not is_spared[at] and (markers.has(raw) or not suspects[..done].has(raw))
       }
     }
 
-    is_in_range = quantity.allows(conversion.apply(suspect))
+    is_in_range = meaning.is_in_range(suspect)
     prove every raw in raws {
-      if raw == suspect { quantity.allows(conversion.apply(raw)) == is_in_range }
+      if raw == suspect { meaning.is_in_range(raw) == is_in_range }
     } by {
-      zeros_agree(raw, suspect, conversion, quantity)
+      zeros_agree(raw, suspect, meaning)
     }
 
     prove every raw in raws {
       if raw == suspect {
-        is_customary_marker(raw, encoding) == is_customary_marker(suspect, encoding)
+        is_customary_marker(raw, meaning.encoding) == is_customary_marker(suspect, meaning.encoding)
       }
     }
 
-    if is_customary_marker(suspect, encoding) and not is_in_range {
+    if is_customary_marker(suspect, meaning.encoding) and not is_in_range {
       markers.push(suspect)
       continue
     }
@@ -197,14 +181,12 @@ fn find_markers(
 }
 
 // Equal floats can differ in the sign of a zero, but that doesn't matter to a range.
-proof fn zeros_agree(a: F64, b: F64, conversion: Conversion, quantity: Quantity) {
-  claim if a == b {
-    quantity.allows(conversion.apply(a)) == quantity.allows(conversion.apply(b))
-  }
+proof fn zeros_agree(a: F64, b: F64, meaning: Meaning) {
+  claim if a == b { meaning.is_in_range(a) == meaning.is_in_range(b) }
 
   prove if a == b and a != 0.0 { identical(a, b) }
 
-  if conversion is :given_scale(scale) { scale.zeros_agree(a, b) }
+  if meaning.conversion is :given_scale(scale) { scale.zeros_agree(a, b) }
 }
 
 // The same number may be a marker in one record and a reading in another. Marks the records where

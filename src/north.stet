@@ -11,12 +11,8 @@ const max_north_crossings = 16
 
 // Returns a few of the positions from which a direction steps just past north. There are none if
 // only a spike or two are on the far side.
-fn find_north_crossings(
-  positions: [Size],
-  column: Column,
-  quantity: Quantity,
-  length: Size,
-) -> List<Size> {
+fn find_north_crossings(positions: [Size], column: Column, length: Size) -> List<Size> {
+  quantity = column.meaning.quantity
   if not quantity.wraps { return [] }
 
   turn = quantity.turn()

@@ -4,6 +4,7 @@ import ./conversions { Conversion }
 import ./epochs { Epoch }
 import ./fields { Format }
 import ./layouts { Division, Layout }
+import ./meanings { Meaning }
 import ./periods { RecordLength }
 import ./places { Place }
 import ./quantities { Quantity }
@@ -57,14 +58,12 @@ pub fn Pin.place(self, division: Division) -> Place {
   Place { phase: (division.header + @byte) % division.length, format: @format }
 }
 
-pub fn Pin.stored_range(self) -> Quantity {
-  @conversion.with_stored_ends(@quantity, @format.encoding)
-}
+pub fn Pin.meaning(self) -> Meaning { meanings.of(@quantity, @format.encoding, @conversion) }
 
 // Returns a cell for each record.
 pub fn Pin.read(self, file: [u8], division: Division) -> Column {
   positions = @place(division).positions(division.span(), division.length)
-  Column(fields.decode(file, positions, @format), @format.encoding, @conversion, @stored_range())
+  Column(fields.decode(file, positions, @format), @meaning())
 }
 
 fn parse_pin(text: Str, wanted: [Quantity]) -> Pin {

@@ -1,7 +1,7 @@
 // Judges whether a column behaves like a quantity: a clock advances, and a measurement drifts.
 import ./columns { Column }
-import ./conversions { Conversion }
 import ./fields { Encoding }
+import ./meanings { Meaning }
 import ./quantities { Quantity }
 import ./spikes
 import ./turns
@@ -61,7 +61,8 @@ data Verdict { merit: F64, behavior: Behavior, is_significant: Bool }
 //
 // Any number is inside a range that includes zero, if it's scaled down far enough. So this also
 // turns down values that all huddle at zero.
-pub fn is_mostly_in_range(raws: [F64], conversion: Conversion, quantity: Quantity) -> Bool {
+pub fn is_mostly_in_range(raws: [F64], meaning: Meaning) -> Bool {
+  Meaning { conversion, quantity, .. } = meaning
   tiny = max(quantity.low.abs(), quantity.high.abs()) / 1000.0
   var outside = 0, sizable = 0
   for raw in raws {
@@ -79,14 +80,9 @@ pub fn is_mostly_in_range(raws: [F64], conversion: Conversion, quantity: Quantit
 
 // Another quick test, of values that are scattered through a long file. Returns whether far too
 // many are out of range, even if each that could be a marker is one.
-pub fn strays_too_often(
-  raws: [F64],
-  encoding: Encoding,
-  conversion: Conversion,
-  quantity: Quantity,
-) -> Bool {
-  outside = raws.filter(raw => raw.is_finite() and not quantity.allows(conversion.apply(raw)))
-  suspects = columns.find_suspects(outside, encoding, conversion, quantity)
+pub fn strays_too_often(raws: [F64], meaning: Meaning) -> Bool {
+  outside = raws.filter(raw => raw.is_finite() and not meaning.is_in_range(raw))
+  suspects = columns.find_suspects(outside, meaning)
   is_over(screened_out_of_range, outside.count(raw => not suspects.has(raw)), raws.size)
 }
 
@@ -95,9 +91,9 @@ pub fn rate_unmistakable_markers(raws: [F64]) -> Gaps {
   rate(raws.count(raw => columns.is_unmistakable_marker(raw)), 0, raws.size)
 }
 
-pub fn rate_gaps(column: Column, quantity: Quantity) -> Gaps {
+pub fn rate_gaps(column: Column) -> Gaps {
   readings = column.readings()
-  plateaus = find_plateaus(readings, quantity)
+  plateaus = find_plateaus(readings, column.meaning.quantity)
   held = readings.count(value => plateaus.has(value))
   rate(column.missing() + held, column.out_of_range(), column.cells.size)
 }
@@ -122,28 +118,16 @@ fn find_plateaus(readings: [F64], quantity: Quantity) -> List<F64> {
 
 // Returns none if the column is implausible. It may be only some of the field's records, so the
 // caller has to apply the limits on gaps.
-pub fn judge(
-  column: Column,
-  encoding: Encoding,
-  conversion: Conversion,
-  quantity: Quantity,
-) -> Fit? {
+pub fn judge(column: Column) -> Fit? {
   // A gauge that's mostly at rest may show nothing but its peaks, so then they count after all.
-  is_spike = spikes.find(column, encoding, conversion, quantity)
-  if is_spike.has(true)
-      and judge_all(spikes.removed(column, is_spike), encoding, conversion, quantity) is some(fit) {
-    return fit
-  }
+  is_spike = spikes.find(column)
+  if is_spike.has(true) and judge_all(spikes.removed(column, is_spike)) is some(fit) { return fit }
 
-  judge_all(column, encoding, conversion, quantity)
+  judge_all(column)
 }
 
-fn judge_all(
-  column: Column,
-  encoding: Encoding,
-  conversion: Conversion,
-  quantity: Quantity,
-) -> Fit? {
+fn judge_all(column: Column) -> Fit? {
+  (meaning, quantity) = (column.meaning, column.meaning.quantity)
   var readings = column.readings()
   plateaus = find_plateaus(readings, quantity)
   held = readings.filter(value => plateaus.has(value))
@@ -153,35 +137,30 @@ fn judge_all(
   records = column.cells.size
   if is_over(hopeless_unusable, missing + out_of_range, records) { return none }
 
-  Verdict { merit, behavior, is_significant } =
-    try judge_readings(readings, encoding, conversion, quantity)
+  Verdict { merit, behavior, is_significant } = try judge_readings(readings, meaning)
 
   doubts = 150.0 * share(out_of_range, records)
     + 10.0 * share(missing, records)
-    + F64(column.markers.count(marker => not columns.is_customary_marker(marker, encoding)))
+    + F64(column.markers.count(marker => not columns.is_customary_marker(marker, meaning.encoding)))
     + F64(plateaus.size)
     + doubt_in_held(held, readings, quantity)
-    + doubt_in_encoding(encoding)
-    + doubt_in_conversion(conversion, encoding, quantity)
+    + doubt_in_encoding(meaning.encoding)
+    + doubt_in_conversion(meaning)
   points = try (merit - doubts).round().to_int(min_points, max_points)
   Fit { points, behavior, is_significant, gaps: rate(missing, out_of_range, records) }
 }
 
 // The user vouches for a pinned field's format and scale, so it's judged by its readings alone. But
 // then no limit on gaps screens out noise, so a measurement has to drift by rank as well.
-pub fn judge_pinned(
-  column: Column,
-  encoding: Encoding,
-  conversion: Conversion,
-  quantity: Quantity,
-) -> Fit {
-  is_spike = spikes.find(column, encoding, conversion, quantity)
+pub fn judge_pinned(column: Column) -> Fit {
+  (meaning, quantity) = (column.meaning, column.meaning.quantity)
+  is_spike = spikes.find(column)
   for tried in [spikes.removed(column, is_spike), column] {
     var readings = tried.readings()
     plateaus = find_plateaus(readings, quantity)
     readings.retain(value => not plateaus.has(value))
 
-    if judge_readings(readings, encoding, conversion, quantity) is some(verdict)
+    if judge_readings(readings, meaning) is some(verdict)
         and verdict.is_significant
         and (quantity.role is not :measurement or drifts_by_rank(readings, quantity)) {
       points = verdict.merit.round().to_int_clamped(min_conclusive_points, max_points)
@@ -192,14 +171,9 @@ pub fn judge_pinned(
   Fit { points: min_points, behavior: :unclear, is_significant: false }
 }
 
-fn judge_readings(
-  readings: [F64],
-  encoding: Encoding,
-  conversion: Conversion,
-  quantity: Quantity,
-) -> Verdict? {
-  match quantity.role {
-    :measurement => judge_measurement(readings, encoding, conversion, quantity)
+fn judge_readings(readings: [F64], meaning: Meaning) -> Verdict? {
+  match meaning.quantity.role {
+    :measurement => judge_measurement(readings, meaning)
     :calendar | :elapsed => judge_clock(readings)
   }
 }
@@ -234,12 +208,8 @@ fn judge_clock(readings: [F64]) -> Verdict? {
 
 // A number that drifts past the end of too narrow a format flips to the other end. That leaves two
 // far bands, which look smooth and fill the range. So a guess earns no more than if it drifted on.
-fn judge_measurement(
-  readings: [F64],
-  encoding: Encoding,
-  conversion: Conversion,
-  quantity: Quantity,
-) -> Verdict? {
+fn judge_measurement(readings: [F64], meaning: Meaning) -> Verdict? {
+  Meaning { encoding, conversion, quantity } = meaning
   as_read = try judge_drift(readings, encoding, quantity)
   if encoding.kind is :float { return as_read }
 
@@ -366,12 +336,12 @@ table doubt_in_encoding(encoding: Encoding) -> F64 {
   :int64                        => 2.0
 }
 
-fn doubt_in_conversion(conversion: Conversion, encoding: Encoding, quantity: Quantity) -> F64 {
-  match conversion {
+fn doubt_in_conversion(meaning: Meaning) -> F64 {
+  match meaning.conversion {
     :given_scale(_) | :given_epoch(_) => 0.0
     :counted(:unix) | :counted(:unix_ms) | :scaled(0) => 0.0
     :counted(_) => 4.0
-    :scaled(_) if encoding.kind is :float or quantity.role is :elapsed => 15.0
+    :scaled(_) if meaning.encoding.kind is :float or meaning.quantity.role is :elapsed => 15.0
     :scaled(-4..=-1) => 3.0
     :scaled(_) => 12.0
   }
@@ -405,13 +375,8 @@ fn doubt_in_extent(spread: F64, quantity: Quantity) -> F64 {
 }
 
 // Returns about what a measurement loses for its format and its scale, however well it behaves.
-pub fn doubt_in_storage(
-  encoding: Encoding,
-  conversion: Conversion,
-  quantity: Quantity,
-  extent: F64,
-) -> F64 {
-  doubt_in_encoding(encoding)
-    + doubt_in_conversion(conversion, encoding, quantity)
-    + doubt_in_extent(extent, quantity)
+pub fn doubt_in_storage(meaning: Meaning, extent: F64) -> F64 {
+  doubt_in_encoding(meaning.encoding)
+    + doubt_in_conversion(meaning)
+    + doubt_in_extent(extent, meaning.quantity)
 }

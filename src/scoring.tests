@@ -1,18 +1,19 @@
 import random
+import ./conversions
 import ./made_up
 import ./quantities
 
 fn as_temperature(raws: [F64], exponent: conversions.Exponent = -2) -> Fit? {
   quantity = Quantity { name: "t", role: :measurement, low: -2.0, high: 35.0 }
-  conversion = Conversion.scaled(exponent)
-  if not is_mostly_in_range(raws, conversion, quantity) { return none }
-  fit = try judge(Column(raws, :int16, conversion, quantity), :int16, conversion, quantity)
+  meaning = meanings.of(quantity, :int16, :scaled(exponent))
+  if not is_mostly_in_range(raws, meaning) { return none }
+  fit = try judge(Column(raws, meaning))
   if fit.gaps is :too_many { none } else { fit }
 }
 
 fn as_clock(raws: [F64]) -> Fit? {
   quantity = quantities.parse_clock("time=2019-01-01..2019-12-31")
-  judge(Column(raws, :uint32, :counted(:unix), quantity), :uint32, :counted(:unix), quantity)
+  judge(Column(raws, meanings.of(quantity, :uint32, :counted(:unix))))
 }
 
 fn points(fit: Fit?) -> Int { fit?.points else 0 }

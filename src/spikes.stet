@@ -3,10 +3,8 @@
 // Beside a sensor that's steady, a few far values make up nearly all of its steps and its spread,
 // so it looks like noise. A field is judged without them, though they're still its readings.
 import ./columns { Column }
-import ./conversions { Conversion }
-import ./fields { Encoding }
+import ./meanings { Meaning }
 import ./periods { Span }
-import ./quantities { Quantity }
 import ./turns
 
 // The usual readings are all but this percentage at each end. It's well over the 2% that's
@@ -19,12 +17,8 @@ const max_burst = 5
 const max_blips = 64
 
 // Returns whether each cell is a spike.
-pub fn find(
-  column: Column,
-  encoding: Encoding,
-  conversion: Conversion,
-  quantity: Quantity,
-) -> List<Bool> {
+pub fn find(column: Column) -> List<Bool> {
+  Meaning { encoding, conversion, quantity } = column.meaning
   if quantity.role is not :measurement { return List.filled(column.cells.size, false) }
 
   turn = quantity.turn()
@@ -98,6 +92,7 @@ pub fn without<T: Copy>(items: [T], is_spike: [Bool]) -> List<T> {
 
 pub fn removed(column: Column, is_spike: [Bool]) -> Column {
   Column {
+    meaning: column.meaning,
     raws: without(column.raws, is_spike),
     cells: without(column.cells, is_spike),
     markers: column.markers,

@@ -7,6 +7,7 @@ import ./columns { Column }
 import ./conversions { Conversion }
 import ./fields { Encoding }
 import ./layouts { Division }
+import ./meanings { Meaning }
 import ./periods { Period, Span }
 import ./pins { Pin }
 import ./places { Place }
@@ -74,28 +75,29 @@ pub fn pinned(pin: Pin, file: [u8], period: Period, span: Span, division: Divisi
     pin.is_read_by(result) and result.place == pin.place(division)
   }
 
-  (encoding, conversion) = (pin.format.encoding, pin.conversion)
-  quantity = pin.stored_range()
+  meaning = pin.meaning()
   place = pin.place(division)
-  var fit = scoring.judge_pinned(pin.read(file, division), encoding, conversion, quantity)
+  var fit = scoring.judge_pinned(pin.read(file, division))
 
   // Whatever would be conclusive if it were found is so when it's pinned, or a recipe mightn't fit.
   if period.is_peak and not fit.is_conclusive() {
     raws = fields.decode(file, samples.in_runs(place, span, division.length), pin.format)
-    if scoring.is_mostly_in_range(raws, conversion, quantity)
-        and scoring.judge(
-          Column(raws, encoding, conversion, quantity),
-          encoding,
-          conversion,
-          quantity,
-        ) is some(found)
+    if scoring.is_mostly_in_range(raws, meaning)
+        and scoring.judge(Column(raws, meaning)) is some(found)
         and found.is_conclusive() {
       fit = found
     }
   }
 
   // Only the search for a header needs a field's reach.
-  Candidate { quantity, place, conversion, fit, reach: 0.0, other_conversions: [] }
+  Candidate {
+    quantity: meaning.quantity,
+    place,
+    conversion: pin.conversion,
+    fit,
+    reach: 0.0,
+    other_conversions: [],
+  }
 }
 
 // What was found at one record length. Until it's shortlisted, some may have too many gaps.
@@ -179,12 +181,12 @@ fn checked_by_rank(candidate: Candidate, file: [u8], span: Span, length: Size) -
 // Returns whether the values are mostly in range at some scale. Most trials end here.
 fn may_hold(wanted: Quantity, raws: [F64], encoding: Encoding) -> Bool {
   conversions.worth_trying(wanted, encoding).any(conversion => {
-    scoring.is_mostly_in_range(raws, conversion, conversion.with_stored_ends(wanted, encoding))
+    scoring.is_mostly_in_range(raws, meanings.of(wanted, encoding, conversion))
   })
 }
 
 // What a sample shows of one conversion.
-type Sampled = settled(Candidate?) | unsettled(Conversion)
+type Sampled = settled(Candidate?) | unsettled(Meaning)
 
 // Returns a candidate for each conversion that makes a trial a plausible reading of the quantity.
 fn try_all(
@@ -195,15 +197,14 @@ fn try_all(
   length: Size,
 ) -> List<Candidate> {
   by_sample = parallel.map(trials, trial => {
-    conversions.worth_trying(wanted, trial.place.format.encoding)
-      .map(conversion => try_sample(wanted, conversion, trial, file, length))
+    encoding = trial.place.format.encoding
+    conversions.worth_trying(wanted, encoding)
+      .map(conversion => try_sample(meanings.of(wanted, encoding, conversion), trial, file, length))
   })
 
   var found = List<Candidate>()
   for index, outcomes in by_sample {
-    found.append(
-      with_alternatives(settle(outcomes, wanted, trials[index].place, file, span, length))
-    )
+    found.append(with_alternatives(settle(outcomes, trials[index].place, file, span, length)))
   }
 
   found
@@ -211,38 +212,29 @@ fn try_all(
 
 // A sample settles nothing if it has more or less than its share of bad records, or so many that
 // only a full count can say whether they're within the limits.
-fn try_sample(
-  wanted: Quantity,
-  conversion: Conversion,
-  trial: Trial,
-  file: [u8],
-  length: Size,
-) -> Sampled {
-  encoding = trial.place.format.encoding
-  quantity = conversion.with_stored_ends(wanted, encoding)
+fn try_sample(meaning: Meaning, trial: Trial, file: [u8], length: Size) -> Sampled {
   some(scattered) = trial.scattered else {
-    if not scoring.is_mostly_in_range(trial.raws, conversion, quantity) { return :settled(none) }
-    return :settled(try_as(quantity, conversion, trial, file, length))
+    if not scoring.is_mostly_in_range(trial.raws, meaning) { return :settled(none) }
+    return :settled(try_as(meaning, trial, file, length))
   }
 
-  if not scoring.is_mostly_in_range(scattered, conversion, quantity)
-      or scoring.strays_too_often(scattered, encoding, conversion, quantity) {
+  if not scoring.is_mostly_in_range(scattered, meaning)
+      or scoring.strays_too_often(scattered, meaning) {
     return :settled(none)
   }
 
   // Two counts of one thing seldom differ by four standard deviations.
-  in_runs = count_suspects(trial.raws, encoding, conversion, quantity)
-  elsewhere = count_suspects(scattered, encoding, conversion, quantity)
-  if (in_runs - elsewhere).pow(2) > 16 * (in_runs + elsewhere) { return :unsettled(conversion) }
+  in_runs = count_suspects(trial.raws, meaning)
+  elsewhere = count_suspects(scattered, meaning)
+  if (in_runs - elsewhere).pow(2) > 16 * (in_runs + elsewhere) { return :unsettled(meaning) }
 
-  found = try_as(quantity, conversion, trial, file, length)
-  if found?.fit.gaps is some(:many | :too_many) { :unsettled(conversion) } else { :settled(found) }
+  found = try_as(meaning, trial, file, length)
+  if found?.fit.gaps is some(:many | :too_many) { :unsettled(meaning) } else { :settled(found) }
 }
 
 // Returns the candidates at one place, having judged any that's unsettled by every record.
 fn settle(
   outcomes: [Sampled],
-  wanted: Quantity,
   place: Place,
   file: [u8],
   span: Span,
@@ -257,10 +249,7 @@ fn settle(
   whole = Trial { place, positions, raws: fields.decode(file, positions, place.format) }
   judged = parallel.map(outcomes, outcome => match outcome {
     :settled(found) => found
-    :unsettled(conversion) => {
-      quantity = conversion.with_stored_ends(wanted, place.format.encoding)
-      try_as(quantity, conversion, whole, file, length)
-    }
+    :unsettled(meaning) => try_as(meaning, whole, file, length)
   })
 
   judged.filter_map(found => found)
@@ -275,13 +264,8 @@ fn with_alternatives(take found: List<Candidate>) -> List<Candidate> {
   found
 }
 
-fn count_suspects(
-  raws: [F64],
-  encoding: Encoding,
-  conversion: Conversion,
-  quantity: Quantity,
-) -> Int {
-  raws.count(raw => not quantity.allows(conversion.apply(raw)) or is_customary(raw, encoding))
+fn count_suspects(raws: [F64], meaning: Meaning) -> Int {
+  raws.count(raw => not meaning.is_in_range(raw) or is_customary(raw, meaning.encoding))
 }
 
 // Keeps each quantity's best candidates, in order. `groupings` are the records of a first guess, in
@@ -325,7 +309,7 @@ fn Survey.within_limits(self, file: [u8], groupings: [Span]) -> List<List<Candid
     lost.all(place => each.place == place or not each.place.overlaps(place, length))
       and (each.fit.gaps is not :too_many or recounted.any(span => {
         column = each.read(file, each.place.positions(span, length))
-        scoring.rate_gaps(column, each.quantity) is not :too_many
+        scoring.rate_gaps(column) is not :too_many
       }))
   }))
 }
@@ -337,20 +321,14 @@ fn without_margins(span: Span, length: Size) -> Span {
 }
 
 // Returns a candidate if the conversion makes the trial a plausible reading of the quantity.
-fn try_as(
-  quantity: Quantity,
-  conversion: Conversion,
-  trial: Trial,
-  file: [u8],
-  length: Size,
-) -> Candidate? {
+fn try_as(meaning: Meaning, trial: Trial, file: [u8], length: Size) -> Candidate? {
   place = trial.place
-  encoding = place.format.encoding
-  stored = Column(copy trial.raws, encoding, conversion, quantity)
-  var fit = try scoring.judge(stored, encoding, conversion, quantity)
+  Meaning { encoding, conversion, quantity } = meaning
+  stored = Column(copy trial.raws, meaning)
+  var fit = try scoring.judge(stored)
 
   // Spikes say nothing of how its bytes carry, or of how far it usually steps.
-  is_spike = spikes.find(stored, encoding, conversion, quantity)
+  is_spike = spikes.find(stored)
   column = spikes.removed(stored, is_spike)
   positions = spikes.without(trial.positions, is_spike)
   turn = quantity.turn()
@@ -371,8 +349,8 @@ fn try_as(
   reach = columns.reach(readings, turn)
   (some(low), some(high)) = (readings.min_by(value => value), readings.max_by(value => value))
     else panic("a fit has readings")
-  outage = find_outage(column, positions, encoding)
-  north_crossings = find_north_crossings(positions, column, quantity, length)
+  outage = find_outage(column, positions)
+  north_crossings = find_north_crossings(positions, column, length)
   Candidate {
     quantity,
     place,
@@ -408,9 +386,12 @@ fn steps_between_readings(
   starts
 }
 
-fn find_outage(column: Column, positions: [Size], encoding: Encoding) -> Outage? {
+fn find_outage(column: Column, positions: [Size]) -> Outage? {
   row = try (column.longest_outage() else column.cells.find(:missing))
-  Outage { position: positions[row], is_customary: is_customary(column.raws[row], encoding) }
+  Outage {
+    position: positions[row],
+    is_customary: is_customary(column.raws[row], column.meaning.encoding),
+  }
 }
 
 // One marker may be all that tells a field from its own low bytes, and the sample can miss it.
@@ -428,7 +409,7 @@ fn with_unsampled_outage(
   if whole.outage is not none or not has_rival { return whole }
 
   positions = whole.place.positions(records, length)
-  outage = find_outage(whole.read(file, positions), positions, whole.place.format.encoding)
+  outage = find_outage(whole.read(file, positions), positions)
   Candidate { ..whole, outage }
 }
 
@@ -571,10 +552,9 @@ pub fn Candidate.read(self, file: [u8], positions: [Size]) -> Column {
     }
   }
 
-  Column(
-    fields.decode(file, positions, @place.format),
-    @place.format.encoding,
-    @conversion,
-    @quantity,
-  )
+  Column(fields.decode(file, positions, @place.format), @meaning())
+}
+
+pub fn Candidate.meaning(self) -> Meaning {
+  Meaning { encoding: @place.format.encoding, conversion: @conversion, quantity: @quantity }
 }

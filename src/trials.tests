@@ -165,7 +165,8 @@ test "a direction scores the same wherever north is" (
     place = little(0, :int16)
     positions = place.positions(Span { start: 0, end: file.size }, 2)
     trial = Trial { place, positions, raws: fields.decode(file, positions, place.format) }
-    try_as(made_up.wind(), :scaled(-1), trial, file, 2) else panic("the wind wasn't found")
+    try_as(meanings.of(made_up.wind(), :int16, :scaled(-1)), trial, file, 2)
+      else panic("the wind wasn't found")
   })
 
   expect (found[0].fit.points - found[1].fit.points).abs() <= 1

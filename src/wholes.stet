@@ -94,9 +94,7 @@ fn credited(whole: Candidate, piece: Candidate, rivals: [Candidate]) -> Candidat
 }
 
 fn doubt_in_storage(field: Candidate) -> F64 {
-  scoring.doubt_in_storage(
-    field.place.format.encoding, field.conversion, field.quantity, field.extent,
-  )
+  scoring.doubt_in_storage(field.meaning(), field.extent)
 }
 
 fn Sketch.width(self) -> Int { @fields.sum(field => field.place.format.width()) }
