@@ -3,7 +3,7 @@ import ./columns { Column }
 import ./fields { Encoding }
 import ./meanings { Meaning }
 import ./quantities { Quantity }
-import ./spikes
+import ./spikes { Sifted }
 import ./turns
 
 pub const max_points = 100
@@ -118,15 +118,21 @@ fn find_plateaus(readings: [F64], quantity: Quantity) -> List<F64> {
 
 // Returns none if the column is implausible. It may be only some of the field's records, so the
 // caller has to apply the limits on gaps.
-pub fn judge(column: Column) -> Fit? {
-  // A gauge that's mostly at rest may show nothing but its peaks, so then they count after all.
-  is_spike = spikes.find(column)
-  if is_spike.has(true) and judge_all(spikes.removed(column, is_spike)) is some(fit) { return fit }
+pub fn judge(sifted: Sifted) -> Fit? { without_spikes_first(sifted, fit_as_found) }
 
-  judge_all(column)
+// A pinned field always has a fit, though it may be the lowest.
+pub fn judge_pinned(sifted: Sifted) -> Fit {
+  without_spikes_first(sifted, fit_as_pinned)
+    else Fit { points: min_points, behavior: :unclear, is_significant: false }
 }
 
-fn judge_all(column: Column) -> Fit? {
+// A gauge that's mostly at rest may show nothing but its peaks, so then they count after all.
+fn without_spikes_first(sifted: Sifted, fit_of: fn(Column) -> Fit?) -> Fit? {
+  if sifted.has_spikes() and fit_of(sifted.without_spikes()) is some(fit) { return fit }
+  fit_of(sifted.with_spikes)
+}
+
+fn fit_as_found(column: Column) -> Fit? {
   (meaning, quantity) = (column.meaning, column.meaning.quantity)
   var readings = column.readings()
   plateaus = find_plateaus(readings, quantity)
@@ -152,23 +158,18 @@ fn judge_all(column: Column) -> Fit? {
 
 // The user vouches for a pinned field's format and scale, so it's judged by its readings alone. But
 // then no limit on gaps screens out noise, so a measurement has to drift by rank as well.
-pub fn judge_pinned(column: Column) -> Fit {
-  (meaning, quantity) = (column.meaning, column.meaning.quantity)
-  is_spike = spikes.find(column)
-  for tried in [spikes.removed(column, is_spike), column] {
-    var readings = tried.readings()
-    plateaus = find_plateaus(readings, quantity)
-    readings.retain(value => not plateaus.has(value))
+fn fit_as_pinned(column: Column) -> Fit? {
+  quantity = column.meaning.quantity
+  var readings = column.readings()
+  plateaus = find_plateaus(readings, quantity)
+  readings.retain(value => not plateaus.has(value))
 
-    if judge_readings(readings, meaning) is some(verdict)
-        and verdict.is_significant
-        and (quantity.role is not :measurement or drifts_by_rank(readings, quantity)) {
-      points = verdict.merit.round().to_int_clamped(min_conclusive_points, max_points)
-      return Fit { points, behavior: verdict.behavior, is_significant: true }
-    }
-  }
+  verdict = try judge_readings(readings, column.meaning)
+  if not verdict.is_significant { return none }
+  if quantity.role is :measurement and not drifts_by_rank(readings, quantity) { return none }
 
-  Fit { points: min_points, behavior: :unclear, is_significant: false }
+  points = verdict.merit.round().to_int_clamped(min_conclusive_points, max_points)
+  Fit { points, behavior: verdict.behavior, is_significant: true }
 }
 
 fn judge_readings(readings: [F64], meaning: Meaning) -> Verdict? {
@@ -209,11 +210,11 @@ fn judge_clock(readings: [F64]) -> Verdict? {
 // A number that drifts past the end of too narrow a format flips to the other end. That leaves two
 // far bands, which look smooth and fill the range. So a guess earns no more than if it drifted on.
 fn judge_measurement(readings: [F64], meaning: Meaning) -> Verdict? {
-  Meaning { encoding, conversion, quantity } = meaning
+  Meaning { encoding, quantity, .. } = meaning
   as_read = try judge_drift(readings, encoding, quantity)
   if encoding.kind is :float { return as_read }
 
-  format_size = conversion.distance(encoding.count_values())
+  format_size = meaning.format_size()
   turn = quantity.turn()
   steps = columns.steps(readings, turns.never_wraps)
   flips = steps.filter(step => is_flip(step, format_size, turn))

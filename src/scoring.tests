@@ -7,13 +7,13 @@ fn as_temperature(raws: [F64], exponent: conversions.Exponent = -2) -> Fit? {
   quantity = Quantity { name: "t", role: :measurement, low: -2.0, high: 35.0 }
   meaning = meanings.of(quantity, :int16, :scaled(exponent))
   if not is_mostly_in_range(raws, meaning) { return none }
-  fit = try judge(Column(raws, meaning))
+  fit = try judge(spikes.sift(Column(raws, meaning)))
   if fit.gaps is :too_many { none } else { fit }
 }
 
 fn as_clock(raws: [F64]) -> Fit? {
   quantity = quantities.parse_clock("time=2019-01-01..2019-12-31")
-  judge(Column(raws, meanings.of(quantity, :uint32, :counted(:unix))))
+  judge(spikes.sift(Column(raws, meanings.of(quantity, :uint32, :counted(:unix)))))
 }
 
 fn points(fit: Fit?) -> Int { fit?.points else 0 }

@@ -3,7 +3,6 @@
 // Beside a sensor that's steady, a few far values make up nearly all of its steps and its spread,
 // so it looks like noise. A field is judged without them, though they're still its readings.
 import ./columns { Column }
-import ./meanings { Meaning }
 import ./periods { Span }
 import ./turns
 
@@ -16,21 +15,56 @@ const max_burst = 5
 
 const max_blips = 64
 
+// A column, with its spikes picked out.
+pub type Sifted {
+  pub readonly with_spikes: Column,
+  is_spike: List<Bool>,
+  rest: Column?,  // if there are any spikes
+}
+
+pub fn sift(take column: Column) -> Sifted {
+  is_spike = find(column)
+  if not is_spike.has(true) { return Sifted { with_spikes: column, is_spike, rest: none } }
+
+  rest = Column {
+    meaning: column.meaning,
+    raws: without(column.raws, is_spike),
+    cells: without(column.cells, is_spike),
+    markers: column.markers,
+  }
+
+  Sifted { with_spikes: column, is_spike, rest }
+}
+
+pub fn Sifted.has_spikes(self) -> Bool { @rest is not none }
+
+pub fn Sifted.without_spikes(self) -> read Column {
+  if @rest is some(rest) { rest } else { @with_spikes }
+}
+
+// Takes the position of each of the column's cells, and leaves out those of the spikes.
+pub fn Sifted.other_positions(self, positions: [Size]) -> List<Size> {
+  without(positions, @is_spike)
+}
+
+fn without<T: Copy>(items: [T], is_spike: [Bool]) -> List<T> {
+  var kept = List<T>()
+  for row, item in items {
+    if not is_spike[row] { kept.push(item) }
+  }
+
+  kept
+}
+
 // Returns whether each cell is a spike.
-pub fn find(column: Column) -> List<Bool> {
-  Meaning { encoding, conversion, quantity } = column.meaning
+fn find(column: Column) -> List<Bool> {
+  quantity = column.meaning.quantity
   if quantity.role is not :measurement { return List.filled(column.cells.size, false) }
 
   turn = quantity.turn()
-  format_size = if encoding.kind is :float {
-    turns.never_wraps
-  } else {
-    conversion.distance(encoding.count_values())
-  }
-
   var readings = column.readings()
   if quantity.wraps { readings = turns.unrolled(readings, turn) }
-  is_spike = among(readings, turn, format_size)
+  is_spike = among(readings, turn, column.meaning.format_size())
   var found = List<Bool>(), reading = 0
   for cell in column.cells {
     found.push(cell is :reading(_) and is_spike[reading])
@@ -78,25 +112,6 @@ fn fills_both_ends(readings: [F64], trimmed: Size) -> Bool {
   quarter = (high - low) / 4.0
   readings.count(value => value <= low + quarter) > trimmed
     and readings.count(value => value >= high - quarter) > trimmed
-}
-
-// Returns the items that aren't in a spike's record.
-pub fn without<T: Copy>(items: [T], is_spike: [Bool]) -> List<T> {
-  var kept = List<T>()
-  for row, item in items {
-    if not is_spike[row] { kept.push(item) }
-  }
-
-  kept
-}
-
-pub fn removed(column: Column, is_spike: [Bool]) -> Column {
-  Column {
-    meaning: column.meaning,
-    raws: without(column.raws, is_spike),
-    cells: without(column.cells, is_spike),
-    markers: column.markers,
-  }
 }
 
 // Returns the first few positions in the records where the byte at this phase changes, and soon

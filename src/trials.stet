@@ -77,13 +77,13 @@ pub fn pinned(pin: Pin, file: [u8], period: Period, span: Span, division: Divisi
 
   meaning = pin.meaning()
   place = pin.place(division)
-  var fit = scoring.judge_pinned(pin.read(file, division))
+  var fit = scoring.judge_pinned(spikes.sift(pin.read(file, division)))
 
   // Whatever would be conclusive if it were found is so when it's pinned, or a recipe mightn't fit.
   if period.is_peak and not fit.is_conclusive() {
     raws = fields.decode(file, samples.in_runs(place, span, division.length), pin.format)
     if scoring.is_mostly_in_range(raws, meaning)
-        and scoring.judge(Column(raws, meaning)) is some(found)
+        and scoring.judge(spikes.sift(Column(raws, meaning))) is some(found)
         and found.is_conclusive() {
       fit = found
     }
@@ -324,13 +324,12 @@ fn without_margins(span: Span, length: Size) -> Span {
 fn try_as(meaning: Meaning, trial: Trial, file: [u8], length: Size) -> Candidate? {
   place = trial.place
   Meaning { encoding, conversion, quantity } = meaning
-  stored = Column(copy trial.raws, meaning)
-  var fit = try scoring.judge(stored)
+  sifted = spikes.sift(Column(copy trial.raws, meaning))
+  var fit = try scoring.judge(sifted)
 
   // Spikes say nothing of how its bytes carry, or of how far it usually steps.
-  is_spike = spikes.find(stored)
-  column = spikes.removed(stored, is_spike)
-  positions = spikes.without(trial.positions, is_spike)
+  column = sifted.without_spikes()
+  positions = sifted.other_positions(trial.positions)
   turn = quantity.turn()
   starts = steps_between_readings(positions, column, length, turn)
   match carries.shape(file, starts, length, place.format) {
@@ -361,7 +360,7 @@ fn try_as(meaning: Meaning, trial: Trial, file: [u8], length: Size) -> Candidate
     extent: high - low,
     outage,
     north_crossings,
-    has_spikes: is_spike.has(true),
+    has_spikes: sifted.has_spikes(),
   }
 }
 
