@@ -91,12 +91,38 @@ pub fn rate_unmistakable_markers(raws: [F64]) -> Gaps {
   rate(raws.count(raw => columns.is_unmistakable_marker(raw)), 0, raws.size)
 }
 
-pub fn rate_gaps(column: Column) -> Gaps {
-  readings = column.readings()
-  plateaus = find_plateaus(readings, column.meaning.quantity)
-  held = readings.count(value => plateaus.has(value))
-  rate(column.missing() + held, column.out_of_range(), column.cells.size)
+// What a column's records hold, for scoring.
+data Tally {
+  readings: List<F64>,
+  plateaus: List<F64>,
+  held: List<F64>,  // the readings that are on a plateau, which count as missing
+  missing: Int,
+  out_of_range: Int,
+  records: Size,
 }
+
+// A run of one far value would make anything look smooth, and fill the range. It stays in the
+// table, since it can't be told from a reading, but it's scored as a gap.
+fn Tally.new(column: Column) -> Tally {
+  quantity = column.meaning.quantity
+  var readings = column.readings(), plateaus = List<F64>()
+  if quantity.role is :measurement { plateaus = columns.plateaus(readings, quantity.turn()) }
+
+  held = readings.filter(value => plateaus.has(value))
+  if not held.is_empty() { readings.retain(value => not plateaus.has(value)) }
+  Tally {
+    missing: column.missing() + held.size,
+    out_of_range: column.out_of_range(),
+    records: column.cells.size,
+    readings,
+    plateaus,
+    held,
+  }
+}
+
+fn Tally.gaps(self) -> Gaps { rate(@missing, @out_of_range, @records) }
+
+pub fn rate_gaps(column: Column) -> Gaps { Tally(column).gaps() }
 
 fn rate(missing: Int, out_of_range: Int, records: Size) -> Gaps {
   if breaks_limit(missing, out_of_range, records) { return :too_many }
@@ -109,12 +135,6 @@ fn breaks_limit(missing: Int, out_of_range: Int, records: Size) -> Bool {
 }
 
 fn is_over(percent: Int, part: Int, whole: Size) -> Bool { 100 * part > percent * whole }
-
-// A run of one far value would make anything look smooth, and fill the range. It stays in the
-// table, since it can't be told from a reading, but it's scored as a gap.
-fn find_plateaus(readings: [F64], quantity: Quantity) -> List<F64> {
-  if quantity.role is :measurement { columns.plateaus(readings, quantity.turn()) } else { [] }
-}
 
 // Returns none if the column is implausible. It may be only some of the field's records, so the
 // caller has to apply the limits on gaps.
@@ -133,37 +153,26 @@ fn without_spikes_first(sifted: Sifted, fit_of: fn(Column) -> Fit?) -> Fit? {
 }
 
 fn fit_as_found(column: Column) -> Fit? {
-  (meaning, quantity) = (column.meaning, column.meaning.quantity)
-  var readings = column.readings()
-  plateaus = find_plateaus(readings, quantity)
-  held = readings.filter(value => plateaus.has(value))
-  readings.retain(value => not plateaus.has(value))
+  meaning = column.meaning
+  tally = Tally(column)
+  if is_over(hopeless_unusable, tally.missing + tally.out_of_range, tally.records) { return none }
 
-  (missing, out_of_range) = (column.missing() + held.size, column.out_of_range())
-  records = column.cells.size
-  if is_over(hopeless_unusable, missing + out_of_range, records) { return none }
-
-  Verdict { merit, behavior, is_significant } = try judge_readings(readings, meaning)
-
-  doubts = 150.0 * share(out_of_range, records)
-    + 10.0 * share(missing, records)
+  Verdict { merit, behavior, is_significant } = try judge_readings(tally.readings, meaning)
+  in_gaps = 150.0 * share(tally.out_of_range, tally.records)
+    + 10.0 * share(tally.missing, tally.records)
     + F64(column.markers.count(marker => not columns.is_customary_marker(marker, meaning.encoding)))
-    + F64(plateaus.size)
-    + doubt_in_held(held, readings, quantity)
-    + doubt_in_encoding(meaning.encoding)
-    + doubt_in_conversion(meaning)
-  points = try (merit - doubts).round().to_int(min_points, max_points)
-  Fit { points, behavior, is_significant, gaps: rate(missing, out_of_range, records) }
+    + F64(tally.plateaus.size)
+    + doubt_in_held(tally.held, tally.readings, meaning.quantity)
+  points =
+    try (merit - plus_format_and_scale(in_gaps, meaning)).round().to_int(min_points, max_points)
+  Fit { points, behavior, is_significant, gaps: tally.gaps() }
 }
 
 // The user vouches for a pinned field's format and scale, so it's judged by its readings alone. But
 // then no limit on gaps screens out noise, so a measurement has to drift by rank as well.
 fn fit_as_pinned(column: Column) -> Fit? {
   quantity = column.meaning.quantity
-  var readings = column.readings()
-  plateaus = find_plateaus(readings, quantity)
-  readings.retain(value => not plateaus.has(value))
-
+  readings = Tally(column).readings
   verdict = try judge_readings(readings, column.meaning)
   if not verdict.is_significant { return none }
   if quantity.role is :measurement and not drifts_by_rank(readings, quantity) { return none }
@@ -328,6 +337,12 @@ fn mean_difference(ordered: [F64], turn: F64) -> F64 {
 // This is more than a tie's margin, and than a flipping guess can gain by its scale.
 pub const flip_doubt = 15
 
+// Adds what a field loses for its format and its scale to its other doubts. Summing these apart
+// could round a total that's at half a point the other way.
+fn plus_format_and_scale(doubts: F64, meaning: Meaning) -> F64 {
+  doubts + doubt_in_encoding(meaning.encoding) + doubt_in_conversion(meaning)
+}
+
 // A single byte is the easiest to match by chance.
 table doubt_in_encoding(encoding: Encoding) -> F64 {
   :int8 or :uint8               => 6.0
@@ -375,9 +390,8 @@ fn doubt_in_extent(spread: F64, quantity: Quantity) -> F64 {
   min(6.0 * ((quantity.high - quantity.low) / spread).log10(), 30.0)
 }
 
-// Returns about what a measurement loses for its format and its scale, however well it behaves.
+// Returns about what a measurement loses for how it's stored, however well it behaves. `extent` is
+// from its lowest reading to its highest.
 pub fn doubt_in_storage(meaning: Meaning, extent: F64) -> F64 {
-  doubt_in_encoding(meaning.encoding)
-    + doubt_in_conversion(meaning)
-    + doubt_in_extent(extent, meaning.quantity)
+  plus_format_and_scale(0.0, meaning) + doubt_in_extent(extent, meaning.quantity)
 }
