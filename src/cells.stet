@@ -1,7 +1,7 @@
 // How a layout's values are written, both in the report and in an exported table.
+import ./candidates { Candidate }
 import ./columns { Column }
 import ./periods { Span }
-import ./trials { Candidate }
 
 // Names a field with its scale or epoch, as in "pressure (assumed x 0.1)".
 pub fn heading(field: Candidate) -> Text {

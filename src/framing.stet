@@ -5,12 +5,12 @@
 // whether it belongs to the data, and the header ends where the votes turn in favor.
 part fringes, start_times
 
+import ./candidates { Candidate }
 import ./columns { Cell, Column }
 import ./layouts { Division, Field, Layout }
 import ./periods { Span }
 import ./pins { Known }
 import ./search { Sketch }
-import ./trials { Candidate }
 import ./turns
 
 // A value that doesn't belong is a little more telling than one that does.

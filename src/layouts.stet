@@ -1,9 +1,9 @@
 // A layout says what every byte of the file is, or that it's unknown.
+import ./candidates { Candidate }
 import ./columns { Column }
 import ./fields
 import ./periods { Period, Span }
 import ./places { Place }
-import ./trials { Candidate }
 
 pub data Field { offset: Size, candidate: Candidate }
 

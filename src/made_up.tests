@@ -1,11 +1,11 @@
 // Makes up buoy files with known layouts. It packs the bytes itself, without Python's struct.
 import random
+import ./candidates { Candidate }
 import ./conversions { Conversion }
 import ./fields { Encoding, Format }
 import ./places { Place }
 import ./quantities { Quantity }
 import ./scoring { Fit }
-import ./trials { Candidate }
 
 // 2019-03-01T00:00:00Z, in seconds since 1970.
 pub const launch = 1_551_398_400

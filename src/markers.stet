@@ -57,6 +57,10 @@ pub fn is_customary_marker(raw: F64, encoding: Encoding) -> Bool {
   customary_by_encoding[Int(encoding)].has(raw)
 }
 
+pub fn is_nonfinite_or_customary(raw: F64, encoding: Encoding) -> Bool {
+  not raw.is_finite() or is_customary_marker(raw, encoding)
+}
+
 // Returns the customary markers that occur, and the out-of-range values that repeat most.
 pub fn find_suspects(raws: [F64], meaning: Meaning) -> List<F64> {
   claim every raw in raws {

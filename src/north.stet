@@ -1,7 +1,10 @@
 // Finds where a direction passes north, and doubts the other guesses at its bytes.
 //
 // "North" is wherever the two ends of its range meet, which for -180..180 is really south.
-part of trials
+import ./candidates { Candidate }
+import ./columns { Column }
+import ./fields
+import ./scoring { Fit }
 
 // A direction passes north if it has this many readings on each side, and steps across.
 const min_beyond_north = 3
@@ -11,7 +14,7 @@ const max_north_crossings = 16
 
 // Returns a few of the positions from which a direction steps just past north. There are none if
 // only a spike or two are on the far side.
-fn find_north_crossings(positions: [Size], column: Column, length: Size) -> List<Size> {
+pub fn find_crossings(positions: [Size], column: Column, length: Size) -> List<Size> {
   quantity = column.meaning.quantity
   if not quantity.wraps { return [] }
 
@@ -42,16 +45,12 @@ fn is_step_past_north(from: F64, to: F64, turn: F64) -> Bool {
 
 // Where a direction passes north, its bytes in part or at another scale flip between two far bands,
 // which can look smoother than the truth. So that's scored as a flip at the ends of a format is.
-fn doubt_missed_north(
-  candidates: [List<Candidate>],
-  file: [u8],
-  length: Size,
-) -> List<List<Candidate>> {
-  directions = candidates.flat_map(all => {
+pub fn doubt_flips(found: [List<Candidate>], file: [u8], length: Size) -> List<List<Candidate>> {
+  directions = found.flat_map(all => {
     all.filter(each => not each.north_crossings.is_empty() and each.fit.is_conclusive())
   })
 
-  candidates.map(all => all.filter_map(guess => {
+  found.map(all => all.filter_map(guess => {
     overlapping = directions.filter(each => each.place.overlaps(guess.place, length))
     direction = overlapping.max_by(each => each.fit.points) else return guess
     if not flips_at_north(guess, direction, file, length) { return guess }

@@ -1,4 +1,5 @@
 // What the user already knows of the layout. The search is only for the rest.
+import ./candidates { Candidate }
 import ./columns { Column }
 import ./conversions { Conversion }
 import ./epochs { Epoch }
@@ -9,7 +10,6 @@ import ./periods { RecordLength }
 import ./places { Place }
 import ./quantities { Quantity }
 import ./scales { Scale }
-import ./trials { Candidate }
 
 // A field that's to be read just as it's given. `byte` counts from the start of a record.
 pub data Pin { quantity: Quantity, byte: Size, format: Format, conversion: Conversion }

@@ -1,10 +1,10 @@
 // Writes a layout as the options that pin it, for other files from the same logger.
+import ./candidates { Candidate }
 import ./fields { Format }
 import ./layouts { Field, Layout }
 import ./pins { Known }
 import ./places { Place }
 import ./search
-import ./trials { Candidate }
 
 // `trailer` is the one that the user gave. One that was found may not be in the other files.
 pub fn options(layout: Layout, trailer: Size?) -> Text {

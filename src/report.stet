@@ -1,6 +1,7 @@
 // Shows the ranked layouts, with the evidence for each and some sample rows.
 import codec
 import unicode
+import ./candidates { Candidate }
 import ./cells
 import ./columns { Column }
 import ./layouts { Field, Layout }
@@ -9,7 +10,6 @@ import ./pins { Known }
 import ./quantities { Quantity }
 import ./scoring
 import ./ties
-import ./trials { Candidate }
 
 const max_unknown_bytes_shown = 8
 

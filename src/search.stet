@@ -1,6 +1,7 @@
 // Combines plausible fields into whole records, and ranks them across the likely record lengths.
 part wholes
 
+import ./candidates { Candidate }
 import ./framing
 import ./layouts { Division }
 import ./periods { Period, Span }
@@ -8,7 +9,7 @@ import ./pins { Known }
 import ./quantities { Quantity }
 import ./scoring { Fit }
 import ./ties
-import ./trials { Candidate, Given, Survey }
+import ./trials { Given, Survey }
 
 pub const max_ranked = 100
 const beam_width = 500

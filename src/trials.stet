@@ -1,13 +1,14 @@
 // Tries every offset and format at one record length, and keeps the plausible fields.
-part north
-
 import parallel
+import ./candidates { Candidate }
 import ./carries
 import ./columns { Column }
-import ./conversions { Conversion }
+import ./conversions
 import ./fields { Encoding }
 import ./layouts { Division }
 import ./meanings { Meaning }
+import ./misreadings
+import ./north
 import ./periods { Period, Span }
 import ./pins { Pin }
 import ./places { Place }
@@ -15,7 +16,6 @@ import ./quantities { Quantity }
 import ./samples
 import ./scoring { Fit }
 import ./spikes
-import ./ties
 import ./turns
 
 // Each quantity keeps this many candidates, and any wholes that its best few may be pieces of.
@@ -24,41 +24,6 @@ const likeliest_pieces = 4
 
 // Many spikes can make a true field look glued, so that only counts against it.
 const glued_doubt = 25
-const part_of_marker_doubt = 10
-
-pub data Candidate {
-  quantity: Quantity,
-  place: Place,
-  conversion: Conversion,
-  fit: Fit,
-  reach: F64,                           // a bigger step than this is a jump
-  other_conversions: List<Conversion>,  // these are plausible too
-  extent: F64 = 0.0,                    // from its lowest reading to its highest
-  outage: Outage? = none,               // the longest run that isn't readings, or a lone marker
-  north_crossings: List<Size> = [],     // where a direction is, just before it passes north
-  twins: List<Place> = [],              // these give the very same readings
-  has_spikes: Bool = false,
-  credit: Int = 0,  // points that it's given as the whole of a chosen piece
-}
-
-// Returns whether this is a wider number in the piece's bytes, which drifts as smoothly. A piece
-// may have a neighbor's bytes stuck on, and may then pass for a float that's as wide as the whole.
-pub fn Candidate.is_whole_of(self, piece: Candidate, length: Size) -> Bool {
-  if @quantity.role is not :measurement or piece.quantity.role is not :measurement { return false }
-
-  extra = @place.format.width() - piece.place.format.width()
-  is_float = piece.place.format.encoding.kind is :float
-  if not (extra > 0 or (extra == 0 and is_float and @place != piece.place)) { return false }
-
-  // Markers that it takes for spikes show that the piece is a number of its own.
-  misses_markers = @has_spikes and @outage is none and piece.outage?.is_customary == true
-  @place.overlaps(piece.place, length)
-    and @fit.roughness() <= 1.25 * piece.fit.roughness() + 0.02
-    and not misses_markers
-}
-
-// `position` is that of the field in one of the outage's records.
-pub data Outage { position: Size, is_customary: Bool }
 
 // What the user has settled, by giving a header and any pins.
 pub data Given { division: Division, pinned: List<Candidate> }
@@ -265,7 +230,9 @@ fn with_alternatives(take found: List<Candidate>) -> List<Candidate> {
 }
 
 fn count_suspects(raws: [F64], meaning: Meaning) -> Int {
-  raws.count(raw => not meaning.is_in_range(raw) or is_customary(raw, meaning.encoding))
+  raws.count(
+    raw => not meaning.is_in_range(raw) or columns.is_nonfinite_or_customary(raw, meaning.encoding)
+  )
 }
 
 // Keeps each quantity's best candidates, in order. `groupings` are the records of a first guess, in
@@ -281,9 +248,9 @@ pub fn Survey.shortlisted(self, file: [u8], groupings: [Span]) -> Survey {
   var records = groupings[0]
   for grouping in groupings { records = records.joined(grouping) }
 
-  candidates = doubt_missed_north(@within_limits(file, groupings), file, length).map(all => {
-    checked = all.map(each => with_unsampled_outage(each, all, file, records, length))
-    shortlist(doubt_parts(checked, file, records, length), file, @span, records, length)
+  candidates = north.doubt_flips(@within_limits(file, groupings), file, length).map(all => {
+    checked = all.map(each => misreadings.with_unsampled_outage(each, all, file, records, length))
+    shortlist(misreadings.doubt_parts(checked, file, records, length), file, @span, records, length)
   })
 
   Survey { period: @period, span: @span, candidates, given: @given }
@@ -348,8 +315,8 @@ fn try_as(meaning: Meaning, trial: Trial, file: [u8], length: Size) -> Candidate
   reach = columns.reach(readings, turn)
   (some(low), some(high)) = (readings.min_by(value => value), readings.max_by(value => value))
     else panic("a fit has readings")
-  outage = find_outage(column, positions)
-  north_crossings = find_north_crossings(positions, column, length)
+  outage = candidates.find_outage(column, positions)
+  north_crossings = north.find_crossings(positions, column, length)
   Candidate {
     quantity,
     place,
@@ -383,108 +350,6 @@ fn steps_between_readings(
   }
 
   starts
-}
-
-fn find_outage(column: Column, positions: [Size]) -> Outage? {
-  row = try (column.longest_outage() else column.cells.find(:missing))
-  Outage {
-    position: positions[row],
-    is_customary: is_customary(column.raws[row], column.meaning.encoding),
-  }
-}
-
-// One marker may be all that tells a field from its own low bytes, and the sample can miss it.
-fn with_unsampled_outage(
-  whole: Candidate,
-  all: [Candidate],
-  file: [u8],
-  records: Span,
-  length: Size,
-) -> Candidate {
-  has_rival = all.any(part => {
-    part.conversion == whole.conversion and part.place.is_part_of(whole.place, length)
-  })
-
-  if whole.outage is not none or not has_rival { return whole }
-
-  positions = whole.place.positions(records, length)
-  outage = find_outage(whole.read(file, positions), positions)
-  Candidate { ..whole, outage }
-}
-
-fn is_customary(raw: F64, encoding: Encoding) -> Bool {
-  not raw.is_finite() or columns.is_customary_marker(raw, encoding)
-}
-
-// To part of a number, a marker may be just another reading, and a run of them a steady spell.
-// So a field loses points if a wider one around it has an outage that it can't account for, or
-// spikes that are too big for it.
-fn doubt_parts(all: [Candidate], file: [u8], records: Span, length: Size) -> List<Candidate> {
-  blips = List.filled_by(length, phase => spikes.blips(file, records, phase, length))
-  all.filter_map(part => {
-    // A guess that's far behind even then is likelier to have caught some of a neighbor's marker.
-    doubted = part.fit.points - part_of_marker_doubt
-    is_misread = all.any(whole => {
-      ties.is_tie(doubted, whole.fit.points)
-        and (misreads_outage(part, whole, file, length)
-          or misreads_spikes(part, whole, file, blips, length))
-    })
-
-    if not is_misread { return part }
-
-    points = try scoring.Points.of(doubted)
-    Candidate { ..part, fit: Fit { ..part.fit, points } }
-  })
-}
-
-fn misreads_outage(part: Candidate, whole: Candidate, file: [u8], length: Size) -> Bool {
-  outage = whole.outage else return false
-  if not part.place.is_part_of(whole.place, length) { return false }
-
-  position = outage.position + whole.place.distance_to(part.place, length)
-  raw = fields.decode(file, [position], part.place.format)[0]
-  not is_customary(raw, part.place.format.encoding)
-    and (outage.is_customary or part.quantity.allows(part.conversion.apply(raw)))
-}
-
-// Returns whether the part usually spikes just where the whole's next byte above it does. `blips`
-// has a list for each phase.
-fn misreads_spikes(
-  part: Candidate,
-  whole: Candidate,
-  file: [u8],
-  blips: [List<Size>],
-  length: Size,
-) -> Bool {
-  if part.quantity.role is not :measurement or whole.place.bytes_above(part.place, length) == 0 {
-    return false
-  }
-
-  format = whole.place.format
-  shift = whole.place.distance_to(part.place, length)
-  above = if format.order is :big { shift - 1 } else { shift + part.place.format.width() }
-  spiked = blips[(whole.place.phase + above) % length]
-    .filter_map(at => Size.of(at - above))
-    .filter(at => at >= length and at + format.width() <= file.size)
-
-  wide = fields.decode(file, spiked, format)
-  pairs = spiked.flat_map(at => [Size(at + shift - length), Size(at + shift)])
-  narrow = fields.decode(file, pairs, part.place.format)
-  var balance = 0
-  for index, raw in wide {
-    (before, here) = (narrow[2 * index], narrow[2 * index + 1])
-    (from, to) = (part.conversion.apply(before), part.conversion.apply(here))
-
-    // A marker, or a value that neither of them would export, is no evidence.
-    is_reading = part.quantity.allows(to) or whole.quantity.allows(whole.conversion.apply(raw))
-    is_marker =
-      is_customary(raw, format.encoding) or is_customary(before, part.place.format.encoding)
-    if is_marker or not is_reading { continue }
-
-    balance += if part.quantity.step(from, to).abs() > part.reach { 1 } else { -1 }
-  }
-
-  balance > 0
 }
 
 fn shortlist(
@@ -538,22 +403,4 @@ fn read_alike(a: Candidate, b: Candidate, file: [u8], positions: [Size], length:
   shift = b.place.distance_to(a.place, length)
   values_b = b.read(file, positions).cells.map(cell => cell.value())
   values_b == a.read(file, positions.map(at => Size(at + shift))).cells.map(cell => cell.value())
-}
-
-pub fn Candidate.read(self, file: [u8], positions: [Size]) -> Column {
-  claim if succeeds {
-    result.raws.size == positions.size and result.is_read_as(@conversion, @quantity)
-  }
-
-  claim if succeeds and fields.struct_is_right() {
-    every row, at in positions {
-      fields.holds_number(file, at, @place.format, result.raws[row])
-    }
-  }
-
-  Column(fields.decode(file, positions, @place.format), @meaning())
-}
-
-pub fn Candidate.meaning(self) -> Meaning {
-  Meaning { encoding: @place.format.encoding, conversion: @conversion, quantity: @quantity }
 }

@@ -128,22 +128,6 @@ test "a range includes its ends, however they're stored" (low: Hundredths, is_ne
   })
 }
 
-type Lead = Int where 21 <= it <= 70
-
-test "a guess that's too poor to tie with a field costs it nothing" (
-  lead: Lead,
-  byte: u8,
-  is_customary: Bool,
-) {
-  anything = Quantity { name: "anything", role: :measurement, low: -1e10, high: 1e10 }
-  narrow = made_up.candidate(anything, little(0, :uint8).format, :scaled(0))
-  var wide = made_up.candidate(anything, little(0, :int32).format, :scaled(0))
-  wide.fit.points = 100 - lead
-  wide.outage = Outage { position: 0, is_customary }
-  expect doubt_parts([narrow, wide], [byte, 1, 2, 3], Span { start: 0, end: 4 }, 4)[0].fit.points
-    == 100
-}
-
 type Bearing = Int where -60 <= it <= 60
 type Swing = Int where 10 <= it <= 400
 
@@ -187,7 +171,7 @@ test "a guess at a direction that takes in a neighbor's byte costs the neighbor 
   expect not greedy[0].north_crossings.is_empty() and greedy[0].fit.is_conclusive()
 
   neighbor = found[0].filter(each => each.place.phase == 0)
-  expect not neighbor.is_empty() and doubt_missed_north([neighbor, greedy], file, 4)[0] == neighbor
+  expect not neighbor.is_empty() and north.doubt_flips([neighbor, greedy], file, 4)[0] == neighbor
 }
 
 test "a field of 24 bits isn't searched for" {
