@@ -8,6 +8,7 @@ import ./periods { Period, Span }
 import ./pins { Known }
 import ./quantities { Quantity }
 import ./scoring { Fit }
+import ./shortlists
 import ./ties
 import ./trials { Given, Survey }
 
@@ -181,7 +182,7 @@ fn find_fields(
     pinned = known.pins.map(pin => trials.pinned(pin, file, period, span, division))
     sought = quantities.filter(quantity => not known.is_pinned(quantity))
     survey = trials.survey(file, period, span, sought, Given { division, pinned })
-    return survey.shortlisted(file, [division.span()])
+    return shortlists.of(survey, file, [division.span()])
   }
 
   repeating = periods.repeating_span(file, period.length)
@@ -227,7 +228,7 @@ fn find_fields_in(file: [u8], period: Period, span: Span, quantities: [Quantity]
   }
 
   groupings = divisions.map(each => each.span())
-  survey.shortlisted(file, groupings)
+  shortlists.of(survey, file, groupings)
 }
 
 fn combine(survey: Survey) -> List<Sketch> {

@@ -7,7 +7,6 @@ import ./conversions
 import ./fields { Encoding }
 import ./layouts { Division }
 import ./meanings { Meaning }
-import ./misreadings
 import ./north
 import ./periods { Period, Span }
 import ./pins { Pin }
@@ -17,10 +16,6 @@ import ./samples
 import ./scoring { Fit }
 import ./spikes
 import ./turns
-
-// Each quantity keeps this many candidates, and any wholes that its best few may be pieces of.
-const max_candidates = 64
-const likeliest_pieces = 4
 
 // Many spikes can make a true field look glued, so that only counts against it.
 const glued_doubt = 25
@@ -235,58 +230,6 @@ fn count_suspects(raws: [F64], meaning: Meaning) -> Int {
   )
 }
 
-// Keeps each quantity's best candidates, in order. `groupings` are the records of a first guess, in
-// each way that it may be grouped. Candidates that read alike in all of those, as int16 and uint16
-// do for small positive numbers, become one.
-pub fn Survey.shortlisted(self, file: [u8], groupings: [Span]) -> Survey {
-  require not groupings.is_empty()
-  claim if succeeds {
-    identical(result.period, @period) and identical(result.given, @given)
-  }
-
-  length = @period.length
-  var records = groupings[0]
-  for grouping in groupings { records = records.joined(grouping) }
-
-  candidates = north.doubt_flips(@within_limits(file, groupings), file, length).map(all => {
-    checked = all.map(each => misreadings.with_unsampled_outage(each, all, file, records, length))
-    shortlist(misreadings.doubt_parts(checked, file, records, length), file, @span, records, length)
-  })
-
-  Survey { period: @period, span: @span, candidates, given: @given }
-}
-
-// The span may take in some of the header, or leave out good records. So a field that has too many
-// gaps there gets a second count, in the records of each grouping.
-fn Survey.within_limits(self, file: [u8], groupings: [Span]) -> List<List<Candidate>> {
-  length = @period.length
-
-  // A grouping may have passed off the field's bad records as a header or a trailer.
-  recounted = groupings.map(records => records.joined(without_margins(@span, length)))
-  counted = [@span] + recounted
-  lost = @marked.filter(place => {
-    counted.all(span => {
-      raws = fields.decode(file, place.positions(span, length), place.format)
-      scoring.rate_unmistakable_markers(raws) is :too_many
-    })
-  })
-
-  @candidates.map(all => all.filter(each => {
-    // Read in another order or in part, a lost field's markers would pass for readings.
-    lost.all(place => each.place == place or not each.place.overlaps(place, length))
-      and (each.fit.gaps is not :too_many or recounted.any(span => {
-        column = each.read(file, each.place.positions(span, length))
-        scoring.rate_gaps(column) is not :too_many
-      }))
-  }))
-}
-
-// The span's ends are rough, and may take in a little of the header or the trailer.
-fn without_margins(span: Span, length: Size) -> Span {
-  margin = min(2 * length, span.size() / 4)
-  Span { start: span.start + margin, end: span.end - margin }
-}
-
 // Returns a candidate if the conversion makes the trial a plausible reading of the quantity.
 fn try_as(meaning: Meaning, trial: Trial, file: [u8], length: Size) -> Candidate? {
   place = trial.place
@@ -350,57 +293,4 @@ fn steps_between_readings(
   }
 
   starts
-}
-
-fn shortlist(
-  all: [Candidate],
-  file: [u8],
-  span: Span,
-  records: Span,
-  length: Size,
-) -> List<Candidate> {
-  sure = without_margins(span, length)
-  var kept = List<Candidate>()
-  for candidate in all.sorted_by(each => -each.fit.points) {
-    if kept.find_where(better => are_twins(better, candidate, file, records, length)) is some(at) {
-      kept[at] = merge(kept[at], candidate, file, sure, length)
-    } else if kept.size < max_candidates
-        or kept[..likeliest_pieces].any(piece => candidate.is_whole_of(piece, length)) {
-      kept.push(candidate)
-    }
-  }
-
-  kept
-}
-
-// The narrower twin stands for both, since constant bytes beside it prove nothing. But if those
-// bytes change with its markers, they're part of the field.
-fn merge(inner: Candidate, outer: Candidate, file: [u8], span: Span, length: Size) -> Candidate {
-  width = outer.place.format.width()
-  from = outer.place.distance_to(inner.place, length)
-  positions = samples.in_runs(outer.place, span, length)
-  extra = List
-    .filled_by(width, byte => byte)
-    .filter(byte => byte < from or byte >= from + inner.place.format.width())
-  if extra.any(byte => positions.any(at => file[at + byte] != file[positions[0] + byte])) {
-    Candidate { ..outer, twins: inner.twins + [inner.place] }
-  } else {
-    Candidate { ..inner, twins: inner.twins + [outer.place] }
-  }
-}
-
-// `a` has to lie inside `b`. Otherwise its extra bytes might be needed by another field.
-fn are_twins(a: Candidate, b: Candidate, file: [u8], records: Span, length: Size) -> Bool {
-  if a.conversion != b.conversion or not a.place.is_inside(b.place, length) { return false }
-
-  // The sample rules out most pairs cheaply, but it could miss the one record where they differ.
-  read_alike(a, b, file, samples.in_runs(b.place, records, length), length)
-    and read_alike(a, b, file, b.place.positions(records, length), length)
-}
-
-// `positions` are those of `b`.
-fn read_alike(a: Candidate, b: Candidate, file: [u8], positions: [Size], length: Size) -> Bool {
-  shift = b.place.distance_to(a.place, length)
-  values_b = b.read(file, positions).cells.map(cell => cell.value())
-  values_b == a.read(file, positions.map(at => Size(at + shift))).cells.map(cell => cell.value())
 }
