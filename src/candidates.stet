@@ -40,23 +40,6 @@ pub fn Candidate.read(self, file: [u8], positions: [Size]) -> Column {
   Column(fields.decode(file, positions, @place.format), @meaning())
 }
 
-// Returns whether this is a wider number in the piece's bytes, which drifts as smoothly. A piece
-// may have a neighbor's bytes stuck on, and may then pass for a float that's as wide as the whole.
-pub fn Candidate.is_whole_of(self, piece: Candidate, length: Size) -> Bool {
-  if @quantity.role is not :measurement or piece.quantity.role is not :measurement { return false }
-
-  extra = @place.format.width() - piece.place.format.width()
-  is_float = piece.place.format.encoding.kind is :float
-  if not (extra > 0 or (extra == 0 and is_float and @place != piece.place)) { return false }
-
-  // Markers that it takes for spikes show that the piece is a number of its own.
-  misses_markers =
-    @has_spikes and @outage is none and piece.outage?.is_nonfinite_or_customary == true
-  @place.overlaps(piece.place, length)
-    and @fit.roughness() <= 1.25 * piece.fit.roughness() + 0.02
-    and not misses_markers
-}
-
 // `position` is that of the field in one of the outage's records.
 pub data Outage { position: Size, is_nonfinite_or_customary: Bool }
 

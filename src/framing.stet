@@ -10,7 +10,7 @@ import ./columns { Cell, Column }
 import ./layouts { Division, Field, Layout }
 import ./periods { Span }
 import ./pins { Known }
-import ./search { Sketch }
+import ./sketches { Sketch }
 import ./turns
 
 // A value that doesn't belong is a little more telling than one that does.

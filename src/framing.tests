@@ -2,6 +2,7 @@ import random
 import ./layouts { Division }
 import ./made_up { Channel }
 import ./quantities
+import ./search
 
 fn best(file: [u8], wanted: [quantities.Quantity] = made_up.mooring_quantities()) -> List<Layout> {
   frame(file, search.rank(file, wanted)[0])

@@ -13,7 +13,8 @@ import ./pins { Known }
 import ./quantities { Quantity }
 import ./recipes
 import ./report
-import ./search { Sketch }
+import ./search
+import ./sketches { Sketch, is_best_first }
 import ./ties
 
 // The buoy file is never overwritten. Only the table is saved, and not over any file that was read.
@@ -154,7 +155,7 @@ spec fn has_groupings(out: [u8], file: [u8], sketch: Sketch, wanted: [Quantity])
 }
 
 fn print_report(file: [u8], sketches: [Sketch], top: Top, wanted: [Quantity]) {
-  proved require not sketches.is_empty() and search.is_best_first(sketches)
+  proved require not sketches.is_empty() and is_best_first(sketches)
   claim if succeeds { is_reported(file, sketches, top, wanted) }
 
   selection = ties.select(sketches.map(sketch => sketch.points), top)

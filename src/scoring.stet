@@ -25,7 +25,14 @@ pub data Fit { points: Points, behavior: Behavior, is_significant: Bool, gaps: G
 // Returns whether this field alone shows that the file isn't noise.
 pub fn Fit.is_conclusive(self) -> Bool { @is_significant and @points >= min_conclusive_points }
 
-pub fn Fit.roughness(self) -> F64 {
+// A fit may be this many times as rough as another, and still count as being as smooth.
+const max_roughness_ratio = 1.25
+
+pub fn Fit.is_as_smooth_as(self, other: Fit, slack: F64 = 0.0) -> Bool {
+  @roughness() <= max_roughness_ratio * other.roughness() + slack
+}
+
+fn Fit.roughness(self) -> F64 {
   match @behavior {
     :drifts(ratio) => ratio
     :advances(_, _) | :counts | :unclear => 0.0

@@ -1,32 +1,17 @@
 // Combines plausible fields into whole records, and ranks them across the likely record lengths.
-part wholes
-
 import ./candidates { Candidate }
 import ./framing
 import ./layouts { Division }
 import ./periods { Period, Span }
 import ./pins { Known }
 import ./quantities { Quantity }
-import ./scoring { Fit }
 import ./shortlists
-import ./ties
+import ./sketches { Sketch, beam_search, has_pins, is_among, is_best_first, is_kept_or_beaten }
 import ./trials { Given, Survey }
+import ./wholes
 
 pub const max_ranked = 100
-const beam_width = 500
 const first_guess_beam_width = 8
-
-// One logger seldom writes in both byte orders.
-const mixed_order_doubt = 12
-
-// A set of fields that share no byte. It becomes a layout once the header's length is known.
-pub data Sketch {
-  period: Period,
-  span: Span,
-  fields: List<Candidate>,  // the pinned ones, and then at most one for each other quantity
-  points: Int,
-  division: Division? = none,  // if the user gave the header
-}
 
 // Returns the best sketches first, and none at all if nothing fits.
 pub fn rank(file: [u8], quantities: [Quantity], known: Known = Known {}) -> List<Sketch> {
@@ -45,14 +30,14 @@ pub fn rank(file: [u8], quantities: [Quantity], known: Known = Known {}) -> List
   // What's found there is ranked, or a hundred others are as good, unless it echoes a shorter
   // record.
   claim if succeeds {
-    after combine(_) returned sketches {
-      is_dismissed(sketches) or every sketch in sketches { is_kept_or_beaten(sketch, result, 100) }
+    after combine(_) returned guesses {
+      is_dismissed(guesses) or every sketch in guesses { is_kept_or_beaten(sketch, result, 100) }
     }
   }
 
   // Nothing fits only if nothing was found, and what fits has a field that noise wouldn't give.
   claim if succeeds and result.is_empty() {
-    every combine(_) returned sketches { sketches.is_empty() }
+    every combine(_) returned guesses { guesses.is_empty() }
   }
 
   claim if succeeds {
@@ -66,26 +51,26 @@ pub fn rank(file: [u8], quantities: [Quantity], known: Known = Known {}) -> List
 
   var accepted = List<(Survey, Sketch)>(), ranked = List<Sketch>()
   for period in periods_to_try(file, known) {
-    invariant after combine(_) returned sketches {
-      is_dismissed(sketches) or every sketch in sketches { is_among(sketch, ranked) }
+    invariant after combine(_) returned guesses {
+      is_dismissed(guesses) or every sketch in guesses { is_among(sketch, ranked) }
     }
 
     invariant if ranked.is_empty() {
-      accepted.is_empty() and every combine(_) returned sketches { sketches.is_empty() }
+      accepted.is_empty() and every combine(_) returned guesses { guesses.is_empty() }
     }
 
     invariant every sketch in ranked { sketch.keeps(file, known) }
 
     survey = find_fields(file, period, quantities, known)
-    sketches = combine(survey)
-    best = sketches.first() else continue
+    guesses = combine(survey)
+    best = guesses.first() else continue
     if accepted.any(((shorter, its_best)) => is_echo(best, shorter, its_best)) { continue }
 
     accepted.push((survey, best))
-    ranked.extend(sketches)
+    ranked.extend(guesses)
   }
 
-  keep_best(edit ranked, max_ranked)
+  sketches.keep_best(edit ranked, max_ranked)
   ranked
 }
 
@@ -106,59 +91,8 @@ fn periods_to_try(file: [u8], known: Known) -> List<Period> {
   [period]
 }
 
-pub spec fn Sketch.keeps(self, file: [u8], known: Known) -> Bool {
-  length = known.length else return true
-  if known.header is none { return @period.length == length and @division is none }
-
-  @division is some(division)
-    and known.divides_into(file, division)
-    and has_pins(@fields, known, division)
-}
-
-spec fn has_pins(fields: [Candidate], known: Known, division: Division) -> Bool {
-  every pin in known.pins {
-    any field in fields { pin.is_read_by(field) and field.place == pin.place(division) }
-  }
-}
-
-// Whether the sketch has the survey's records, and begins with its pinned fields.
-spec fn Sketch.grows_from(self, survey: Survey) -> Bool {
-  identical(@period, survey.period) and match survey.given {
-    some(given) => @division == given.division
-      and given.pinned.size <= @fields.size
-      and every at, field in given.pinned { identical(@fields[at], field) }
-    none => @division is none
-  }
-}
-
-pub spec fn is_best_first(sketches: [Sketch]) -> Bool {
-  every at in 1..sketches.size { sketches[at - 1].points >= sketches[at].points }
-}
-
-spec fn is_among(sketch: Sketch, sketches: [Sketch]) -> Bool {
-  any each in sketches { identical(each, sketch) }
-}
-
-spec fn is_kept_or_beaten(sketch: Sketch, kept: [Sketch], limit: Int) -> Bool {
-  is_among(sketch, kept)
-    or (kept.size == limit and every each in kept { each.points >= sketch.points })
-}
-
-spec fn is_dismissed(sketches: [Sketch]) -> Bool {
-  any is_echo(longer, _, _) returned true { is_among(longer, sketches) }
-}
-
-spec fn Sketch.is_conclusive(self) -> Bool {
-  any field in @fields { field.fit.is_significant and field.fit.points >= 50 }
-}
-
-fn keep_best(edit sketches: List<Sketch>, limit: Size) {
-  claim sketches.size == min((old sketches).size, limit) and is_best_first(sketches)
-  claim every sketch in old sketches { is_kept_or_beaten(sketch, sketches, limit) }
-  claim every sketch in sketches { is_among(sketch, old sketches) }
-
-  sketches.sort_by(sketch => -sketch.points)
-  sketches.truncate(limit)
+spec fn is_dismissed(guesses: [Sketch]) -> Bool {
+  any is_echo(longer, _, _) returned true { is_among(longer, guesses) }
 }
 
 fn find_fields(
@@ -236,69 +170,12 @@ fn combine(survey: Survey) -> List<Sketch> {
 
   // Weak fields alone could be noise. And a sketch that merely leaves out a field is no alternative
   // to the one that has it.
-  sketches = beam_search(survey, beam_width).filter(sketch => {
+  guesses = beam_search(survey, sketches.beam_width).filter(sketch => {
     sketch.fields.any(field => field.fit.is_conclusive())
       and not survey.candidates.any(all => all.any(each => sketch.has_room_for(each)))
   })
 
-  with_wholes(sketches, survey)
-}
-
-// Gives each quantity in turn one of its candidates, or none. Returns the best sketches first.
-fn beam_search(survey: Survey, width: Size) -> List<Sketch> {
-  claim every sketch in result { sketch.grows_from(survey) }
-
-  var beam: List<Sketch> = [pinned_sketch(survey)]
-  for candidates in survey.candidates {
-    invariant every each in beam { each.grows_from(survey) }
-
-    var next = List<Sketch>()
-    for sketch in beam {
-      invariant every each in next { each.grows_from(survey) }
-
-      for candidate in candidates {
-        if sketch.has_room_for(candidate) { next.push(sketch.plus(candidate)) }
-      }
-
-      next.push(sketch)
-    }
-
-    keep_best(edit next, width)
-    beam = next
-  }
-
-  beam
-}
-
-// Returns the sketch that every other grows from.
-fn pinned_sketch(survey: Survey) -> Sketch {
-  empty = Sketch { period: survey.period, span: survey.span, fields: [], points: 0 }
-  given = survey.given else return empty
-  Sketch {
-    ..empty,
-    fields: given.pinned,
-    points: total_points(given.pinned),
-    division: given.division,
-  }
-}
-
-fn Sketch.has_room_for(self, candidate: Candidate) -> Bool {
-  @fields.all(field => {
-    field.quantity.name != candidate.quantity.name
-      and not field.place.overlaps(candidate.place, @period.length)
-  })
-}
-
-fn Sketch.plus(self, candidate: Candidate) -> Sketch {
-  fields = @fields + [candidate]
-  Sketch { period: @period, span: @span, points: total_points(fields), fields, division: @division }
-}
-
-fn total_points(fields: [Candidate]) -> Int {
-  orders =
-    fields.filter(field => field.place.format.width() > 1).map(field => field.place.format.order)
-  doubt = if orders.has(:little) and orders.has(:big) { mixed_order_doubt } else { 0 }
-  fields.sum(field => field.fit.points) - doubt
+  wholes.with_wholes(guesses, survey)
 }
 
 // Two records in a row look like one of twice the length, which has a spare copy of every field to
@@ -328,7 +205,7 @@ fn is_echo(longer: Sketch, shorter: Survey, shorter_best: Sketch) -> Bool {
 
     if not nearby.is_empty() { echoes += 1 }
     original = nearby.first_where(each => each.conversion == field.conversion) else continue
-    if original.fit.roughness() <= 1.25 * field.fit.roughness() { is_as_smooth = true }
+    if original.fit.is_as_smooth_as(field.fit) { is_as_smooth = true }
   }
 
   // Two like sensors side by side can pass for one in a shorter record, but then it zigzags.

@@ -7,6 +7,7 @@ import ./periods { Span }
 import ./samples
 import ./scoring
 import ./trials { Survey }
+import ./wholes
 
 // Each quantity keeps this many candidates, and any wholes that its best few may be pieces of.
 const max_candidates = 64
@@ -79,7 +80,7 @@ fn shortlist(
     if kept.find_where(better => are_twins(better, candidate, file, records, length)) is some(at) {
       kept[at] = merge(kept[at], candidate, file, sure, length)
     } else if kept.size < max_candidates
-        or kept[..likeliest_pieces].any(piece => candidate.is_whole_of(piece, length)) {
+        or kept[..likeliest_pieces].any(piece => wholes.is_whole_of(candidate, piece, length)) {
       kept.push(candidate)
     }
   }
