@@ -1,43 +1,21 @@
-// A field that the search has found plausible.
+// A field that the search has found plausible, with what it noted for comparing it with others.
 import ./columns { Column }
-import ./conversions { Conversion }
-import ./fields
-import ./meanings { Meaning }
-import ./places { Place }
-import ./quantities { Quantity }
-import ./scoring { Fit }
+import ./findings { Finding }
+import ./scoring { Fit, Points }
 
 pub data Candidate {
-  quantity: Quantity,
-  place: Place,
-  conversion: Conversion,
-  fit: Fit,
-  reach: F64,                           // a bigger step than this is a jump
-  other_conversions: List<Conversion>,  // these are plausible too
-  extent: F64 = 0.0,                    // from its lowest reading to its highest
-  outage: Outage? = none,               // the longest run that isn't readings, or a lone marker
-  north_crossings: List<Size> = [],     // where a direction is, just before it passes north
-  twins: List<Place> = [],              // these give the very same readings
-  has_spikes: Bool = false,
-  credit: Int = 0,  // points that it's given as the whole of a chosen piece
+  finding: Finding,
+  reach: F64,                   // a bigger step than this is a jump
+  extent: F64,                  // from its lowest reading to its highest
+  outage: Outage?,              // the longest run that isn't readings, or a lone marker
+  north_crossings: List<Size>,  // where a direction is, just before it passes north
+  has_spikes: Bool,
 }
 
-pub fn Candidate.meaning(self) -> Meaning {
-  Meaning { encoding: @place.format.encoding, conversion: @conversion, quantity: @quantity }
-}
+pub fn Candidate.points(self) -> Points { @finding.fit.points }
 
-pub fn Candidate.read(self, file: [u8], positions: [Size]) -> Column {
-  claim if succeeds {
-    result.raws.size == positions.size and result.is_read_as(@conversion, @quantity)
-  }
-
-  claim if succeeds and fields.struct_is_right() {
-    every row, at in positions {
-      fields.holds_number(file, at, @place.format, result.raws[row])
-    }
-  }
-
-  Column(fields.decode(file, positions, @place.format), @meaning())
+pub fn Candidate.with_points(self, points: Points) -> Candidate {
+  Candidate { ..self, finding: Finding { ..@finding, fit: Fit { ..@finding.fit, points } } }
 }
 
 // `position` is that of the field in one of the outage's records.

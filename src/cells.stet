@@ -1,26 +1,26 @@
 // How a layout's values are written, both in the report and in an exported table.
-import ./candidates { Candidate }
 import ./columns { Column }
+import ./findings { Finding }
 import ./periods { Span }
 
 // Names a field with its scale or epoch, as in "pressure (assumed x 0.1)".
-pub fn heading(field: Candidate) -> Text {
+pub fn heading(field: Finding) -> Text {
   assumed = if field.conversion.is_given() { "" } else { "assumed " }
   "{field.quantity.name} ({assumed}{field.conversion.title()})"
 }
 
 // Formats the value of a stored number that's a reading.
-pub fn value_text(field: Candidate, raw: F64) -> Text {
+pub fn value_text(field: Finding, raw: F64) -> Text {
   field.conversion.show(raw, field.place.format.encoding)
 }
 
 // Formats a number as it's stored, with no scale.
-pub fn raw_text(field: Candidate, raw: F64) -> Text {
+pub fn raw_text(field: Finding, raw: F64) -> Text {
   if field.place.format.encoding is :float32 { "{F32(raw)}" } else { "{raw}" }
 }
 
 // Returns the cell's reading, or else says why it has none.
-pub fn describe(field: Candidate, column: Column, row: Size) -> Text {
+pub fn describe(field: Finding, column: Column, row: Size) -> Text {
   claim row < column.cells.size and row < column.raws.size and match column.cells[row] {
     :reading(_) => result == field.conversion.show(column.raws[row], field.place.format.encoding)
     :missing => result.starts_with("missing")

@@ -20,7 +20,7 @@ spec fn are_headings(line: [Text], layout: Layout, unknown: [Span], style: Style
 spec fn are_full_headings(line: [Text], layout: Layout, unknown: [Span]) -> Bool {
   line.size == layout.fields.size + unknown.size + 2
     and (every index, field in layout.fields {
-      (name, conversion) = (field.candidate.quantity.name, field.candidate.conversion)
+      (name, conversion) = (field.finding.quantity.name, field.finding.conversion)
       if conversion.is_given() {
         line[1 + index] == "{name} ({conversion.title()})"
       } else {
@@ -35,7 +35,7 @@ spec fn are_full_headings(line: [Text], layout: Layout, unknown: [Span]) -> Bool
 spec fn are_plain_headings(line: [Text], layout: Layout, unknown: [Span]) -> Bool {
   line.size == layout.fields.size + unknown.size + 2
     and line[0] == "record"
-    and (every index, field in layout.fields { line[1 + index] == field.candidate.quantity.name })
+    and (every index, field in layout.fields { line[1 + index] == field.finding.quantity.name })
     and (every index, span in unknown {
       if span.size() == 1 {
         line[1 + layout.fields.size + index] == "unknown_{span.start}"
@@ -54,7 +54,7 @@ spec fn are_distinct(line: [Text]) -> Bool {
 
 spec fn states_assumptions(notes: Str, layout: Layout) -> Bool {
   every field in layout.fields {
-    (name, conversion) = (field.candidate.quantity.name, field.candidate.conversion)
+    (name, conversion) = (field.finding.quantity.name, field.finding.conversion)
     conversion.is_given() or notes.contains("{name} (assumed {conversion.title()})")
   }
 }
@@ -81,10 +81,10 @@ spec fn is_record(
 
 // A cell is empty, unless it's a reading. Then it's the stored number at the field's scale.
 spec fn is_cell(text: Str, field: Field, column: Column, row: Int) -> Bool {
-  conversion = field.candidate.conversion
+  conversion = field.finding.conversion
   0 <= row < column.cells.size == column.raws.size
     and if column.cells[row] is :reading(_) {
-      text == conversion.show(column.raws[row], field.candidate.place.format.encoding)
+      text == conversion.show(column.raws[row], field.finding.place.format.encoding)
     } else {
       text == ""
     }
@@ -98,7 +98,7 @@ fn full_headings(layout: Layout, unknown: [Span]) -> List<Text> {
   claim are_full_headings(result, layout, unknown)
 
   var row: List<Text> = ["record"]
-  for field in layout.fields { row.push(cells.heading(field.candidate)) }
+  for field in layout.fields { row.push(cells.heading(field.finding)) }
   for span in unknown { row.push("unknown {cells.byte_range(span)}") }
   row + ["notes"]
 }
@@ -107,7 +107,7 @@ fn plain_headings(layout: Layout, unknown: [Span]) -> List<Text> {
   claim are_plain_headings(result, layout, unknown)
 
   var row: List<Text> = ["record"]
-  for field in layout.fields { row.push(field.candidate.quantity.name) }
+  for field in layout.fields { row.push(field.finding.quantity.name) }
   for span in unknown { row.push("unknown_{cells.byte_range(span, between: "_")}") }
   row + ["notes"]
 }
@@ -125,10 +125,10 @@ fn with_assumptions(take notes: Text, layout: Layout) -> Text {
   claim states_assumptions(result, layout)
 
   for field in layout.fields {
-    if field.candidate.conversion.is_given() { continue }
+    if field.finding.conversion.is_given() { continue }
 
     if not notes.is_empty() { notes.add("; ") }
-    notes.add(cells.heading(field.candidate))
+    notes.add(cells.heading(field.finding))
   }
 
   notes
@@ -150,12 +150,12 @@ fn record_row(
   for index, field in layout.fields {
     invariant line.size == 1 + index and line[0] == "{row + 1}"
 
-    text = cells.describe(field.candidate, columns[index], row)
+    text = cells.describe(field.finding, columns[index], row)
     if columns[index].cells[row] is :reading(_) {
       line.push(text)
     } else {
       line.push("")
-      notes.push("{field.candidate.quantity.name} {text}")
+      notes.push("{field.finding.quantity.name} {text}")
     }
   }
 

@@ -21,8 +21,8 @@ fn layout_of(sensors: [Sensor], header: Size, records: Size) -> Layout {
   for index, sensor in sensors {
     quantity = Quantity { name: name(index), role: :measurement, low: -1e12, high: 1e12 }
     format = Format { encoding: :int32, order: if sensor.is_big { :big } else { :little } }
-    candidate = made_up.candidate(quantity, format, :scaled(sensor.exponent))
-    placed.push(Field { offset: length + sensor.gap, candidate })
+    finding = made_up.finding(quantity, format, :scaled(sensor.exponent))
+    placed.push(Field { offset: length + sensor.gap, finding })
     length += sensor.gap + 4
   }
 

@@ -5,8 +5,8 @@
 // whether it belongs to the data, and the header ends where the votes turn in favor.
 part fringes, start_times
 
-import ./candidates { Candidate }
 import ./columns { Cell, Column }
+import ./findings { Finding }
 import ./layouts { Division, Field, Layout }
 import ./periods { Span }
 import ./pins { Known }
@@ -22,7 +22,7 @@ const neighbors = 3
 
 // The fields in order of phase, with the columns that they give across the whole file. Occurrences
 // are numbered in the order of their positions, so field `n % fields.size` has occurrence `n`.
-data Cycle { length: Size, fields: List<Candidate>, columns: List<Column> }
+data Cycle { length: Size, fields: List<Finding>, columns: List<Column>, reaches: List<F64> }
 
 // A start for the records at occurrence `first`. Unknown bytes between the last field and the
 // first could be at either end of a record, so it allows headers from `shortest` to `longest`.
@@ -31,7 +31,7 @@ data Start { first: Size, shortest: Size, longest: Size, votes: Int }
 // Returns a layout for each of the best ways to group the sketch's fields into records.
 pub fn frame(file: [u8], sketch: Sketch) -> List<Layout> {
   // There's a layout for each grouping that's chosen, and at least one is.
-  claim if succeeds and sketch.division is none {
+  claim if succeeds and sketch.given is none {
     not result.is_empty()
       and any Cycle.choose(_, _, _, _, _) returned groupings {
         every grouping in groupings {
@@ -41,15 +41,15 @@ pub fn frame(file: [u8], sketch: Sketch) -> List<Layout> {
   }
 
   // The only others are those that leave a start time in the header.
-  claim if succeeds and sketch.division is none {
+  claim if succeeds and sketch.given is none {
     any Cycle.with_start_time(_, _, _, _, _) returned groupings {
       result.map(layout => layout.division.header) == groupings.map(each => each.1)
     }
   }
 
   // Records that the user gave have no other grouping.
-  claim if succeeds and sketch.division is some(given) {
-    result.size == 1 and result[0].division == given and places_fields(result[0], sketch)
+  claim if succeeds and sketch.given is some(given) {
+    result.size == 1 and result[0].division == given.division and places_fields(result[0], sketch)
   }
 
   claim if succeeds {
@@ -65,14 +65,14 @@ pub fn frame(file: [u8], sketch: Sketch) -> List<Layout> {
     every layout in result {
       division = layout.division
       layout.points == sketch.points
-        and (if sketch.division is none { division.length == sketch.period.length })
-        and layout.fields.size == sketch.fields.size
+        and (if sketch.given is none { division.length == sketch.period.length })
+        and layout.fields.size == sketch.fields().size
         and division.header + division.records * division.length + division.trailer == file.size
     }
   }
 
-  if sketch.division is some(given) {
-    layout = as_given(file, sketch, given)
+  if sketch.given is some(given) {
+    layout = as_given(file, sketch, given.division)
     prove every known: Known {
       if sketch.keeps(file, known) { known.is_kept_in(file, layout) }
     } by {
@@ -83,10 +83,11 @@ pub fn frame(file: [u8], sketch: Sketch) -> List<Layout> {
   }
 
   length = sketch.period.length
-  fields = sketch.fields.sorted_by(field => field.place.phase)
+  found = sketch.found.sorted_by(each => each.finding.place.phase)
+  fields = found.map(each => each.finding)
   whole_file = Span { start: 0, end: file.size }
   columns = fields.map(field => field.read(file, field.place.positions(whole_file, length)))
-  cycle = Cycle { length, fields, columns }
+  cycle = Cycle { length, fields, columns, reaches: found.map(each => each.reach) }
 
   middle_row = (sketch.span.start + sketch.span.size() / 2) / length
   var starts = cycle.starts(file, middle_row)
@@ -106,7 +107,7 @@ pub fn frame(file: [u8], sketch: Sketch) -> List<Layout> {
       division: layouts.divide(file.size, header, length, records),
       fields: List.filled_by(fields.size, index => Field {
         offset: cycle.position(start.first + index) - header,
-        candidate: cycle.field(start.first + index),
+        finding: cycle.field(start.first + index),
       }),
       points: sketch.points,
       period: sketch.period,
@@ -119,16 +120,15 @@ pub fn frame(file: [u8], sketch: Sketch) -> List<Layout> {
 
 // Whether each of the sketch's fields is in the layout, where its place in the file puts it.
 pub spec fn places_fields(layout: Layout, sketch: Sketch) -> Bool {
-  every candidate in sketch.fields {
+  every finding in sketch.fields() {
     any field in layout.fields {
-      identical(field.candidate, candidate)
-        and field.offset == layout.division.offset_of(candidate.place)
+      identical(field.finding, finding) and field.offset == layout.division.offset_of(finding.place)
     }
   }
 }
 
 proof fn pins_stay_put(file: [u8], known: Known, sketch: Sketch, layout: Layout) {
-  require sketch.division == layout.division and places_fields(layout, sketch)
+  require sketch.given?.division == layout.division and places_fields(layout, sketch)
   claim if sketch.keeps(file, known) { known.is_kept_in(file, layout) }
 
   // A pin's byte becomes a place in the file, and then an offset again.
@@ -143,10 +143,9 @@ fn as_given(file: [u8], sketch: Sketch, given: Division) -> Layout {
   require given.header + given.records * given.length + given.trailer == file.size
 
   claim result.division == given and result.points == sketch.points
-  claim result.fields.size == sketch.fields.size and places_fields(result, sketch)
+  claim result.fields.size == sketch.fields().size and places_fields(result, sketch)
 
-  fields =
-    sketch.fields.map(candidate => Field { offset: given.offset_of(candidate.place), candidate })
+  fields = sketch.fields().map(finding => Field { offset: given.offset_of(finding.place), finding })
   Layout {
     division: given,
     fields: fields.sorted_by(field => field.offset),
@@ -159,7 +158,9 @@ fn as_given(file: [u8], sketch: Sketch, given: Division) -> Layout {
   }
 }
 
-fn Cycle.field(self, occurrence: Size) -> read Candidate { @fields[occurrence % @fields.size] }
+fn Cycle.field(self, occurrence: Size) -> read Finding { @fields[occurrence % @fields.size] }
+
+fn Cycle.reach(self, occurrence: Size) -> F64 { @reaches[occurrence % @fields.size] }
 
 fn Cycle.position(self, occurrence: Size) -> Size {
   occurrence / @fields.size * @length + @field(occurrence).place.phase
@@ -366,11 +367,11 @@ fn Cycle.vote(self, file: [u8], occurrence: Size, inward: Int) -> Int {
     :missing | :out_of_range => vote_against * weight
     :reading(value) => if field.quantity.role is :measurement {
       is_near = nearby(column, row, inward)
-        .any(other => field.quantity.step(value, other).abs() <= field.reach)
+        .any(other => field.quantity.step(value, other).abs() <= @reach(occurrence))
       if is_near { vote_for } else { vote_against }
     } else {
       match nearby(column, row, inward).first().map(other => F64(inward) * (other - value)) {
-        some(step) if 0.0 < step <= field.reach => -vote_against * weight
+        some(step) if 0.0 < step <= @reach(occurrence) => -vote_against * weight
         some(step) if step != 0.0 => vote_against
         else => 0
       }

@@ -9,7 +9,7 @@ fn best(file: [u8], wanted: [quantities.Quantity] = made_up.mooring_quantities()
 }
 
 fn offsets(layout: Layout) -> Text {
-  layout.fields.map(field => "{field.candidate.quantity.name}@{field.offset}").join(" ")
+  layout.fields.map(field => "{field.finding.quantity.name}@{field.offset}").join(" ")
 }
 
 table Filler | byte: u8? {

@@ -59,7 +59,7 @@ fn Cycle.carry_on(self, file: [u8], clock: Size, inward: Int, lines: Span?) -> S
       match @cell(occurrence) {
         :reading(value) if not is_padding(file, @position(occurrence), @end(occurrence)) => {
           // The readings go on drifting while the sensor is out.
-          reach = @fields[index].reach * (1.0 + F64(gaps[index]) / columns.steps_in_reach)
+          reach = @reaches[index] * (1.0 + F64(gaps[index]) / columns.steps_in_reach)
           if recent[index].any(other => @fields[index].quantity.step(value, other).abs() <= reach) {
             total += vote_for
             recent[index].insert(0, value)

@@ -1,14 +1,14 @@
 // A layout says what every byte of the file is, or that it's unknown.
-import ./candidates { Candidate }
 import ./columns { Column }
 import ./fields
+import ./findings { Finding }
 import ./periods { Period, Span }
 import ./places { Place }
 
-pub data Field { offset: Size, candidate: Candidate }
+pub data Field { offset: Size, finding: Finding }
 
 pub fn Field.span(self) -> Span {
-  Span { start: @offset, end: @offset + @candidate.place.format.width() }
+  Span { start: @offset, end: @offset + @finding.place.format.width() }
 }
 
 // How a file divides into a header, whole records and what's left.
@@ -68,7 +68,7 @@ pub fn Layout.read(self, file: [u8]) -> List<Column> {
     }
 
     positions = List.filled_by(@division.records, row => Size(@record_start(row) + field.offset))
-    columns.push(field.candidate.read(file, positions))
+    columns.push(field.finding.read(file, positions))
   }
 
   columns
@@ -88,20 +88,20 @@ pub spec fn Layout.was_read_into(self, file: [u8], columns: [Column]) -> Bool {
 
 spec fn Layout.is_column_of(self, field: Field, column: Column) -> Bool {
   column.raws.size == @division.records
-    and column.is_read_as(field.candidate.conversion, field.candidate.quantity)
+    and column.is_read_as(field.finding.conversion, field.finding.quantity)
 }
 
 spec fn Layout.stores(self, file: [u8], field: Field, column: Column) -> Bool {
   every row, raw in column.raws {
     at = @division.header + row * @division.length + field.offset
-    fields.holds_number(file, at, field.candidate.place.format, raw)
+    fields.holds_number(file, at, field.finding.place.format, raw)
   }
 }
 
 pub fn Layout.unknown(self) -> List<Span> {
   claim every byte in 0..@division.length {
     covers(result, byte) != any field in @fields {
-      0 <= byte - field.offset < field.candidate.place.format.width()
+      0 <= byte - field.offset < field.finding.place.format.width()
     }
   }
 

@@ -1,8 +1,8 @@
 // Makes up buoy files with known layouts. It packs the bytes itself, without Python's struct.
 import random
-import ./candidates { Candidate }
 import ./conversions { Conversion }
 import ./fields { Encoding, Format }
+import ./findings { Finding }
 import ./places { Place }
 import ./quantities { Quantity }
 import ./scoring { Fit }
@@ -104,14 +104,12 @@ pub fn mooring_quantities() -> List<Quantity> {
 }
 
 // A field as the search might have found it.
-pub fn candidate(quantity: Quantity, format: Format, conversion: Conversion) -> Candidate {
-  Candidate {
+pub fn finding(quantity: Quantity, format: Format, conversion: Conversion) -> Finding {
+  Finding {
     quantity,
     place: Place { phase: 0, format },
     conversion,
     fit: Fit { points: 100, behavior: :counts, is_significant: true },
-    reach: 0.0,
-    other_conversions: [],
   }
 }
 

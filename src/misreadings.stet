@@ -1,9 +1,10 @@
 // Doubts a candidate that's only part of a number, where the whole shows that it misreads a record.
-import ./candidates { Candidate }
+import ./candidates { Candidate, Outage }
 import ./columns
 import ./fields
+import ./findings { Finding }
 import ./periods { Span }
-import ./scoring { Fit }
+import ./scoring
 import ./spikes
 import ./ties
 
@@ -18,13 +19,14 @@ pub fn with_unsampled_outage(
   length: Size,
 ) -> Candidate {
   has_rival = all.any(part => {
-    part.conversion == whole.conversion and part.place.is_part_of(whole.place, length)
+    part.finding.conversion == whole.finding.conversion
+      and part.finding.place.is_part_of(whole.finding.place, length)
   })
 
   if whole.outage is not none or not has_rival { return whole }
 
-  positions = whole.place.positions(records, length)
-  outage = candidates.find_outage(whole.read(file, positions), positions)
+  positions = whole.finding.place.positions(records, length)
+  outage = candidates.find_outage(whole.finding.read(file, positions), positions)
   Candidate { ..whole, outage }
 }
 
@@ -35,35 +37,41 @@ pub fn doubt_parts(all: [Candidate], file: [u8], records: Span, length: Size) ->
   blips = List.filled_by(length, phase => spikes.blips(file, records, phase, length))
   all.filter_map(part => {
     // A guess that's far behind even then is likelier to have caught some of a neighbor's marker.
-    doubted = part.fit.points - part_of_marker_doubt
+    doubted = part.points() - part_of_marker_doubt
     is_misread = all.any(whole => {
-      ties.is_tie(doubted, whole.fit.points)
-        and (misreads_outage(part, whole, file, length)
-          or misreads_spikes(part, whole, file, blips, length))
+      ties.is_tie(doubted, whole.points())
+        and (misreads_outage(part.finding, whole.finding, whole.outage, file, length)
+          or misreads_spikes(part.finding, part.reach, whole.finding, file, blips, length))
     })
 
     if not is_misread { return part }
 
-    points = try scoring.Points.of(doubted)
-    Candidate { ..part, fit: Fit { ..part.fit, points } }
+    part.with_points(try scoring.Points.of(doubted))
   })
 }
 
-fn misreads_outage(part: Candidate, whole: Candidate, file: [u8], length: Size) -> Bool {
-  outage = whole.outage else return false
+fn misreads_outage(
+  part: Finding,
+  whole: Finding,
+  outage: Outage?,
+  file: [u8],
+  length: Size,
+) -> Bool {
+  some(seen) = outage else return false
   if not part.place.is_part_of(whole.place, length) { return false }
 
-  position = outage.position + whole.place.distance_to(part.place, length)
+  position = seen.position + whole.place.distance_to(part.place, length)
   raw = fields.decode(file, [position], part.place.format)[0]
   not columns.is_nonfinite_or_customary(raw, part.place.format.encoding)
-    and (outage.is_nonfinite_or_customary or part.quantity.allows(part.conversion.apply(raw)))
+    and (seen.is_nonfinite_or_customary or part.meaning().is_in_range(raw))
 }
 
-// Returns whether the part usually spikes just where the whole's next byte above it does. `blips`
-// has a list for each phase.
+// Returns whether the part usually spikes just where the whole's next byte above it does. `reach`
+// is the part's, and `blips` has a list for each phase.
 fn misreads_spikes(
-  part: Candidate,
-  whole: Candidate,
+  part: Finding,
+  reach: F64,
+  whole: Finding,
   file: [u8],
   blips: [List<Size>],
   length: Size,
@@ -93,7 +101,7 @@ fn misreads_spikes(
       or columns.is_nonfinite_or_customary(before, part.place.format.encoding)
     if is_marker or not is_reading { continue }
 
-    balance += if part.quantity.step(from, to).abs() > part.reach { 1 } else { -1 }
+    balance += if part.quantity.step(from, to).abs() > reach { 1 } else { -1 }
   }
 
   balance > 0

@@ -4,7 +4,7 @@
 import ./candidates { Candidate }
 import ./columns { Column }
 import ./fields
-import ./scoring { Fit }
+import ./scoring
 
 // A direction passes north if it has this many readings on each side, and steps across.
 const min_beyond_north = 3
@@ -47,32 +47,34 @@ fn is_step_past_north(from: F64, to: F64, turn: F64) -> Bool {
 // which can look smoother than the truth. So that's scored as a flip at the ends of a format is.
 pub fn doubt_flips(found: [List<Candidate>], file: [u8], length: Size) -> List<List<Candidate>> {
   directions = found.flat_map(all => {
-    all.filter(each => not each.north_crossings.is_empty() and each.fit.is_conclusive())
+    all.filter(each => not each.north_crossings.is_empty() and each.finding.fit.is_conclusive())
   })
 
   found.map(all => all.filter_map(guess => {
-    overlapping = directions.filter(each => each.place.overlaps(guess.place, length))
-    direction = overlapping.max_by(each => each.fit.points) else return guess
+    overlapping =
+      directions.filter(each => each.finding.place.overlaps(guess.finding.place, length))
+    direction = overlapping.max_by(each => each.points()) else return guess
     if not flips_at_north(guess, direction, file, length) { return guess }
 
-    points = try scoring.Points.of(min(guess.fit.points, direction.fit.points) - scoring.flip_doubt)
-    Candidate { ..guess, fit: Fit { ..guess.fit, points } }
+    points = min(guess.points(), direction.points()) - scoring.flip_doubt
+    guess.with_points(try scoring.Points.of(points))
   }))
 }
 
 // Returns whether a measurement leaps each time that the direction passes north. A neighbor
 // doesn't, though the guess at the direction may have taken in one of its bytes.
 fn flips_at_north(guess: Candidate, direction: Candidate, file: [u8], length: Size) -> Bool {
-  if guess.quantity.role is not :measurement { return false }
+  field = guess.finding
+  if field.quantity.role is not :measurement { return false }
 
-  shift = direction.place.distance_to(guess.place, length)
+  shift = direction.finding.place.distance_to(field.place, length)
   starts = direction.north_crossings
     .filter_map(at => Size.of(at + shift))
-    .filter(at => at + length + guess.place.format.width() <= file.size)
-  raws = fields.decode(file, starts.flat_map(at => [at, Size(at + length)]), guess.place.format)
+    .filter(at => at + length + field.place.format.width() <= file.size)
+  raws = fields.decode(file, starts.flat_map(at => [at, Size(at + length)]), field.place.format)
   not raws.is_empty() and raws.chunks(2).all(pair => {
-    (from, to) = (guess.conversion.apply(pair[0]), guess.conversion.apply(pair[1]))
+    (from, to) = (field.conversion.apply(pair[0]), field.conversion.apply(pair[1]))
     (to - from).abs() > guess.extent / 4.0
-      and not is_step_past_north(from, to, guess.quantity.turn())
+      and not is_step_past_north(from, to, field.quantity.turn())
   })
 }

@@ -10,10 +10,11 @@ test "a guess at a direction that takes in a neighbor's byte costs the neighbor 
 
   water = made_up.mooring_quantities()[1]
   found = survey_at(file, 4, [water, made_up.wind()]).candidates
-  greedy =
-    found[1].filter(each => each.place == little(1, :uint16) and each.conversion == :scaled(-2))
-  expect not greedy[0].north_crossings.is_empty() and greedy[0].fit.is_conclusive()
+  greedy = found[1].filter(
+    each => each.finding.place == little(1, :uint16) and each.finding.conversion == :scaled(-2)
+  )
+  expect not greedy[0].north_crossings.is_empty() and greedy[0].finding.fit.is_conclusive()
 
-  neighbor = found[0].filter(each => each.place.phase == 0)
+  neighbor = found[0].filter(each => each.finding.place.phase == 0)
   expect not neighbor.is_empty() and doubt_flips([neighbor, greedy], file, 4)[0] == neighbor
 }

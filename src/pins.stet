@@ -1,15 +1,18 @@
 // What the user already knows of the layout. The search is only for the rest.
-import ./candidates { Candidate }
 import ./columns { Column }
 import ./conversions { Conversion }
 import ./epochs { Epoch }
 import ./fields { Format }
+import ./findings { Finding }
 import ./layouts { Division, Layout }
 import ./meanings { Meaning }
-import ./periods { RecordLength }
+import ./periods { Period, RecordLength, Span }
 import ./places { Place }
 import ./quantities { Quantity }
+import ./samples
 import ./scales { Scale }
+import ./scoring
+import ./spikes
 
 // A field that's to be read just as it's given. `byte` counts from the start of a record.
 pub data Pin { quantity: Quantity, byte: Size, format: Format, conversion: Conversion }
@@ -20,6 +23,15 @@ pub data Known {
   trailer: Size? = none,
   pins: List<Pin> = [],
 } where pins.all(pin => pin.byte < (length else 0))
+
+// What the user has settled, by giving a header and any pins.
+pub data Given { division: Division, pinned: List<Finding> }
+
+// Returns whether a field that's searched for may lie here.
+pub fn Given.has_room_at(self, place: Place) -> Bool {
+  @division.offset_of(place) + place.format.width() <= @division.length
+    and not @pinned.any(field => field.place.overlaps(place, @division.length))
+}
 
 pub table Mistake  | message: Str {
   no_header        | "it needs --header"
@@ -64,6 +76,27 @@ pub fn Pin.meaning(self) -> Meaning { meanings.of(@quantity, @format.encoding, @
 pub fn Pin.read(self, file: [u8], division: Division) -> Column {
   positions = @place(division).positions(division.span(), division.length)
   Column(fields.decode(file, positions, @format), @meaning())
+}
+
+// Returns the pin as a field, however badly it fits. `span` is the stretch that's searched.
+pub fn Pin.judge(self, file: [u8], period: Period, span: Span, division: Division) -> Finding {
+  claim if succeeds { @is_read_by(result) and result.place == @place(division) }
+
+  meaning = @meaning()
+  place = @place(division)
+  var fit = scoring.judge_pinned(spikes.sift(@read(file, division)))
+
+  // Whatever would be conclusive if it were found is so when it's pinned, or a recipe mightn't fit.
+  if period.is_peak and not fit.is_conclusive() {
+    raws = fields.decode(file, samples.in_runs(place, span, division.length), @format)
+    if scoring.is_mostly_in_range(raws, meaning)
+        and scoring.judge(spikes.sift(Column(raws, meaning))) is some(found)
+        and found.is_conclusive() {
+      fit = found
+    }
+  }
+
+  Finding { quantity: meaning.quantity, place, conversion: @conversion, fit }
 }
 
 fn parse_pin(text: Str, wanted: [Quantity]) -> Pin {
@@ -137,12 +170,12 @@ pub spec fn Known.is_kept_in(self, file: [u8], layout: Layout) -> Bool {
   layout.division.length == length
     and if @header is not none {
       @divides_into(file, layout.division) and every pin in @pins {
-        any field in layout.fields { field.offset == pin.byte and pin.is_read_by(field.candidate) }
+        any field in layout.fields { field.offset == pin.byte and pin.is_read_by(field.finding) }
       }
     }
 }
 
-pub spec fn Pin.is_read_by(self, field: Candidate) -> Bool {
+pub spec fn Pin.is_read_by(self, field: Finding) -> Bool {
   field.quantity.name == @quantity.name
     and field.place.format == @format
     and identical(field.conversion, @conversion)

@@ -1,6 +1,6 @@
 // Writes a layout as the options that pin it, for other files from the same logger.
-import ./candidates { Candidate }
 import ./fields { Format }
+import ./findings { Finding }
 import ./layouts { Field, Layout }
 import ./pins { Known }
 import ./places { Place }
@@ -15,7 +15,7 @@ pub fn options(layout: Layout, trailer: Size?) -> Text {
 }
 
 fn pin_option(field: Field) -> Text {
-  name = field.candidate.quantity.name
+  name = field.finding.quantity.name
   if name.bytes.all(byte => byte is 'a'..='z' | 'A'..='Z' | '0'..='9' | '_') {
     return "--pin {pin_text(field)}"
   }
@@ -25,7 +25,7 @@ fn pin_option(field: Field) -> Text {
 }
 
 fn pin_text(field: Field) -> Text {
-  found = field.candidate
+  found = field.finding
   "{found.quantity.name}={field.offset},{found.place.format.word()},{found.conversion.words()}"
 }
 
@@ -35,13 +35,13 @@ fn single_quoted(word: Str) -> Text { "'{word.replace("'", `'\''`)}'" }
 // So this tries the recipe on the layout's own file, and says if it doesn't read the same records.
 pub fn warning(file: [u8], layout: Layout, trailer: Size?) -> Text? {
   division = layout.division
-  wanted = layout.fields.map(field => field.candidate.quantity)
+  wanted = layout.fields.map(field => field.finding.quantity)
   var known = Known { length: division.length, header: division.header, trailer }
   for field in layout.fields {
     known.pin(pin_text(field), wanted) catch _ { panic("a layout's fields can be pinned") }
   }
 
-  records = search.rank(file, wanted, known).first()?.division?.records
+  records = search.rank(file, wanted, known).first()?.given?.division.records
     else return "With this recipe, nothing fits this file."
   if records == division.records { return none }
 
@@ -59,7 +59,7 @@ pub fn warning(file: [u8], layout: Layout, trailer: Size?) -> Text? {
 // for.
 pub fn width_warnings(file: [u8], layout: Layout) -> List<Text> {
   layout.fields.filter_map(field => {
-    found = field.candidate
+    found = field.finding
     if found.conversion.is_given() or found.quantity.role is not :measurement { return none }
     if holds_range(found) { return none }
 
@@ -72,7 +72,7 @@ pub fn width_warnings(file: [u8], layout: Layout) -> List<Text> {
   })
 }
 
-fn holds_range(found: Candidate) -> Bool {
+fn holds_range(found: Finding) -> Bool {
   encoding = found.place.format.encoding
   if encoding.kind is :float { return true }
 
@@ -87,8 +87,8 @@ fn holds_range(found: Candidate) -> Bool {
 data Widening { byte: Int, format: Format }
 
 fn widenings(field: Field, layout: Layout) -> List<Widening> {
-  (narrow, length) = (field.candidate.place.format, layout.division.length)
-  pinned = layout.fields.filter(each => each.candidate.conversion.is_given())
+  (narrow, length) = (field.finding.place.format, layout.division.length)
+  pinned = layout.fields.filter(each => each.finding.conversion.is_given())
   fields.all_formats().filter_map(format => {
     extra = format.width() - narrow.width()
     if extra <= 0 or format.encoding is :int64 | :float32 | :float64 { return none }
@@ -98,7 +98,7 @@ fn widenings(field: Field, layout: Layout) -> List<Widening> {
     if layout.is_header_given and not (0 <= byte <= length - format.width()) { return none }
 
     place = Place { phase: (layout.division.header + byte).floor_mod(length), format }
-    if pinned.any(each => each.candidate.place.overlaps(place, length)) { return none }
+    if pinned.any(each => each.finding.place.overlaps(place, length)) { return none }
     Widening { byte, format }
   })
 }
@@ -108,8 +108,8 @@ fn reads_alike(file: [u8], layout: Layout, field: Field, wide: Widening) -> Bool
   starts = List
     .filled_by(layout.division.records, row => layout.record_start(row))
     .filter(start => 0 <= start + wide.byte <= file.size - wide.format.width())
-  found = field.candidate
-  widened = Candidate { ..found, place: Place { ..found.place, format: wide.format } }
+  found = field.finding
+  widened = Finding { ..found, place: Place { ..found.place, format: wide.format } }
   a = found.read(file, starts.map(start => Size(start + field.offset)))
   b = widened.read(file, starts.map(start => Size(start + wide.byte)))
   for row, raw in a.raws {

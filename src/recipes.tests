@@ -12,7 +12,7 @@ fn read_as(conversion: Conversion, format: Format, quantity: Quantity, raw: F64)
 
 fn expect_alike(conversion: Conversion, format: Format, quantity: Quantity, raw: F64) {
   var known = Known { length: 9, header: 0 }
-  field = Field { offset: 1, candidate: made_up.candidate(quantity, format, conversion) }
+  field = Field { offset: 1, finding: made_up.finding(quantity, format, conversion) }
   known.pin(pin_text(field), [quantity])
   pin = known.pins[0]
   expect pin.byte == 1 and pin.format == format

@@ -1,9 +1,9 @@
 // Shows the ranked layouts, with the evidence for each and some sample rows.
 import codec
 import unicode
-import ./candidates { Candidate }
 import ./cells
 import ./columns { Column }
+import ./findings { Finding }
 import ./layouts { Field, Layout }
 import ./periods
 import ./pins { Known }
@@ -147,7 +147,7 @@ fn outline(layout: Layout, quantities: [Quantity]) -> Text {
   text.add(".\n")
 
   absent = quantities.filter(quantity => {
-    not layout.fields.any(field => field.candidate.quantity.name == quantity.name)
+    not layout.fields.any(field => field.finding.quantity.name == quantity.name)
   })
 
   if not absent.is_empty() {
@@ -179,7 +179,7 @@ fn byte_map_lines(layout: Layout) -> List<List<Text>> {
 
   var rows = List<(Size, List<Text>)>()
   for field in layout.fields {
-    found = field.candidate
+    found = field.finding
     rows.push(
       (
         field.offset,
@@ -201,7 +201,7 @@ fn byte_map_lines(layout: Layout) -> List<List<Text>> {
 }
 
 spec fn is_field_line(line: [Text], field: Field) -> Bool {
-  found = field.candidate
+  found = field.finding
   line.size == 4
     and line[0] == cells.byte_range(field.span())
     and line[1] == found.quantity.name
@@ -234,21 +234,21 @@ fn evidence(layout: Layout, columns: [Column]) -> Text {
   }
 
   for index, field in layout.fields {
-    found = field.candidate
+    found = field.finding
     text.add(if found.conversion.is_given() { cells.heading(found) } else { found.quantity.name })
     text.add(": {found.fit.points} points. ")
-    text.add(behavior(field.candidate))
+    text.add(behavior(field.finding))
     if found.credit > 0 {
       text.add(
         "  It's given {found.credit} of those, for drifting as smoothly as a piece of it that scores more.\n"
       )
     }
 
-    if field.candidate.quantity.wraps {
+    if field.finding.quantity.wraps {
       text.add("  It wraps, so its steps are taken the short way round.\n")
     }
 
-    text.add(indented(tally(field.candidate, columns[index]) + alternatives(field, layout)))
+    text.add(indented(tally(field.finding, columns[index]) + alternatives(field, layout)))
   }
 
   text
@@ -265,7 +265,7 @@ fn rounded(step: F64) -> F64 {
   if places <= 15 { step.round_to(places) } else { step }  // `round_to` goes no further.
 }
 
-fn behavior(field: Candidate) -> Text {
+fn behavior(field: Finding) -> Text {
   match field.fit.behavior {
     :advances(forward, step) => {
       unit = if field.quantity.role is :calendar { " s" } else { "" }
@@ -278,7 +278,7 @@ fn behavior(field: Candidate) -> Text {
 }
 
 // Counts the cells of every record, and not just those that the search sampled.
-fn tally(field: Candidate, column: Column) -> Text {
+fn tally(field: Finding, column: Column) -> Text {
   readings = column.stored_readings()
   var text = "{readings.size.with_commas()} in range"
   lowest = readings.min_by(raw => field.conversion.apply(raw))
@@ -302,7 +302,7 @@ fn tally(field: Candidate, column: Column) -> Text {
 }
 
 fn alternatives(field: Field, layout: Layout) -> Text {
-  found = field.candidate
+  found = field.finding
   var text = ""
   if not found.other_conversions.is_empty() {
     text.add("Also plausible: {found.other_conversions.map(other => other.title()).join("; ")}.\n")
@@ -325,7 +325,7 @@ fn sample_rows(file: [u8], layout: Layout, columns: [Column]) -> Text {
   records = layout.division.records
   unknown = layout.unknown()
   var heading: List<Text> = ["record"]
-  heading.append(layout.fields.map(field => field.candidate.quantity.name))
+  heading.append(layout.fields.map(field => field.finding.quantity.name))
   heading.append(unknown.map(span => "unknown {cells.byte_range(span)}"))
 
   var lines: List<List<Text>> = [heading]
@@ -348,13 +348,12 @@ fn sample_row(
   // Its values are all from the record that it's numbered for.
   claim result.size == 1 + layout.fields.size + unknown.size and result[0] == "{row + 1}"
   claim every index, field in layout.fields {
-    index < columns.size
-      and result[1 + index] == cells.describe(field.candidate, columns[index], row)
+    index < columns.size and result[1 + index] == cells.describe(field.finding, columns[index], row)
   }
 
   var line: List<Text> = ["{row + 1}"]
   for index, field in layout.fields {
-    line.push(cells.describe(field.candidate, columns[index], row))
+    line.push(cells.describe(field.finding, columns[index], row))
   }
 
   record = file[layout.record_start(row)..]

@@ -44,7 +44,7 @@ test "a damaged file is reported without a crash, and every byte is accounted fo
 
 fn stated_step(step: F64) -> Text {
   format = fields.Format { encoding: :float64, order: :little }
-  var clock = made_up.candidate(quantities.parse_clock("day=0..366"), format, :scaled(0))
+  var clock = made_up.finding(quantities.parse_clock("day=0..366"), format, :scaled(0))
   clock.fit.behavior = :advances(1.0, step)
   behavior(clock).cut_last(' ').1?.trim_suffix(".\n") else panic("it's a sentence")
 }

@@ -3,11 +3,11 @@ import ./candidates { Candidate }
 import ./framing
 import ./layouts { Division }
 import ./periods { Period, Span }
-import ./pins { Known }
+import ./pins { Given, Known }
 import ./quantities { Quantity }
 import ./shortlists
 import ./sketches { Sketch, beam_search, has_pins, is_among, is_best_first, is_kept_or_beaten }
-import ./trials { Given, Survey }
+import ./trials { Survey }
 import ./wholes
 
 pub const max_ranked = 100
@@ -113,7 +113,7 @@ fn find_fields(
   if known.header is not none {
     division = known.divide(file) else panic("a length is tried only if there are enough records")
     span = span_to_judge(file, period, division)
-    pinned = known.pins.map(pin => trials.pinned(pin, file, period, span, division))
+    pinned = known.pins.map(pin => pin.judge(file, period, span, division))
     sought = quantities.filter(quantity => not known.is_pinned(quantity))
     survey = trials.survey(file, period, span, sought, Given { division, pinned })
     return shortlists.of(survey, file, [division.span()])
@@ -144,7 +144,7 @@ fn span_to_judge(file: [u8], period: Period, division: Division) -> Span {
 
 fn best_points(survey: Survey) -> Int {
   best = beam_search(survey, first_guess_beam_width)[0]
-  if best.fields.any(field => field.fit.is_conclusive()) { best.points } else { 0 }
+  if best.has_conclusive_field() { best.points } else { 0 }
 }
 
 // The survey's span is rough, and may leave out the only records where two formats differ. So
@@ -154,7 +154,7 @@ fn find_fields_in(file: [u8], period: Period, span: Span, quantities: [Quantity]
 
   survey = trials.survey(file, period, span, quantities)
   guess = beam_search(survey, first_guess_beam_width)[0]
-  if guess.fields.is_empty() { return survey }
+  if guess.found.is_empty() { return survey }
 
   divisions = framing.frame(file, guess).map(layout => layout.division)
   if period.is_given and divisions.all(division => division.records < periods.min_records) {
@@ -171,7 +171,7 @@ fn combine(survey: Survey) -> List<Sketch> {
   // Weak fields alone could be noise. And a sketch that merely leaves out a field is no alternative
   // to the one that has it.
   guesses = beam_search(survey, sketches.beam_width).filter(sketch => {
-    sketch.fields.any(field => field.fit.is_conclusive())
+    sketch.has_conclusive_field()
       and not survey.candidates.any(all => all.any(each => sketch.has_room_for(each)))
   })
 
@@ -185,8 +185,8 @@ fn is_echo(longer: Sketch, shorter: Survey, shorter_best: Sketch) -> Bool {
 
   // A guess that explains more is dropped only if the shorter record offers one of its quantities
   // at the same scale.
-  claim if result and longer.fields.size > shorter_best.fields.size {
-    any field in longer.fields { is_offered(field, shorter.candidates.flat_map(all => all)) }
+  claim if result and longer.found.size > shorter_best.found.size {
+    any field in longer.found { is_offered(field, shorter.candidates.flat_map(all => all)) }
   }
 
   length = shorter.period.length
@@ -194,27 +194,29 @@ fn is_echo(longer: Sketch, shorter: Survey, shorter_best: Sketch) -> Bool {
 
   originals = shorter.candidates.flat_map(all => all)
   var echoes = 0, is_as_smooth = false
-  for field in longer.fields {
+  for field in longer.found {
     invariant if is_as_smooth {
-      any each in longer.fields { is_offered(each, originals) }
+      any each in longer.found { is_offered(each, originals) }
     }
 
     nearby = originals.filter(each => {
-      each.quantity.name == field.quantity.name and each.place.overlaps(field.place, length)
+      each.finding.quantity.name == field.finding.quantity.name
+        and each.finding.place.overlaps(field.finding.place, length)
     })
 
     if not nearby.is_empty() { echoes += 1 }
-    original = nearby.first_where(each => each.conversion == field.conversion) else continue
-    if original.fit.is_as_smooth_as(field.fit) { is_as_smooth = true }
+    original =
+      nearby.first_where(each => each.finding.conversion == field.finding.conversion) else continue
+    if original.finding.fit.is_as_smooth_as(field.finding.fit) { is_as_smooth = true }
   }
 
   // Two like sensors side by side can pass for one in a shorter record, but then it zigzags.
-  2 * echoes >= longer.fields.size
-    and (is_as_smooth or longer.fields.size <= shorter_best.fields.size)
+  2 * echoes >= longer.found.size and (is_as_smooth or longer.found.size <= shorter_best.found.size)
 }
 
 spec fn is_offered(field: Candidate, among: [Candidate]) -> Bool {
   any each in among {
-    each.quantity.name == field.quantity.name and each.conversion == field.conversion
+    each.finding.quantity.name == field.finding.quantity.name
+      and each.finding.conversion == field.finding.conversion
   }
 }

@@ -10,7 +10,7 @@ fn measurements(descriptions: [Str]) -> List<Quantity> {
 }
 
 fn places(sketch: Sketch) -> Text {
-  sketch.fields.map(field => "{field.quantity.name}@{field.place.phase}").join(" ")
+  sketch.fields().map(field => "{field.quantity.name}@{field.place.phase}").join(" ")
 }
 
 fn hundredths(middle: F64, seed: Int) -> Channel {
@@ -26,7 +26,7 @@ test "the true fields rank first" {
 test "a quantity that isn't in the file is left out, and gets no copy from a doubled record" {
   wanted = made_up.mooring_quantities() + measurements(["second barometer=950..1050"])
   ranked = rank(made_up.mooring(200), wanted)
-  expect ranked.all(sketch => sketch.period.length == 10) and ranked[0].fields.size == 3
+  expect ranked.all(sketch => sketch.period.length == 10) and ranked[0].fields().size == 3
 }
 
 test "two like sensors are ranked both ways round" {
@@ -96,7 +96,7 @@ fn with_outage(marker: F64, first: Size, count: Size) -> List<u8> {
 
 // Returns how the sketch reads the temperature, and what that gives for every record.
 fn temperatures(file: [u8], sketch: Sketch) -> (Text, List<columns.Cell>)? {
-  field = try sketch.fields.first_where(each => each.quantity.name == "temperature")
+  field = try sketch.fields().first_where(each => each.quantity.name == "temperature")
   positions = field.place.positions(Span { start: 0, end: file.size }, sketch.period.length)
   ("{field.place.format.title()} {field.conversion.title()}", field.read(file, positions).cells)
 }
@@ -133,7 +133,7 @@ test "an outage that's too long for the true field isn't read as temperatures" {
   (first, count) = each((900, 700), (0, 1100), (10, 1980))
   ranked = rank(with_outage(-9999.0, first, count), wide_ranges())
   expect places(ranked[0]) == "time@0 pressure@6"
-  expect ranked.all(sketch => sketch.fields.all(field => field.place.phase is not 4 | 5))
+  expect ranked.all(sketch => sketch.fields().all(field => field.place.phase is not 4 | 5))
 }
 
 test "an outage of the logger's own marker is a gap at any scale, so it can be too long" {
@@ -197,7 +197,7 @@ test "wherever a run of markers is, the first layout has the true readings and n
 
   file = made_up.records(copy channels[turn..] + channels[..turn])
   layout = framing.frame(file, rank(file, wide_ranges())[0])[0]
-  index = layout.fields.find_where(field => field.candidate.quantity.name == "temperature")
+  index = layout.fields.find_where(field => field.finding.quantity.name == "temperature")
     else panic("the temperature wasn't found")
   read = layout.read(file)[index].cells.map(cell => cell.value())
   expect read.map(each => each is none) == degrees.map(each => each is none)
@@ -301,14 +301,14 @@ test "a field that drifts on past the end of a byte is first, and no guess that 
 
   ranked = rank(file, wide_ranges()[..1] + measurements(["current=-350..350"]))
   for sketch in ranked.filter(each => ranked[0].points - each.points <= 10) {
-    field = sketch.fields[1]
+    field = sketch.fields()[1]
     raws = field.read(file, field.place.positions(Span { start: 0, end: file.size }, 8)).raws
     half = 2.0.powi(8 * field.place.format.width() - 1)
     expect columns.steps(raws, turns.never_wraps).all(step => step.abs() < half)
   }
 
   // The low byte with the noise below it needn't flip, and may score the same in hundredths.
-  best = ranked.filter(each => each.points == ranked[0].points).map(each => each.fields[1])
+  best = ranked.filter(each => each.points == ranked[0].points).map(each => each.fields()[1])
   first = best.first_where(field => field.place.phase != (if is_big { 6 } else { 4 }))
     else panic("a guess with noise in it has the most points")
   expect first.conversion == :scaled(0)
@@ -411,7 +411,7 @@ test "the two limits add up to 30% exactly" {
   var channels = copy made_up.mooring_channels(100)[..3]
   for row in 20..40 { channels[2].values[row] = 65_535.0 }
   for row in 60..70 { channels[2].values[row] = F64(row) }
-  expect rank(made_up.records(channels), made_up.mooring_quantities())[0].fields.size == 3
+  expect rank(made_up.records(channels), made_up.mooring_quantities())[0].fields().size == 3
 }
 
 // How a wind may be stored, and what's stored for one degree.
@@ -459,7 +459,7 @@ test "a wind that passes north comes first, and not its bytes in part or at anot
   ])
 
   best = rank(file, wide_ranges()[..2] + [made_up.wind(low)])[0]
-  field = best.fields[2]
+  field = best.fields()[2]
   cells = field.read(
     file,
     field.place.positions(Span { start: 0, end: file.size }, best.period.length),
@@ -483,7 +483,7 @@ test "a given length is tried, though the bytes don't repeat at it" {
   expect rank(file, wanted).is_empty()
 
   best = rank(file, wanted, Known { length: 12 })[0]
-  expect places(best) == "temperature@0" and best.fields[0].conversion == :scaled(-3)
+  expect places(best) == "temperature@0" and best.fields()[0].conversion == :scaled(-3)
 }
 
 test "a given length is the only one that's tried" {
@@ -705,7 +705,7 @@ test "wherever a mooring is, the whole numbers of its position are among the tie
   truth = position.map(channel => channel.values.map(raw => raw / fix.per_degree))
   expect ranked.first_items(10).any(sketch => {
     ranked[0].points - sketch.points <= 10
-      and truth == sketch.fields[1..].map(field => {
+      and truth == sketch.fields()[1..].map(field => {
         field.read(file, field.place.positions(Span { start: 0, end: file.size }, 12)).readings()
       })
   })

@@ -1,6 +1,7 @@
 // Cuts a survey down to the candidates that are worth combining into records.
 import ./candidates { Candidate }
 import ./fields
+import ./findings { Finding }
 import ./misreadings
 import ./north
 import ./periods { Span }
@@ -52,10 +53,12 @@ fn within_limits(survey: Survey, file: [u8], groupings: [Span]) -> List<List<Can
   })
 
   survey.candidates.map(all => all.filter(each => {
+    field = each.finding
+
     // Read in another order or in part, a lost field's markers would pass for readings.
-    lost.all(place => each.place == place or not each.place.overlaps(place, length))
-      and (each.fit.gaps is not :too_many or recounted.any(span => {
-        column = each.read(file, each.place.positions(span, length))
+    lost.all(place => field.place == place or not field.place.overlaps(place, length))
+      and (field.fit.gaps is not :too_many or recounted.any(span => {
+        column = field.read(file, field.place.positions(span, length))
         scoring.rate_gaps(column) is not :too_many
       }))
   }))
@@ -76,8 +79,10 @@ fn shortlist(
 ) -> List<Candidate> {
   sure = without_margins(span, length)
   var kept = List<Candidate>()
-  for candidate in all.sorted_by(each => -each.fit.points) {
-    if kept.find_where(better => are_twins(better, candidate, file, records, length)) is some(at) {
+  for candidate in all.sorted_by(each => -each.points()) {
+    twin =
+      kept.find_where(better => are_twins(better.finding, candidate.finding, file, records, length))
+    if twin is some(at) {
       kept[at] = merge(kept[at], candidate, file, sure, length)
     } else if kept.size < max_candidates
         or kept[..likeliest_pieces].any(piece => wholes.is_whole_of(candidate, piece, length)) {
@@ -91,21 +96,20 @@ fn shortlist(
 // The narrower twin stands for both, since constant bytes beside it prove nothing. But if those
 // bytes change with its markers, they're part of the field.
 fn merge(inner: Candidate, outer: Candidate, file: [u8], span: Span, length: Size) -> Candidate {
-  width = outer.place.format.width()
-  from = outer.place.distance_to(inner.place, length)
-  positions = samples.in_runs(outer.place, span, length)
+  (narrow, wide) = (inner.finding.place, outer.finding.place)
+  from = wide.distance_to(narrow, length)
+  positions = samples.in_runs(wide, span, length)
   extra = List
-    .filled_by(width, byte => byte)
-    .filter(byte => byte < from or byte >= from + inner.place.format.width())
-  if extra.any(byte => positions.any(at => file[at + byte] != file[positions[0] + byte])) {
-    Candidate { ..outer, twins: inner.twins + [inner.place] }
-  } else {
-    Candidate { ..inner, twins: inner.twins + [outer.place] }
-  }
+    .filled_by(wide.format.width(), byte => byte)
+    .filter(byte => byte < from or byte >= from + narrow.format.width())
+  is_wide = extra.any(byte => positions.any(at => file[at + byte] != file[positions[0] + byte]))
+  var merged = if is_wide { outer } else { inner }
+  merged.finding.twins = inner.finding.twins + [if is_wide { narrow } else { wide }]
+  merged
 }
 
 // `a` has to lie inside `b`. Otherwise its extra bytes might be needed by another field.
-fn are_twins(a: Candidate, b: Candidate, file: [u8], records: Span, length: Size) -> Bool {
+fn are_twins(a: Finding, b: Finding, file: [u8], records: Span, length: Size) -> Bool {
   if a.conversion != b.conversion or not a.place.is_inside(b.place, length) { return false }
 
   // The sample rules out most pairs cheaply, but it could miss the one record where they differ.
@@ -114,13 +118,7 @@ fn are_twins(a: Candidate, b: Candidate, file: [u8], records: Span, length: Size
 }
 
 // `positions` are those of `b`.
-fn give_same_readings(
-  a: Candidate,
-  b: Candidate,
-  file: [u8],
-  positions: [Size],
-  length: Size,
-) -> Bool {
+fn give_same_readings(a: Finding, b: Finding, file: [u8], positions: [Size], length: Size) -> Bool {
   shift = b.place.distance_to(a.place, length)
   values_b = b.read(file, positions).cells.map(cell => cell.value())
   values_b == a.read(file, positions.map(at => Size(at + shift))).cells.map(cell => cell.value())

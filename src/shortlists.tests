@@ -6,8 +6,9 @@ fn shortlisted(
   file: [u8],
   length: periods.RecordLength,
   wanted: [Quantity] = made_up.mooring_quantities(),
-) -> List<List<Candidate>> {
+) -> List<List<Finding>> {
   of(survey_at(file, length, wanted), file, [Span { start: 0, end: file.size }]).candidates
+    .map(all => all.map(each => each.finding))
 }
 
 test "the best candidate for each quantity is the true field, even if it wraps round" {
@@ -20,7 +21,7 @@ test "the wrong record length has no candidates" {
   expect shortlisted(made_up.mooring(200), each(5, 9, 11)).all(all => all.is_empty())
 }
 
-fn wide_temperatures(take values: List<F64>) -> List<Candidate> {
+fn wide_temperatures(take values: List<F64>) -> List<Finding> {
   shortlisted(made_up.records([Channel { packing: :little(4), values }]), 4)[1]
 }
 

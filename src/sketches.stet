@@ -1,8 +1,10 @@
 // Combines a survey's candidates into sets of fields that share no byte.
 import ./candidates { Candidate }
+import ./fields { Order }
+import ./findings { Finding }
 import ./layouts { Division }
 import ./periods { Period, Span }
-import ./pins { Known }
+import ./pins { Given, Known }
 import ./trials { Survey }
 
 pub const beam_width = 500
@@ -14,34 +16,42 @@ const mixed_order_doubt = 12
 pub data Sketch {
   period: Period,
   span: Span,
-  fields: List<Candidate>,  // the pinned ones, and then at most one for each other quantity
+  given: Given?,           // if the user gave the header
+  found: List<Candidate>,  // at most one for each quantity that isn't pinned
   points: Int,
-  division: Division? = none,  // if the user gave the header
+}
+
+// Returns the pinned fields, and then those that were found.
+pub fn Sketch.fields(self) -> List<Finding> {
+  found = @found.map(candidate => candidate.finding)
+  if @given is some(given) { given.pinned + found } else { found }
+}
+
+pub fn Sketch.has_conclusive_field(self) -> Bool {
+  claim result == @is_conclusive()
+
+  @found.any(each => each.finding.fit.is_conclusive())
+    or (@given is some(given) and given.pinned.any(field => field.fit.is_conclusive()))
 }
 
 pub spec fn Sketch.keeps(self, file: [u8], known: Known) -> Bool {
   length = known.length else return true
-  if known.header is none { return @period.length == length and @division is none }
+  if known.header is none { return @period.length == length and @given is none }
 
-  @division is some(division)
-    and known.divides_into(file, division)
-    and has_pins(@fields, known, division)
+  @given is some(given)
+    and known.divides_into(file, given.division)
+    and has_pins(given.pinned, known, given.division)
 }
 
-pub spec fn has_pins(fields: [Candidate], known: Known, division: Division) -> Bool {
+pub spec fn has_pins(fields: [Finding], known: Known, division: Division) -> Bool {
   every pin in known.pins {
     any field in fields { pin.is_read_by(field) and field.place == pin.place(division) }
   }
 }
 
-// Whether the sketch has the survey's records, and begins with its pinned fields.
+// Whether the sketch has the survey's records and its pinned fields.
 pub spec fn Sketch.grows_from(self, survey: Survey) -> Bool {
-  identical(@period, survey.period) and match survey.given {
-    some(given) => @division == given.division
-      and given.pinned.size <= @fields.size
-      and every at, field in given.pinned { identical(@fields[at], field) }
-    none => @division is none
-  }
+  identical(@period, survey.period) and identical(@given, survey.given)
 }
 
 pub spec fn is_best_first(sketches: [Sketch]) -> Bool {
@@ -58,7 +68,7 @@ pub spec fn is_kept_or_beaten(sketch: Sketch, kept: [Sketch], limit: Int) -> Boo
 }
 
 pub spec fn Sketch.is_conclusive(self) -> Bool {
-  any field in @fields { field.fit.is_significant and field.fit.points >= 50 }
+  any field in @fields() { field.fit.is_significant and field.fit.points >= 50 }
 }
 
 pub fn keep_best(edit sketches: List<Sketch>, limit: Size) {
@@ -98,31 +108,32 @@ pub fn beam_search(survey: Survey, width: Size) -> List<Sketch> {
 
 // Returns the sketch that every other grows from.
 fn pinned_sketch(survey: Survey) -> Sketch {
-  empty = Sketch { period: survey.period, span: survey.span, fields: [], points: 0 }
-  given = survey.given else return empty
-  Sketch {
-    ..empty,
-    fields: given.pinned,
-    points: total_points(given.pinned),
-    division: given.division,
-  }
+  points = total_points(survey.given, [])
+  Sketch { period: survey.period, span: survey.span, given: survey.given, found: [], points }
 }
 
+// A survey has no candidate for a pin's quantity or in its bytes, so the pins needn't be checked.
 pub fn Sketch.has_room_for(self, candidate: Candidate) -> Bool {
-  @fields.all(field => {
-    field.quantity.name != candidate.quantity.name
-      and not field.place.overlaps(candidate.place, @period.length)
+  @found.all(each => {
+    each.finding.quantity.name != candidate.finding.quantity.name
+      and not each.finding.place.overlaps(candidate.finding.place, @period.length)
   })
 }
 
 fn Sketch.plus(self, candidate: Candidate) -> Sketch {
-  fields = @fields + [candidate]
-  Sketch { period: @period, span: @span, points: total_points(fields), fields, division: @division }
+  found = @found + [candidate]
+  Sketch { period: @period, span: @span, given: @given, points: total_points(@given, found), found }
 }
 
-fn total_points(fields: [Candidate]) -> Int {
-  orders =
-    fields.filter(field => field.place.format.width() > 1).map(field => field.place.format.order)
-  doubt = if orders.has(:little) and orders.has(:big) { mixed_order_doubt } else { 0 }
-  fields.sum(field => field.fit.points) - doubt
+fn total_points(given: Given?, found: [Candidate]) -> Int {
+  var points = found.sum(each => each.points())
+  var formats = found.map(each => each.finding.place.format)
+  if given is some(settled) {
+    points += settled.pinned.sum(field => field.fit.points)
+    formats.append(settled.pinned.map(field => field.place.format))
+  }
+
+  is_mixed =
+    Order.all.all(order => formats.any(format => format.width() > 1 and format.order == order))
+  if is_mixed { points - mixed_order_doubt } else { points }
 }

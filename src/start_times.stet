@@ -56,7 +56,7 @@ fn Cycle.odd_first_time(self, start: Start) -> OddTime? {
 
   // A range may begin just after the start time. Any other time that's out of range is a bad clock.
   lead = times[0] - field.conversion.apply(@raw(clock))
-  if @cell(clock) is not :reading(_) and not (0.0 <= lead <= field.reach) { return none }
+  if @cell(clock) is not :reading(_) and not (0.0 <= lead <= @reach(clock)) { return none }
 
   rows = skipped + 1
   if (lead - F64(rows) * usual).abs() <= tolerance { return none }

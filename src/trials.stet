@@ -5,60 +5,20 @@ import ./carries
 import ./columns { Column }
 import ./conversions
 import ./fields { Encoding }
-import ./layouts { Division }
+import ./findings { Finding }
 import ./meanings { Meaning }
 import ./north
 import ./periods { Period, Span }
-import ./pins { Pin }
+import ./pins { Given }
 import ./places { Place }
 import ./quantities { Quantity }
 import ./samples
-import ./scoring { Fit }
+import ./scoring
 import ./spikes
 import ./turns
 
 // Many spikes can make a true field look glued, so that only counts against it.
 const glued_doubt = 25
-
-// What the user has settled, by giving a header and any pins.
-pub data Given { division: Division, pinned: List<Candidate> }
-
-// Returns whether a field that's searched for may lie here.
-fn Given.has_room_at(self, place: Place) -> Bool {
-  @division.offset_of(place) + place.format.width() <= @division.length
-    and not @pinned.any(field => field.place.overlaps(place, @division.length))
-}
-
-// Returns the pin as a field, however badly it fits. `span` is the stretch that's searched.
-pub fn pinned(pin: Pin, file: [u8], period: Period, span: Span, division: Division) -> Candidate {
-  claim if succeeds {
-    pin.is_read_by(result) and result.place == pin.place(division)
-  }
-
-  meaning = pin.meaning()
-  place = pin.place(division)
-  var fit = scoring.judge_pinned(spikes.sift(pin.read(file, division)))
-
-  // Whatever would be conclusive if it were found is so when it's pinned, or a recipe mightn't fit.
-  if period.is_peak and not fit.is_conclusive() {
-    raws = fields.decode(file, samples.in_runs(place, span, division.length), pin.format)
-    if scoring.is_mostly_in_range(raws, meaning)
-        and scoring.judge(spikes.sift(Column(raws, meaning))) is some(found)
-        and found.is_conclusive() {
-      fit = found
-    }
-  }
-
-  // Only the search for a header needs a field's reach.
-  Candidate {
-    quantity: meaning.quantity,
-    place,
-    conversion: pin.conversion,
-    fit,
-    reach: 0.0,
-    other_conversions: [],
-  }
-}
 
 // What was found at one record length. Until it's shortlisted, some may have too many gaps.
 pub data Survey {
@@ -120,7 +80,9 @@ pub fn survey(
   }
 
   if not period.is_peak {
-    found = found.map(all => all.map(each => checked_by_rank(each, file, span, length)))
+    for edit all in found {
+      for edit each in all { check_by_rank(edit each.finding, file, span, length) }
+    }
   }
 
   Survey { period, span, candidates: found, marked, given }
@@ -128,14 +90,11 @@ pub fn survey(
 
 // If the bytes don't repeat, nothing but the field itself shows that the file isn't noise. A clock
 // is judged by the order of its values already.
-fn checked_by_rank(candidate: Candidate, file: [u8], span: Span, length: Size) -> Candidate {
-  if candidate.quantity.role is not :measurement or not candidate.fit.is_conclusive() {
-    return candidate
-  }
+fn check_by_rank(edit field: Finding, file: [u8], span: Span, length: Size) {
+  if field.quantity.role is not :measurement or not field.fit.is_conclusive() { return }
 
-  readings = candidate.read(file, samples.in_runs(candidate.place, span, length)).readings()
-  is_significant = scoring.drifts_by_rank(readings, candidate.quantity)
-  Candidate { ..candidate, fit: Fit { ..candidate.fit, is_significant } }
+  readings = field.read(file, samples.in_runs(field.place, span, length)).readings()
+  field.fit.is_significant = scoring.drifts_by_rank(readings, field.quantity)
 }
 
 // Returns whether the values are mostly in range at some scale. Most trials end here.
@@ -189,7 +148,11 @@ fn try_sample(meaning: Meaning, trial: Trial, file: [u8], length: Size) -> Sampl
   if (in_runs - elsewhere).pow(2) > 16 * (in_runs + elsewhere) { return :unsettled(meaning) }
 
   found = try_as(meaning, trial, file, length)
-  if found?.fit.gaps is some(:many | :too_many) { :unsettled(meaning) } else { :settled(found) }
+  if found?.finding.fit.gaps is some(:many | :too_many) {
+    :unsettled(meaning)
+  } else {
+    :settled(found)
+  }
 }
 
 // Returns the candidates at one place, having judged any that's unsettled by every record.
@@ -216,9 +179,11 @@ fn settle(
 }
 
 fn with_alternatives(take found: List<Candidate>) -> List<Candidate> {
-  all = found.filter(each => each.fit.gaps is not :too_many).map(each => each.conversion)
+  all = found
+    .filter(each => each.finding.fit.gaps is not :too_many)
+    .map(each => each.finding.conversion)
   for edit candidate in found {
-    candidate.other_conversions = all.filter(other => other != candidate.conversion)
+    candidate.finding.other_conversions = all.filter(other => other != candidate.finding.conversion)
   }
 
   found
@@ -261,12 +226,8 @@ fn try_as(meaning: Meaning, trial: Trial, file: [u8], length: Size) -> Candidate
   outage = candidates.find_outage(column, positions)
   north_crossings = north.find_crossings(positions, column, length)
   Candidate {
-    quantity,
-    place,
-    conversion,
-    fit,
+    finding: Finding { quantity, place, conversion, fit },
     reach,
-    other_conversions: [],
     extent: high - low,
     outage,
     north_crossings,

@@ -27,7 +27,7 @@ test "a customary marker is missing whether its bytes are read as signed or unsi
 
   packing: made_up.Packing = if order is :big { :big(width) } else { :little(width) }
   anything = Quantity { name: "anything", role: :measurement, low: -1e10, high: 1e10 }
-  field = made_up.candidate(anything, Format { encoding, order }, :scaled(0))
+  field = made_up.finding(anything, Format { encoding, order }, :scaled(0))
   file = made_up.records([Channel { packing, values }])
   cells = field.read(file, List.filled_by(120, row => Size(row * width))).cells
   expect cells.map(cell => cell is :missing)
@@ -59,7 +59,8 @@ test "a range includes its ends, however they're stored" (low: Hundredths, is_ne
   positions = place.positions(span, encoding.width)
   trial = Trial { place, positions, raws: fields.decode(file, positions, place.format) }
   expect try_all(quantity, [trial], file, span, encoding.width).any(found => {
-    found.conversion == :scaled(exponent) and found.read(file, positions).readings().size == 100
+    found.finding.conversion == :scaled(exponent)
+      and found.finding.read(file, positions).readings().size == 100
   })
 }
 
@@ -88,6 +89,6 @@ test "a direction scores the same wherever north is" (
       else panic("the wind wasn't found")
   })
 
-  expect (found[0].fit.points - found[1].fit.points).abs() <= 1
+  expect (found[0].points() - found[1].points()).abs() <= 1
   expect found[0].reach.is_near(found[1].reach, 1e-6)
 }
