@@ -188,6 +188,27 @@ pub fn Column.longest_outage(self) -> Size? {
   last
 }
 
+// Returns the positions of the readings that make a wanted step to a reading in the very next
+// record. `positions` has one for each cell.
+pub fn Column.find_steps(
+  self,
+  positions: [Size],
+  length: Size,
+  is_wanted: fn(F64, F64) -> Bool,
+) -> List<Size> {
+  var starts = List<Size>()
+  for row in 1..positions.size {
+    if positions[row] == positions[row - 1] + length
+        and @cells[row - 1] is :reading(from)
+        and @cells[row] is :reading(to)
+        and is_wanted(from, to) {
+      starts.push(positions[row - 1])
+    }
+  }
+
+  starts
+}
+
 // Returns the differences between neighbors, the short way round if they wrap.
 pub fn steps(values: [F64], turn: F64) -> List<F64> {
   claim result.size == max(values.size - 1, 0)

@@ -170,9 +170,7 @@ fn Cycle.end(self, occurrence: Size) -> Size {
   @position(occurrence) + @field(occurrence).place.format.width()
 }
 
-fn Cycle.is_clock(self, occurrence: Size) -> Bool {
-  @field(occurrence).quantity.role is not :measurement
-}
+fn Cycle.is_clock(self, occurrence: Size) -> Bool { @field(occurrence).quantity.is_clock() }
 
 fn Cycle.cell(self, occurrence: Size) -> Cell {
   @columns[occurrence % @fields.size].cells[occurrence / @fields.size]
@@ -385,7 +383,7 @@ fn Cycle.vote(self, file: [u8], occurrence: Size, inward: Int) -> Int {
 // Returns whether an implausible value is held in a run, with no clock to vouch for its record. It
 // mustn't then outvote the readings around it. But if those are held too, it's a header's line.
 fn Cycle.is_clockless_outage(self, file: [u8], occurrence: Size) -> Bool {
-  if @fields.any(field => field.quantity.role is not :measurement) { return false }
+  if @fields.any(field => field.quantity.is_clock()) { return false }
   if @cell(occurrence) is :reading(_) { return false }
   if is_padding(file, @position(occurrence), @end(occurrence)) { return false }
 

@@ -18,8 +18,8 @@ data Fringe {
 // `edge` is where the data would end if every bad clock counted against it. There's no fringe
 // without both a clock and a measurement.
 fn Cycle.fringe(self, file: [u8], edge: Size, inward: Int, middle_row: Size) -> Fringe? {
-  if @fields.all(field => field.quantity.role is not :measurement) { return none }
-  if @fields.all(field => field.quantity.role is :measurement) { return none }
+  if @fields.all(field => field.quantity.is_clock()) { return none }
+  if @fields.all(field => not field.quantity.is_clock()) { return none }
 
   var clock = edge
   while not @is_good_clock(file, clock, inward) {

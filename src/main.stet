@@ -81,26 +81,20 @@ table Outcome  | exit_code: u8 {
 
 type UsageError { message: Text }
 
+fn read_ranges(
+  option: Str,
+  texts: [Text],
+  parse: fn(Str) -> Quantity fails quantities.Mistake,
+) -> List<Quantity> {
+  texts.map(text => parse(text) catch mistake {
+    fail UsageError { message: "{option} {text}: {mistake.message}" }
+  })
+}
+
 fn read_quantities(options: Options) -> List<Quantity> {
-  var wanted = List<Quantity>()
-  for text in options.clocks {
-    wanted.push(quantities.parse_clock(text) catch mistake {
-      fail UsageError { message: "--clock {text}: {mistake.message}" }
-    })
-  }
-
-  for text in options.measurements {
-    wanted.push(quantities.parse_measurement(text) catch mistake {
-      fail UsageError { message: "--measure {text}: {mistake.message}" }
-    })
-  }
-
-  for text in options.directions {
-    wanted.push(quantities.parse_direction(text) catch mistake {
-      fail UsageError { message: "--direction {text}: {mistake.message}" }
-    })
-  }
-
+  wanted = read_ranges("--clock", options.clocks, quantities.parse_clock)
+    + read_ranges("--measure", options.measurements, quantities.parse_measurement)
+    + read_ranges("--direction", options.directions, quantities.parse_direction)
   if wanted.is_empty() {
     fail UsageError { message: "say what the buoy measured, as in --measure temperature=-2..35" }
   }
@@ -229,7 +223,7 @@ fn print_recipe(file: [u8], sketches: [Sketch], pick: Pick, trailer: Size?) {
     fail UsageError { message: "--recipe {pick}: {e.message}" }
   }
 
-  if recipes.warning(file, layout, trailer) is some(text) { io.print_error(text) }
+  if recipes.records_warning(file, layout, trailer) is some(text) { io.print_error(text) }
   for text in recipes.width_warnings(file, layout) { io.print_error(text) }
   io.write_stdout("{recipes.options(layout, trailer)}\n")
 }
@@ -260,7 +254,7 @@ fn run(options: Options) -> Outcome {
   }
 
   claim before save_table(file, layout, _, _, _) { is_as_given(file, layout) }
-  claim before recipes.warning(file, layout, _) { is_as_given(file, layout) }
+  claim before recipes.records_warning(file, layout, _) { is_as_given(file, layout) }
 
   wanted = read_quantities(options)
   known = read_known(options, wanted)

@@ -76,9 +76,7 @@ fn misreads_spikes(
   blips: [List<Size>],
   length: Size,
 ) -> Bool {
-  if part.quantity.role is not :measurement or whole.place.bytes_above(part.place, length) == 0 {
-    return false
-  }
+  if part.quantity.is_clock() or whole.place.bytes_above(part.place, length) == 0 { return false }
 
   format = whole.place.format
   shift = whole.place.distance_to(part.place, length)

@@ -24,16 +24,7 @@ pub fn find_crossings(positions: [Size], column: Column, length: Size) -> List<S
   highest = readings.count(value => value > quantity.high - turn / 4.0)
   if min(lowest, highest) < min_beyond_north { return [] }
 
-  var crossings = List<Size>()
-  for row in 1..positions.size {
-    if positions[row] == positions[row - 1] + length
-        and column.cells[row - 1] is :reading(from)
-        and column.cells[row] is :reading(to)
-        and is_step_past_north(from, to, turn) {
-      crossings.push(positions[row - 1])
-    }
-  }
-
+  crossings = column.find_steps(positions, length, (from, to) => is_step_past_north(from, to, turn))
   copy crossings.first_items(max_north_crossings)
 }
 
@@ -65,7 +56,7 @@ pub fn doubt_flips(found: [List<Candidate>], file: [u8], length: Size) -> List<L
 // doesn't, though the guess at the direction may have taken in one of its bytes.
 fn flips_at_north(guess: Candidate, direction: Candidate, file: [u8], length: Size) -> Bool {
   field = guess.finding
-  if field.quantity.role is not :measurement { return false }
+  if field.quantity.is_clock() { return false }
 
   shift = direction.finding.place.distance_to(field.place, length)
   starts = direction.north_crossings

@@ -14,6 +14,8 @@ pub data Quantity {
   wraps: Bool = false,  // a direction is a measurement whose range is one full turn
 }
 
+pub fn Quantity.is_clock(self) -> Bool { @role is :calendar | :elapsed }
+
 pub fn Quantity.allows(self, value: F64) -> Bool { @low <= value and value <= @high }
 
 pub fn Quantity.turn(self) -> F64 {

@@ -33,7 +33,7 @@ fn single_quoted(word: Str) -> Text { "'{word.replace("'", `'\''`)}'" }
 
 // The search may end the records elsewhere than a given header does, or settle for fewer than 16.
 // So this tries the recipe on the layout's own file, and says if it doesn't read the same records.
-pub fn warning(file: [u8], layout: Layout, trailer: Size?) -> Text? {
+pub fn records_warning(file: [u8], layout: Layout, trailer: Size?) -> Text? {
   division = layout.division
   wanted = layout.fields.map(field => field.finding.quantity)
   var known = Known { length: division.length, header: division.header, trailer }
@@ -60,10 +60,10 @@ pub fn warning(file: [u8], layout: Layout, trailer: Size?) -> Text? {
 pub fn width_warnings(file: [u8], layout: Layout) -> List<Text> {
   layout.fields.filter_map(field => {
     found = field.finding
-    if found.conversion.is_given() or found.quantity.role is not :measurement { return none }
+    if found.conversion.is_given() or found.quantity.is_clock() { return none }
     if holds_range(found) { return none }
 
-    alike = widenings(field, layout).filter(wide => reads_alike(file, layout, field, wide))
+    alike = widenings(field, layout).filter(wide => stores_same_numbers(file, layout, field, wide))
     if alike.is_empty() { return none }
 
     names = alike.map(wide => "{wide.format.word()} at byte {wide.byte}")
@@ -104,7 +104,7 @@ fn widenings(field: Field, layout: Layout) -> List<Widening> {
 }
 
 // Returns whether the two store the same number in each record where either has a reading.
-fn reads_alike(file: [u8], layout: Layout, field: Field, wide: Widening) -> Bool {
+fn stores_same_numbers(file: [u8], layout: Layout, field: Field, wide: Widening) -> Bool {
   starts = List
     .filled_by(layout.division.records, row => layout.record_start(row))
     .filter(start => 0 <= start + wide.byte <= file.size - wide.format.width())

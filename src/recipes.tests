@@ -52,7 +52,11 @@ test "an epoch's pin reads each number as the epoch does" (count: u32) {
 }
 
 fn warning_for(file: [u8]) -> Text? {
-  warning(file, framing.frame(file, search.rank(file, made_up.mooring_quantities())[0])[0], none)
+  records_warning(
+    file,
+    framing.frame(file, search.rank(file, made_up.mooring_quantities())[0])[0],
+    none,
+  )
 }
 
 test "a recipe that doesn't read its layout's records says so" {

@@ -75,7 +75,7 @@ pub fn is_mostly_in_range(raws: [F64], meaning: Meaning) -> Bool {
   for raw in raws {
     value = conversion.apply(raw)
     if quantity.allows(value) {
-      if value.abs() >= tiny or quantity.role is not :measurement { sizable += 1 }
+      if value.abs() >= tiny or quantity.is_clock() { sizable += 1 }
     } else {
       outside += 1
       if is_over(screened_unusable, outside, raws.size) { return false }

@@ -59,7 +59,7 @@ fn without<T: Copy>(items: [T], is_spike: [Bool]) -> List<T> {
 // Returns whether each cell is a spike.
 fn find(column: Column) -> List<Bool> {
   quantity = column.meaning.quantity
-  if quantity.role is not :measurement { return List.filled(column.cells.size, false) }
+  if quantity.is_clock() { return List.filled(column.cells.size, false) }
 
   turn = quantity.turn()
   var readings = column.readings()

@@ -91,7 +91,7 @@ pub fn survey(
 // If the bytes don't repeat, nothing but the field itself shows that the file isn't noise. A clock
 // is judged by the order of its values already.
 fn check_by_rank(edit field: Finding, file: [u8], span: Span, length: Size) {
-  if field.quantity.role is not :measurement or not field.fit.is_conclusive() { return }
+  if field.quantity.is_clock() or not field.fit.is_conclusive() { return }
 
   readings = field.read(file, samples.in_runs(field.place, span, length)).readings()
   field.fit.is_significant = scoring.drifts_by_rank(readings, field.quantity)
@@ -206,7 +206,10 @@ fn try_as(meaning: Meaning, trial: Trial, file: [u8], length: Size) -> Candidate
   column = sifted.without_spikes()
   positions = sifted.other_positions(trial.positions)
   turn = quantity.turn()
-  starts = steps_between_readings(positions, column, length, turn)
+
+  // A step across north is left out, since its bytes change with no carry.
+  starts =
+    column.find_steps(positions, length, (from, to) => not turns.wraps_between(from, to, turn))
   match carries.shape(file, starts, length, place.format) {
     :fragment => return none
     // A rounded float may well have idle low bytes.
@@ -233,25 +236,4 @@ fn try_as(meaning: Meaning, trial: Trial, file: [u8], length: Size) -> Candidate
     north_crossings,
     has_spikes: sifted.has_spikes(),
   }
-}
-
-// Returns the positions of the readings that have another reading in the very next record. A
-// step across north is left out, since its bytes change with no carry.
-fn steps_between_readings(
-  positions: [Size],
-  column: Column,
-  length: Size,
-  turn: F64,
-) -> List<Size> {
-  var starts = List<Size>()
-  for row in 1..positions.size {
-    if positions[row] == positions[row - 1] + length
-        and column.cells[row - 1] is :reading(from)
-        and column.cells[row] is :reading(to)
-        and not turns.wraps_between(from, to, turn) {
-      starts.push(positions[row - 1])
-    }
-  }
-
-  starts
 }

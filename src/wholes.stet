@@ -29,9 +29,7 @@ pub fn is_whole_of(whole: Candidate, piece: Candidate, length: Size) -> Bool {
 // A piece may have a neighbor's bytes stuck on, and may then pass for a float that's as wide as the
 // whole.
 fn is_widening(whole: Finding, piece: Finding, length: Size) -> Bool {
-  if whole.quantity.role is not :measurement or piece.quantity.role is not :measurement {
-    return false
-  }
+  if whole.quantity.is_clock() or piece.quantity.is_clock() { return false }
 
   extra = whole.place.format.width() - piece.place.format.width()
   is_float = piece.place.format.encoding.kind is :float
