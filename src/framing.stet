@@ -6,6 +6,7 @@
 part fringes, start_times
 
 import ./columns { Cell, Column }
+import ./filler
 import ./findings { Finding }
 import ./layouts { Division, Field, Layout }
 import ./periods { Span }
@@ -22,7 +23,13 @@ const neighbors = 3
 
 // The fields in order of phase, with the columns that they give across the whole file. Occurrences
 // are numbered in the order of their positions, so field `n % fields.size` has occurrence `n`.
-data Cycle { length: Size, fields: List<Finding>, columns: List<Column>, reaches: List<F64> }
+data Cycle {
+  file: [u8],
+  length: Size,
+  fields: List<Finding>,
+  columns: List<Column>,
+  reaches: List<F64>,  // a bigger step than its field's is a jump
+}
 
 // A start for the records at occurrence `first`. Unknown bytes between the last field and the
 // first could be at either end of a record, so it allows headers from `shortest` to `longest`.
@@ -33,7 +40,7 @@ pub fn frame(file: [u8], sketch: Sketch) -> List<Layout> {
   // There's a layout for each grouping that's chosen, and at least one is.
   claim if succeeds and sketch.given is none {
     not result.is_empty()
-      and any Cycle.choose(_, _, _, _, _) returned groupings {
+      and any Cycle.choose(_, _, _, _) returned groupings {
         every grouping in groupings {
           any layout in result { layout.division.header == grouping.1 }
         }
@@ -42,7 +49,7 @@ pub fn frame(file: [u8], sketch: Sketch) -> List<Layout> {
 
   // The only others are those that leave a start time in the header.
   claim if succeeds and sketch.given is none {
-    any Cycle.with_start_time(_, _, _, _, _) returned groupings {
+    any Cycle.with_start_time(_, _, _, _) returned groupings {
       result.map(layout => layout.division.header) == groupings.map(each => each.1)
     }
   }
@@ -87,22 +94,22 @@ pub fn frame(file: [u8], sketch: Sketch) -> List<Layout> {
   fields = found.map(each => each.finding)
   whole_file = Span { start: 0, end: file.size }
   columns = fields.map(field => field.read(file, field.place.positions(whole_file, length)))
-  cycle = Cycle { length, fields, columns, reaches: found.map(each => each.reach) }
+  cycle = Cycle { file, length, fields, columns, reaches: found.map(each => each.reach) }
 
   middle_row = (sketch.span.start + sketch.span.size() / 2) / length
-  var starts = cycle.starts(file, middle_row)
-  front = cycle.fringe(file, best_of(starts).first, 1, middle_row)
-  if front is some(fringe) { starts = cycle.starts(file, fringe.inner_row, fringe) }
+  var starts = cycle.starts(middle_row)
+  front = cycle.fringe(best_of(starts).first, 1, middle_row)
+  if front is some(fringe) { starts = cycle.starts(fringe.inner_row, fringe) }
 
-  sure_last = cycle.last_occurrence(file, middle_row)
-  last = match cycle.fringe(file, sure_last, -1, middle_row) {
-    some(fringe) => cycle.last_occurrence(file, fringe.inner_row, fringe)
+  sure_last = cycle.last_occurrence(middle_row)
+  last = match cycle.fringe(sure_last, -1, middle_row) {
+    some(fringe) => cycle.last_occurrence(fringe.inner_row, fringe)
     none => sure_last
   }
 
-  chosen = cycle.choose(file, starts, last, front)
-  cycle.with_start_time(file, chosen, last, front).map(((start, header)) => {
-    records = cycle.count_records(file, start, header, sure_last, last)
+  chosen = cycle.choose(starts, last, front)
+  cycle.with_start_time(chosen, last, front).map(((start, header)) => {
+    records = cycle.count_records(start, header, sure_last, last)
     Layout {
       division: layouts.divide(file.size, header, length, records),
       fields: List.filled_by(fields.size, index => Field {
@@ -170,6 +177,12 @@ fn Cycle.end(self, occurrence: Size) -> Size {
   @position(occurrence) + @field(occurrence).place.format.width()
 }
 
+fn Cycle.bytes(self, occurrence: Size) -> [u8] { @file[@position(occurrence)..@end(occurrence)] }
+
+fn Cycle.is_padding(self, occurrence: Size) -> Bool {
+  filler.pads_field(@file, @position(occurrence), @end(occurrence))
+}
+
 fn Cycle.is_clock(self, occurrence: Size) -> Bool { @field(occurrence).quantity.is_clock() }
 
 fn Cycle.cell(self, occurrence: Size) -> Cell {
@@ -182,16 +195,10 @@ fn Cycle.raw(self, occurrence: Size) -> F64 {
 
 // Walks back from the middle of the data as far as `from`, and returns the best start at each
 // field.
-fn Cycle.starts(
-  self,
-  file: [u8],
-  middle_row: Size,
-  fringe: Fringe? = none,
-  from: Size = 0,
-) -> List<Start> {
+fn Cycle.starts(self, middle_row: Size, fringe: Fringe? = none, from: Size = 0) -> List<Start> {
   var best = List.filled(@fields.size, (Int.min_value(), 0)), total = 0
   for occurrence in reverse from..(middle_row + 1) * @fields.size {
-    total += @vote_near(fringe, file, occurrence, 1)
+    total += @vote_near(fringe, occurrence, 1)
     index = occurrence % @fields.size
     (votes, first) = best[index]
     if total > votes + @toll(first - occurrence) { best[index] = (total, occurrence) }
@@ -206,11 +213,11 @@ fn Cycle.starts(
 }
 
 // Walks on from the middle of the data, and returns the occurrence where the votes peak.
-fn Cycle.last_occurrence(self, file: [u8], middle_row: Size, fringe: Fringe? = none) -> Size {
+fn Cycle.last_occurrence(self, middle_row: Size, fringe: Fringe? = none) -> Size {
   var last = (middle_row + 1) * @fields.size - 1, total = 0, best = 0
   var occurrence = last + 1
-  while @end(occurrence) <= file.size {
-    total += @vote_near(fringe, file, occurrence, -1)
+  while @end(occurrence) <= @file.size {
+    total += @vote_near(fringe, occurrence, -1)
     if total > best + @toll(occurrence - last) {
       best = total
       last = occurrence
@@ -235,22 +242,16 @@ fn best_of(starts: [Start]) -> Start {
 // the end of the data points to one too. If they disagree, the first values may be bad, or the file
 // may have been cut short, so both are returned. So is any that an outage or a bad clock could
 // hide.
-fn Cycle.choose(
-  self,
-  file: [u8],
-  starts: [Start],
-  last: Size,
-  front: Fringe?,
-) -> List<(Start, Size)> {
+fn Cycle.choose(self, starts: [Start], last: Size, front: Fringe?) -> List<(Start, Size)> {
   claim any each in result { each.0 == best_of(starts) }
 
   // No first values are bad enough to hide the grouping that the end of the data points to.
-  claim if @start_by_end(file, starts, last) is some(by_end) { result.has(by_end) }
+  claim if @start_by_end(starts, last) is some(by_end) { result.has(by_end) }
 
   best = best_of(starts)
-  by_end = @start_by_end(file, starts, last)
-  is_hidden = front is some(fringe) and @hides_start(fringe, file)
-  var chosen: List<(Start, Size)> = [(best, @header_by_recurrence(file, best))]
+  by_end = @start_by_end(starts, last)
+  is_hidden = front is some(fringe) and @hides_start(fringe)
+  var chosen: List<(Start, Size)> = [(best, @header_by_recurrence(best))]
   if by_end is some((start, header)) {
     shortfall = start.votes - best.votes
     if start == best {
@@ -264,8 +265,8 @@ fn Cycle.choose(
 
   // A sensor that's out from the start could come first in a record as well as last.
   for start in starts {
-    if @starts_in_outage(file, start, best) and not chosen.any(each => each.0 == start) {
-      chosen.push((start, @header_by_recurrence(file, start)))
+    if @starts_in_outage(start, best) and not chosen.any(each => each.0 == start) {
+      chosen.push((start, @header_by_recurrence(start)))
     }
   }
 
@@ -273,8 +274,8 @@ fn Cycle.choose(
   for start in starts.sorted_by(each => -each.votes) {
     if chosen.any(each => each.0 == start) { continue }
 
-    if is_hidden or @is_rival(fringe, file, start, best, by_end.map(each => each.0)) {
-      chosen.push((start, @header_by_recurrence(file, start)))
+    if is_hidden or @is_rival(fringe, start, best, by_end.map(each => each.0)) {
+      chosen.push((start, @header_by_recurrence(start)))
     }
   }
 
@@ -282,9 +283,9 @@ fn Cycle.choose(
 }
 
 // Returns whether all that `start` adds before the best start could be sensors that are out.
-fn Cycle.starts_in_outage(self, file: [u8], start: Start, best: Start) -> Bool {
+fn Cycle.starts_in_outage(self, start: Start, best: Start) -> Bool {
   for occurrence in start.first..best.first {
-    if not @may_be_out(file, occurrence) { return false }
+    if not @may_be_out(occurrence) { return false }
   }
 
   start.first < best.first
@@ -292,25 +293,24 @@ fn Cycle.starts_in_outage(self, file: [u8], start: Start, best: Start) -> Bool {
 
 // A header's last bytes are seldom a reading either. So it takes a marker that isn't padding, or no
 // reading in the next record.
-fn Cycle.may_be_out(self, file: [u8], occurrence: Size) -> Bool {
+fn Cycle.may_be_out(self, occurrence: Size) -> Bool {
   if @is_clock(occurrence) or @cell(occurrence) is :reading(_) { return false }
 
   next = occurrence + @fields.size
-  (@is_in_file(file, next) and @cell(next) == @cell(occurrence))
-    or (@cell(occurrence) is :missing
-      and not is_padding(file, @position(occurrence), @end(occurrence)))
+  (@is_in_file(next) and @cell(next) == @cell(occurrence))
+    or (@cell(occurrence) is :missing and not @is_padding(occurrence))
 }
 
 // Returns the start that makes the data end on a whole record, with its header's length.
-fn Cycle.start_by_end(self, file: [u8], starts: [Start], last: Size) -> (Start, Size)? {
-  has_trailer = file.size - @end(last) >= 2 * @length
+fn Cycle.start_by_end(self, starts: [Start], last: Size) -> (Start, Size)? {
+  has_trailer = @file.size - @end(last) >= 2 * @length
   if has_trailer {
     start = starts[(last + 1) % @fields.size]
-    return (start, @header_by_recurrence(file, start))
+    return (start, @header_by_recurrence(start))
   }
 
   for start in starts {
-    header = start.longest - (start.longest - file.size).floor_mod(@length)
+    header = start.longest - (start.longest - @file.size).floor_mod(@length)
     if header >= start.shortest { return (start, header) }
   }
 
@@ -318,23 +318,16 @@ fn Cycle.start_by_end(self, file: [u8], starts: [Start], last: Size) -> (Start, 
 }
 
 // Gives the first record any unknown bytes before it that recur in the next, as a sync word does.
-fn Cycle.header_by_recurrence(self, file: [u8], start: Start) -> Size {
+fn Cycle.header_by_recurrence(self, start: Start) -> Size {
   var header = start.longest
-  while header > start.shortest and file[header - 1] == file[header - 1 + @length] { header -= 1 }
+  while header > start.shortest and @file[header - 1] == @file[header - 1 + @length] { header -= 1 }
   header
 }
 
 // Counts the whole records up to the one with the last good value, which is `sure_last`, and then
 // any whose measurements all come by `last`. If exactly one more would end the file, that's a
 // record too, however bad its values are.
-fn Cycle.count_records(
-  self,
-  file: [u8],
-  start: Start,
-  header: Size,
-  sure_last: Size,
-  last: Size,
-) -> Size {
+fn Cycle.count_records(self, start: Start, header: Size, sure_last: Size, last: Size) -> Size {
   var past = last + 1
   while past <= last + @fields.size and @is_clock(past) { past += 1 }
   records = if last > sure_last {
@@ -343,12 +336,12 @@ fn Cycle.count_records(
     (last - start.first) / @fields.size + 1
   }
 
-  is_one_short = header + (records + 1) * @length == file.size
-  if is_one_short { records + 1 } else { min(records, (file.size - header) / @length) }
+  is_one_short = header + (records + 1) * @length == @file.size
+  if is_one_short { records + 1 } else { min(records, (@file.size - header) / @length) }
 }
 
 // `inward` is the direction of the middle of the data, which is 1 or -1.
-fn Cycle.vote(self, file: [u8], occurrence: Size, inward: Int) -> Int {
+fn Cycle.vote(self, occurrence: Size, inward: Int) -> Int {
   field = @field(occurrence)
   column = @columns[occurrence % @fields.size]
   row = occurrence / @fields.size
@@ -359,9 +352,9 @@ fn Cycle.vote(self, file: [u8], occurrence: Size, inward: Int) -> Int {
   vote = match column.cells[row] {
     // Any other marker may just be a word that the header repeats.
     :missing
-      if is_plain_nan(raw, file[@position(occurrence)..@end(occurrence)])
+      if is_plain_nan(raw, @bytes(occurrence))
         or columns.is_customary_marker(raw, field.place.format.encoding) => vote_for
-    :missing | :out_of_range if @is_clockless_outage(file, occurrence) => 0
+    :missing | :out_of_range if @is_clockless_outage(occurrence) => 0
     :missing | :out_of_range => vote_against * weight
     :reading(value) => if field.quantity.role is :measurement {
       is_near = nearby(column, row, inward)
@@ -377,21 +370,21 @@ fn Cycle.vote(self, file: [u8], occurrence: Size, inward: Int) -> Int {
   }
 
   // Padding can pass for a marker or a steady reading, so it never counts in favor.
-  if is_padding(file, @position(occurrence), @end(occurrence)) { min(vote, 0) } else { vote }
+  if @is_padding(occurrence) { min(vote, 0) } else { vote }
 }
 
 // Returns whether an implausible value is held in a run, with no clock to vouch for its record. It
 // mustn't then outvote the readings around it. But if those are held too, it's a header's line.
-fn Cycle.is_clockless_outage(self, file: [u8], occurrence: Size) -> Bool {
+fn Cycle.is_clockless_outage(self, occurrence: Size) -> Bool {
   if @fields.any(field => field.quantity.is_clock()) { return false }
   if @cell(occurrence) is :reading(_) { return false }
-  if is_padding(file, @position(occurrence), @end(occurrence)) { return false }
+  if @is_padding(occurrence) { return false }
 
   others = List.filled_by(@fields.size - 1, index => occurrence + 1 + index)
-  readings = others.filter(other => @is_in_file(file, other) and @cell(other) is :reading(_))
+  readings = others.filter(other => @is_in_file(other) and @cell(other) is :reading(_))
   [-1, 1].any(direction => {
-    @is_stuck(file, occurrence, direction)
-      and (readings.is_empty() or not readings.all(other => @is_stuck(file, other, direction)))
+    @is_stuck(occurrence, direction)
+      and (readings.is_empty() or not readings.all(other => @is_stuck(other, direction)))
   })
 }
 
@@ -410,15 +403,4 @@ fn nearby(column: Column, row: Size, direction: Int) -> List<F64> {
   }
 
   found
-}
-
-fn is_padding(file: [u8], start: Size, end: Size) -> Bool {
-  fill = file[start]
-  if not file[start..end].all(byte => byte == fill) { return false }
-
-  if fill is 0 | ' ' { return true }
-
-  // Any other byte could be a real value or a marker, unless it runs on past the field.
-  runs_on = file.get(start - 1) == fill or file.get(end) == fill
-  runs_on and (end - start > 1 or fill == 255)
 }

@@ -2,6 +2,7 @@
 //
 // Flags, and the high bytes of clocks and measurements, seldom change from one record to the next.
 // So a byte tends to recur exactly one record later.
+import ./filler
 
 pub const min_record_bytes = 2
 pub const max_record_bytes = 512
@@ -181,13 +182,11 @@ fn is_same_later(file: [u8], at: Int, lag: Int) -> Bool {
   0 <= at < file.size - lag and file[at] == file[at + lag]
 }
 
-fn is_padding(row: [u8]) -> Bool { row.all(byte => byte == row[0]) }
-
 // A row that's an exact copy of the next could be a quiet spell, or a pattern that fills a header.
 // So it counts neither way.
 fn is_copied_row(file: [u8], start: Int, length: RecordLength) -> Bool {
   row = file[start..start + length]
-  not is_padding(row) and file[start + length..].starts_with(row)
+  not filler.is_one_repeated_byte(row) and file[start + length..].starts_with(row)
 }
 
 // Rows of padding are left out, since most of a dump of a logger's memory may be blank.
@@ -195,7 +194,7 @@ fn recurrence_by_column(file: [u8], length: RecordLength) -> List<F64> {
   var counts = List.filled(length, 0), rows = 0
   for row in 0..file.size / length - 1 {
     start = row * length
-    if is_padding(file[start..start + length]) { continue }
+    if filler.is_one_repeated_byte(file[start..start + length]) { continue }
 
     rows += 1
     for column in 0..length {

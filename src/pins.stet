@@ -3,6 +3,7 @@ import ./columns { Column }
 import ./conversions { Conversion }
 import ./epochs { Epoch }
 import ./fields { Format }
+import ./filler
 import ./findings { Finding }
 import ./layouts { Division, Layout }
 import ./meanings { Meaning }
@@ -136,7 +137,7 @@ pub fn Known.divide(self, file: [u8]) -> Division? {
   var records = (file.size - (@trailer else 0) - header) / length
   while records >= periods.min_records {
     start = header + (records - 1) * length
-    if not is_blank(file[start..start + length]) {
+    if not filler.is_all_zeros_or_all_ones(file[start..start + length]) {
       return layouts.divide(file.size, header, length, records)
     }
 
@@ -144,10 +145,6 @@ pub fn Known.divide(self, file: [u8]) -> Division? {
   }
 
   none
-}
-
-fn is_blank(record: [u8]) -> Bool {
-  record.all(byte => byte == 0x00) or record.all(byte => byte == 0xff)
 }
 
 // Records begin at the given header, and every whole one before the given trailer is a row, but for

@@ -16,7 +16,6 @@ data OddTime { clock: Size, next: Size }
 // the measurements say that it's no record's.
 fn Cycle.with_start_time(
   self,
-  file: [u8],
   chosen: [(Start, Size)],
   last: Size,
   front: Fringe?,
@@ -24,8 +23,8 @@ fn Cycle.with_start_time(
   claim every each in chosen { result.has(each) }
 
   odd = chosen.filter_map(each => @odd_first_time(each.0)).first() else return copy chosen
-  starts = @starts(file, odd.next / @fields.size + 2, front, from: odd.clock + 1)
-  by_end = @start_by_end(file, starts, last)
+  starts = @starts(odd.next / @fields.size + 2, front, from: odd.clock + 1)
+  by_end = @start_by_end(starts, last)
   var all = copy chosen
   for start in [starts[(last + 1) % @fields.size], best_of(starts)] {
     if all.any(each => each.0.first == start.first) { continue }
@@ -33,11 +32,11 @@ fn Cycle.with_start_time(
     if by_end is some((ending, header)) and ending == start {
       all.push((start, header))
     } else {
-      all.push((start, @header_by_recurrence(file, start)))
+      all.push((start, @header_by_recurrence(start)))
     }
   }
 
-  all.sorted_by(each => not @drops_no_record(file, each.0, chosen[0].0, odd, last))
+  all.sorted_by(each => not @drops_no_record(each.0, chosen[0].0, odd, last))
 }
 
 fn Cycle.odd_first_time(self, start: Start) -> OddTime? {
@@ -76,24 +75,16 @@ fn regular_pace(steps: [F64]) -> (F64, F64)? {
 
 // Returns whether `start` leaves the odd time in the header, and loses nothing by it that `rival`
 // has. With only a clock, nothing can show that.
-fn Cycle.drops_no_record(
-  self,
-  file: [u8],
-  start: Start,
-  rival: Start,
-  odd: OddTime,
-  last: Size,
-) -> Bool {
+fn Cycle.drops_no_record(self, start: Start, rival: Start, odd: OddTime, last: Size) -> Bool {
   if @fields.size == 1 or not (rival.first <= odd.clock < start.first) { return false }
 
   // A marker might be a word of the header's, so markers have to outvote the rest. One that's all
   // ones is just as likely to be padding.
   var votes = 0
   for occurrence in rival.first..start.first {
-    is_blank = file[@position(occurrence)..@end(occurrence)].all(byte => byte == 255)
-    if occurrence == odd.clock or is_blank { continue }
+    if occurrence == odd.clock or filler.is_all_ones(@bytes(occurrence)) { continue }
 
-    vote = @vote(file, occurrence, 1)
+    vote = @vote(occurrence, 1)
     if vote > 0 and @cell(occurrence) is :reading(_) { return false }
     votes += vote
   }
@@ -101,6 +92,6 @@ fn Cycle.drops_no_record(
   // Another grouping also gives up the rival's last values, which may be a sensor that's out.
   is_regrouped = (start.first - rival.first) % @fields.size != 0
   ends_data =
-    (last + 1 - start.first) % @fields.size == 0 and @vote(file, last + 1 - @fields.size, -1) > 0
+    (last + 1 - start.first) % @fields.size == 0 and @vote(last + 1 - @fields.size, -1) > 0
   votes <= 0 and (ends_data or not is_regrouped)
 }
