@@ -35,6 +35,9 @@ data Cycle {
 // first could be at either end of a record, so it allows headers from `shortest` to `longest`.
 data Start { first: Size, shortest: Size, longest: Size, votes: Int }
 
+// One way to group the fields into records, with the length of header that it settles on.
+data Grouping { start: Start, header: Size }
+
 // Returns a layout for each of the best ways to group the sketch's fields into records.
 pub fn frame(file: [u8], sketch: Sketch) -> List<Layout> {
   // There's a layout for each grouping that's chosen, and at least one is.
@@ -42,15 +45,16 @@ pub fn frame(file: [u8], sketch: Sketch) -> List<Layout> {
     not result.is_empty()
       and any Cycle.choose(_, _, _, _) returned groupings {
         every grouping in groupings {
-          any layout in result { layout.division.header == grouping.1 }
+          any layout in result { layout.division.header == grouping.header }
         }
       }
   }
 
-  // The only others are those that leave a start time in the header.
+  // The only others are those that `with_start_time` adds to them.
   claim if succeeds and sketch.given is none {
-    any Cycle.with_start_time(_, _, _, _) returned groupings {
-      result.map(layout => layout.division.header) == groupings.map(each => each.1)
+    any Cycle.with_start_time(_, passed, _, _) returned groupings {
+      (any Cycle.choose(_, _, _, _) returned likeliest { likeliest == passed })
+        and result.map(layout => layout.division.header) == groupings.map(each => each.header)
     }
   }
 
@@ -108,8 +112,9 @@ pub fn frame(file: [u8], sketch: Sketch) -> List<Layout> {
   }
 
   chosen = cycle.choose(starts, last, front)
-  cycle.with_start_time(chosen, last, front).map(((start, header)) => {
-    records = cycle.count_records(start, header, sure_last, last)
+  cycle.with_start_time(chosen, last, front).map(grouping => {
+    Grouping { start, header } = grouping
+    records = cycle.count_records(grouping, sure_last, last)
     Layout {
       division: layouts.divide(file.size, header, length, records),
       fields: List.filled_by(fields.size, index => Field {
@@ -196,7 +201,9 @@ fn Cycle.raw(self, occurrence: Size) -> F64 {
 // Walks back from the middle of the data as far as `from`, and returns the best start at each
 // field.
 fn Cycle.starts(self, middle_row: Size, fringe: Fringe? = none, from: Size = 0) -> List<Start> {
-  var best = List.filled(@fields.size, (Int.min_value(), 0)), total = 0
+  claim every start in result { start.first >= from }
+
+  var best = List.filled(@fields.size, (Int.min_value(), from)), total = 0
   for occurrence in reverse from..(middle_row + 1) * @fields.size {
     total += @vote_near(fringe, occurrence, 1)
     index = occurrence % @fields.size
@@ -238,48 +245,45 @@ fn best_of(starts: [Start]) -> Start {
   starts.max_by(start => (start.votes, start.first)) else panic("a sketch has a field")
 }
 
-// Returns the likeliest starts, each with its header's length. The first values point to one, and
-// the end of the data points to one too. If they disagree, the first values may be bad, or the file
-// may have been cut short, so both are returned. So is any that an outage or a bad clock could
-// hide.
-fn Cycle.choose(self, starts: [Start], last: Size, front: Fringe?) -> List<(Start, Size)> {
-  claim any each in result { each.0 == best_of(starts) }
+// Returns the likeliest groupings. The first values point to one, and the end of the data points to
+// one too. If they disagree, the first values may be bad, or the file may have been cut short, so
+// both are returned. So is any that an outage or a bad clock could hide.
+fn Cycle.choose(self, starts: [Start], last: Size, front: Fringe?) -> List<Grouping> {
+  claim any each in result { each.start == best_of(starts) }
 
   // No first values are bad enough to hide the grouping that the end of the data points to.
-  claim if @start_by_end(starts, last) is some(by_end) { result.has(by_end) }
+  claim if @grouping_by_end(starts, last) is some(by_end) { result.has(by_end) }
 
   best = best_of(starts)
-  by_end = @start_by_end(starts, last)
+  by_end = @grouping_by_end(starts, last)
   is_hidden = front is some(fringe) and @hides_start(fringe)
-  var chosen: List<(Start, Size)> = [(best, @header_by_recurrence(best))]
-  if by_end is some((start, header)) {
+  var chosen: List<Start> = [best]
+  if by_end?.start is some(start) and start != best {
     shortfall = start.votes - best.votes
-    if start == best {
-      chosen = [(start, header)]
-    } else if shortfall > vote_against or is_hidden {
-      chosen.insert(0, (start, header))
-    } else {
-      chosen.push((start, header))
-    }
+    if shortfall > vote_against or is_hidden { chosen.insert(0, start) } else { chosen.push(start) }
   }
 
   // A sensor that's out from the start could come first in a record as well as last.
   for start in starts {
-    if @starts_in_outage(start, best) and not chosen.any(each => each.0 == start) {
-      chosen.push((start, @header_by_recurrence(start)))
+    if @starts_in_outage(start, best) { chosen.push_unique(start) }
+  }
+
+  if front is some(fringe) {
+    for start in starts.sorted_by(each => -each.votes) {
+      if chosen.has(start) { continue }
+
+      if is_hidden or @is_rival(fringe, start, best, by_end?.start) { chosen.push(start) }
     }
   }
 
-  some(fringe) = front else return chosen
-  for start in starts.sorted_by(each => -each.votes) {
-    if chosen.any(each => each.0 == start) { continue }
+  chosen.map(start => @grouping_at(start, by_end))
+}
 
-    if is_hidden or @is_rival(fringe, start, best, by_end.map(each => each.0)) {
-      chosen.push((start, @header_by_recurrence(start)))
-    }
-  }
-
-  chosen
+// The end of the data settles the header of the start that it points to. Any other start's is
+// settled by what recurs.
+fn Cycle.grouping_at(self, start: Start, by_end: Grouping?) -> Grouping {
+  if by_end is some(grouping) and grouping.start == start { return grouping }
+  @grouping_by_recurrence(start)
 }
 
 // Returns whether all that `start` adds before the best start could be sensors that are out.
@@ -301,33 +305,33 @@ fn Cycle.may_be_out(self, occurrence: Size) -> Bool {
     or (@cell(occurrence) is :missing and not @is_padding(occurrence))
 }
 
-// Returns the start that makes the data end on a whole record, with its header's length.
-fn Cycle.start_by_end(self, starts: [Start], last: Size) -> (Start, Size)? {
+// Returns the grouping that makes the data end on a whole record.
+fn Cycle.grouping_by_end(self, starts: [Start], last: Size) -> Grouping? {
   has_trailer = @file.size - @end(last) >= 2 * @length
   if has_trailer {
-    start = starts[(last + 1) % @fields.size]
-    return (start, @header_by_recurrence(start))
+    return @grouping_by_recurrence(starts[(last + 1) % @fields.size])
   }
 
   for start in starts {
     header = start.longest - (start.longest - @file.size).floor_mod(@length)
-    if header >= start.shortest { return (start, header) }
+    if header >= start.shortest { return Grouping { start, header } }
   }
 
   none
 }
 
 // Gives the first record any unknown bytes before it that recur in the next, as a sync word does.
-fn Cycle.header_by_recurrence(self, start: Start) -> Size {
+fn Cycle.grouping_by_recurrence(self, start: Start) -> Grouping {
   var header = start.longest
   while header > start.shortest and @file[header - 1] == @file[header - 1 + @length] { header -= 1 }
-  header
+  Grouping { start, header }
 }
 
 // Counts the whole records up to the one with the last good value, which is `sure_last`, and then
 // any whose measurements all come by `last`. If exactly one more would end the file, that's a
 // record too, however bad its values are.
-fn Cycle.count_records(self, start: Start, header: Size, sure_last: Size, last: Size) -> Size {
+fn Cycle.count_records(self, grouping: Grouping, sure_last: Size, last: Size) -> Size {
+  Grouping { start, header } = grouping
   var past = last + 1
   while past <= last + @fields.size and @is_clock(past) { past += 1 }
   records = if last > sure_last {
@@ -348,7 +352,7 @@ fn Cycle.vote(self, occurrence: Size, inward: Int) -> Int {
   raw = column.raws[row]
 
   // A clock is so much harder to match by chance that it outvotes the rest of its record.
-  weight = if field.quantity.role is :measurement { 1 } else { @fields.size }
+  weight = if field.quantity.is_clock() { @fields.size } else { 1 }
   vote = match column.cells[row] {
     // Any other marker may just be a word that the header repeats.
     :missing

@@ -12,31 +12,31 @@ const min_pace_steps = 8
 // A first time that's out of step, and the occurrence of the time that follows it.
 data OddTime { clock: Size, next: Size }
 
-// Adds the starts that leave the first time in the header, if it's out of step. They go first if
+// Adds the groupings that leave the first time in the header, if it's out of step. They go first if
 // the measurements say that it's no record's.
-fn Cycle.with_start_time(
-  self,
-  chosen: [(Start, Size)],
-  last: Size,
-  front: Fringe?,
-) -> List<(Start, Size)> {
+fn Cycle.with_start_time(self, chosen: [Grouping], last: Size, front: Fringe?) -> List<Grouping> {
   claim every each in chosen { result.has(each) }
 
-  odd = chosen.filter_map(each => @odd_first_time(each.0)).first() else return copy chosen
+  // Any other starts after a time that's out of step.
+  claim every each in result {
+    chosen.has(each) or (@odd_time_in(chosen) is some(time) and each.start.first > time.clock)
+  }
+
+  odd = @odd_time_in(chosen) else return copy chosen
   starts = @starts(odd.next / @fields.size + 2, front, from: odd.clock + 1)
-  by_end = @start_by_end(starts, last)
+  by_end = @grouping_by_end(starts, last)
   var all = copy chosen
   for start in [starts[(last + 1) % @fields.size], best_of(starts)] {
-    if all.any(each => each.0.first == start.first) { continue }
-
-    if by_end is some((ending, header)) and ending == start {
-      all.push((start, header))
-    } else {
-      all.push((start, @header_by_recurrence(start)))
+    if not all.any(each => each.start.first == start.first) {
+      all.push(@grouping_at(start, by_end))
     }
   }
 
-  all.sorted_by(each => not @drops_no_record(each.0, chosen[0].0, odd, last))
+  all.sorted_by(each => not @drops_no_record(each.start, chosen[0].start, odd, last))
+}
+
+fn Cycle.odd_time_in(self, groupings: [Grouping]) -> OddTime? {
+  groupings.filter_map(each => @odd_first_time(each.start)).first()
 }
 
 fn Cycle.odd_first_time(self, start: Start) -> OddTime? {
