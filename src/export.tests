@@ -42,7 +42,7 @@ fn file_of(sensors: [Sensor], header: Size, records: Size) -> List<u8> {
   for row in 0..records {
     for sensor in sensors {
       file.append(List.filled(sensor.gap, u8(0xa0 + row)))
-      packing: made_up.Packing = if sensor.is_big { :big(4) } else { :little(4) }
+      packing = made_up.Packing.little(4).big_if(sensor.is_big)
       file.append(made_up.pack(packing, F64(stored(sensor, row))))
     }
   }

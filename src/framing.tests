@@ -1,6 +1,6 @@
 import random
 import ./layouts { Division }
-import ./made_up { Channel }
+import ./made_up { Channel, Rotation }
 import ./quantities
 import ./search
 
@@ -205,7 +205,6 @@ type Fault = unset | wrong_date | early | zero | all_ones | stuck | garbage
 type Ends = first | last | both
 type Tail = whole | cut_short | blank | text
 type Few = Size where 1 <= it <= 6
-type Turn = Size where it < 3
 
 fn bad_time(fault: Fault, row: Size, seed: Int) -> F64 {
   match fault {
@@ -224,7 +223,7 @@ test "whatever is wrong with the clock at either end, each record is found with 
   fault: Fault,
   ends: Ends,
   count: Few,
-  turn: Turn,
+  rotation: Rotation,
   is_big: Bool,
   header: Filler?,
   tail: Tail,
@@ -233,10 +232,7 @@ test "whatever is wrong with the clock at either end, each record is found with 
 ) {
   set_time_limit(120s)
 
-  var channels = made_up.mooring_channels(160)[..3].map(channel => {
-    :little(width) = channel.packing else panic("the mooring is little-endian")
-    if is_big { Channel { ..channel, packing: :big(width) } } else { channel }
-  })
+  var channels = copy made_up.mooring_channels(160)[..3]
 
   for row in 0..count {
     if ends is not :last { channels[0].values[row] = bad_time(fault, row, seed) }
@@ -246,17 +242,17 @@ test "whatever is wrong with the clock at either end, each record is found with 
   }
 
   // The clock may be first in the record, last or in the middle.
-  channels = copy channels[turn..] + channels[..turn]
+  channels = made_up.rotated(channels, rotation)
   grouping = [
     "time@0 temperature@4 pressure@6",
     "temperature@0 pressure@2 time@4",
     "pressure@0 time@2 temperature@6",
-  ][turn]
+  ][rotation]
 
   // A last byte that isn't padding marks the header's end. Without it, a clock of zeros in a file
   // that's cut just after a clock has the very bytes of a sound file with the time last.
   start = header.map(kind => filler(kind, 31) + ['\n']) else []
-  var file = start + made_up.records(channels)
+  var file = start + made_up.records(channels, is_big)
   match tail {
     :whole => {}
     :cut_short => file.truncate(file.size - cut)
@@ -399,7 +395,7 @@ test "a direction carries on across north, into records at either end with no go
 ) {
   // It passes north just inside the first few records, and the last few.
   degrees = List.filled_by(100, row => F64(2 * (min(row, 99 - row) - count) + 1))
-  var clock = Channel { packing: :little(4), values: made_up.ticking(100) }
+  var clock = made_up.clock(100)
   for row in 0..count {
     clock.values[row] = bad_time(:unset, row, 1)
     clock.values[99 - row] = bad_time(:unset, 99 - row, 1)
@@ -433,6 +429,7 @@ table Lead | seconds: Int {
 
 // What a header may have after its start time.
 type Rest = words | zeros | blank | text
+type RowsBetween = Size where it < 3
 type Ending = whole | checksum | short_checksum | blank | text
 
 fn rest_of_header(rest: Rest, size: Size) -> List<u8> {
@@ -456,21 +453,21 @@ fn trailer(ending: Ending) -> List<u8> {
 }
 
 // The clock may be first in the record, last or in the middle, and may be a few seconds late.
-fn timed_channels(turn: Turn, jitters: Bool, first: Int? = none) -> List<Channel> {
+fn timed_channels(rotation: Rotation, jitters: Bool, first: Int? = none) -> List<Channel> {
   var channels = copy made_up.mooring_channels(100)[..3]
   if jitters {
     for row, edit time in channels[0].values { time += F64(row * row % 3) }
   }
 
   if first is some(time) { channels[0].values[0] = F64(time) }
-  channels[turn..] + channels[..turn]
+  made_up.rotated(channels, rotation)
 }
 
 test "a start time in the header never hides the true records, or puts others before them" (
   lead: Lead,
   rest: Rest,
-  rows_between: Turn,
-  turn: Turn,
+  rows_between: RowsBetween,
+  rotation: Rotation,
   jitters: Bool,
   header: Filler?,
   ending: Ending,
@@ -480,8 +477,8 @@ test "a start time in the header never hides the true records, or puts others be
 
   // It lies just where a record's time would, or it would be like any other word of a header.
   before = header.map(kind => filler(kind, 33)) else []
-  after = rest_of_header(rest, [4, 0, 2][turn] + 8 * rows_between)
-  data = made_up.records(timed_channels(turn, jitters)) + trailer(ending)
+  after = rest_of_header(rest, [4, 0, 2][rotation] + 8 * rows_between)
+  data = made_up.records(timed_channels(rotation, jitters)) + trailer(ending)
   truth = Division {
     header: before.size + 4 + after.size,
     length: 8,
@@ -503,7 +500,7 @@ test "a start time in the header never hides the true records, or puts others be
 
 test "a real first record that's out of step is kept, and is also shown as header" (
   lead: Lead,
-  turn: Turn,
+  rotation: Rotation,
   jitters: Bool,
   header: Filler?,
   ending: Ending,
@@ -511,7 +508,7 @@ test "a real first record that's out of step is kept, and is also shown as heade
   set_time_limit(120s)
 
   start = header.map(kind => filler(kind, 33)) else []
-  channels = timed_channels(turn, jitters, made_up.launch + 600 - lead.seconds)
+  channels = timed_channels(rotation, jitters, made_up.launch + 600 - lead.seconds)
   shown = best(start + made_up.records(channels) + trailer(ending))
     .map(layout => (layout.division.header, layout.division.records))
   expect shown.has((start.size, 100)) and shown.has((start.size + 8, 99))

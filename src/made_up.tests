@@ -12,6 +12,25 @@ pub const launch = 1_551_398_400
 
 pub type Packing = little(Int) | big(Int) | little_f32 | big_f32 | little_f64 | big_f64
 
+// Takes a little-endian packing, and turns it round if `is_big`.
+pub fn Packing.big_if(self, is_big: Bool) -> Packing {
+  match self {
+    :little(width) if is_big => :big(width)
+    :little_f32 if is_big => :big_f32
+    :little_f64 if is_big => :big_f64
+    else => self
+  }
+}
+
+// Returns the nearest number that this packing holds.
+pub fn Packing.nearest(self, value: F64) -> F64 {
+  match self {
+    :little(_) | :big(_) => value.round()
+    :little_f32 | :big_f32 => F64(F32(value))
+    :little_f64 | :big_f64 => value
+  }
+}
+
 // One field of every record.
 pub data Channel { packing: Packing, values: List<F64> }
 
@@ -29,14 +48,27 @@ pub fn pack(packing: Packing, value: F64) -> List<u8> {
   }
 }
 
-pub fn records(channels: [Channel]) -> List<u8> {
+// With `is_big`, every channel is packed big-endian.
+pub fn records(channels: [Channel], is_big: Bool = false) -> List<u8> {
   var file = List<u8>()
   for row in 0..channels[0].values.size {
-    for channel in channels { file.append(pack(channel.packing, channel.values[row])) }
+    for channel in channels {
+      file.append(pack(channel.packing.big_if(is_big), channel.values[row]))
+    }
   }
 
   file
 }
+
+// How many of three channels move from the front of a record to its end.
+pub type Rotation = Size where it < 3
+
+pub fn rotated(channels: [Channel], rotation: Rotation) -> List<Channel> {
+  channels[rotation..] + channels[..rotation]
+}
+
+// A clock of 32 bits that ticks every ten minutes.
+pub fn clock(count: Size) -> Channel { Channel { packing: :little(4), values: ticking(count) } }
 
 pub fn ticking(count: Size, first: Int = launch, step: Int = 600) -> List<F64> {
   List.filled_by(count, row => F64(first + row * step))
@@ -72,7 +104,7 @@ pub fn text_header(size: Size) -> List<u8> {
 // Records of 10 bytes: time, temperature in hundredths, pressure in tenths and a checksum.
 pub fn mooring_channels(count: Size) -> List<Channel> {
   [
-    Channel { packing: :little(4), values: ticking(count) },
+    clock(count),
     Channel { packing: :little(2), values: drifting(count, 1500.0, 400.0) },
     Channel { packing: :little(2), values: drifting(count, 10130.0, 150.0, seed: 2) },
     random_byte(count, seed: 3),
@@ -85,7 +117,7 @@ pub fn mooring(count: Size) -> List<u8> { records(mooring_channels(count)) }
 // Records of 8 bytes with no noise: time, temperature in hundredths and pressure in tenths.
 pub fn sine_channels(count: Size) -> List<Channel> {
   [
-    Channel { packing: :little(4), values: ticking(count) },
+    clock(count),
     Channel { packing: :little(2), values: sine(count, 1500.0, 200.0, 50.0) },
     Channel { packing: :little(2), values: sine(count, 10130.0, 100.0, 80.0) },
   ]

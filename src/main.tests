@@ -1,6 +1,6 @@
 // These tests run the real main on a simulated machine.
 import server/scenarios { CommandResult, read_file, read_file_bytes, run_command, write_file }
-import ./made_up { Channel }
+import ./made_up { Channel, Rotation }
 import ./mooring12
 
 const ranges = "-c time=2018-01-01..2020-12-31 -m temperature=5..30 -m pressure=950..1050"
@@ -809,16 +809,18 @@ test "one stray value doesn't revive a dead sensor" with scenarios {
 }
 
 // A month of temperatures in ten-thousandths of a degree, from about 1.3 to 3.1 above `warmth`.
-fn month(packing: made_up.Packing, warmth: Int = 0) -> List<Channel> {
-  pressures = mooring12.records().map(row => row.pressure)
+fn month(width: Int, warmth: Int = 0) -> List<Channel> {
   [
-    mooring12.channel(mooring12.temperatures.map(stored => 3 * stored - 18_000 + warmth), packing),
-    mooring12.channel(pressures, if packing is :big(_) { :big(2) } else { :little(2) }),
+    mooring12.channel(
+      mooring12.temperatures.map(stored => 3 * stored - 18_000 + warmth),
+      :little(width),
+    ),
+    mooring12.channel(mooring12.records().map(row => row.pressure)),
   ]
 }
 
 test "a cold month's recipe warns that its temperature may be wider" with scenarios {
-  with_file(mooring12.file_of(month(:little(4))), () => {
+  with_file(mooring12.file_of(month(4)), () => {
     outcome = run_command(
       "buoy.bin {clock_range} --measure temperature=1..8 --measure pressure=950..1050 --recipe 1"
     )
@@ -832,26 +834,19 @@ test "a cold month's recipe warns that its temperature may be wider" with scenar
 
 type StoredWidth = Int where 3 <= it <= 4
 type Warmth = Int where 0 <= it <= 34_000  // The month stays under 6.5536 degrees.
-type Turn = Size where it < 3
 
 test "a recipe reads a warmer month rightly, or else it warned of the true format" (
   width: StoredWidth,
   is_big: Bool,
   warmth: Warmth,
-  turn: Turn,
+  rotation: Rotation,
   is_header_given: Bool,
 ) with scenarios {
   set_time_limit(120s)
 
   // The temperature may be first in the record, last or in the middle.
-  packing: made_up.Packing = if is_big { :big(width) } else { :little(width) }
-  clock = Channel {
-    packing: if is_big { :big(4) } else { :little(4) },
-    values: made_up.ticking(100),
-  }
-
-  months = [Int(warmth), 48_000].map(each => [clock] + month(packing, each))
-  files = months.map(channels => made_up.records(channels[turn..] + channels[..turn]))
+  months = [Int(warmth), 48_000].map(each => [made_up.clock(100)] + month(width, each))
+  files = months.map(channels => made_up.records(made_up.rotated(channels, rotation), is_big))
   with_file(files[0], () => {
     options = "{clock_range} -m temperature=1..8 -m pressure=950..1050"
     given = if is_header_given { "--header 0 --length {6 + width}" } else { "" }
@@ -861,7 +856,7 @@ test "a recipe reads a warmer month rightly, or else it warned of the true forma
     write_file("august.bin", files[1])
     table = run_command("august.bin {options} {recipe.stdout.trim_end()} --export 1").stdout
     is_right = months[1][1].values.all(stored => table.contains(",{(stored / 1e4).to_fixed(4)},"))
-    format = "int{8 * width}{if is_big { "be" } else { "le" }} at byte {[4, 0, 6][turn]}"
+    format = "int{8 * width}{if is_big { "be" } else { "le" }} at byte {[4, 0, 6][rotation]}"
     expect is_right or (recipe.stderr.starts_with("temperature") and recipe.stderr.contains(format))
   })
 }

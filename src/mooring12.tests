@@ -115,7 +115,7 @@ pub fn file(rows: [Record], is_big: Bool) -> List<u8> {
 }
 
 fn stored(number: Int, width: Int, is_big: Bool) -> List<u8> {
-  made_up.pack(if is_big { :big(width) } else { :little(width) }, F64(number))
+  made_up.pack(Packing.little(width).big_if(is_big), F64(number))
 }
 
 // The cell that a record's note is about is empty.

@@ -2,7 +2,7 @@ import random
 import ./columns
 import ./fields
 import ./framing
-import ./made_up { Channel }
+import ./made_up { Channel, Packing, Rotation }
 import ./turns
 
 fn measurements(descriptions: [Str]) -> List<Quantity> {
@@ -63,9 +63,9 @@ test "text fits nothing" {
 }
 
 test "measurements that rise in a straight line are found" {
-  (packing, unit) = each((made_up.Packing.little_f32, 1.0), (made_up.Packing.little(4), 100.0))
+  (packing, unit) = each((Packing.little_f32, 1.0), (Packing.little(4), 100.0))
   file = made_up.records([
-    Channel { packing: :little(4), values: made_up.ticking(100) },
+    made_up.clock(100),
     Channel { packing, values: List.filled_by(100, row => unit * (12.0 + 0.07 * F64(row))) },
     Channel { packing, values: List.filled_by(100, row => unit * (1000.0 + 0.05 * F64(row))) },
   ])
@@ -74,10 +74,7 @@ test "measurements that rise in a straight line are found" {
 
 test "a short, rough series is found beside a clock, but isn't enough by itself" {
   rough = List.filled_by(40, row => F64(1500 + 2 * row + row * row * row % 43))
-  file = made_up.records([
-    Channel { packing: :little(4), values: made_up.ticking(40) },
-    Channel { packing: :little(2), values: rough },
-  ])
+  file = made_up.records([made_up.clock(40), Channel { packing: :little(2), values: rough }])
   expect places(rank(file, made_up.mooring_quantities())[0]) == "time@0 temperature@4"
   expect rank(file, measurements(["temperature=14..17"])).is_empty()
 }
@@ -156,16 +153,15 @@ test "a run of markers doesn't put the middle bytes of a float first" {
 }
 
 // `per_degree` is what's stored for one degree, and `own` is a marker of the logger's own.
-table Storage | width: Int? | per_degree: F64 | own: F64  | customary: F64 {
-  signed      | 2           | 100.0           | 30_000.0  | -9999.0
-  unsigned    | 2           | 1000.0          | 60_000.0  | 65_535.0
-  wide        | 4           | 1000.0          | 300_000.0 | -99_999.0
-  float       | none        | 1.0             | 250.0     | -999.9
+table Storage | packing: Packing | per_degree: F64 | own: F64  | customary: F64 {
+  signed      | :little(2)       | 100.0           | 30_000.0  | -9999.0
+  unsigned    | :little(2)       | 1000.0          | 60_000.0  | 65_535.0
+  wide        | :little(4)       | 1000.0          | 300_000.0 | -99_999.0
+  float       | :little_f32      | 1.0             | 250.0     | -999.9
 }
 
 type Start = Size where it <= 100
 type RunLength = Size where 2 <= it <= 20
-type Turn = Size where it < 3
 
 test "wherever a run of markers is, the first layout has the true readings and no others" (
   storage: Storage,
@@ -173,7 +169,7 @@ test "wherever a run of markers is, the first layout has the true readings and n
   own_offset: u8?,
   start: Start,
   count: RunLength,
-  turn: Turn,
+  rotation: Rotation,
 ) {
   set_time_limit(300s)
 
@@ -182,20 +178,14 @@ test "wherever a run of markers is, the first layout has the true readings and n
   for row in first..first + count { degrees[row] = none }
 
   marker = own_offset.map(offset => storage.own + F64(offset)) else storage.customary
-  var channels = made_up.mooring_channels(100)[..3].map(channel => {
-    :little(width) = channel.packing else panic("the mooring is little-endian")
-    if is_big { Channel { ..channel, packing: :big(width) } } else { channel }
-  })
+  var channels = copy made_up.mooring_channels(100)[..3]
 
   channels[1] = Channel {
-    packing: match storage.width {
-      some(width) => if is_big { :big(width) } else { :little(width) }
-      none => if is_big { :big_f32 } else { :little_f32 }
-    },
+    packing: storage.packing,
     values: degrees.map(each => each.map(value => value * storage.per_degree) else marker),
   }
 
-  file = made_up.records(copy channels[turn..] + channels[..turn])
+  file = made_up.records(made_up.rotated(channels, rotation), is_big)
   layout = framing.frame(file, rank(file, wide_ranges())[0])[0]
   index = layout.fields.find_where(field => field.finding.quantity.name == "temperature")
     else panic("the temperature wasn't found")
@@ -221,7 +211,7 @@ test "whichever record tells two formats apart, its true value is among the ties
   row = if place < 120 { place } else { place + gap }
   var channels = made_up.sine_channels(160 + gap)
   channels[1] = Channel {
-    packing: if is_big { :big(4) } else { :little(4) },
+    packing: Packing.little(4).big_if(is_big),
     values: made_up.rounded(made_up.drifting(160 + gap, 20_000.0, 6000.0)),
   }
 
@@ -249,13 +239,9 @@ test "a lone customary marker is missing in the first layout, whatever its low b
 ) {
   set_time_limit(120s)
 
-  packing: made_up.Packing = if is_big { :big(4) } else { :little(4) }
   var values = made_up.drifting(160, 24_000.0, 8000.0)
   values[row] = [99_999.0, -99_999.0, 999_999.0][marker]
-  file = made_up.records([
-    Channel { packing, values: made_up.ticking(160) },
-    Channel { packing, values },
-  ])
+  file = made_up.records([made_up.clock(160), Channel { packing: :little(4), values }], is_big)
   (_, cells) =
     temperatures(file, rank(file, wide_ranges()[..2])[0]) else panic("the temperature wasn't found")
   expect cells.map(cell => cell is :missing) == List.filled_by(160, each => each == row)
@@ -292,13 +278,14 @@ test "a field that drifts on past the end of a byte is first, and no guess that 
       + F64(jitter) * (rng.float() - 0.5)
   }))
 
-  file = made_up.records([
-    Channel { packing: if is_big { :big(4) } else { :little(4) }, values: made_up.ticking(100) },
+  channels: List<Channel> = [
+    made_up.clock(100),
     made_up.random_byte(100, seed),
-    Channel { packing: if is_big { :big(2) } else { :little(2) }, values },
+    Channel { packing: :little(2), values },
     made_up.random_byte(100, seed +% 1),
-  ])
+  ]
 
+  file = made_up.records(channels, is_big)
   ranked = rank(file, wide_ranges()[..1] + measurements(["current=-350..350"]))
   for sketch in ranked.filter(each => ranked[0].points - each.points <= 10) {
     field = sketch.fields()[1]
@@ -415,12 +402,12 @@ test "the two limits add up to 30% exactly" {
 }
 
 // How a wind may be stored, and what's stored for one degree.
-table Vane   | width: Int? | per_degree: F64 {
-  degrees    | 2           | 1.0
-  tenths     | 2           | 10.0
-  hundredths | 2           | 100.0
-  wide       | 4           | 100.0
-  float      | none        | 1.0
+table Vane   | packing: Packing | per_degree: F64 {
+  degrees    | :little(2)       | 1.0
+  tenths     | :little(2)       | 10.0
+  hundredths | :little(2)       | 100.0
+  wide       | :little(4)       | 100.0
+  float      | :little_f32      | 1.0
 }
 
 type Veer = Int where 12 <= it <= 250
@@ -441,23 +428,21 @@ test "a wind that passes north comes first, and not its bytes in part or at anot
     made_up.drifting(220, middle, F64(veer), seed).map(value => (value * vane.per_degree).round())
   degrees = made_up.wrapped(stored.map(value => value / vane.per_degree), low)
   wind = Channel {
-    packing: match vane.width {
-      some(width) => if is_big { :big(width) } else { :little(width) }
-      none => if is_big { :big_f32 } else { :little_f32 }
-    },
+    packing: vane.packing,
     values: made_up.rounded(degrees.map(value => value * vane.per_degree)),
   }
 
   // The temperature's bytes would do for a wind, and the wind's for a temperature.
   water = made_up.drifting(220, 13_400.0, 3000.0, seed: 2)
-  file = made_up.records([
-    Channel { packing: if is_big { :big(4) } else { :little(4) }, values: made_up.ticking(220) },
-    Channel { packing: if is_big { :big(2) } else { :little(2) }, values: water },
+  channels: List<Channel> = [
+    made_up.clock(220),
+    Channel { packing: :little(2), values: water },
     made_up.random_byte(220, seed),
     wind,
     made_up.random_byte(220, seed +% 1),
-  ])
+  ]
 
+  file = made_up.records(channels, is_big)
   best = rank(file, wide_ranges()[..2] + [made_up.wind(low)])[0]
   field = best.fields()[2]
   cells = field.read(
@@ -574,11 +559,11 @@ test "no pin makes noise fit, whatever its format and range" (
 }
 
 // How a sensor that's near 4 degrees may be stored, and what's stored for one degree.
-table Thermistor | width: Int? | per_degree: F64 {
-  thousandths    | 2           | 1000.0
-  hundredths     | 2           | 100.0
-  wide           | 4           | 10_000.0
-  float          | none        | 1.0
+table Thermistor | packing: Packing | per_degree: F64 {
+  thousandths    | :little(2)       | 1000.0
+  hundredths     | :little(2)       | 100.0
+  wide           | :little(4)       | 10_000.0
+  float          | :little_f32      | 1.0
 }
 
 type Spike = in_range | all_alike | out_of_range | either
@@ -588,22 +573,9 @@ type Steadiness = Int where 5 <= it <= 100
 
 // Returns whether one of the best guesses reads each temperature that's in range, and no other.
 fn is_found(thermistor: Thermistor, is_big: Bool, degrees: [F64]) -> Bool {
-  stored = degrees.map(value => if thermistor.width is none {
-    F64(F32(value))
-  } else {
-    (value * thermistor.per_degree).round()
-  })
-
-  packing: made_up.Packing = match thermistor.width {
-    some(width) => if is_big { :big(width) } else { :little(width) }
-    none => if is_big { :big_f32 } else { :little_f32 }
-  }
-
-  clock = made_up.ticking(degrees.size)
-  file = made_up.records([
-    Channel { packing: if is_big { :big(4) } else { :little(4) }, values: clock },
-    Channel { packing, values: stored },
-  ])
+  packing = thermistor.packing
+  stored = degrees.map(value => packing.nearest(value * thermistor.per_degree))
+  file = made_up.records([made_up.clock(degrees.size), Channel { packing, values: stored }], is_big)
 
   truth = stored
     .map(raw => raw / thermistor.per_degree)
@@ -653,12 +625,12 @@ test "a pinned sensor that's steady but for a few spikes is enough to fit" {
 }
 
 // How a position may be stored, and what's stored for one degree.
-table Fix | width: Int? | per_degree: F64 {
-  coarse  | 4           | 1e4
-  usual   | 4           | 1e5
-  fine    | 4           | 1e6
-  finest  | 4           | 1e7
-  float   | none        | 1.0
+table Fix | packing: Packing | per_degree: F64 {
+  coarse  | :little(4)       | 1e4
+  usual   | :little(4)       | 1e5
+  fine    | :little(4)       | 1e6
+  finest  | :little(4)       | 1e7
+  float   | :little_f32      | 1.0
 }
 
 // Nearer to 0, ten times a latitude would do for a longitude.
@@ -679,28 +651,13 @@ test "wherever a mooring is, the whole numbers of its position are among the tie
 
   // These are in thousandths of a degree.
   middles = [if is_south { -north } else { Int(north) }, if is_west { -east } else { Int(east) }]
-  packing: made_up.Packing = match fix.width {
-    some(width) => if is_big { :big(width) } else { :little(width) }
-    none => if is_big { :big_f32 } else { :little_f32 }
-  }
-
   position = List.filled_by(2, index => {
     degrees = made_up.drifting(150, F64(middles[index]) / 1000.0, F64(drift) / 1000.0, index)
-    values = degrees.map(value => if fix.width is none {
-      F64(F32(value))
-    } else {
-      (value * fix.per_degree).round()
-    })
-
-    Channel { packing, values }
+    values = degrees.map(value => fix.packing.nearest(value * fix.per_degree))
+    Channel { packing: fix.packing, values }
   })
 
-  clock = Channel {
-    packing: if is_big { :big(4) } else { :little(4) },
-    values: made_up.ticking(150),
-  }
-
-  file = made_up.records([clock] + position)
+  file = made_up.records([made_up.clock(150)] + position, is_big)
   ranked = rank(file, wide_ranges()[..1] + measurements(["lat=-90..90", "lon=-180..180"]))
   truth = position.map(channel => channel.values.map(raw => raw / fix.per_degree))
   expect ranked.first_items(10).any(sketch => {

@@ -25,7 +25,7 @@ test "a customary marker is missing whether its bytes are read as signed or unsi
   var values = made_up.drifting(120, 50.0, 10.0, seed)
   for row in first..first + count { values[row] = marker }
 
-  packing: made_up.Packing = if order is :big { :big(width) } else { :little(width) }
+  packing = made_up.Packing.little(width).big_if(order is :big)
   anything = Quantity { name: "anything", role: :measurement, low: -1e10, high: 1e10 }
   field = made_up.finding(anything, Format { encoding, order }, :scaled(0))
   file = made_up.records([Channel { packing, values }])
