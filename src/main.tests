@@ -1,7 +1,8 @@
 // These tests run the real main on a simulated machine.
 import server/scenarios { CommandResult, read_file, read_file_bytes, run_command, write_file }
 import ./made_up { Channel, Rotation }
-import ./mooring12
+import ./mooring12 { channel, decimal, found_time, given_time, start_time }
+import ./series
 
 const ranges = "-c time=2018-01-01..2020-12-31 -m temperature=5..30 -m pressure=950..1050"
 
@@ -183,19 +184,6 @@ test "a layout that explains little comes with a caution" with scenarios {
   })
 }
 
-fn expect_table(
-  rows: [mooring12.Record],
-  is_big: Bool = false,
-  dates: Str = "2018-01-01..2021-12-31",
-  degrees: Str = "-2..35",
-) {
-  with_file(mooring12.file(rows, is_big), () => {
-    options = "-c time={dates} -m temperature={degrees} -m pressure=950..1050"
-    expect run_command("buoy.bin {options} --export 1")
-      == CommandResult { stdout: mooring12.expected_table(rows) }
-  })
-}
-
 test "a record at either end whose clock wasn't set is exported with no time" with scenarios {
   (first, count) = each((0, 3), (96, 4))
   var rows = mooring12.records()
@@ -204,13 +192,14 @@ test "a record at either end whose clock wasn't set is exported with no time" wi
     row.note = "time out of range (stored {row.time})"
   }
 
-  expect_table(rows)
+  expect_export(mooring12.file(rows), wide_ranges, mooring12.table(rows))
 }
 
 test "a record from before the range of dates is exported with no time" with scenarios {
   var rows = mooring12.records()
   for edit row in rows[..6] { row.note = "time out of range (stored {row.time})" }
-  expect_table(rows, is_big: true, dates: "2019-03-01T09:48:54Z..2019-03-31")
+  options = "-c time=2019-03-01T09:48:54Z..2019-03-31 -m temperature=-2..35 -m pressure=950..1050"
+  expect_export(mooring12.file(rows, is_big: true), options, mooring12.table(rows))
 }
 
 test "a run of the lowest int16 is exported as missing, and not as 32.768" with scenarios {
@@ -222,7 +211,7 @@ test "a run of the lowest int16 is exported as missing, and not as 32.768" with 
     row.note = "temperature missing (stored -32768)"
   }
 
-  expect_table(rows, is_big: true)
+  expect_export(mooring12.file(rows, is_big: true), wide_ranges, mooring12.table(rows))
 }
 
 test "a run of the logger's own marker at the end is exported as missing" with scenarios {
@@ -232,13 +221,14 @@ test "a run of the logger's own marker at the end is exported as missing" with s
     row.note = "temperature missing (stored 30000)"
   }
 
-  expect_table(rows, degrees: "0..25")
+  options = "{clock_range} -m temperature=0..25 -m pressure=950..1050"
+  expect_export(mooring12.file(rows), options, mooring12.table(rows))
 }
 
 test "a steady spell is exported as readings" with scenarios {
   var rows = mooring12.records()
   for edit row in rows[40..52] { row.temperature = 10_507 }
-  expect_table(rows)
+  expect_export(mooring12.file(rows), wide_ranges, mooring12.table(rows))
 }
 
 // Its temperature is an int32 of thousandths, which two bytes would hold but for this one value.
@@ -290,10 +280,10 @@ test "a text file's digits don't pass for temperatures" with scenarios {
   })
 }
 
-fn expect_export(channels: [Channel], options: Str, table: Str) {
-  with_file(mooring12.file_of(channels), () => {
-    expect run_command("buoy.bin --clock time=2018-01-01..2021-12-31 {options} --export 1")
-      == CommandResult { stdout: table }
+// Expects layout 1's table to be just this, with no warning.
+fn expect_export(file: [u8], options: Str, table: Str) {
+  with_file(file, () => {
+    expect run_command("buoy.bin {options} --export 1") == CommandResult { stdout: table }
   })
 }
 
@@ -305,22 +295,22 @@ test "a real 10.00 degrees is a reading, though it jumps" with scenarios {
   degrees[40] = 1000
   checksums = made_up.noise(200).chunks(2).map(pair => 256 * Int(pair[0]) + pair[1])
   expect_export(
-    [mooring12.channel(degrees, :big(2)), mooring12.channel(checksums, :big(2))],
-    "--measure temperature=5..30",
-    mooring12.table_of("temperature (assumed x 0.01),unknown 6-7", 100, row => {
-      "{mooring12.decimal(degrees[row], 2)},0x{checksums[row].hex(4)},"
+    mooring12.file_of([channel(degrees), channel(checksums)], is_big: true),
+    "{clock_range} --measure temperature=5..30",
+    mooring12.table_of("{found_time},temperature (assumed x 0.01),unknown 6-7", 100, row => {
+      "{decimal(degrees[row], 2)},0x{checksums[row].hex(4)},"
     }),
   )
 }
 
 test "10.309 isn't a reading in 10.49..30" with scenarios {
   expect_export(
-    [mooring12.channel(mooring12.temperatures)],
-    "--measure temperature=10.49..30",
-    mooring12.table_of("temperature (assumed x 0.001)", 100, row => {
-      stored = mooring12.temperatures[row]
+    mooring12.file_of([channel(series.temperatures)]),
+    "{clock_range} --measure temperature=10.49..30",
+    mooring12.table_of("{found_time},temperature (assumed x 0.001)", 100, row => {
+      stored = series.temperatures[row]
       if stored >= 10_490 {
-        "{mooring12.decimal(stored, 3)},"
+        "{decimal(stored, 3)},"
       } else {
         ",temperature out of range (stored {stored})"
       }
@@ -341,15 +331,15 @@ test "what's exported is just what's in the range that was typed, to its last di
   // It rises by 0.01 in each record, and the range leaves out the first three and the last three.
   stored = List.filled_by(100, row => if is_negative { row - first - 99 } else { first + row })
   values = stored.map(number => F64.from_decimal(number, -2))
-  channel = match storage {
-    :int16 => mooring12.channel(stored)
-    :int32 => mooring12.channel(stored, :little(4))
+  sensor = match storage {
+    :int16 => channel(stored)
+    :int32 => channel(stored, :little(4))
     :float32 => Channel { packing: :little_f32, values }
     :float64 => Channel { packing: :little_f64, values }
   }
 
-  with_file(mooring12.file_of([channel]), () => {
-    options = "-c time=2018-01-01..2021-12-31 -m x={values[3]}..{values[96]}"
+  with_file(mooring12.file_of([sensor]), () => {
+    options = "{clock_range} -m x={values[3]}..{values[96]}"
     table = run_command("buoy.bin {options} --export 1").stdout
     expect table.lines()[1..].map(line => line.split(',').list()[2].to_float())
       == List.filled_by(100, row => if 3 <= row <= 96 { some(values[row]) } else { none })
@@ -357,16 +347,16 @@ test "what's exported is just what's in the range that was typed, to its last di
 }
 
 test "a current of 155 isn't exported as -101" with scenarios {
-  degrees = mooring12.temperatures.map(stored => stored + 6656)
-  (noise, currents) = (mooring12.bytes_before_currents, mooring12.currents)
+  degrees = series.temperatures.map(stored => stored + 6656)
+  (noise, currents) = (series.bytes_before_currents, series.currents)
   expect_export(
-    [mooring12.channel(degrees), mooring12.channel(noise, :little(1)), mooring12.channel(currents)],
-    "--measure temperature=16..30 --measure current=-300..300",
+    mooring12.file_of([channel(degrees), channel(noise, :little(1)), channel(currents)]),
+    "{clock_range} --measure temperature=16..30 --measure current=-300..300",
     mooring12.table_of(
-      "temperature (assumed x 0.001),current (assumed x 1),unknown 6",
+      "{found_time},temperature (assumed x 0.001),current (assumed x 1),unknown 6",
       100,
       row => {
-        "{mooring12.decimal(degrees[row], 3)},{currents[row]},0x{noise[row].hex(2)},"
+        "{decimal(degrees[row], 3)},{currents[row]},0x{noise[row].hex(2)},"
       },
     ),
   )
@@ -378,26 +368,22 @@ const unset_ends: [u8] = embed "golden/unset_ends.bin"
 test "unset clocks at both ends don't double the record length" with scenarios {
   set_time_limit(120s)
 
-  with_file(unset_ends, () => {
-    options = "-c time=2018-01-01..2021-12-31 -m temperature=5..30 -m pressure=950..1050"
-    rows = List.filled_by(2000, row => {
-      record = unset_ends[32 + 8 * row..]
-      time = Int(record.load_le32(0))
-      mooring12.Record {
-        time,
-        temperature: record.load_le16(4),
-        pressure: record.load_le16(6),
-        note: if 60 <= row < 1940 { "" } else { "time out of range (stored {time})" },
-      }
-    })
-
-    expect run_command("buoy.bin {options} --export 1")
-      == CommandResult { stdout: mooring12.expected_table(rows) }
+  rows = List.filled_by(2000, row => {
+    record = unset_ends[32 + 8 * row..]
+    time = Int(record.load_le32(0))
+    mooring12.Record {
+      time,
+      temperature: record.load_le16(4),
+      pressure: record.load_le16(6),
+      note: if 60 <= row < 1940 { "" } else { "time out of range (stored {time})" },
+    }
   })
+
+  expect_export(unset_ends, narrow_ranges, mooring12.table(rows))
 }
 
 test "a direction's mistakes are named as a measurement's are" with scenarios {
-  with_file(mooring12.file([], false), () => {
+  with_file(mooring12.header(), () => {
     expect run_command("buoy.bin --direction wind=360..0")
       == refusal("--direction wind=360..0: the range has to run from a lower value to a higher one")
     expect run_command("buoy.bin --direction wind=2019-01-01..2019-12-31").stderr
@@ -408,32 +394,34 @@ test "a direction's mistakes are named as a measurement's are" with scenarios {
 }
 
 fn expect_winds(winds: [Int], marker_row: Size?) {
-  degrees = mooring12.temperatures + mooring12.more_temperatures
+  degrees = series.temperatures + series.more_temperatures
   expect_export(
-    [mooring12.channel(degrees), mooring12.channel(winds)],
-    "--measure temperature=5..30 --direction wind=0..360",
-    mooring12.table_of("temperature (assumed x 0.001),wind (assumed x 1)", 120, row => {
-      wind = if row == marker_row { ",wind missing (stored 0)" } else { "{winds[row]}," }
-      "{mooring12.decimal(degrees[row], 3)},{wind}"
-    }),
+    mooring12.file_of([channel(degrees), channel(winds)]),
+    "{clock_range} --measure temperature=5..30 --direction wind=0..360",
+    mooring12.table_of(
+      "{found_time},temperature (assumed x 0.001),wind (assumed x 1)",
+      120,
+      row => {
+        wind = if row == marker_row { ",wind missing (stored 0)" } else { "{winds[row]}," }
+        "{decimal(degrees[row], 3)},{wind}"
+      },
+    ),
   )
 }
 
-test "a wind of 351 isn't exported as 95" with scenarios {
-  expect_winds(mooring12.gusty_winds, none)
-}
+test "a wind of 351 isn't exported as 95" with scenarios { expect_winds(series.gusty_winds, none) }
 
 test "a wind of 0 is a reading between two 358s, and missing between 276 and 274" with scenarios {
-  expect_winds(mooring12.veering_winds, 33)
+  expect_winds(series.veering_winds, 33)
 }
 
 test "the evidence says that a direction wraps, and not that a measurement does" with scenarios {
-  with_file(mooring12.file_of([mooring12.channel(mooring12.veering_winds)]), () => {
-    report = run_command("buoy.bin -c time=2018-01-01..2021-12-31 --direction wind=0..360").stdout
+  with_file(mooring12.file_of([channel(series.veering_winds)]), () => {
+    report = run_command("buoy.bin {clock_range} --direction wind=0..360").stdout
     expect report.contains("It wraps, so its steps are taken the short way round.")
     expect report.contains("119 in range, from 0 to 359; 1 missing, marked 0.")
 
-    straight = run_command("buoy.bin -c time=2018-01-01..2021-12-31 -m wind=0..360").stdout
+    straight = run_command("buoy.bin {clock_range} -m wind=0..360").stdout
     expect not straight.contains("wraps") and straight.contains("; 2 missing, marked 0.")
   })
 }
@@ -483,71 +471,65 @@ test "a header needs a length, and a trailer needs a header" with scenarios {
 const clock_range = "--clock time=2018-01-01..2021-12-31"
 const pinned_clock = "--pin time=0,uint32le,seconds,1970-01-01"
 
-// The same table, for a clock that's pinned.
-fn given_table(headings: Str, cells: fn(Size) -> Text) -> Text {
-  mooring12.table_of(headings, 100, cells).replace("assumed seconds", "given seconds")
-}
-
-// The same table, with another first line.
-fn headed(headings: Str, table: Str) -> Text { "{headings}\n{table.lines()[1..].join("\n")}\n" }
-
 test "pins with offsets are exported, and the clock is searched for" with scenarios {
   var rows = mooring12.records()
   for edit row in rows { row.pressure = 1122 + (row.pressure - 10_098) }
   expect_export(
-    [mooring12.channel(mooring12.temperatures), mooring12.channel(rows.map(row => row.pressure))],
-    "--measure temperature=-2..11.248 --measure pressure=950..1050 --header 32 --length 8"
+    mooring12.file_of([channel(series.temperatures), channel(rows.map(row => row.pressure))]),
+    "{clock_range} --measure temperature=-2..11.248 --measure pressure=950..1050 --header 32 --length 8"
       + " --pin pressure=6,uint16le,0.1,900 --pin temperature=4,uint16le,0.001,-5",
-    mooring12.table_of("temperature (given x 0.001 - 5),pressure (given x 0.1 + 900)", 100, row => {
-      (stored, pressure) = (rows[row].temperature, mooring12.decimal(rows[row].pressure + 9000, 1))
-      if stored <= 16_248 {
-        "{mooring12.decimal(stored - 5000, 3)},{pressure},"
-      } else {
-        ",{pressure},temperature out of range (stored {stored})"
-      }
-    }),
+    mooring12.table_of(
+      "{found_time},temperature (given x 0.001 - 5),pressure (given x 0.1 + 900)",
+      100,
+      row => {
+        (stored, pressure) = (rows[row].temperature, decimal(rows[row].pressure + 9000, 1))
+        if stored <= 16_248 {
+          "{decimal(stored - 5000, 3)},{pressure},"
+        } else {
+          ",{pressure},temperature out of range (stored {stored})"
+        }
+      },
+    ),
   )
 }
 
 test "a clock of 16 bits and a temperature of 24 are read when they're pinned" with scenarios {
-  var degrees = mooring12.temperatures.map(stored => 10 * stored + 13_456)
+  var degrees = series.temperatures.map(stored => 10 * stored + 13_456)
   degrees[40] = -8_388_608
   channels = [
     Channel { packing: :big(2), values: made_up.ticking(100, 1280, 1) },
-    mooring12.channel(List.filled(100, 1), :big(1)),
-    mooring12.channel(degrees, :big(3)),
+    channel(List.filled(100, 1), :big(1)),
+    channel(degrees, :big(3)),
   ]
 
-  var table = `record,"time (given hours since 2019-01-01, UTC)",`
-    + "temperature (given x 0.0001),unknown 2,notes\n"
-  for row, stored in degrees {
+  headings = `"time (given hours since 2019-01-01, UTC)",temperature (given x 0.0001),unknown 2`
+  rows = List.filled_by(100, row => {
     hours = row + 8
-    table.add("{row + 1},2019-02-{23 + hours / 24}T{(hours % 24).zero_pad(2)}:00:00Z,")
-    table.add(
-      if row == 40 {
-        ",0x01,temperature missing (stored -8388608)\n"
-      } else {
-        "{mooring12.decimal(stored, 4)},0x01,\n"
-      }
-    )
-  }
+    when = "2019-02-{23 + hours / 24}T{(hours % 24).zero_pad(2)}:00:00Z"
+    if row == 40 {
+      "{when},,0x01,temperature missing (stored -8388608)"
+    } else {
+      "{when},{decimal(degrees[row], 4)},0x01,"
+    }
+  })
 
-  with_file(mooring12.file([], false) + made_up.records(channels) + List.filled(21, u8(0)), () => {
+  with_file(mooring12.header() + made_up.records(channels) + List.filled(21, u8(0)), () => {
     options = "--pin time=0,uint16be,hours,2019-01-01 --pin temperature=3,int24be,0.0001"
     command = "buoy.bin {clock_range} -m temperature=-2..35 --header 32 --length 6 {options}"
-    expect run_command("{command} --export 1") == CommandResult { stdout: table }
-    expect run_command("{command} --export 1 --plain")
-      == CommandResult { stdout: headed("record,time,temperature,unknown_2,notes", table) }
+    expect run_command("{command} --export 1")
+      == CommandResult { stdout: mooring12.any_table(headings, 100, row => rows[row]) }
+    expect run_command("{command} --export 1 --plain") == CommandResult {
+      stdout: mooring12.any_table("time,temperature,unknown_2", 100, row => rows[row]),
+    }
   })
 }
 
 test "a pinned field is kept if it dies, is all markers or is stuck" with scenarios {
-  degrees =
-    List.filled_by(100, row => if row < 40 { mooring12.temperatures[row] / 10 } else { 9999 })
+  degrees = List.filled_by(100, row => if row < 40 { series.temperatures[row] / 10 } else { 9999 })
   channels = [
-    mooring12.channel(degrees),
-    mooring12.channel(List.filled(100, 0)),
-    mooring12.channel(List.filled(100, 126), :little(1)),
+    channel(degrees),
+    channel(List.filled(100, 0)),
+    channel(List.filled(100, 126), :little(1)),
   ]
 
   with_file(mooring12.file_of(channels), () => {
@@ -556,8 +538,8 @@ test "a pinned field is kept if it dies, is all markers or is stuck" with scenar
       + " --pin salinity=6,uint16le,0.001 --pin battery=8,uint8,0.1"
     headings = "temperature (given x 0.01),salinity (given x 0.001),battery (given x 0.1)"
     expect run_command("{command} --export 1") == CommandResult {
-      stdout: given_table(headings, row => if row < 40 {
-        "{mooring12.decimal(degrees[row], 2)},,12.6,salinity missing (stored 0)"
+      stdout: mooring12.table_of("{given_time},{headings}", 100, row => if row < 40 {
+        "{decimal(degrees[row], 2)},,12.6,salinity missing (stored 0)"
       } else {
         ",,12.6,temperature missing (stored 9999); salinity missing (stored 0)"
       }),
@@ -574,20 +556,19 @@ test "a pinned field is kept if it dies, is all markers or is stuck" with scenar
 test "a pinned heading passes north, and a depth has a negative scale" with scenarios {
   // It goes through the stored numbers 127 and 0, which are those of markers.
   headings = List.filled_by(100, row => (91 + 3 * row + row / 60) % 128)
-  depths = mooring12.temperatures.map(stored => stored / 50)
+  depths = series.temperatures.map(stored => stored / 50)
   channels = [
-    mooring12.channel(List.filled(100, 0x19), :big(6)),
-    mooring12.channel(headings, :little(1)),
-    mooring12.channel(depths),
+    channel(List.filled(100, 0x19), :big(6)),
+    channel(headings, :little(1)),
+    channel(depths),
   ]
 
-  var table = "record,heading (given x 2.8125),depth (given x -0.05 + 20),unknown 0-5,notes\n"
-  for row, stored in headings {
-    table.add("{row + 1},{mooring12.decimal(28_125 * stored, 4)},")
-    table.add("{mooring12.decimal(2000 - 5 * depths[row], 2)},0x000000000019,\n")
-  }
+  titles = "heading (given x 2.8125),depth (given x -0.05 + 20),unknown 0-5"
+  table = mooring12.any_table(titles, 100, row => {
+    "{decimal(28_125 * headings[row], 4)},{decimal(2000 - 5 * depths[row], 2)},0x000000000019,"
+  })
 
-  file = mooring12.file([], false) + made_up.records(channels) + "END OF DATA, 100 RECORDS".bytes
+  file = mooring12.header() + made_up.records(channels) + "END OF DATA, 100 RECORDS".bytes
   with_file(file, () => {
     expect headings.has(127) and headings.has(0)
     expect run_command(
@@ -610,7 +591,7 @@ test "no pin makes noise or text fit" with scenarios {
 }
 
 test "a pin's mistakes name the option" with scenarios {
-  with_file(mooring12.file(mooring12.records(), false), () => {
+  with_file(mooring12.file(), () => {
     command = "buoy.bin {clock_range} -m temperature=5..30 --length 8 {pinned_clock}"
     expect run_command("{command} --header 32 --pin temperature=3,int16le,0.001")
       == refusal("--pin temperature=3,int16le,0.001: it shares a byte with another pin")
@@ -619,32 +600,32 @@ test "a pin's mistakes name the option" with scenarios {
 }
 
 test "a pin that's often out of range is warned of, and exported anyway" with scenarios {
-  rows = mooring12.records()
-  with_file(mooring12.file(rows, false), () => {
-    table = given_table("temperature (given x 0.001),unknown 6-7", row => {
-      stored = rows[row].temperature
-      unknown = "0x{(rows[row].pressure % 256).hex(2)}27"
-      if stored >= 12_000 {
-        "{mooring12.decimal(stored, 3)},{unknown},"
-      } else {
-        ",{unknown},temperature out of range (stored {stored})"
-      }
-    })
+  cells = mooring12.records().map(row => {
+    unknown = "0x{(row.pressure % 256).hex(2)}27"
+    if row.temperature >= 12_000 {
+      "{decimal(row.temperature, 3)},{unknown},"
+    } else {
+      ",{unknown},temperature out of range (stored {row.temperature})"
+    }
+  })
 
+  (style, headings) = each(
+    ("", "{given_time},temperature (given x 0.001),unknown 6-7"),
+    ("--plain", "time,temperature,unknown_6_7"),
+  )
+  with_file(mooring12.file(), () => {
     command = "buoy.bin {clock_range} -m temperature=12..30 --header 32 --length 8 {pinned_clock}"
       + " --pin temperature=4,int16le,0.001 --export 1"
-    stderr = "temperature is out of range in 30 of 100 records\n"
-    expect run_command(command) == CommandResult { stdout: table, stderr }
-    expect run_command("{command} --plain") == CommandResult {
-      stdout: headed("record,time,temperature,unknown_6_7,notes", table),
-      stderr,
+    expect run_command("{command} {style}") == CommandResult {
+      stdout: mooring12.table_of(headings, 100, row => cells[row]),
+      stderr: "temperature is out of range in 30 of 100 records\n",
     }
   })
 }
 
 test "the warning is for over a tenth of the records, and comes even if nothing fits"
     with scenarios {
-  with_file(mooring12.file(mooring12.records(), false), () => {
+  with_file(mooring12.file(), () => {
     command = "buoy.bin --header 32 --length 8 --pin time=0,int32le,seconds,1970-01-01 -c time="
     expect run_command("{command}2019-03-01T09:48:58Z..2019-03-31").stderr == ""
     expect run_command("{command}2019-03-01T09:48:59Z..2019-03-31").stderr
@@ -657,7 +638,7 @@ test "the warning is for over a tenth of the records, and comes even if nothing 
 }
 
 test "a recipe pins each field in byte order, and reads the layout's numbers" with scenarios {
-  with_file(mooring12.file(mooring12.records(), false), () => {
+  with_file(mooring12.file(), () => {
     command = "buoy.bin {clock_range} -m 'air pressure=950..1050' -m temperature=5..30"
     recipe = "--header 32 --length 8 --pin time=0,int32le,seconds,1970-01-01"
       + " --pin temperature=4,int16le,0.001 --pin 'air pressure=6,int16le,0.1'"
@@ -669,7 +650,7 @@ test "a recipe pins each field in byte order, and reads the layout's numbers" wi
 
 test "a recipe keeps my trailer and my pins as I typed them, and quotes for the shell"
     with scenarios {
-  with_file(mooring12.file(mooring12.records(), false) + "END".bytes, () => {
+  with_file(mooring12.file() + "END".bytes, () => {
     (name, pin) = each(
       ("t_2", "t_2=4,uint16le,0.0010,-5"),
       ("t-2", "'t-2=4,uint16le,0.0010,-5'"),
@@ -712,11 +693,9 @@ fn export_pressure_as(name: Str) -> Text {
     + " --pin temperature=4,int16le,0.001 --export 1"
 }
 
-fn pressure_table(headings: Str) -> Text {
-  rows = mooring12.records()
-  headed(headings, mooring12.table_of("", 100, row => {
-    "{mooring12.decimal(rows[row].temperature, 3)},{mooring12.decimal(rows[row].pressure - 9000, 1)},"
-  }))
+// What that command exports after each time.
+fn pinned_cells(row: Size) -> Text {
+  "{decimal(series.temperatures[row], 3)},{decimal(series.pressures[row] - 9000, 1)},"
 }
 
 test "a plain heading is the name alone, quoted only if it must be, printed or saved"
@@ -727,9 +706,9 @@ test "a plain heading is the name alone, quoted only if it must be, printed or s
     (`the "p"`, `"the ""p"""`),
     ("-p; °", "-p; °"),
   )
-  with_file(mooring12.file(mooring12.records(), false), () => {
+  with_file(mooring12.file(), () => {
     command = "{export_pressure_as(name)} --plain"
-    table = pressure_table("record,time,temperature,{heading},notes")
+    table = mooring12.table_of("time,temperature,{heading}", 100, pinned_cells)
     expect run_command(command) == CommandResult { stdout: table }
     expect run_command("{command} --out table.csv") == CommandResult {}
     expect read_file("table.csv") == table
@@ -740,7 +719,7 @@ test "a plain table's first notes state what was assumed, after their own, and n
     with scenarios {
   var rows = mooring12.records()
   rows[0].temperature = -9999
-  with_file(mooring12.file(rows, false), () => {
+  with_file(mooring12.file(rows), () => {
     command = "buoy.bin {clock_range} -m temperature=5..30 -m pressure=950..1050 --header 32"
       + " --length 8 --pin temperature=4,int16le,0.001 --export 1"
     (full, plain) = (run_command(command), run_command("{command} --plain"))
@@ -754,7 +733,7 @@ test "a plain table's first notes state what was assumed, after their own, and n
 }
 
 test "--plain is in the help, and needs --export" with scenarios {
-  with_file(mooring12.file(mooring12.records(), false), () => {
+  with_file(mooring12.file(), () => {
     expect run_command("--help").stdout.contains("--plain")
 
     command = "buoy.bin {clock_range} -m temperature=5..30 --header 32 --length 8 {pinned_clock}"
@@ -766,21 +745,21 @@ test "--plain is in the help, and needs --export" with scenarios {
 
 test "a name that would head two plain columns is refused, and nothing is written" with scenarios {
   name = each("notes", "record")
-  with_file(mooring12.file(mooring12.records(), false), () => {
+  with_file(mooring12.file(), () => {
     command = export_pressure_as(name)
     write_file("old.csv", "last month's")
     expect run_command("{command} --plain {each("", "--out old.csv", "--out new.csv")}")
       == refusal("--plain would give two columns the heading {name}")
     expect read_file("old.csv") == "last month's" and read_file("new.csv") is none
 
-    headings = `record,"time (given seconds since 1970-01-01, UTC)",temperature (given x 0.001),`
-      + "{name} (given x 0.1 - 900),notes"
-    expect run_command(command) == CommandResult { stdout: pressure_table(headings) }
+    headings = "{given_time},temperature (given x 0.001),{name} (given x 0.1 - 900)"
+    expect run_command(command)
+      == CommandResult { stdout: mooring12.table_of(headings, 100, pinned_cells) }
   })
 }
 
 test "a name only clashes with a heading that's in the table, and exactly the same" with scenarios {
-  with_file(mooring12.file(mooring12.records(), false), () => {
+  with_file(mooring12.file(), () => {
     command = "buoy.bin {clock_range} --header 32 --length 8 {pinned_clock} --export 1 --plain"
     expect run_command("{command} -m unknown_6_7=5..30 --pin unknown_6_7=4,int16le,0.001")
       == refusal("--plain would give two columns the heading unknown_6_7")
@@ -789,7 +768,7 @@ test "a name only clashes with a heading that's in the table, and exactly the sa
 
     name = each("Notes", "unknown_6_7")
     expect run_command("{export_pressure_as(name)} --plain")
-      == CommandResult { stdout: pressure_table("record,time,temperature,{name},notes") }
+      == CommandResult { stdout: mooring12.table_of("time,temperature,{name}", 100, pinned_cells) }
   })
 }
 
@@ -797,10 +776,10 @@ test "one stray value doesn't revive a dead sensor" with scenarios {
   var degrees = List.filled(100, 0)
   degrees[70] = 12_345
   expect_export(
-    [mooring12.channel(degrees)],
-    "--measure temperature=-2..35 --header 32 --length 6 {pinned_clock}"
+    mooring12.file_of([channel(degrees)]),
+    "{clock_range} --measure temperature=-2..35 --header 32 --length 6 {pinned_clock}"
       + " --pin temperature=4,int16le,0.01",
-    given_table("temperature (given x 0.01)", row => if row == 70 {
+    mooring12.table_of("{given_time},temperature (given x 0.01)", 100, row => if row == 70 {
       ",temperature out of range (stored 12345)"
     } else {
       ",temperature missing (stored 0)"
@@ -811,11 +790,8 @@ test "one stray value doesn't revive a dead sensor" with scenarios {
 // A month of temperatures in ten-thousandths of a degree, from about 1.3 to 3.1 above `warmth`.
 fn month(width: Int, warmth: Int = 0) -> List<Channel> {
   [
-    mooring12.channel(
-      mooring12.temperatures.map(stored => 3 * stored - 18_000 + warmth),
-      :little(width),
-    ),
-    mooring12.channel(mooring12.records().map(row => row.pressure)),
+    channel(series.temperatures.map(stored => 3 * stored - 18_000 + warmth), :little(width)),
+    channel(series.pressures),
   ]
 }
 
@@ -868,63 +844,62 @@ fn slow_records() -> List<mooring12.Record> {
   rows
 }
 
-const start_time = 1_551_433_728
 const wide_ranges = "{clock_range} --measure temperature=-2..35 --measure pressure=950..1050"
 
+// The same, but the first is a real record that was taken at `start_time`.
+fn first_out_of_step() -> List<mooring12.Record> {
+  var rows = slow_records()
+  for edit row in rows { row.time -= 257 }
+  rows[0].time = start_time
+  rows
+}
+
 fn header_with(words: [Int]) -> List<u8> {
-  mooring12.file([], false) + made_up.records([mooring12.channel(words, :little(4))])
+  mooring12.header() + made_up.records([channel(words, :little(4))])
 }
 
 test "a header's start time doesn't give each reading the time of the record before"
     with scenarios {
   rows = slow_records()
   records = made_up.records([
-    mooring12.channel(rows.map(row => row.temperature)),
-    mooring12.channel(rows.map(row => row.pressure)),
-    mooring12.channel(rows.map(row => row.time), :little(4)),
+    channel(rows.map(row => row.temperature)),
+    channel(rows.map(row => row.pressure)),
+    channel(rows.map(row => row.time), :little(4)),
   ])
 
-  var table = "record,temperature (assumed x 0.001),pressure (assumed x 0.1),"
-    + `"time (assumed seconds since 1970-01-01, UTC)",notes`
-    + "\n"
-  for line in mooring12.expected_table(rows).lines()[1..] {
-    cells = line.split(',').list()
-    table.add("{cells[0]},{cells[2]},{cells[3]},{cells[1]},\n")
-  }
-
-  with_file(header_with([start_time]) + records + [0x12, 0x7a, 0x33, 0x61], () => {
-    expect run_command("buoy.bin {wide_ranges} --export 1") == CommandResult { stdout: table }
+  headings = "temperature (assumed x 0.001),pressure (assumed x 0.1),{found_time}"
+  table = mooring12.any_table(headings, 100, index => {
+    row = rows[index]
+    "{decimal(row.temperature, 3)},{decimal(row.pressure, 1)},{mooring12.time_text(row.time)},"
   })
+
+  expect_export(header_with([start_time]) + records + [0x12, 0x7a, 0x33, 0x61], wide_ranges, table)
 }
 
 test "a header's start time and interval aren't a first row" with scenarios {
   rows = slow_records()
-  with_file(header_with([start_time, 257]) + mooring12.file(rows, false)[32..], () => {
-    expect run_command("buoy.bin {wide_ranges} --export 1")
-      == CommandResult { stdout: mooring12.expected_table(rows) }
-  })
+  file = header_with([start_time, 257]) + mooring12.file(rows)[32..]
+  expect_export(file, wide_ranges, mooring12.table(rows))
 }
 
 test "a real first record is kept, though its time is out of step" with scenarios {
-  var rows = slow_records()
-  for edit row in rows { row.time -= 257 }
-  rows[0].time = start_time
-  expect_table(rows)
+  rows = first_out_of_step()
+  expect_export(mooring12.file(rows), wide_ranges, mooring12.table(rows))
 }
 
 test "two spikes don't lose a steady integer, and are exported as readings" with scenarios {
   (name, range, stored, is_big) = each(
-    ("temperature", "-2..35", mooring12.deep_temperatures, false),
-    ("salinity", "10..40", mooring12.salinities, true),
+    ("temperature", "-2..35", series.deep_temperatures, false),
+    ("salinity", "10..40", series.salinities, true),
   )
 
   var rows = mooring12.records()
   for index, edit row in rows { row.temperature = stored[index] }
-  with_file(mooring12.file(rows, is_big), () => {
-    options = "{clock_range} --measure {name}={range} --measure pressure=950..1050"
-    expect run_command("buoy.bin {options} --export 1")
-      == CommandResult { stdout: mooring12.expected_table(rows).replace("temperature", name) }
-  })
+  expect_export(
+    mooring12.file(rows, is_big),
+    "{clock_range} --measure {name}={range} --measure pressure=950..1050",
+    mooring12.table(rows).replace("temperature", name),
+  )
 }
 
 test "ten spikes don't turn a float32 of 4.001 into 32.776" with scenarios {
@@ -969,17 +944,17 @@ test "a mooring's true position is shown, though half of each number scores more
 test "a whole number doesn't displace the piece that fits best" with scenarios {
   rows = mooring12.records()
   expect_export(
-    [
-      mooring12.channel(mooring12.temperatures),
-      mooring12.channel(List.filled(100, 0x1177)),
-      mooring12.channel(rows.map(row => row.pressure)),
-    ],
-    "--measure temperature=-2..35 --measure pressure=950..1050",
+    mooring12.file_of([
+      channel(series.temperatures),
+      channel(List.filled(100, 0x1177)),
+      channel(rows.map(row => row.pressure)),
+    ]),
+    "{clock_range} --measure temperature=-2..35 --measure pressure=950..1050",
     mooring12.table_of(
-      "temperature (assumed x 0.001),pressure (assumed x 0.1),unknown 6-7",
+      "{found_time},temperature (assumed x 0.001),pressure (assumed x 0.1),unknown 6-7",
       100,
       row => {
-        "{mooring12.decimal(rows[row].temperature, 3)},{mooring12.decimal(rows[row].pressure, 1)},0x7711,"
+        "{decimal(rows[row].temperature, 3)},{decimal(rows[row].pressure, 1)},0x7711,"
       },
     ),
   )
@@ -997,9 +972,9 @@ test "the report counts each kind of gap, and gives a trailer and what wasn't fo
   rows[2].pressure = 20_000
   rows[99].pressure = 0
   file = mooring12.file_of([
-    mooring12.channel(rows.map(row => row.temperature)),
-    mooring12.channel(rows.map(row => row.pressure)),
-    mooring12.channel(List.filled(100, 0x41), :little(1)),
+    channel(rows.map(row => row.temperature)),
+    channel(rows.map(row => row.pressure)),
+    channel(List.filled(100, 0x41), :little(1)),
   ])
 
   with_file(file + "END".bytes, () => {
@@ -1018,12 +993,12 @@ test "whole numbers follow the other ties, with the points of the last" with sce
 
 test "the report scores pins that spike, are stuck or count" with scenarios {
   records = made_up.records([
-    mooring12.channel(mooring12.deep_temperatures),
-    mooring12.channel(List.filled(100, 126), :little(1)),
-    mooring12.channel(List.filled_by(100, row => (91 + 3 * row + row / 60) % 128), :little(1)),
+    channel(series.deep_temperatures),
+    channel(List.filled(100, 126), :little(1)),
+    channel(List.filled_by(100, row => (91 + 3 * row + row / 60) % 128), :little(1)),
   ])
 
-  with_file(mooring12.file([], false) + records, () => {
+  with_file(mooring12.header() + records, () => {
     expect run_command(
       "buoy.bin --measure temperature=-2..35 --measure battery=10..15 --direction heading=0..360"
         + " --header 32 --length 4 --pin temperature=0,int16le,0.001 --pin battery=2,uint8,0.1"
@@ -1033,31 +1008,25 @@ test "the report scores pins that spike, are stuck or count" with scenarios {
 }
 
 test "layout 2 leaves a first record that's out of step in the header" with scenarios {
-  var rows = slow_records()
-  for edit row in rows { row.time -= 257 }
-  rows[0].time = start_time
-  with_file(mooring12.file(rows, false), () => {
+  rows = first_out_of_step()
+  with_file(mooring12.file(rows), () => {
     expect run_command("buoy.bin {narrow_ranges} --export 2")
-      == CommandResult { stdout: mooring12.expected_table(rows[1..]) }
+      == CommandResult { stdout: mooring12.table(rows[1..]) }
   })
 }
 
 test "layout 2 of a file that's cut short has the grouping that its end points to" with scenarios {
-  rows = mooring12.records()
-  var table = `record,pressure (assumed x 0.1),"time (assumed seconds since 1970-01-01, UTC)",`
-    + "temperature (assumed x 0.001),notes\n"
-  for row, line in mooring12.expected_table(rows).lines()[1..] {
-    cells = line.split(',').list()
-    (pressure, note) = if row == 0 {
-      ("", "pressure out of range (stored 8224)")
+  headings = "pressure (assumed x 0.1),{found_time},temperature (assumed x 0.001)"
+  table = mooring12.any_table(headings, 100, row => {
+    rest = "{mooring12.time_text(start_time + row)},{decimal(series.temperatures[row], 3)}"
+    if row == 0 {
+      ",{rest},pressure out of range (stored 8224)"
     } else {
-      (mooring12.decimal(rows[row - 1].pressure, 1), "")
+      "{decimal(series.pressures[row - 1], 1)},{rest},"
     }
+  })
 
-    table.add("{cells[0]},{pressure},{cells[1]},{cells[2]},{note}\n")
-  }
-
-  with_file(mooring12.file(rows, false)[..830], () => {
+  with_file(mooring12.file()[..830], () => {
     expect run_command("buoy.bin {narrow_ranges} --export 2") == CommandResult { stdout: table }
   })
 }
@@ -1067,16 +1036,13 @@ const uptime_file: [u8] = embed "golden/uptime.bin"
 const uptime_table: [u8] = embed "golden/uptime.csv"
 
 test "a clock that counts from power-on is exported as a number" with scenarios {
-  with_file(uptime_file, () => {
-    expect run_command(
-      "buoy.bin --clock uptime=60000..100000 --measure temperature=5..30 --export 1"
-    ) == CommandResult { stdout: uptime_table.utf8_lossy() }
-  })
+  options = "--clock uptime=60000..100000 --measure temperature=5..30"
+  expect_export(uptime_file, options, uptime_table.utf8_lossy())
 }
 
 test "a recipe is printed though it would read a trailer, and names the option to add"
     with scenarios {
-  file = mooring12.file(mooring12.records(), false) + "END OF DATA, 100 RECORDS, STATUS OK".bytes
+  file = mooring12.file() + "END OF DATA, 100 RECORDS, STATUS OK".bytes
   with_file(file, () => {
     expect run_command("buoy.bin {narrow_ranges} --recipe 1") == CommandResult {
       stdout: "--header 32 --length 8 --pin time=0,int32le,seconds,1970-01-01"
@@ -1088,7 +1054,7 @@ test "a recipe is printed though it would read a trailer, and names the option t
 }
 
 test "nothing fits if a trailer leaves one byte too few for 16 records" with scenarios {
-  with_file(mooring12.file(mooring12.records(), false), () => {
+  with_file(mooring12.file(), () => {
     expect run_command("buoy.bin {wide_ranges} --header 32 --length 8 --trailer 673")
       == CommandResult {
         exit_code: 1,
