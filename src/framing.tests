@@ -22,6 +22,12 @@ fn filler(kind: Filler, size: Size) -> List<u8> {
   if kind.byte is some(byte) { List.filled(size, byte) } else { made_up.text_header(size) }
 }
 
+type Few = Size where 1 <= it <= 6
+
+const time_last = "temperature@0 pressure@2 time@4"
+
+// ---- Headers and trailers
+
 test "the header is found, whatever its length and contents" {
   header = each(0, 3, 64, 701)
   found = best(filler(each(Filler.all), header) + made_up.mooring(80))
@@ -120,6 +126,20 @@ test "a first value whose bytes happen to be equal isn't padding" {
   expect best(file)[0].division == Division { header: 64, length: 8, records: 80, trailer: 1 }
 }
 
+test "a given header is the only grouping, and no field crosses the end of its records" {
+  file = made_up.text_header(20) + made_up.mooring(80)
+  (header, expected) = each(
+    (20, "time@0 temperature@4 pressure@6"),
+    (24, "temperature@0 pressure@2 time@6"),
+    (22, "temperature@2 pressure@4"),
+  )
+  known = Known { length: 10, header }
+  found = frame(file, search.rank(file, made_up.mooring_quantities(), known)[0])
+  expect found.size == 1 and found[0].division.header == header and offsets(found[0]) == expected
+}
+
+// ---- Bad clocks at either end
+
 // Records of time, temperature and pressure, with these times in place of the first few.
 fn with_first_times(count: Size, times: [F64]) -> List<u8> {
   var channels = made_up.sine_channels(count)
@@ -204,7 +224,6 @@ test "bad clocks are header when only a clock is named" {
 type Fault = unset | wrong_date | early | zero | all_ones | stuck | garbage
 type Ends = first | last | both
 type Tail = whole | cut_short | blank | text
-type Few = Size where 1 <= it <= 6
 
 fn bad_time(fault: Fault, row: Size, seed: Int) -> F64 {
   match fault {
@@ -267,12 +286,24 @@ test "whatever is wrong with the clock at either end, each record is found with 
   if tail is :whole { expect shown[0] == (start.size, records, grouping) }
 }
 
-test "a run of the logger's own marker at the start is in the first record" {
-  var channels = made_up.sine_channels(80)
-  for row in 0..6 { channels[1].values[row] = 30_000.0 }
-  file = filler(:text, 64) + made_up.records([channels[1], channels[2], channels[0]])
-  expect best(file)[0].division == Division { header: 64, length: 8, records: 80, trailer: 0 }
+test "a direction carries on across north, into records at either end with no good clock" (
+  count: Few,
+  has_clock: Bool,
+) {
+  // It passes north just inside the first few records, and the last few.
+  degrees = List.filled_by(100, row => F64(2 * (min(row, 99 - row) - count) + 1))
+  var clock = made_up.clock(100)
+  for row in 0..count {
+    clock.values[row] = bad_time(:unset, row, 1)
+    clock.values[99 - row] = bad_time(:unset, 99 - row, 1)
+  }
+
+  wind = Channel { packing: :little_f32, values: made_up.wrapped(degrees) }
+  wanted = made_up.mooring_quantities()[..Int(has_clock)] + [made_up.wind()]
+  expect best(filler(:text, 64) + made_up.records([clock, wind]), wanted)[0].division.records == 100
 }
+
+// ---- No clock
 
 // Records of temperature and pressure, with the logger's own marker in a run of the first
 // `sensors`.
@@ -332,7 +363,14 @@ test "with no clock, no reading is lost to an outage, wherever it is" (
     == Division { header: lead.size, length: 4, records: 120, trailer: 0 }
 }
 
-const time_last = "temperature@0 pressure@2 time@4"
+// ---- Sensors that start out bad
+
+test "a run of the logger's own marker at the start is in the first record" {
+  var channels = made_up.sine_channels(80)
+  for row in 0..6 { channels[1].values[row] = 30_000.0 }
+  file = filler(:text, 64) + made_up.records([channels[1], channels[2], channels[0]])
+  expect best(file)[0].division == Division { header: 64, length: 8, records: 80, trailer: 0 }
+}
 
 test "two bad readings in the first record don't hide the grouping that ends the file exactly" {
   var channels = made_up.sine_channels(80)
@@ -389,34 +427,7 @@ test "however the sensors start out, the true grouping is given" (
     .has((lead.size, if lost == 0 { 100 } else { 99 }))
 }
 
-test "a direction carries on across north, into records at either end with no good clock" (
-  count: Few,
-  has_clock: Bool,
-) {
-  // It passes north just inside the first few records, and the last few.
-  degrees = List.filled_by(100, row => F64(2 * (min(row, 99 - row) - count) + 1))
-  var clock = made_up.clock(100)
-  for row in 0..count {
-    clock.values[row] = bad_time(:unset, row, 1)
-    clock.values[99 - row] = bad_time(:unset, 99 - row, 1)
-  }
-
-  wind = Channel { packing: :little_f32, values: made_up.wrapped(degrees) }
-  wanted = made_up.mooring_quantities()[..Int(has_clock)] + [made_up.wind()]
-  expect best(filler(:text, 64) + made_up.records([clock, wind]), wanted)[0].division.records == 100
-}
-
-test "a given header is the only grouping, and no field crosses the end of its records" {
-  file = made_up.text_header(20) + made_up.mooring(80)
-  (header, expected) = each(
-    (20, "time@0 temperature@4 pressure@6"),
-    (24, "temperature@0 pressure@2 time@6"),
-    (22, "temperature@2 pressure@4"),
-  )
-  known = Known { length: 10, header }
-  found = frame(file, search.rank(file, made_up.mooring_quantities(), known)[0])
-  expect found.size == 1 and found[0].division.header == header and offsets(found[0]) == expected
-}
+// ---- Start times
 
 // How many seconds a start time is before the first record's, when they're 600 apart.
 table Lead | seconds: Int {

@@ -17,6 +17,23 @@ fn hundredths(middle: F64, seed: Int) -> Channel {
   Channel { packing: :little(2), values: made_up.drifting(200, middle, 400.0, seed) }
 }
 
+fn wide_ranges() -> List<Quantity> {
+  [quantities.parse_clock("time=2018-01-01..2021-12-31")]
+    + measurements(["temperature=-2..35", "pressure=950..1050"])
+}
+
+// Returns how the sketch reads the temperature, and what that gives for every record.
+fn temperatures(file: [u8], sketch: Sketch) -> (Text, List<columns.Cell>)? {
+  field = try sketch.fields().first_where(each => each.quantity.name == "temperature")
+  positions = field.place.positions(Span { start: 0, end: file.size }, sketch.period.length)
+  ("{field.place.format.title()} {field.conversion.title()}", field.read(file, positions).cells)
+}
+
+type Record = Size where it < 160
+type Lean = Int where -10 <= it <= 10
+
+// ---- Ranking
+
 test "the true fields rank first" {
   ranked = rank(made_up.mooring(200), made_up.mooring_quantities())
   expect places(ranked[0]) == "time@0 temperature@4 pressure@6"
@@ -79,23 +96,13 @@ test "a short, rough series is found beside a clock, but isn't enough by itself"
   expect rank(file, measurements(["temperature=14..17"])).is_empty()
 }
 
-fn wide_ranges() -> List<Quantity> {
-  [quantities.parse_clock("time=2018-01-01..2021-12-31")]
-    + measurements(["temperature=-2..35", "pressure=950..1050"])
-}
+// ---- Markers
 
 // 2,000 records, with this marker for the temperature in `count` of them from `first` on.
 fn with_outage(marker: F64, first: Size, count: Size) -> List<u8> {
   var channels = made_up.sine_channels(2000)
   for row in first..first + count { channels[1].values[row] = marker }
   made_up.records(channels)
-}
-
-// Returns how the sketch reads the temperature, and what that gives for every record.
-fn temperatures(file: [u8], sketch: Sketch) -> (Text, List<columns.Cell>)? {
-  field = try sketch.fields().first_where(each => each.quantity.name == "temperature")
-  positions = field.place.positions(Span { start: 0, end: file.size }, sketch.period.length)
-  ("{field.place.format.title()} {field.conversion.title()}", field.read(file, positions).cells)
 }
 
 fn expect_outage_is_missing(file: [u8], best: Sketch, first: Size, count: Size) {
@@ -143,15 +150,6 @@ test "half of a marker isn't read together with the next field's low byte" {
   expect not shows_temperature(file, rank(file, wide_ranges()), 5.5537)
 }
 
-test "a run of markers doesn't put the middle bytes of a float first" {
-  var channels = made_up.sine_channels(200)
-  channels[1] = Channel { packing: :big_f32, values: made_up.drifting(200, 15.0, 2.0) }
-  marker = each(-999.9, F64.nan())
-  for row in 100..140 { channels[1].values[row] = marker }
-  file = made_up.records(channels)
-  expect temperatures(file, rank(file, wide_ranges())[0])?.0 == "float32 big-endian x 1"
-}
-
 // `per_degree` is what's stored for one degree, and `own` is a marker of the logger's own.
 table Storage | packing: Packing | per_degree: F64 | own: F64  | customary: F64 {
   signed      | :little(2)       | 100.0           | 30_000.0  | -9999.0
@@ -196,7 +194,33 @@ test "wherever a run of markers is, the first layout has the true readings and n
   }
 }
 
-type Record = Size where it < 160
+test "a run of markers doesn't put the middle bytes of a float first" {
+  var channels = made_up.sine_channels(200)
+  channels[1] = Channel { packing: :big_f32, values: made_up.drifting(200, 15.0, 2.0) }
+  marker = each(-999.9, F64.nan())
+  for row in 100..140 { channels[1].values[row] = marker }
+  file = made_up.records(channels)
+  expect temperatures(file, rank(file, wide_ranges())[0])?.0 == "float32 big-endian x 1"
+}
+
+type WideMarker = Size where it < 3
+
+test "a lone customary marker is missing in the first layout, whatever its low bytes read as" (
+  row: Record,
+  is_big: Bool,
+  marker: WideMarker,
+) {
+  set_time_limit(120s)
+
+  var values = made_up.drifting(160, 24_000.0, 8000.0)
+  values[row] = [99_999.0, -99_999.0, 999_999.0][marker]
+  file = made_up.records([made_up.clock(160), Channel { packing: :little(4), values }], is_big)
+  (_, cells) =
+    temperatures(file, rank(file, wide_ranges()[..2])[0]) else panic("the temperature wasn't found")
+  expect cells.map(cell => cell is :missing) == List.filled_by(160, each => each == row)
+}
+
+// ---- Whole numbers, and parts of them
 
 test "whichever record tells two formats apart, its true value is among the ties" (
   place: Record,
@@ -230,23 +254,6 @@ test "whichever record tells two formats apart, its true value is among the ties
   })
 }
 
-type WideMarker = Size where it < 3
-
-test "a lone customary marker is missing in the first layout, whatever its low bytes read as" (
-  row: Record,
-  is_big: Bool,
-  marker: WideMarker,
-) {
-  set_time_limit(120s)
-
-  var values = made_up.drifting(160, 24_000.0, 8000.0)
-  values[row] = [99_999.0, -99_999.0, 999_999.0][marker]
-  file = made_up.records([made_up.clock(160), Channel { packing: :little(4), values }], is_big)
-  (_, cells) =
-    temperatures(file, rank(file, wide_ranges()[..2])[0]) else panic("the temperature wasn't found")
-  expect cells.map(cell => cell is :missing) == List.filled_by(160, each => each == row)
-}
-
 // Where the low byte of a number flips between its two ends, read as signed or as unsigned.
 table Edge      | number: F64 {
   zero          | -0.5
@@ -256,7 +263,6 @@ table Edge      | number: F64 {
 }
 
 type Swing = Int where 15 <= it <= 40
-type Lean = Int where -10 <= it <= 10
 type Jitter = Int where 0 <= it <= 4
 
 test "a field that drifts on past the end of a byte is first, and no guess that flips is its equal" (
@@ -302,6 +308,103 @@ test "a field that drifts on past the end of a byte is first, and no guess that 
   expect first.read(file, first.place.positions(Span { start: 0, end: file.size }, 8)).raws
     == values
 }
+
+// How a wind may be stored, and what's stored for one degree.
+table Vane   | packing: Packing | per_degree: F64 {
+  degrees    | :little(2)       | 1.0
+  tenths     | :little(2)       | 10.0
+  hundredths | :little(2)       | 100.0
+  wide       | :little(4)       | 100.0
+  float      | :little_f32      | 1.0
+}
+
+type Veer = Int where 12 <= it <= 250
+
+test "a wind that passes north comes first, and not its bytes in part or at another scale" (
+  vane: Vane,
+  veer: Veer,
+  lean: Lean,
+  is_signed: Bool,
+  is_big: Bool,
+  seed: Int,
+) {
+  set_time_limit(120s)
+
+  low = if is_signed { -180.0 } else { 0.0 }
+  middle = low + F64(lean * veer) / 20.0
+  stored =
+    made_up.drifting(220, middle, F64(veer), seed).map(value => (value * vane.per_degree).round())
+  degrees = made_up.wrapped(stored.map(value => value / vane.per_degree), low)
+  wind = Channel {
+    packing: vane.packing,
+    values: made_up.rounded(degrees.map(value => value * vane.per_degree)),
+  }
+
+  // The temperature's bytes would do for a wind, and the wind's for a temperature.
+  water = made_up.drifting(220, 13_400.0, 3000.0, seed: 2)
+  channels: List<Channel> = [
+    made_up.clock(220),
+    Channel { packing: :little(2), values: water },
+    made_up.random_byte(220, seed),
+    wind,
+    made_up.random_byte(220, seed +% 1),
+  ]
+
+  file = made_up.records(channels, is_big)
+  best = rank(file, wide_ranges()[..2] + [made_up.wind(low)])[0]
+  field = best.fields()[2]
+  cells = field.read(
+    file,
+    field.place.positions(Span { start: 0, end: file.size }, best.period.length),
+  ).cells
+  expect cells == wind.values.map(value => columns.Cell.reading(value / vane.per_degree))
+}
+
+// How a position may be stored, and what's stored for one degree.
+table Fix | packing: Packing | per_degree: F64 {
+  coarse  | :little(4)       | 1e4
+  usual   | :little(4)       | 1e5
+  fine    | :little(4)       | 1e6
+  finest  | :little(4)       | 1e7
+  float   | :little_f32      | 1.0
+}
+
+// Nearer to 0, ten times a latitude would do for a longitude.
+type Latitude = Int where 19_000 <= it <= 89_000
+type Longitude = Int where 19_000 <= it <= 179_000
+type Drift = Int where 5 <= it <= 100
+
+test "wherever a mooring is, the whole numbers of its position are among the ties that are shown" (
+  fix: Fix,
+  north: Latitude,
+  east: Longitude,
+  is_south: Bool,
+  is_west: Bool,
+  drift: Drift,
+  is_big: Bool,
+) {
+  set_time_limit(120s)
+
+  // These are in thousandths of a degree.
+  middles = [if is_south { -north } else { Int(north) }, if is_west { -east } else { Int(east) }]
+  position = List.filled_by(2, index => {
+    degrees = made_up.drifting(150, F64(middles[index]) / 1000.0, F64(drift) / 1000.0, index)
+    values = degrees.map(value => fix.packing.nearest(value * fix.per_degree))
+    Channel { packing: fix.packing, values }
+  })
+
+  file = made_up.records([made_up.clock(150)] + position, is_big)
+  ranked = rank(file, wide_ranges()[..1] + measurements(["lat=-90..90", "lon=-180..180"]))
+  truth = position.map(channel => channel.values.map(raw => raw / fix.per_degree))
+  expect ranked.first_items(10).any(sketch => {
+    ranked[0].points - sketch.points <= 10
+      and truth == sketch.fields()[1..].map(field => {
+        field.read(file, field.place.positions(Span { start: 0, end: file.size }, 12)).readings()
+      })
+  })
+}
+
+// ---- Bad records and spikes
 
 test "a few bad records at both ends of a long file don't lose a field" {
   set_time_limit(120s)
@@ -401,56 +504,64 @@ test "the two limits add up to 30% exactly" {
   expect rank(made_up.records(channels), made_up.mooring_quantities())[0].fields().size == 3
 }
 
-// How a wind may be stored, and what's stored for one degree.
-table Vane   | packing: Packing | per_degree: F64 {
-  degrees    | :little(2)       | 1.0
-  tenths     | :little(2)       | 10.0
-  hundredths | :little(2)       | 100.0
-  wide       | :little(4)       | 100.0
-  float      | :little_f32      | 1.0
+// How a sensor that's near 4 degrees may be stored, and what's stored for one degree.
+table Thermistor | packing: Packing | per_degree: F64 {
+  thousandths    | :little(2)       | 1000.0
+  hundredths     | :little(2)       | 100.0
+  wide           | :little(4)       | 10_000.0
+  float          | :little_f32      | 1.0
 }
 
-type Veer = Int where 12 <= it <= 250
+type Spike = in_range | all_alike | out_of_range | either
+type SpikeCount = Size where 1 <= it <= 4
+type Burst = Size where 1 <= it <= 4
+type Steadiness = Int where 5 <= it <= 100
 
-test "a wind that passes north comes first, and not its bytes in part or at another scale" (
-  vane: Vane,
-  veer: Veer,
-  lean: Lean,
-  is_signed: Bool,
+// Returns whether one of the best guesses reads each temperature that's in range, and no other.
+fn is_found(thermistor: Thermistor, is_big: Bool, degrees: [F64]) -> Bool {
+  packing = thermistor.packing
+  stored = degrees.map(value => packing.nearest(value * thermistor.per_degree))
+  file = made_up.records([made_up.clock(degrees.size), Channel { packing, values: stored }], is_big)
+
+  truth = stored
+    .map(raw => raw / thermistor.per_degree)
+    .map(value => if value <= 35.0 and value >= -2.0 { some(value) } else { none })
+  ranked = rank(file, wide_ranges()[..2])
+  ranked.first_items(10).any(sketch => {
+    ranked[0].points - sketch.points <= 10
+      and temperatures(file, sketch) is some((_, cells))
+      and cells.map(cell => cell.value()) == truth
+  })
+}
+
+test "a steady sensor is found with spikes in up to 2% of its records, if it is without them" (
+  thermistor: Thermistor,
+  spike: Spike,
+  count: SpikeCount,
+  burst: Burst,
+  hundredths: Steadiness,
   is_big: Bool,
   seed: Int,
 ) {
   set_time_limit(120s)
 
-  low = if is_signed { -180.0 } else { 0.0 }
-  middle = low + F64(lean * veer) / 20.0
-  stored =
-    made_up.drifting(220, middle, F64(veer), seed).map(value => (value * vane.per_degree).round())
-  degrees = made_up.wrapped(stored.map(value => value / vane.per_degree), low)
-  wind = Channel {
-    packing: vane.packing,
-    values: made_up.rounded(degrees.map(value => value * vane.per_degree)),
+  // No reading is a marker's number, since the spikes are all between 12 and 32 or out of range.
+  steady = made_up.drifting(200, 4.0, F64(hundredths) / 100.0, seed)
+  var rng = random.new(seed), spiked = copy steady, row = 0
+  for index in 0..count {
+    row = if index % burst == 0 { rng.below(200) } else { (row + 1) % 200 }
+    spiked[row] = match spike {
+      :all_alike => 26.0
+      :out_of_range => -3.0 - 6.0 * rng.float()
+      :either if index % 2 == 1 => -3.0 - 6.0 * rng.float()
+      :in_range | :either => 12.0 + 20.0 * rng.float()
+    }
   }
 
-  // The temperature's bytes would do for a wind, and the wind's for a temperature.
-  water = made_up.drifting(220, 13_400.0, 3000.0, seed: 2)
-  channels: List<Channel> = [
-    made_up.clock(220),
-    Channel { packing: :little(2), values: water },
-    made_up.random_byte(220, seed),
-    wind,
-    made_up.random_byte(220, seed +% 1),
-  ]
-
-  file = made_up.records(channels, is_big)
-  best = rank(file, wide_ranges()[..2] + [made_up.wind(low)])[0]
-  field = best.fields()[2]
-  cells = field.read(
-    file,
-    field.place.positions(Span { start: 0, end: file.size }, best.period.length),
-  ).cells
-  expect cells == wind.values.map(value => columns.Cell.reading(value / vane.per_degree))
+  expect is_found(thermistor, is_big, spiked) or not is_found(thermistor, is_big, steady)
 }
+
+// ---- A given length, and pins
 
 // Each record is noise but for a temperature, whose two bytes both change nearly every time.
 fn unlikely_records(count: Size) -> List<u8> {
@@ -558,63 +669,6 @@ test "no pin makes noise fit, whatever its format and range" (
   expect rank(file, wanted, known).is_empty()
 }
 
-// How a sensor that's near 4 degrees may be stored, and what's stored for one degree.
-table Thermistor | packing: Packing | per_degree: F64 {
-  thousandths    | :little(2)       | 1000.0
-  hundredths     | :little(2)       | 100.0
-  wide           | :little(4)       | 10_000.0
-  float          | :little_f32      | 1.0
-}
-
-type Spike = in_range | all_alike | out_of_range | either
-type SpikeCount = Size where 1 <= it <= 4
-type Burst = Size where 1 <= it <= 4
-type Steadiness = Int where 5 <= it <= 100
-
-// Returns whether one of the best guesses reads each temperature that's in range, and no other.
-fn is_found(thermistor: Thermistor, is_big: Bool, degrees: [F64]) -> Bool {
-  packing = thermistor.packing
-  stored = degrees.map(value => packing.nearest(value * thermistor.per_degree))
-  file = made_up.records([made_up.clock(degrees.size), Channel { packing, values: stored }], is_big)
-
-  truth = stored
-    .map(raw => raw / thermistor.per_degree)
-    .map(value => if value <= 35.0 and value >= -2.0 { some(value) } else { none })
-  ranked = rank(file, wide_ranges()[..2])
-  ranked.first_items(10).any(sketch => {
-    ranked[0].points - sketch.points <= 10
-      and temperatures(file, sketch) is some((_, cells))
-      and cells.map(cell => cell.value()) == truth
-  })
-}
-
-test "a steady sensor is found with spikes in up to 2% of its records, if it is without them" (
-  thermistor: Thermistor,
-  spike: Spike,
-  count: SpikeCount,
-  burst: Burst,
-  hundredths: Steadiness,
-  is_big: Bool,
-  seed: Int,
-) {
-  set_time_limit(120s)
-
-  // No reading is a marker's number, since the spikes are all between 12 and 32 or out of range.
-  steady = made_up.drifting(200, 4.0, F64(hundredths) / 100.0, seed)
-  var rng = random.new(seed), spiked = copy steady, row = 0
-  for index in 0..count {
-    row = if index % burst == 0 { rng.below(200) } else { (row + 1) % 200 }
-    spiked[row] = match spike {
-      :all_alike => 26.0
-      :out_of_range => -3.0 - 6.0 * rng.float()
-      :either if index % 2 == 1 => -3.0 - 6.0 * rng.float()
-      :in_range | :either => 12.0 + 20.0 * rng.float()
-    }
-  }
-
-  expect is_found(thermistor, is_big, spiked) or not is_found(thermistor, is_big, steady)
-}
-
 test "a pinned sensor that's steady but for a few spikes is enough to fit" {
   var degrees = made_up.drifting(200, 400.0, 10.0)
   for row in [30, 90, 150] { degrees[row] = F64(2500 + row) }
@@ -622,48 +676,4 @@ test "a pinned sensor that's steady but for a few spikes is enough to fit" {
   file = made_up.records([Channel { packing: :little(2), values: degrees }])
   expect rank(file, wanted, with_pins(2, ["water=0,int16le,0.01"], wanted)).map(places)
     == ["water@0"]
-}
-
-// How a position may be stored, and what's stored for one degree.
-table Fix | packing: Packing | per_degree: F64 {
-  coarse  | :little(4)       | 1e4
-  usual   | :little(4)       | 1e5
-  fine    | :little(4)       | 1e6
-  finest  | :little(4)       | 1e7
-  float   | :little_f32      | 1.0
-}
-
-// Nearer to 0, ten times a latitude would do for a longitude.
-type Latitude = Int where 19_000 <= it <= 89_000
-type Longitude = Int where 19_000 <= it <= 179_000
-type Drift = Int where 5 <= it <= 100
-
-test "wherever a mooring is, the whole numbers of its position are among the ties that are shown" (
-  fix: Fix,
-  north: Latitude,
-  east: Longitude,
-  is_south: Bool,
-  is_west: Bool,
-  drift: Drift,
-  is_big: Bool,
-) {
-  set_time_limit(120s)
-
-  // These are in thousandths of a degree.
-  middles = [if is_south { -north } else { Int(north) }, if is_west { -east } else { Int(east) }]
-  position = List.filled_by(2, index => {
-    degrees = made_up.drifting(150, F64(middles[index]) / 1000.0, F64(drift) / 1000.0, index)
-    values = degrees.map(value => fix.packing.nearest(value * fix.per_degree))
-    Channel { packing: fix.packing, values }
-  })
-
-  file = made_up.records([made_up.clock(150)] + position, is_big)
-  ranked = rank(file, wide_ranges()[..1] + measurements(["lat=-90..90", "lon=-180..180"]))
-  truth = position.map(channel => channel.values.map(raw => raw / fix.per_degree))
-  expect ranked.first_items(10).any(sketch => {
-    ranked[0].points - sketch.points <= 10
-      and truth == sketch.fields()[1..].map(field => {
-        field.read(file, field.place.positions(Span { start: 0, end: file.size }, 12)).readings()
-      })
-  })
 }
