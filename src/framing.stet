@@ -77,7 +77,7 @@ pub fn frame(file: [u8], sketch: Sketch) -> List<Layout> {
       division = layout.division
       layout.points == sketch.points
         and (if sketch.given is none { division.length == sketch.period.length })
-        and layout.fields.size == sketch.fields().size
+        and layout.fields.size == sketch.count_fields()
         and division.header + division.records * division.length + division.trailer == file.size
     }
   }
@@ -132,10 +132,15 @@ pub fn frame(file: [u8], sketch: Sketch) -> List<Layout> {
 
 // Whether each of the sketch's fields is in the layout, where its place in the file puts it.
 pub spec fn places_fields(layout: Layout, sketch: Sketch) -> Bool {
-  every finding in sketch.fields() {
-    any field in layout.fields {
-      identical(field.finding, finding) and field.offset == layout.division.offset_of(finding.place)
+  (every each in sketch.found { is_placed(layout, each.finding) })
+    and if sketch.given is some(given) {
+      every finding in given.pinned { is_placed(layout, finding) }
     }
+}
+
+spec fn is_placed(layout: Layout, finding: Finding) -> Bool {
+  any field in layout.fields {
+    identical(field.finding, finding) and field.offset == layout.division.offset_of(finding.place)
   }
 }
 
@@ -155,7 +160,7 @@ fn as_given(file: [u8], sketch: Sketch, given: Division) -> Layout {
   require given.header + given.records * given.length + given.trailer == file.size
 
   claim result.division == given and result.points == sketch.points
-  claim result.fields.size == sketch.fields().size and places_fields(result, sketch)
+  claim result.fields.size == sketch.count_fields() and places_fields(result, sketch)
 
   fields = sketch.fields().map(finding => Field { offset: given.offset_of(finding.place), finding })
   Layout {
@@ -265,11 +270,15 @@ fn Cycle.choose(self, starts: [Start], last: Size, front: Fringe?) -> List<Group
 
   // A sensor that's out from the start could come first in a record as well as last.
   for start in starts {
+    invariant chosen.has(best) and if by_end is some(grouping) { chosen.has(grouping.start) }
+
     if @starts_in_outage(start, best) { chosen.push_unique(start) }
   }
 
   if front is some(fringe) {
     for start in starts.sorted_by(each => -each.votes) {
+      invariant chosen.has(best) and if by_end is some(grouping) { chosen.has(grouping.start) }
+
       if chosen.has(start) { continue }
 
       if is_hidden or @is_rival(fringe, start, best, by_end?.start) { chosen.push(start) }
@@ -282,6 +291,9 @@ fn Cycle.choose(self, starts: [Start], last: Size, front: Fringe?) -> List<Group
 // The end of the data settles the header of the start that it points to. Any other start's is
 // settled by what recurs.
 fn Cycle.grouping_at(self, start: Start, by_end: Grouping?) -> Grouping {
+  claim result.start == start
+  claim if by_end?.start == start { result == by_end }
+
   if by_end is some(grouping) and grouping.start == start { return grouping }
   @grouping_by_recurrence(start)
 }

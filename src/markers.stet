@@ -69,19 +69,26 @@ pub fn find_suspects(raws: [F64], meaning: Meaning) -> List<F64> {
 
   claim every suspect in result { not is_unsuspected(suspect, meaning) }
 
+  Meaning { conversion, quantity, .. } = meaning
   var suspects = List<F64>(), strays = Map<u64, Int>()
-  for raw in raws {
-    invariant every bits, _ in strays { not meaning.is_in_range(F64.from_bits(bits)) }
+  for at, raw in raws {
+    invariant every seen in raws[..at] {
+      if is_customary_marker(seen, meaning.encoding) { suspects.has(seen) }
+    }
+
+    invariant every bits, _ in strays { not quantity.allows(conversion.apply(F64.from_bits(bits))) }
 
     if is_customary_marker(raw, meaning.encoding) {
       suspects.push_unique(raw)
-    } else if raw.is_finite() and not meaning.is_in_range(raw) {
+    } else if raw.is_finite() and not quantity.allows(conversion.apply(raw)) {
       strays.increment(raw.bits())
     }
   }
 
   repeated = strays.entry_list().filter(stray => stray.value >= min_repeats)
-  prove every stray in repeated { not meaning.is_in_range(F64.from_bits(stray.key)) }
+  prove every stray in repeated {
+    not quantity.allows(conversion.apply(F64.from_bits(stray.key)))
+  }
 
   commonest = repeated.sorted_by(stray => -stray.value)
 

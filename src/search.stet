@@ -63,6 +63,8 @@ pub fn rank(file: [u8], quantities: [Quantity], known: Known = Known {}) -> List
 
     survey = find_fields(file, period, quantities, known)
     guesses = combine(survey)
+    prove every sketch in guesses { sketch.keeps(file, known) }
+
     best = guesses.first() else continue
     if accepted.any(((shorter, its_best)) => is_echo(best, shorter, its_best)) { continue }
 

@@ -68,8 +68,13 @@ pub spec fn is_kept_or_beaten(sketch: Sketch, kept: [Sketch], limit: Int) -> Boo
 }
 
 pub spec fn Sketch.is_conclusive(self) -> Bool {
-  any field in @fields() { field.fit.is_significant and field.fit.points >= 50 }
+  (any each in @found { is_clear(each.finding) })
+    or (@given is some(given) and any field in given.pinned { is_clear(field) })
 }
+
+spec fn is_clear(field: Finding) -> Bool { field.fit.is_significant and field.fit.points >= 50 }
+
+pub spec fn Sketch.count_fields(self) -> Int { @found.size + (@given?.pinned.size else 0) }
 
 pub fn keep_best(edit sketches: List<Sketch>, limit: Size) {
   claim sketches.size == min((old sketches).size, limit) and is_best_first(sketches)
