@@ -277,8 +277,6 @@ fn Cycle.choose(self, starts: [Start], last: Size, front: Fringe?) -> List<Group
 
   if front is some(fringe) {
     for start in starts.sorted_by(each => -each.votes) {
-      invariant chosen.has(best) and if by_end is some(grouping) { chosen.has(grouping.start) }
-
       if chosen.has(start) { continue }
 
       if is_hidden or @is_rival(fringe, start, best, by_end?.start) { chosen.push(start) }

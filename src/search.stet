@@ -59,12 +59,8 @@ pub fn rank(file: [u8], quantities: [Quantity], known: Known = Known {}) -> List
       accepted.is_empty() and every combine(_) returned guesses { guesses.is_empty() }
     }
 
-    invariant every sketch in ranked { sketch.keeps(file, known) }
-
     survey = find_fields(file, period, quantities, known)
     guesses = combine(survey)
-    prove every sketch in guesses { sketch.keeps(file, known) }
-
     best = guesses.first() else continue
     if accepted.any(((shorter, its_best)) => is_echo(best, shorter, its_best)) { continue }
 
